@@ -1,0 +1,43 @@
+fn reading(spelling: Str) -> Reading { Reading.shown_by(spelling, :macron) else panic("unclear") }
+
+fn respell(written: Str, spelling: Str, style: Style) -> Text {
+  word = Word(written)
+  expect word.can_mean(reading(spelling))
+  word.respelled(reading(spelling), style, word.is_in_capitals).written
+}
+
+test "every way to write a long vowel is converted to either style" {
+  written = each("Māori", "Ma\u{304}ori", "Maaori", "Mäori", "Ma\u{308}ori", "Maori")
+  expect Word(written).bare == "maori"
+  expect respell(written, "māori", :macron) == "Māori"
+  expect respell(written, "māori", :double) == "Maaori"
+}
+
+test "capitals are kept" {
+  expect respell("Aae", "āe", :macron) == "Āe"
+  expect respell("Āe", "āe", :double) == "Aae"
+  expect respell("ĀE", "āe", :double) == "AAE"
+  expect respell("MAAORI", "māori", :macron) == "MĀORI"
+  expect respell("whakaAhua", "whakaāhua", :double) == "whakaAahua"
+}
+
+test "vowels that meet at a join stay apart" {
+  expect respell("whakaaro", "whaka+aro", each(Style.all)) == "whakaaro"
+  expect respell(each("whakaahua", "whakaaahua"), "whaka+āhua", :macron) == "whakaāhua"
+  expect respell("whakaāhua", "whaka+āhua", :double) == "whakaaahua"
+  expect not Word(each("whakāro", "whakaro")).can_mean(reading("whaka+aro"))
+}
+
+test "a list in doubled letters needs a sign at each join" {
+  expect Reading.shown_by("whaka+aahua", :double) == reading("whakaāhua")
+  expect Reading.shown_by("whaka+aro", :double) == reading("whakaaro")
+  expect Reading.shown_by("whakaaahua", :double) is none
+  expect Reading.shown_by("a++a", :macron) is none
+}
+
+test "a tribe's other marks and apostrophes are kept as written" {
+  expect respell("K\u{331}ai", "ḵāi", :macron) == "K\u{331}āi"
+  expect respell("w’anau", "w'ānau", :macron) == "w’ānau"
+  expect not Word("Kai").can_mean(reading("ḵāi"))
+  expect not Word("Máori").can_mean(reading("māori"))
+}
