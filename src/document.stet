@@ -1,0 +1,107 @@
+// A text, split into its words and what lies between them.
+import unicode
+import ./words { Word }
+
+pub data Token {
+  before: Text,  // The spaces, punctuation and numbers since the previous word.
+  word: Frozen<Word>,
+  start: Size,  // Counted in characters.
+  line: Int,
+}
+
+pub data Document { tokens: List<Token>, ending: Text }
+
+// Besides letters and digits, this takes in what bad scans and old fonts leave in place of a marked
+// vowel. Otherwise the halves of "Ma¨ori" would each be revised as a word.
+pub fn is_word_char(c: Char) -> Bool {
+  unicode.is_letter(c)
+    or c is '¨' | '¯' | '\u{fffd}'
+    or unicode.category(c) is :decimal_number | :nonspacing_mark | :spacing_mark | :enclosing_mark
+      | :private_use
+}
+
+fn is_hyphen(c: Char) -> Bool { c is '-' | '\u{2010}' | '\u{2011}' | '\u{ad}' }
+
+// Before a letter, these don't end a word, so w'are, ta[n]gata and maori.nz are one word each.
+fn is_connector(c: Char) -> Bool {
+  is_hyphen(c)
+    or c is '\'' | '’' | '‘' | '[' | ']' | '.' | '@' | '_' | '+'
+    or unicode.category(c) is :format
+}
+
+// A line may end with LF, CR LF or CR.
+pub fn ends_line(chars: [Char], at: Size) -> Bool {
+  chars[at] == '\n' or (chars[at] == '\r' and chars.get(at + 1) != '\n')
+}
+
+fn count_line_ends(chars: [Char]) -> Int {
+  var count = 0
+  for at in 0..chars.size {
+    if ends_line(chars, at) { count += 1 }
+  }
+
+  count
+}
+
+// If the character at `at` connects a word to more letters, returns where they start. A hyphen may
+// connect it to the next line.
+fn continuation(chars: [Char], at: Size) -> Size? {
+  if not is_connector(chars[at]) { return none }
+
+  var next = at + 1
+  if is_hyphen(chars[at]) {
+    while next < chars.size and chars[next].is_space() { next += 1 }
+    if next > at + 1 and count_line_ends(chars[at..next]) != 1 { return none }
+  }
+
+  if unicode.is_letter(try chars.get(next)) { next } else { none }
+}
+
+fn end_of_word(chars: [Char], start: Size) -> Size {
+  var end = start
+  while end < chars.size {
+    end = if is_word_char(chars[end]) { end + 1 } else { continuation(chars, end) else break }
+  }
+
+  end
+}
+
+pub fn Document.new(text: Str) -> Document {
+  chars = text.char_list()
+  var tokens = List<Token>(), line = 1, at = 0, previous_end = 0
+  var seen = Map<Text, Frozen<Word>>()  // Python is asked about each spelling only once.
+  while at < chars.size {
+    if not is_word_char(chars[at]) {
+      at += 1
+      continue
+    }
+
+    start = at
+    at = end_of_word(chars, start)
+    if not chars[start..at].any(c => unicode.is_letter(c)) { continue }
+
+    written = Text.from_chars(chars[start..at])
+    word = seen.get_or_insert_by(written, () => Frozen.of(Word(written)))
+    line += count_line_ends(chars[previous_end..start])
+    tokens.push(Token { before: Text.from_chars(chars[previous_end..start]), word, start, line })
+    line += count_line_ends(chars[start..at])
+    previous_end = at
+  }
+
+  Document { tokens, ending: Text.from_chars(chars[previous_end..]) }
+}
+
+pub fn Document.text(self) -> Text {
+  var text = ""
+  for token in @tokens {
+    text.add(token.before)
+    text.add(token.word.written)
+  }
+
+  text + @ending
+}
+
+// Returns true if only spaces, with no blank line, separate this word from the previous one.
+pub fn Token.runs_on(self) -> Bool {
+  @before.chars.all(c => c.is_space()) and count_line_ends(@before.char_list()) <= 1
+}
