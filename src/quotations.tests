@@ -1,0 +1,67 @@
+import ./document { Document }
+
+// Returns the words that are inside quotations.
+fn quoted(text: Str) -> Text {
+  found = Quotations(text)
+  tokens = Document(text).tokens.filter(token => found.covers(token.start))
+  tokens.map(token => token.word.written).join(" ")
+}
+
+test "each kind of quotation mark protects what it encloses" {
+  text = each(
+    "a \"b c\" d",
+    "a “b c” d",
+    "a 'b c' d",
+    "a ‘b c’ d",
+    "a «b c» d",
+    "a `b c' d",
+    "a:\"b, c.\" d",
+    "a \" b c \" d",
+    "a (\"…b\nc!\"), d",
+  )
+
+  expect quoted(text) == "b c"
+  expect Quotations(text).warnings.is_empty()
+}
+
+test "quotations may nest, or follow each other" {
+  expect quoted("a \"b 'c' d\" e") == "b c d"
+  expect quoted("a \"b \"c\" d\" e") == "b c d"
+  expect quoted("\"a\" b \"c\" d ‘e’ f") == "a c e"
+}
+
+test "an apostrophe neither opens nor closes a quotation" {
+  expect quoted("w'are M‘Lean ’tis chiefs’ a") == ""
+  expect quoted("a ‘w’are b’ c") == "w’are b"
+  expect quoted("a ‘chiefs’ land’ b") == "chiefs land"
+}
+
+test "an opening mark may be repeated on each line or paragraph" {
+  expect quoted("a “b\n\n“c\n\n“d” e") == "b c d"
+  expect quoted("a\n\" b\n\" c\n\" d,\"\n\ne") == "b c d"
+}
+
+test "a missing mark protects to the edge of the paragraph, with a warning" {
+  unclosed = "a\nb \"c\nd\r\n \r\ne \"f\" g"
+  expect quoted(unclosed) == "c d f"
+  expect Quotations(unclosed).warnings == [Warning { line: 2, oddity: :unclosed }]
+
+  unopened = "a\n\nb\nc” d"
+  expect quoted(unopened) == "b c"
+  expect Quotations(unopened).warnings == [Warning { line: 4, oddity: :unopened }]
+}
+
+test "a quotation may span paragraphs, with a warning" {
+  text = "a “b\n\nc\n\nd” e"
+  expect quoted(text) == "b c d"
+  expect Quotations(text).warnings == [Warning { line: 1, oddity: :long }]
+}
+
+test "no marks around or inside a quotation take away its protection" (
+  before: Text,
+  inside: Text,
+  after: Text,
+) {
+  text = "{before}“{inside.replace("\n", " ").replace("\r", " ")} a”{after}"
+  expect Quotations(text).covers(before.char_count() + inside.char_count() + 2)
+}
