@@ -7,7 +7,7 @@ import ./vowels { Length, Sign, Style }
 const length_marks: List<Text> = ["\u{304}", "\u{308}"]
 
 // In a word list, this shows where word parts join, as in whaka+aro.
-const join_sign = "+"
+pub const join_sign = "+"
 
 table Vowel | capital: Str | long: Str | long_capital: Str {
   a         | "A"          | "ā"       | "Ā"

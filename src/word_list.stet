@@ -1,0 +1,126 @@
+// The office's house style, approved words and phrases, and protected names.
+import unicode
+import ./document { Document }
+import ./sequences { Sequences }
+import ./vowels { Style }
+import ./words { Reading, Word }
+
+pub data Entry { reading: Reading, spelling: Text, meanings: List<Text> = [] }
+
+pub data PhraseWord { reading: Reading, runs_on: Bool }
+pub data Phrase { words: List<PhraseWord> }
+
+// For each word of a protected name or passage, whether it's listed with a capital.
+pub data Name { capitals: List<Bool> }
+
+pub type WordList {
+  pub readonly style: Style,
+  entries: Map<Text, List<Entry>> = Map(),  // By bare word. No reading is there twice.
+  pub readonly phrases: Sequences<Phrase> = Sequences.new(),
+  pub readonly names: Sequences<Name> = Sequences.new(),
+}
+
+pub table Problem | message: Str {
+  no_style        | "the list has to begin with \"style: macron\" or \"style: double\""
+  no_section      | "expected [words], [phrases] or [protected]"
+  not_one_word    | "expected one word, and then any meaning after ="
+  unclear_vowels  | "it isn't clear which vowels are long, so put one + where the word's parts join"
+  short_phrase    | "a phrase needs at least two words"
+  unapproved_word | "each word of a phrase has to be in [words], with the same long vowels"
+  no_name         | "expected a name or a passage"
+}
+
+pub data Mistake { line: Int, problem: Problem }
+
+type Section = words | phrases | protected
+
+fn parse_style(line: Str) -> Style? {
+  Style.from_name(unicode.trim(try line.strip_prefix("style:")))
+}
+
+pub fn WordList.parse(text: Str) -> WordList {
+  var lines = List<(Int, Str)>()
+  for index, untrimmed in text.trim_prefix("\u{feff}").lines() {
+    line = unicode.trim(untrimmed)
+    if not line.is_empty() and not line.starts_with("#") { lines.push((index + 1, line)) }
+  }
+
+  (first_number, first) = lines.first() else fail Mistake { line: 1, problem: :no_style }
+  style = parse_style(first) else fail Mistake { line: first_number, problem: :no_style }
+
+  var section: Section? = none, items = List<(Section, Int, Str)>()
+  for (number, line) in lines[1..] {
+    if line.strip_prefix("[")?.strip_suffix("]") is some(name) {
+      section = Section.from_name(name) else fail Mistake { line: number, problem: :no_section }
+    } else {
+      items.push((section else fail Mistake { line: number, problem: :no_section }, number, line))
+    }
+  }
+
+  // Words go first, since phrases are checked against them.
+  items.sort_by(item => item.0 != :words)
+  var list = WordList { style }
+  for (kind, number, line) in items {
+    list.add(kind, line) catch problem { fail Mistake { line: number, problem } }
+  }
+
+  list
+}
+
+fn WordList.add(edit self, section: Section, line: Str) {
+  match section {
+    :words => @add_word(line)
+    :phrases => @add_phrase(line)
+    :protected => @add_name(line)
+  }
+}
+
+fn WordList.add_word(edit self, line: Str) {
+  (before, meaning) = line.cut('=')
+  spelling = unicode.trim(before)
+  if Document(spelling).tokens.first()?.word.written != spelling { fail Problem.not_one_word }
+
+  reading = Reading.shown_by(spelling, @style) else fail Problem.unclear_vowels
+  edit entries = @entries.get_or_insert(reading.bare, [])
+  at = entries.find_where(entry => entry.reading == reading) else entries.size
+  if at == entries.size { entries.push(Entry { reading, spelling }) }
+  if meaning is some(given) and not given.is_blank() {
+    entries[at].meanings.push_unique(unicode.trim(given))
+  }
+}
+
+fn WordList.add_phrase(edit self, line: Str) {
+  tokens = Document(line).tokens
+  if tokens.size < 2 { fail Problem.short_phrase }
+
+  var phrase = Phrase { words: [] }
+  for token in tokens {
+    reading = Reading.shown_by(token.word.written, @style) else fail Problem.unclear_vowels
+    if not @approves(reading) { fail Problem.unapproved_word }
+    phrase.words.push(PhraseWord { reading, runs_on: token.runs_on() })
+  }
+
+  @phrases.add(tokens, phrase)
+}
+
+// A name that's listed with hyphens is also protected where a text has spaces in their place.
+fn WordList.add_name(edit self, line: Str) {
+  name = line.replace(words.join_sign, "")
+  for spelling in [name, name.replace("-", " ")] {
+    tokens = Document(spelling).tokens
+    if tokens.is_empty() { fail Problem.no_name }
+    @names.add(tokens, Name { capitals: tokens.map(token => token.word.starts_with_capital) })
+  }
+}
+
+// Returns the approved words that differ from this one only in the length of their vowels.
+pub fn WordList.entries_for(self, bare: Str) -> [Entry] { @entries.get(bare) else [] }
+
+pub fn WordList.approves(self, reading: Reading) -> Bool {
+  @entries_for(reading.bare).any(entry => entry.reading == reading)
+}
+
+// Returns the approved readings that the word may have, given the marks that it has already.
+pub fn WordList.readings_of(self, word: Word) -> List<Reading> {
+  @entries_for(word.bare).map(entry => entry.reading).filter(reading => word.can_mean(reading))
+}

@@ -1,0 +1,62 @@
+fn spellings(list: WordList, written: Str) -> List<Text> {
+  word = Word(written)
+  list.readings_of(word).map(reading => word.respelled(reading, :macron, false).written)
+}
+
+test "a word's own marks narrow its readings" {
+  list = WordList.parse("style: macron\n[words]\nkeke\nkekē\nkēkē")
+  expect spellings(list, "keke") == ["keke", "kekē", "kēkē"]
+  expect spellings(list, "kekee") == ["kekē", "kēkē"]
+  expect spellings(list, "këke") == ["kēkē"]
+  expect spellings(list, each("keeeke", "kaka")).is_empty()
+}
+
+test "a list may be written in doubled letters" {
+  list = WordList.parse("style: double\n[words]\nMaaori\nwhaka+aro")
+  expect spellings(list, "maori") == ["māori"]
+  expect spellings(list, "whakaaro") == ["whakaaro"]
+}
+
+test "words that are said alike are one reading" {
+  list = WordList.parse("style: macron\n[words]\nrā = sun\nRā = sail\nrä")
+  expect list.entries_for("ra").map(entry => entry.meanings) == [["sun", "sail"]]
+}
+
+test "a list may have comments, Windows line ends and its sections in any order" {
+  text = "\u{feff}# Ours\r\nstyle: macron\r\n\r\n[phrases]\r\nte rā\r\n[words]\r\n te \r\nrā\r\n"
+  expect spellings(WordList.parse(text), "ra") == ["rā"]
+}
+
+test "phrases are found by their bare words, even where they overlap" {
+  list = WordList.parse("style: macron\n[words]\nte\nrā\nnei\n[phrases]\nte rā\nte rā nei\nrā nei")
+  var found = List<(Int, Int)>()
+  list.phrases.each_match(Document("te TE Raa nei te").tokens, (_, start, end) => {
+    found.push((start, end))
+  })
+
+  expect found == [(1, 3), (1, 4), (2, 4)]
+}
+
+test "a mistake is reported with its line" {
+  expect WordList.parse(each("", "[words]", "style: dots")) fails Mistake {
+    line: 1,
+    problem: :no_style,
+  }
+
+  (body, problem) = each(
+    ("\nte", Problem.no_section),
+    ("\n[names]", Problem.no_section),
+    ("[words]\nte rā", Problem.not_one_word),
+    ("[words]\n= sun", Problem.not_one_word),
+    ("[words]\nwhakaaahua", Problem.unclear_vowels),
+    ("[phrases]\nte", Problem.short_phrase),
+    ("[phrases]\nte raa\n[words]\nte\nra", Problem.unapproved_word),
+    ("[protected]\n1840", Problem.no_name),
+  )
+
+  expect WordList.parse("style: double\n{body}") fails Mistake { line: 3, problem }
+}
+
+test "no line makes the reader panic" (section: Section, line: Text, style: Style) {
+  _ = WordList.parse("style: {style.name}\n[{section.name}]\n{line}") catch _ { return }
+}
