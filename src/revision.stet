@@ -1,0 +1,59 @@
+// Decides, for each word of a text, whether to respell it, leave it or ask a speaker.
+import ./document { Document }
+import ./evidence { Evidence }
+import ./vowels { Style }
+import ./word_list { WordList }
+import ./words { Reading, Word }
+
+pub table Doubt    | message: Str {
+  several_readings | "It has several approved readings."
+  look_alike       | "In this style it could be mistaken for another approved word."
+  marks_disagree   | "Its vowels, as written, fit no approved reading."
+  unlisted         | "It isn't in the word list."
+}
+
+pub type Verdict = leave | spell_as(Reading) | ask(Doubt)
+
+fn judge(word: Word, known: Evidence, list: WordList, style: Style) -> Verdict {
+  if known.is_protected { return :leave }
+  if list.entries_for(word.bare).is_empty() { return :ask(:unlisted) }
+
+  readings = list.readings_of(word)
+  if readings.is_empty() { return :ask(:marks_disagree) }
+  if readings.size > 1 {
+    // In doubled letters, matā and mata+a are both "mataa", and then there's nothing to ask.
+    is_moot = readings.all(each => word.respelled(each, style, false).written == word.written)
+    return if is_moot { :leave } else { :ask(:several_readings) }
+  }
+
+  // Doubling the vowel of matā would blur it with mata+a, and a later run would read it that way.
+  reading = readings[0]
+  later_readings = list.readings_of(word.respelled(reading, style, false))
+  if later_readings.all(each => readings.has(each)) {
+    :spell_as(reading)
+  } else {
+    :ask(:look_alike)
+  }
+}
+
+pub data Revision {
+  document: Document,
+  verdicts: List<Verdict>,  // One for each token.
+}
+
+pub fn revise(original: Document, known: [Evidence], list: WordList, style: Style) -> Revision {
+  require known.size == original.tokens.size
+
+  var revised = Revision { document: original, verdicts: [] }
+  for at, token in original.tokens {
+    verdict = judge(token.word, known[at], list, style)
+    if verdict is :spell_as(reading) {
+      word = token.word.respelled(reading, style, known[at].is_among_capitals)
+      if word.written != token.word.written { revised.document.tokens[at].word = Frozen.of(word) }
+    }
+
+    revised.verdicts.push(verdict)
+  }
+
+  revised
+}
