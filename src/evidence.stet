@@ -1,9 +1,21 @@
 // What each word's surroundings say about it.
 import ./document { Token }
 import ./quotations { Quotations }
-import ./word_list { Name, WordList }
+import ./word_list { Name, Phrase, WordList }
+import ./words { Reading }
 
-pub data Evidence { is_protected: Bool, is_among_capitals: Bool }
+pub data Evidence {
+  is_protected: Bool,
+  is_among_capitals: Bool,
+  phrase_readings: List<Reading> = [],  // What each approved phrase that it's in reads it as.
+}
+
+// The marks of every word have to allow the phrase, and punctuation has to fall where it has some.
+fn is_written_as_phrase(phrase: Phrase, tokens: [Token]) -> Bool {
+  every at, part in phrase.words {
+    tokens[at].word.can_mean(part.reading) and (at == 0 or tokens[at].runs_on() == part.runs_on)
+  }
+}
 
 // A name that's listed with capitals has to keep one of them, so that Tane isn't taken for tane.
 fn is_written_as_name(name: Name, tokens: [Token]) -> Bool {
@@ -31,6 +43,12 @@ pub fn gather(tokens: [Token], quoted: Quotations, list: WordList) -> List<Evide
   list.names.each_match(tokens, (name, start, end) => {
     if is_written_as_name(name, tokens[start..end]) {
       for at in start..end { found[at].is_protected = true }
+    }
+  })
+
+  list.phrases.each_match(tokens, (phrase, start, end) => {
+    if is_written_as_phrase(phrase, tokens[start..end]) {
+      for at, part in phrase.words { found[start + at].phrase_readings.push_unique(part.reading) }
     }
   })
 

@@ -7,6 +7,7 @@ import ./words { Reading, Word }
 
 pub table Doubt    | message: Str {
   several_readings | "It has several approved readings."
+  phrases_disagree | "Approved phrases read it in different ways."
   look_alike       | "In this style it could be mistaken for another approved word."
   marks_disagree   | "Its vowels, as written, fit no approved reading."
   unlisted         | "It isn't in the word list."
@@ -20,14 +21,19 @@ fn judge(word: Word, known: Evidence, list: WordList, style: Style) -> Verdict {
 
   readings = list.readings_of(word)
   if readings.is_empty() { return :ask(:marks_disagree) }
-  if readings.size > 1 {
-    // In doubled letters, matā and mata+a are both "mataa", and then there's nothing to ask.
-    is_moot = readings.all(each => word.respelled(each, style, false).written == word.written)
-    return if is_moot { :leave } else { :ask(:several_readings) }
+
+  // In doubled letters, matā and mata+a are both "mataa", and then there's nothing to ask.
+  if readings.all(each => word.respelled(each, style, false).written == word.written) {
+    return :leave
   }
 
+  // Every phrase has to agree, however long it is. If one could outvote another, the revised text
+  // might no longer fit the loser, and a second run could then settle words that the first didn't.
+  if known.phrase_readings.size > 1 { return :ask(:phrases_disagree) }
+  if known.phrase_readings.is_empty() and readings.size > 1 { return :ask(:several_readings) }
+  reading = known.phrase_readings.first() else readings[0]
+
   // Doubling the vowel of matā would blur it with mata+a, and a later run would read it that way.
-  reading = readings[0]
   later_readings = list.readings_of(word.respelled(reading, style, false))
   if later_readings.all(each => readings.has(each)) {
     :spell_as(reading)

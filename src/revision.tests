@@ -19,6 +19,12 @@ const list_text = """
   whaka+āhua
   matā
   mata+a
+  [phrases]
+  ngā tāngata
+  tangata whaka+aro
+  kōrero, kēkē
+  tāne kekē
+  keke tangata
   [protected]
   Tane
   Te Maaka-Korero
@@ -86,4 +92,27 @@ test "quotations stay as written, and raise no questions" {
 
 test "a lone vowel is doubled in capitals only among capitals" {
   expect revised("NGA KORERO Ā\nĀ TE. Ā, te", :double) == "NGAA KOORERO AA\nAA TE. Aa, te"
+}
+
+test "an approved phrase settles a word" {
+  expect revised("Nga\nTangata") == "Ngā\nTāngata"
+  expect revised("nga tangata", :double) == "ngaa taangata"
+  expect revised("korero, keke") == "kōrero, kēkē"
+  expect revised("Tane keke") == "Tane kekē"
+  expect doubts("tangata whakaaro").is_empty()
+}
+
+test "a phrase doesn't reach across punctuation or paragraphs that it doesn't have" {
+  text = each("ngā. Tangata", "ngā\n\ntangata", "“ngā” tangata", "ngā 2 tangata", "kōrero keke")
+  expect revised(text) == text and doubts(text) == [:several_readings]
+}
+
+test "a phrase doesn't overrule a writer's marks" {
+  expect revised("taangata whakaaro") == "tāngata whakaaro"
+  expect doubts("kēkē tangata") == [:several_readings]
+}
+
+test "where phrases disagree, a speaker is asked" {
+  expect revised("nga tangata whakaaro") == "ngā tangata whakaaro"
+  expect doubts("nga tangata whakaaro") == [:phrases_disagree]
 }

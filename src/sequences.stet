@@ -7,10 +7,10 @@ pub type Sequences<T> { by_words: Map<Text, List<T>> = Map() }
 
 pub fn Sequences.new() -> Sequences<T> { Sequences {} }
 
-pub fn Sequences.add(edit self, tokens: [Token], take value: T) {
+pub fn Sequences.add(edit self, bare_words: [Text], take value: T) {
   var key = ""
-  for token in tokens {
-    key.add("{token.word.bare} ")
+  for bare in bare_words {
+    key.add("{bare} ")
     _ = @by_words.get_or_insert(key, [])
   }
 

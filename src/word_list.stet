@@ -100,7 +100,7 @@ fn WordList.add_phrase(edit self, line: Str) {
     phrase.words.push(PhraseWord { reading, runs_on: token.runs_on() })
   }
 
-  @phrases.add(tokens, phrase)
+  @phrases.add(phrase.words.map(word => word.reading.bare), phrase)
 }
 
 // A name that's listed with hyphens is also protected where a text has spaces in their place.
@@ -109,7 +109,8 @@ fn WordList.add_name(edit self, line: Str) {
   for spelling in [name, name.replace("-", " ")] {
     tokens = Document(spelling).tokens
     if tokens.is_empty() { fail Problem.no_name }
-    @names.add(tokens, Name { capitals: tokens.map(token => token.word.starts_with_capital) })
+    capitals = tokens.map(token => token.word.starts_with_capital)
+    @names.add(tokens.map(token => token.word.bare), Name { capitals })
   }
 }
 
