@@ -1,23 +1,23 @@
-// macrons TEXT --words LIST [--out FILE] [--style STYLE]
+// macrons TEXT --words LIST --review SHEET [--out FILE] [--style STYLE]
 import cli
 import io
 import system
-import ./document { Document }
-import ./evidence
-import ./quotations { Quotations }
-import ./revision
+import ./review { review }
 import ./vowels { Style }
 import ./word_list { WordList }
 
 // Restores the long vowels of a Māori text from an approved word list.
 data Options {
   text: cli.File,
-  words: cli.File,  // the approved words and phrases, and the protected names
-  out: cli.File?,   // write the revised text here, and not to standard output
-  style: Style?,    // use this style, and not the word list's
+  words: cli.File,   // the approved words and phrases, and the protected names
+  review: cli.File,  // the sheet of questions for a speaker
+  out: cli.File?,    // write the revised text here, and not to standard output
+  style: Style?,     // use this style, and not the word list's
 }
 
-Options is cli.Cli { text as "TEXT", words as "--words LIST", style as "--style" }
+Options is cli.Cli {
+  text as "TEXT", words as "--words LIST", review as "--review SHEET", style as "--style"
+}
 
 type Failure = bad_input(Text) | not_written(Text)
 
@@ -25,8 +25,23 @@ fn read_input(file: cli.File) -> Text {
   io.read_text(file.path()) catch e { fail Failure.bad_input("{e}") }
 }
 
+// Fails if writing one file would replace another, even one that this run has yet to make.
+fn check_apart(options: Options) {
+  check_differs(options.review, options.text)
+  check_differs(options.review, options.words)
+  if options.out is some(out) {
+    check_differs(out, options.text)
+    check_differs(out, options.words)
+    check_differs(out, options.review)
+  }
+}
+
 fn check_differs(output: cli.File, other: cli.File) {
-  is_same = io.is_same_file(output.path(), other.path()) catch e { fail Failure.bad_input("{e}") }
+  is_same = (io.is_same_file(output.path(), other.path())
+      or io.is_within(output.path(), other.path())) catch e {
+    fail Failure.bad_input("{e}")
+  }
+
   if is_same {
     fail Failure.bad_input("writing {output} would overwrite {other}")
   }
@@ -35,28 +50,27 @@ fn check_differs(output: cli.File, other: cli.File) {
 fn tell(message: Str) { io.print_error("macrons: {message}") }
 
 fn run(options: Options) {
-  if options.out is some(out) {
-    check_differs(out, options.text)
-    check_differs(out, options.words)
-  }
-
+  check_apart(options)
   list = WordList.parse(read_input(options.words)) catch word_list.Mistake(mistake) {
     fail Failure.bad_input("{options.words}, line {mistake.line}: {mistake.problem.message}")
   }
 
-  text = read_input(options.text)
-  original = Document(text)
-  quoted = Quotations(text)
-  known = evidence.gather(original.tokens, quoted, list)
-  revised = revision.revise(original, known, list, options.style else list.style)
+  outcome = review(read_input(options.text), list, options.style else list.style)
+  io.save(options.review.path(), outcome.sheet) catch e {
+    fail Failure.not_written("the review sheet wasn't written: {e}")
+  }
 
-  io.save_or_print(options.out?.path(), add => add(revised.document.text())) catch e {
+  io.save_or_print(options.out?.path(), add => add(outcome.text)) catch e {
     fail Failure.not_written("the revised text wasn't written: {e}")
   }
 
-  for warning in quoted.warnings {
+  for warning in outcome.warnings {
     tell("{options.text}, line {warning.line}: {warning.oddity.message}")
   }
+
+  tell(
+    "{outcome.changed.with_noun("word", "words")} changed, {outcome.uncertain} left for a speaker"
+  )
 }
 
 fn main() -> u8 {

@@ -15,7 +15,8 @@ const list_text = """
 
 const original = "Nga tangata Maaori.\nTe tangata.\n"
 const revised = "Ngā tāngata Māori.\nTe tangata.\n"
-const command = "text --words list"
+const summary = "macrons: 3 words changed, 1 left for a speaker\n"
+const command = "text --words list --review sheet"
 
 fn with_tool(scene: fn()) {
   scenarios.run(main, autostart: false, files: [("text", original), ("list", list_text)], scene)
@@ -27,9 +28,11 @@ fn refusal(message: Str) -> CommandResult {
 
 test "the revised text is printed or saved, in the chosen style" with scenarios {
   with_tool(() => {
-    expect run_command(command) == CommandResult { stdout: revised }
-    expect run_command("{command} --style double --out new") == CommandResult {}
+    expect run_command(command) == CommandResult { stdout: revised, stderr: summary }
+    expect run_command("{command} --style double --out new")
+      == CommandResult { stderr: "macrons: 2 words changed, 1 left for a speaker\n" }
     expect read_file("new") == "Ngaa taangata Maaori.\nTe tangata.\n"
+    expect read_file("sheet")?.contains("# Line 2: Ngaa taangata Maaori. Te [tangata].\n") == true
   })
 }
 
@@ -46,13 +49,17 @@ test "an input is never overwritten" with scenarios {
   with_tool(() => {
     expect run_command("{command} --out ./text") == refusal("writing ./text would overwrite text")
     expect run_command("{command} --out list") == refusal("writing list would overwrite list")
+    expect run_command("text --words list --review text")
+      == refusal("writing text would overwrite text")
+    expect run_command("{command} --out ./sheet")
+      == refusal("writing ./sheet would overwrite sheet")
     expect read_file("text") == original and read_file("list") == list_text
   })
 }
 
 test "input that can't be read is refused" with scenarios {
   with_tool(() => {
-    expect run_command("x --words list") == refusal("\"x\": no such file or folder")
+    expect run_command("x --words list --review sheet") == refusal("\"x\": no such file or folder")
     write_file("text", [0x4d, 0xe4])
     expect run_command(command) == refusal("\"text\": it isn't UTF-8 text")
     write_file("list", "style: macron\nte")

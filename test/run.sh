@@ -4,5 +4,5 @@ set -eu
 
 printf 'style: macron\n[words]\nngā\nMāori\n' > list
 printf 'Nga Mäori\n' > text
-"$PROGRAM" text --words list --out revised
+"$PROGRAM" text --words list --review sheet --out revised
 test "$(cat revised)" = 'Ngā Māori'

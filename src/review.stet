@@ -1,0 +1,32 @@
+// One whole run of the command, with no files.
+import ./document { Document }
+import ./evidence
+import ./passages
+import ./quotations { Quotations, Warning }
+import ./revision
+import ./sheet
+import ./vowels { Style }
+import ./word_list { WordList }
+
+pub data Outcome { text: Text, sheet: Text, warnings: List<Warning>, changed: Int, uncertain: Int }
+
+pub fn review(text: Str, list: WordList, style: Style) -> Outcome {
+  original = Document(text)
+  quoted = Quotations(text)
+  labels = passages.labels(original.tokens)
+  known = evidence.gather(original.tokens, quoted, list)
+  revised = revision.revise(original, known, list, style)
+
+  var changed = 0
+  for at, token in revised.document.tokens {
+    if token.word.written != original.tokens[at].word.written { changed += 1 }
+  }
+
+  Outcome {
+    text: revised.document.text(),
+    sheet: sheet.write(revised, labels, list, quoted.warnings),
+    warnings: quoted.warnings,
+    changed,
+    uncertain: revised.verdicts.count(verdict => verdict is :ask(_)),
+  }
+}
