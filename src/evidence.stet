@@ -1,19 +1,27 @@
-// What each word's surroundings say about it.
+// What each word's surroundings, and any speaker, say about it.
+import ./answers { Answers, Choice }
 import ./document { Token }
 import ./quotations { Quotations }
 import ./word_list { Name, Phrase, WordList }
-import ./words { Reading }
+import ./words { Reading, Word }
 
 pub data Evidence {
   is_protected: Bool,
   is_among_capitals: Bool,
+  answer: Choice?,
   phrase_readings: List<Reading> = [],  // What each approved phrase that it's in reads it as.
 }
 
-// The marks of every word have to allow the phrase, and punctuation has to fall where it has some.
-fn is_written_as_phrase(phrase: Phrase, tokens: [Token]) -> Bool {
+// A speaker's answer counts in place of the word's own marks.
+fn allows(word: Word, answer: Choice?, reading: Reading) -> Bool {
+  if answer is some(choice) { choice == :reading(reading) } else { word.can_mean(reading) }
+}
+
+// Every word has to allow the phrase, and punctuation has to fall where the phrase has some.
+fn is_written_as_phrase(phrase: Phrase, tokens: [Token], known: [Evidence]) -> Bool {
   every at, part in phrase.words {
-    tokens[at].word.can_mean(part.reading) and (at == 0 or tokens[at].runs_on() == part.runs_on)
+    allows(tokens[at].word, known[at].answer, part.reading)
+      and (at == 0 or tokens[at].runs_on() == part.runs_on)
   }
 }
 
@@ -34,10 +42,16 @@ fn is_among_capitals(tokens: [Token], at: Size) -> Bool {
 }
 
 // Returns the evidence for each token.
-pub fn gather(tokens: [Token], quoted: Quotations, list: WordList) -> List<Evidence> {
+pub fn gather(
+  tokens: [Token],
+  quoted: Quotations,
+  list: WordList,
+  answered: Answers,
+) -> List<Evidence> {
   var found = List.filled_by(tokens.size, at => Evidence {
     is_protected: quoted.covers(tokens[at].start),
     is_among_capitals: is_among_capitals(tokens, at),
+    answer: answered.get(at)?.choice,
   })
 
   list.names.each_match(tokens, (name, start, end) => {
@@ -47,7 +61,7 @@ pub fn gather(tokens: [Token], quoted: Quotations, list: WordList) -> List<Evide
   })
 
   list.phrases.each_match(tokens, (phrase, start, end) => {
-    if is_written_as_phrase(phrase, tokens[start..end]) {
+    if is_written_as_phrase(phrase, tokens[start..end], found[start..end]) {
       for at, part in phrase.words { found[start + at].phrase_readings.push_unique(part.reading) }
     }
   })

@@ -2,7 +2,8 @@
 import cli
 import io
 import system
-import ./review { review }
+import ./answers
+import ./review { Outcome, review }
 import ./vowels { Style }
 import ./word_list { WordList }
 
@@ -49,17 +50,40 @@ fn check_differs(output: cli.File, other: cli.File) {
 
 fn tell(message: Str) { io.print_error("macrons: {message}") }
 
+// The sheet is updated in one step, so that answers which are saved during a run aren't lost.
+fn review_with_sheet(options: Options, text: Str, list: WordList) -> Outcome {
+  var outcome: Outcome? = none
+  io.update(options.review.path(), saved => {
+    last_sheet =
+      (saved else []).utf8() else fail Failure.bad_input("{options.review}: it isn't UTF-8 text")
+
+    reviewed = review(text, last_sheet, list, options.style else list.style)
+    outcome = reviewed
+    copy reviewed.sheet.bytes
+  }) catch e {
+    fail match e {
+      Failure(failure) => failure
+      io.Error(reason) => Failure.not_written("the review sheet wasn't updated: {reason}")
+      answers.Mistakes(mistakes) => {
+        for mistake in mistakes.all {
+          tell("{options.review}, line {mistake.line}: {mistake.problem.message}")
+        }
+
+        Failure.bad_input("nothing was written")
+      }
+    }
+  }
+
+  outcome else panic("a successful update has called its function")
+}
+
 fn run(options: Options) {
   check_apart(options)
   list = WordList.parse(read_input(options.words)) catch word_list.Mistake(mistake) {
     fail Failure.bad_input("{options.words}, line {mistake.line}: {mistake.problem.message}")
   }
 
-  outcome = review(read_input(options.text), list, options.style else list.style)
-  io.save(options.review.path(), outcome.sheet) catch e {
-    fail Failure.not_written("the review sheet wasn't written: {e}")
-  }
-
+  outcome = review_with_sheet(options, read_input(options.text), list)
   io.save_or_print(options.out?.path(), add => add(outcome.text)) catch e {
     fail Failure.not_written("the revised text wasn't written: {e}")
   }

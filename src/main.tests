@@ -1,5 +1,5 @@
 // These tests run the real main on a simulated machine.
-import server/scenarios { CommandResult, read_file, run_command, write_file }
+import server/scenarios { CommandResult, check_concurrent, read_file, run_command, write_file }
 
 const list_text = """
   style: macron
@@ -71,5 +71,45 @@ test "input that can't be read is refused" with scenarios {
 test "output that can't be written is reported" with scenarios {
   with_tool(() => {
     expect run_command("{command} --out missing/new").exit_code == 3
+  })
+}
+
+// Runs the command once, and answers its one question.
+fn answer_with(reply: Str) -> Text {
+  expect run_command(command).exit_code == 0
+  blank = read_file("sheet") else panic("there's no sheet")
+  answered = "{blank.trim_end()} {reply}\n"
+  write_file("sheet", answered)
+  answered
+}
+
+test "a speaker's answer is applied by the next run" with scenarios {
+  with_tool(() => {
+    _ = answer_with("tāngata")
+    expect run_command(command).stdout == "Ngā tāngata Māori.\nTe tāngata.\n"
+  })
+}
+
+test "nothing is written if the sheet has a mistake" with scenarios {
+  with_tool(() => {
+    answered = answer_with("tangatā")
+    result = run_command("{command} --out new")
+    expect result.exit_code == 2
+      and result.stderr.starts_with("macrons: sheet, line 11: the answer")
+    expect read_file("sheet") == answered and read_file("new") is none
+  })
+}
+
+test "two runs at once act as if one ran after the other" with scenarios {
+  with_tool(() => {
+    _ = answer_with("tāngata")
+    check_concurrent("{command} --out first", "{command} --style double --out second")
+  })
+}
+
+test "whatever fails, the sheet is the old one or the new one" with scenarios {
+  with_tool(() => {
+    _ = answer_with("tāngata")
+    scenarios.check_all_or_nothing(command)
   })
 }

@@ -1,4 +1,5 @@
 // One whole run of the command, with no files.
+import ./answers
 import ./document { Document }
 import ./evidence
 import ./passages
@@ -10,11 +11,13 @@ import ./word_list { WordList }
 
 pub data Outcome { text: Text, sheet: Text, warnings: List<Warning>, changed: Int, uncertain: Int }
 
-pub fn review(text: Str, list: WordList, style: Style) -> Outcome {
+// `last_sheet` has any answers so far, and the new sheet keeps them.
+pub fn review(text: Str, last_sheet: Str, list: WordList, style: Style) -> Outcome {
   original = Document(text)
   quoted = Quotations(text)
   labels = passages.labels(original.tokens)
-  known = evidence.gather(original.tokens, quoted, list)
+  answered = answers.parse(last_sheet, original.tokens, labels, list)
+  known = evidence.gather(original.tokens, quoted, list, answered)
   revised = revision.revise(original, known, list, style)
 
   var changed = 0
@@ -24,7 +27,7 @@ pub fn review(text: Str, list: WordList, style: Style) -> Outcome {
 
   Outcome {
     text: revised.document.text(),
-    sheet: sheet.write(revised, labels, list, quoted.warnings),
+    sheet: sheet.write(revised, labels, answered, list, quoted.warnings),
     warnings: quoted.warnings,
     changed,
     uncertain: revised.verdicts.count(verdict => verdict is :ask(_)),

@@ -14,7 +14,33 @@ const list_text = """
   ngā kēkē
   """
 
-fn run(text: Str) -> Outcome { review(text, WordList.parse(list_text), :macron) }
+fn run(text: Str, last_sheet: Str = "", style: Style = :macron) -> Outcome {
+  review(text, last_sheet, WordList.parse(list_text), style)
+}
+
+// Returns the text's first sheet, with its blanks ("all" and "answer") filled in from the top.
+fn filled(text: Str, replies: [Str]) -> Text {
+  var sheet_text = "", next = 0
+  for line in run(text).sheet.lines() {
+    sheet_text.add(line)
+    if line.ends_with(":") and replies.get(next) is some(reply) {
+      sheet_text.add(" {reply}")
+      next += 1
+    }
+
+    sheet_text.add("\n")
+  }
+
+  sheet_text
+}
+
+fn problems(text: Str, last_sheet: Str) -> List<answers.Problem> {
+  _ = run(text, last_sheet) catch answers.Mistakes(e) {
+    return e.all.map(mistake => mistake.problem)
+  }
+
+  []
+}
 
 // Returns the sheet's lines after its instructions, without the labels.
 fn body(sheet_text: Str) -> Text {
@@ -69,4 +95,55 @@ test "uncertain words are grouped, each with its revised context" {
 test "a text with nothing uncertain gets a sheet with no questions" {
   outcome = run(each("", "1840.", "nga keke"))
   expect outcome.uncertain == 0 and outcome.sheet.lines().all(line => line.starts_with("#"))
+}
+
+test "an answer settles only its own place, and stays on the sheet" {
+  text = "Keke, keke"
+  outcome = run(text, filled(text, ["", each("kēkē", "keekee", "KËKË")]))
+  expect outcome.text == "Kēkē, keke" and outcome.uncertain == 1
+  expect outcome.sheet.contains("== Answered\n\n# Line 1: [Kēkē], keke\n")
+  expect run(text, outcome.sheet) == outcome
+  expect run(text, outcome.sheet, :double).text == "Keekee, keke"
+}
+
+test "an answer for all fills the blanks of its own group" {
+  text = "keke, keke, keke reka, keke, mataa"
+  outcome = run(text, filled(text, ["kekē", "", "keep"]))
+  expect outcome.text == "kekē, keke, keke reka, kekē, mataa" and outcome.uncertain == 1
+}
+
+test "a speaker can tell a join from a long vowel, and overrule a writer's mark" {
+  expect run("mataa", filled("mataa", ["matā"])).text == "matā"
+  expect run("mataa", filled("mataa", [each("mata+a", "mataa")])).text == "mataa"
+  expect run("rëka", filled("rëka", ["reka"])).text == "reka"
+}
+
+test "a speaker settles what phrases disagree on" {
+  expect run("nga keke reka", filled("nga keke reka", ["kekē"])).text == "ngā kekē reka"
+}
+
+test "an answer follows its passage when lines are added elsewhere" {
+  text = "te te te te te keke"
+  expect run("Te\n\n{text}", filled(text, ["kekē"])).text == "Te\n\nte te te te te kekē"
+}
+
+test "an answer doesn't change a word that has since been put in quotation marks" {
+  outcome = run("“keke”", filled("keke", ["kekē"]))
+  expect outcome.text == "“keke”" and outcome.sheet.ends_with(": kekē\n")
+}
+
+test "a sheet may be saved by a Windows editor" {
+  expect run("keke", "\u{feff}" + filled("keke", ["kekē"]).replace("\n", "\r\n")).text == "kekē"
+}
+
+test "an answer that can't be used stops the run" {
+  expect problems("keke", filled("keke", [each("kēke", "reka", "2", "kekē?")])) == [:not_approved]
+  expect problems("te keke", filled("keke", ["kekē"])) == [:lost_passage]
+  expect problems("keke", filled("keke", []) + "kekē") == [:unreadable]
+  expect problems("keke", filled("keke", ["kekē"]) + filled("keke", ["kēkē"])) == [:contradicted]
+  expect problems("keke", "# My notes") == [:not_a_sheet]
+}
+
+test "no line in a sheet makes the reader panic" (line: Text, reply: Text) {
+  _ = problems("keke", filled("keke", [reply]) + line)
 }

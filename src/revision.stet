@@ -17,6 +17,13 @@ pub type Verdict = leave | spell_as(Reading) | ask(Doubt)
 
 fn judge(word: Word, known: Evidence, list: WordList, style: Style) -> Verdict {
   if known.is_protected { return :leave }
+  if known.answer is some(choice) {
+    return match choice {
+      :keep => :leave
+      :reading(reading) => :spell_as(reading)
+    }
+  }
+
   if list.entries_for(word.bare).is_empty() { return :ask(:unlisted) }
 
   readings = list.readings_of(word)

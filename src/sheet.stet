@@ -1,16 +1,15 @@
 // The review sheet, which puts uncertain words to a speaker.
+import ./answers { Answers, title }
 import ./passages
 import ./quotations { Warning }
 import ./revision { Doubt, Revision }
 import ./word_list { Entry, WordList }
 import ./words { Reading }
 
-const title = "# Macron review"
-
 const instructions = """
   # After "answer", write one of the choices, or "keep" to leave the word as it's written. An answer
   # after "all" goes to each blank in its group. Then run the same command again.
-  # Write only after a colon, since the rest of this sheet is written afresh each time.
+  # Write only on those two kinds of line, since the rest is written afresh each time.
   """
 
 // Words are grouped if they raise the same question and allow the same answers.
@@ -47,7 +46,13 @@ fn passage_line(revised: Revision, at: Size) -> Text {
 }
 
 // `labels` has one for each token.
-pub fn write(revised: Revision, labels: [Text], list: WordList, warnings: [Warning]) -> Text {
+pub fn write(
+  revised: Revision,
+  labels: [Text],
+  answered: Answers,
+  list: WordList,
+  warnings: [Warning],
+) -> Text {
   var sheet = "{title}\n{instructions}\n"
   if not warnings.is_empty() { sheet.add("\n== Quotation marks to check\n") }
   for warning in warnings {
@@ -67,6 +72,14 @@ pub fn write(revised: Revision, labels: [Text], list: WordList, warnings: [Warni
     for at in places {
       sheet.add("\n{passage_line(revised, at)}\nanswer {labels[at]}:\n")
     }
+  }
+
+  if not answered.is_empty() { sheet.add("\n== Answered\n") }
+  for at in answered.keys().sorted() {
+    entries = list.entries_for(revised.document.tokens[at].word.bare)
+    answer = answered.get(at) else panic("the key came from this map")
+    sheet.add("\n{passage_line(revised, at)}\n{choices_line(entries)}\n")
+    sheet.add("answer {labels[at]}: {answer.written}\n")
   }
 
   sheet
