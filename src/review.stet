@@ -13,6 +13,21 @@ pub data Outcome { text: Text, sheet: Text, warnings: List<Warning>, changed: In
 
 // `last_sheet` has any answers so far, and the new sheet keeps them.
 pub fn review(text: Str, last_sheet: Str, list: WordList, style: Style) -> Outcome {
+  outcome = one_pass(text, last_sheet, list, style)
+
+  // A second run has to change nothing. That isn't proved, so it's tried before anything is saved.
+  again = one_pass(outcome.text, outcome.sheet, list, style) catch _ {
+    panic("the new review sheet can't be read back")
+  }
+
+  if again.text != outcome.text or again.sheet != outcome.sheet {
+    panic("a second run would change the output")
+  }
+
+  outcome
+}
+
+fn one_pass(text: Str, last_sheet: Str, list: WordList, style: Style) -> Outcome {
   original = Document(text)
   quoted = Quotations(text)
   labels = passages.labels(original.tokens)

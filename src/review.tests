@@ -147,3 +147,13 @@ test "an answer that can't be used stops the run" {
 test "no line in a sheet makes the reader panic" (line: Text, reply: Text) {
   _ = problems("keke", filled("keke", [reply]) + line)
 }
+
+test "any text can be reviewed, and its output is stable" (
+  pieces: List<(Text, Size)>,
+  style: Style,
+) {
+  spellings: List<Text> = ["nga", "Keke", "reka", "MATA", "nga\u{308}", " ", "\"", "-\n"]
+  text = pieces.map(((junk, pick)) => junk + spellings[pick % spellings.size]).join("")
+  first = run(text, "", style)
+  expect run(first.text, first.sheet, style).text == first.text
+}
