@@ -48,6 +48,14 @@ pub fn gather(
   list: WordList,
   answered: Answers,
 ) -> List<Evidence> {
+  claim result.size == tokens.size
+  claim every at, token in tokens {
+    if quoted.covers(token.start) { result[at].is_protected }
+  }
+
+  // Each word gets the answer that was given for it, and no other.
+  claim every at, known in result { known.answer == answered.get(at)?.choice }
+
   var found = List.filled_by(tokens.size, at => Evidence {
     is_protected: quoted.covers(tokens[at].start),
     is_among_capitals: is_among_capitals(tokens, at),

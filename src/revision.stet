@@ -15,7 +15,39 @@ pub table Doubt    | message: Str {
 
 pub type Verdict = leave | spell_as(Reading) | ask(Doubt)
 
+// Two different approved words could each be what the writer meant.
+spec fn is_ambiguous(word: Word, list: WordList) -> Bool {
+  any first in list.entries_for(word.bare) {
+    any second in list.entries_for(word.bare) {
+      first.reading != second.reading
+        and word.can_mean(first.reading)
+        and word.can_mean(second.reading)
+    }
+  }
+}
+
+spec fn is_unsettled(known: Evidence) -> Bool {
+  known.answer is none and known.phrase_readings.size != 1
+}
+
 fn judge(word: Word, known: Evidence, list: WordList, style: Style) -> Verdict {
+  claim if known.is_protected { result is :leave }
+  claim if is_ambiguous(word, list) and is_unsettled(known) { result is not :spell_as(_) }
+
+  // A reading comes from the speaker if there's an answer, and otherwise from a phrase or the list.
+  claim if result is :spell_as(reading) {
+    if known.answer is some(choice) {
+      choice == :reading(reading)
+    } else {
+      known.phrase_readings == [reading] or (list.approves(reading) and word.can_mean(reading))
+    }
+  }
+
+  // A speaker's answer is followed.
+  claim if not known.is_protected and known.answer is some(:reading(reading)) {
+    result == :spell_as(reading)
+  }
+
   if known.is_protected { return :leave }
   if known.answer is some(choice) {
     return match choice {
@@ -56,6 +88,29 @@ pub data Revision {
 
 pub fn revise(original: Document, known: [Evidence], list: WordList, style: Style) -> Revision {
   require known.size == original.tokens.size
+
+  // No word is added or dropped, and nothing between the words changes.
+  claim result.document.tokens.size == original.tokens.size
+    and result.document.ending == original.ending
+  claim every at, token in result.document.tokens { token.before == original.tokens[at].before }
+
+  // **Protected words stay exactly as written.**
+  claim every at, token in result.document.tokens {
+    if known[at].is_protected { token.word.written == original.tokens[at].word.written }
+  }
+
+  // **A word with several approved readings changes only when a phrase or a speaker settles it.**
+  claim every at, token in result.document.tokens {
+    if is_ambiguous(original.tokens[at].word, list) and is_unsettled(known[at]) {
+      token.word.written == original.tokens[at].word.written
+    }
+  }
+
+  // A word that's put to a speaker isn't changed meanwhile.
+  claim result.verdicts.size == original.tokens.size
+  claim every at, token in result.document.tokens {
+    if result.verdicts[at] is :ask(_) { token.word.written == original.tokens[at].word.written }
+  }
 
   var revised = Revision { document: original, verdicts: [] }
   for at, token in original.tokens {
