@@ -93,7 +93,7 @@ fn run(options: Options) {
   }
 
   tell(
-    "{outcome.changed.with_noun("word", "words")} changed, {outcome.uncertain} left for a speaker"
+    "{outcome.changed.with_noun("word", "words")} changed, {outcome.uncertain.with_commas()} left for a speaker"
   )
 }
 
