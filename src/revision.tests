@@ -26,8 +26,8 @@ const list_text = """
   tāne kekē
   keke tangata
   [protected]
-  Tane
-  Te Maaka-Korero
+  Tane  # a comment
+  Te Maaka-Korero = a note
   nga maori katoa
   """
 

@@ -41,8 +41,8 @@ fn parse_style(line: Str) -> Style? {
 pub fn WordList.parse(text: Str) -> WordList {
   var lines = List<(Int, Str)>()
   for index, untrimmed in text.trim_prefix("\u{feff}").lines() {
-    line = unicode.trim(untrimmed)
-    if not line.is_empty() and not line.starts_with("#") { lines.push((index + 1, line)) }
+    line = unicode.trim(untrimmed.cut('#').0)
+    if not line.is_empty() { lines.push((index + 1, line)) }
   }
 
   (first_number, first) = lines.first() else fail Mistake { line: 1, problem: :no_style }
@@ -105,7 +105,7 @@ fn WordList.add_phrase(edit self, line: Str) {
 
 // A name that's listed with hyphens is also protected where a text has spaces in their place.
 fn WordList.add_name(edit self, line: Str) {
-  name = line.replace(words.join_sign, "")
+  name = line.cut('=').0.replace(words.join_sign, "")
   for spelling in [name, name.replace("-", " ")] {
     tokens = Document(spelling).tokens
     if tokens.is_empty() { fail Problem.no_name }
