@@ -13,3 +13,18 @@
 5. Two vowels that meet where word parts join never become one long vowel, and a long vowel that the writer marked is never shortened, unless a speaker says so.
 6. Every uncertain word is put to a speaker, with its context.
 7. A speaker's answer is never lost, or applied to another passage, and the original text is never overwritten.
+
+## Other rules
+- Rule 3 holds for the same word list, style and review sheet. Without the sheet, a word that a speaker settled may be asked about again, or settled by a phrase.
+- A word that's joined by hyphens, apostrophes, dots or square brackets is looked up whole. One that's broken over a line's end is left as written, and reported as unlisted.
+- A letter with any other mark, such as ḵ or á, is a different letter, and has to be listed that way.
+- A phrase counts where every word's marks or answer allow it, and the text has punctuation or a blank line just where the phrase has punctuation. If phrases disagree about a word, a speaker decides, however long they are.
+- A vowel isn't doubled without a speaker if the result could be read as another approved word, as matā could be read as mata+a.
+- Doubled letters get no hyphen at a join, so whakaāhua becomes whakaaahua.
+- A revised word keeps its capitals, and gets precomposed macrons.
+- A protected name matches however its vowels are marked, and whatever lies between its words. If it's listed with capitals, the text has to have at least one of them, so Tane doesn't protect "tane". One in lower case matches any case.
+- A quotation that's never closed is protected to the end of its paragraph, and one that's never opened from the start of its paragraph. Both are reported, as is one that spans paragraphs.
+- A single closing mark with no opening one is taken for an apostrophe, unless its paragraph has an earlier quotation in single marks, which then runs on to it.
+- An answer outranks phrases and the writer's marks, but not protection. It has to be "keep" or an approved reading of the same word, in either style.
+- An answer belongs to its word and the five words on each side. If those are edited, or a copy of the passage is added or removed, the run stops and names the answer's line. So does any answer or line that can't be understood.
+- The sheet is saved before the revised text. Neither may replace an input, and a file that isn't a sheet is never taken for one.
