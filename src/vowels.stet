@@ -30,7 +30,6 @@ pub fn can_mean(signs: [Sign], lengths: [Length]) -> Bool {
   // `can_end[at]` says whether the first `at` letters can mean the vowels so far.
   var can_end = List.filled_by(signs.size + 1, at => at == 0)
   for done, length in lengths {
-    invariant can_end.size == signs.size + 1
     invariant every at in 0..can_end.size {
       if can_end[at] {
         written_beats(signs[..at]) <= spoken_beats(lengths[..done]) and done <= at
