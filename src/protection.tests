@@ -1,4 +1,5 @@
 // Whole runs on texts that have protected names in them.
+import ./document { Document }
 import ./review { Outcome, review }
 import ./vowels { Style }
 import ./word_list { WordList }
@@ -110,4 +111,187 @@ test "a sheet that asked about part of a name still works, and keeps its answers
   expect outcome.text == "Ka tae mai a Ngati Rau-\nkawa ki te kēkē.\n" and outcome.uncertain == 0
   expect outcome.sheet.contains("answer b61f353764ee909f: kēkē\n")
   expect outcome.sheet.contains("answer 5d72077dd244f770: keep\n")
+}
+
+// The tests below draw a name, and then print it in any of the ways that it may be found in a text.
+
+table NameWord | listed: Str | written: Str {
+  ngati        | "Ngāti"     | "Ngati"
+  mahanga      | "Māhanga"   | "Maahanga"
+  whanau       | "whanau"    | "whänau"
+  korero       | "korero"    | "KOORERO"
+  a            | "a"         | "a"
+  apanui       | "Apanui"    | "Apanui"
+  watua        | "W'atua"    | "W’atua"
+}
+
+table Hyphen   | text: Str {
+  plain        | "-"
+  typeset      | "\u{2010}"
+  non_breaking | "\u{2011}"
+  soft         | "\u{ad}"
+}
+
+table LineEnd | text: Str {
+  same_line   | ""
+  unix        | "\n"
+  windows     | " \r\n  "
+  old_mac     | "\r"
+}
+
+table Bracket | text: Str {
+  absent      | ""
+  opening     | "["
+  closing     | "]"
+}
+
+table Digits | text: Str {
+  absent     | ""
+  footnote   | "1"
+  year       | "1840"
+}
+
+type Link = direct | hyphen(Hyphen, LineEnd)
+
+// What lies between two letters of a word.
+data Break { before: Bracket, link: Link, after: Bracket }
+
+type Joiner = apostrophe | curly_apostrophe | dot | bracket | hyphen(Hyphen, LineEnd)
+data Attachment { before: Bracket, joiner: Joiner, after: Bracket }
+
+type Separator = space | hyphen(Hyphen, LineEnd)
+
+data PrintedWord {
+  word: NameWord,
+  listed_after: Hyphen?,  // The list has a space before the word if this is none.
+  printed_after: Separator,
+  digits: (Digits, Digits),
+  breaks: [Break?; 7],  // One for each letter after the first.
+}
+
+type PrintedWords = List<PrintedWord> where 1 <= it.size <= 4
+type Attachments = List<Attachment> where it.size <= 2
+data Printing { prefixes: Attachments, words: PrintedWords, suffixes: Attachments }
+
+fn Break.text(self) -> Text {
+  link: Text = if @link is :hyphen(hyphen, end) { hyphen.text + end.text } else { "" }
+  "{@before.text}{link}{@after.text}"
+}
+
+fn Attachment.text(self) -> Text {
+  joiner: Text = match @joiner {
+    :apostrophe => "'"
+    :curly_apostrophe => "’"
+    :dot => "."
+    :bracket => "["
+    :hyphen(hyphen, end) => hyphen.text + end.text
+  }
+
+  "{@before.text}{joiner}{@after.text}"
+}
+
+fn Printing.listed(self) -> Text {
+  var name = ""
+  for at, part in @words {
+    if at > 0 { name.add(part.listed_after?.text else " ") }
+    name.add(part.word.listed)
+  }
+
+  name
+}
+
+// `spellings` has one for each word.
+fn Printing.text(self, spellings: [Text]) -> Text {
+  var text = @prefixes.map(prefix => "nga{prefix.text()}").join("")
+  for at, part in @words {
+    if at > 0 {
+      text.add(
+        if part.printed_after is :hyphen(hyphen, end) { hyphen.text + end.text } else { " " }
+      )
+    }
+
+    text.add(part.digits.0.text)
+    for index, letter in spellings[at].char_list() {
+      if part.breaks.get(index - 1) is some(some(inside)) { text.add(inside.text()) }
+      text.push_char(letter)
+    }
+
+    text.add(part.digits.1.text)
+  }
+
+  text + @suffixes.map(suffix => "{suffix.text()}keke").join("")
+}
+
+fn Printing.spellings(self) -> List<Text> { @words.map(part => "{part.word.written}") }
+
+test "however a name is printed, it stays as written and the words around it are revised" (
+  printing: Printing,
+  style: Style,
+) {
+  name = printing.text(printing.spellings())
+  revised = if style is :macron { "ngā" } else { "ngaa" }
+
+  // A bracket and then an apostrophe can open a quotation, which lasts until the blank line.
+  expect_settled("nga {name}\n\nnga", "{revised} {name}\n\n{revised}", printing.listed(), style)
+}
+
+type Flaw = letter_before | letter_after | letter_inside | space_inside | no_capitals
+
+test "however it's printed, what isn't the name is treated as if no name were listed" (
+  drawn: Printing,
+  flaw: Flaw,
+  pick: Size,
+) {
+  var printing = drawn, spellings = drawn.spellings()
+  at = pick % spellings.size
+  word = spellings[at]
+  match flaw {
+    :letter_before => spellings[at] = "X{word}"
+    :letter_after => spellings[at] = "{word}x"
+    :letter_inside => spellings[at] = "{word[..1]}x{word[1..]}"
+    :space_inside => spellings[at] = "{word[..1]} {word[1..]}"
+    :no_capitals => spellings = spellings.map(spelling => spelling.lower_ascii())
+  }
+
+  // A break beside the flaw would make it an attachment, or the indent of the next line.
+  beside = if flaw is :letter_after { word.char_count() - 1 } else { 0 }
+  if edit printing.words[at].breaks.get(beside) is some(inside) { inside = none }
+
+  // Another word's last vowel could stand in for "a", and a name in lower case matches any case.
+  if printing.words[at].word is :a and flaw is not :no_capitals { return }
+  if flaw is :no_capitals and printing.listed().words().all(each => each[0] is 'a'..='z') { return }
+
+  text = printing.text(spellings)
+  expect run(text, printing.listed()) == run(text, "")
+}
+
+test "any name is protected as it's listed, and in any case if no word begins with a capital" (
+  picks: List<u8>,
+) {
+  pieces: List<Text> = [
+    "nga",
+    "Nga",
+    "a",
+    "ā",
+    "á",
+    "2",
+    " ",
+    ", ",
+    "-",
+    "\u{2010}",
+    "\u{ad}",
+    "'",
+    "ʻ",
+    ".",
+    "[",
+    "]",
+    "@",
+    "¨",
+  ]
+  name = "nga" + picks.map(pick => pieces[Int(pick) % pieces.size]).join("")
+  for listed in [name, name.replace("-", " ")] {
+    has_capital = Document(listed).tokens.any(token => token.word.starts_with_capital)
+    text: Text = if has_capital { listed } else { listed.lower_ascii() }
+    expect_settled(text, text, name)
+  }
 }
