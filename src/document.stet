@@ -20,12 +20,18 @@ pub fn is_word_char(c: Char) -> Bool {
       | :private_use
 }
 
-fn is_hyphen(c: Char) -> Bool { c is '-' | '\u{2010}' | '\u{2011}' | '\u{ad}' }
+pub fn is_hyphen(c: Char) -> Bool { c is '-' | '\u{2010}' | '\u{2011}' | '\u{ad}' }
+
+pub fn is_apostrophe(c: Char) -> Bool { c is '\'' | '’' | '‘' }
+
+pub fn is_bracket(c: Char) -> Bool { c is '[' | ']' }
 
 // Before a letter, these don't end a word, so w'are, ta[n]gata and maori.nz are one word each.
 fn is_connector(c: Char) -> Bool {
   is_hyphen(c)
-    or c is '\'' | '’' | '‘' | '[' | ']' | '.' | '@' | '_' | '+'
+    or is_apostrophe(c)
+    or is_bracket(c)
+    or c is '.' | '@' | '_' | '+'
     or unicode.category(c) is :format
 }
 
@@ -43,17 +49,18 @@ fn count_line_ends(chars: [Char]) -> Int {
   count
 }
 
-// If the character at `at` connects a word to more letters, returns where they start. A hyphen may
-// connect it to the next line.
+// Returns where a word would go on after the hyphen at `at`, which may be on the next line.
+fn after_hyphen(chars: [Char], at: Size) -> Size? {
+  var next = at + 1
+  while next < chars.size and chars[next].is_space() { next += 1 }
+  if next == at + 1 or count_line_ends(chars[at..next]) == 1 { next } else { none }
+}
+
+// If the character at `at` connects a word to more letters, returns where they start.
 fn continuation(chars: [Char], at: Size) -> Size? {
   if not is_connector(chars[at]) { return none }
 
-  var next = at + 1
-  if is_hyphen(chars[at]) {
-    while next < chars.size and chars[next].is_space() { next += 1 }
-    if next > at + 1 and count_line_ends(chars[at..next]) != 1 { return none }
-  }
-
+  next = if is_hyphen(chars[at]) { try after_hyphen(chars, at) } else { at + 1 }
   if unicode.is_letter(try chars.get(next)) { next } else { none }
 }
 
@@ -104,4 +111,28 @@ pub fn Document.text(self) -> Text {
 // Returns true if only spaces, with no blank line, separate this word from the previous one.
 pub fn Token.runs_on(self) -> Bool {
   @before.chars.all(c => c.is_space()) and count_line_ends(@before.char_list()) <= 1
+}
+
+// Returns true if a reader would take this token and the previous one for a single word, as in
+// Rau-[kawa] or [Toa].Ka. Two hyphens in a row are a dash, and several dots are an ellipsis.
+pub fn Token.is_joined(self) -> Bool {
+  if @before.chars.all(c => c.is_space()) { return false }
+
+  chars = @before.char_list().filter(c => not is_bracket(c))
+  var at = 0, marks = 0
+  while at < chars.size {
+    if is_hyphen(chars[at]) {
+      if chars.get(at + 1) is some(next) and is_hyphen(next) { return false }
+      at = after_hyphen(chars, at) else return false
+    } else if is_apostrophe(chars[at]) or chars[at] == '.' {
+      marks += 1
+      at += 1
+    } else if unicode.is_digit(chars[at]) {
+      at += 1
+    } else {
+      return false
+    }
+  }
+
+  marks <= 1
 }

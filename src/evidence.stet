@@ -1,8 +1,8 @@
 // What each word's surroundings, and any speaker, say about it.
 import ./answers { Answers, Choice }
-import ./document { Token }
+import ./document { Document, Token }
 import ./quotations { Quotations }
-import ./word_list { Name, Phrase, WordList }
+import ./word_list { Phrase, WordList }
 import ./words { Reading, Word }
 
 pub data Evidence {
@@ -25,12 +25,6 @@ fn is_written_as_phrase(phrase: Phrase, tokens: [Token], known: [Evidence]) -> B
   }
 }
 
-// A name that's listed with capitals has to keep one of them, so that Tane isn't taken for tane.
-fn is_written_as_name(name: Name, tokens: [Token]) -> Bool {
-  not name.capitals.has(true)
-    or any at, token in tokens { name.capitals[at] and token.word.starts_with_capital }
-}
-
 // A word of one letter, such as Ā, is in capitals only if the words beside it are.
 fn is_among_capitals(tokens: [Token], at: Size) -> Bool {
   word = tokens[at].word
@@ -43,29 +37,25 @@ fn is_among_capitals(tokens: [Token], at: Size) -> Bool {
 
 // Returns the evidence for each token.
 pub fn gather(
-  tokens: [Token],
+  text: Document,
   quoted: Quotations,
   list: WordList,
   answered: Answers,
 ) -> List<Evidence> {
-  claim result.size == tokens.size
-  claim every at, token in tokens {
+  claim result.size == text.tokens.size
+  claim every at, token in text.tokens {
     if quoted.covers(token.start) { result[at].is_protected }
   }
 
   // Each word gets the answer that was given for it, and no other.
   claim every at, known in result { known.answer == answered.get(at)?.choice }
 
+  tokens = text.tokens
+  is_in_name = list.names.cover(text)
   var found = List.filled_by(tokens.size, at => Evidence {
-    is_protected: quoted.covers(tokens[at].start),
+    is_protected: is_in_name[at] or quoted.covers(tokens[at].start),
     is_among_capitals: is_among_capitals(tokens, at),
     answer: answered.get(at)?.choice,
-  })
-
-  list.names.each_match(tokens, (name, start, end) => {
-    if is_written_as_name(name, tokens[start..end]) {
-      for at in start..end { found[at].is_protected = true }
-    }
   })
 
   list.phrases.each_match(tokens, (phrase, start, end) => {

@@ -85,6 +85,52 @@ test "a name has to be there in whole words, with one of its capitals" {
   expect outcome.uncertain == 6
 }
 
+test "a name is protected where brackets, digits and breaks come together" {
+  text = each(
+    "Ngati Rau-\n[kawa]",
+    "Ngati [Rau-]\nkawa",
+    "Ngati Rau[12]kawa",
+    "Ngati1 Ma[a]hanga2",
+    "nga-[Ngati Toa]-whanau",
+    "[Ngati Toa].Korero",
+    "nga-Ngati toa",
+    "Ngati.Toa",
+    "Ngati Toaʼs",
+  )
+
+  expect_settled("{text} nga", "{text} ngā")
+  expect_settled("1W]-\n[’]-\n[atua1840", "1W]-\n[’]-\n[atua1840", "W'atua")
+}
+
+test "a dash, an ellipsis, a space or a blank line joins nothing to a name" {
+  gap = each("--", "--\n", "—", "...", ". ", ".\n", "- ", " -\n", "-\n\n", "-1\n", "[1] ", "/")
+  expect_settled("nga{gap}Ngati Toa{gap}korero", "ngā{gap}Ngati Toa{gap}kōrero")
+  expect run("Ngati Rau{gap}kawa").text == "Ngāti Rau{gap}kawa"
+}
+
+test "only the first letter of a name's word counts as its capital" {
+  text = each("Nga-ngati toa", "ngati rau-Kawa", "ngati toa.Ka", "ngati [r]Aukawa")
+  expect run(text) == run(text, "")
+}
+
+test "a listed name's own digits, dots, apostrophes and marks have to be there" {
+  (name, printed, other) = each(
+    ("Ngati Okahu2", "Ngati O-kahu[2]", "Ngati Okahu"),
+    ("Ngati H.M", "Ngati H.[M]", "Ngati HM"),
+    ("Ngati W'atua", "Ngati W’-\natua", "Ngati W atua"),
+    ("Ngati Máta", "Ngati M-áta", "Ngati Ma-áta"),
+  )
+
+  expect_settled(printed, printed, name)
+  expect run(other, name) == run(other, "")
+}
+
+test "names that overlap are all protected, and a false start hides none" {
+  names = "Ngati Toa\nToa Whanau\nnga nga korero"
+  expect_settled("Ngati Ngati-\nToa Whanau", "Ngāti Ngati-\nToa Whanau", names)
+  expect_settled("nga nga n-ga korero", "ngā nga n-ga korero", names)
+}
+
 test "a sheet that asked about part of a name still works, and keeps its answers" {
   saved = """
     # Macron review
@@ -111,6 +157,15 @@ test "a sheet that asked about part of a name still works, and keeps its answers
   expect outcome.text == "Ka tae mai a Ngati Rau-\nkawa ki te kēkē.\n" and outcome.uncertain == 0
   expect outcome.sheet.contains("answer b61f353764ee909f: kēkē\n")
   expect outcome.sheet.contains("answer 5d72077dd244f770: keep\n")
+}
+
+test "an answer doesn't change a word of a broken name, and stays on the sheet" {
+  text = "Keke Rau-\nkawa"
+  saved = run(text, "").sheet.replace(":\n\n==", ": kēkē\n\n==")
+  expect run(text, "", saved).text == "Kēkē Rau-\nkawa"
+
+  outcome = run(text, "Keke Raukawa", saved)
+  expect outcome.text == text and outcome.sheet.ends_with(": kēkē\n")
 }
 
 // The tests below draw a name, and then print it in any of the ways that it may be found in a text.

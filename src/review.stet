@@ -32,7 +32,7 @@ fn one_pass(text: Str, last_sheet: Str, list: WordList, style: Style) -> Outcome
   quoted = Quotations(text)
   labels = passages.labels(original.tokens)
   answered = answers.parse(last_sheet, original.tokens, labels, list)
-  known = evidence.gather(original.tokens, quoted, list, answered)
+  known = evidence.gather(original, quoted, list, answered)
   revised = revision.revise(original, known, list, style)
 
   var changed = 0

@@ -34,7 +34,7 @@ const list_text = """
 fn revision_of(text: Str, style: Style) -> Revision {
   list = WordList.parse(list_text)
   original = Document(text)
-  revise(original, evidence.gather(original.tokens, Quotations(text), list, Map()), list, style)
+  revise(original, evidence.gather(original, Quotations(text), list, Map()), list, style)
 }
 
 fn revised(text: Str, style: Style = :macron) -> Text { revision_of(text, style).document.text() }

@@ -1,5 +1,5 @@
-// Looks up phrases and names by their bare words, so that a search costs no more when thousands of
-// them begin with "te".
+// Looks up phrases by their bare words, so that a search costs no more when thousands of them begin
+// with "te".
 import ./document { Token }
 
 // Each beginning of a sequence is a key too, which tells a search whether to read on.

@@ -1,6 +1,7 @@
 // The office's house style, approved words and phrases, and protected names.
 import unicode
-import ./document { Document }
+import ./document { Document, is_hyphen }
+import ./names { Names }
 import ./sequences { Sequences }
 import ./vowels { Style }
 import ./words { Reading, Word }
@@ -10,14 +11,11 @@ pub data Entry { reading: Reading, spelling: Text, meanings: List<Text> = [] }
 pub data PhraseWord { reading: Reading, runs_on: Bool }
 pub data Phrase { words: List<PhraseWord> }
 
-// For each word of a protected name or passage, whether it's listed with a capital.
-pub data Name { capitals: List<Bool> }
-
 pub type WordList {
   pub readonly style: Style,
   entries: Map<Text, List<Entry>> = Map(),  // By bare word. No reading is there twice.
   pub readonly phrases: Sequences<Phrase> = Sequences.new(),
-  pub readonly names: Sequences<Name> = Sequences.new(),
+  pub readonly names: Names = Names.new(),
 }
 
 pub table Problem | message: Str {
@@ -103,14 +101,15 @@ fn WordList.add_phrase(edit self, line: Str) {
   @phrases.add(phrase.words.map(word => word.reading.bare), phrase)
 }
 
-// A name that's listed with hyphens is also protected where a text has spaces in their place.
+// A listed hyphen divides words, as a space does. The spellings that keep some hyphens are added
+// too, since one whose only capitals come after them, as in a-Tara, matches in any case.
 fn WordList.add_name(edit self, line: Str) {
   name = line.cut('=').0.replace(words.join_sign, "")
-  for spelling in [name, name.replace("-", " ")] {
+  spaced = Text.from_chars(name.char_list().map(c => if is_hyphen(c) { ' ' } else { c }))
+  for spelling in Set.of([name, name.replace("-", " "), spaced]) {
     tokens = Document(spelling).tokens
     if tokens.is_empty() { fail Problem.no_name }
-    capitals = tokens.map(token => token.word.starts_with_capital)
-    @names.add(tokens.map(token => token.word.bare), Name { capitals })
+    @names.add(tokens)
   }
 }
 

@@ -49,11 +49,15 @@ data Run {
   capitals: List<Bool> = [],  // One for each sign.
 }
 
+// One character of a bare word. A vowel stands for its run, and has the case of its first letter.
+pub data BareChar { char: Char, is_capital: Bool = false, is_vowel: Bool = false }
+
 pub type Word {
   pub readonly written: Text,
   // The word in lower case, with each run as one plain letter. Māori, MAAORI and Mäori are all
   // "maori". Revising a word never changes this.
   pub readonly bare: Text,
+  pub readonly bare_chars: Frozen<List<BareChar>>,
   pub readonly starts_with_capital: Bool,
   pub readonly is_in_capitals: Bool,  // It has several letters, and none is in lower case.
   runs: List<Run>,
@@ -62,16 +66,20 @@ pub type Word {
 
 pub fn Word.new(written: Str) -> Word {
   letters = marks.letters_of(written)
-  var bare = "", runs = List<Run>(), between = ""
+  var bare_chars = List<BareChar>(), runs = List<Run>(), between = ""
   for letter in letters {
     vowel = vowel_of(letter) else {
-      bare.add(lookup_form(letter))
+      for char in lookup_form(letter).chars {
+        bare_chars.push(BareChar { char, is_capital: letter.is_capital })
+      }
+
       between.add(letter.written)
       continue
     }
 
     if not between.is_empty() or runs.last()?.vowel != vowel {
-      bare.add(vowel.name)
+      char = Char(vowel.name[0])
+      bare_chars.push(BareChar { char, is_capital: letter.is_capital, is_vowel: true })
       runs.push(Run { before: replace(edit between, ""), vowel })
     }
 
@@ -82,7 +90,8 @@ pub fn Word.new(written: Str) -> Word {
 
   Word {
     written,
-    bare,
+    bare: Text.from_chars(bare_chars.map(each => each.char)),
+    bare_chars: Frozen.of(bare_chars),
     starts_with_capital: letters.first()?.is_capital else false,
     is_in_capitals: letters.size > 1 and not written.chars.any(c => unicode.is_lower(c)),
     runs,
