@@ -1,5 +1,6 @@
 #!/bin/sh
-# Revises a text of a million words with a list of 30,000, and then revises the result.
+# Revises a text of a million words with a list of 30,000 words and 5,000 names, and then revises
+# the result.
 set -eu
 
 python3 - <<'PYTHON'
@@ -16,14 +17,17 @@ def spell(stem, vowel):
 approved = [spell(stem, long[stem[0][-1]]) for stem in stems]
 lines = ["style: macron", "[words]", "te", "keke", "kēkē", *approved, "[phrases]"]
 lines += [f"te {word}" for word in approved[:5000]] + ["te kēkē", "[protected]", "Te Maaka"]
+lines += [f"Te {word} Keke" for word in approved[:5000]]
 open("list", "w", encoding="utf-8").write("\n".join(lines))
 
 with open("text", "w", encoding="utf-8") as text, open("expected", "w", encoding="utf-8") as expected:
     for _ in range(50_000):
         picks = random.choices(range(len(stems)), k=13)
         old = [spell(stems[n], stems[n][0][-1] * random.choice([1, 2])) for n in picks]
-        text.write(f"te {' '.join(old)}, te keke, keke, Te Maaka “{old[0]}”\n")
-        expected.write(f"te {' '.join(approved[n] for n in picks)}, te kēkē, keke, Te Maaka “{old[0]}”\n")
+        first, second, third = map(str.title, stems[picks[0] % 5000])
+        name = f"Te-{first}-\n[{second}]{third} Keke1"
+        text.write(f"te {' '.join(old)}, te keke, keke, Te Maaka, {name} “{old[0]}”\n")
+        expected.write(f"te {' '.join(approved[n] for n in picks)}, te kēkē, keke, Te Maaka, {name} “{old[0]}”\n")
 PYTHON
 
 "$PROGRAM" text --words list --review sheet --out revised
