@@ -1,13 +1,11 @@
 # Notes
 
 ## Open questions
-- **Do a writer's own marks narrow a word's readings?** We take it that they do. With keke, kekē and kēkē approved, "keekee" can only be kēkē, so it's a clear case. But a missing mark proves nothing in these texts, so "kekee" could be kekē or kēkē, and goes to a speaker.
-- **Is every quotation protected, or only those that the office lists?** We protect both: whatever is in quotation marks, and any listed passage.
-- **What about English in a text?** The spec speaks only of Māori texts, so nothing guesses at a language. If tō is the only approved reading of "to", an English "to" becomes "tō" too. An office with bilingual texts should list "to" as a second reading, or protect the passage.
+None.
 
 ## Rules that must always hold
 1. A word with several approved readings changes only when an approved phrase or a speaker settles it.
-2. Protected names and quotations stay exactly as written.
+2. Protected names and quotations stay exactly as written. A name or passage does so wherever the printer broke its lines, and whatever is attached to it in the ways that README.md lists.
 3. Running the command on its own output changes nothing.
 4. Only the marking of long vowels changes, and only to a spelling that the office has approved.
 5. Two vowels that meet where word parts join never become one long vowel, and a long vowel that the writer marked is never shortened, unless a speaker says so.
@@ -16,13 +14,17 @@
 
 ## Other rules
 - Rule 3 holds for the same word list, style and review sheet. Without the sheet, a word that a speaker settled may be asked about again, or settled by a phrase.
-- A word that's joined by hyphens, apostrophes, dots or square brackets is looked up whole. One that's broken over a line's end is left as written, and reported as unlisted.
+- A writer's own marks narrow a word's readings. With keke, kekē and kēkē approved, "keekee" can only be kēkē. But a missing mark proves nothing, so "kekee" goes to a speaker.
+- Outside a protected name, a word that's joined by hyphens, apostrophes, dots or square brackets is looked up whole. One that's broken over a line's end is left as written, and reported as unlisted.
 - A letter with any other mark, such as ḵ or á, is a different letter, and has to be listed that way.
 - A phrase counts where every word's marks or answer allow it, and the text has punctuation or a blank line just where the phrase has punctuation. If phrases disagree about a word, a speaker decides, however long they are.
 - A vowel isn't doubled without a speaker if the result could be read as another approved word, as matā could be read as mata+a.
 - Doubled letters get no hyphen at a join, so whakaāhua becomes whakaaahua.
 - A revised word keeps its capitals, and gets precomposed macrons.
-- A protected name matches however its vowels are marked, and whatever lies between its words. If it's listed with capitals, the text has to have at least one of them, so Tane doesn't protect "tane". One in lower case matches any case.
+- A protected name matches however its vowels are marked, and whatever lies between its words. If it's listed with capitals, the text has to have at least one of them, so Tane doesn't protect "tane". One in lower case matches any case. Only the first letter of a name's word counts, and a name whose only capitals follow hyphens matches any case where the text has those hyphens.
+- The hyphens are -, U+2010, U+2011 and the soft hyphen. One line's end may follow, with spaces around it. A blank line, or a space with no line's end, ends the word.
+- Digits may lie inside a name's word, as a page number does in Rau[12]kawa, and they end a word too. A listed name's own digits, dots, brackets and apostrophes have to be in the text.
+- Ways of joining a word to a name may be combined, as in [Ngati Toa].Ka. A dash of two hyphens or an ellipsis joins nothing.
 - A quotation that's never closed is protected to the end of its paragraph, and one that's never opened from the start of its paragraph. Both are reported, as is one that spans paragraphs.
 - A single closing mark with no opening one is taken for an apostrophe, unless its paragraph has an earlier quotation in single marks, which then runs on to it.
 - An answer outranks phrases and the writer's marks, but not protection. It has to be "keep" or an approved reading of the same word, in either style.

@@ -48,6 +48,18 @@ A speaker writes a choice after `answer …:`, or after a group's `all:` to fill
 - `[protected]` has one name or passage on each line. Anything in quotation marks is protected too.
 - `#` begins a comment.
 
+## Protected names
+A listed name or passage stays exactly as written, and raises no question, in any of these cases or several together:
+- A word has a hyphen in it, with or without a line's end after it: Ngati Rau-kawa.
+- A word has an editor's square brackets in it: Ngati [Rau]kawa.
+- Hyphens and spaces stand for each other between its words: Te Whanau a-Apanui.
+- Digits are attached to a word, or letters are joined to either end by an apostrophe, hyphen, dot or square bracket: Ngati Toa1, Ngati Toa's. The whole joined word stays as written.
+
+The name has to be there in whole words, so Ngati Toa doesn't protect "Ngati Toanga", and Ngati Raukawa doesn't protect "Ngati Rau kawa".
+
+## English in a text
+Nothing guesses at a word's language. If tō is the only approved reading of "to", an English "to" becomes "tō" too, with no question. An office with bilingual texts can list "to" as a second reading, so that a speaker or a phrase decides, or put the English passage under `[protected]`. English in quotation marks is left alone already.
+
 NOTES.md has the finer rules.
 
 ## What's proved, checked and tested
@@ -60,4 +72,4 @@ It's also proved that written vowels never fit a reading that's shorter than the
 
 **Checked on every run:** a second run on the revised text and the new sheet would change neither. If it would, the program stops before it writes anything. The letters that Python returns are checked to make up the word.
 
-**Only tested:** splitting the text and joining it again, finding names, quotations and phrases, looking up readings, converting clear cases, capitals, and reading and writing the list and the sheet. Whole runs are compared with a separate model, and saving the sheet is tried under crashes and beside another run. A text of a million words takes about 7 seconds and 800 MB.
+**Only tested:** splitting the text and joining it again, finding names, quotations and phrases, looking up readings, converting clear cases, capitals, and reading and writing the list and the sheet. Whole runs are compared with a separate model, generated names are tried with breaks and attachments, and saving the sheet is tried under crashes and beside another run. A text of a million words takes about 7 seconds and 800 MB.
