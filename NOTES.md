@@ -28,5 +28,5 @@ None.
 - A quotation that's never closed is protected to the end of its paragraph, and one that's never opened from the start of its paragraph. Both are reported, as is one that spans paragraphs.
 - A single closing mark with no opening one is taken for an apostrophe, unless its paragraph has an earlier quotation in single marks, which then runs on to it.
 - An answer outranks phrases and the writer's marks, but not protection. It has to be "keep" or an approved reading of the same word, in either style.
-- An answer belongs to its word and the five words on each side. If those are edited, or a copy of the passage is added or removed, the run stops and names the answer's line. So does any answer or line that can't be understood.
+- An answer belongs to its word and the five words on each side. If those are edited, or a copy of the passage is added or removed, the run stops and names the answer's line. So does any answer or line that can't be understood, and an answer after "all" that has no question below it.
 - The sheet is saved before the revised text. Neither may replace an input, and a file that isn't a sheet is never taken for one.

@@ -17,6 +17,7 @@ pub type Answers = Map<Size, Answer>
 pub table Problem | message: Str {
   not_a_sheet     | "this isn't a review sheet, so it won't be overwritten"
   unreadable      | "expected an answer after the colon of an \"answer\" or \"all\" line"
+  stray_all       | "an \"all\" line has to be above the \"answer\" lines that it fills"
   lost_passage    | "the text no longer has this passage, so clear the answer to be asked again"
   not_approved    | "the answer has to be \"keep\", or an approved spelling of this word"
   contradicted    | "this passage has a different answer above"
@@ -25,28 +26,49 @@ pub table Problem | message: Str {
 pub data Mistake { line: Int, problem: Problem }
 pub data Mistakes { all: List<Mistake> }
 
+type Line =
+  | comment
+  | heading
+  | answer(label: Text, written: Text)
+  | for_all(written: Text)
+  | unreadable
+
+fn read_line(untrimmed: Str) -> Line {
+  line = unicode.trim(untrimmed)
+  if line.starts_with("==") { return :heading }
+  if line.is_empty() or line.starts_with("#") { return :comment }
+
+  (key, some(value)) = line.cut(':') else return :unreadable
+  if key.strip_prefix("answer ") is some(label) { return :answer(label, unicode.trim(value)) }
+  if key == "all" { :for_all(unicode.trim(value)) } else { :unreadable }
+}
+
+fn begins_with_question(lines: [Line]) -> Bool {
+  lines.first_where(line => line is not :comment | :unreadable) is some(:answer(_, _))
+}
+
 data Reply { line: Int, label: Text, written: Text }
 
 // Returns the answers that are filled in, counting the blanks that an "all" line fills.
-fn replies_in(lines: [Str], edit mistakes: List<Mistake>) -> List<Reply> {
+fn replies_in(lines: [Line], edit mistakes: List<Mistake>) -> List<Reply> {
   var replies = List<Reply>(), for_all = "", all_line = 0
-  for index, untrimmed in lines {
-    line = unicode.trim(untrimmed)
-    if line.starts_with("==") { for_all.clear() }
-    if line.is_empty() or line.starts_with("#") or line.starts_with("==") { continue }
-
-    (key, value) = line.cut(':')
-    match (key.strip_prefix("answer "), value.map(rest => unicode.trim(rest))) {
-      (some(label), some(written)) => if not written.is_empty() {
+  for index, line in lines {
+    match line {
+      :comment => {}
+      :heading => for_all.clear()
+      :answer(label, written) => if not written.is_empty() {
         replies.push(Reply { line: index + 1, label, written })
       } else if not for_all.is_empty() {
         replies.push(Reply { line: all_line, label, written: for_all })
       }
-      (none, some(written)) if key == "all" => {
+      :for_all(written) => {
         for_all = written
         all_line = index + 1
+        if not written.is_empty() and not begins_with_question(lines[index + 1..]) {
+          mistakes.push(Mistake { line: index + 1, problem: :stray_all })
+        }
       }
-      else => mistakes.push(Mistake { line: index + 1, problem: :unreadable })
+      :unreadable => mistakes.push(Mistake { line: index + 1, problem: :unreadable })
     }
   }
 
@@ -73,7 +95,7 @@ pub fn parse(sheet: Str, tokens: [Token], labels: [Text], list: WordList) -> Ans
   }
 
   var mistakes = List<Mistake>(), answers = Answers(), positions = Map<Text, Size>()
-  replies = replies_in(lines, edit mistakes)
+  replies = replies_in(lines.map(line => read_line(line)), edit mistakes)
   wanted = Set.of(replies.map(reply => reply.label))
   for at, label in labels {
     if wanted.has(label) { positions[label] = at }

@@ -112,6 +112,17 @@ test "an answer for all fills the blanks of its own group" {
   expect outcome.text == "kekē, keke, keke reka, kekē, mataa" and outcome.uncertain == 1
 }
 
+test "an answer for all that has no question below it stops the run" {
+  blank = filled("keke", [])
+  expect problems("keke", "{blank}all: kēkē\n{each("", blank)}") == [:stray_all]
+  expect problems("keke", blank.replace("\nanswer ", "\nall: kēkē\nall:\nanswer ")) == [:stray_all]
+  expect problems("keke", "{blank}all:\n").is_empty()
+}
+
+test "an answer for all may be overruled in every place" {
+  expect run("keke, keke", filled("keke, keke", ["kēkē", "kekē", "keep"])).text == "kekē, keke"
+}
+
 test "a speaker can tell a join from a long vowel, and overrule a writer's mark" {
   expect run("mataa", filled("mataa", ["matā"])).text == "matā"
   expect run("mataa", filled("mataa", [each("mata+a", "mataa")])).text == "mataa"
