@@ -126,6 +126,26 @@ pub fn Word.can_mean(self, reading: Reading) -> Bool {
     and every at, run in @runs { vowels.can_mean(run.signs, reading.runs[at]) }
 }
 
+// Returns the case of each letter, once the run is spelled as these vowels. It goes a vowel at a
+// time, so that the capital of NgāAriki stays where it is when the vowel before it is doubled.
+fn Run.capitals_as(self, lengths: [Length], style: Style, in_capitals: Bool) -> List<Bool> {
+  var capitals = List<Bool>(), at = 0
+  for done, length in lengths {
+    was_doubled = length is :long
+      and @signs.size - at > lengths.size - done
+      and @signs[at..at + 2] is [:plain, :plain]
+      and (@capitals[at] or not @capitals[at + 1])
+    capitals.push(@capitals.get(at) else in_capitals)
+    if length is :long and style is :double {
+      capitals.push(if was_doubled { @capitals[at + 1] } else { in_capitals })
+    }
+
+    at += if was_doubled { 2 } else { 1 }
+  }
+
+  capitals
+}
+
 // Returns the word with the reading's vowels. Each letter keeps its case, and one that's added is a
 // capital if `in_capitals` is set.
 pub fn Word.respelled(self, reading: Reading, style: Style, in_capitals: Bool) -> Word {
@@ -134,7 +154,12 @@ pub fn Word.respelled(self, reading: Reading, style: Style, in_capitals: Bool) -
   var written = "", runs = List<Run>()
   for at, run in @runs {
     signs = vowels.spell(reading.runs[at], style)
-    capitals = List.filled_by(signs.size, index => run.capitals.get(index) else in_capitals)
+    capitals = if signs == run.signs {
+      copy run.capitals
+    } else {
+      run.capitals_as(reading.runs[at], style, in_capitals)
+    }
+
     written.add(run.before)
     for index, sign in signs { written.add(letter_for(run.vowel, sign, capitals[index])) }
     runs.push(Run { ..run, signs, capitals })

@@ -21,6 +21,15 @@ test "capitals are kept" {
   expect respell("whakaAhua", "whakaāhua", :double) == "whakaAahua"
 }
 
+test "a capital at a join stays with its own vowel" {
+  expect respell("NgaaAriki", "ngā+ariki", :macron) == "NgāAriki"
+  expect respell(each("NgāAriki", "NgaAriki"), "ngā+ariki", :double) == "NgaaAriki"
+
+  written = "Ng{each("a", "aa", "ā", "ä")}{each("A", "Aa", "Ā", "Ä")}hua"
+  expect respell(written, "ngā+āhua", :macron) == "NgāĀhua"
+  expect respell(written, "ngā+āhua", :double) == "NgaaAahua"
+}
+
 test "vowels that meet at a join stay apart" {
   expect respell("whakaaro", "whaka+aro", each(Style.all)) == "whakaaro"
   expect respell(each("whakaahua", "whakaaahua"), "whaka+āhua", :macron) == "whakaāhua"
