@@ -62,9 +62,7 @@ fn judge(word: Word, known: Evidence, list: WordList, style: Style) -> Verdict {
   if readings.is_empty() { return :ask(:marks_disagree) }
 
   // In doubled letters, matā and mata+a are both "mataa", and then there's nothing to ask.
-  if readings.all(each => word.respelled(each, style, false).written == word.written) {
-    return :leave
-  }
+  if readings.all(each => word.is_spelled_as(each, style)) { return :leave }
 
   // Every phrase has to agree, however long it is. If one could outvote another, the revised text
   // might no longer fit the loser, and a second run could then settle words that the first didn't.
@@ -106,6 +104,11 @@ pub fn revise(original: Document, known: [Evidence], list: WordList, style: Styl
     }
   }
 
+  // **Only the marking of long vowels changes.**
+  claim every at, token in result.document.tokens {
+    token.word.differs_only_in_length(original.tokens[at].word)
+  }
+
   // A word that's put to a speaker isn't changed meanwhile.
   claim result.verdicts.size == original.tokens.size
   claim every at, token in result.document.tokens {
@@ -114,10 +117,21 @@ pub fn revise(original: Document, known: [Evidence], list: WordList, style: Styl
 
   var revised = Revision { document: original, verdicts: [] }
   for at, token in original.tokens {
+    invariant revised.verdicts.size == at and revised.document.tokens.size == original.tokens.size
+    invariant every later in at..original.tokens.size {
+      revised.document.tokens[later] == original.tokens[later]
+    }
+
+    invariant every done in 0..at {
+      if revised.verdicts[done] is :ask(_) {
+        revised.document.tokens[done] == original.tokens[done]
+      }
+    }
+
     verdict = judge(token.word, known[at], list, style)
-    if verdict is :spell_as(reading) {
+    if verdict is :spell_as(reading) and not token.word.is_spelled_as(reading, style) {
       word = token.word.respelled(reading, style, known[at].is_among_capitals)
-      if word.written != token.word.written { revised.document.tokens[at].word = Frozen.of(word) }
+      revised.document.tokens[at].word = Frozen.of(word)
     }
 
     revised.verdicts.push(verdict)

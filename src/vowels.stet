@@ -19,9 +19,40 @@ spec fn spoken_beats(lengths: [Length]) -> Int {
   lengths.sum(length => if length is :long { 2 } else { 1 })
 }
 
-// Returns true if a writer could have meant these spoken vowels. A short vowel is one plain letter.
-// A long one is a marked letter, two plain letters, or one plain letter that nobody marked.
+// A writer could have meant these spoken vowels. A short vowel is one plain letter. A long one is a
+// marked letter, two plain letters, or one plain letter that nobody marked.
+pub spec fn means(signs: [Sign], lengths: [Length]) -> Bool {
+  decreases lengths.size
+
+  last = lengths.last() else return signs.size == 0
+  earlier = lengths[..lengths.size - 1]
+  size = signs.size
+  (size >= 1 and (last is :long or signs[size - 1] is :plain) and means(signs[..size - 1], earlier))
+    or (size >= 2
+      and last is :long
+      and signs[size - 2] is :plain
+      and signs[size - 1] is :plain
+      and means(signs[..size - 2], earlier))
+}
+
+pub spec fn spelling(lengths: [Length], style: Style) -> [Sign] {
+  claim result.size >= lengths.size
+
+  last = lengths.last() else return []
+  earlier = spelling(lengths[..lengths.size - 1], style)
+  if last is :short { return earlier + [Sign.plain] }
+  if style is :macron { earlier + [Sign.marked] } else { earlier + [Sign.plain, Sign.plain] }
+}
+
+pub proof fn spelling_reads_back(lengths: [Length], style: Style) {
+  claim means(spelling(lengths, style), lengths)
+
+  if lengths.size > 0 { spelling_reads_back(lengths[..lengths.size - 1], style) }
+}
+
 pub fn can_mean(signs: [Sign], lengths: [Length]) -> Bool {
+  claim result == means(signs, lengths)
+
   // No length that the writer showed is lost, and no vowel is made up.
   claim if result {
     written_beats(signs) <= spoken_beats(lengths) and lengths.size <= signs.size
@@ -30,6 +61,7 @@ pub fn can_mean(signs: [Sign], lengths: [Length]) -> Bool {
   // `can_end[at]` says whether the first `at` letters can mean the vowels so far.
   var can_end = List.filled_by(signs.size + 1, at => at == 0)
   for done, length in lengths {
+    invariant every at in 0..can_end.size { can_end[at] == means(signs[..at], lengths[..done]) }
     invariant every at in 0..can_end.size {
       if can_end[at] {
         written_beats(signs[..at]) <= spoken_beats(lengths[..done]) and done <= at
@@ -51,6 +83,8 @@ pub fn can_mean(signs: [Sign], lengths: [Length]) -> Bool {
 }
 
 pub fn spell(lengths: [Length], style: Style) -> List<Sign> {
+  claim result == spelling(lengths, style)
+
   // Every beat is shown. With macrons each vowel has its own letter, so that two which meet at a
   // join stay two.
   claim written_beats(result) == spoken_beats(lengths)
@@ -64,7 +98,9 @@ pub fn spell(lengths: [Length], style: Style) -> List<Sign> {
   }
 
   var signs = List<Sign>()
-  for length in lengths {
+  for done, length in lengths {
+    invariant signs == spelling(lengths[..done], style)
+
     match (length, style) {
       (:short, _) => signs.push(:plain)
       (:long, :macron) => signs.push(:marked)

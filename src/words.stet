@@ -9,12 +9,12 @@ const length_marks: List<Text> = ["\u{304}", "\u{308}"]
 // In a word list, this shows where word parts join, as in whaka+aro.
 pub const join_sign = "+"
 
-table Vowel | capital: Str | long: Str | long_capital: Str {
-  a         | "A"          | "ā"       | "Ā"
-  e         | "E"          | "ē"       | "Ē"
-  i         | "I"          | "ī"       | "Ī"
-  o         | "O"          | "ō"       | "Ō"
-  u         | "U"          | "ū"       | "Ū"
+table Vowel | capital: Str | long: Str | long_capital: Str | dotted: Str | dotted_capital: Str {
+  a         | "A"          | "ā"       | "Ā"               | "ä"         | "Ä"
+  e         | "E"          | "ē"       | "Ē"               | "ë"         | "Ë"
+  i         | "I"          | "ī"       | "Ī"               | "ï"         | "Ï"
+  o         | "O"          | "ō"       | "Ō"               | "ö"         | "Ö"
+  u         | "U"          | "ū"       | "Ū"               | "ü"         | "Ü"
 }
 
 table letter_for(vowel: Vowel, sign: Sign, is_capital: Bool) -> Str {
@@ -22,6 +22,27 @@ table letter_for(vowel: Vowel, sign: Sign, is_capital: Bool) -> Str {
   _ | :plain  | true  => vowel.capital
   _ | :marked | false => vowel.long
   _ | :marked | true  => vowel.long_capital
+}
+
+// `written` is that letter, with its mark in any form that a text may use.
+spec fn stands_for(written: [u8], vowel: Vowel, sign: Sign, is_capital: Bool) -> Bool {
+  opaque
+
+  plain = letter_for(vowel, :plain, is_capital).bytes
+  if sign is :plain { return written == plain }
+  written == letter_for(vowel, :marked, is_capital)
+    or written == (if is_capital { vowel.dotted_capital } else { vowel.dotted })
+    or written == plain + "\u{304}"
+    or written == plain + "\u{308}"
+}
+
+fn is_form_of(written: Str, vowel: Vowel, sign: Sign, is_capital: Bool) -> Bool {
+  claim if result { stands_for(written, vowel, sign, is_capital) }
+
+  if written == letter_for(vowel, sign, is_capital) { return true }
+  if sign is :plain { return false }
+  if written == if is_capital { vowel.dotted_capital } else { vowel.dotted } { return true }
+  written.strip_prefix(letter_for(vowel, :plain, is_capital)) is some("\u{304}" | "\u{308}")
 }
 
 // A vowel with any other mark, such as á, counts as a different letter.
@@ -47,6 +68,39 @@ data Run {
   vowel: Vowel,
   signs: List<Sign> = [],
   capitals: List<Bool> = [],  // One for each sign.
+  is_standard: Bool = true,   // It has no dots, and no macron that's a character of its own.
+  letters: ProofOnly<List<Text>> = proof_only([]),
+}
+
+spec fn Run.text(self) -> [u8] { @before.bytes + @letters.flat_map(letter => letter.bytes) }
+
+// Its letters are all its own vowel, with the marks and the case that it records.
+spec fn Run.is_valid(self) -> Bool {
+  0 < @letters.size
+    and @signs.size == @letters.size
+    and @capitals.size == @letters.size
+    and every at, letter in @letters {
+      stands_for(letter, @vowel, @signs[at], @capitals[at])
+        and (not @is_standard or letter == letter_for(@vowel, @signs[at], @capitals[at]))
+    }
+}
+
+spec fn text_of(runs: [Run]) -> [u8] { runs.flat_map(run => run.text()) }
+
+fn Run.add(edit self, letter: Letter) {
+  proved require @is_valid() or (@letters.size == 0 and @signs.size == 0 and @capitals.size == 0)
+  claim @is_valid() and @text() == (old self).text() + letter.written.bytes
+
+  // A run's letters are the only ones that get replaced, so Python's word isn't taken for them.
+  sign = if letter.marks.is_empty() { Sign.plain } else { Sign.marked }
+  if not is_form_of(letter.written, @vowel, sign, letter.is_capital) {
+    panic("marks.py took another letter for a vowel")
+  }
+
+  if letter.written != letter_for(@vowel, sign, letter.is_capital) { @is_standard = false }
+  @signs.push(sign)
+  @capitals.push(letter.is_capital)
+  @letters = proof_only(@letters + [letter.written])
 }
 
 // One character of a bare word. A vowel stands for its run, and has the case of its first letter.
@@ -63,11 +117,18 @@ pub type Word {
   runs: List<Run>,
   ending: Text,  // What's written after the last run.
 }
+  claim @written == text_of(@runs) + @ending.bytes
+  claim every run in @runs { run.is_valid() }
 
 pub fn Word.new(written: Str) -> Word {
+  claim result.written == written
+
   letters = marks.letters_of(written)
   var bare_chars = List<BareChar>(), runs = List<Run>(), between = ""
-  for letter in letters {
+  for done, letter in letters {
+    invariant text_of(runs) + between.bytes == marks.text_of(letters[..done])
+    invariant every run in runs { run.is_valid() }
+
     vowel = vowel_of(letter) else {
       for char in lookup_form(letter).chars {
         bare_chars.push(BareChar { char, is_capital: letter.is_capital })
@@ -83,9 +144,7 @@ pub fn Word.new(written: Str) -> Word {
       runs.push(Run { before: replace(edit between, ""), vowel })
     }
 
-    edit run = runs[runs.size - 1]
-    run.signs.push(if letter.marks.is_empty() { :plain } else { :marked })
-    run.capitals.push(letter.is_capital)
+    runs[runs.size - 1].add(letter)
   }
 
   Word {
@@ -100,7 +159,8 @@ pub fn Word.new(written: Str) -> Word {
 }
 
 // One way to say a word: the spoken vowels of each of its runs.
-pub data Reading { bare: Text, runs: List<List<Length>> }
+pub type Reading { pub readonly bare: Text, runs: List<List<Length>> }
+  claim every lengths in @runs { lengths.size > 0 }
 
 // Reads a spelling that shows every long vowel in the given style, and may have join signs. Returns
 // none if it doesn't settle every vowel.
@@ -120,7 +180,16 @@ pub fn Reading.shown_by(spelling: Str, style: Style) -> Reading? {
   if joined.runs.size == runs.size { Reading { bare: joined.bare, runs } } else { none }
 }
 
+// The writer could have meant this reading, given the marks that the word has.
+pub spec fn Word.means(self, reading: Reading) -> Bool {
+  @bare == reading.bare
+    and @runs.size == reading.runs.size
+    and every at, run in @runs { vowels.means(run.signs, reading.runs[at]) }
+}
+
 pub fn Word.can_mean(self, reading: Reading) -> Bool {
+  claim result == @means(reading)
+
   @bare == reading.bare
     and @runs.size == reading.runs.size
     and every at, run in @runs { vowels.can_mean(run.signs, reading.runs[at]) }
@@ -129,8 +198,14 @@ pub fn Word.can_mean(self, reading: Reading) -> Bool {
 // Returns the case of each letter, once the run is spelled as these vowels. It goes a vowel at a
 // time, so that the capital of NgāAriki stays where it is when the vowel before it is doubled.
 fn Run.capitals_as(self, lengths: [Length], style: Style, in_capitals: Bool) -> List<Bool> {
+  claim result.size == vowels.spelling(lengths, style).size
+  claim if lengths.size > 0 and @capitals.size > 0 { result[0] == @capitals[0] }
+
   var capitals = List<Bool>(), at = 0
   for done, length in lengths {
+    invariant capitals.size == vowels.spelling(lengths[..done], style).size
+    invariant if done == 0 { at == 0 } else { @capitals.size == 0 or capitals[0] == @capitals[0] }
+
     was_doubled = length is :long
       and @signs.size - at > lengths.size - done
       and @signs[at..at + 2] is [:plain, :plain]
@@ -146,23 +221,83 @@ fn Run.capitals_as(self, lengths: [Length], style: Style, in_capitals: Bool) -> 
   capitals
 }
 
+fn Run.respelled(
+  self,
+  lengths: [Length],
+  style: Style,
+  in_capitals: Bool,
+  edit written: Text,
+) -> Run {
+  proved require @is_valid() and lengths.size > 0
+  claim written == (old written).bytes + result.text()
+  claim result.is_valid() and result.is_standard and result.signs == vowels.spelling(lengths, style)
+  claim result.before == @before and result.vowel == @vowel and result.capitals[0] == @capitals[0]
+
+  signs = vowels.spell(lengths, style)
+  capitals = if signs == @signs {
+    copy @capitals
+  } else {
+    @capitals_as(lengths, style, in_capitals)
+  }
+
+  var letters: ProofOnly<List<Text>> = proof_only([])
+  written.add(@before)
+  for at, sign in signs {
+    invariant letters.size == at
+    invariant every done, letter in letters {
+      letter == letter_for(@vowel, signs[done], capitals[done])
+    }
+
+    invariant written
+      == (old written).bytes + @before.bytes + letters.flat_map(letter => letter.bytes)
+
+    letter = letter_for(@vowel, sign, capitals[at])
+    written.add(letter)
+    letters = proof_only(letters + [letter])
+  }
+
+  Run { before: @before, vowel: @vowel, signs, capitals, letters }
+}
+
+// The two are the same text, but for how many letters each run of a vowel has, and their marks.
+// Each run begins in the same case.
+pub spec fn Word.differs_only_in_length(self, other: Word) -> Bool {
+  @bare == other.bare
+    and @ending == other.ending
+    and @runs.size == other.runs.size
+    and every at, run in @runs {
+      run.before == other.runs[at].before
+        and run.vowel == other.runs[at].vowel
+        and run.capitals.first() == other.runs[at].capitals.first()
+    }
+}
+
+// The word shows exactly this reading's vowels, in this style.
+pub spec fn Word.shows(self, reading: Reading, style: Style) -> Bool {
+  @bare == reading.bare and @runs.size == reading.runs.size and every at, run in @runs {
+    run.is_standard and run.signs == vowels.spelling(reading.runs[at], style)
+  }
+}
+
+pub fn Word.is_spelled_as(self, reading: Reading, style: Style) -> Bool {
+  claim result == @shows(reading, style)
+
+  @bare == reading.bare and @runs.size == reading.runs.size and every at, run in @runs {
+    run.is_standard and run.signs == vowels.spell(reading.runs[at], style)
+  }
+}
+
 // Returns the word with the reading's vowels. Each letter keeps its case, and one that's added is a
 // capital if `in_capitals` is set.
 pub fn Word.respelled(self, reading: Reading, style: Style, in_capitals: Bool) -> Word {
   require reading.bare == @bare and reading.runs.size == @runs.size
+  claim result.differs_only_in_length(self) and result.shows(reading, style)
 
   var written = "", runs = List<Run>()
   for at, run in @runs {
-    signs = vowels.spell(reading.runs[at], style)
-    capitals = if signs == run.signs {
-      copy run.capitals
-    } else {
-      run.capitals_as(reading.runs[at], style, in_capitals)
-    }
+    invariant runs.size == at and written == text_of(runs)
 
-    written.add(run.before)
-    for index, sign in signs { written.add(letter_for(run.vowel, sign, capitals[index])) }
-    runs.push(Run { ..run, signs, capitals })
+    runs.push(run.respelled(reading.runs[at], style, in_capitals, edit written))
   }
 
   Word { ..self, written: written + @ending, runs }

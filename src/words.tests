@@ -50,3 +50,21 @@ test "a tribe's other marks and apostrophes are kept as written" {
   expect not Word("Kai").can_mean(reading("ḵāi"))
   expect not Word("Máori").can_mean(reading("māori"))
 }
+
+test "every vowel is read and written in each of its forms" {
+  forms = each("aāäAĀÄ", "eēëEĒË", "iīïIĪÏ", "oōöOŌÖ", "uūüUŪÜ").char_list()
+  at = each(0, 3)
+  plain = forms[at]
+  written = each(
+    "{plain}",
+    "{plain}{plain}",
+    "{plain}\u{304}",
+    "{plain}\u{308}",
+    "{forms[at + 1]}",
+    "{forms[at + 2]}",
+  )
+  expect respell(written, "{forms[1]}", :macron) == "{forms[at + 1]}"
+  expect respell("K{written}", "k{forms[1]}", :double) == "K{plain}{plain}"
+  expect Word(written).is_spelled_as(reading("{forms[1]}"), :macron)
+    == (written == "{forms[at + 1]}")
+}
