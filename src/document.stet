@@ -11,6 +11,13 @@ pub data Token {
 
 pub data Document { tokens: List<Token>, ending: Text }
 
+pub spec fn text_of(tokens: [Token]) -> [u8] {
+  tokens.flat_map(token => token.before.bytes + token.word.written.bytes)
+}
+
+// The text is this document's words, and what lies between them, in order.
+pub spec fn Document.spells(self, text: [u8]) -> Bool { text == text_of(@tokens) + @ending.bytes }
+
 // Besides letters and digits, this takes in what bad scans and old fonts leave in place of a marked
 // vowel. Otherwise the halves of "Ma¨ori" would each be revised as a word.
 pub fn is_word_char(c: Char) -> Bool {
@@ -51,6 +58,8 @@ fn count_line_ends(chars: [Char]) -> Int {
 
 // Returns where a word would go on after the hyphen at `at`, which may be on the next line.
 fn after_hyphen(chars: [Char], at: Size) -> Size? {
+  claim if result is some(next) { next > at }
+
   var next = at + 1
   while next < chars.size and chars[next].is_space() { next += 1 }
   if next == at + 1 or count_line_ends(chars[at..next]) == 1 { next } else { none }
@@ -65,6 +74,8 @@ fn continuation(chars: [Char], at: Size) -> Size? {
 }
 
 fn end_of_word(chars: [Char], start: Size) -> Size {
+  claim if start <= chars.size { start <= result <= chars.size }
+
   var end = start
   while end < chars.size {
     end = if is_word_char(chars[end]) { end + 1 } else { continuation(chars, end) else break }
@@ -73,11 +84,32 @@ fn end_of_word(chars: [Char], start: Size) -> Size {
   end
 }
 
+spec fn encodes(text: [u8], chars: [Char]) -> Bool {
+  opaque
+
+  is_utf8(text) and utf8_chars(text) == chars.map(c => Int(u32(c)))
+}
+
+proof fn encodes_more(text: [u8], more: [u8], chars: [Char], start: Int, end: Int) {
+  require 0 <= start <= end <= chars.size
+  require encodes(text, chars[..start]), encodes(more, chars[start..end])
+  claim encodes(text + more, chars[..end])
+
+  utf8_join(text, more)
+  utf8_chars_join(text, more)
+}
+
 pub fn Document.new(text: Str) -> Document {
+  claim result.spells(text)
+
   chars = text.char_list()
   var tokens = List<Token>(), line = 1, at = 0, previous_end = 0
   var seen = Map<Text, Frozen<Word>>()  // Python is asked about each spelling only once.
   while at < chars.size {
+    invariant 0 <= previous_end <= at <= chars.size
+    invariant encodes(text_of(tokens), chars[..previous_end])
+    invariant every written, word in seen { word.written == written }
+
     if not is_word_char(chars[at]) {
       at += 1
       continue
@@ -90,17 +122,29 @@ pub fn Document.new(text: Str) -> Document {
     written = Text.from_chars(chars[start..at])
     word = seen.get_or_insert_by(written, () => Frozen.of(Word(written)))
     line += count_line_ends(chars[previous_end..start])
-    tokens.push(Token { before: Text.from_chars(chars[previous_end..start]), word, start, line })
+    before = Text.from_chars(chars[previous_end..start])
+    proof encodes_more(text_of(tokens), before, chars, previous_end, start)
+    proof encodes_more(text_of(tokens) + before.bytes, written, chars, start, at)
+    spec longer = text_of(tokens) + before.bytes + written.bytes
+    tokens.push(Token { before, word, start, line })
+    prove text_of(tokens) == longer
     line += count_line_ends(chars[start..at])
     previous_end = at
   }
 
-  Document { tokens, ending: Text.from_chars(chars[previous_end..]) }
+  ending = Text.from_chars(chars[previous_end..])
+  proof encodes_more(text_of(tokens), ending, chars, previous_end, chars.size)
+  proof utf8_back(text_of(tokens) + ending.bytes, text)
+  Document { tokens, ending }
 }
 
 pub fn Document.text(self) -> Text {
+  claim @spells(result)
+
   var text = ""
-  for token in @tokens {
+  for at, token in @tokens {
+    invariant text == text_of(@tokens[..at])
+
     text.add(token.before)
     text.add(token.word.written)
   }
