@@ -152,10 +152,12 @@ pub fn Document.text(self) -> Text {
   text + @ending
 }
 
-// Returns true if only spaces, with no blank line, separate this word from the previous one.
-pub fn Token.runs_on(self) -> Bool {
-  @before.chars.all(c => c.is_space()) and count_line_ends(@before.char_list()) <= 1
+// Returns true if it has only spaces, and no blank line.
+pub fn is_only_space(gap: Str) -> Bool {
+  gap.chars.all(c => c.is_space()) and count_line_ends(gap.char_list()) <= 1
 }
+
+pub fn Token.runs_on(self) -> Bool { is_only_space(@before) }
 
 // Returns true if a reader would take this token and the previous one for a single word, as in
 // Rau-[kawa] or [Toa].Ka. Two hyphens in a row are a dash, and several dots are an ellipsis.

@@ -1,8 +1,9 @@
 // What each word's surroundings, and any speaker, say about it.
 import ./answers { Answers, Choice }
 import ./document { Document, Token }
+import ./phrases { Phrase, Phrases }
 import ./quotations { Quotations }
-import ./word_list { Phrase, WordList }
+import ./word_list { WordList }
 import ./words { Reading, Word }
 
 pub data Evidence {
@@ -13,16 +14,134 @@ pub data Evidence {
 }
 
 // A speaker's answer counts in place of the word's own marks.
-fn allows(word: Word, answer: Choice?, reading: Reading) -> Bool {
-  if answer is some(choice) { choice == :reading(reading) } else { word.can_mean(reading) }
+pub spec fn allows(word: Word, answer: Choice?, reading: Reading) -> Bool {
+  if answer is some(choice) { choice == :reading(reading) } else { word.means(reading) }
 }
 
-// Every word has to allow the phrase, and punctuation has to fall where the phrase has some.
-fn is_written_as_phrase(phrase: Phrase, tokens: [Token], known: [Evidence]) -> Bool {
-  every at, part in phrase.words {
-    allows(tokens[at].word, known[at].answer, part.reading)
-      and (at == 0 or tokens[at].runs_on() == part.runs_on)
+// Every word allows the phrase, and punctuation falls just where the phrase has some.
+pub spec fn occurs(phrase: Phrase, tokens: [Token], answered: Answers, start: Int) -> Bool {
+  phrase.has_words_at(tokens, start) and every at, part in phrase.words {
+    allows(tokens[start + at].word, answered.get(start + at)?.choice, part.reading)
+      and (at == 0 or document.is_only_space(tokens[start + at].before) == part.runs_on)
   }
+}
+
+// The word at `at` is in an approved phrase, which reads it this way.
+pub spec fn phrase_reads(
+  approved: Phrases,
+  tokens: [Token],
+  answered: Answers,
+  at: Int,
+  reading: Reading,
+) -> Bool {
+  any phrase in approved.all {
+    any start in 0..=at {
+      occurs(phrase, tokens, answered, start)
+        and at - start < phrase.words.size
+        and phrase.words[at - start].reading == reading
+    }
+  }
+}
+
+fn is_written_at(phrase: Phrase, tokens: [Token], answered: Answers, start: Size) -> Bool {
+  claim result == occurs(phrase, tokens, answered, start)
+
+  if phrase.words.size > tokens.size - start { return false }
+  for at, part in phrase.words {
+    token = tokens[start + at]
+    is_allowed = if answered.get(start + at) is some(answer) {
+      token.word.bare == part.reading.bare and answer.choice == :reading(part.reading)
+    } else {
+      token.word.can_mean(part.reading)
+    }
+
+    if not is_allowed or (at > 0 and token.runs_on() != part.runs_on) { return false }
+  }
+
+  true
+}
+
+spec fn is_noted(phrase: Phrase, readings: [List<Reading>], start: Int) -> Bool {
+  0 <= start <= readings.size - phrase.words.size and every at in start..start + phrase.words.size {
+    readings[at].has(phrase.words[at - start].reading)
+  }
+}
+
+fn note(phrase: Phrase, edit readings: [List<Reading>], start: Size) {
+  require start + phrase.words.size <= readings.size
+  claim is_noted(phrase, readings, start)
+  claim every at, earlier in old readings {
+    every reading in earlier { readings[at].has(reading) }
+  }
+
+  claim every at, earlier in old readings {
+    if words.are_distinct(earlier) { words.are_distinct(readings[at]) }
+  }
+
+  claim every at, noted in readings {
+    every reading in noted {
+      (old readings)[at].has(reading)
+        or (start <= at < start + phrase.words.size and phrase.words[at - start].reading == reading)
+    }
+  }
+
+  for at, part in phrase.words { readings[start + at].push_unique(part.reading) }
+}
+
+// Returns, for each token, what the phrases that it's in read it as.
+fn read_phrases(approved: Phrases, tokens: [Token], answered: Answers) -> List<List<Reading>> {
+  claim result.size == tokens.size
+  claim every noted in result { words.are_distinct(noted) }
+  claim every at, noted in result {
+    every reading in noted { phrase_reads(approved, tokens, answered, at, reading) }
+  }
+
+  claim every at, noted in result {
+    every reading: Reading {
+      if phrase_reads(approved, tokens, answered, at, reading) { noted.has(reading) }
+    }
+  }
+
+  var readings = List.filled(tokens.size, List<Reading>())
+  for start in 0..tokens.size {
+    invariant readings.size == tokens.size
+    invariant every noted in readings { words.are_distinct(noted) }
+    invariant every at, noted in readings {
+      every reading in noted { phrase_reads(approved, tokens, answered, at, reading) }
+    }
+
+    invariant every phrase in approved.all {
+      every earlier in 0..start {
+        if occurs(phrase, tokens, answered, earlier) { is_noted(phrase, readings, earlier) }
+      }
+    }
+
+    ids = approved.beginning_at(tokens, start)
+    for done, id in ids {
+      invariant readings.size == tokens.size
+      invariant every noted in readings { words.are_distinct(noted) }
+      invariant every at, noted in readings {
+        every reading in noted { phrase_reads(approved, tokens, answered, at, reading) }
+      }
+
+      invariant every phrase in approved.all {
+        every earlier in 0..start {
+          if occurs(phrase, tokens, answered, earlier) { is_noted(phrase, readings, earlier) }
+        }
+      }
+
+      invariant every tried, phrase in approved.all {
+        if ids[..done].has(tried) and occurs(phrase, tokens, answered, start) {
+          is_noted(phrase, readings, start)
+        }
+      }
+
+      phrase = approved.all[id]
+      if is_written_at(phrase, tokens, answered, start) { note(phrase, edit readings, start) }
+    }
+  }
+
+  readings
 }
 
 // A word of one letter, such as Ā, is in capitals only if the words beside it are.
@@ -50,19 +169,22 @@ pub fn gather(
   // Each word gets the answer that was given for it, and no other.
   claim every at, known in result { known.answer == answered.get(at)?.choice }
 
+  // **A word's phrase readings are those of the approved phrases that it's really in, and all of
+  // them.**
+  claim every at, known in result {
+    words.are_distinct(known.phrase_readings) and every reading: Reading {
+      known.phrase_readings.has(reading)
+        == phrase_reads(list.phrases, text.tokens, answered, at, reading)
+    }
+  }
+
   tokens = text.tokens
   is_in_name = list.names.cover(text)
-  var found = List.filled_by(tokens.size, at => Evidence {
+  phrase_readings = read_phrases(list.phrases, tokens, answered)
+  List.filled_by(tokens.size, at => Evidence {
     is_protected: is_in_name[at] or quoted.covers(tokens[at].start),
     is_among_capitals: is_among_capitals(tokens, at),
     answer: answered.get(at)?.choice,
+    phrase_readings: phrase_readings[at],
   })
-
-  list.phrases.each_match(tokens, (phrase, start, end) => {
-    if is_written_as_phrase(phrase, tokens[start..end], found[start..end]) {
-      for at, part in phrase.words { found[start + at].phrase_readings.push_unique(part.reading) }
-    }
-  })
-
-  found
 }

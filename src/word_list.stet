@@ -2,21 +2,36 @@
 import unicode
 import ./document { Document, is_hyphen }
 import ./names { Names }
-import ./sequences { Sequences }
+import ./phrases { Phrase, PhraseWord, Phrases }
 import ./vowels { Style }
 import ./words { Reading, Word }
 
 pub data Entry { reading: Reading, spelling: Text, meanings: List<Text> = [] }
 
-pub data PhraseWord { reading: Reading, runs_on: Bool }
-pub data Phrase { words: List<PhraseWord> }
+// By bare word.
+type Entries = Map<Text, List<Entry>>
+
+spec fn has_reading(entries: Entries, reading: Reading) -> Bool {
+  entries.get(reading.bare) is some(alike) and any entry in alike { entry.reading == reading }
+}
+
+spec fn has_no_repeats(entries: [Entry]) -> Bool {
+  every at, entry in entries {
+    every earlier in 0..at { entries[earlier].reading != entry.reading }
+  }
+}
 
 pub type WordList {
   pub readonly style: Style,
-  entries: Map<Text, List<Entry>> = Map(),  // By bare word. No reading is there twice.
-  pub readonly phrases: Sequences<Phrase> = Sequences.new(),
+  entries: Entries = Map(),
+  pub readonly phrases: Phrases = Phrases.new(),
   pub readonly names: Names = Names.new(),
 }
+  claim every _, alike in @entries { has_no_repeats(alike) }
+  // A phrase has only approved words.
+  claim every phrase in @phrases.all {
+    every part in phrase.words { has_reading(@entries, part.reading) }
+  }
 
 pub table Problem | message: Str {
   no_style        | "the list has to begin with \"style: macron\" or \"style: double\""
@@ -98,7 +113,7 @@ fn WordList.add_phrase(edit self, line: Str) {
     phrase.words.push(PhraseWord { reading, runs_on: token.runs_on() })
   }
 
-  @phrases.add(phrase.words.map(word => word.reading.bare), phrase)
+  @phrases.add(phrase)
 }
 
 // A listed hyphen divides words, as a space does. The spellings that keep some hyphens are added
@@ -116,11 +131,26 @@ fn WordList.add_name(edit self, line: Str) {
 // Returns the approved words that differ from this one only in the length of their vowels.
 pub fn WordList.entries_for(self, bare: Str) -> [Entry] { @entries.get(bare) else [] }
 
+pub spec fn WordList.has(self, reading: Reading) -> Bool { has_reading(@entries, reading) }
+
+// The reading is approved, and the word may have it, given the marks that it has already.
+pub spec fn WordList.offers(self, word: Word, reading: Reading) -> Bool {
+  @has(reading) and word.means(reading)
+}
+
 pub fn WordList.approves(self, reading: Reading) -> Bool {
+  claim result == @has(reading)
+
   @entries_for(reading.bare).any(entry => entry.reading == reading)
 }
 
-// Returns the approved readings that the word may have, given the marks that it has already.
 pub fn WordList.readings_of(self, word: Word) -> List<Reading> {
+  claim every reading in result { @offers(word, reading) }
+  claim every reading: Reading {
+    if @offers(word, reading) { result.has(reading) }
+  }
+
+  claim words.are_distinct(result)
+
   @entries_for(word.bare).map(entry => entry.reading).filter(reading => word.can_mean(reading))
 }

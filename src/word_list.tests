@@ -30,9 +30,12 @@ test "a list may have comments, Windows line ends and its sections in any order"
 test "phrases are found by their bare words, even where they overlap" {
   list = WordList.parse("style: macron\n[words]\nte\nrā\nnei\n[phrases]\nte rā\nte rā nei\nrā nei")
   var found = List<(Int, Int)>()
-  list.phrases.each_match(Document("te TE Raa nei te").tokens, (_, start, end) => {
-    found.push((start, end))
-  })
+  tokens = Document("te TE Raa nei te").tokens
+  for start in 0..tokens.size {
+    for id in list.phrases.beginning_at(tokens, start) {
+      found.push((start, start + list.phrases.all[id].words.size))
+    }
+  }
 
   expect found == [(1, 3), (1, 4), (2, 4)]
 }
@@ -49,6 +52,7 @@ test "a mistake is reported with its line" {
     ("[words]\nte rā", Problem.not_one_word),
     ("[words]\n= sun", Problem.not_one_word),
     ("[words]\nwhakaaahua", Problem.unclear_vowels),
+    ("[phrases]\nwhakaaahua te", Problem.unclear_vowels),
     ("[phrases]\nte", Problem.short_phrase),
     ("[phrases]\nte raa\n[words]\nte\nra", Problem.unapproved_word),
     ("[protected]\n1840", Problem.no_name),

@@ -162,6 +162,12 @@ pub fn Word.new(written: Str) -> Word {
 pub type Reading { pub readonly bare: Text, runs: List<List<Length>> }
   claim every lengths in @runs { lengths.size > 0 }
 
+pub spec fn are_distinct(readings: [Reading]) -> Bool {
+  every at, reading in readings {
+    every earlier in 0..at { readings[earlier] != reading }
+  }
+}
+
 // Reads a spelling that shows every long vowel in the given style, and may have join signs. Returns
 // none if it doesn't settle every vowel.
 pub fn Reading.shown_by(spelling: Str, style: Style) -> Reading? {
