@@ -13,6 +13,12 @@ pub data Evidence {
   phrase_readings: List<Reading> = [],  // What each approved phrase that it's in reads it as.
 }
 
+// Unless a speaker has answered, phrases only choose among the readings that the word may have.
+pub spec fn Evidence.suits(self, word: Word, list: WordList) -> Bool {
+  words.are_distinct(@phrase_readings)
+    and (@answer is not none or every reading in @phrase_readings { list.offers(word, reading) })
+}
+
 // A speaker's answer counts in place of the word's own marks.
 pub spec fn allows(word: Word, answer: Choice?, reading: Reading) -> Bool {
   if answer is some(choice) { choice == :reading(reading) } else { word.means(reading) }
@@ -177,6 +183,8 @@ pub fn gather(
         == phrase_reads(list.phrases, text.tokens, answered, at, reading)
     }
   }
+
+  claim every at, known in result { known.suits(text.tokens[at].word, list) }
 
   tokens = text.tokens
   is_in_name = list.names.cover(text)

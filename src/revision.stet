@@ -30,7 +30,80 @@ spec fn is_unsettled(known: Evidence) -> Bool {
   known.answer is none and known.phrase_readings.size != 1
 }
 
+// The word's phrases agree on this reading, or else it has no other. And once it's spelled that
+// way, it can't be taken for anything that it couldn't have been before.
+pub spec fn is_clear(
+  word: Word,
+  known: Evidence,
+  list: WordList,
+  style: Style,
+  reading: Reading,
+) -> Bool {
+  list.offers(word, reading)
+    and (every other in known.phrase_readings { other == reading })
+    and (known.phrase_readings.size > 0 or every other: Reading {
+      if list.offers(word, other) { other == reading }
+    })
+    and every other: Reading {
+      if list.has(other) and reading.looks_like(other, style) { word.means(other) }
+    }
+}
+
+pub spec fn is_settled_as(
+  word: Word,
+  known: Evidence,
+  list: WordList,
+  style: Style,
+  reading: Reading,
+) -> Bool {
+  if known.is_protected { return false }
+  if known.answer is some(choice) {
+    choice == :reading(reading)
+  } else {
+    is_clear(word, known, list, style, reading)
+  }
+}
+
+// It has an approved reading, and whichever one is meant, it's spelled right already.
+pub spec fn is_right(word: Word, list: WordList, style: Style) -> Bool {
+  (any reading: Reading { list.offers(word, reading) }) and every reading: Reading {
+    if list.offers(word, reading) { word.shows(reading, style) }
+  }
+}
+
+pub spec fn is_uncertain(word: Word, known: Evidence, list: WordList, style: Style) -> Bool {
+  not known.is_protected
+    and known.answer is none
+    and not is_right(word, list, style)
+    and every reading: Reading { not is_clear(word, known, list, style, reading) }
+}
+
+// A settled word ends up in its reading's spelling, and a word changes for no other reason.
+pub spec fn is_revised_to(
+  word: Word,
+  known: Evidence,
+  list: WordList,
+  style: Style,
+  revised: Word,
+) -> Bool {
+  (every reading: Reading {
+    if is_settled_as(word, known, list, style, reading) { revised.shows(reading, style) }
+  })
+    and (revised == word or any reading: Reading {
+      is_settled_as(word, known, list, style, reading) and not word.shows(reading, style)
+    })
+}
+
 fn judge(word: Word, known: Evidence, list: WordList, style: Style) -> Verdict {
+  proved require known.suits(word, list)
+  claim if result is :spell_as(reading) { is_settled_as(word, known, list, style, reading) }
+  claim every reading: Reading {
+    if is_settled_as(word, known, list, style, reading) {
+      result == :spell_as(reading) or (result is :leave and word.shows(reading, style))
+    }
+  }
+
+  claim (result is :ask(_)) == is_uncertain(word, known, list, style)
   claim if known.is_protected { result is :leave }
   claim if is_ambiguous(word, list) and is_unsettled(known) { result is not :spell_as(_) }
 
@@ -64,17 +137,38 @@ fn judge(word: Word, known: Evidence, list: WordList, style: Style) -> Verdict {
   // In doubled letters, matā and mata+a are both "mataa", and then there's nothing to ask.
   if readings.all(each => word.is_spelled_as(each, style)) { return :leave }
 
+  prove if known.phrase_readings.size > 1 { known.phrase_readings[0] != known.phrase_readings[1] }
+  prove if readings.size > 1 {
+    readings[0] != readings[1] and list.offers(word, readings[1])
+  }
+
+  prove list.offers(word, readings[0]) and not is_right(word, list, style)
+
   // Every phrase has to agree, however long it is. If one could outvote another, the revised text
   // might no longer fit the loser, and a second run could then settle words that the first didn't.
   if known.phrase_readings.size > 1 { return :ask(:phrases_disagree) }
   if known.phrase_readings.is_empty() and readings.size > 1 { return :ask(:several_readings) }
   reading = known.phrase_readings.first() else readings[0]
+  prove list.offers(word, reading)
+  prove every other: Reading {
+    if is_clear(word, known, list, style, other) { other == reading }
+  }
 
   // Doubling the vowel of matā would blur it with mata+a, and a later run would read it that way.
-  later_readings = list.readings_of(word.respelled(reading, style, false))
+  later = word.respelled(reading, style, false)
+  proof words.what_a_spelling_means(later, reading, style)
+  later_readings = list.readings_of(later)
   if later_readings.all(each => readings.has(each)) {
+    prove every other: Reading {
+      if list.has(other) and reading.looks_like(other, style) {
+        list.offers(later, other) and readings.has(other) and word.means(other)
+      }
+    }
+
+    prove is_clear(word, known, list, style, reading)
     :spell_as(reading)
   } else {
+    prove not is_clear(word, known, list, style, reading)
     :ask(:look_alike)
   }
 }
@@ -86,6 +180,7 @@ pub data Revision {
 
 pub fn revise(original: Document, known: [Evidence], list: WordList, style: Style) -> Revision {
   require known.size == original.tokens.size
+  proved require every at, token in original.tokens { known[at].suits(token.word, list) }
 
   // No word is added or dropped, and nothing between the words changes.
   claim result.document.tokens.size == original.tokens.size
@@ -115,6 +210,15 @@ pub fn revise(original: Document, known: [Evidence], list: WordList, style: Styl
     if result.verdicts[at] is :ask(_) { token.word.written == original.tokens[at].word.written }
   }
 
+  // **Every clear case is converted, and a speaker is asked about just the uncertain words.**
+  claim every at, token in original.tokens {
+    is_revised_to(token.word, known[at], list, style, result.document.tokens[at].word)
+  }
+
+  claim every at, token in original.tokens {
+    (result.verdicts[at] is :ask(_)) == is_uncertain(token.word, known[at], list, style)
+  }
+
   var revised = Revision { document: original, verdicts: [] }
   for at, token in original.tokens {
     invariant revised.verdicts.size == at and revised.document.tokens.size == original.tokens.size
@@ -126,6 +230,21 @@ pub fn revise(original: Document, known: [Evidence], list: WordList, style: Styl
       if revised.verdicts[done] is :ask(_) {
         revised.document.tokens[done] == original.tokens[done]
       }
+    }
+
+    invariant every done in 0..at {
+      is_revised_to(
+        original.tokens[done].word,
+        known[done],
+        list,
+        style,
+        revised.document.tokens[done].word,
+      )
+    }
+
+    invariant every done in 0..at {
+      (revised.verdicts[done] is :ask(_))
+        == is_uncertain(original.tokens[done].word, known[done], list, style)
     }
 
     verdict = judge(token.word, known[at], list, style)

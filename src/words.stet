@@ -285,6 +285,25 @@ pub spec fn Word.shows(self, reading: Reading, style: Style) -> Bool {
   }
 }
 
+// Spelled in this style, it could be read as the other.
+pub spec fn Reading.looks_like(self, other: Reading, style: Style) -> Bool {
+  @bare == other.bare and @runs.size == other.runs.size and every at, lengths in @runs {
+    vowels.means(vowels.spelling(lengths, style), other.runs[at])
+  }
+}
+
+pub proof fn what_a_spelling_means(word: Word, reading: Reading, style: Style) {
+  require word.shows(reading, style)
+  claim word.means(reading)
+  claim every other: Reading { word.means(other) == reading.looks_like(other, style) }
+
+  prove every lengths in reading.runs {
+    vowels.means(vowels.spelling(lengths, style), lengths)
+  } by {
+    vowels.spelling_reads_back(lengths, style)
+  }
+}
+
 pub fn Word.is_spelled_as(self, reading: Reading, style: Style) -> Bool {
   claim result == @shows(reading, style)
 
