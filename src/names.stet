@@ -1,5 +1,7 @@
 // Finds protected names and passages. A name's words needn't be the text's tokens: Ngati-Toa's is
 // one token, and Rau-[kawa] is two. So the search reads a character at a time.
+part proofs/names
+
 import unicode
 import ./document { Document, Token, is_apostrophe, is_bracket, is_hyphen }
 import ./words { BareChar }
@@ -16,8 +18,27 @@ data Node {
 
 const root: Size = 0
 
+type Edges = Map<(Size, Step), Size>
+
+// A name as it's listed, and the nodes that its steps lead through.
+pub spec data Name { words: List<Token>, path: List<Size> }
+
+spec fn letter_steps(letters: [BareChar]) -> [Step] {
+  range_list(0, letters.size).map(at => step_for(letters[at], at == 0))
+}
+
+spec fn steps_of(name: [Token]) -> [Step] {
+  name.flat_map(token => letter_steps(token.word.bare_chars) + [Step.word_end])
+}
+
 // Names share their beginnings, so a search costs no more when thousands of them begin with "te".
-pub type Names { nodes: List<Node> = [Node {}], edges: Map<(Size, Step), Size> = Map() }
+pub type Names {
+  nodes: List<Node> = [Node {}],
+  edges: Edges = Map(),
+  pub readonly listed: ProofOnly<List<Name>> = proof_only([]),
+}
+  claim is_trie(@nodes, @edges)
+  claim every name in @listed { leads_to_name(@nodes, @edges, name) }
 
 pub fn Names.new() -> Names { Names {} }
 
@@ -25,22 +46,43 @@ fn usual_form(c: Char) -> Char {
   if is_hyphen(c) { '-' } else if is_apostrophe(c) { '\'' } else { c }
 }
 
-pub fn Names.add(edit self, tokens: [Token]) {
-  var node = root
-  for token in tokens {
-    for at, letter in token.word.bare_chars {
-      c = usual_form(letter.char)
-      node = @extend(node, if at == 0 and letter.is_capital { :capital(c) } else { :plain(c) })
-    }
+fn step_for(letter: BareChar, is_first: Bool) -> Step {
+  c = usual_form(letter.char)
+  if is_first and letter.is_capital { :capital(c) } else { :plain(c) }
+}
 
-    node = @extend(node, :word_end)
+pub fn Names.add(edit self, tokens: [Token]) {
+  claim @listed.map(name => name.words) == (old @listed).map(name => name.words) + [tokens]
+
+  var steps = List<Step>()
+  for done, token in tokens {
+    invariant steps == steps_of(tokens[..done])
+
+    letters = token.word.bare_chars
+    word = List.filled_by(letters.size, at => step_for(letters[at], at == 0))
+    prove word == letter_steps(letters)
+    steps.extend(word)
+    steps.push(:word_end)
+  }
+
+  var node = root
+  spec var path: List<Size> = [root]
+  for done, step in steps {
+    invariant is_path(@edges, steps[..done], path) and path[done] == node and @listed == old @listed
+
+    node = @extend(node, step)
+    spec path += [node]
   }
 
   @nodes[node].is_name = true
+  @listed = proof_only(@listed + [Name { words: tokens, path }])
 }
 
 // Returns the node that the step leads to, adding it if it's new.
 fn Names.extend(edit self, from: Size, step: Step) -> Size {
+  claim @edges.get((from, step)) == result and @listed == old @listed
+  claim every edge, to in old @edges { @edges.get(edge) == to }
+
   if @edges.get((from, step)) is some(known) { return known }
 
   has_capital = @nodes[from].has_capital
@@ -77,68 +119,240 @@ fn role_between_words(c: Char, is_joined: Bool) -> Role {
   if may_interrupt { :divides_or_interrupts } else { :divides }
 }
 
+// A character of the text. A name that begins at it begins in token `first`, and one that ends at
+// it ends before token `end`.
+data Symbol { letter: BareChar, role: Role, first: Size, end: Size }
+
+fn in_word(letter: BareChar, at: Size, next: Size) -> Symbol {
+  Symbol { letter, role: role_in_word(letter.char), first: at, end: next }
+}
+
+// It lies before the token at `at`, or after the last one.
+fn between_words(char: Char, at: Size, is_joined: Bool) -> Symbol {
+  Symbol {
+    letter: BareChar { char },
+    role: role_between_words(char, is_joined),
+    first: at,
+    end: at,
+  }
+}
+
+spec fn gap_symbols(gap: Str, at: Size, is_joined: Bool) -> [Symbol] {
+  gap.chars.remaining().map(char => between_words(char, at, is_joined))
+}
+
+spec fn word_symbols(letters: [BareChar], at: Size, next: Size) -> [Symbol] {
+  letters.map(letter => in_word(letter, at, next))
+}
+
+// The text up to the end of its first `count` words.
+spec fn symbols_up_to(text: Document, count: Size) -> [Symbol] {
+  require count <= text.tokens.size
+
+  if count == 0 { return [] }
+  token = text.tokens[count - 1]
+  symbols_up_to(text, count - 1)
+    + gap_symbols(token.before, count - 1, token.is_joined())
+    + word_symbols(token.word.bare_chars, count - 1, count)
+}
+
+spec fn symbols_of(text: Document) -> [Symbol] {
+  count = text.tokens.size
+  symbols_up_to(text, count)
+    + gap_symbols(text.ending, count, false)
+    + [between_words(' ', count, false)]
+}
+
+// This is none between words.
+spec fn last_letter(steps: [Step]) -> Char? {
+  if steps.last() is some(:plain(c) | :capital(c)) { c } else { none }
+}
+
+spec fn can_take(last: Char?, step: Step, symbol: Symbol) -> Bool {
+  match step {
+    :plain(c) => usual_form(symbol.letter.char) == c
+    :capital(c) => usual_form(symbol.letter.char) == c and last is none
+    :word_end => symbol.role is not :nothing and last is not none
+  }
+}
+
+spec fn can_skip(last: Char?, symbol: Symbol) -> Bool {
+  if last is none { return symbol.role is not :nothing }
+  symbol.role is :divides_or_interrupts
+    or (symbol.letter.is_vowel and last == usual_form(symbol.letter.char))
+}
+
+spec fn keeps_capital(step: Step, symbol: Symbol) -> Bool {
+  step is :capital(_) and symbol.letter.is_capital
+}
+
+// The symbols are these steps in order, with only what may be skipped after each.
+spec fn is_printing(steps: [Step], symbols: [Symbol], needs_capital: Bool) -> Bool {
+  decreases symbols.size
+
+  symbol = symbols.last() else return steps.size == 0 and not needs_capital
+  step = steps.last() else return false
+  earlier = symbols[..symbols.size - 1]
+  earlier_steps = steps[..steps.size - 1]
+  (can_skip(last_letter(steps), symbol) and is_printing(steps, earlier, needs_capital))
+    or (can_take(last_letter(earlier_steps), step, symbol)
+      and is_printing(earlier_steps, earlier, needs_capital and not keeps_capital(step, symbol)))
+}
+
+spec fn may_begin_at(symbols: [Symbol], at: Int) -> Bool {
+  at == 0 or (symbols.get(at - 1) is some(previous) and previous.role is not :nothing)
+}
+
+spec fn has_capital_step(steps: [Step]) -> Bool {
+  any step in steps { step is :capital(_) }
+}
+
+// The name begins at `from`, and `to` is what ends its last word.
+spec fn is_printed_at(steps: [Step], symbols: [Symbol], from: Int, to: Int) -> Bool {
+  0 <= from <= to < symbols.size
+    and steps.last() is some(:word_end)
+    and may_begin_at(symbols, from)
+    and is_printing(steps[..steps.size - 1], symbols[from..to], has_capital_step(steps))
+    and can_take(last_letter(steps[..steps.size - 1]), :word_end, symbols[to])
+}
+
+// The token at `at` has part of a listed name in it, however that's broken or joined.
+pub spec fn Names.reach(self, text: Document, at: Int) -> Bool {
+  opaque
+
+  symbols = symbols_of(text)
+  any name in @listed {
+    any to in 0..symbols.size {
+      any from in 0..=to {
+        is_printed_at(steps_of(name.words), symbols, from, to)
+          and symbols[from].first <= at < symbols[to].end
+      }
+    }
+  }
+}
+
 // One way to read the latest characters as the beginning of a name.
 data Attempt { node: Size, kept_capital: Bool }
 
+// Each has the token where it began.
+type Attempts = Map<Attempt, Size>
+
+// Where two attempts become the same, the one that began first covers the other.
+fn keep(edit attempts: Attempts, attempt: Attempt, start: Size) {
+  claim holds(attempts, attempt, start) and holds_all(attempts, old attempts)
+
+  edit earliest = attempts.get_or_insert(attempt, start)
+  earliest = min(earliest, start)
+}
+
+// Adds to `next` each way that the attempt can go on, and covers any name that it completes.
+fn Names.advance(
+  self,
+  attempt: Attempt,
+  start: Size,
+  symbol: Symbol,
+  edit next: Attempts,
+  edit covered: [Bool],
+) {
+  claim has_advanced(self, attempt, start, symbol, next, covered)
+  claim holds_all(next, old next) and covers_all(covered, old covered)
+
+  Symbol { letter, role, end, .. } = symbol
+  c = usual_form(letter.char)
+  if @edges.get((attempt.node, :plain(c))) is some(node) {
+    keep(edit next, Attempt { ..attempt, node }, start)
+  }
+
+  last = @nodes[attempt.node].last else {
+    if @edges.get((attempt.node, :capital(c))) is some(node) {
+      kept_capital = attempt.kept_capital or letter.is_capital
+      keep(edit next, Attempt { node, kept_capital }, start)
+    }
+
+    if role is not :nothing and attempt.node != root { keep(edit next, attempt, start) }
+    return
+  }
+
+  // A vowel only comes twice where its run was interrupted, as in Ma-ahanga.
+  if role is :divides_or_interrupts or (letter.is_vowel and c == last) {
+    keep(edit next, attempt, start)
+  }
+
+  if role is not :nothing and @edges.get((attempt.node, :word_end)) is some(node) {
+    keep(edit next, Attempt { ..attempt, node }, start)
+
+    // A name that's listed with capitals has to keep one, so that Tane isn't taken for tane.
+    if @nodes[node].is_name and (attempt.kept_capital or not @nodes[node].has_capital) {
+      for at in start..end { covered[at] = true }
+    }
+  }
+}
+
 // A hyphen can be read in three ways, so the search follows all attempts at once.
 type Search {
-  // Each has the token where it began. They're in that order, so where two become the same, the
-  // one that's kept covers the other.
-  attempts: Map<Attempt, Size> = Map(),
-  spare: Map<Attempt, Size> = Map(),
+  attempts: Attempts = Map(),
+  spare: Attempts = Map(),
   may_begin: Bool = true,
   covered: List<Bool>,  // One for each token.
+  seen: ProofOnly<List<Symbol>> = proof_only([]),
 }
 
-// A name that begins at this character begins in token `first`. One that ends here ends before
-// token `end`.
-fn Search.read(edit self, names: Names, letter: BareChar, role: Role, first: Size, end: Size) {
-  if replace(edit @may_begin, role is not :nothing) {
-    @attempts[Attempt { node: root, kept_capital: false }] = first
+fn Search.read(edit self, names: Names, symbol: Symbol) {
+  proved require @misses_nothing(names)
+  claim @misses_nothing(names)
+    and @seen == old @seen + [symbol]
+    and @covered.size == old @covered.size
+
+  spec earlier = self
+  @seen = proof_only(@seen + [symbol])
+  if replace(edit @may_begin, symbol.role is not :nothing) {
+    keep(edit @attempts, Attempt { node: root, kept_capital: false }, symbol.first)
   }
 
-  if @attempts.is_empty() { return }
-
-  c = usual_form(letter.char)
-  edit next = @spare
-  for attempt, start in @attempts {
-    if names.edges.get((attempt.node, :plain(c))) is some(node) {
-      _ = next.get_or_insert(Attempt { ..attempt, node }, start)
-    }
-
-    last = names.nodes[attempt.node].last else {
-      if names.edges.get((attempt.node, :capital(c))) is some(node) {
-        kept_capital = attempt.kept_capital or letter.is_capital
-        _ = next.get_or_insert(Attempt { node, kept_capital }, start)
+  spec begun = @attempts
+  if not @attempts.is_empty() {
+    for attempt, start in @attempts {
+      invariant covers_all(@covered, earlier.covered)
+      invariant every done, from in @attempts {
+        _rest.has(done) or has_advanced(names, done, from, symbol, @spare, @covered)
       }
 
-      if role is not :nothing and attempt.node != root { _ = next.get_or_insert(attempt, start) }
-      continue
+      names.advance(attempt, start, symbol, edit @spare, edit @covered)
     }
 
-    // A vowel only comes twice where its run was interrupted, as in Ma-ahanga.
-    if role is :divides_or_interrupts or (letter.is_vowel and c == last) {
-      _ = next.get_or_insert(attempt, start)
-    }
-
-    if role is not :nothing and names.edges.get((attempt.node, :word_end)) is some(node) {
-      _ = next.get_or_insert(Attempt { ..attempt, node }, start)
-
-      // A name that's listed with capitals has to keep one, so that Tane isn't taken for tane.
-      if names.nodes[node].is_name and (attempt.kept_capital or not names.nodes[node].has_capital) {
-        for at in start..end { @covered[at] = true }
-      }
-    }
+    swap(edit @attempts, edit @spare)
+    @spare.clear()
   }
 
-  swap(edit @attempts, edit @spare)
-  @spare.clear()
+  proof one_more_symbol(names, earlier, begun, symbol, self)
 }
 
-// Reads what lies before the token at `at`, or after the last one.
-fn Search.read_between(edit self, names: Names, text: Str, at: Size, is_joined: Bool) {
-  for char in text.chars {
-    @read(names, BareChar { char }, role_between_words(char, is_joined), at, at)
+fn Search.read_between(edit self, names: Names, gap: Str, at: Size, is_joined: Bool) {
+  proved require @misses_nothing(names)
+  claim @misses_nothing(names)
+    and @seen == old @seen + gap_symbols(gap, at, is_joined)
+    and @covered.size == old @covered.size
+
+  for char in gap.chars {
+    invariant @misses_nothing(names)
+    invariant @seen + gap_symbols(_rest, at, is_joined)
+      == old @seen + gap_symbols(gap, at, is_joined)
+
+    @read(names, between_words(char, at, is_joined))
+  }
+}
+
+fn Search.read_word(edit self, names: Names, letters: [BareChar], at: Size, next: Size) {
+  proved require @misses_nothing(names)
+  claim @misses_nothing(names)
+    and @seen == old @seen + word_symbols(letters, at, next)
+    and @covered.size == old @covered.size
+
+  for done, letter in letters {
+    invariant @misses_nothing(names)
+      and @seen == old @seen + word_symbols(letters[..done], at, next)
+
+    @read(names, in_word(letter, at, next))
   }
 }
 
@@ -146,25 +360,59 @@ fn Search.read_between(edit self, names: Names, text: Str, at: Size, is_joined: 
 pub fn Names.cover(self, text: Document) -> List<Bool> {
   claim result.size == text.tokens.size
 
+  // **No listed name is missed,** and a word that's joined to one is covered with it.
+  claim every at, is_covered in result {
+    if @reach(text, at) { is_covered }
+  }
+
+  claim every at in 1..result.size {
+    if text.tokens[at].is_joined() { result[at] == result[at - 1] }
+  }
+
   tokens = text.tokens
   is_joined = tokens.map(token => token.is_joined())
   var search = Search { covered: List.filled(tokens.size, false) }
   for at, token in tokens {
+    invariant search.misses_nothing(self) and search.seen == symbols_up_to(text, at)
+
     search.read_between(self, token.before, at, is_joined[at])
-    for letter in token.word.bare_chars {
-      search.read(self, letter, role_in_word(letter.char), at, at + 1)
-    }
+    search.read_word(self, token.word.bare_chars, at, at + 1)
   }
 
   // The space ends a name that's last in the text.
-  search.read_between(self, "{text.ending} ", tokens.size, false)
+  search.read_between(self, text.ending, tokens.size, false)
+  search.read(self, between_words(' ', tokens.size, false))
+  prove every at, is_covered in search.covered {
+    if @reach(text, at) { is_covered }
+  }
 
-  var covered = take search.covered
-  for at in 1..tokens.size {
+  spread(take search.covered, is_joined)
+}
+
+fn spread(take covered: List<Bool>, is_joined: [Bool]) -> List<Bool> {
+  require covered.size == is_joined.size
+  claim covers_all(result, covered)
+  claim every at in 1..result.size {
+    if is_joined[at] { result[at] == result[at - 1] }
+  }
+
+  for at in 1..covered.size {
+    invariant covers_all(covered, old covered)
+    invariant every done in 1..min(at, covered.size) {
+      if is_joined[done] and covered[done - 1] { covered[done] }
+    }
+
     if is_joined[at] and covered[at - 1] { covered[at] = true }
   }
 
-  for at in reverse 1..tokens.size {
+  for at in reverse 1..covered.size {
+    invariant covers_all(covered, old covered)
+    invariant every each in 1..covered.size {
+      if is_joined[each] and (covered[each - 1] or each >= at) {
+        covered[each] == covered[each - 1]
+      }
+    }
+
     if is_joined[at] and covered[at] { covered[at - 1] = true }
   }
 
