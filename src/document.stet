@@ -18,6 +18,10 @@ pub spec fn text_of(tokens: [Token]) -> [u8] {
 // The text is this document's words, and what lies between them, in order.
 pub spec fn Document.spells(self, text: [u8]) -> Bool { text == text_of(@tokens) + @ending.bytes }
 
+pub spec fn are_apart(tokens: [Token]) -> Bool {
+  every at in 1..tokens.size { tokens[at].before.size > 0 }
+}
+
 // Besides letters and digits, this takes in what bad scans and old fonts leave in place of a marked
 // vowel. Otherwise the halves of "Ma¨ori" would each be revised as a word.
 pub fn is_word_char(c: Char) -> Bool {
@@ -75,6 +79,7 @@ fn continuation(chars: [Char], at: Size) -> Size? {
 
 fn end_of_word(chars: [Char], start: Size) -> Size {
   claim if start <= chars.size { start <= result <= chars.size }
+  claim if result < chars.size { not is_word_char(chars[result]) }
 
   var end = start
   while end < chars.size {
@@ -101,6 +106,7 @@ proof fn encodes_more(text: [u8], more: [u8], chars: [Char], start: Int, end: In
 
 pub fn Document.new(text: Str) -> Document {
   claim result.spells(text)
+  claim are_apart(result.tokens)
 
   chars = text.char_list()
   var tokens = List<Token>(), line = 1, at = 0, previous_end = 0
@@ -108,6 +114,10 @@ pub fn Document.new(text: Str) -> Document {
   while at < chars.size {
     invariant 0 <= previous_end <= at <= chars.size
     invariant encodes(text_of(tokens), chars[..previous_end])
+    invariant are_apart(tokens)
+    invariant tokens.is_empty()
+      or previous_end == chars.size
+      or not is_word_char(chars[previous_end])
     invariant every written, word in seen { word.written == written }
 
     if not is_word_char(chars[at]) {

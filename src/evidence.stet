@@ -172,6 +172,13 @@ pub fn gather(
     if quoted.covers(token.start) { result[at].is_protected }
   }
 
+  claim every at, known in result {
+    if list.names.reach(text, at)
+        or (document.are_apart(text.tokens) and list.names.have_whole_word(text.tokens, at)) {
+      known.is_protected
+    }
+  }
+
   // Each word gets the answer that was given for it, and no other.
   claim every at, known in result { known.answer == answered.get(at)?.choice }
 

@@ -1,6 +1,6 @@
 // Finds protected names and passages. A name's words needn't be the text's tokens: Ngati-Toa's is
 // one token, and Rau-[kawa] is two. So the search reads a character at a time.
-part proofs/names
+part proofs/names, proofs/whole_names
 
 import unicode
 import ./document { Document, Token, is_apostrophe, is_bracket, is_hyphen }
@@ -231,6 +231,36 @@ pub spec fn Names.reach(self, text: Document, at: Int) -> Bool {
   }
 }
 
+spec fn is_same_word(listed: Token, written: Token) -> Bool {
+  letters = listed.word.bare_chars
+  0 < letters.size
+    and letters.size == written.word.bare_chars.size
+    and every at, letter in letters {
+      usual_form(letter.char) == usual_form(written.word.bare_chars[at].char)
+    }
+}
+
+spec fn is_capitalized(token: Token) -> Bool {
+  token.word.bare_chars.first() is some(letter) and letter.is_capital
+}
+
+// The text has the name word for word from `start` on, with one of its capitals if it has any. This
+// says nothing of steps or roles, so it doesn't share a mistake in those.
+pub spec fn stands_whole_at(name: [Token], tokens: [Token], start: Int) -> Bool {
+  0 <= start <= tokens.size - name.size
+    and (every at, word in name { is_same_word(word, tokens[start + at]) })
+    and ((every word in name { not is_capitalized(word) })
+      or any at, word in name { is_capitalized(word) and is_capitalized(tokens[start + at]) })
+}
+
+pub spec fn Names.have_whole_word(self, tokens: [Token], at: Int) -> Bool {
+  any name in @listed {
+    any start in 0..=at {
+      stands_whole_at(name.words, tokens, start) and at < start + name.words.size
+    }
+  }
+}
+
 // One way to read the latest characters as the beginning of a name.
 data Attempt { node: Size, kept_capital: Bool }
 
@@ -367,6 +397,12 @@ pub fn Names.cover(self, text: Document) -> List<Bool> {
 
   claim every at in 1..result.size {
     if text.tokens[at].is_joined() { result[at] == result[at - 1] }
+  }
+
+  claim every at, is_covered in result {
+    if document.are_apart(text.tokens) and @have_whole_word(text.tokens, at) { is_covered }
+  } by {
+    whole_words_are_reached(self, text, at)
   }
 
   tokens = text.tokens
