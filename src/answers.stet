@@ -26,7 +26,7 @@ pub table Problem | message: Str {
 pub data Mistake { line: Int, problem: Problem }
 pub data Mistakes { all: List<Mistake> }
 
-type Line =
+pub type Line =
   | comment
   | heading
   | answer(label: Text, written: Text)
@@ -43,16 +43,104 @@ fn read_line(untrimmed: Str) -> Line {
   if key == "all" { :for_all(unicode.trim(value)) } else { :unreadable }
 }
 
+pub fn read_lines(sheet: Str) -> List<Line> {
+  sheet.trim_prefix("\u{feff}").lines().map(line => read_line(line))
+}
+
+// What an "all" line gives to a blank that comes after these lines.
+spec fn answer_for_all(lines: [Line]) -> [u8] {
+  last = lines.last() else return ""
+  match last {
+    :for_all(written) => written
+    :heading => ""
+    else => answer_for_all(lines[..lines.size - 1])
+  }
+}
+
+// What the speaker answered on this line, which is empty if it has no answer.
+pub spec fn reply_at(lines: [Line], index: Int) -> [u8] {
+  some(:answer(_, written)) = lines.get(index) else return ""
+  if written.size > 0 { written } else { answer_for_all(lines[..index]) }
+}
+
+pub spec fn is_about(line: Line, labels: [Text], at: Int) -> Bool {
+  line is :answer(label, _) and labels.get(at) == label
+}
+
+// Each answer on the sheet went to a word with its label, and no word got any other.
+pub spec fn are_read_from(answered: Answers, lines: [Line], labels: [Text]) -> Bool {
+  (every index, line in lines {
+    if reply_at(lines, index).size > 0 {
+      any at, _ in answered { is_about(line, labels, at) }
+    }
+  })
+    and every at, answer in answered {
+      any index, line in lines {
+        is_about(line, labels, at) and reply_at(lines, index) == answer.written
+      }
+    }
+}
+
+pub spec fn is_approved(written: Str, choice: Choice, list: WordList) -> Bool {
+  if written.equals_no_case_ascii("keep") { return choice is :keep }
+  choice is :reading(reading) and list.has(reading)
+}
+
 fn begins_with_question(lines: [Line]) -> Bool {
   lines.first_where(line => line is not :comment | :unreadable) is some(:answer(_, _))
 }
 
 data Reply { line: Int, label: Text, written: Text }
 
+spec fn Reply.is_from(self, lines: [Line], index: Int) -> Bool {
+  lines.get(index) is some(:answer(label, _))
+    and label == @label
+    and reply_at(lines, index) == @written
+}
+
+spec fn are_replies_in(replies: [Reply], lines: [Line]) -> Bool {
+  (every index in 0..lines.size {
+    if reply_at(lines, index).size > 0 {
+      any reply in replies { reply.is_from(lines, index) }
+    }
+  })
+    and every reply in replies {
+      any index in 0..lines.size { reply.is_from(lines, index) }
+    }
+}
+
+proof fn replies_are_read(answered: Answers, replies: [Reply], lines: [Line], labels: [Text]) {
+  require are_replies_in(replies, lines)
+  require every reply in replies {
+    any at, _ in answered { labels.get(at) == reply.label }
+  }
+
+  require every at, answer in answered {
+    any reply in replies {
+      labels.get(at) == reply.label and answer.written == reply.written
+    }
+  }
+
+  claim are_read_from(answered, lines, labels)
+}
+
 // Returns the answers that are filled in, counting the blanks that an "all" line fills.
 fn replies_in(lines: [Line], edit mistakes: List<Mistake>) -> List<Reply> {
+  claim are_replies_in(result, lines)
+
   var replies = List<Reply>(), for_all = "", all_line = 0
   for index, line in lines {
+    invariant for_all == answer_for_all(lines[..index])
+    invariant every done in 0..index {
+      if reply_at(lines, done).size > 0 {
+        any reply in replies { reply.is_from(lines, done) }
+      }
+    }
+
+    invariant every reply in replies {
+      any done in 0..index { reply.is_from(lines, done) }
+    }
+
     match line {
       :comment => {}
       :heading => for_all.clear()
@@ -78,6 +166,9 @@ fn replies_in(lines: [Line], edit mistakes: List<Mistake>) -> List<Reply> {
 // A speaker may show long vowels in either style. The list's own comes first, since that's how the
 // choices are printed.
 fn choice_for(written: Str, word: Word, list: WordList) -> Choice? {
+  claim if result is some(choice) { is_approved(written, choice, list) }
+  claim if result is some(:reading(reading)) { reading.bare == word.bare }
+
   if written.equals_no_case_ascii("keep") { return :keep }
   for style in [list.style, Style.macron, Style.double] {
     reading = Reading.shown_by(written, style) else continue
@@ -89,28 +180,54 @@ fn choice_for(written: Str, word: Word, list: WordList) -> Choice? {
 
 // `sheet` is empty on a first run, and `labels` has one for each token.
 pub fn parse(sheet: Str, tokens: [Token], labels: [Text], list: WordList) -> Answers {
-  lines = sheet.trim_prefix("\u{feff}").lines()
-  if lines.first() is some(first) and unicode.trim(first) != title {
+  claim if succeeds { are_read_from(result, read_lines(sheet), labels) }
+  claim if succeeds {
+    every _, answer in result { is_approved(answer.written, answer.choice, list) }
+  }
+
+  if sheet.trim_prefix("\u{feff}").lines().first() is some(first) and unicode.trim(first) != title {
     fail Mistakes { all: [Mistake { line: 1, problem: :not_a_sheet }] }
   }
 
   var mistakes = List<Mistake>(), answers = Answers(), positions = Map<Text, Size>()
-  replies = replies_in(lines.map(line => read_line(line)), edit mistakes)
+  lines = read_lines(sheet)
+  replies = replies_in(lines, edit mistakes)
   wanted = Set.of(replies.map(reply => reply.label))
   for at, label in labels {
+    invariant every known, position in positions { labels.get(position) == known }
+
     if wanted.has(label) { positions[label] = at }
   }
 
-  for reply in replies {
+  for index, reply in replies {
+    invariant every _, answer in answers { is_approved(answer.written, answer.choice, list) }
+    invariant every at, answer in answers {
+      any given in replies {
+        labels.get(at) == given.label and answer.written == given.written
+      }
+    }
+
+    invariant mistakes.size > 0 or every done in 0..index {
+      positions.get(replies[done].label) is some(at) and answers.has(at)
+    }
+
     place(reply, positions, tokens, list, edit answers) catch problem {
       mistakes.push(Mistake { line: reply.line, problem })
     }
   }
 
+  if mistakes.is_empty() {
+    prove every reply in replies {
+      any at, _ in answers { labels.get(at) == reply.label }
+    }
+
+    proof replies_are_read(answers, replies, lines, labels)
+    return answers
+  }
+
   mistakes.sort_by(mistake => mistake.line)
   mistakes.dedup()
-  if not mistakes.is_empty() { fail Mistakes { all: mistakes } }
-  answers
+  fail Mistakes { all: mistakes }
 }
 
 fn place(
