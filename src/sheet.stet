@@ -1,5 +1,5 @@
 // The review sheet, which puts uncertain words to a speaker.
-import ./answers { Answers, title }
+import ./answers { Answer, Answers, title }
 import ./passages
 import ./quotations { Warning }
 import ./revision { Doubt, Revision }
@@ -16,8 +16,20 @@ const instructions = """
 data Question { doubt: Doubt, bare: Text, choices: List<Reading> }
 
 fn group_questions(revised: Revision, list: WordList) -> Map<Question, List<Size>> {
+  claim every at, verdict in revised.verdicts {
+    if verdict is :ask(_) {
+      any _, places in result { places.has(at) }
+    }
+  }
+
   var groups = Map<Question, List<Size>>()
   for at, verdict in revised.verdicts {
+    invariant every done in 0..at {
+      if revised.verdicts[done] is :ask(_) {
+        any _, places in groups { places.has(done) }
+      }
+    }
+
     :ask(doubt) = verdict else continue
     word = revised.document.tokens[at].word
     choices = if doubt is :marks_disagree {
@@ -45,6 +57,102 @@ fn passage_line(revised: Revision, at: Size) -> Text {
   "# Line {revised.document.tokens[at].line}: {passages.excerpt(revised.document, at)}"
 }
 
+spec fn has(text: [u8], part: [u8]) -> Bool {
+  opaque
+
+  text.contains(part)
+}
+
+// The sheet shows this word's passage, and under it a blank with the word's label.
+pub spec fn asks(sheet: [u8], revised: Revision, labels: [Text], at: Size) -> Bool {
+  labels.get(at) is some(label) and has(sheet, "\n{passage_line(revised, at)}\nanswer {label}:\n")
+}
+
+pub spec fn records(sheet: [u8], labels: [Text], at: Size, answer: Answer) -> Bool {
+  labels.get(at) is some(label) and has(sheet, "\nanswer {label}: {answer.written}\n")
+}
+
+proof fn joining_keeps(first: [u8], second: [u8], part: [u8]) {
+  about has(first + second, part)
+  claim if has(first, part) or has(second, part) or second == part { has(first + second, part) }
+
+  prove every at in 0..=first.size {
+    if appears_at(first, part, at) { appears_at(first + second, part, at) }
+  }
+
+  prove every at in 0..=second.size {
+    if appears_at(second, part, at) { appears_at(first + second, part, first.size + at) }
+  }
+
+  prove appears_at(first + second, second, first.size)
+}
+
+fn group_heading(question: Question, places: [Size], revised: Revision, list: WordList) -> Text {
+  word = passages.on_one_line(revised.document.tokens[places[0]].word.written)
+  entries = list.entries_for(question.bare).filter(entry => question.choices.has(entry.reading))
+  var text = "\n== {word} ({places.size.with_noun("place", "places")})\n"
+  text.add("# {question.doubt.message}\n{choices_line(entries)}\n")
+  if places.size > 1 { text.add("all:\n") }
+  text
+}
+
+fn blanks(places: [Size], revised: Revision, labels: [Text]) -> Text {
+  claim every at in places { asks(result, revised, labels, at) }
+
+  var text = ""
+  for index, at in places {
+    invariant every done in places[..index] { asks(text, revised, labels, done) }
+
+    text.add("\n{passage_line(revised, at)}\nanswer {labels[at]}:\n")
+  }
+
+  text
+}
+
+fn questions(revised: Revision, labels: [Text], list: WordList) -> Text {
+  claim every at, verdict in revised.verdicts {
+    if verdict is :ask(_) { asks(result, revised, labels, at) }
+  }
+
+  var groups = group_questions(revised, list).entry_list(), text = ""
+  groups.sort_by(group => (Int(group.key.doubt), group.key.bare[..]))
+  prove every at, verdict in revised.verdicts {
+    if verdict is :ask(_) {
+      any group in groups { group.value.has(at) }
+    }
+  }
+
+  for index, group in groups {
+    invariant every done in groups[..index] {
+      every at in done.value { asks(text, revised, labels, at) }
+    }
+
+    text.add(group_heading(group.key, group.value, revised, list))
+    text.add(blanks(group.value, revised, labels))
+  }
+
+  text
+}
+
+fn answers_so_far(revised: Revision, labels: [Text], answered: Answers, list: WordList) -> Text {
+  claim every at, answer in answered { records(result, labels, at, answer) }
+
+  var text: Text = if answered.is_empty() { "" } else { "\n== Answered\n" }
+  places = answered.keys().sorted()
+  for index, at in places {
+    invariant every done in places[..index] {
+      answered.get(done) is some(given) and records(text, labels, done, given)
+    }
+
+    entries = list.entries_for(revised.document.tokens[at].word.bare)
+    answer = answered.get(at) else panic("the key came from this map")
+    text.add("\n{passage_line(revised, at)}\n{choices_line(entries)}")
+    text.add("\nanswer {labels[at]}: {answer.written}\n")
+  }
+
+  text
+}
+
 // `labels` has one for each token.
 pub fn write(
   revised: Revision,
@@ -53,34 +161,17 @@ pub fn write(
   list: WordList,
   warnings: [Warning],
 ) -> Text {
+  claim every at, verdict in revised.verdicts {
+    if verdict is :ask(_) { asks(result, revised, labels, at) }
+  }
+
+  claim every at, answer in answered { records(result, labels, at, answer) }
+
   var sheet = "{title}\n{instructions}\n"
   if not warnings.is_empty() { sheet.add("\n== Quotation marks to check\n") }
   for warning in warnings {
     sheet.add("# Line {warning.line}: {warning.oddity.message}.\n")
   }
 
-  var groups = group_questions(revised, list).entry_list()
-  groups.sort_by(group => (Int(group.key.doubt), group.key.bare[..]))
-  for group in groups {
-    question = group.key
-    places = group.value
-    word = passages.on_one_line(revised.document.tokens[places[0]].word.written)
-    entries = list.entries_for(question.bare).filter(entry => question.choices.has(entry.reading))
-    sheet.add("\n== {word} ({places.size.with_noun("place", "places")})\n")
-    sheet.add("# {question.doubt.message}\n{choices_line(entries)}\n")
-    if places.size > 1 { sheet.add("all:\n") }
-    for at in places {
-      sheet.add("\n{passage_line(revised, at)}\nanswer {labels[at]}:\n")
-    }
-  }
-
-  if not answered.is_empty() { sheet.add("\n== Answered\n") }
-  for at in answered.keys().sorted() {
-    entries = list.entries_for(revised.document.tokens[at].word.bare)
-    answer = answered.get(at) else panic("the key came from this map")
-    sheet.add("\n{passage_line(revised, at)}\n{choices_line(entries)}\n")
-    sheet.add("answer {labels[at]}: {answer.written}\n")
-  }
-
-  sheet
+  sheet + questions(revised, labels, list) + answers_so_far(revised, labels, answered, list)
 }
