@@ -18,6 +18,13 @@ pub spec fn text_of(tokens: [Token]) -> [u8] {
 // The text is this document's words, and what lies between them, in order.
 pub spec fn Document.spells(self, text: [u8]) -> Bool { text == text_of(@tokens) + @ending.bytes }
 
+// How many characters come before the word at `at`.
+pub spec fn position_of(tokens: [Token], at: Int) -> Int {
+  require 0 <= at < tokens.size
+
+  utf8_chars(text_of(tokens[..at]) + tokens[at].before.bytes).size
+}
+
 pub spec fn are_apart(tokens: [Token]) -> Bool {
   every at in 1..tokens.size { tokens[at].before.size > 0 }
 }
@@ -107,6 +114,7 @@ proof fn encodes_more(text: [u8], more: [u8], chars: [Char], start: Int, end: In
 pub fn Document.new(text: Str) -> Document {
   claim result.spells(text)
   claim are_apart(result.tokens)
+  claim every at, token in result.tokens { token.start == position_of(result.tokens, at) }
 
   chars = text.char_list()
   var tokens = List<Token>(), line = 1, at = 0, previous_end = 0
@@ -115,6 +123,7 @@ pub fn Document.new(text: Str) -> Document {
     invariant 0 <= previous_end <= at <= chars.size
     invariant encodes(text_of(tokens), chars[..previous_end])
     invariant are_apart(tokens)
+    invariant every done, token in tokens { token.start == position_of(tokens, done) }
     invariant tokens.is_empty()
       or previous_end == chars.size
       or not is_word_char(chars[previous_end])

@@ -1,5 +1,7 @@
 // Finds what a text has in quotation marks. Old texts often leave a mark out, and then this errs
 // toward protecting too much, and says so.
+part proofs/quotations
+
 import ./document { ends_line, is_word_char }
 
 type Kind = single | double | angled
@@ -8,7 +10,7 @@ type Side = opening | closing | either
 data Mark { at: Size, line: Int, paragraph: Size, kind: Kind, side: Side }
 
 // The characters from `start` up to `end`.
-data Span { start: Size, end: Size }
+data Span { start: Size, end: Size } where start <= end
 
 pub table Oddity | message: Str {
   unclosed       | "a quotation is never closed, so the rest of its paragraph is left as written"
@@ -18,9 +20,51 @@ pub table Oddity | message: Str {
 
 pub data Warning { line: Int, oddity: Oddity }
 
-pub type Quotations {
-  spans: List<Span>,  // In order, and apart from each other.
-  pub readonly warnings: List<Warning>,
+pub type Quotations { spans: List<Span>, pub readonly warnings: List<Warning> }
+  claim are_in_order(@spans)
+
+spec fn are_in_order(spans: [Span]) -> Bool {
+  every at, span in spans {
+    every earlier in 0..at { spans[earlier].end < span.start }
+  }
+}
+
+spec fn is_inside(spans: [Span], at: Int) -> Bool {
+  any span in spans { span.start <= at < span.end }
+}
+
+pub spec fn Quotations.include(self, at: Int) -> Bool { is_inside(@spans, at) }
+
+spec fn plainly_opens(chars: [Char], at: Int) -> Bool {
+  mark = chars.get(at) else return false
+  (previous, next) = (chars.get(at - 1) else '\n', chars.get(at + 1) else '\n')
+  mark is '“' | '«'
+    or (mark is '‘' | '"' | '\'' and not is_word_char(previous) and is_word_char(next))
+}
+
+spec fn plainly_closes(chars: [Char], at: Int) -> Bool {
+  mark = chars.get(at) else return false
+  (previous, next) = (chars.get(at - 1) else '\n', chars.get(at + 1) else '\n')
+  ends_words = not previous.is_space()
+    and not is_word_char(next)
+    and (is_word_char(previous) or next.is_space())
+  mark is '”' | '»' or (mark is '’' | '"' | '\'' and ends_words)
+}
+
+// Two marks of one kind, with no other of that kind between them.
+spec fn is_plain_pair(chars: [Char], open: Int, close: Int) -> Bool {
+  0 <= open < close < chars.size
+    and plainly_opens(chars, open)
+    and plainly_closes(chars, close)
+    and kind_of(chars[open]) == kind_of(chars[close])
+    and every at in open + 1..close { kind_of(chars[at]) != kind_of(chars[open]) }
+}
+
+pub spec fn is_plainly_quoted(text: Str, at: Int) -> Bool {
+  chars = text.chars.remaining()
+  any open in 0..=at {
+    any close in at + 1..chars.size { is_plain_pair(chars, open, close) }
+  }
 }
 
 table kind_of(c: Char) -> Kind? {
@@ -49,9 +93,14 @@ fn side_of(previous: Char, mark: Char, next: Char, starts_line: Bool) -> Side? {
 
 // Returns the quotation marks, and the paragraphs, which blank lines divide.
 fn scan(chars: [Char]) -> (List<Mark>, List<Span>) {
+  claim are_marks_of(result.0, chars, chars.size)
+
   var marks = List<Mark>(), paragraphs = List<Span>()
   var line = 1, is_line_blank = true, paragraph_start = 0
   for at, c in chars {
+    invariant are_marks_of(marks, chars, at)
+    invariant at == 0 or not is_line_blank or chars[at - 1].is_space()
+
     if ends_line(chars, at) {
       if is_line_blank {
         paragraphs.push(Span { start: paragraph_start, end: at })
@@ -78,8 +127,14 @@ fn scan(chars: [Char]) -> (List<Mark>, List<Span>) {
 
 // Pairs the marks of one kind.
 fn pair(marks: [Mark], paragraphs: [Span], edit spans: List<Span>, edit warnings: List<Warning>) {
+  claim are_paired(marks, spans)
+  claim (old spans).is_prefix_of(spans)
+
   var open = List<Mark>(), last_closed: Mark? = none
-  for mark in marks {
+  for done, mark in marks {
+    invariant are_paired(marks[..done], spans) and (old spans).is_prefix_of(spans)
+    invariant if done > 0 and marks[done - 1].side is :opening { open.last() == marks[done - 1] }
+
     closes = match mark.side {
       :opening => false
       :closing => true
@@ -104,15 +159,26 @@ fn pair(marks: [Mark], paragraphs: [Span], edit spans: List<Span>, edit warnings
   }
 
   for mark in open {
+    invariant are_paired(marks, spans) and (old spans).is_prefix_of(spans)
+
     spans.push(Span { start: mark.at, end: paragraphs[mark.paragraph].end })
     warnings.push(Warning { line: mark.line, oddity: :unclosed })
   }
 }
 
-fn merged(take spans: List<Span>) -> List<Span> {
-  spans.sort_by(span => span.start)
+fn merged(spans: [Span]) -> List<Span> {
+  claim are_in_order(result)
+  claim every span in spans { has_all_of(result, span.start, span.end) }
+
+  by_start = spans.sorted_by(span => span.start)
   var apart = List<Span>()
-  for span in spans {
+  for index, span in by_start {
+    invariant are_in_order(apart)
+    invariant every done in by_start[..index] { has_all_of(apart, done.start, done.end) }
+    invariant every kept in apart {
+      every later in by_start[index..] { kept.start <= later.start }
+    }
+
     if edit apart.last() is some(last) and span.start <= last.end {
       last.end = max(last.end, span.end)
     } else {
@@ -124,18 +190,33 @@ fn merged(take spans: List<Span>) -> List<Span> {
 }
 
 pub fn Quotations.new(text: Str) -> Quotations {
-  (marks, paragraphs) = scan(text.char_list())
-  var spans = List<Span>(), warnings = List<Warning>()
-  for kind in Kind.all {
-    pair(marks.filter(mark => mark.kind == kind), paragraphs, edit spans, edit warnings)
+  claim every at: Size {
+    if is_plainly_quoted(text, at) { result.include(at) }
   }
 
+  chars = text.char_list()
+  (marks, paragraphs) = scan(chars)
+  var spans = List<Span>(), warnings = List<Warning>()
+  for done, kind in Kind.all {
+    invariant every paired: Kind {
+      if Int(paired) < done { has_plain_pairs(spans, chars, paired) }
+    }
+
+    alike = marks.filter(mark => mark.kind == kind)
+    pair(alike, paragraphs, edit spans, edit warnings)
+    proof plain_pairs_are_paired(chars, marks, kind, alike, spans)
+  }
+
+  apart = merged(spans)
+  prove every kind: Kind { has_plain_pairs(apart, chars, kind) }
   warnings.sort_by(warning => warning.line)
   warnings.dedup()
-  Quotations { spans: merged(spans), warnings }
+  Quotations { spans: apart, warnings }
 }
 
 // `at` is counted in characters.
 pub fn Quotations.covers(self, at: Size) -> Bool {
+  claim result == @include(at)
+
   @spans.get(@spans.partition_point(span => span.end <= at)) is some(span) and span.start <= at
 }

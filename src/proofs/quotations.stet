@@ -1,0 +1,87 @@
+// Why a plain pair of marks makes a quotation: among the marks of their kind, they're neighbors.
+part of quotations
+
+spec fn are_rising(marks: [Mark]) -> Bool {
+  every index, mark in marks {
+    every earlier in 0..index { marks[earlier].at < mark.at }
+  }
+}
+
+spec fn has_mark(marks: [Mark], at: Int, side: Side) -> Bool {
+  any mark in marks { mark.at == at and mark.side == side }
+}
+
+// These were found in the first `count` characters.
+spec fn are_marks_of(marks: [Mark], chars: [Char], count: Int) -> Bool {
+  are_rising(marks)
+    and (every mark in marks {
+      mark.at < count and chars.get(mark.at) is some(c) and kind_of(c) == mark.kind
+    })
+    and (every at in 0..count {
+      if plainly_opens(chars, at) { has_mark(marks, at, :opening) }
+    })
+    and every at in 0..count {
+      if plainly_closes(chars, at) { has_mark(marks, at, :closing) }
+    }
+}
+
+spec fn has_all_of(spans: [Span], start: Int, end: Int) -> Bool {
+  any span in spans { span.start <= start and end <= span.end }
+}
+
+spec fn are_paired(marks: [Mark], spans: [Span]) -> Bool {
+  every index in 1..marks.size {
+    if marks[index - 1].side is :opening and marks[index].side is :closing {
+      has_all_of(spans, marks[index - 1].at, marks[index].at)
+    }
+  }
+}
+
+spec fn has_plain_pairs(spans: [Span], chars: [Char], kind: Kind) -> Bool {
+  every close in 0..chars.size {
+    every open in 0..close {
+      if is_plain_pair(chars, open, close) and kind_of(chars[open]) == kind {
+        has_all_of(spans, open, close)
+      }
+    }
+  }
+}
+
+proof fn plain_pairs_are_paired(
+  chars: [Char],
+  marks: [Mark],
+  kind: Kind,
+  alike: [Mark],
+  spans: [Span],
+) {
+  require are_marks_of(marks, chars, chars.size),
+    alike == marks.filter(mark => mark.kind == kind),
+    are_paired(alike, spans)
+  claim has_plain_pairs(spans, chars, kind)
+
+  prove are_rising(alike)
+  prove every close in 0..chars.size {
+    every open in 0..close {
+      if is_plain_pair(chars, open, close) and kind_of(chars[open]) == kind {
+        has_all_of(spans, open, close)
+      }
+    }
+  } by {
+    prove has_mark(alike, open, :opening) and has_mark(alike, close, :closing)
+    prove every mark in alike { not (open < mark.at < close) }
+    neighbors_are_paired(alike, spans, open, close)
+  }
+}
+
+proof fn neighbors_are_paired(marks: [Mark], spans: [Span], open: Int, close: Int) {
+  require are_rising(marks), are_paired(marks, spans), open < close
+  require has_mark(marks, open, :opening), has_mark(marks, close, :closing)
+  require every mark in marks { not (open < mark.at < close) }
+  claim has_all_of(spans, open, close)
+
+  first = marks.find_where(mark => mark.at == open and mark.side is :opening) else never
+  second = marks.find_where(mark => mark.at == close and mark.side is :closing) else never
+  prove first < second
+  prove marks[second - 1].at <= open
+  prove first == second - 1
+}
