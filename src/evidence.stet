@@ -160,6 +160,21 @@ fn is_among_capitals(tokens: [Token], at: Size) -> Bool {
     or (tokens.get(at + 1) is some(next) and next.word.is_in_capitals and next.runs_on())
 }
 
+// Each word has its own answer, and the readings of just the approved phrases that it's really in.
+pub spec fn is_gathered(
+  found: [Evidence],
+  tokens: [Token],
+  list: WordList,
+  answered: Answers,
+) -> Bool {
+  found.size == tokens.size and every at, known in found {
+    known.answer == answered.get(at)?.choice and every reading: Reading {
+      known.phrase_readings.has(reading)
+        == phrase_reads(list.phrases, tokens, answered, at, reading)
+    }
+  }
+}
+
 // Returns the evidence for each token.
 pub fn gather(
   text: Document,
@@ -182,15 +197,7 @@ pub fn gather(
   // Each word gets the answer that was given for it, and no other.
   claim every at, known in result { known.answer == answered.get(at)?.choice }
 
-  // **A word's phrase readings are those of the approved phrases that it's really in, and all of
-  // them.**
-  claim every at, known in result {
-    words.are_distinct(known.phrase_readings) and every reading: Reading {
-      known.phrase_readings.has(reading)
-        == phrase_reads(list.phrases, text.tokens, answered, at, reading)
-    }
-  }
-
+  claim is_gathered(result, text.tokens, list, answered)
   claim every at, known in result { known.suits(text.tokens[at].word, list) }
 
   tokens = text.tokens

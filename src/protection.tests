@@ -1,5 +1,6 @@
 // Whole runs on texts that have protected names in them.
 import ./document { Document }
+import ./helpers { results }
 import ./review { Outcome, review }
 import ./vowels { Style }
 import ./word_list { WordList }
@@ -110,7 +111,7 @@ test "a dash, an ellipsis, a space or a blank line joins nothing to a name" {
 
 test "only the first letter of a name's word counts as its capital" {
   text = each("Nga-ngati toa", "ngati rau-Kawa", "ngati toa.Ka", "ngati [r]Aukawa")
-  expect run(text) == run(text, "")
+  expect results(run(text)) == results(run(text, ""))
 }
 
 test "a listed name's own digits, dots, apostrophes and marks have to be there" {
@@ -122,7 +123,7 @@ test "a listed name's own digits, dots, apostrophes and marks have to be there" 
   )
 
   expect_settled(printed, printed, name)
-  expect run(other, name) == run(other, "")
+  expect results(run(other, name)) == results(run(other, ""))
 }
 
 test "names that overlap are all protected, and a false start hides none" {
@@ -317,7 +318,7 @@ test "however it's printed, what isn't the name is treated as if no name were li
   if flaw is :no_capitals and printing.listed().words().all(each => each[0] is 'a'..='z') { return }
 
   text = printing.text(spellings)
-  expect run(text, printing.listed()) == run(text, "")
+  expect results(run(text, printing.listed())) == results(run(text, ""))
 }
 
 test "any name is protected as it's listed, and in any case if no word begins with a capital" (

@@ -1,19 +1,145 @@
 // One whole run of the command, with no files.
-import ./answers
+part proofs/review
+
+import ./answers { Answers }
 import ./document { Document }
-import ./evidence
+import ./evidence { Evidence }
 import ./passages
 import ./quotations { Quotations, Warning }
-import ./revision
+import ./revision { Revision }
 import ./sheet
 import ./vowels { Style }
 import ./word_list { WordList }
+import ./words { Reading, Word }
 
-pub data Outcome { text: Text, sheet: Text, warnings: List<Warning>, changed: Int, uncertain: Int }
+// What a run worked out on its way. The claims on `review` tie it to the texts that go in and out.
+pub spec data Workings {
+  original: Document,
+  labels: List<Text>,
+  answered: Answers,
+  known: List<Evidence>,
+  revised: Revision,
+}
+
+pub data Outcome {
+  text: Text,
+  sheet: Text,
+  warnings: List<Warning>,
+  changed: Int,
+  uncertain: Int,
+  workings: ProofOnly<Workings>,
+}
+
+// No word is added or dropped, nothing between words changes, and in a word only vowels' lengths
+// do.
+pub spec fn Workings.change_only_lengths(self) -> Bool {
+  @revised.document.ending == @original.ending
+    and @revised.document.tokens.size == @original.tokens.size
+    and every at, token in @revised.document.tokens {
+      token.before == @original.tokens[at].before
+        and token.word.differs_only_in_length(@original.tokens[at].word)
+    }
+}
+
+spec fn Workings.keep(self, at: Int) -> Bool {
+  @revised.document.tokens.get(at)?.word.written == @original.tokens.get(at)?.word.written
+}
+
+spec fn Workings.show_approved(self, at: Int, word: Word, list: WordList, style: Style) -> Bool {
+  token = @revised.document.tokens.get(at) else return false
+  any reading: Reading {
+    list.has(reading)
+      and token.word.shows(reading, style)
+      and evidence.allows(word, @answered.get(at)?.choice, reading)
+  }
+}
+
+// The word has an answer, or else it's in one or more approved phrases, which all read it alike.
+spec fn Workings.settle(self, at: Int, list: WordList) -> Bool {
+  opaque
+
+  @answered.has(at) or any reading: Reading {
+    every other: Reading {
+      evidence.phrase_reads(list.phrases, @original.tokens, @answered, at, other)
+        == (other == reading)
+    }
+  }
+}
+
+// Just the settled words are respelled, and just the uncertain ones are asked about.
+pub spec fn Workings.follow_evidence(self, list: WordList, style: Style) -> Bool {
+  evidence.is_gathered(@known, @original.tokens, list, @answered)
+    and @revised.document.tokens.size == @original.tokens.size
+    and @revised.verdicts.size == @original.tokens.size
+    and every at, token in @original.tokens {
+      revision.is_revised_to(token.word, @known[at], list, style, @revised.document.tokens[at].word)
+        and (@revised.verdicts[at] is :ask(_))
+          == revision.is_uncertain(token.word, @known[at], list, style)
+    }
+}
 
 // `last_sheet` has any answers so far, and the new sheet keeps them.
 pub fn review(text: Str, last_sheet: Str, list: WordList, style: Style) -> Outcome {
+  spec run = result.workings
+
+  // The words in the claims below are those of the text that's given, and the one that's returned.
+  claim if succeeds {
+    run.original.spells(text) and run.revised.document.spells(result.text)
+  }
+
+  // **A word with several approved readings changes only when a phrase or a speaker settles it.**
+  claim if succeeds {
+    every at, token in run.original.tokens {
+      if revision.is_ambiguous(token.word, list) { run.keep(at) or run.settle(at, list) }
+    }
+  }
+
+  // **Protected names stay exactly as written.**
+  claim if succeeds {
+    every at in 0..run.original.tokens.size {
+      if list.names.have_whole_word(run.original.tokens, at) or list.names.reach(run.original, at) {
+        run.keep(at)
+      }
+    }
+  }
+
+  // **So does a word that begins between a plain pair of quotation marks.**
+  claim if succeeds {
+    every at in 0..run.original.tokens.size {
+      if quotations.is_plainly_quoted(text, document.position_of(run.original.tokens, at)) {
+        run.keep(at)
+      }
+    }
+  }
+
+  // **Only the marking of long vowels changes,** and only to an approved reading. Unless a speaker
+  // chose it, the writer's own marks allow it.
+  claim if succeeds { run.change_only_lengths() }
+  claim if succeeds {
+    every at, token in run.original.tokens {
+      run.keep(at) or run.show_approved(at, token.word, list, style)
+    }
+  }
+
+  // **Every clear case is converted, and every uncertain word is on the sheet.**
+  claim if succeeds { run.follow_evidence(list, style) }
+  claim if succeeds {
+    every at, verdict in run.revised.verdicts {
+      if verdict is :ask(_) { sheet.asks(result.sheet, run.revised, run.labels, at) }
+    }
+  }
+
+  // **Each answer goes to a word with its label, and is on the new sheet.**
+  claim if succeeds {
+    answers.are_read_from(run.answered, answers.read_lines(last_sheet), run.labels)
+  }
+
+  claim if succeeds {
+    every at, answer in run.answered { sheet.records(result.sheet, run.labels, at, answer) }
+  }
+
   outcome = one_pass(text, last_sheet, list, style)
+  proof changes_have_grounds(outcome.workings, list, style)
 
   // A second run has to change nothing. That isn't proved, so it's tried before anything is saved.
   again = one_pass(outcome.text, outcome.sheet, list, style) catch _ {
@@ -46,5 +172,6 @@ fn one_pass(text: Str, last_sheet: Str, list: WordList, style: Style) -> Outcome
     warnings: quoted.warnings,
     changed,
     uncertain: revised.verdicts.count(verdict => verdict is :ask(_)),
+    workings: proof_only(Workings { original, labels, answered, known, revised }),
   }
 }

@@ -1,3 +1,5 @@
+import ./helpers { results }
+
 const list_text = """
   style: macron
   [words]
@@ -102,7 +104,7 @@ test "an answer settles only its own place, and stays on the sheet" {
   outcome = run(text, filled(text, ["", each("kēkē", "keekee", "KËKË")]))
   expect outcome.text == "Kēkē, keke" and outcome.uncertain == 1
   expect outcome.sheet.contains("== Answered\n\n# Line 1: [Kēkē], keke\n")
-  expect run(text, outcome.sheet) == outcome
+  expect results(run(text, outcome.sheet)) == results(outcome)
   expect run(text, outcome.sheet, :double).text == "Keekee, keke"
 }
 

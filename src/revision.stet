@@ -16,12 +16,10 @@ pub table Doubt    | message: Str {
 pub type Verdict = leave | spell_as(Reading) | ask(Doubt)
 
 // Two different approved words could each be what the writer meant.
-spec fn is_ambiguous(word: Word, list: WordList) -> Bool {
+pub spec fn is_ambiguous(word: Word, list: WordList) -> Bool {
   any first in list.entries_for(word.bare) {
     any second in list.entries_for(word.bare) {
-      first.reading != second.reading
-        and word.can_mean(first.reading)
-        and word.can_mean(second.reading)
+      first.reading != second.reading and word.means(first.reading) and word.means(second.reading)
     }
   }
 }

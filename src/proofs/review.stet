@@ -1,0 +1,37 @@
+part of review
+
+proof fn changes_have_grounds(run: Workings, list: WordList, style: Style) {
+  require run.follow_evidence(list, style)
+  require every _, answer in run.answered {
+    answers.is_approved(answer.written, answer.choice, list)
+  }
+
+  claim every at, token in run.original.tokens {
+    run.keep(at) or run.show_approved(at, token.word, list, style)
+  }
+
+  claim every at, token in run.original.tokens {
+    if revision.is_ambiguous(token.word, list) { run.keep(at) or run.settle(at, list) }
+  }
+
+  prove every at, token in run.original.tokens {
+    every reading: Reading {
+      if revision.is_settled_as(token.word, run.known[at], list, style, reading) {
+        run.show_approved(at, token.word, list, style)
+          and (run.settle(at, list) or not revision.is_ambiguous(token.word, list))
+      }
+    }
+  } by {
+    prove list.has(reading) and run.revised.document.tokens[at].word.shows(reading, style)
+    if not run.answered.has(at) {
+      if run.known[at].phrase_readings.size > 0 {
+        prove every other: Reading {
+          evidence.phrase_reads(list.phrases, run.original.tokens, run.answered, at, other)
+            == (other == reading)
+        }
+      } else {
+        prove not revision.is_ambiguous(token.word, list)
+      }
+    }
+  }
+}
