@@ -141,7 +141,8 @@ pub fn review(text: Str, last_sheet: Str, list: WordList, style: Style) -> Outco
   outcome = one_pass(text, last_sheet, list, style)
   proof changes_have_grounds(outcome.workings, list, style)
 
-  // A second run has to change nothing. That isn't proved, so it's tried before anything is saved.
+  // A second run has to change nothing. second_run.stet proves that only if the output is read back
+  // as it was written, so it's tried before anything is saved.
   again = one_pass(outcome.text, outcome.sheet, list, style) catch _ {
     panic("the new review sheet can't be read back")
   }

@@ -304,6 +304,19 @@ pub proof fn what_a_spelling_means(word: Word, reading: Reading, style: Style) {
   }
 }
 
+// Returns true if the two are alike in all that a verdict on them depends on.
+pub fn Word.reads_like(self, other: Word) -> Bool {
+  @bare == other.bare and @runs.size == other.runs.size and every at, run in @runs {
+    run.signs == other.runs[at].signs and run.is_standard == other.runs[at].is_standard
+  }
+}
+
+pub proof fn alike_words_mean_the_same(word: Word, other: Word, style: Style) {
+  require word.reads_like(other)
+  claim every reading: Reading { word.means(reading) == other.means(reading) }
+  claim every reading: Reading { word.shows(reading, style) == other.shows(reading, style) }
+}
+
 pub fn Word.is_spelled_as(self, reading: Reading, style: Style) -> Bool {
   claim result == @shows(reading, style)
 

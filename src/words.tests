@@ -68,3 +68,19 @@ test "every vowel is read and written in each of its forms" {
   expect Word(written).is_spelled_as(reading("{forms[1]}"), :macron)
     == (written == "{forms[at + 1]}")
 }
+
+// The proof about a second run starts from this.
+test "a respelled word is read back as it was written" (
+  picks: List<u8>,
+  lengths: List<Length>,
+  style: Style,
+  in_capitals: Bool,
+) {
+  pieces = "a A ā Ä e O á ǟ \u{304} \u{308} \u{301} k Ḵ İ ß 한 - ’ + 2 ¨".words().list()
+  word = Word(picks.map(pick => pieces[Int(pick) % pieces.size]).join(""))
+  runs =
+    List.filled_by(word.runs.size, at => lengths.first_items(at % 3) + [lengths.get(at) else :long])
+  revised = word.respelled(Reading { bare: word.bare, runs }, style, in_capitals)
+  again = Word(revised.written)
+  expect again.reads_like(revised) and again.bare_chars == word.bare_chars
+}

@@ -1,0 +1,192 @@
+// Proves that a second run decides as the first did. That it reads back the same words, protection
+// and answers depends on Python, so `review` still tries a second run before anything is saved.
+import ./evidence { Evidence, allows, occurs, phrase_reads }
+import ./phrases { Phrase }
+import ./review { Workings }
+import ./revision { is_revised_to, is_settled_as, is_uncertain }
+import ./vowels { Style }
+import ./word_list { WordList }
+import ./words { Reading, Word }
+
+// The second run read the words that the first wrote, with the same protection and answers.
+pub spec fn reads_back(second: Workings, first: Workings) -> Bool {
+  second.original.tokens.size == first.revised.document.tokens.size
+    and every at, token in second.original.tokens {
+      token.before == first.revised.document.tokens[at].before
+        and token.word.reads_like(first.revised.document.tokens[at].word)
+        and second.known.get(at)?.is_protected == first.known.get(at)?.is_protected
+        and second.answered.get(at)?.choice == first.answered.get(at)?.choice
+    }
+}
+
+pub proof fn changes_nothing(first: Workings, second: Workings, list: WordList, style: Style) {
+  // `review` claims these of every run.
+  require first.change_only_lengths(),
+    first.follow_evidence(list, style),
+    second.follow_evidence(list, style)
+  require reads_back(second, first)
+
+  // **A second run changes no word,** and asks about the same ones.
+  claim every at, token in second.original.tokens {
+    second.revised.document.tokens[at].word == token.word
+      and (second.revised.verdicts[at] is :ask(_)) == (first.revised.verdicts[at] is :ask(_))
+  }
+
+  prove every at, token in second.original.tokens {
+    second.revised.document.tokens[at].word == token.word
+      and (second.revised.verdicts[at] is :ask(_)) == (first.revised.verdicts[at] is :ask(_))
+  } by {
+    same_evidence(first, second, list, style, at)
+    word_stays(
+      first.original.tokens[at].word,
+      first.revised.document.tokens[at].word,
+      token.word,
+      first.known[at],
+      second.known[at],
+      list,
+      style,
+    )
+  }
+}
+
+spec fn agree(known: Evidence, later: Evidence) -> Bool {
+  known.is_protected == later.is_protected
+    and known.answer == later.answer
+    and every reading: Reading {
+      known.phrase_readings.has(reading) == later.phrase_readings.has(reading)
+    }
+}
+
+// A word is revised, and then read again. It gains no approved reading, and keeps those of its
+// phrases.
+proof fn readings_narrow(
+  word: Word,
+  revised: Word,
+  again: Word,
+  known: Evidence,
+  list: WordList,
+  style: Style,
+  reading: Reading,
+) {
+  require is_revised_to(word, known, list, style, revised), again.reads_like(revised)
+  require known.answer is none, list.has(reading)
+  claim if again.means(reading) { word.means(reading) }
+  claim if word.means(reading) and known.phrase_readings.has(reading) { again.means(reading) }
+
+  words.alike_words_mean_the_same(again, revised, style)
+  prove every settled: Reading {
+    if is_settled_as(word, known, list, style, settled) {
+      (not again.means(reading) or word.means(reading))
+        and (not known.phrase_readings.has(reading) or again.means(reading))
+    }
+  } by {
+    words.what_a_spelling_means(revised, settled, style)
+  }
+}
+
+// Revising a text neither makes nor breaks a phrase.
+proof fn same_phrase(
+  first: Workings,
+  second: Workings,
+  list: WordList,
+  style: Style,
+  phrase: Phrase,
+  start: Int,
+) {
+  require first.change_only_lengths(), first.follow_evidence(list, style), reads_back(second, first)
+  require list.phrases.all.has(phrase)
+  claim occurs(phrase, second.original.tokens, second.answered, start)
+    == occurs(phrase, first.original.tokens, first.answered, start)
+
+  (tokens, later) = (first.original.tokens, second.original.tokens)
+  prove every at, token in tokens {
+    later[at].before == token.before and later[at].word.bare == token.word.bare
+  }
+
+  if 0 <= start <= tokens.size - phrase.words.size {
+    occurred = occurs(phrase, tokens, first.answered, start)
+    prove every index, part in phrase.words {
+      if allows(
+        later[start + index].word,
+        second.answered.get(start + index)?.choice,
+        part.reading,
+      ) {
+        allows(tokens[start + index].word, first.answered.get(start + index)?.choice, part.reading)
+      } else {
+        not occurred
+      }
+    } by {
+      at = start + index
+      prove if occurred {
+        phrase_reads(list.phrases, tokens, first.answered, at, part.reading)
+      }
+
+      if first.known[at].answer is none {
+        readings_narrow(
+          tokens[at].word,
+          first.revised.document.tokens[at].word,
+          later[at].word,
+          first.known[at],
+          list,
+          style,
+          part.reading,
+        )
+      }
+    }
+  }
+}
+
+proof fn same_evidence(first: Workings, second: Workings, list: WordList, style: Style, at: Int) {
+  require first.change_only_lengths(),
+    first.follow_evidence(list, style),
+    second.follow_evidence(list, style)
+  require reads_back(second, first), 0 <= at < second.original.tokens.size
+  claim agree(first.known[at], second.known[at])
+
+  prove every phrase in list.phrases.all {
+    every start in 0..=at {
+      occurs(phrase, second.original.tokens, second.answered, start)
+        == occurs(phrase, first.original.tokens, first.answered, start)
+    }
+  } by {
+    same_phrase(first, second, list, style, phrase, start)
+  }
+}
+
+proof fn word_stays(
+  word: Word,
+  revised: Word,
+  again: Word,
+  known: Evidence,
+  later: Evidence,
+  list: WordList,
+  style: Style,
+) {
+  require is_revised_to(word, known, list, style, revised),
+    again.reads_like(revised),
+    agree(known, later)
+  claim every reading: Reading {
+    if is_settled_as(again, later, list, style, reading) { again.shows(reading, style) }
+  }
+
+  claim is_uncertain(again, later, list, style) == is_uncertain(word, known, list, style)
+
+  words.alike_words_mean_the_same(again, revised, style)
+  prove (known.phrase_readings.size > 0) == (later.phrase_readings.size > 0)
+  if revised == word {
+    prove every reading: Reading {
+      revision.is_clear(again, later, list, style, reading)
+        == revision.is_clear(word, known, list, style, reading)
+    }
+  } else {
+    prove every settled: Reading {
+      if is_settled_as(word, known, list, style, settled) {
+        is_settled_as(again, later, list, style, settled) and every reading: Reading {
+          if is_settled_as(again, later, list, style, reading) { reading == settled }
+        }
+      }
+    } by {
+      words.what_a_spelling_means(again, settled, style)
+    }
+  }
+}
