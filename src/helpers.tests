@@ -1,3 +1,4 @@
+import random { Rng }
 import ./quotations { Warning }
 import ./review { Outcome }
 
@@ -6,3 +7,5 @@ pub fn results(outcome: Outcome) -> (Text, Text, List<Warning>, Int, Int) {
   Outcome { text, sheet, warnings, changed, uncertain, workings: _ } = outcome
   (text, sheet, warnings, changed, uncertain)
 }
+
+pub fn pick<T: Copy>(edit rng: Rng, choices: [T]) -> T { choices[rng.below(choices.size)] }

@@ -2,6 +2,7 @@
 // words are few and alike, so that readings, phrases and answers keep running into each other.
 import random { Rng }
 import ./document { Document }
+import ./helpers { pick }
 import ./passages
 import ./review { review }
 import ./vowels { Style }
@@ -254,8 +255,6 @@ test "so does every text of three words, under phrases that overlap" {
 
 // Longer words would seldom meet by chance. So the test below draws a few words, gives each several
 // readings, and makes the phrases, the names and the text out of those.
-
-fn pick<T: Copy>(edit rng: Rng, choices: [T]) -> T { choices[rng.below(choices.size)] }
 
 fn draw_word(edit rng: Rng) -> Reading {
   var word: Reading = [pick(edit rng, Said.all)]

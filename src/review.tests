@@ -1,4 +1,5 @@
-import ./helpers { results }
+import random { Rng }
+import ./helpers { pick, results }
 
 const list_text = """
   style: macron
@@ -166,7 +167,76 @@ test "any text can be reviewed, and its output is stable" (
   style: Style,
 ) {
   spellings: List<Text> = ["nga", "Keke", "reka", "MATA", "nga\u{308}", " ", "\"", "-\n"]
-  text = pieces.map(((junk, pick)) => junk + spellings[pick % spellings.size]).join("")
+  text = pieces.map(((junk, index)) => junk + spellings[index % spellings.size]).join("")
   first = run(text, "", style)
   expect run(first.text, first.sheet, style).text == first.text
+}
+
+// Drops the marks of length, and writes each run of a vowel as its first letter.
+fn without_lengths(text: Str) -> Text {
+  var plain = text.replace("\u{304}", "").replace("\u{308}", "")
+  for at, marked in "āēīōūĀĒĪŌŪäëïöüÄËÏÖÜ".char_list() {
+    plain = plain.replace("{marked}", "{Char("aeiouAEIOU"[at % 10])}")
+  }
+
+  var kept = List<Char>()
+  for c in plain.chars {
+    lower = c.lower_ascii()
+    if lower is not 'a' | 'e' | 'i' | 'o' | 'u' or kept.last()?.lower_ascii() != lower {
+      kept.push(c)
+    }
+  }
+
+  Text.from_chars(kept)
+}
+
+const untidy_words =
+  "nga Nga NGAA nga\u{304} keke Keke kekee KËKË reka rëka mata Mataa matā te Te ka re á"
+
+const untidy_gaps = " | | | | | ||, |.|-|-\n|\u{ad}|\r|\r\n|\n\n|[|]|1|'|’| ‘|\"| “|” |\u{304}|\u{feff}|\u{2028}|\nanswer x: |\nall: |\n== "
+
+fn untidy_text(edit rng: Rng) -> Text {
+  (spellings, gaps) = (untidy_words.words().list(), untidy_gaps.split('|').list())
+  List.filled_by(rng.below(20), _ => pick(edit rng, gaps) + pick(edit rng, spellings)).join("")
+}
+
+// Answers about half of the questions, each with one of the choices that the sheet offers.
+fn partly_answered(edit rng: Rng, blank: Str) -> Text {
+  var lines = List<Text>(), choices = List<Text>()
+  for line in blank.lines() {
+    if line.strip_prefix("# Choices: ") is some(offered) {
+      choices = offered.split(',').map(choice => "{choice.trim().cut(' ').0}")
+    }
+
+    is_answered = line.starts_with("answer ") and line.ends_with(":") and rng.below(2) == 0
+    lines.push(if is_answered { "{line} {pick(edit rng, choices)}" } else { line })
+  }
+
+  lines.join("\n")
+}
+
+fn answers_on(sheet_text: Str) -> List<Str> {
+  sheet_text.lines()
+    .filter(line => line.starts_with("answer ") and not line.ends_with(":"))
+    .sorted()
+}
+
+test "an untidy text and its sheet are read back as written, through rounds of answers" (
+  seed: u64,
+  style: Style,
+) {
+  list = WordList.parse("{list_text}\n[protected]\nTe Reka\nMata-nga\nkeke te")
+  var rng = random.new(seed)
+  original = untidy_text(edit rng)
+  var outcome = review(original, "", list, style)
+  for _ in 0..3 {
+    answered = partly_answered(edit rng, outcome.sheet)
+    outcome = review(outcome.text, answered, list, style)
+    expect without_lengths(outcome.text) == without_lengths(original)
+    expect answers_on(outcome.sheet) == answers_on(answered)
+    expect outcome.sheet.count("\nanswer ") == outcome.uncertain + answers_on(answered).size
+
+    again = review(outcome.text, outcome.sheet, list, style)
+    expect results(again) == results(Outcome { ..outcome, changed: 0 })
+  }
 }
