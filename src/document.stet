@@ -58,7 +58,7 @@ pub fn ends_line(chars: [Char], at: Size) -> Bool {
   chars[at] == '\n' or (chars[at] == '\r' and chars.get(at + 1) != '\n')
 }
 
-fn count_line_ends(chars: [Char]) -> Int {
+pub fn count_line_ends(chars: [Char]) -> Int {
   var count = 0
   for at in 0..chars.size {
     if ends_line(chars, at) { count += 1 }

@@ -22,6 +22,18 @@ Options is cli.Cli {
 
 type Failure = bad_input(Text) | not_written(Text)
 
+claim never uses files except [files.read, run]
+
+// Both tests found that these are two files.
+spec fn were_found_apart(output: cli.File, other: cli.File) -> Bool {
+  (any io.is_same_file(first, second) returned is_same {
+    first == output.path() and second == other.path() and not is_same
+  })
+    and any io.is_within(first, second) returned is_same {
+      first == output.path() and second == other.path() and not is_same
+    }
+}
+
 fn read_input(file: cli.File) -> Text {
   io.read_text(file.path()) catch e { fail Failure.bad_input("{e}") }
 }
@@ -78,6 +90,28 @@ fn review_with_sheet(options: Options, text: Str, list: WordList) -> Outcome {
 }
 
 fn run(options: Options) {
+  // **Only the sheet and the revised text are written, and neither over an input.**
+  claim never uses files except [files.read, io.update, io.save_or_print]
+  claim before io.update(path, _, _, _) {
+    path == options.review.path()
+      and were_found_apart(options.review, options.text)
+      and were_found_apart(options.review, options.words)
+  }
+
+  claim before io.save_or_print(path, _) {
+    path == options.out?.path()
+      and if options.out is some(out) {
+        were_found_apart(out, options.text)
+          and were_found_apart(out, options.words)
+          and were_found_apart(out, options.review)
+      } else {
+        true
+      }
+  }
+
+  // The answers are safe before the text that they settle is written.
+  claim before io.save_or_print(_, _) { io.update returned _ }
+
   check_apart(options)
   list = WordList.parse(read_input(options.words)) catch word_list.Mistake(mistake) {
     fail Failure.bad_input("{options.words}, line {mistake.line}: {mistake.problem.message}")

@@ -74,6 +74,23 @@ test "output that can't be written is reported" with scenarios {
   })
 }
 
+test "no text is written if the sheet can't be saved" with scenarios {
+  with_tool(() => {
+    result = run_command("text --words list --review missing/sheet{each("", " --out new")}")
+    expect result.exit_code == 3 and result.stdout == "" and read_file("new") is none
+  })
+}
+
+test "a file that isn't a sheet is left as it is" with scenarios {
+  with_tool(() => {
+    contents = each(copy "My notes\n".bytes, concat(["# Macron review\n", [0xe4]]))
+    write_file("sheet", contents)
+    result = run_command(command)
+    expect result.exit_code == 2 and result.stdout == ""
+    expect scenarios.read_file_bytes("sheet") == contents
+  })
+}
+
 // Runs the command once, and answers its one question.
 fn answer_with(reply: Str) -> Text {
   expect run_command(command).exit_code == 0

@@ -147,11 +147,20 @@ pub fn review(text: Str, last_sheet: Str, list: WordList, style: Style) -> Outco
     panic("the new review sheet can't be read back")
   }
 
-  if again.text != outcome.text or again.sheet != outcome.sheet {
-    panic("a second run would change the output")
+  if again.text != outcome.text {
+    line = first_line_to_differ(outcome.text, again.text)
+    panic("a second run would change line {line}, so protect its passage until that's mended")
   }
 
+  if again.sheet != outcome.sheet { panic("a second run would change the review sheet") }
+
   outcome
+}
+
+fn first_line_to_differ(text: Str, other: Str) -> Int {
+  var same = 0
+  while same < text.size and other.get(same) == text[same] { same += 1 }
+  document.count_line_ends(text.first_bytes(same).char_list()) + 1
 }
 
 fn one_pass(text: Str, last_sheet: Str, list: WordList, style: Style) -> Outcome {

@@ -172,6 +172,12 @@ test "any text can be reviewed, and its output is stable" (
   expect run(first.text, first.sheet, style).text == first.text
 }
 
+test first_line_to_differ {
+  "nga", "ngā"                           => 1
+  "te\r\nte\rkā\nte", "te\r\nte\rkē\nka" => 3
+  "te\nngaa", "te\nnga"                  => 2
+}
+
 // Drops the marks of length, and writes each run of a vowel as its first letter.
 fn without_lengths(text: Str) -> Text {
   var plain = text.replace("\u{304}", "").replace("\u{308}", "")
