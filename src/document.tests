@@ -10,6 +10,12 @@ test "a part of a word is never taken for a word" {
   word = each(
     "Ma\u{304}ori",
     "Ma¨ori",
+    "Ma¯ori",
+    "M\u{fffd}ori",
+    "M\u{e000}ori",
+    "ta\u{200b}ngata",
+    "ta_ngata",
+    "whaka+aro",
     "w'are",
     "ta[n]gata",
     "ta\u{ad}ngata",

@@ -36,6 +36,14 @@ test "the revised text is printed or saved, in the chosen style" with scenarios 
   })
 }
 
+test "the word list's style is used unless another is asked for" with scenarios {
+  with_tool(() => {
+    write_file("list", list_text.replace("style: macron", "style: double"))
+    expect run_command(command).stdout == "Ngaa taangata Maaori.\nTe tangata.\n"
+    expect run_command("{command} --style macron").stdout == revised
+  })
+}
+
 test "a quotation that's never closed is reported" with scenarios {
   with_tool(() => {
     write_file("text", "nga\n“nga")

@@ -9,6 +9,16 @@ test "an excerpt has five words on each side, on one line" {
 
 test "a label is the same in every release" { expect labels_in("te keke")[1] == "a8e54ed607c8f6af" }
 
+test "a label depends on each of the five words on either side, and no others" {
+  passage = "b c d f g h keke j k l m n p".words().list()
+  expect labels_in(passage.join(" "))[6] == "95b61a21ef04ba7a"
+
+  at = each(0..13)
+  var edited = copy passage
+  edited[at] = "x"
+  expect (labels_in(edited.join(" "))[6] == "95b61a21ef04ba7a") == (at is 0 | 12)
+}
+
 test "a label survives revision, and edits outside its passage" {
   expect labels_in("Nga keke Maaori") == labels_in("ngā kēkē\nmāori")
   expect labels_in("b c d f g keke")[5] == labels_in("x y b c d f g keke")[7]

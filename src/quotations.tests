@@ -14,6 +14,9 @@ test "each kind of quotation mark protects what it encloses" {
     "a 'b c' d",
     "a ‘b c’ d",
     "a «b c» d",
+    "a ‹b c› d",
+    "a „b c” d",
+    "a ‚b c’ d",
     "a `b c' d",
     "a:\"b, c.\" d",
     "a \" b c \" d",

@@ -132,6 +132,12 @@ test "a speaker can tell a join from a long vowel, and overrule a writer's mark"
   expect run("rëka", filled("rëka", ["reka"])).text == "reka"
 }
 
+test "an answer is read in the word list's own style first" {
+  list = WordList.parse("style: double\n[words]\nmataa\nmata+a")
+  (reply, expected) = each(("mataa", "matā"), ("mata+a", "mataa"))
+  expect review("mataa", filled("mataa", [reply]), list, :macron).text == expected
+}
+
 test "a speaker settles what phrases disagree on" {
   expect run("nga keke reka", filled("nga keke reka", ["kekē"])).text == "ngā kekē reka"
 }

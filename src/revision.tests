@@ -92,6 +92,7 @@ test "quotations stay as written, and raise no questions" {
 
 test "a lone vowel is doubled in capitals only among capitals" {
   expect revised("NGA KORERO Ā\nĀ TE. Ā, te", :double) == "NGAA KOORERO AA\nAA TE. Aa, te"
+  expect revised("TE, Ā, TE", :double) == "TE, Aa, TE"
 }
 
 test "an approved phrase settles a word" {

@@ -47,6 +47,7 @@ test "a list in doubled letters needs a sign at each join" {
 test "a tribe's other marks and apostrophes are kept as written" {
   expect respell("K\u{331}ai", "ḵāi", :macron) == "K\u{331}āi"
   expect respell("w’anau", "w'ānau", :macron) == "w’ānau"
+  expect Word("w{each("‘", "ʼ", "ʻ")}a{each("\u{2010}", "\u{2011}")}nau").bare == "w'a-nau"
   expect not Word("Kai").can_mean(reading("ḵāi"))
   expect not Word("Máori").can_mean(reading("māori"))
 }
