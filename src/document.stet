@@ -106,9 +106,6 @@ proof fn encodes_more(text: [u8], more: [u8], chars: [Char], start: Int, end: In
   require 0 <= start <= end <= chars.size
   require encodes(text, chars[..start]), encodes(more, chars[start..end])
   claim encodes(text + more, chars[..end])
-
-  utf8_join(text, more)
-  utf8_chars_join(text, more)
 }
 
 pub fn Document.new(text: Str) -> Document {
@@ -120,10 +117,7 @@ pub fn Document.new(text: Str) -> Document {
   var tokens = List<Token>(), line = 1, at = 0, previous_end = 0
   var seen = Map<Text, Frozen<Word>>()  // Python is asked about each spelling only once.
   while at < chars.size {
-    invariant 0 <= previous_end <= at <= chars.size
     invariant encodes(text_of(tokens), chars[..previous_end])
-    invariant are_apart(tokens)
-    invariant every done, token in tokens { token.start == position_of(tokens, done) }
     invariant tokens.is_empty()
       or previous_end == chars.size
       or not is_word_char(chars[previous_end])
@@ -142,11 +136,8 @@ pub fn Document.new(text: Str) -> Document {
     word = seen.get_or_insert_by(written, () => Frozen.of(Word(written)))
     line += count_line_ends(chars[previous_end..start])
     before = Text.from_chars(chars[previous_end..start])
-    proof encodes_more(text_of(tokens), before, chars, previous_end, start)
     proof encodes_more(text_of(tokens) + before.bytes, written, chars, start, at)
-    spec longer = text_of(tokens) + before.bytes + written.bytes
     tokens.push(Token { before, word, start, line })
-    prove text_of(tokens) == longer
     line += count_line_ends(chars[start..at])
     previous_end = at
   }
@@ -161,9 +152,7 @@ pub fn Document.text(self) -> Text {
   claim @spells(result)
 
   var text = ""
-  for at, token in @tokens {
-    invariant text == text_of(@tokens[..at])
-
+  for token in @tokens {
     text.add(token.before)
     text.add(token.word.written)
   }

@@ -110,8 +110,6 @@ fn read_phrases(approved: Phrases, tokens: [Token], answered: Answers) -> List<L
 
   var readings = List.filled(tokens.size, List<Reading>())
   for start in 0..tokens.size {
-    invariant readings.size == tokens.size
-    invariant every noted in readings { words.are_distinct(noted) }
     invariant every at, noted in readings {
       every reading in noted { phrase_reads(approved, tokens, answered, at, reading) }
     }
@@ -124,8 +122,6 @@ fn read_phrases(approved: Phrases, tokens: [Token], answered: Answers) -> List<L
 
     ids = approved.beginning_at(tokens, start)
     for done, id in ids {
-      invariant readings.size == tokens.size
-      invariant every noted in readings { words.are_distinct(noted) }
       invariant every at, noted in readings {
         every reading in noted { phrase_reads(approved, tokens, answered, at, reading) }
       }

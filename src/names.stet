@@ -364,7 +364,6 @@ fn Search.read_between(edit self, names: Names, gap: Str, at: Size, is_joined: B
     and @covered.size == old @covered.size
 
   for char in gap.chars {
-    invariant @misses_nothing(names)
     invariant @seen + gap_symbols(_rest, at, is_joined)
       == old @seen + gap_symbols(gap, at, is_joined)
 
@@ -378,12 +377,7 @@ fn Search.read_word(edit self, names: Names, letters: [BareChar], at: Size, next
     and @seen == old @seen + word_symbols(letters, at, next)
     and @covered.size == old @covered.size
 
-  for done, letter in letters {
-    invariant @misses_nothing(names)
-      and @seen == old @seen + word_symbols(letters[..done], at, next)
-
-    @read(names, in_word(letter, at, next))
-  }
+  for letter in letters { @read(names, in_word(letter, at, next)) }
 }
 
 // Returns, for each token, whether it has part of a name in it or is joined to one that does.
@@ -433,7 +427,6 @@ fn spread(take covered: List<Bool>, is_joined: [Bool]) -> List<Bool> {
   }
 
   for at in 1..covered.size {
-    invariant covers_all(covered, old covered)
     invariant every done in 1..min(at, covered.size) {
       if is_joined[done] and covered[done - 1] { covered[done] }
     }
@@ -442,13 +435,6 @@ fn spread(take covered: List<Bool>, is_joined: [Bool]) -> List<Bool> {
   }
 
   for at in reverse 1..covered.size {
-    invariant covers_all(covered, old covered)
-    invariant every each in 1..covered.size {
-      if is_joined[each] and (covered[each - 1] or each >= at) {
-        covered[each] == covered[each - 1]
-      }
-    }
-
     if is_joined[at] and covered[at] { covered[at - 1] = true }
   }
 

@@ -132,7 +132,6 @@ fn pair(marks: [Mark], paragraphs: [Span], edit spans: List<Span>, edit warnings
 
   var open = List<Mark>(), last_closed: Mark? = none
   for done, mark in marks {
-    invariant are_paired(marks[..done], spans) and (old spans).is_prefix_of(spans)
     invariant if done > 0 and marks[done - 1].side is :opening { open.last() == marks[done - 1] }
 
     closes = match mark.side {
@@ -159,8 +158,6 @@ fn pair(marks: [Mark], paragraphs: [Span], edit spans: List<Span>, edit warnings
   }
 
   for mark in open {
-    invariant are_paired(marks, spans) and (old spans).is_prefix_of(spans)
-
     spans.push(Span { start: mark.at, end: paragraphs[mark.paragraph].end })
     warnings.push(Warning { line: mark.line, oddity: :unclosed })
   }
@@ -173,7 +170,6 @@ fn merged(spans: [Span]) -> List<Span> {
   by_start = spans.sorted_by(span => span.start)
   var apart = List<Span>()
   for index, span in by_start {
-    invariant are_in_order(apart)
     invariant every done in by_start[..index] { has_all_of(apart, done.start, done.end) }
     invariant every kept in apart {
       every later in by_start[index..] { kept.start <= later.start }

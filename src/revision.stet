@@ -140,17 +140,12 @@ fn judge(word: Word, known: Evidence, list: WordList, style: Style) -> Verdict {
     readings[0] != readings[1] and list.offers(word, readings[1])
   }
 
-  prove list.offers(word, readings[0]) and not is_right(word, list, style)
-
   // Every phrase has to agree, however long it is. If one could outvote another, the revised text
   // might no longer fit the loser, and a second run could then settle words that the first didn't.
   if known.phrase_readings.size > 1 { return :ask(:phrases_disagree) }
   if known.phrase_readings.is_empty() and readings.size > 1 { return :ask(:several_readings) }
   reading = known.phrase_readings.first() else readings[0]
   prove list.offers(word, reading)
-  prove every other: Reading {
-    if is_clear(word, known, list, style, other) { other == reading }
-  }
 
   // Doubling the vowel of matā would blur it with mata+a, and a later run would read it that way.
   later = word.respelled(reading, style, false)
@@ -166,7 +161,6 @@ fn judge(word: Word, known: Evidence, list: WordList, style: Style) -> Verdict {
     prove is_clear(word, known, list, style, reading)
     :spell_as(reading)
   } else {
-    prove not is_clear(word, known, list, style, reading)
     :ask(:look_alike)
   }
 }
@@ -222,27 +216,6 @@ pub fn revise(original: Document, known: [Evidence], list: WordList, style: Styl
     invariant revised.verdicts.size == at and revised.document.tokens.size == original.tokens.size
     invariant every later in at..original.tokens.size {
       revised.document.tokens[later] == original.tokens[later]
-    }
-
-    invariant every done in 0..at {
-      if revised.verdicts[done] is :ask(_) {
-        revised.document.tokens[done] == original.tokens[done]
-      }
-    }
-
-    invariant every done in 0..at {
-      is_revised_to(
-        original.tokens[done].word,
-        known[done],
-        list,
-        style,
-        revised.document.tokens[done].word,
-      )
-    }
-
-    invariant every done in 0..at {
-      (revised.verdicts[done] is :ask(_))
-        == is_uncertain(original.tokens[done].word, known[done], list, style)
     }
 
     verdict = judge(token.word, known[at], list, style)

@@ -73,7 +73,6 @@ proof fn readings_narrow(
   claim if again.means(reading) { word.means(reading) }
   claim if word.means(reading) and known.phrase_readings.has(reading) { again.means(reading) }
 
-  words.alike_words_mean_the_same(again, revised, style)
   prove every settled: Reading {
     if is_settled_as(word, known, list, style, settled) {
       (not again.means(reading) or word.means(reading))
@@ -99,9 +98,6 @@ proof fn same_phrase(
     == occurs(phrase, first.original.tokens, first.answered, start)
 
   (tokens, later) = (first.original.tokens, second.original.tokens)
-  prove every at, token in tokens {
-    later[at].before == token.before and later[at].word.bare == token.word.bare
-  }
 
   if 0 <= start <= tokens.size - phrase.words.size {
     occurred = occurs(phrase, tokens, first.answered, start)
@@ -117,6 +113,9 @@ proof fn same_phrase(
       }
     } by {
       at = start + index
+
+      // A phrase that was there had its say in the first run, so the word wasn't revised against
+      // it.
       prove if occurred {
         phrase_reads(list.phrases, tokens, first.answered, at, part.reading)
       }

@@ -24,12 +24,6 @@ fn group_questions(revised: Revision, list: WordList) -> Map<Question, List<Size
 
   var groups = Map<Question, List<Size>>()
   for at, verdict in revised.verdicts {
-    invariant every done in 0..at {
-      if revised.verdicts[done] is :ask(_) {
-        any _, places in groups { places.has(done) }
-      }
-    }
-
     :ask(doubt) = verdict else continue
     word = revised.document.tokens[at].word
     choices = if doubt is :marks_disagree {
@@ -75,16 +69,6 @@ pub spec fn records(sheet: [u8], labels: [Text], at: Size, answer: Answer) -> Bo
 proof fn joining_keeps(first: [u8], second: [u8], part: [u8]) {
   about has(first + second, part)
   claim if has(first, part) or has(second, part) or second == part { has(first + second, part) }
-
-  prove every at in 0..=first.size {
-    if appears_at(first, part, at) { appears_at(first + second, part, at) }
-  }
-
-  prove every at in 0..=second.size {
-    if appears_at(second, part, at) { appears_at(first + second, part, first.size + at) }
-  }
-
-  prove appears_at(first + second, second, first.size)
 }
 
 fn group_heading(question: Question, places: [Size], revised: Revision, list: WordList) -> Text {
@@ -100,9 +84,7 @@ fn blanks(places: [Size], revised: Revision, labels: [Text]) -> Text {
   claim every at in places { asks(result, revised, labels, at) }
 
   var text = ""
-  for index, at in places {
-    invariant every done in places[..index] { asks(text, revised, labels, done) }
-
+  for at in places {
     text.add("\n{passage_line(revised, at)}\nanswer {labels[at]}:\n")
   }
 

@@ -98,9 +98,7 @@ pub fn spell(lengths: [Length], style: Style) -> List<Sign> {
   }
 
   var signs = List<Sign>()
-  for done, length in lengths {
-    invariant signs == spelling(lengths[..done], style)
-
+  for length in lengths {
     match (length, style) {
       (:short, _) => signs.push(:plain)
       (:long, :macron) => signs.push(:marked)

@@ -209,9 +209,6 @@ fn Run.capitals_as(self, lengths: [Length], style: Style, in_capitals: Bool) -> 
 
   var capitals = List<Bool>(), at = 0
   for done, length in lengths {
-    invariant capitals.size == vowels.spelling(lengths[..done], style).size
-    invariant if done == 0 { at == 0 } else { @capitals.size == 0 or capitals[0] == @capitals[0] }
-
     was_doubled = length is :long
       and @signs.size - at > lengths.size - done
       and @signs[at..at + 2] is [:plain, :plain]
@@ -250,12 +247,6 @@ fn Run.respelled(
   written.add(@before)
   for at, sign in signs {
     invariant letters.size == at
-    invariant every done, letter in letters {
-      letter == letter_for(@vowel, signs[done], capitals[done])
-    }
-
-    invariant written
-      == (old written).bytes + @before.bytes + letters.flat_map(letter => letter.bytes)
 
     letter = letter_for(@vowel, sign, capitals[at])
     written.add(letter)
@@ -333,8 +324,6 @@ pub fn Word.respelled(self, reading: Reading, style: Style, in_capitals: Bool) -
 
   var written = "", runs = List<Run>()
   for at, run in @runs {
-    invariant runs.size == at and written == text_of(runs)
-
     runs.push(run.respelled(reading.runs[at], style, in_capitals, edit written))
   }
 

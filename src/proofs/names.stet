@@ -32,10 +32,7 @@ proof fn along_path(names: Names, steps: [Step], path: [Size], count: Int) {
   claim names.nodes[path[count]].last == last_letter(steps[..count])
   claim if names.nodes[path[count]].has_capital { has_capital_step(steps) }
 
-  if count > 0 {
-    along_path(names, steps, path, count - 1)
-    prove names.edges.get((path[count - 1], steps[count - 1])) == path[count]
-  }
+  if count > 0 { along_path(names, steps, path, count - 1) }
 }
 
 spec fn holds(attempts: Attempts, attempt: Attempt, start: Int) -> Bool {
@@ -175,13 +172,7 @@ proof fn was_begun(
   require is_printing(steps_of(name.words)[..count], earlier.seen[from..], needs_capital)
   claim holds_node(begun, name.path[count], needs_capital, later.seen[from].first)
 
-  prove may_begin_at(earlier.seen, from)
-
-  if from < earlier.seen.size {
-    prove earlier.tracks(name, from)
-    prove earlier.follows(name, count, from, needs_capital)
-    prove holds_node(earlier.attempts, name.path[count], needs_capital, later.seen[from].first)
-  }
+  if from < earlier.seen.size { prove earlier.tracks(name, from) }
 }
 
 proof fn still_follows(
@@ -203,7 +194,6 @@ proof fn still_follows(
   prove later.seen[from..] == earlier.seen[from..] + [symbol]
   if may_begin_at(later.seen, from)
       and is_printing(steps[..count], later.seen[from..], needs_capital) {
-    prove count > 0
     along_path(names, steps, name.path, count)
     if can_skip(last_letter(steps[..count]), symbol)
         and is_printing(steps[..count], earlier.seen[from..], needs_capital) {
@@ -212,7 +202,6 @@ proof fn still_follows(
     } else {
       step = steps[count - 1]
       along_path(names, steps, name.path, count - 1)
-      prove steps[..count][..count - 1] == steps[..count - 1]
       prove can_take(last_letter(steps[..count - 1]), step, symbol)
       was_begun(
         names,
@@ -226,9 +215,7 @@ proof fn still_follows(
         needs_capital and not keeps_capital(step, symbol),
       )
       prove names.edges.get((name.path[count - 1], step)) == name.path[count]
-      prove holds_node(later.attempts, name.path[count], needs_capital, later.seen[from].first) by {
-        cases step
-      }
+      prove holds_node(later.attempts, name.path[count], needs_capital, later.seen[from].first)
     }
   }
 }
@@ -248,15 +235,11 @@ proof fn still_finds(
 
   steps = steps_of(name.words)
   if is_printed_at(steps, later.seen, from, to) {
-    prove later.seen[from..to] == earlier.seen[from..to]
     if to < earlier.seen.size {
-      prove is_printed_at(steps, earlier.seen, from, to)
       prove earlier.tracks(name, from)
-      prove earlier.has_found(name, from, to)
     } else {
       last = steps.size - 1
       along_path(names, steps, name.path, last)
-      along_path(names, steps, name.path, steps.size)
       was_begun(names, earlier, begun, symbol, later, name, last, from, has_capital_step(steps))
       prove names.edges.get((name.path[last], :word_end)) == name.path[steps.size]
       prove names.nodes[name.path[steps.size]].is_name

@@ -67,21 +67,6 @@ proof fn plain_pairs_are_paired(
       }
     }
   } by {
-    prove has_mark(alike, open, :opening) and has_mark(alike, close, :closing)
     prove every mark in alike { not (open < mark.at < close) }
-    neighbors_are_paired(alike, spans, open, close)
   }
-}
-
-proof fn neighbors_are_paired(marks: [Mark], spans: [Span], open: Int, close: Int) {
-  require are_rising(marks), are_paired(marks, spans), open < close
-  require has_mark(marks, open, :opening), has_mark(marks, close, :closing)
-  require every mark in marks { not (open < mark.at < close) }
-  claim has_all_of(spans, open, close)
-
-  first = marks.find_where(mark => mark.at == open and mark.side is :opening) else never
-  second = marks.find_where(mark => mark.at == close and mark.side is :closing) else never
-  prove first < second
-  prove marks[second - 1].at <= open
-  prove first == second - 1
 }

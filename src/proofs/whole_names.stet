@@ -19,9 +19,6 @@ proof fn prints_word(
   if last > 0 {
     prints_word(steps, symbols, word[..last], letters[..last], needs_capital)
   }
-
-  prove (steps + word)[..steps.size + last] == steps + word[..last]
-  prove (symbols + letters)[..symbols.size + last] == symbols + letters[..last]
 }
 
 proof fn prints_gap(steps: [Step], symbols: [Symbol], gap: [Symbol], needs_capital: Bool) {
@@ -32,7 +29,6 @@ proof fn prints_gap(steps: [Step], symbols: [Symbol], gap: [Symbol], needs_capit
 
   last = gap.size - 1
   if last > 0 { prints_gap(steps, symbols, gap[..last], needs_capital) }
-  prove (symbols + gap)[..symbols.size + last] == symbols + gap[..last]
 }
 
 spec fn gap_before(text: Document, at: Size) -> [Symbol] {
@@ -86,8 +82,6 @@ proof fn prints_words(name: [Token], text: Document, start: Size, last: Size, ne
   at = start + last
   word = letter_steps(name[last].word.bare_chars)
   letters = word_symbols(text.tokens[at].word.bare_chars, at, at + 1)
-  prove is_same_word(name[last], text.tokens[at])
-  prove symbols_up_to(text, at + 1) == symbols_up_to(text, at) + gap_before(text, at) + letters
   prove keeps_capital(word[0], letters[0])
     == (is_capitalized(name[last]) and is_capitalized(text.tokens[at]))
   if last == 0 {
@@ -107,7 +101,6 @@ proof fn prints_words(name: [Token], text: Document, start: Size, last: Size, ne
       letters,
       needs_capital,
     )
-    prove symbols_up_to(text, at + 1)[from..] == printed + gap_before(text, at) + letters
   }
 }
 
@@ -128,8 +121,6 @@ proof fn word_begins(text: Document, at: Size) {
 
   begins_the_text(text, at + 1)
   gap_divides(text, at)
-  prove may_begin_at(symbols_up_to(text, at + 1), word_start(text, at))
-  prove symbols_up_to(text, at + 1)[word_start(text, at)].first == at
 }
 
 proof fn word_ends(text: Document, count: Size) {
@@ -141,17 +132,7 @@ proof fn word_ends(text: Document, count: Size) {
   if count < text.tokens.size {
     begins_the_text(text, count + 1)
     gap_divides(text, count)
-    prove symbols_up_to(text, count + 1)[symbols_up_to(text, count).size]
-      == gap_before(text, count)[0]
   }
-}
-
-proof fn capital_comes_from_word(name: [Token]) {
-  claim if has_capital_step(steps_of(name)) {
-    any word in name { is_capitalized(word) }
-  }
-
-  if name.size > 0 { capital_comes_from_word(name[..name.size - 1]) }
 }
 
 proof fn whole_name_is_reached(names: Names, text: Document, name: Name, start: Size, at: Int) {
@@ -162,7 +143,6 @@ proof fn whole_name_is_reached(names: Names, text: Document, name: Name, start: 
   steps = steps_of(name.words)
   last = name.words.size - 1
   end = start + last + 1
-  capital_comes_from_word(name.words)
   prints_words(name.words, text, start, last, has_capital_step(steps))
   word_is_ended(name.words, last)
   begins_the_text(text, end)
@@ -170,8 +150,6 @@ proof fn whole_name_is_reached(names: Names, text: Document, name: Name, start: 
   word_ends(text, end)
 
   (from, to) = (word_start(text, start), symbols_up_to(text, end).size)
-  prove steps[..steps.size - 1] == steps_through(name.words, last)
-  prove symbols_of(text)[from..to] == symbols_up_to(text, end)[from..]
   prove is_printed_at(steps, symbols_of(text), from, to)
 }
 
