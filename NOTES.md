@@ -1,7 +1,7 @@
 # Notes
 
 ## Open questions
-None.
+- Should a word that's split by two marks in a row go to a speaker? Outside a protected name, ta-[nga]ta is read as two words, so "ta" becomes "tā" with no question if that's its only reading, which strains rule 4. It's left so because the office asked for broken and joined words outside a name to be treated as they were.
 
 ## Rules that must always hold
 1. A word with several approved readings changes only when an approved phrase or a speaker settles it.
@@ -15,12 +15,12 @@ None.
 ## Other rules
 - Rule 3 holds for the same word list, style and review sheet. Without the sheet, a word that a speaker settled may be asked about again, or settled by a phrase.
 - A writer's own marks narrow a word's readings. With keke, kekē and kēkē approved, "keekee" can only be kēkē. But a missing mark proves nothing, so "kekee" goes to a speaker.
-- Outside a protected name, a word that's joined by hyphens, apostrophes, dots or square brackets is looked up whole. One that's broken over a line's end is left as written, and reported as unlisted.
+- Outside a protected name, a word that's joined by hyphens, apostrophes, dots or square brackets is looked up whole, as long as a letter follows each of them. One that's broken over a line's end is left as written, and reported as unlisted.
 - A letter with any other mark, such as ḵ or á, is a different letter, and has to be listed that way.
 - A phrase counts where every word's marks or answer allow it, and the text has punctuation or a blank line just where the phrase has punctuation. If phrases disagree about a word, a speaker decides, however long they are.
 - A vowel isn't doubled without a speaker if the result could be read as another approved word, as matā could be read as mata+a.
 - Doubled letters get no hyphen at a join, so whakaāhua becomes whakaaahua.
-- A revised word keeps its capitals, and gets precomposed macrons.
+- A revised word keeps its capitals, each with its own vowel, so NgaaAriki becomes NgāAriki. A doubled vowel that becomes one letter has the case of its first. Macrons are precomposed.
 - A protected name matches however its vowels are marked, and whatever lies between its words. If it's listed with capitals, the text has to have at least one of them, so Tane doesn't protect "tane". One in lower case matches any case. Only the first letter of a name's word counts, and a name whose only capitals follow hyphens matches any case where the text has those hyphens.
 - The hyphens are -, U+2010, U+2011 and the soft hyphen. One line's end may follow, with spaces around it. A blank line, or a space with no line's end, ends the word.
 - Digits may lie inside a name's word, as a page number does in Rau[12]kawa, and they end a word too. A listed name's own digits, dots, brackets and apostrophes have to be in the text.

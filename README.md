@@ -63,13 +63,24 @@ Nothing guesses at a word's language. If tō is the only approved reading of "to
 NOTES.md has the finer rules.
 
 ## What's proved, checked and tested
-**Proved**, of the step that revises the words:
-- A word that was found to be protected stays exactly as written.
-- A word that fits several approved readings doesn't change unless it has a speaker's answer, or the phrases that were found around it agree on one reading.
-- A word that's put to a speaker doesn't change meanwhile. No word is added or dropped, and nothing between the words changes.
+**Proved**, of the revised text and the new sheet (`review` in src/review.stet). The proofs start from the word list once it has been read, and from the letters that Python finds in a word.
 
-It's also proved that written vowels never fit a reading that's shorter than they show, or that has more vowels than they have letters, and that a reading's vowels are spelled at their full length in either style.
+| What's proved | Where it stops, and tests take over |
+|-|-|
+| Only the marking of long vowels changes. Each run of a vowel stays a run of that vowel and begins in the same case, and the rest of the text is the same byte for byte. | The case of a run's later letters. |
+| A word that changes shows an approved reading, in the chosen style. Unless a speaker chose that reading, the writer's marks allow it, so no marked vowel is shortened. With macrons, two vowels that the reading has at a join stay two letters. | Where words begin and end, and which listed word each is looked up as. |
+| A word that fits several approved readings changes only if it has a speaker's answer, or it's in one or more approved phrases and they all read it alike. No phrase in the text is missed, and none is made up. | What counts as punctuation or a blank line inside a phrase. |
+| A listed name stays as written where the text has it word for word, with one of its capitals if it has any. So does one that's interrupted or divided by characters that may do so. | Which characters those are, and the protection of words that are joined to a name. |
+| A word stays as written if it begins between a plain opening mark and a plain closing one, with no other mark of their kind between them. | Nested quotations, missing marks, straight marks that could face either way, and apostrophes inside single marks. |
+| Outside what was found to be protected, every clear case is converted, every answer is followed, and every uncertain word is left as written and gets a blank on the sheet. | That nothing else is taken to be protected. The context, the choices and the grouping on the sheet. |
+| Each passage that's answered on the sheet, by itself or by `all:`, has its answer given to a word with that label and written on the new sheet, or else the run stops. No word gets any other answer. | Telling what kind each line is, which reading an answer spells, that two answers for one passage agree, and that labels tell passages apart. |
 
-**Checked on every run:** a second run on the revised text and the new sheet would change neither. If it would, the program stops before it writes anything. The letters that Python returns are checked to make up the word.
+It's also proved that the program writes no file but the sheet and the revised text, the sheet first, and each only after it has found that the file isn't an input. Passing the results of `review` to those files is tested.
 
-**Only tested:** splitting the text and joining it again, finding names, quotations and phrases, looking up readings, converting clear cases, capitals, and reading and writing the list and the sheet. Whole runs are compared with a separate model, generated names are tried with breaks and attachments, and saving the sheet is tried under crashes and beside another run. A text of a million words takes about 7 seconds and 800 MB.
+**A second run** is proved to change no word and to ask about the same ones, provided that it reads back the words that the first wrote, with the same protection and answers (src/second_run.stet). That it does read them back so, and writes the very same sheet, is tested and checked on every run, but not proved.
+
+**Checked on every run:**
+- A second run on the revised text and the new sheet would change neither. If it would, which no test has seen, the program stops before it writes anything. It names any line of the text that would change, so that the passage can be protected meanwhile.
+- The letters that Python returns make up the word, and each one that it calls a vowel is a form of that vowel.
+
+**How the rest is tested.** Whole runs, with names, capitals, phrases, answers and words of several syllables, are compared with a separate model. Untidy texts go through several rounds of answers, generated names are tried with breaks and attachments, and saving the sheet is tried under crashes and beside another run. A text of a million words takes about 7 seconds and 900 MB.
