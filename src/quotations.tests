@@ -68,3 +68,12 @@ test "no marks around or inside a quotation take away its protection" (
   text = "{before}“{inside.replace("\n", " ").replace("\r", " ")} a”{after}"
   expect Quotations(text).covers(before.char_count() + inside.char_count() + 2)
 }
+
+test "a quotation in single marks may have a verse's or a footnote's number beside it" {
+  expect quoted(each("a 12‘b c’ d", "a 12'b c' d", "a 12`b c' d")) == "c"
+  expect quoted(each("a ‘b\n\nc’1 d", "a ‘b\n\nc.’1 d", "a 'b\n\nc'1 d")) == "b c"
+}
+
+test "an opening mark may be a reversed one" {
+  expect quoted(each("a ‛b c’ d", "a \u{201f}b c” d")) == "b c"
+}
