@@ -77,3 +77,37 @@ test "a quotation in single marks may have a verse's or a footnote's number besi
 test "an opening mark may be a reversed one" {
   expect quoted(each("a ‛b c’ d", "a \u{201f}b c” d")) == "b c"
 }
+
+table Marks       | opening: Str | closing: Str {
+  curly_single    | "‘"          | "’"
+  curly_double    | "“"          | "”"
+  straight_single | "'"          | "'"
+  straight_double | "\""         | "\""
+  low_single      | "‚"          | "’"
+  low_double      | "„"          | "”"
+  reversed_single | "‛"          | "’"
+  reversed_double | "\u{201f}"   | "”"
+  angled_single   | "‹"          | "›"
+  angled_double   | "«"          | "»"
+  typed           | "`"          | "'"
+}
+
+test "whatever touches its marks, a quotation is protected and the text around it isn't" {
+  marks = each(Marks.all)
+  for lead in " |\n|:|,|—|(|[| 12|[12]".split('|') {
+    for inside in "b c|b\nc|b\n\nc".split('|') {
+      for trail in "|,|.|—|)|1|¹|[1]".split('|') {
+        text = "a{lead}{marks.opening}Ko {inside}{marks.closing}{trail} d"
+
+        // A word that's joined to a number begins outside the quotation.
+        expect quoted(text).trim_prefix("Ko ") == "b c"
+      }
+    }
+  }
+}
+
+test "an apostrophe beside a number neither opens nor closes a quotation" {
+  year = each("1840's", "1840‘s", "1840’S", "’45", "(’45)", "5'6")
+  expect quoted("a {year} b") == ""
+  expect quoted("a ‘b {year} c\n\nd’ e").ends_with("c d")
+}
