@@ -2,6 +2,7 @@
 // toward protecting too much, and says so.
 part proofs/quotations
 
+import unicode
 import ./document { ends_line, is_word_char }
 
 type Kind = single | double | angled
@@ -68,17 +69,32 @@ pub spec fn is_plainly_quoted(text: Str, at: Int) -> Bool {
 }
 
 table kind_of(c: Char) -> Kind? {
-  '\'' or '‘' or '’' or '‚' or '`' or '‹' or '›' => :single
-  '"' or '“' or '”' or '„' => :double
-  '«' or '»'               => :angled
-  else                     => none
+  '\'' or '‘' or '’' or '‚' or '‛' or '`' or '‹' or '›' => :single
+  '"' or '“' or '”' or '„' or '\u{201f}' => :double
+  '«' or '»'                             => :angled
+  else                                   => none
 }
 
-// Returns none for an apostrophe. A straight mark is judged by its neighbors.
-fn side_of(previous: Char, mark: Char, next: Char, starts_line: Bool) -> Side? {
+// A number beside a mark is a verse's or a footnote's, except in the likes of 1840's, ’45 and 5'6.
+fn is_apostrophe_at(chars: [Char], at: Size) -> Bool {
+  (previous, mark, next) = (chars.get(at - 1) else '\n', chars[at], chars.get(at + 1) else '\n')
+  if mark is not '’' | '\'' | '‘' | '‛' | '`' or not is_word_char(next) { return false }
+  if mark != '’' and not is_word_char(previous) { return false }
+  if unicode.is_digit(next) {
+    return not (unicode.is_letter(previous) or is_stop(previous))
+  }
+
+  mark == '’'
+    or not unicode.is_digit(previous)
+    or (next is 's' | 'S' and not is_word_char(chars.get(at + 2) else '\n'))
+}
+
+fn is_stop(c: Char) -> Bool { c is '.' | ',' | ';' | '!' | '?' | '…' }
+
+// A straight mark is judged by its neighbors.
+fn side_of(previous: Char, mark: Char, next: Char, starts_line: Bool) -> Side {
   follows_word = is_word_char(previous)
-  leads_word = is_word_char(next)
-  if leads_word and (mark == '’' or (follows_word and mark is '\'' | '‘' | '`')) { return none }
+  leads_word = is_word_char(next) and not (unicode.is_letter(previous) and unicode.is_digit(next))
   if mark is '’' | '”' | '»' | '›' { return :closing }
 
   // Old printers repeated the opening mark at the start of each line.
@@ -111,11 +127,9 @@ fn scan(chars: [Char]) -> (List<Mark>, List<Span>) {
       is_line_blank = true
     }
 
-    if kind_of(c) is some(kind) {
+    if kind_of(c) is some(kind) and not is_apostrophe_at(chars, at) {
       side = side_of(chars.get(at - 1) else '\n', c, chars.get(at + 1) else '\n', is_line_blank)
-      if side is some(known) {
-        marks.push(Mark { at, line, paragraph: paragraphs.size, kind, side: known })
-      }
+      marks.push(Mark { at, line, paragraph: paragraphs.size, kind, side })
     }
 
     if not c.is_space() { is_line_blank = false }

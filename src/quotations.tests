@@ -70,7 +70,8 @@ test "no marks around or inside a quotation take away its protection" (
 }
 
 test "a quotation in single marks may have a verse's or a footnote's number beside it" {
-  expect quoted(each("a 12‘b c’ d", "a 12'b c' d", "a 12`b c' d")) == "c"
+  expect quoted(each("a 12‘b c’ d", "a 12'b c' d")) == "c"
+  expect quoted("a 12`b c' d") == "b c"
   expect quoted(each("a ‘b\n\nc’1 d", "a ‘b\n\nc.’1 d", "a 'b\n\nc'1 d")) == "b c"
 }
 
