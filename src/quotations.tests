@@ -112,3 +112,12 @@ test "an apostrophe beside a number neither opens nor closes a quotation" {
   expect quoted("a {year} b") == ""
   expect quoted("a ‘b {year} c\n\nd’ e").ends_with("c d")
 }
+
+test "a straight mark that could face either way doesn't leave a hole in a quotation" {
+  expect quoted(each("a “b \" c \" d” e", "a ‘b ' c ' d’ e", "a \"b (\"…c…\") d\" e")) == "b c d"
+}
+
+test "a straight mark that could face either way may be the one that closes" {
+  expect quoted("a \"b\n\nc\n\nd{each("!\",", " \"", ".\"1")}\n\ne") == "b c d"
+  expect quoted("a\n\nb \" c\n\nd") == "b c"
+}
