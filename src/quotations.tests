@@ -121,3 +121,56 @@ test "a straight mark that could face either way may be the one that closes" {
   expect quoted("a \"b\n\nc\n\nd{each("!\",", " \"", ".\"1")}\n\ne") == "b c d"
   expect quoted("a\n\nb \" c\n\nd") == "b c"
 }
+
+// What lies on each side of the opening mark, and then on each side of the closing one.
+table Opening | outside: Str | inside: Str {
+  close_set   | " "          | ""
+  spaced      | " "          | " "
+  after_colon | ":"          | "…"
+  in_brackets | " ("         | "…"
+}
+
+table Closing     | inside: Str | outside: Str {
+  close_set       | ""          | " "
+  spaced          | " "         | " "
+  before_comma    | "!"         | ", "
+  before_stop     | "?"         | ". "
+  before_dash     | ","         | "—"
+  before_footnote | "."         | "1 "
+}
+
+data Setting { marks: Marks, opening: Opening, closing: Closing }
+type Settings = List<Setting> where it.size <= 3
+
+fn Setting.around(self, words: Str) -> Text {
+  "{@opening.outside}{@marks.opening}{@opening.inside}{words}{@closing.inside}{@marks.closing}{@closing.outside}"
+}
+
+test "however its marks are set, no word of a quotation is left out, nor of those inside it" (
+  outer: Setting,
+  drawn: Settings,
+  has_paragraphs: Bool,
+) {
+  // In " a " b " c ", nothing shows that b is inside a quotation. The next test has it between two.
+  is_plain = outer.opening is :close_set or outer.marks.opening != outer.marks.closing
+  inner = drawn.filter(
+    setting => is_plain or setting.marks != outer.marks or setting.opening is :close_set
+  )
+  gap: Text = if has_paragraphs { "\n\n" } else { " " }
+  speech = "q{gap}q{inner.map(setting => "{setting.around("q q")}q").join("")}{gap}q"
+  expect quoted("a{outer.around(speech)}b").count("q") == speech.count("q")
+}
+
+test "the words between two quotations aren't taken for one inside them" {
+  text = each(
+    "\" a \" b \" c \"",
+    "b \" a \" b \" c.\"",
+    "\" a,\" b, \" c.\"",
+    "\"a,\"—b—\"…c\"",
+    "\"a!\", b, \" c\"",
+    "\"a \" b \"c\"",
+    "\"a \" b\n\nb \" c\"",
+  )
+
+  expect quoted(text) == "a c" and Quotations(text).warnings.is_empty()
+}
