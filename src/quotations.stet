@@ -85,8 +85,14 @@ fn is_apostrophe_at(chars: [Char], at: Size) -> Bool {
   }
 
   mark == '’'
-    or not unicode.is_digit(previous)
+    or not ends_with_number(chars[..at])
     or (next is 's' | 'S' and not is_word_char(chars.get(at + 2) else '\n'))
+}
+
+// The digits of Toa1 are part of a word, and not a number.
+fn ends_with_number(chars: [Char]) -> Bool {
+  not is_word_char(chars.last_where(c => not unicode.is_digit(c)) else '\n')
+    and unicode.is_digit(chars.last() else '\n')
 }
 
 fn is_stop(c: Char) -> Bool { c is '.' | ',' | ';' | '!' | '?' | '…' }

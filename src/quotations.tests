@@ -108,7 +108,7 @@ test "whatever touches its marks, a quotation is protected and the text around i
 }
 
 test "an apostrophe beside a number neither opens nor closes a quotation" {
-  year = each("1840's", "1840‘s", "1840’S", "’45", "(’45)", "5'6")
+  year = each("1840's", "1840‘s", "1840’S", "’45", "(’45)", "5'6", "1W’atua1840'keke")
   expect quoted("a {year} b") == ""
   expect quoted("a ‘b {year} c\n\nd’ e").ends_with("c d")
 }
