@@ -27,6 +27,7 @@
 - Ways of joining a word to a name may be combined, as in [Ngati Toa].Ka. A dash of two hyphens or an ellipsis joins nothing.
 - The quotation marks are the straight, curly, low, reversed and angled ones, and a backtick. A verse's or a footnote's number may touch them, but 1840's and ’45 have apostrophes.
 - A quotation that's never closed is protected to the end of its paragraph, and one that's never opened from the start of its paragraph. Both are reported, as is one that spans paragraphs.
+- A straight mark that could face either way, as one with a space on each side can, closes a quotation that was opened in its paragraph, and otherwise opens one. Where it could instead end an earlier paragraph's unclosed quotation, or begin one inside a quotation that was plainly opened, those words are protected too, and that's reported.
 - A single closing mark with no opening one is taken for an apostrophe, unless its paragraph has an earlier quotation in single marks, which then runs on to it.
 - An answer outranks phrases and the writer's marks, but not protection. It has to be "keep" or an approved reading of the same word, in either style.
 - An answer belongs to its word and the five words on each side. If those are edited, or a copy of the passage is added or removed, the run stops and names the answer's line. So does any answer or line that can't be understood, and an answer after "all" that has no question below it.

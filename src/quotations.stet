@@ -6,9 +6,18 @@ import unicode
 import ./document { ends_line, is_word_char }
 
 type Kind = single | double | angled
-type Side = opening | closing | either
+type Side = opening | closing | likely_closing | either
 
-data Mark { at: Size, line: Int, paragraph: Size, kind: Kind, side: Side }
+data Mark {
+  at: Size,
+  line: Int,
+  paragraph: Size,
+  kind: Kind,
+  side: Side,
+  may_close: Bool,  // It isn't plainly a closing mark, but could be one.
+  starts_line: Bool,
+  is_repeated: Bool = false,  // A later line of its quotation begins with a mark too.
+}
 
 // The characters from `start` up to `end`.
 data Span { start: Size, end: Size } where start <= end
@@ -17,6 +26,7 @@ pub table Oddity | message: Str {
   unclosed       | "a quotation is never closed, so the rest of its paragraph is left as written"
   unopened       | "a quotation is never opened, so its paragraph is left as written up to here"
   long           | "a quotation runs on past its paragraph, and all of it is left as written"
+  unclear        | "a quotation mark could face either way, so the words on both sides are left as written"
 }
 
 pub data Warning { line: Int, oddity: Oddity }
@@ -98,19 +108,26 @@ fn ends_with_number(chars: [Char]) -> Bool {
 fn is_stop(c: Char) -> Bool { c is '.' | ',' | ';' | '!' | '?' | '…' }
 
 // A straight mark is judged by its neighbors.
-fn side_of(previous: Char, mark: Char, next: Char, starts_line: Bool) -> Side {
+fn side_of(previous: Char, mark: Char, next: Char) -> Side {
   follows_word = is_word_char(previous)
   leads_word = is_word_char(next) and not (unicode.is_letter(previous) and unicode.is_digit(next))
   if mark is '’' | '”' | '»' | '›' { return :closing }
-
-  // Old printers repeated the opening mark at the start of each line.
-  if mark is not '"' | '\'' or starts_line { return :opening }
+  if mark is not '"' | '\'' { return :opening }
   if follows_word != leads_word {
     return if leads_word { :opening } else { :closing }
   }
 
+  if is_stop(previous) and next is ',' | ';' | ')' | ']' | '—' | '–' | '-' {
+    return :likely_closing
+  }
+
   if previous.is_space() == next.is_space() { return :either }
   if previous.is_space() { :opening } else { :closing }
+}
+
+// In ,"12 the number may begin a quotation, or be a footnote to one.
+fn may_have_footnote(previous: Char, mark: Char, next: Char) -> Bool {
+  is_stop(previous) and mark is '"' | '\'' and unicode.is_digit(next)
 }
 
 // Returns the quotation marks, and the paragraphs, which blank lines divide.
@@ -134,8 +151,21 @@ fn scan(chars: [Char]) -> (List<Mark>, List<Span>) {
     }
 
     if kind_of(c) is some(kind) and not is_apostrophe_at(chars, at) {
-      side = side_of(chars.get(at - 1) else '\n', c, chars.get(at + 1) else '\n', is_line_blank)
-      marks.push(Mark { at, line, paragraph: paragraphs.size, kind, side })
+      (previous, next) = (chars.get(at - 1) else '\n', chars.get(at + 1) else '\n')
+      side = side_of(previous, c, next)
+
+      // Old printers repeated the opening mark at the start of each line.
+      may_close = (side is :either | :likely_closing and not is_line_blank)
+        or may_have_footnote(previous, c, next)
+      marks.push(Mark {
+        at,
+        line,
+        paragraph: paragraphs.size,
+        kind,
+        side,
+        may_close,
+        starts_line: is_line_blank,
+      })
     }
 
     if not c.is_space() { is_line_blank = false }
@@ -145,29 +175,42 @@ fn scan(chars: [Char]) -> (List<Mark>, List<Span>) {
   (marks, paragraphs)
 }
 
+fn enclose(opening: Mark, closing: Mark, edit spans: List<Span>, edit warnings: List<Warning>) {
+  spans.push(Span { start: opening.at, end: closing.at })
+  if opening.paragraph != closing.paragraph {
+    warnings.push(Warning { line: opening.line, oddity: :long })
+  }
+}
+
 // Pairs the marks of one kind.
 fn pair(marks: [Mark], paragraphs: [Span], edit spans: List<Span>, edit warnings: List<Warning>) {
   claim are_paired(marks, spans)
   claim (old spans).is_prefix_of(spans)
 
   var open = List<Mark>(), last_closed: Mark? = none
+  var closed_by_guess: Mark? = none  // What the previous mark closed, if it may not have.
   for done, mark in marks {
-    invariant if done > 0 and marks[done - 1].side is :opening { open.last() == marks[done - 1] }
-
-    closes = match mark.side {
-      :opening => false
-      :closing => true
-      :either => open.last()?.paragraph == mark.paragraph
+    // Whatever is guessed below, these two may be a pair.
+    if done > 0 and marks[done - 1].side is :opening and mark.side is :closing {
+      spans.push(Span { start: marks[done - 1].at, end: mark.at })
     }
 
-    if not closes {
+    closes = mark.side is :closing or (mark.may_close and open.last()?.paragraph == mark.paragraph)
+    is_spare = if closes { open.is_empty() } else { mark.may_close }
+    if closed_by_guess.take() is some(outer) and is_spare and outer.paragraph == mark.paragraph {
+      // The last two marks may be a quotation inside that one, as in “a " b " c”.
+      open.push(Mark { ..outer, may_close: true })
+      warnings.push(Warning { line: marks[done - 1].line, oddity: :unclear })
+    } else if not closes {
+      if mark.starts_line and edit open.last() is some(earlier) { earlier.is_repeated = true }
       open.push(mark)
     } else if open.pop() is some(opening) {
-      spans.push(Span { start: opening.at, end: mark.at })
-      last_closed = mark
-      if opening.paragraph != mark.paragraph {
-        warnings.push(Warning { line: opening.line, oddity: :long })
+      if mark.may_close and mark.side is not :likely_closing and opening.side is :opening {
+        closed_by_guess = opening
       }
+
+      enclose(opening, mark, edit spans, edit warnings)
+      last_closed = mark
     } else if mark.kind is not :single {
       spans.push(Span { start: paragraphs[mark.paragraph].start, end: mark.at })
       warnings.push(Warning { line: mark.line, oddity: :unopened })
@@ -177,9 +220,14 @@ fn pair(marks: [Mark], paragraphs: [Span], edit spans: List<Span>, edit warnings
     }
   }
 
-  for mark in open {
+  for depth, mark in open {
     spans.push(Span { start: mark.at, end: paragraphs[mark.paragraph].end })
     warnings.push(Warning { line: mark.line, oddity: :unclosed })
+
+    // It may instead be the end of a quotation that's still waiting for one.
+    if mark.may_close and open.get(depth - 1) is some(earlier) and not earlier.is_repeated {
+      enclose(earlier, mark, edit spans, edit warnings)
+    }
   }
 }
 
@@ -225,7 +273,7 @@ pub fn Quotations.new(text: Str) -> Quotations {
 
   apart = merged(spans)
   prove every kind: Kind { has_plain_pairs(apart, chars, kind) }
-  warnings.sort_by(warning => warning.line)
+  warnings.sort_by(warning => (warning.line, Int(warning.oddity)))
   warnings.dedup()
   Quotations { spans: apart, warnings }
 }

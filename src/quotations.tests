@@ -119,7 +119,16 @@ test "a straight mark that could face either way doesn't leave a hole in a quota
 
 test "a straight mark that could face either way may be the one that closes" {
   expect quoted("a \"b\n\nc\n\nd{each("!\",", " \"", ".\"1")}\n\ne") == "b c d"
-  expect quoted("a\n\nb \" c\n\nd") == "b c"
+}
+
+test "a guess that protects more is reported" {
+  expect Quotations("a “b\n c \" d \" e” f").warnings == [Warning { line: 2, oddity: :unclear }]
+  expect Quotations("“a\n\nb \"").warnings.has(Warning { line: 1, oddity: :long })
+}
+
+test "a straight mark opens a quotation if none is waiting for its end" {
+  expect quoted("a\n\nb \" c\n\nd") == "c"
+  expect quoted("a \" b\n\" c.\"\n\nd\n\n".repeat(2)) == "b c b c"
 }
 
 // What lies on each side of the opening mark, and then on each side of the closing one.
