@@ -169,6 +169,12 @@ test "an answer doesn't change a word of a broken name, and stays on the sheet" 
   expect outcome.text == text and outcome.sheet.ends_with(": kēkē\n")
 }
 
+test "a character that can't be seen doesn't hide a name, in the text or in the list" {
+  text = "Ngati Rau{each("\u{200b}", "\u{ad}-\n", "-\n\u{feff}")}kawa"
+  expect_settled(text, text)
+  expect_settled("Ngati Raukawa", "Ngati Raukawa", "Ngati Rau{each("\u{ad}", "\u{200b}")}kawa")
+}
+
 // The tests below draw a name, and then print it in any of the ways that it may be found in a text.
 
 table NameWord | listed: Str | written: Str {

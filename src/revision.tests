@@ -108,6 +108,11 @@ test "a phrase doesn't reach across punctuation or paragraphs that it doesn't ha
   expect revised(text) == text and doubts(text) == [:several_readings]
 }
 
+test "a character that can't be seen isn't a phrase's punctuation" {
+  expect revised("korero \u{200b}keke") == "kōrero \u{200b}keke"
+  expect revised("nga\u{200e} tangata") == "ngā\u{200e} tāngata"
+}
+
 test "a phrase doesn't overrule a writer's marks" {
   expect revised("taangata whakaaro") == "tāngata whakaaro"
   expect doubts("kēkē tangata") == [:several_readings]

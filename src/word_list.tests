@@ -22,6 +22,11 @@ test "words that are said alike are one reading" {
   expect list.entries_for("ra").map(entry => entry.meanings) == [["sun", "sail"]]
 }
 
+test "a reading that was pasted with a soft hyphen in it is still a reading" {
+  list = WordList.parse("style: macron\n[words]\nta\u{ad}ngata\ntāngata")
+  expect spellings(list, "tangata") == ["tangata", "tāngata"]
+}
+
 test "a list may have comments, Windows line ends and its sections in any order" {
   text = "\u{feff}# Ours\r\nstyle: macron\r\n\r\n[phrases]\r\nte rā\r\n[words]\r\n te \r\nrā\r\n"
   expect spellings(WordList.parse(text), "ra") == ["rā"]
