@@ -297,6 +297,49 @@ test "however a name is printed, it stays as written and the words around it are
   expect_settled("nga {name}\n\nnga", "{revised} {name}\n\n{revised}", printing.listed(), style)
 }
 
+table Unseen       | char: Char {
+  zero_width_space | '\u{200b}'
+  non_joiner       | '\u{200c}'
+  direction_mark   | '\u{200e}'
+  word_joiner      | '\u{2060}'
+  byte_order_mark  | '\u{feff}'
+  soft_hyphen      | '\u{ad}'
+}
+
+// Puts each character before the one at its position, but not inside a CR LF.
+fn sprinkled(text: Str, unseen: [(Size, Unseen)]) -> Text {
+  var chars = text.char_list()
+  for (position, each) in unseen {
+    at = position % chars.size
+    if chars.get(at - 1) != '\r' or chars[at] != '\n' { chars.insert(at, each.char) }
+  }
+
+  Text.from_chars(chars)
+}
+
+test "a name stays as written, whatever can't be seen in the text or the list" (
+  printing: Printing,
+  in_text: List<(Size, Unseen)>,
+  in_list: List<(Size, Unseen)>,
+) {
+  text = sprinkled(printing.text(printing.spellings()), in_text)
+  listed = printing.listed().replace("\u{ad}", "-")  // What divides its words can be seen.
+  expect_settled(text, text, sprinkled(listed, in_list))
+}
+
+test "what can't be seen neither hides a reading, nor makes or breaks a phrase" (
+  unseen: List<(Size, Unseen)>,
+) {
+  (gap, expected) = each(("  ", "kēkē"), (" , ", "kekē"))
+  phrases = "kekē\n[phrases]\nte kēkē\nte, kekē"
+  text = "te{sprinkled(gap, unseen)}"
+  expect review("{text}keke", "", WordList.parse("{approved}\n{phrases}"), :macron).text
+    == text + expected
+
+  list = WordList.parse("style: macron\n[words]\nkēkē\n{sprinkled("keke = cake", unseen)}")
+  expect review("keke", "", list, :macron).text == "keke"
+}
+
 type Flaw = letter_before | letter_after | letter_inside | space_inside | no_capitals
 
 test "however it's printed, what isn't the name is treated as if no name were listed" (

@@ -183,3 +183,8 @@ test "the words between two quotations aren't taken for one inside them" {
 
   expect quoted(text) == "a c" and Quotations(text).warnings.is_empty()
 }
+
+test "a byte-order mark makes no difference to what's quoted" (first: Setting) {
+  text = "{first.around("a b").trim_start()}c"
+  expect quoted("\u{feff}{text}") == quoted(text)
+}
