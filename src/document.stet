@@ -2,6 +2,8 @@
 import unicode
 import ./words { Word }
 
+const soft_hyphen: Char = '\u{ad}'
+
 pub data Token {
   before: Text,  // The spaces, punctuation and numbers since the previous word.
   word: Frozen<Word>,
@@ -44,13 +46,16 @@ pub fn is_apostrophe(c: Char) -> Bool { c is '\'' | '’' | '‘' }
 
 pub fn is_bracket(c: Char) -> Bool { c is '[' | ']' }
 
+// A zero-width space, a soft hyphen, a byte-order mark and the like.
+pub fn is_invisible(c: Char) -> Bool { unicode.category(c) is :format }
+
+pub fn as_seen(text: Str) -> Text {
+  Text.from_chars(text.char_list().filter(c => not is_invisible(c)))
+}
+
 // Before a letter, these don't end a word, so w'are, ta[n]gata and maori.nz are one word each.
 fn is_connector(c: Char) -> Bool {
-  is_hyphen(c)
-    or is_apostrophe(c)
-    or is_bracket(c)
-    or c is '.' | '@' | '_' | '+'
-    or unicode.category(c) is :format
+  is_hyphen(c) or is_apostrophe(c) or is_bracket(c) or c is '.' | '@' | '_' | '+' or is_invisible(c)
 }
 
 // A line may end with LF, CR LF or CR.
@@ -162,17 +167,30 @@ pub fn Document.text(self) -> Text {
 
 // Returns true if it has only spaces, and no blank line.
 pub fn is_only_space(gap: Str) -> Bool {
-  gap.chars.all(c => c.is_space()) and count_line_ends(gap.char_list()) <= 1
+  gap.chars.all(c => c.is_space() or is_invisible(c)) and count_line_ends(gap.char_list()) <= 1
 }
 
 pub fn Token.runs_on(self) -> Bool { is_only_space(@before) }
+
+// Leaves out an editor's brackets, and all that's invisible but a soft hyphen that breaks a word.
+fn as_printed(gap: Str) -> List<Char> {
+  var chars = List<Char>()
+  for c in gap.chars {
+    if is_hyphen(c) and chars.last() == soft_hyphen { _ = chars.pop() }
+    is_after_break = chars.last() is some(last) and (is_hyphen(last) or last.is_space())
+    is_hidden = if c == soft_hyphen { is_after_break } else { is_invisible(c) }
+    if not is_hidden and not is_bracket(c) { chars.push(c) }
+  }
+
+  chars
+}
 
 // Returns true if a reader would take this token and the previous one for a single word, as in
 // Rau-[kawa] or [Toa].Ka. Two hyphens in a row are a dash, and several dots are an ellipsis.
 pub fn Token.is_joined(self) -> Bool {
   if @before.chars.all(c => c.is_space()) { return false }
 
-  chars = @before.char_list().filter(c => not is_bracket(c))
+  chars = as_printed(@before)
   var at = 0, marks = 0
   while at < chars.size {
     if is_hyphen(chars[at]) {

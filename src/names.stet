@@ -3,7 +3,7 @@
 part proofs/names, proofs/whole_names
 
 import unicode
-import ./document { Document, Token, is_apostrophe, is_bracket, is_hyphen }
+import ./document { Document, Token, is_apostrophe, is_bracket, is_hyphen, is_invisible }
 import ./words { BareChar }
 
 // A name is a path of these, through its bare words. Only a word's first letter can be `capital`.
@@ -102,9 +102,11 @@ type Role =
   | divides                // It may lie between a name's words, or at either end.
   | divides_or_interrupts  // It may also lie inside a word.
 
+fn may_lie_anywhere(c: Char) -> Bool { is_bracket(c) or unicode.is_digit(c) or is_invisible(c) }
+
 fn role_in_word(c: Char) -> Role {
   // The only spaces in a word are where it's broken over a line's end.
-  if is_hyphen(c) or c.is_space() or is_bracket(c) or unicode.is_digit(c) {
+  if is_hyphen(c) or c.is_space() or may_lie_anywhere(c) {
     :divides_or_interrupts
   } else if is_apostrophe(c) or c == '.' {
     :divides
@@ -114,8 +116,7 @@ fn role_in_word(c: Char) -> Role {
 }
 
 fn role_between_words(c: Char, is_joined: Bool) -> Role {
-  may_interrupt =
-    is_bracket(c) or unicode.is_digit(c) or (is_joined and (is_hyphen(c) or c.is_space()))
+  may_interrupt = may_lie_anywhere(c) or (is_joined and (is_hyphen(c) or c.is_space()))
   if may_interrupt { :divides_or_interrupts } else { :divides }
 }
 

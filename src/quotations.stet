@@ -105,6 +105,10 @@ fn ends_with_number(chars: [Char]) -> Bool {
     and unicode.is_digit(chars.last() else '\n')
 }
 
+fn begins_text(chars: [Char], at: Int) -> Bool {
+  at == 0 or (at == 1 and chars.first() == '\u{feff}')
+}
+
 fn is_stop(c: Char) -> Bool { c is '.' | ',' | ';' | '!' | '?' | '…' }
 
 // A straight mark is judged by its neighbors.
@@ -151,7 +155,8 @@ fn scan(chars: [Char]) -> (List<Mark>, List<Span>) {
     }
 
     if kind_of(c) is some(kind) and not is_apostrophe_at(chars, at) {
-      (previous, next) = (chars.get(at - 1) else '\n', chars.get(at + 1) else '\n')
+      previous = if begins_text(chars, at) { '\n' } else { chars[at - 1] }
+      next = chars.get(at + 1) else '\n'
       side = side_of(previous, c, next)
 
       // Old printers repeated the opening mark at the start of each line.

@@ -47,34 +47,47 @@ pub data Mistake { line: Int, problem: Problem }
 
 type Section = words | phrases | protected
 
+// `seen` is the line without its invisible characters.
+data Line { number: Int, written: Text, seen: Text }
+
 fn parse_style(line: Str) -> Style? {
   Style.from_name(unicode.trim(try line.strip_prefix("style:")))
 }
 
 pub fn WordList.parse(text: Str) -> WordList {
-  var lines = List<(Int, Str)>()
-  for index, untrimmed in text.trim_prefix("\u{feff}").lines() {
-    line = unicode.trim(untrimmed.cut('#').0)
-    if not line.is_empty() { lines.push((index + 1, line)) }
+  var lines = List<Line>()
+  for index, untrimmed in text.lines() {
+    written = unicode.trim(untrimmed.cut('#').0)
+    seen = document.as_seen(written)
+    if not seen.is_blank() {
+      lines.push(Line { number: index + 1, written, seen: unicode.trim(seen) })
+    }
   }
 
-  (first_number, first) = lines.first() else fail Mistake { line: 1, problem: :no_style }
-  style = parse_style(first) else fail Mistake { line: first_number, problem: :no_style }
+  first = lines.first() else fail Mistake { line: 1, problem: :no_style }
+  style = parse_style(first.seen) else fail Mistake { line: first.number, problem: :no_style }
 
-  var section: Section? = none, items = List<(Section, Int, Str)>()
-  for (number, line) in lines[1..] {
-    if line.strip_prefix("[")?.strip_suffix("]") is some(name) {
-      section = Section.from_name(name) else fail Mistake { line: number, problem: :no_section }
+  var section: Section? = none, items = List<(Section, Line)>()
+  for line in lines[1..] {
+    no_section = Mistake { line: line.number, problem: :no_section }
+    if line.seen.strip_prefix("[")?.strip_suffix("]") is some(name) {
+      section = Section.from_name(name) else fail no_section
     } else {
-      items.push((section else fail Mistake { line: number, problem: :no_section }, number, line))
+      items.push((section else fail no_section, line))
     }
   }
 
   // Words go first, since phrases are checked against them.
   items.sort_by(item => item.0 != :words)
   var list = WordList { style }
-  for (kind, number, line) in items {
-    list.add(kind, line) catch problem { fail Mistake { line: number, problem } }
+  for (kind, line) in items {
+    list.add(kind, line.seen) catch problem { fail Mistake { line: line.number, problem } }
+
+    // A word may have been copied from a text, invisible characters and all. If they spoil the
+    // line, it has been added without them.
+    if line.written != line.seen {
+      list.add(kind, line.written) catch _ {}
+    }
   }
 
   list

@@ -21,7 +21,9 @@ spec fn are_marks_of(marks: [Mark], chars: [Char], count: Int) -> Bool {
       if plainly_opens(chars, at) { has_mark(marks, at, :opening) }
     })
     and every at in 0..count {
-      if plainly_closes(chars, at) { has_mark(marks, at, :closing) }
+      if plainly_closes(chars, at) and (at > 1 or chars.first() != '\u{feff}') {
+        has_mark(marks, at, :closing)
+      }
     }
 }
 
