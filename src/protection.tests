@@ -175,6 +175,15 @@ test "a character that can't be seen doesn't hide a name, in the text or in the 
   expect_settled("Ngati Raukawa", "Ngati Raukawa", "Ngati Rau{each("\u{ad}", "\u{200b}")}kawa")
 }
 
+test "a name may be broken over a page's end, or a word processor's line end" {
+  text = "Ngati Rau-{each("\u{c}", "\u{2028}")}kawa"
+  expect_settled(text, text)
+}
+
+test "names that were pasted into the list with other line ends are each protected" {
+  expect_settled("Ngati Toa", "Ngati Toa", "Ngati Raukawa\rNgati Toa")
+}
+
 // The tests below draw a name, and then print it in any of the ways that it may be found in a text.
 
 table NameWord | listed: Str | written: Str {

@@ -156,6 +156,10 @@ test "a sheet may be saved by a Windows editor" {
   expect run("keke", "\u{feff}" + filled("keke", ["kekē"]).replace("\n", "\r\n")).text == "kekē"
 }
 
+test "an answer isn't taken for part of a comment that ends in a bare CR" {
+  expect run("keke", filled("keke", ["kekē"]).replace("\nanswer", "\ranswer")).text == "kekē"
+}
+
 test "an answer that can't be used stops the run" {
   expect problems("keke", filled("keke", [each("kēke", "reka", "2", "kekē?")])) == [:not_approved]
   expect problems("te keke", filled("keke", ["kekē"])) == [:lost_passage]
