@@ -160,6 +160,24 @@ test "an answer isn't taken for part of a comment that ends in a bare CR" {
   expect run("keke", filled("keke", ["kekē"]).replace("\nanswer", "\ranswer")).text == "kekē"
 }
 
+// Gives each line any of the ends that Unicode has.
+fn with_any_line_ends(edit rng: Rng, text: Str) -> Text {
+  ends = "\n|\r\n|\r|\u{b}|\u{c}|\n\u{c}|\u{85}|\u{2028}|\u{2029}".split('|').list()
+  text.lines().map(line => line + pick(edit rng, ends)).join("")
+}
+
+test "no name, word or answer is lost, however the lines of the three files end" (seed: u64) {
+  var rng = random.new(seed)
+  names = "[protected]\nNga Reka # a comment\nMata Reka"
+  list = WordList.parse(with_any_line_ends(edit rng, "{list_text}\n{names}"))
+  text = with_any_line_ends(edit rng, "Nga Re-\nka, Mata Re- \n [ka], nga,\nkeke")
+  outcome = review(text, "", list, :macron)
+  expect outcome.text == text.replace("nga", "ngā") and outcome.uncertain == 1
+
+  answered = with_any_line_ends(edit rng, "{outcome.sheet.trim_end()} kekē")
+  expect review(text, answered, list, :macron).text == outcome.text.replace("keke", "kekē")
+}
+
 test "an answer that can't be used stops the run" {
   expect problems("keke", filled("keke", [each("kēke", "reka", "2", "kekē?")])) == [:not_approved]
   expect problems("te keke", filled("keke", ["kekē"])) == [:lost_passage]
