@@ -23,6 +23,7 @@
 - A revised word keeps its capitals, each with its own vowel, so NgaaAriki becomes NgāAriki. A doubled vowel that becomes one letter has the case of its first. Macrons are precomposed.
 - A protected name matches however its vowels are marked, and whatever lies between its words. If it's listed with capitals, the text has to have at least one of them, so Tane doesn't protect "tane". One in lower case matches any case. Only the first letter of a name's word counts, and a name whose only capitals follow hyphens matches any case where the text has those hyphens.
 - The hyphens are -, U+2010, U+2011 and the soft hyphen. One line's end may follow, with spaces around it. A blank line, or a space with no line's end, ends the word.
+- A line ends with LF, CR LF or CR. In the word list, in the sheet and inside a name, so does one with a form feed, a vertical tab, U+0085, U+2028 or U+2029.
 - Invisible characters, such as a zero-width space or a soft hyphen, may lie anywhere in a name or in the word list, and aren't a phrase's punctuation. Any other word that has one inside it in the text is reported as unlisted, unless it's listed with it.
 - Digits may lie inside a name's word, as a page number does in Rau[12]kawa, and they end a word too. A listed name's own digits, dots, brackets and apostrophes have to be in the text.
 - Ways of joining a word to a name may be combined, as in [Ngati Toa].Ka. A dash of two hyphens or an ellipsis joins nothing.

@@ -44,7 +44,7 @@ fn read_line(untrimmed: Str) -> Line {
 }
 
 pub fn read_lines(sheet: Str) -> List<Line> {
-  sheet.trim_prefix("\u{feff}").lines().map(line => read_line(line))
+  document.lines_of(sheet).map(line => read_line(line))
 }
 
 // What an "all" line gives to a blank that comes after these lines.
@@ -185,7 +185,7 @@ pub fn parse(sheet: Str, tokens: [Token], labels: [Text], list: WordList) -> Ans
     every _, answer in result { is_approved(answer.written, answer.choice, list) }
   }
 
-  if sheet.trim_prefix("\u{feff}").lines().first() is some(first) and unicode.trim(first) != title {
+  if document.lines_of(sheet).first() is some(first) and unicode.trim(first) != title {
     fail Mistakes { all: [Mistake { line: 1, problem: :not_a_sheet }] }
   }
 

@@ -72,6 +72,19 @@ pub fn count_line_ends(chars: [Char]) -> Int {
   count
 }
 
+// A page's end, or what a word processor puts at a line's end. These don't affect where a text's
+// words end, since the labels on saved sheets depend on that.
+fn is_other_line_end(c: Char) -> Bool {
+  c is '\u{b}' | '\u{c}' | '\u{85}' | '\u{2028}' | '\u{2029}'
+}
+
+// Splits at every kind of line end, and drops a byte-order mark.
+pub fn lines_of(text: Str) -> List<Text> {
+  chars = text.replace("\r\n", "\n").char_list()
+  plain = Text.from_chars(chars.map(c => if c == '\r' or is_other_line_end(c) { '\n' } else { c }))
+  plain.lines().map(line => "{line}")
+}
+
 // Returns where a word would go on after the hyphen at `at`, which may be on the next line.
 fn after_hyphen(chars: [Char], at: Size) -> Size? {
   claim if result is some(next) { next > at }
@@ -182,7 +195,9 @@ fn as_printed(gap: Str) -> List<Char> {
     if not is_hidden and not is_bracket(c) { chars.push(c) }
   }
 
-  chars
+  // A page's end may come with a line's, or in place of it.
+  if count_line_ends(chars) > 0 { return chars }
+  chars.map(c => if is_other_line_end(c) { '\n' } else { c })
 }
 
 // Returns true if a reader would take this token and the previous one for a single word, as in

@@ -56,7 +56,7 @@ fn parse_style(line: Str) -> Style? {
 
 pub fn WordList.parse(text: Str) -> WordList {
   var lines = List<Line>()
-  for index, untrimmed in text.lines() {
+  for index, untrimmed in document.lines_of(text) {
     written = unicode.trim(untrimmed.cut('#').0)
     seen = document.as_seen(written)
     if not seen.is_blank() {
