@@ -17,3 +17,10 @@ for link in hard soft; do
   grep -q "writing $link would overwrite text" message
 done
 test "$(cat text)" = 'Nga Mäori'
+
+# Nor is a new sheet, through a link that led nowhere when the run began.
+ln -s new-sheet dangling
+status=0
+"$PROGRAM" text --words list --review new-sheet --out dangling || status=$?
+test $status = 2
+test "$(head -n 1 new-sheet)" = '# Macron review'
