@@ -18,9 +18,20 @@ for link in hard soft; do
 done
 test "$(cat text)" = 'Nga Mäori'
 
-# Nor is a new sheet, through a link that led nowhere when the run began.
-ln -s new-sheet dangling
-status=0
-"$PROGRAM" text --words list --review new-sheet --out dangling || status=$?
-test $status = 2
-test "$(head -n 1 new-sheet)" = '# Macron review'
+# Nor is the sheet, by whichever names the two outputs reach it, and even if this run makes it.
+ln -s . here
+ln -s both link
+ln -s here/link chain
+for is_new in true false; do
+  for review in both here/both link chain; do
+    for out in both here/both link chain; do
+      if $is_new; then rm -f both; else cp sheet both; fi
+      status=0
+      "$PROGRAM" text --words list --review $review --out $out 2> message || status=$?
+      if [ $status != 2 ] || ! grep -q 'would overwrite' message || grep -qs Māori both; then
+        echo "--review $review --out $out wasn't refused" >&2
+        exit 1
+      fi
+    done
+  done
+done
