@@ -118,6 +118,9 @@ fn run(options: Options) {
   }
 
   outcome = review_with_sheet(options, read_input(options.text), list)
+
+  // A link to a new sheet led nowhere until now.
+  check_apart(options)
   io.save_or_print(options.out?.path(), add => add(outcome.text)) catch e {
     fail Failure.not_written("the revised text wasn't written: {e}")
   }
