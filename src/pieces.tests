@@ -28,3 +28,24 @@ test "a piece of an approved word isn't respelled as a word of its own" {
 test "a piece of an approved word makes no phrase" {
   expect run("tika-[nga tangata]").text.ends_with(" tangata]")
 }
+
+const splits = "-|-\n|[|]|-[|]-|]-\n[|[12]|(|)|- |-\n\n|-\n12\n|-\n\n[12]\n\n|-\u{c}|¬\n|\u{ad}-\n|\u{200b}\u{200b}"
+
+test "wherever an approved word is split, and by whatever, neither it nor a neighbor changes" (
+  picks: [u8?; 6],
+) {
+  (word, marks) = (each("tangata", "tikanga"), splits.split('|').list())
+  var text = "tangata "
+  for at, letter in word.char_list() {
+    if picks.get(at - 1) is some(some(pick)) { text.add(marks[Int(pick) % marks.size]) }
+    text.push_char(letter)
+  }
+
+  text.add(" tangata")
+  expect run(text).text == text
+}
+
+test "words that are apart, or that spell no approved word together, are each revised" {
+  text = each("tika nga", "tika, nga", "tika—nga", "tika--nga", "tika - nga", "nga-[ta]", "nga- ta")
+  expect run(text).text == text.replace("nga", "ngā").replace("ta", "tā")
+}
