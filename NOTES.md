@@ -1,7 +1,7 @@
 # Notes
 
 ## Open questions
-- Should a word that's split by two marks in a row go to a speaker? Outside a protected name, ta-[nga]ta is read as two words, so "ta" becomes "tā" with no question if that's its only reading, which strains rule 4. It's left so because the office asked for broken and joined words outside a name to be treated as they were.
+- Should every split word go to a speaker? If takoto isn't listed, ta-[ko]to still becomes tā-[ko]to, because the office asked for broken and joined words outside a name to be treated as they were. The alternative is to ask about each piece, in nga-[korero] too.
 
 ## Rules that must always hold
 1. A word with several approved readings changes only when an approved phrase or a speaker settles it.
@@ -16,6 +16,7 @@
 - Rule 3 holds for the same word list, style and review sheet. Without the sheet, a word that a speaker settled may be asked about again, or settled by a phrase.
 - A writer's own marks narrow a word's readings. With keke, kekē and kēkē approved, "keekee" can only be kēkē. But a missing mark proves nothing, so "kekee" goes to a speaker.
 - Outside a protected name, a word that's joined by hyphens, apostrophes, dots or square brackets is looked up whole, as long as a letter follows each of them. One that's broken over a line's end is left as written, and reported as unlisted.
+- Other marks may split an approved word into pieces, as in ta-[nga]ta, ta(n)gata and "tika- nga". If all of them together spell it, no piece is part of a phrase or is respelled without a speaker. One that's rightly spelled as a word of its own raises no question.
 - A letter with any other mark, such as ḵ or á, is a different letter, and has to be listed that way.
 - A phrase counts where every word's marks or answer allow it, and the text has punctuation or a blank line just where the phrase has punctuation. If phrases disagree about a word, a speaker decides, however long they are.
 - A vowel isn't doubled without a speaker if the result could be read as another approved word, as matā could be read as mata+a.

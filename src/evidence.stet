@@ -8,6 +8,7 @@ import ./words { Reading, Word }
 
 pub data Evidence {
   is_protected: Bool,
+  is_piece: Bool,  // It and the tokens beside it spell one approved word.
   is_among_capitals: Bool,
   answer: Choice?,
   phrase_readings: List<Reading> = [],  // What each approved phrase that it's in reads it as.
@@ -24,10 +25,17 @@ pub spec fn allows(word: Word, answer: Choice?, reading: Reading) -> Bool {
   if answer is some(choice) { choice == :reading(reading) } else { word.means(reading) }
 }
 
-// Every word allows the phrase, and punctuation falls just where the phrase has some.
-pub spec fn occurs(phrase: Phrase, tokens: [Token], answered: Answers, start: Int) -> Bool {
+// Every word is whole and allows the phrase, and punctuation falls just where the phrase has some.
+pub spec fn occurs(
+  phrase: Phrase,
+  tokens: [Token],
+  pieces: [Bool],
+  answered: Answers,
+  start: Int,
+) -> Bool {
   phrase.has_words_at(tokens, start) and every at, part in phrase.words {
     allows(tokens[start + at].word, answered.get(start + at)?.choice, part.reading)
+      and pieces.get(start + at) != true
       and (at == 0 or document.is_only_space(tokens[start + at].before) == part.runs_on)
   }
 }
@@ -36,21 +44,28 @@ pub spec fn occurs(phrase: Phrase, tokens: [Token], answered: Answers, start: In
 pub spec fn phrase_reads(
   approved: Phrases,
   tokens: [Token],
+  pieces: [Bool],
   answered: Answers,
   at: Int,
   reading: Reading,
 ) -> Bool {
   any phrase in approved.all {
     any start in 0..=at {
-      occurs(phrase, tokens, answered, start)
+      occurs(phrase, tokens, pieces, answered, start)
         and at - start < phrase.words.size
         and phrase.words[at - start].reading == reading
     }
   }
 }
 
-fn is_written_at(phrase: Phrase, tokens: [Token], answered: Answers, start: Size) -> Bool {
-  claim result == occurs(phrase, tokens, answered, start)
+fn is_written_at(
+  phrase: Phrase,
+  tokens: [Token],
+  pieces: [Bool],
+  answered: Answers,
+  start: Size,
+) -> Bool {
+  claim result == occurs(phrase, tokens, pieces, answered, start)
 
   if phrase.words.size > tokens.size - start { return false }
   for at, part in phrase.words {
@@ -61,6 +76,7 @@ fn is_written_at(phrase: Phrase, tokens: [Token], answered: Answers, start: Size
       token.word.can_mean(part.reading)
     }
 
+    if pieces.get(start + at) == true { return false }
     if not is_allowed or (at > 0 and token.runs_on() != part.runs_on) { return false }
   }
 
@@ -95,51 +111,66 @@ fn note(phrase: Phrase, edit readings: [List<Reading>], start: Size) {
 }
 
 // Returns, for each token, what the phrases that it's in read it as.
-fn read_phrases(approved: Phrases, tokens: [Token], answered: Answers) -> List<List<Reading>> {
+fn read_phrases(
+  approved: Phrases,
+  tokens: [Token],
+  pieces: [Bool],
+  answered: Answers,
+) -> List<List<Reading>> {
   claim result.size == tokens.size
   claim every noted in result { words.are_distinct(noted) }
   claim every at, noted in result {
-    every reading in noted { phrase_reads(approved, tokens, answered, at, reading) }
+    every reading in noted {
+      phrase_reads(approved, tokens, pieces, answered, at, reading)
+    }
   }
 
   claim every at, noted in result {
     every reading: Reading {
-      if phrase_reads(approved, tokens, answered, at, reading) { noted.has(reading) }
+      if phrase_reads(approved, tokens, pieces, answered, at, reading) { noted.has(reading) }
     }
   }
 
   var readings = List.filled(tokens.size, List<Reading>())
   for start in 0..tokens.size {
     invariant every at, noted in readings {
-      every reading in noted { phrase_reads(approved, tokens, answered, at, reading) }
+      every reading in noted {
+        phrase_reads(approved, tokens, pieces, answered, at, reading)
+      }
     }
 
     invariant every phrase in approved.all {
       every earlier in 0..start {
-        if occurs(phrase, tokens, answered, earlier) { is_noted(phrase, readings, earlier) }
+        if occurs(phrase, tokens, pieces, answered, earlier) { is_noted(phrase, readings, earlier) }
       }
     }
 
     ids = approved.beginning_at(tokens, start)
     for done, id in ids {
       invariant every at, noted in readings {
-        every reading in noted { phrase_reads(approved, tokens, answered, at, reading) }
+        every reading in noted {
+          phrase_reads(approved, tokens, pieces, answered, at, reading)
+        }
       }
 
       invariant every phrase in approved.all {
         every earlier in 0..start {
-          if occurs(phrase, tokens, answered, earlier) { is_noted(phrase, readings, earlier) }
+          if occurs(phrase, tokens, pieces, answered, earlier) {
+            is_noted(phrase, readings, earlier)
+          }
         }
       }
 
       invariant every tried, phrase in approved.all {
-        if ids[..done].has(tried) and occurs(phrase, tokens, answered, start) {
+        if ids[..done].has(tried) and occurs(phrase, tokens, pieces, answered, start) {
           is_noted(phrase, readings, start)
         }
       }
 
       phrase = approved.all[id]
-      if is_written_at(phrase, tokens, answered, start) { note(phrase, edit readings, start) }
+      if is_written_at(phrase, tokens, pieces, answered, start) {
+        note(phrase, edit readings, start)
+      }
     }
   }
 
@@ -160,14 +191,17 @@ fn is_among_capitals(tokens: [Token], at: Size) -> Bool {
 pub spec fn is_gathered(
   found: [Evidence],
   tokens: [Token],
+  pieces: [Bool],
   list: WordList,
   answered: Answers,
 ) -> Bool {
   found.size == tokens.size and every at, known in found {
-    known.answer == answered.get(at)?.choice and every reading: Reading {
-      known.phrase_readings.has(reading)
-        == phrase_reads(list.phrases, tokens, answered, at, reading)
-    }
+    pieces.get(at) == known.is_piece
+      and known.answer == answered.get(at)?.choice
+      and every reading: Reading {
+        known.phrase_readings.has(reading)
+          == phrase_reads(list.phrases, tokens, pieces, answered, at, reading)
+      }
   }
 }
 
@@ -175,9 +209,11 @@ pub spec fn is_gathered(
 pub fn gather(
   text: Document,
   quoted: Quotations,
+  pieces: [Bool],
   list: WordList,
   answered: Answers,
 ) -> List<Evidence> {
+  require pieces.size == text.tokens.size
   claim result.size == text.tokens.size
   claim every at, token in text.tokens {
     if quoted.covers(token.start) { result[at].is_protected }
@@ -193,14 +229,15 @@ pub fn gather(
   // Each word gets the answer that was given for it, and no other.
   claim every at, known in result { known.answer == answered.get(at)?.choice }
 
-  claim is_gathered(result, text.tokens, list, answered)
+  claim is_gathered(result, text.tokens, pieces, list, answered)
   claim every at, known in result { known.suits(text.tokens[at].word, list) }
 
   tokens = text.tokens
   is_in_name = list.names.cover(text)
-  phrase_readings = read_phrases(list.phrases, tokens, answered)
+  phrase_readings = read_phrases(list.phrases, tokens, pieces, answered)
   List.filled_by(tokens.size, at => Evidence {
     is_protected: is_in_name[at] or quoted.covers(tokens[at].start),
+    is_piece: pieces[at],
     is_among_capitals: is_among_capitals(tokens, at),
     answer: answered.get(at)?.choice,
     phrase_readings: phrase_readings[at],

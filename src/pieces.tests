@@ -1,6 +1,5 @@
 // Whole runs on texts in which a printer or an editor has split a word.
 import ./review { Outcome, review }
-import ./word_list { WordList }
 
 const list_text = """
   style: macron
@@ -27,6 +26,12 @@ test "a piece of an approved word isn't respelled as a word of its own" {
 
 test "a piece of an approved word makes no phrase" {
   expect run("tika-[nga tangata]").text.ends_with(" tangata]")
+}
+
+test "a piece that would have changed is put to a speaker" {
+  sheet = run("tika- nga").sheet
+  expect sheet.contains("== nga (1 place)\n# It may be only a piece")
+  expect run("tika- nga", "{sheet.trim_end()} ngā").text == "tika- ngā"
 }
 
 const splits = "-|-\n|[|]|-[|]-|]-\n[|[12]|(|)|- |-\n\n|-\n12\n|-\n\n[12]\n\n|-\u{c}|¬\n|\u{ad}-\n|\u{200b}\u{200b}"

@@ -5,6 +5,7 @@ import ./answers { Answers }
 import ./document { Document }
 import ./evidence { Evidence }
 import ./passages
+import ./pieces { find_pieces }
 import ./quotations { Quotations, Warning }
 import ./revision { Revision }
 import ./sheet
@@ -15,6 +16,7 @@ import ./words { Reading, Word }
 // What a run worked out on its way. The claims on `review` tie it to the texts that go in and out.
 pub spec data Workings {
   original: Document,
+  pieces: List<Bool>,
   labels: List<Text>,
   answered: Answers,
   known: List<Evidence>,
@@ -60,7 +62,7 @@ spec fn Workings.settle(self, at: Int, list: WordList) -> Bool {
 
   @answered.has(at) or any reading: Reading {
     every other: Reading {
-      evidence.phrase_reads(list.phrases, @original.tokens, @answered, at, other)
+      evidence.phrase_reads(list.phrases, @original.tokens, @pieces, @answered, at, other)
         == (other == reading)
     }
   }
@@ -68,7 +70,7 @@ spec fn Workings.settle(self, at: Int, list: WordList) -> Bool {
 
 // Just the settled words are respelled, and just the uncertain ones are asked about.
 pub spec fn Workings.follow_evidence(self, list: WordList, style: Style) -> Bool {
-  evidence.is_gathered(@known, @original.tokens, list, @answered)
+  evidence.is_gathered(@known, @original.tokens, @pieces, list, @answered)
     and @revised.document.tokens.size == @original.tokens.size
     and @revised.verdicts.size == @original.tokens.size
     and every at, token in @original.tokens {
@@ -168,7 +170,8 @@ fn one_pass(text: Str, last_sheet: Str, list: WordList, style: Style) -> Outcome
   quoted = Quotations(text)
   labels = passages.labels(original.tokens)
   answered = answers.parse(last_sheet, original.tokens, labels, list)
-  known = evidence.gather(original, quoted, list, answered)
+  pieces = find_pieces(original.tokens, list)
+  known = evidence.gather(original, quoted, pieces, list, answered)
   revised = revision.revise(original, known, list, style)
 
   var changed = 0
@@ -182,6 +185,6 @@ fn one_pass(text: Str, last_sheet: Str, list: WordList, style: Style) -> Outcome
     warnings: quoted.warnings,
     changed,
     uncertain: revised.verdicts.count(verdict => verdict is :ask(_)),
-    workings: proof_only(Workings { original, labels, answered, known, revised }),
+    workings: proof_only(Workings { original, pieces, labels, answered, known, revised }),
   }
 }

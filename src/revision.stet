@@ -8,6 +8,7 @@ import ./words { Reading, Word }
 pub table Doubt    | message: Str {
   several_readings | "It has several approved readings."
   phrases_disagree | "Approved phrases read it in different ways."
+  piece            | "It may be only a piece of an approved word that has been split."
   look_alike       | "In this style it could be mistaken for another approved word."
   marks_disagree   | "Its vowels, as written, fit no approved reading."
   unlisted         | "It isn't in the word list."
@@ -28,8 +29,8 @@ spec fn is_unsettled(known: Evidence) -> Bool {
   known.answer is none and known.phrase_readings.size != 1
 }
 
-// The word's phrases agree on this reading, or else it has no other. And once it's spelled that
-// way, it can't be taken for anything that it couldn't have been before.
+// The word is whole, and its phrases agree on this reading or it has no other. And once it's
+// spelled that way, it can't be taken for anything that it couldn't have been before.
 pub spec fn is_clear(
   word: Word,
   known: Evidence,
@@ -37,7 +38,8 @@ pub spec fn is_clear(
   style: Style,
   reading: Reading,
 ) -> Bool {
-  list.offers(word, reading)
+  not known.is_piece
+    and list.offers(word, reading)
     and (every other in known.phrase_readings { other == reading })
     and (known.phrase_readings.size > 0 or every other: Reading {
       if list.offers(word, other) { other == reading }
@@ -134,6 +136,7 @@ fn judge(word: Word, known: Evidence, list: WordList, style: Style) -> Verdict {
 
   // In doubled letters, matā and mata+a are both "mataa", and then there's nothing to ask.
   if readings.all(each => word.is_spelled_as(each, style)) { return :leave }
+  if known.is_piece { return :ask(:piece) }
 
   prove if known.phrase_readings.size > 1 { known.phrase_readings[0] != known.phrase_readings[1] }
   prove if readings.size > 1 {

@@ -1,3 +1,4 @@
+import ./pieces { find_pieces }
 import ./quotations { Quotations }
 
 const list_text = """
@@ -34,7 +35,8 @@ const list_text = """
 fn revision_of(text: Str, style: Style) -> Revision {
   list = WordList.parse(list_text)
   original = Document(text)
-  revise(original, evidence.gather(original, Quotations(text), list, Map()), list, style)
+  pieces = find_pieces(original.tokens, list)
+  revise(original, evidence.gather(original, Quotations(text), pieces, list, Map()), list, style)
 }
 
 fn revised(text: Str, style: Style = :macron) -> Text { revision_of(text, style).document.text() }

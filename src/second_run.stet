@@ -8,9 +8,10 @@ import ./vowels { Style }
 import ./word_list { WordList }
 import ./words { Reading, Word }
 
-// The second run read the words that the first wrote, with the same protection and answers.
+// The second run read the words that the first wrote, with the same protection, pieces and answers.
 pub spec fn reads_back(second: Workings, first: Workings) -> Bool {
   second.original.tokens.size == first.revised.document.tokens.size
+    and second.pieces == first.pieces
     and every at, token in second.original.tokens {
       token.before == first.revised.document.tokens[at].before
         and token.word.reads_like(first.revised.document.tokens[at].word)
@@ -51,6 +52,7 @@ pub proof fn changes_nothing(first: Workings, second: Workings, list: WordList, 
 
 spec fn agree(known: Evidence, later: Evidence) -> Bool {
   known.is_protected == later.is_protected
+    and known.is_piece == later.is_piece
     and known.answer == later.answer
     and every reading: Reading {
       known.phrase_readings.has(reading) == later.phrase_readings.has(reading)
@@ -94,13 +96,13 @@ proof fn same_phrase(
 ) {
   require first.change_only_lengths(), first.follow_evidence(list, style), reads_back(second, first)
   require list.phrases.all.has(phrase)
-  claim occurs(phrase, second.original.tokens, second.answered, start)
-    == occurs(phrase, first.original.tokens, first.answered, start)
+  claim occurs(phrase, second.original.tokens, second.pieces, second.answered, start)
+    == occurs(phrase, first.original.tokens, first.pieces, first.answered, start)
 
   (tokens, later) = (first.original.tokens, second.original.tokens)
 
   if 0 <= start <= tokens.size - phrase.words.size {
-    occurred = occurs(phrase, tokens, first.answered, start)
+    occurred = occurs(phrase, tokens, first.pieces, first.answered, start)
     prove every index, part in phrase.words {
       if allows(
         later[start + index].word,
@@ -117,7 +119,7 @@ proof fn same_phrase(
       // A phrase that was there had its say in the first run, so the word wasn't revised against
       // it.
       prove if occurred {
-        phrase_reads(list.phrases, tokens, first.answered, at, part.reading)
+        phrase_reads(list.phrases, tokens, first.pieces, first.answered, at, part.reading)
       }
 
       if first.known[at].answer is none {
@@ -144,8 +146,8 @@ proof fn same_evidence(first: Workings, second: Workings, list: WordList, style:
 
   prove every phrase in list.phrases.all {
     every start in 0..=at {
-      occurs(phrase, second.original.tokens, second.answered, start)
-        == occurs(phrase, first.original.tokens, first.answered, start)
+      occurs(phrase, second.original.tokens, second.pieces, second.answered, start)
+        == occurs(phrase, first.original.tokens, first.pieces, first.answered, start)
     }
   } by {
     same_phrase(first, second, list, style, phrase, start)
