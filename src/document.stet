@@ -161,7 +161,6 @@ pub fn Document.new(text: Str) -> Document {
   }
 
   ending = Text.from_chars(chars[previous_end..])
-  proof encodes_more(text_of(tokens), ending, chars, previous_end, chars.size)
   proof utf8_back(text_of(tokens) + ending.bytes, text)
   Document { tokens, ending }
 }

@@ -133,12 +133,6 @@ fn read_phrases(
 
   var readings = List.filled(tokens.size, List<Reading>())
   for start in 0..tokens.size {
-    invariant every at, noted in readings {
-      every reading in noted {
-        phrase_reads(approved, tokens, pieces, answered, at, reading)
-      }
-    }
-
     invariant every phrase in approved.all {
       every earlier in 0..start {
         if occurs(phrase, tokens, pieces, answered, earlier) { is_noted(phrase, readings, earlier) }

@@ -428,10 +428,6 @@ fn spread(take covered: List<Bool>, is_joined: [Bool]) -> List<Bool> {
   }
 
   for at in 1..covered.size {
-    invariant every done in 1..min(at, covered.size) {
-      if is_joined[done] and covered[done - 1] { covered[done] }
-    }
-
     if is_joined[at] and covered[at - 1] { covered[at] = true }
   }
 

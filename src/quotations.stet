@@ -142,7 +142,6 @@ fn scan(chars: [Char]) -> (List<Mark>, List<Span>) {
   var line = 1, is_line_blank = true, paragraph_start = 0
   for at, c in chars {
     invariant are_marks_of(marks, chars, at)
-    invariant at == 0 or not is_line_blank or chars[at - 1].is_space()
 
     if ends_line(chars, at) {
       if is_line_blank {

@@ -148,7 +148,6 @@ fn judge(word: Word, known: Evidence, list: WordList, style: Style) -> Verdict {
   if known.phrase_readings.size > 1 { return :ask(:phrases_disagree) }
   if known.phrase_readings.is_empty() and readings.size > 1 { return :ask(:several_readings) }
   reading = known.phrase_readings.first() else readings[0]
-  prove list.offers(word, reading)
 
   // Doubling the vowel of matā would blur it with mata+a, and a later run would read it that way.
   later = word.respelled(reading, style, false)

@@ -82,8 +82,6 @@ proof fn prints_words(name: [Token], text: Document, start: Size, last: Size, ne
   at = start + last
   word = letter_steps(name[last].word.bare_chars)
   letters = word_symbols(text.tokens[at].word.bare_chars, at, at + 1)
-  prove keeps_capital(word[0], letters[0])
-    == (is_capitalized(name[last]) and is_capitalized(text.tokens[at]))
   if last == 0 {
     prints_word([], [], word, letters, needs_capital)
     prove symbols_up_to(text, at + 1)[from..] == letters and steps_through(name, last) == word
