@@ -2,6 +2,11 @@
 
 ## Open questions
 - Should every split word go to a speaker? If takoto isn't listed, ta-[ko]to still becomes tā-[ko]to, because the office asked for broken and joined words outside a name to be treated as they were. The alternative is to ask about each piece, in nga-[korero] too.
+- Should a single closing mark with no opening one be reported? It's taken for an apostrophe, so ’nga korero’, mea,' nga korero' and mea‘nga korero’ are revised with no warning. So is the rest of a quotation of several paragraphs, after an apostrophe such as chiefs’. Reporting it would flag every such apostrophe. Likewise `" a " b " c "` is read as two quotations, and never as one inside another.
+- Should a phrase count while one of its words is in dispute? With "ngā tāngata" and "tangata kēkē" approved, "nga tangata keke" asks about tangata, but changes keke at once. If the speaker then answers tāngata, a run on the original asks about keke, and one on the revised text doesn't. The alternative is to ask about both words.
+- Should a name be protected where a scan has spoiled its mark, as in Ngati Ma¨hanga or Ngati Mâhanga? The spoiled word is asked about, but Ngati becomes Ngāti unless that spelling is listed too.
+- Should initials and Roman numerals be left alone? They're words like any other, so "Hori II" becomes "Hori Ī" if ī is approved.
+- Does the tribe begin words with an apostrophe, as in 'ou for hou? It's read as the word "ou", perhaps after an opening mark, and can't be listed. Only ʼ (U+02BC) and ʻ (U+02BB) can begin a word.
 
 ## Rules that must always hold
 1. A word with several approved readings changes only when an approved phrase or a speaker settles it.
@@ -19,19 +24,20 @@
 - Other marks may split an approved word into pieces, as in ta-[nga]ta, ta(n)gata and "tika- nga". If all of them together spell it, no piece is part of a phrase or is respelled without a speaker. One that's rightly spelled as a word of its own raises no question.
 - A letter with any other mark, such as ḵ or á, is a different letter, and has to be listed that way.
 - A phrase counts where every word's marks or answer allow it, and the text has punctuation or a blank line just where the phrase has punctuation. If phrases disagree about a word, a speaker decides, however long they are.
+- Inside a phrase, any punctuation stands for any other, and so does a number.
 - A vowel isn't doubled without a speaker if the result could be read as another approved word, as matā could be read as mata+a.
 - Doubled letters get no hyphen at a join, so whakaāhua becomes whakaaahua.
 - A revised word keeps its capitals, each with its own vowel, so NgaaAriki becomes NgāAriki. A doubled vowel that becomes one letter has the case of its first. Macrons are precomposed.
-- A protected name matches however its vowels are marked, and whatever lies between its words. If it's listed with capitals, the text has to have at least one of them, so Tane doesn't protect "tane". One in lower case matches any case. Only the first letter of a name's word counts, and a name whose only capitals follow hyphens matches any case where the text has those hyphens.
+- A protected name matches however its vowels are marked, and whatever lies between its words, except an @, _ or + with a letter on each side. If it's listed with capitals, the text has to have at least one of them, so Tane doesn't protect "tane". One in lower case matches any case. Only the first letter of a name's word counts, and a name whose only capitals follow hyphens matches any case where the text has those hyphens.
 - The hyphens are -, U+2010, U+2011 and the soft hyphen. One line's end may follow, with spaces around it. A blank line, or a space with no line's end, ends the word.
 - A line ends with LF, CR LF or CR. In the word list, in the sheet and inside a name, so does one with a form feed, a vertical tab, U+0085, U+2028 or U+2029.
 - Invisible characters, such as a zero-width space or a soft hyphen, may lie anywhere in a name or in the word list, and aren't a phrase's punctuation. Any other word that has one inside it in the text is reported as unlisted, unless it's listed with it.
-- Digits may lie inside a name's word, as a page number does in Rau[12]kawa, and they end a word too. A listed name's own digits, dots, brackets and apostrophes have to be in the text.
+- Digits may lie inside a name's word, as a page number does in Rau[12]kawa, and they end a word too. The digits, dots, brackets and apostrophes inside a listed name's words have to be in the text. Those outside its words don't, so Ropu 28 protects every "Ropu". Anything after = is a note.
 - Ways of joining a word to a name may be combined, as in [Ngati Toa].Ka. A dash of two hyphens or an ellipsis joins nothing.
 - The quotation marks are the straight, curly, low, reversed and angled ones, and a backtick. A verse's or a footnote's number may touch them, but 1840's and ’45 have apostrophes.
 - A quotation that's never closed is protected to the end of its paragraph, and one that's never opened from the start of its paragraph. Both are reported, as is one that spans paragraphs.
 - A straight mark that could face either way, as one with a space on each side can, closes a quotation that was opened in its paragraph, and otherwise opens one. Where it could instead end an earlier paragraph's unclosed quotation, or begin one inside a quotation that was plainly opened, those words are protected too, and that's reported.
 - A single closing mark with no opening one is taken for an apostrophe, unless its paragraph has an earlier quotation in single marks, which then runs on to it.
 - An answer outranks phrases and the writer's marks, but not protection. It has to be "keep" or an approved reading of the same word, in either style.
-- An answer belongs to its word and the five words on each side. If those are edited, or a copy of the passage is added or removed, the run stops and names the answer's line. So does any answer or line that can't be understood, and an answer after "all" that has no question below it.
+- An answer belongs to its word and the five words on each side. If those are edited in more than their case or the length of their vowels, or the text has a different number of copies of the passage, the run stops and names the answer's line. So does any answer or line that can't be understood, and an answer after "all" that has no question below it.
 - The sheet is saved before the revised text. Neither may replace an input, and a file that isn't a sheet is never taken for one.

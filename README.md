@@ -71,11 +71,11 @@ NOTES.md has the finer rules.
 | A word that changes shows an approved reading, in the chosen style. Unless a speaker chose that reading, the writer's marks allow it, so no marked vowel is shortened. With macrons, two vowels that the reading has at a join stay two letters. | Where words begin and end, which are pieces of a split word, and which listed word each is looked up as. |
 | A word that fits several approved readings changes only if it has a speaker's answer, or it's in one or more approved phrases and they all read it alike. No phrase in the text is missed, and none is made up. | What counts as punctuation or a blank line inside a phrase. |
 | A listed name stays as written where the text has it word for word, with one of its capitals if it has any. So does one that's interrupted or divided by characters that may do so. | Which characters those are, and the protection of words that are joined to a name. |
-| A word stays as written if it begins between a plain opening mark and a plain closing one, with no other mark of their kind between them. | Nested quotations, missing marks, straight marks that could face either way, and apostrophes inside single marks. |
+| A word stays as written if it begins between a plain opening mark and a plain closing one, with no other mark of their kind between them. | Which characters are quotation marks. Nested quotations, missing marks, marks that touch a number, straight marks that could face either way, and apostrophes inside single marks. |
 | Outside what was found to be protected, every clear case in a whole word is converted, every answer is followed, and every uncertain word is left as written and gets a blank on the sheet. | That nothing else is taken to be protected, or to be a piece of a word. The context, the choices and the grouping on the sheet. |
-| Each passage that's answered on the sheet, by itself or by `all:`, has its answer given to a word with that label and written on the new sheet, or else the run stops. No word gets any other answer. | Telling what kind each line is, which reading an answer spells, that two answers for one passage agree, and that labels tell passages apart. |
+| Each passage that's answered on the sheet, by itself or by `all:`, has its answer given to a word with that label and written on the new sheet, or else the run stops. No word gets any other answer. | Where a line ends and what kind it is, which reading an answer spells, that two answers for one passage agree, and that labels tell passages apart. |
 
-It's also proved that the program writes no file but the sheet and the revised text, the sheet first, and each only after it has found that the file isn't an input. Passing the results of `review` to those files is tested.
+It's also proved that the program writes no file but the sheet and the revised text, the sheet first, and each only after it has found that the file isn't an input. Passing the results of `review` to those files is tested, and so is that the text never replaces a new sheet through a link. Nothing checks where a shell sends standard output.
 
 **A second run** is proved to change no word and to ask about the same ones, provided that it reads back the words that the first wrote, with the same protection, split words and answers (src/second_run.stet). That it does read them back so, and writes the very same sheet, is tested and checked on every run, but not proved.
 
@@ -83,4 +83,4 @@ It's also proved that the program writes no file but the sheet and the revised t
 - A second run on the revised text and the new sheet would change neither. If it would, which no test has seen, the program stops before it writes anything. It names any line of the text that would change, so that the passage can be protected meanwhile.
 - The letters that Python returns make up the word, and each one that it calls a vowel is a form of that vowel.
 
-**How the rest is tested.** Whole runs, with names, capitals, phrases, answers and words of several syllables, are compared with a separate model. Untidy texts go through several rounds of answers, generated names are tried with breaks and attachments, and saving the sheet is tried under crashes and beside another run. A text of a million words takes about 7 seconds and 900 MB.
+**How the rest is tested.** Whole runs, with names, capitals, phrases, answers and words of several syllables, are compared with a separate model. Untidy texts go through several rounds of answers, generated names are tried with breaks, attachments and invisible characters, generated quotations are nested with their marks set in many ways, approved words are split at random, and saving the sheet is tried under crashes and beside another run. A text of a million words takes about 7 seconds and 900 MB.
