@@ -1,0 +1,56 @@
+// Whole runs on the office's own examples of texts where a change would be a guess.
+import ./quotations { Warning }
+import ./review { Outcome, review }
+import ./vowels { Style }
+import ./word_list { WordList }
+
+const list_text = """
+  style: macron
+  [words]
+  he
+  i
+  ī
+  iwi
+  ka
+  ko
+  mea
+  tā
+  tō
+  ngā
+  Ngāti
+  kōrero
+  Hōri
+  Māori
+  tangata
+  tāngata
+  keke
+  kēkē
+  nui
+  [phrases]
+  ngā tāngata
+  tangata kēkē
+  kēkē nui
+  [protected]
+  Ngati Toa
+  Ngāti Māhanga
+  """
+
+fn run(text: Str, last_sheet: Str = "", style: Style = :macron) -> Outcome {
+  review(text, last_sheet, WordList.parse(list_text), style)
+}
+
+test "a quotation whose single opening mark isn't recognized stays as written, with a warning" {
+  outcome = run("Nga iwi: ’nga korero’ nga\n\nKa mea,' nga korero' nga\n\nKa mea‘nga korero’ nga\n")
+  expect outcome.text
+    == "Nga iwi: ’nga korero’ ngā\n\nKa mea,' nga korero' ngā\n\nKa mea‘nga korero’ ngā\n"
+  expect outcome.warnings == [1, 3, 5].map(line => Warning { line, oddity: :unopened })
+}
+
+test "an apostrophe is taken for a closing mark only at a word's end" {
+  outcome = run(
+    "Nga korero 1840's, nga korero ’45, nga Ngati Toa’s korero.\n\nNga chiefs’ korero.\n\nNga ‘chiefs’ korero’ nga.\n"
+  )
+  expect outcome.text
+    == "Ngā kōrero 1840's, ngā kōrero ’45, ngā Ngati Toa’s kōrero.\n\nNga chiefs’ kōrero.\n\nNgā ‘chiefs’ korero’ ngā.\n"
+  expect outcome.warnings == [Warning { line: 3, oddity: :unopened }]
+}
