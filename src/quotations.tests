@@ -107,6 +107,25 @@ test "whatever touches its marks, a quotation is protected and the text around i
   }
 }
 
+test "whatever became of its opening mark, a quotation is protected, and reported" {
+  marks = each(Marks.all)
+  for lead in " |, |,|:|—| (|\n".split('|') {
+    for opening in ["", "*", "’", marks.closing] {
+      for inside in "Ko b c| Ko b c|Ko b\nc.".split('|') {
+        text = "a ‘z’ a\n\nka{lead}{opening}{inside}{marks.closing} d"
+        expect quoted(text).replace("ka ", "") == "z Ko b c"
+
+        // Only a straight mark can have been recognized.
+        if opening != marks.opening {
+          expect quoted(text) == "z ka Ko b c"
+          expect Quotations(text).warnings.last()
+            == Warning { line: text.lines().size, oddity: :unopened }
+        }
+      }
+    }
+  }
+}
+
 test "an apostrophe beside a number neither opens nor closes a quotation" {
   year = each("1840's", "1840‘s", "1840’S", "’45", "(’45)", "5'6", "1W’atua1840'keke")
   expect quoted("a {year} b") == ""
