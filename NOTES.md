@@ -2,7 +2,6 @@
 
 ## Open questions
 - Should every split word go to a speaker? If takoto isn't listed, ta-[ko]to still becomes tā-[ko]to, because the office asked for broken and joined words outside a name to be treated as they were. The alternative is to ask about each piece, in nga-[korero] too.
-- Should a single closing mark with no opening one be reported? It's taken for an apostrophe, so ’nga korero’, mea,' nga korero' and mea‘nga korero’ are revised with no warning. So is the rest of a quotation of several paragraphs, after an apostrophe such as chiefs’. Reporting it would flag every such apostrophe. Likewise `" a " b " c "` is read as two quotations, and never as one inside another.
 - Should a phrase count while one of its words is in dispute? With "ngā tāngata" and "tangata kēkē" approved, "nga tangata keke" asks about tangata, but changes keke at once. If the speaker then answers tāngata, a run on the original asks about keke, and one on the revised text doesn't. The alternative is to ask about both words.
 - Should a name be protected where a scan has spoiled its mark, as in Ngati Ma¨hanga or Ngati Mâhanga? The spoiled word is asked about, but Ngati becomes Ngāti unless that spelling is listed too.
 - Should initials and Roman numerals be left alone? They're words like any other, so "Hori II" becomes "Hori Ī" if ī is approved.
@@ -37,7 +36,7 @@
 - The quotation marks are the straight, curly, low, reversed and angled ones, and a backtick. A verse's or a footnote's number may touch them, but 1840's and ’45 have apostrophes.
 - A quotation that's never closed is protected to the end of its paragraph, and one that's never opened from the start of its paragraph. Both are reported, as is one that spans paragraphs.
 - A straight mark that could face either way, as one with a space on each side can, closes a quotation that was opened in its paragraph, and otherwise opens one. Where it could instead end an earlier paragraph's unclosed quotation, or begin one inside a quotation that was plainly opened, those words are protected too, and that's reported.
-- A single closing mark with no opening one is taken for an apostrophe, unless its paragraph has an earlier quotation in single marks, which then runs on to it.
+- A single closing mark with no opening one counts as a quotation that was never opened, even in chiefs’. But if its paragraph has an earlier quotation in single marks, that runs on to it instead, with no warning.
 - An answer outranks phrases and the writer's marks, but not protection. It has to be "keep" or an approved reading of the same word, in either style.
 - An answer belongs to its word and the five words on each side. If those are edited in more than their case or the length of their vowels, or the text has a different number of copies of the passage, the run stops and names the answer's line. So does any answer or line that can't be understood, and an answer after "all" that has no question below it.
 - The sheet is saved before the revised text. Neither may replace an input, and a file that isn't a sheet is never taken for one.

@@ -1,6 +1,7 @@
 // Whole runs on texts that have protected names in them.
 import ./document { Document }
 import ./helpers { results }
+import ./quotations { Quotations }
 import ./review { Outcome, review }
 import ./vowels { Style }
 import ./word_list { WordList }
@@ -302,8 +303,11 @@ test "however a name is printed, it stays as written and the words around it are
   name = printing.text(printing.spellings())
   revised = if style is :macron { "ngā" } else { "ngaa" }
 
-  // A bracket and then an apostrophe can open a quotation, which lasts until the blank line.
-  expect_settled("nga {name}\n\nnga", "{revised} {name}\n\n{revised}", printing.listed(), style)
+  // Beside a bracket or a break, an apostrophe can open a quotation, which lasts until the blank
+  // line, or close one, which then began with the paragraph.
+  text = "nga {name}\n\nnga"
+  first = if Quotations(text).covers(0) { "nga" } else { revised }
+  expect_settled(text, "{first} {name}\n\n{revised}", printing.listed(), style)
 }
 
 table Unseen       | char: Char {

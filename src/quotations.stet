@@ -215,12 +215,14 @@ fn pair(marks: [Mark], paragraphs: [Span], edit spans: List<Span>, edit warnings
 
       enclose(opening, mark, edit spans, edit warnings)
       last_closed = mark
-    } else if mark.kind is not :single {
-      spans.push(Span { start: paragraphs[mark.paragraph].start, end: mark.at })
-      warnings.push(Warning { line: mark.line, oddity: :unopened })
-    } else if last_closed is some(earlier) and earlier.paragraph == mark.paragraph {
+    } else if mark.kind is :single
+        and last_closed is some(earlier)
+        and earlier.paragraph == mark.paragraph {
       // The earlier mark may have been an apostrophe, as in ‘the chiefs’ land’.
       spans.push(Span { start: earlier.at, end: mark.at })
+    } else {
+      spans.push(Span { start: paragraphs[mark.paragraph].start, end: mark.at })
+      warnings.push(Warning { line: mark.line, oddity: :unopened })
     }
   }
 

@@ -34,9 +34,14 @@ test "quotations may nest, or follow each other" {
 }
 
 test "an apostrophe neither opens nor closes a quotation" {
-  expect quoted("w'are M‘Lean ’tis chiefs’ a") == ""
+  expect quoted("w'are M‘Lean ’tis a") == ""
   expect quoted("a ‘w’are b’ c") == "w’are b"
   expect quoted("a ‘chiefs’ land’ b") == "chiefs land"
+}
+
+test "one that ends a word can't be told from a closing mark" {
+  expect quoted("w'are M‘Lean ’tis chiefs’ a") == "w'are M‘Lean tis chiefs"
+  expect Quotations("a ‘chiefs’ land’ b").warnings.is_empty()
 }
 
 test "an opening mark may be repeated on each line or paragraph" {
@@ -116,7 +121,7 @@ test "whatever became of its opening mark, a quotation is protected, and reporte
         expect quoted(text).replace("ka ", "") == "z Ko b c"
 
         // Only a straight mark can have been recognized.
-        if opening != marks.opening {
+        if opening is not "'" | "\"" {
           expect quoted(text) == "z ka Ko b c"
           expect Quotations(text).warnings.last()
             == Warning { line: text.lines().size, oddity: :unopened }
