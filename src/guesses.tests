@@ -54,3 +54,8 @@ test "an apostrophe is taken for a closing mark only at a word's end" {
     == "Ngā kōrero 1840's, ngā kōrero ’45, ngā Ngati Toa’s kōrero.\n\nNga chiefs’ kōrero.\n\nNgā ‘chiefs’ korero’ ngā.\n"
   expect outcome.warnings == [Warning { line: 3, oddity: :unopened }]
 }
+
+test "a closing mark is found between a decomposed macron and a footnote's number" {
+  expect run("’korero nga\u{304}’1 korero").text == "’korero nga\u{304}’1 kōrero"
+  expect run("korero nga\u{304}\"1").text == "korero nga\u{304}\"1"
+}
