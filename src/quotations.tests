@@ -212,3 +212,14 @@ test "a byte-order mark makes no difference to what's quoted" (first: Setting) {
   text = "{first.around("a b").trim_start()}c"
   expect quoted("\u{feff}{text}") == quoted(text)
 }
+
+test "a word that's quoted with precomposed vowels is quoted with decomposed ones" {
+  (marks, accent) = (each(Marks.all), each("\u{304}", "\u{308}", "\u{302}"))
+  for lead in ["", "{marks.opening}", "{marks.opening}b\n\n"] {
+    for trail in "| |1|1 |.|s|s ".split('|') {
+      text = "a{accent} {lead}c ka{accent}{marks.closing}{trail} d"
+      found = unicode.nfc(quoted(text))
+      expect quoted(unicode.nfc(text)).words().all(word => found.words().has(word))
+    }
+  }
+}
