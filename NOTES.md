@@ -34,6 +34,7 @@
 - Digits may lie inside a name's word, as a page number does in Rau[12]kawa, and they end a word too. The digits, dots, brackets and apostrophes inside a listed name's words have to be in the text. Those outside its words don't, so Ropu 28 protects every "Ropu". Anything after = is a note.
 - Ways of joining a word to a name may be combined, as in [Ngati Toa].Ka. A dash of two hyphens or an ellipsis joins nothing.
 - The quotation marks are the straight, curly, low, reversed and angled ones, and a backtick. A verse's or a footnote's number may touch them, but 1840's and ’45 have apostrophes.
+- Where a mark lies between a number and an accent that's stored apart from its letter, it's read both as a plain quotation mark and as one that may be an apostrophe or face either way. What either reading protects stays as written, and so does the accent's word.
 - A quotation that's never closed is protected to the end of its paragraph, and one that's never opened from the start of its paragraph. Both are reported, as is one that spans paragraphs.
 - A straight mark that could face either way, as one with a space on each side can, closes a quotation that was opened in its paragraph, and otherwise opens one. Where it could instead end an earlier paragraph's unclosed quotation, or begin one inside a quotation that was plainly opened, those words are protected too, and that's reported.
 - A single closing mark with no opening one counts as a quotation that was never opened, even in chiefs’. But if its paragraph has an earlier quotation in single marks, that runs on to it instead, with no warning.

@@ -31,6 +31,11 @@ pub spec fn are_apart(tokens: [Token]) -> Bool {
   every at in 1..tokens.size { tokens[at].before.size > 0 }
 }
 
+// An accent that's a character of its own, and belongs to the letter before it.
+pub fn is_combining(c: Char) -> Bool {
+  unicode.category(c) is :nonspacing_mark | :spacing_mark | :enclosing_mark
+}
+
 // Besides letters and digits, this takes in what bad scans and old fonts leave in place of a marked
 // vowel. Otherwise the halves of "Ma¨ori" would each be revised as a word.
 pub fn is_word_char(c: Char) -> Bool {

@@ -59,3 +59,8 @@ test "a closing mark is found between a decomposed macron and a footnote's numbe
   expect run("’korero nga\u{304}’1 korero").text == "’korero nga\u{304}’1 kōrero"
   expect run("korero nga\u{304}\"1").text == "korero nga\u{304}\"1"
 }
+
+test "so is an opening mark, and a second run finds the same quotation" {
+  text = each("nga\u{304}‘1 korero\n\nkorero’", "nga\u{304}‘1 korero ' korero")
+  expect run(text).text == text
+}

@@ -3,7 +3,7 @@
 part proofs/quotations
 
 import unicode
-import ./document { ends_line, is_word_char }
+import ./document { ends_line, is_combining, is_word_char }
 
 type Kind = single | double | angled
 type Side = opening | closing | likely_closing | either
@@ -85,10 +85,12 @@ table kind_of(c: Char) -> Kind? {
   else                                   => none
 }
 
+fn may_be_apostrophe(c: Char) -> Bool { c is '’' | '\'' | '‘' | '‛' | '`' }
+
 // A number beside a mark is a verse's or a footnote's, except in the likes of 1840's, ’45 and 5'6.
 fn is_apostrophe_at(chars: [Char], at: Size) -> Bool {
   (previous, mark, next) = (chars.get(at - 1) else '\n', chars[at], chars.get(at + 1) else '\n')
-  if mark is not '’' | '\'' | '‘' | '‛' | '`' or not is_word_char(next) { return false }
+  if not may_be_apostrophe(mark) or not is_word_char(next) { return false }
   if mark != '’' and not is_word_char(previous) { return false }
   if unicode.is_digit(next) {
     return not (unicode.is_letter(previous) or is_stop(previous))
@@ -259,14 +261,10 @@ fn merged(spans: [Span]) -> List<Span> {
   apart
 }
 
-pub fn Quotations.new(text: Str) -> Quotations {
-  claim every at: Size {
-    if is_plainly_quoted(text, at) { result.include(at) }
-  }
+fn pair_all(chars: [Char], edit spans: List<Span>, edit warnings: List<Warning>) {
+  claim every kind: Kind { has_plain_pairs(spans, chars, kind) }
 
-  chars = text.char_list()
   (marks, paragraphs) = scan(chars)
-  var spans = List<Span>(), warnings = List<Warning>()
   for done, kind in Kind.all {
     invariant every paired: Kind {
       if Int(paired) < done { has_plain_pairs(spans, chars, paired) }
@@ -276,6 +274,42 @@ pub fn Quotations.new(text: Str) -> Quotations {
     pair(alike, paragraphs, edit spans, edit warnings)
     proof plain_pairs_are_paired(chars, marks, kind, alike, spans)
   }
+}
+
+// Before a number, a mark is judged differently after a combining accent than after a letter. So
+// such a text is also read as if those accents were composed with their letters. The word itself is
+// protected, since revising it would leave a second run with only one of the two readings.
+fn pair_as_composed(chars: [Char], edit spans: List<Span>, edit warnings: List<Warning>) {
+  var accents = List<Size>()
+  for at, c in chars {
+    if (c == '"' or may_be_apostrophe(c))
+        and at > 0
+        and is_combining(chars[at - 1])
+        and unicode.is_digit(chars.get(at + 1) else '\n') {
+      accents.push(at - 1)
+    }
+  }
+
+  if accents.is_empty() { return }
+
+  var composed = copy chars
+  for at in accents {
+    composed[at] = 'a'  // Any letter will do.
+    spans.push(Span { start: chars[..at].find_last_where(c => c.is_space()) else 0, end: at })
+  }
+
+  pair_all(composed, edit spans, edit warnings)
+}
+
+pub fn Quotations.new(text: Str) -> Quotations {
+  claim every at: Size {
+    if is_plainly_quoted(text, at) { result.include(at) }
+  }
+
+  chars = text.char_list()
+  var spans = List<Span>(), warnings = List<Warning>()
+  pair_as_composed(chars, edit spans, edit warnings)
+  pair_all(chars, edit spans, edit warnings)
 
   apart = merged(spans)
   prove every kind: Kind { has_plain_pairs(apart, chars, kind) }
