@@ -64,3 +64,8 @@ test "so is an opening mark, and a second run finds the same quotation" {
   text = each("nga\u{304}‘1 korero\n\nkorero’", "nga\u{304}‘1 korero ' korero")
   expect run(text).text == text
 }
+
+test "a quotation whose marks are printed backwards stays as written" {
+  outcome = run("»nga korero«\n\n”nga korero“\n\nnga korero\n")
+  expect outcome.text == "»nga korero«\n\n”nga korero“\n\nngā kōrero\n" and outcome.changed == 2
+}
