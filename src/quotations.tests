@@ -131,6 +131,31 @@ test "whatever became of its opening mark, a quotation is protected, and reporte
   }
 }
 
+test "a backward mark protects up to any mark of its kind, and the warnings stay the same" {
+  (opening, closings) = each(("”", "“„\u{201f}”\""), ("»", "«»"), ("›", "‹‘‚‛`›’'"))
+  for lead in "|\u{feff}|a |a\u{a0}|a\n|a\r|a\n\n|‘a’ “a” «a» ".split('|') {
+    for inside in ["Ko b", "ā\nb.", "w’are b", if opening == "»" { "c “c” b" } else { "c «c» b" }] {
+      for closing in closings.chars {
+        text = "{lead}{opening}{inside}{closing}\n\nd"
+        expect quoted(text).ends_with(quoted("“{inside}”"))
+        expect Quotations(text).warnings
+          == Quotations("{lead}{opening} {inside}{closing}\n\nd").warnings
+      }
+    }
+  }
+}
+
+test "a mark isn't backward unless it begins a word, and has another after it in its paragraph" {
+  (closing, opening) = each(("”", "“"), ("»", "«"), ("›", "‹"))
+  for middle in ["{closing}b", ",{closing}b", " {closing} b", " {closing}1 b", " {closing}b\n\n"] {
+    expect quoted("a{middle} {opening}c{closing} d") == "a c"
+  }
+
+  expect quoted("a {closing}b {opening}c{closing} d") == "a b c"
+  expect quoted("a {closing}b c") == "a"
+  expect quoted("a »b “c” d") == "a c"
+}
+
 test "an apostrophe beside a number neither opens nor closes a quotation" {
   year = each("1840's", "1840‘s", "1840’S", "’45", "(’45)", "5'6", "1W’atua1840'keke")
   expect quoted("a {year} b") == ""
