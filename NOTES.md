@@ -38,6 +38,7 @@
 - A quotation that's never closed is protected to the end of its paragraph, and one that's never opened from the start of its paragraph. Both are reported, as is one that spans paragraphs.
 - A straight mark that could face either way, as one with a space on each side can, closes a quotation that was opened in its paragraph, and otherwise opens one. Where it could instead end an earlier paragraph's unclosed quotation, or begin one inside a quotation that was plainly opened, those words are protected too, and that's reported.
 - A single closing mark with no opening one counts as a quotation that was never opened, even in chiefs’. But if its paragraph has an earlier quotation in single marks, that runs on to it instead, with no warning.
+- A ”, » or › that follows a space or begins a line, and has a letter straight after it, also protects the words up to the next mark of its kind in that paragraph. The warnings are the same as without that. The kinds are single marks (‹ and › among them), double ones, and « with ».
 - An answer outranks phrases and the writer's marks, but not protection. It has to be "keep" or an approved reading of the same word, in either style.
 - An answer belongs to its word and the five words on each side. If those are edited in more than their case or the length of their vowels, or the text has a different number of copies of the passage, the run stops and names the answer's line. So does any answer or line that can't be understood, and an answer after "all" that has no question below it.
 - The sheet is saved before the revised text. Neither may replace an input, and a file that isn't a sheet is never taken for one.

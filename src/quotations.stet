@@ -15,6 +15,7 @@ data Mark {
   kind: Kind,
   side: Side,
   may_close: Bool,  // It isn't plainly a closing mark, but could be one.
+  may_open: Bool,   // It's a closing mark, but could have been printed backwards.
   starts_line: Bool,
   is_repeated: Bool = false,  // A later line of its quotation begins with a mark too.
 }
@@ -136,6 +137,11 @@ fn may_have_footnote(previous: Char, mark: Char, next: Char) -> Bool {
   is_stop(previous) and mark is '"' | '\'' and unicode.is_digit(next)
 }
 
+// Some printers set a quotation as »nga korero«.
+fn may_be_backward(previous: Char, mark: Char, next: Char) -> Bool {
+  previous.is_space() and mark is '”' | '»' | '›' and unicode.is_letter(next)
+}
+
 // Returns the quotation marks, and the paragraphs, which blank lines divide.
 fn scan(chars: [Char]) -> (List<Mark>, List<Span>) {
   claim are_marks_of(result.0, chars, chars.size)
@@ -170,6 +176,7 @@ fn scan(chars: [Char]) -> (List<Mark>, List<Span>) {
         kind,
         side,
         may_close,
+        may_open: may_be_backward(previous, c, next),
         starts_line: is_line_blank,
       })
     }
@@ -199,6 +206,10 @@ fn pair(marks: [Mark], paragraphs: [Span], edit spans: List<Span>, edit warnings
     // Whatever is guessed below, these two may be a pair.
     if done > 0 and marks[done - 1].side is :opening and mark.side is :closing {
       spans.push(Span { start: marks[done - 1].at, end: mark.at })
+    }
+
+    if mark.may_open and marks.get(done + 1) is some(next) and next.paragraph == mark.paragraph {
+      spans.push(Span { start: mark.at, end: next.at })
     }
 
     closes = mark.side is :closing or (mark.may_close and open.last()?.paragraph == mark.paragraph)
