@@ -69,3 +69,9 @@ test "a quotation whose marks are printed backwards stays as written" {
   outcome = run("»nga korero«\n\n”nga korero“\n\nnga korero\n")
   expect outcome.text == "»nga korero«\n\n”nga korero“\n\nngā kōrero\n" and outcome.changed == 2
 }
+
+test "a name with a spoiled mark stays as written, and other such words are still unlisted" {
+  names = "Ngati Ma¨hanga, Ngati Mâhanga, Ngati Ma¯hanga."
+  outcome = run("{names} Ngati Mâori kôrero.\n")
+  expect outcome.text == "{names} Ngāti Mâori kôrero.\n" and outcome.uncertain == 2
+}
