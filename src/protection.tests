@@ -1,4 +1,5 @@
 // Whole runs on texts that have protected names in them.
+import unicode
 import ./document { Document }
 import ./helpers { results }
 import ./quotations { Quotations }
@@ -351,6 +352,50 @@ test "what can't be seen neither hides a reading, nor makes or breaks a phrase" 
 
   list = WordList.parse("style: macron\n[words]\nkēkē\n{sprinkled("keke = cake", unseen)}")
   expect review("keke", "", list, :macron).text == "keke"
+}
+
+table Spoil     | before: Str | after: Str {
+  circumflex    | ""          | "\u{302}"
+  acute         | ""          | "\u{301}"
+  grave         | ""          | "\u{300}"
+  tilde         | ""          | "\u{303}"
+  overline      | ""          | "\u{305}"
+  two_accents   | ""          | "\u{304}\u{323}"
+  dots_after    | ""          | "¨"
+  macron_after  | ""          | "¯"
+  dots_before   | "¨"         | ""
+  macron_before | "¯"         | ""
+  all_at_once   | "¯"         | "\u{302}¨"
+}
+
+// One for each letter of a word. Only a vowel's is used.
+type Spoils = [Spoil?; 8]
+
+fn spoiled(word: Str, spoils: Spoils) -> Text {
+  var text = ""
+  for at, c in word.char_list() {
+    spoil = if "aeiouāäAEO".char_list().has(c) { spoils[at % spoils.size] } else { none }
+    text.add("{spoil?.before else ""}{c}{spoil?.after else ""}")
+  }
+
+  text
+}
+
+test "a name stays as written, whatever is on or beside its vowels in the text or the list" (
+  printing: Printing,
+  in_text: Spoils,
+  in_list: Spoils,
+  is_composed: Bool,
+) {
+  name = printing.text(printing.spellings().map(word => spoiled(word, in_text)))
+  text = if is_composed { unicode.nfc(name) } else { name }
+  expect_settled("{text}\n\nnga", "{text}\n\nngā", spoiled(printing.listed(), in_list))
+}
+
+test "a mark that's on no vowel makes another word, and a loose mark divides none" {
+  other = each("¨Mahanga", "Mahan¯ga", "Mahañga", "M¨hanga", "Toa¨nga", "Toânga", "x¨Toa", "Tö")
+  expect run("Ngati {other}").text == "Ngāti {other}"
+  expect run("Ngati Mahanga, Ngati Toa", "Ngati {other}").text == "Ngāti Mahanga, Ngāti Toa"
 }
 
 type Flaw = letter_before | letter_after | letter_inside | space_inside | no_capitals
