@@ -3,7 +3,6 @@
 ## Open questions
 - Should every split word go to a speaker? If takoto isn't listed, ta-[ko]to still becomes tā-[ko]to, because the office asked for broken and joined words outside a name to be treated as they were. The alternative is to ask about each piece, in nga-[korero] too.
 - Should a phrase count while one of its words is in dispute? With "ngā tāngata" and "tangata kēkē" approved, "nga tangata keke" asks about tangata, but changes keke at once. If the speaker then answers tāngata, a run on the original asks about keke, and one on the revised text doesn't. The alternative is to ask about both words.
-- Should a name be protected where a scan has spoiled its mark, as in Ngati Ma¨hanga or Ngati Mâhanga? The spoiled word is asked about, but Ngati becomes Ngāti unless that spelling is listed too.
 - Should initials and Roman numerals be left alone? They're words like any other, so "Hori II" becomes "Hori Ī" if ī is approved.
 - Does the tribe begin words with an apostrophe, as in 'ou for hou? It's read as the word "ou", perhaps after an opening mark, and can't be listed. Only ʼ (U+02BC) and ʻ (U+02BB) can begin a word.
 
@@ -21,13 +20,14 @@
 - A writer's own marks narrow a word's readings. With keke, kekē and kēkē approved, "keekee" can only be kēkē. But a missing mark proves nothing, so "kekee" goes to a speaker.
 - Outside a protected name, a word that's joined by hyphens, apostrophes, dots or square brackets is looked up whole, as long as a letter follows each of them. One that's broken over a line's end is left as written, and reported as unlisted.
 - Other marks may split an approved word into pieces, as in ta-[nga]ta, ta(n)gata and "tika- nga". If all of them together spell it, no piece is part of a phrase or is respelled without a speaker. One that's rightly spelled as a word of its own raises no question.
-- A letter with any other mark, such as ḵ or á, is a different letter, and has to be listed that way.
+- A letter with any other mark, such as ḵ or á, is a different letter, and has to be listed that way. Only a protected name's vowels are excepted.
 - A phrase counts where every word's marks or answer allow it, and the text has punctuation or a blank line just where the phrase has punctuation. If phrases disagree about a word, a speaker decides, however long they are.
 - Inside a phrase, any punctuation stands for any other, and so does a number.
 - A vowel isn't doubled without a speaker if the result could be read as another approved word, as matā could be read as mata+a.
 - Doubled letters get no hyphen at a join, so whakaāhua becomes whakaaahua.
 - A revised word keeps its capitals, each with its own vowel, so NgaaAriki becomes NgāAriki. A doubled vowel that becomes one letter has the case of its first. Macrons are precomposed.
 - A protected name matches however its vowels are marked, and whatever lies between its words, except an @, _ or + with a letter on each side. If it's listed with capitals, the text has to have at least one of them, so Tane doesn't protect "tane". One in lower case matches any case. Only the first letter of a name's word counts, and a name whose only capitals follow hyphens matches any case where the text has those hyphens.
+- A name's vowel may have any accent on it, or a loose ¨ or ¯ on either side, in the text or in the list. Letters of their own, such as ø and ı, aren't vowels with accents.
 - The hyphens are -, U+2010, U+2011 and the soft hyphen. One line's end may follow, with spaces around it. A blank line, or a space with no line's end, ends the word.
 - A line ends with LF, CR LF or CR. In the word list, in the sheet and inside a name, so does one with a form feed, a vertical tab, U+0085, U+2028 or U+2029.
 - Invisible characters, such as a zero-width space or a soft hyphen, may lie anywhere in a name or in the word list, and aren't a phrase's punctuation. Any other word that has one inside it in the text is reported as unlisted, unless it's listed with it.

@@ -52,6 +52,7 @@ A speaker writes a choice after `answer …:`, or after a group's `all:` to fill
 A listed name or passage stays exactly as written, and raises no question, in any of these cases or several together:
 - A word has a hyphen in it, with or without a line's end after it: Ngati Rau-kawa.
 - A word has an editor's square brackets in it: Ngati [Rau]kawa.
+- A vowel has any accent on it, or a loose ¨ or ¯ beside it: Ngati Mâhanga, Ngati Ma¨hanga.
 - Hyphens and spaces stand for each other between its words: Te Whanau a-Apanui.
 - Digits are attached to a word, or letters are joined to either end by an apostrophe, hyphen, dot or square bracket: Ngati Toa1, Ngati Toa's. The whole joined word stays as written.
 

@@ -36,13 +36,18 @@ pub fn is_combining(c: Char) -> Bool {
   unicode.category(c) is :nonspacing_mark | :spacing_mark | :enclosing_mark
 }
 
+// Two dots or a macron that a scan has put beside its vowel.
+pub fn is_loose_mark(c: Char) -> Bool { c is '¨' | '¯' }
+
+pub fn is_accent(c: Char) -> Bool { is_loose_mark(c) or is_combining(c) }
+
 // Besides letters and digits, this takes in what bad scans and old fonts leave in place of a marked
 // vowel. Otherwise the halves of "Ma¨ori" would each be revised as a word.
 pub fn is_word_char(c: Char) -> Bool {
   unicode.is_letter(c)
-    or c is '¨' | '¯' | '\u{fffd}'
-    or unicode.category(c) is :decimal_number | :nonspacing_mark | :spacing_mark | :enclosing_mark
-      | :private_use
+    or is_accent(c)
+    or c == '\u{fffd}'
+    or unicode.category(c) is :decimal_number | :private_use
 }
 
 pub fn is_hyphen(c: Char) -> Bool { c is '-' | '\u{2010}' | '\u{2011}' | '\u{ad}' }
@@ -218,7 +223,7 @@ pub fn Token.is_joined(self) -> Bool {
     } else if is_apostrophe(chars[at]) or chars[at] == '.' {
       marks += 1
       at += 1
-    } else if unicode.is_digit(chars[at]) {
+    } else if unicode.is_digit(chars[at]) or is_accent(chars[at]) {
       at += 1
     } else {
       return false

@@ -3,7 +3,10 @@
 part proofs/names, proofs/whole_names
 
 import unicode
-import ./document { Document, Token, is_apostrophe, is_bracket, is_hyphen, is_invisible }
+import ./document {
+  Document, Token, is_accent, is_apostrophe, is_bracket, is_hyphen, is_invisible, is_loose_mark,
+}
+import ./marks
 import ./words { BareChar }
 
 // A name is a path of these, through its bare words. Only a word's first letter can be `capital`.
@@ -45,6 +48,28 @@ pub fn Names.new() -> Names { Names {} }
 fn usual_form(c: Char) -> Char {
   if is_hyphen(c) { '-' } else if is_apostrophe(c) { '\'' } else { c }
 }
+
+fn is_vowel(c: Char) -> Bool { c is 'a' | 'e' | 'i' | 'o' | 'u' }
+
+// Drops each accent that's on a vowel, and each loose mark that's beside one.
+pub fn with_plain_vowels(name: Str) -> Text {
+  letters = marks.letters_of(name)
+  are_vowels = letters.map(letter => letter.base.chars.any(c => is_vowel(c)))
+  var plain = ""
+  for at, letter in letters {
+    is_beside_vowel = are_vowels.get(at - 1) == true or are_vowels.get(at + 1) == true
+    if are_vowels[at] {
+      plain.add(if letter.is_capital { letter.base.upper_ascii() } else { letter.base })
+    } else if not (is_beside_vowel and letter.written.chars.all(c => is_loose_mark(c))) {
+      plain.add(letter.written)
+    }
+  }
+
+  plain
+}
+
+// A vowel only comes twice where its run was interrupted, as in Ma-ahanga or Mâahanga.
+fn belongs_to_vowel(last: Char, c: Char) -> Bool { is_vowel(last) and (c == last or is_accent(c)) }
 
 fn step_for(letter: BareChar, is_first: Bool) -> Step {
   c = usual_form(letter.char)
@@ -178,9 +203,8 @@ spec fn can_take(last: Char?, step: Step, symbol: Symbol) -> Bool {
 }
 
 spec fn can_skip(last: Char?, symbol: Symbol) -> Bool {
-  if last is none { return symbol.role is not :nothing }
-  symbol.role is :divides_or_interrupts
-    or (symbol.letter.is_vowel and last == usual_form(symbol.letter.char))
+  letter = last else return symbol.role is not :nothing
+  symbol.role is :divides_or_interrupts or belongs_to_vowel(letter, usual_form(symbol.letter.char))
 }
 
 spec fn keeps_capital(step: Step, symbol: Symbol) -> Bool {
@@ -263,7 +287,11 @@ pub spec fn Names.have_whole_word(self, tokens: [Token], at: Int) -> Bool {
 }
 
 // One way to read the latest characters as the beginning of a name.
-data Attempt { node: Size, kept_capital: Bool }
+data Attempt {
+  node: Size,
+  kept_capital: Bool,
+  needs_vowel: Bool = false,  // It has passed a loose mark, and taken it for the next letter's.
+}
 
 // Each has the token where it began.
 type Attempts = Map<Attempt, Size>
@@ -290,8 +318,14 @@ fn Names.advance(
 
   Symbol { letter, role, end, .. } = symbol
   c = usual_form(letter.char)
+  if is_loose_mark(c) or (attempt.needs_vowel and role is :divides_or_interrupts) {
+    keep(edit next, Attempt { ..attempt, needs_vowel: true }, start)
+  }
+
+  if attempt.needs_vowel and not is_vowel(c) { return }
+
   if @edges.get((attempt.node, :plain(c))) is some(node) {
-    keep(edit next, Attempt { ..attempt, node }, start)
+    keep(edit next, Attempt { node, kept_capital: attempt.kept_capital }, start)
   }
 
   last = @nodes[attempt.node].last else {
@@ -304,10 +338,7 @@ fn Names.advance(
     return
   }
 
-  // A vowel only comes twice where its run was interrupted, as in Ma-ahanga.
-  if role is :divides_or_interrupts or (letter.is_vowel and c == last) {
-    keep(edit next, attempt, start)
-  }
+  if role is :divides_or_interrupts or belongs_to_vowel(last, c) { keep(edit next, attempt, start) }
 
   if role is not :nothing and @edges.get((attempt.node, :word_end)) is some(node) {
     keep(edit next, Attempt { ..attempt, node }, start)

@@ -99,10 +99,13 @@ test "a name is protected where brackets, digits and breaks come together" {
     "nga-Ngati toa",
     "Ngati.Toa",
     "Ngati Toaʼs",
+    "Ngati Maaha]-[\u{304}]-[\u{323}nga",
+    "Ngati Ma[¨]-\nhanga",
   )
 
   expect_settled("{text} nga", "{text} ngā")
   expect_settled("1W]-\n[’]-\n[atua1840", "1W]-\n[’]-\n[atua1840", "W'atua")
+  expect_settled("1840whäna]¨]\u{2010}\r]u", "1840whäna]¨]\u{2010}\r]u", "whanau")
 }
 
 test "a dash, an ellipsis, a space or a blank line joins nothing to a name" {
@@ -121,11 +124,16 @@ test "a listed name's own digits, dots, apostrophes and marks have to be there" 
     ("Ngati Okahu2", "Ngati O-kahu[2]", "Ngati Okahu"),
     ("Ngati H.M", "Ngati H.[M]", "Ngati HM"),
     ("Ngati W'atua", "Ngati W’-\natua", "Ngati W atua"),
-    ("Ngati Máta", "Ngati M-áta", "Ngati Ma-áta"),
+    ("Ngati Ḵáta", "Ngati Ḵ-áta", "Ngati Káta"),
   )
 
   expect_settled(printed, printed, name)
   expect results(run(other, name)) == results(run(other, ""))
+}
+
+test "but the accents on its vowels don't" {
+  text = each("Ngati M-áta", "Ngati Ma-áta", "Ngati Mata")
+  expect_settled(text, text, "Ngati Máta")
 }
 
 test "names that overlap are all protected, and a false start hides none" {

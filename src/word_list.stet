@@ -129,10 +129,16 @@ fn WordList.add_phrase(edit self, line: Str) {
   @phrases.add(phrase)
 }
 
-// A listed hyphen divides words, as a space does. The spellings that keep some hyphens are added
-// too, since one whose only capitals come after them, as in a-Tara, matches in any case.
+// The search passes over the text's accents, but not the list's, so a name is added without them
+// too.
 fn WordList.add_name(edit self, line: Str) {
   name = line.cut('=').0.replace(words.join_sign, "")
+  for form in Set.of([name, names.with_plain_vowels(name)]) { @add_spellings(form) }
+}
+
+// A listed hyphen divides words, as a space does. The spellings that keep some hyphens are added
+// too, since one whose only capitals come after them, as in a-Tara, matches in any case.
+fn WordList.add_spellings(edit self, name: Str) {
   spaced = Text.from_chars(name.char_list().map(c => if is_hyphen(c) { ' ' } else { c }))
   for spelling in Set.of([name, name.replace("-", " "), spaced]) {
     tokens = Document(spelling).tokens

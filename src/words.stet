@@ -104,7 +104,7 @@ fn Run.add(edit self, letter: Letter) {
 }
 
 // One character of a bare word. A vowel stands for its run, and has the case of its first letter.
-pub data BareChar { char: Char, is_capital: Bool = false, is_vowel: Bool = false }
+pub data BareChar { char: Char, is_capital: Bool = false }
 
 pub type Word {
   pub readonly written: Text,
@@ -140,7 +140,7 @@ pub fn Word.new(written: Str) -> Word {
 
     if not between.is_empty() or runs.last()?.vowel != vowel {
       char = Char(vowel.name[0])
-      bare_chars.push(BareChar { char, is_capital: letter.is_capital, is_vowel: true })
+      bare_chars.push(BareChar { char, is_capital: letter.is_capital })
       runs.push(Run { before: replace(edit between, ""), vowel })
     }
 

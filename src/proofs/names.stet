@@ -89,6 +89,9 @@ spec fn has_advanced(
   next: Attempts,
   covered: [Bool],
 ) -> Bool {
+  // A loose mark before a vowel only adds attempts, and nothing is claimed of those.
+  if attempt.needs_vowel { return true }
+
   c = usual_form(symbol.letter.char)
   skips = attempt.node != root
     and names.nodes.get(attempt.node) is some(node)
