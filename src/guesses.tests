@@ -75,3 +75,17 @@ test "a name with a spoiled mark stays as written, and other such words are stil
   outcome = run("{names} Ngati Mâori kôrero.\n")
   expect outcome.text == "{names} Ngāti Mâori kôrero.\n" and outcome.uncertain == 2
 }
+
+test "a piece of an unlisted word isn't respelled as a word of its own" {
+  rest = "iwi. Ka [ta]-\nkoto, ka ta(ko)to, ka ta- koto, ka ta¬\nkoto.\n"
+  outcome = run("Ka ta-[ko]to nga {rest}")
+  expect outcome.text == "Ka ta-[ko]to ngā {rest}" and outcome.changed == 1
+}
+
+test "two words that may be one go to a speaker, and two that are apart don't" {
+  outcome =
+    run("nga korero, nga-[korero], nga (korero), nga—korero, nga--korero, [nga] korero[1]\n")
+  expect outcome.text
+    == "ngā kōrero, nga-[korero], ngā (kōrero), ngā—kōrero, ngā--kōrero, [ngā] kōrero[1]\n"
+  expect outcome.uncertain == 2
+}
