@@ -1,4 +1,5 @@
 // Whole runs on texts in which a printer or an editor has split a word.
+import ./document { Document }
 import ./review { Outcome, review }
 
 const list_text = """
@@ -48,6 +49,22 @@ test "wherever an approved word is split, and by whatever, neither it nor a neig
 
   text.add(" tangata")
   expect run(text).text == text
+}
+
+type Syllable = ta | nga | tika | koto
+type Syllables = List<(u8, Syllable)> where it.size <= 4
+
+test "whatever its pieces spell, they all stay, make no phrase, and are asked about unless right" (
+  first: Syllable,
+  rest: Syllables,
+) {
+  marks = "{splits}|].|]’".split('|').map(mark => "{mark}")
+  word = rest.map(((pick, piece)) => marks[Int(pick) % marks.size] + piece.name).join("")
+
+  text = "tangata {first.name}{word}-[{first.name} tangata"
+  outcome = run("{text}, nga")
+  expect outcome.text == "{text}, ngā"
+  expect outcome.uncertain == Document(text).tokens.count(token => token.word.written != "tika")
 }
 
 test "words that are apart, or that spell no approved word together, are each revised" {
