@@ -1,7 +1,6 @@
 # Notes
 
 ## Open questions
-- Should every split word go to a speaker? If takoto isn't listed, ta-[ko]to still becomes tā-[ko]to, because the office asked for broken and joined words outside a name to be treated as they were. The alternative is to ask about each piece, in nga-[korero] too.
 - Should a phrase count while one of its words is in dispute? With "ngā tāngata" and "tangata kēkē" approved, "nga tangata keke" asks about tangata, but changes keke at once. If the speaker then answers tāngata, a run on the original asks about keke, and one on the revised text doesn't. The alternative is to ask about both words.
 - Should initials and Roman numerals be left alone? They're words like any other, so "Hori II" becomes "Hori Ī" if ī is approved.
 - Does the tribe begin words with an apostrophe, as in 'ou for hou? It's read as the word "ou", perhaps after an opening mark, and can't be listed. Only ʼ (U+02BC) and ʻ (U+02BB) can begin a word.
@@ -19,7 +18,7 @@
 - Rule 3 holds for the same word list, style and review sheet. Without the sheet, a word that a speaker settled may be asked about again, or settled by a phrase.
 - A writer's own marks narrow a word's readings. With keke, kekē and kēkē approved, "keekee" can only be kēkē. But a missing mark proves nothing, so "kekee" goes to a speaker.
 - Outside a protected name, a word that's joined by hyphens, apostrophes, dots or square brackets is looked up whole, as long as a letter follows each of them. One that's broken over a line's end is left as written, and reported as unlisted.
-- Other marks may split an approved word into pieces, as in ta-[nga]ta, ta(n)gata and "tika- nga". If all of them together spell it, no piece is part of a phrase or is respelled without a speaker. One that's rightly spelled as a word of its own raises no question.
+- Other marks may split any word into pieces, as in ta-[ko]to, ta(n)gata, "tika- nga" and nga-[korero], whatever the pieces spell together. No piece is part of a phrase or is respelled without a speaker. One that's rightly spelled as a word of its own raises no question.
 - A letter with any other mark, such as ḵ or á, is a different letter, and has to be listed that way. Only a protected name's vowels are excepted.
 - A phrase counts where every word's marks or answer allow it, and the text has punctuation or a blank line just where the phrase has punctuation. If phrases disagree about a word, a speaker decides, however long they are.
 - Inside a phrase, any punctuation stands for any other, and so does a number.
@@ -30,7 +29,7 @@
 - A name's vowel may have any accent on it, or a loose ¨ or ¯ on either side, in the text or in the list. Letters of their own, such as ø and ı, aren't vowels with accents.
 - The hyphens are -, U+2010, U+2011 and the soft hyphen. One line's end may follow, with spaces around it. A blank line, or a space with no line's end, ends the word.
 - A line ends with LF, CR LF or CR. In the word list, in the sheet and inside a name, so does one with a form feed, a vertical tab, U+0085, U+2028 or U+2029.
-- Invisible characters, such as a zero-width space or a soft hyphen, may lie anywhere in a name or in the word list, and aren't a phrase's punctuation. Any other word that has one inside it in the text is reported as unlisted, unless it's listed with it.
+- Invisible characters, such as a zero-width space or a soft hyphen, may lie anywhere in a name or in the word list, and aren't a phrase's punctuation, though a soft hyphen before a space splits a word as any hyphen does. Any other word that has one inside it in the text is reported as unlisted, unless it's listed with it.
 - Digits may lie inside a name's word, as a page number does in Rau[12]kawa, and they end a word too. The digits, dots, brackets and apostrophes inside a listed name's words have to be in the text. Those outside its words don't, so Ropu 28 protects every "Ropu". Anything after = is a note.
 - Ways of joining a word to a name may be combined, as in [Ngati Toa].Ka. A dash of two hyphens or an ellipsis joins nothing.
 - The quotation marks are the straight, curly, low, reversed and angled ones, and a backtick. A verse's or a footnote's number may touch them, but 1840's and ’45 have apostrophes.

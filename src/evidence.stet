@@ -8,7 +8,7 @@ import ./words { Reading, Word }
 
 pub data Evidence {
   is_protected: Bool,
-  is_piece: Bool,  // It and the tokens beside it spell one approved word.
+  is_piece: Bool,  // It and a token beside it may be one word.
   is_among_capitals: Bool,
   answer: Choice?,
   phrase_readings: List<Reading> = [],  // What each approved phrase that it's in reads it as.

@@ -1,6 +1,7 @@
 // Whole runs on texts in which a printer or an editor has split a word.
 import ./document { Document }
 import ./review { Outcome, review }
+import ./word_list { WordList }
 
 const list_text = """
   style: macron
@@ -67,7 +68,13 @@ test "whatever its pieces spell, they all stay, make no phrase, and are asked ab
   expect outcome.uncertain == Document(text).tokens.count(token => token.word.written != "tika")
 }
 
-test "words that are apart, or that spell no approved word together, are each revised" {
-  text = each("tika nga", "tika, nga", "tika—nga", "tika--nga", "tika - nga", "nga-[ta]", "nga- ta")
+test "words that are apart are each revised" {
+  text = each("tika nga", "tika, nga", "tika—nga", "tika--nga", "tika - nga")
   expect run(text).text == text.replace("nga", "ngā").replace("ta", "tā")
+}
+
+test "a mark splits a word only if there's a piece on each side of it" {
+  text = each("nga-[ta]", "nga- ta")
+  expect run(text).text == text and run(text).uncertain == 2
+  expect run("-[nga ta]-").text == "-[ngā tā]-"
 }

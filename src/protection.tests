@@ -109,8 +109,15 @@ test "a name is protected where brackets, digits and breaks come together" {
 }
 
 test "a dash, an ellipsis, a space or a blank line joins nothing to a name" {
-  gap = each("--", "--\n", "—", "...", ". ", ".\n", "- ", " -\n", "-\n\n", "-1\n", "[1] ", "/")
+  gap = each("--", "--\n", "—", "...", ". ", ".\n", " -\n", "[1] ", "/")
   expect_settled("nga{gap}Ngati Toa{gap}korero", "ngā{gap}Ngati Toa{gap}kōrero")
+  expect run("Ngati Rau{gap}kawa").text == "Ngāti Rau{gap}kawa"
+}
+
+test "nor does a hyphen before a space or a page's number, but a speaker is asked about the piece" {
+  gap = each("- ", "-\n\n", "-1\n")
+  outcome = run("nga{gap}Ngati Toa{gap}korero")
+  expect outcome.text == "nga{gap}Ngati Toa{gap}korero" and outcome.uncertain == 2
   expect run("Ngati Rau{gap}kawa").text == "Ngāti Rau{gap}kawa"
 }
 
@@ -355,8 +362,11 @@ test "what can't be seen neither hides a reading, nor makes or breaks a phrase" 
   (gap, expected) = each(("  ", "kēkē"), (" , ", "kekē"))
   phrases = "kekē\n[phrases]\nte kēkē\nte, kekē"
   text = "te{sprinkled(gap, unseen)}"
+
+  // A soft hyphen before spaces splits a word, as any hyphen does.
+  is_split = text.char_list().filter(c => c is ' ' | ',' | '\u{ad}') == ['\u{ad}', ' ', ' ']
   expect review("{text}keke", "", WordList.parse("{approved}\n{phrases}"), :macron).text
-    == text + expected
+    == text + if is_split { "keke" } else { expected }
 
   list = WordList.parse("style: macron\n[words]\nkēkē\n{sprinkled("keke = cake", unseen)}")
   expect review("keke", "", list, :macron).text == "keke"

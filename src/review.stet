@@ -170,7 +170,7 @@ fn one_pass(text: Str, last_sheet: Str, list: WordList, style: Style) -> Outcome
   quoted = Quotations(text)
   labels = passages.labels(original.tokens)
   answered = answers.parse(last_sheet, original.tokens, labels, list)
-  pieces = find_pieces(original.tokens, list)
+  pieces = find_pieces(original.tokens)
   known = evidence.gather(original, quoted, pieces, list, answered)
   revised = revision.revise(original, known, list, style)
 

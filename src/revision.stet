@@ -8,7 +8,7 @@ import ./words { Reading, Word }
 pub table Doubt    | message: Str {
   several_readings | "It has several approved readings."
   phrases_disagree | "Approved phrases read it in different ways."
-  piece            | "It may be only a piece of an approved word that has been split."
+  piece            | "It may be only a piece of a word that has been split."
   look_alike       | "In this style it could be mistaken for another approved word."
   marks_disagree   | "Its vowels, as written, fit no approved reading."
   unlisted         | "It isn't in the word list."
