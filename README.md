@@ -73,12 +73,12 @@ NOTES.md has the finer rules.
 | A word that fits several approved readings changes only if it has a speaker's answer, or it's in one or more approved phrases and they all read it alike. No phrase in the text is missed, and none is made up. | What counts as punctuation or a blank line inside a phrase. |
 | A listed name stays as written where the text has it word for word, with one of its capitals if it has any. So does one that's interrupted or divided by characters that may do so. | Which characters those are, and the protection of words that are joined to a name. |
 | A word stays as written if it begins between a plain opening mark and a plain closing one, with no other mark of their kind between them. | Which characters are quotation marks. Nested quotations, missing marks, marks that touch a number, straight marks that could face either way, and apostrophes inside single marks. |
-| Outside what was found to be protected, every clear case in a whole word is converted, every answer is followed, and every uncertain word is left as written and gets a blank on the sheet. | That nothing else is taken to be protected, or to be a piece of a word. The context, the choices and the grouping on the sheet. |
+| Outside what was found to be protected, every clear case in a whole word is converted, every answer is followed, and every uncertain word is left as written and gets a blank on the sheet. A word is always whole if the gap on each side has a space, or the text's start or end, and neither has a hyphen or ¬. | That nothing else is taken to be protected. Which other words are whole, as in nga—korero. The context, the choices and the grouping on the sheet. |
 | Each passage that's answered on the sheet, by itself or by `all:`, has its answer given to a word with that label and written on the new sheet, or else the run stops. No word gets any other answer. | Where a line ends and what kind it is, which reading an answer spells, that two answers for one passage agree, and that labels tell passages apart. |
 
 It's also proved that the program writes no file but the sheet and the revised text, the sheet first, and each only after it has found that the file isn't an input. Passing the results of `review` to those files is tested, and so is that the text never replaces a new sheet through a link. Nothing checks where a shell sends standard output.
 
-**A second run** is proved to change no word and to ask about the same ones, provided that it reads back the words that the first wrote, with the same protection, split words and answers (src/second_run.stet). That it does read them back so, and writes the very same sheet, is tested and checked on every run, but not proved.
+**A second run** is proved to change no word and to ask about the same ones, provided that it reads back the words that the first wrote, with the same protection and answers (src/second_run.stet). That it does read them back so, and writes the very same sheet, is tested and checked on every run, but not proved.
 
 **Checked on every run:**
 - A second run on the revised text and the new sheet would change neither. If it would, which no test has seen, the program stops before it writes anything. It names any line of the text that would change, so that the passage can be protected meanwhile.

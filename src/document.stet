@@ -209,12 +209,12 @@ fn as_printed(gap: Str) -> List<Char> {
   chars.map(c => if is_other_line_end(c) { '\n' } else { c })
 }
 
-// Returns true if a reader would take this token and the previous one for a single word, as in
+// Returns true if a reader would take the tokens on each side of this for a single word, as in
 // Rau-[kawa] or [Toa].Ka. Two hyphens in a row are a dash, and several dots are an ellipsis.
-pub fn Token.is_joined(self) -> Bool {
-  if @before.chars.all(c => c.is_space()) { return false }
+pub fn joins(gap: Str) -> Bool {
+  if gap.chars.all(c => c.is_space()) { return false }
 
-  chars = as_printed(@before)
+  chars = as_printed(gap)
   var at = 0, marks = 0
   while at < chars.size {
     if is_hyphen(chars[at]) {
@@ -232,3 +232,5 @@ pub fn Token.is_joined(self) -> Bool {
 
   marks <= 1
 }
+
+pub fn Token.is_joined(self) -> Bool { joins(@before) }

@@ -1,13 +1,16 @@
 // Finds words that a printer or an editor may have split into several tokens, as in ta-[nga]ta.
 import unicode
-import ./document { Token, is_bracket, is_hyphen, is_invisible }
+import ./document { Document, Token, is_bracket, is_hyphen, is_invisible }
 
-// This takes in more than `is_joined` does, such as a hyphen before a page's number, since a
-// speaker can still have a piece respelled. A scan may have ¬ for a hyphen.
-fn may_continue(token: Token) -> Bool {
-  if token.before.chars.all(c => c.is_space()) { return false }
+// A scan may have ¬ for a hyphen.
+fn is_break(c: Char) -> Bool { is_hyphen(c) or c == '¬' }
 
-  marks = token.before.char_list().filter(c => {
+// This takes in more than `joins` does, such as a hyphen before a page's number, since a speaker
+// can still have a piece respelled.
+fn may_split(gap: Str) -> Bool {
+  if gap.chars.any(c => c.is_space()) and not gap.chars.any(c => is_break(c)) { return false }
+
+  marks = gap.char_list().filter(c => {
     not (is_bracket(c)
       or c is '(' | ')'
       or unicode.is_digit(c)
@@ -15,13 +18,46 @@ fn may_continue(token: Token) -> Bool {
   })
 
   first = marks.first() else return true
-  token.is_joined() or ((is_hyphen(first) or first == '¬') and marks[1..].all(c => c.is_space()))
+  document.joins(gap) or (is_break(first) and marks[1..].all(c => c.is_space()))
+}
+
+spec fn is_split_before(tokens: [Token], at: Int) -> Bool {
+  0 < at < tokens.size and may_split(tokens[at].before)
+}
+
+// Only the gaps between words say which are pieces.
+pub spec fn are_pieces_of(pieces: [Bool], tokens: [Token]) -> Bool {
+  pieces.size == tokens.size and every at, is_piece in pieces {
+    is_piece == (is_split_before(tokens, at) or is_split_before(tokens, at + 1))
+  }
+}
+
+// The gap before the word at `at`, or after the last word, has a space or the text's start or end,
+// and no hyphen or ¬. This calls none of the code above, so it doesn't share a mistake in that.
+spec fn is_plain_gap(text: Document, at: Int) -> Bool {
+  gap = (text.tokens.get(at)?.before else text.ending).chars.remaining()
+  (at == 0 or at == text.tokens.size or any c in gap { c.is_space() })
+    and every c in gap { c is not '-' | '\u{2010}' | '\u{2011}' | '\u{ad}' | '¬' }
+}
+
+pub spec fn stands_apart(text: Document, at: Int) -> Bool {
+  is_plain_gap(text, at) and is_plain_gap(text, at + 1)
 }
 
 // Returns, for each token, whether it may be only a piece of a word.
-pub fn find_pieces(tokens: [Token]) -> List<Bool> {
-  claim result.size == tokens.size
+pub fn find_pieces(text: Document) -> List<Bool> {
+  claim are_pieces_of(result, text.tokens)
+  claim every at, is_piece in result {
+    if stands_apart(text, at) { not is_piece }
+  }
 
-  continues = tokens.map(token => may_continue(token))
-  List.filled_by(tokens.size, at => (at > 0 and continues[at]) or continues.get(at + 1) == true)
+  var is_piece = List.filled(text.tokens.size, false)
+  for at in 1..text.tokens.size {
+    if may_split(text.tokens[at].before) {
+      is_piece[at - 1] = true
+      is_piece[at] = true
+    }
+  }
+
+  is_piece
 }

@@ -1,5 +1,4 @@
 // Whole runs on texts in which a printer or an editor has split a word.
-import ./document { Document }
 import ./review { Outcome, review }
 import ./word_list { WordList }
 

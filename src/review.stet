@@ -5,7 +5,7 @@ import ./answers { Answers }
 import ./document { Document }
 import ./evidence { Evidence }
 import ./passages
-import ./pieces { find_pieces }
+import ./pieces { are_pieces_of, find_pieces, stands_apart }
 import ./quotations { Quotations, Warning }
 import ./revision { Revision }
 import ./sheet
@@ -68,9 +68,22 @@ spec fn Workings.settle(self, at: Int, list: WordList) -> Bool {
   }
 }
 
+// Unless the word is protected or answered, it ends up in any clear reading's spelling. This makes
+// no exception for what was taken to be a piece.
+spec fn Workings.convert(self, at: Int, word: Word, list: WordList, style: Style) -> Bool {
+  known = @known.get(at) else return false
+  token = @revised.document.tokens.get(at) else return false
+  known.is_protected or @answered.has(at) or every reading: Reading {
+    if revision.has_clear_reading(word, known, list, style, reading) {
+      token.word.shows(reading, style)
+    }
+  }
+}
+
 // Just the settled words are respelled, and just the uncertain ones are asked about.
 pub spec fn Workings.follow_evidence(self, list: WordList, style: Style) -> Bool {
-  evidence.is_gathered(@known, @original.tokens, @pieces, list, @answered)
+  are_pieces_of(@pieces, @original.tokens)
+    and evidence.is_gathered(@known, @original.tokens, @pieces, list, @answered)
     and @revised.document.tokens.size == @original.tokens.size
     and @revised.verdicts.size == @original.tokens.size
     and every at, token in @original.tokens {
@@ -126,6 +139,12 @@ pub fn review(text: Str, last_sheet: Str, list: WordList, style: Style) -> Outco
   // **Every clear case is converted, and every uncertain word is on the sheet.**
   claim if succeeds { run.follow_evidence(list, style) }
   claim if succeeds {
+    every at, token in run.original.tokens {
+      if stands_apart(run.original, at) { run.convert(at, token.word, list, style) }
+    }
+  }
+
+  claim if succeeds {
     every at, verdict in run.revised.verdicts {
       if verdict is :ask(_) { sheet.asks(result.sheet, run.revised, run.labels, at) }
     }
@@ -170,7 +189,7 @@ fn one_pass(text: Str, last_sheet: Str, list: WordList, style: Style) -> Outcome
   quoted = Quotations(text)
   labels = passages.labels(original.tokens)
   answered = answers.parse(last_sheet, original.tokens, labels, list)
-  pieces = find_pieces(original.tokens)
+  pieces = find_pieces(original)
   known = evidence.gather(original, quoted, pieces, list, answered)
   revised = revision.revise(original, known, list, style)
 

@@ -29,17 +29,16 @@ spec fn is_unsettled(known: Evidence) -> Bool {
   known.answer is none and known.phrase_readings.size != 1
 }
 
-// The word is whole, and its phrases agree on this reading or it has no other. And once it's
-// spelled that way, it can't be taken for anything that it couldn't have been before.
-pub spec fn is_clear(
+// The word's phrases agree on this reading, or it has no other. And once it's spelled that way, it
+// can't be taken for anything that it couldn't have been before.
+pub spec fn has_clear_reading(
   word: Word,
   known: Evidence,
   list: WordList,
   style: Style,
   reading: Reading,
 ) -> Bool {
-  not known.is_piece
-    and list.offers(word, reading)
+  list.offers(word, reading)
     and (every other in known.phrase_readings { other == reading })
     and (known.phrase_readings.size > 0 or every other: Reading {
       if list.offers(word, other) { other == reading }
@@ -47,6 +46,16 @@ pub spec fn is_clear(
     and every other: Reading {
       if list.has(other) and reading.looks_like(other, style) { word.means(other) }
     }
+}
+
+pub spec fn is_clear(
+  word: Word,
+  known: Evidence,
+  list: WordList,
+  style: Style,
+  reading: Reading,
+) -> Bool {
+  not known.is_piece and has_clear_reading(word, known, list, style, reading)
 }
 
 pub spec fn is_settled_as(

@@ -35,7 +35,7 @@ const list_text = """
 fn revision_of(text: Str, style: Style) -> Revision {
   list = WordList.parse(list_text)
   original = Document(text)
-  pieces = find_pieces(original.tokens)
+  pieces = find_pieces(original)
   revise(original, evidence.gather(original, Quotations(text), pieces, list, Map()), list, style)
 }
 

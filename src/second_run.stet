@@ -2,16 +2,16 @@
 // and answers depends on Python, so `review` still tries a second run before anything is saved.
 import ./evidence { Evidence, allows, occurs, phrase_reads }
 import ./phrases { Phrase }
+import ./pieces { are_pieces_of }
 import ./review { Workings }
 import ./revision { is_revised_to, is_settled_as, is_uncertain }
 import ./vowels { Style }
 import ./word_list { WordList }
 import ./words { Reading, Word }
 
-// The second run read the words that the first wrote, with the same protection, pieces and answers.
+// The second run read the words that the first wrote, with the same protection and answers.
 pub spec fn reads_back(second: Workings, first: Workings) -> Bool {
   second.original.tokens.size == first.revised.document.tokens.size
-    and second.pieces == first.pieces
     and every at, token in second.original.tokens {
       token.before == first.revised.document.tokens[at].before
         and token.word.reads_like(first.revised.document.tokens[at].word)
@@ -95,7 +95,7 @@ proof fn same_phrase(
   start: Int,
 ) {
   require first.change_only_lengths(), first.follow_evidence(list, style), reads_back(second, first)
-  require list.phrases.all.has(phrase)
+  require second.pieces == first.pieces, list.phrases.all.has(phrase)
   claim occurs(phrase, second.original.tokens, second.pieces, second.answered, start)
     == occurs(phrase, first.original.tokens, first.pieces, first.answered, start)
 
@@ -137,6 +137,14 @@ proof fn same_phrase(
   }
 }
 
+// A run changes no gap between words.
+proof fn same_pieces(first: Workings, second: Workings) {
+  require first.change_only_lengths(), reads_back(second, first)
+  require are_pieces_of(first.pieces, first.original.tokens)
+  require are_pieces_of(second.pieces, second.original.tokens)
+  claim second.pieces == first.pieces
+}
+
 proof fn same_evidence(first: Workings, second: Workings, list: WordList, style: Style, at: Int) {
   require first.change_only_lengths(),
     first.follow_evidence(list, style),
@@ -144,6 +152,7 @@ proof fn same_evidence(first: Workings, second: Workings, list: WordList, style:
   require reads_back(second, first), 0 <= at < second.original.tokens.size
   claim agree(first.known[at], second.known[at])
 
+  same_pieces(first, second)
   prove every phrase in list.phrases.all {
     every start in 0..=at {
       occurs(phrase, second.original.tokens, second.pieces, second.answered, start)
