@@ -1,4 +1,6 @@
 // Whole runs on the office's own examples of texts where a change would be a guess.
+import ./document { Document }
+import ./passages
 import ./quotations { Warning }
 import ./review { Outcome, review }
 import ./vowels { Style }
@@ -88,4 +90,34 @@ test "two words that may be one go to a speaker, and two that are apart don't" {
   expect outcome.text
     == "ngā kōrero, nga-[korero], ngā (kōrero), ngā—kōrero, ngā--kōrero, [ngā] kōrero[1]\n"
   expect outcome.uncertain == 2
+}
+
+test "a phrase in dispute settles none of its words" {
+  outcome = run("nga tangata keke.\nHe tangata keke.\nNga tangata.\nnga tangata keke nui.\n")
+  expect outcome.text
+    == "ngā tangata keke.\nHe tangata kēkē.\nNgā tāngata.\nngā tangata kēkē nui.\n"
+  expect outcome.uncertain == 3
+}
+
+// Returns the outcome's sheet, with the blank of the word at `at` filled in.
+fn answered(outcome: Outcome, at: Size, reply: Str) -> Text {
+  blank = "answer {passages.labels(Document(outcome.text).tokens)[at]}:"
+  expect outcome.sheet.contains("{blank}\n")
+  outcome.sheet.replace(blank, "{blank} {reply}")
+}
+
+test "an answer to a dispute does the same to the original and to the revised text" {
+  (reply, expected, uncertain) = each(
+    ("tangata", "ngā tangata kēkē", 0),
+    ("tāngata", "ngā tāngata keke", 1),
+    ("keep", "ngā tangata keke", 1),
+  )
+
+  first = run("nga tangata keke")
+  expect first.text == "ngā tangata keke" and first.uncertain == 2
+
+  sheet = answered(first, 1, reply)
+  (on_original, on_revised) = (run("nga tangata keke", sheet), run(first.text, sheet))
+  expect on_original.text == expected and on_original.uncertain == uncertain
+  expect on_revised.text == expected and on_revised.sheet == on_original.sheet
 }
