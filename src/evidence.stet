@@ -58,6 +58,41 @@ pub spec fn phrase_reads(
   }
 }
 
+// No phrase in the text reads any of this one's words differently.
+pub spec fn is_undisputed(
+  phrase: Phrase,
+  approved: Phrases,
+  tokens: [Token],
+  pieces: [Bool],
+  answered: Answers,
+  start: Int,
+) -> Bool {
+  every at in start..start + phrase.words.size {
+    every other: Reading {
+      if phrase_reads(approved, tokens, pieces, answered, at, other) {
+        other == phrase.words[at - start].reading
+      }
+    }
+  }
+}
+
+// The word at `at` is in an approved phrase that nothing disputes.
+pub spec fn phrase_settles(
+  approved: Phrases,
+  tokens: [Token],
+  pieces: [Bool],
+  answered: Answers,
+  at: Int,
+) -> Bool {
+  any phrase in approved.all {
+    any start in 0..=at {
+      occurs(phrase, tokens, pieces, answered, start)
+        and at - start < phrase.words.size
+        and is_undisputed(phrase, approved, tokens, pieces, answered, start)
+    }
+  }
+}
+
 fn is_written_at(
   phrase: Phrase,
   tokens: [Token],

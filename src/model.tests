@@ -119,6 +119,29 @@ fn Office.phrase_fits(self, phrase: [Reading], items: [Item]) -> Bool {
   }
 }
 
+data Place { phrase: List<Reading>, start: Int }
+
+// Returns the phrases that the word at `at` is in.
+fn Office.places_over(self, items: [Item], at: Int) -> List<Place> {
+  var places = List<Place>()
+  for phrase in @phrases {
+    for start in max(at + 1 - phrase.size, 0)..=min(at, items.size - phrase.size) {
+      if @phrase_fits(phrase, items[start..start + phrase.size]) {
+        places.push(Place { phrase, start })
+      }
+    }
+  }
+
+  places
+}
+
+fn Office.is_disputed(self, items: [Item], place: Place) -> Bool {
+  any index, reading in place.phrase {
+    at = place.start + index
+    @places_over(items, at).any(other => other.phrase[at - other.start] != reading)
+  }
+}
+
 fn name_fits(name: [NameWord], items: [Item]) -> Bool {
   keeps_capital = any at, word in name { word.is_capital and items[at].case is not :lower }
   (keeps_capital or name.all(word => not word.is_capital))
@@ -146,16 +169,11 @@ fn Office.expected(self, items: [Item], at: Size) -> (List<Text>, Bool) {
     return (written, false)
   }
 
-  var votes = List<Reading>()
-  for phrase in @phrases {
-    for start in max(at + 1 - phrase.size, 0)..=min(at, items.size - phrase.size) {
-      if @phrase_fits(phrase, items[start..start + phrase.size]) {
-        votes.push_unique(phrase[at - start])
-      }
-    }
-  }
-
-  candidates = if votes.is_empty() { readings } else { votes }
+  // A phrase counts only if no other reads any of its words differently.
+  votes = @places_over(items, at)
+    .filter(place => not @is_disputed(items, place))
+    .map(place => place.phrase[at - place.start])
+  candidates = if votes.is_empty() { readings[..] } else { votes[..1] }
   [only] = candidates else return (written, true)
   is_blurred = @readings(@spelling(only)).any(reading => not readings.has(reading))
   if is_blurred { (written, true) } else { (@spelling(only), false) }

@@ -56,11 +56,15 @@ spec fn Workings.show_approved(self, at: Int, word: Word, list: WordList, style:
   }
 }
 
-// The word has an answer, or else it's in one or more approved phrases, which all read it alike.
+// The word has an answer, or else it's in an approved phrase that nothing disputes, and all of its
+// phrases read it alike.
 spec fn Workings.settle(self, at: Int, list: WordList) -> Bool {
   opaque
 
-  @answered.has(at) or any reading: Reading {
+  if @answered.has(at) { return true }
+  if not evidence.phrase_settles(list.phrases, @original.tokens, @pieces, @answered, at) { return false }
+
+  any reading: Reading {
     every other: Reading {
       evidence.phrase_reads(list.phrases, @original.tokens, @pieces, @answered, at, other)
         == (other == reading)
@@ -102,7 +106,8 @@ pub fn review(text: Str, last_sheet: Str, list: WordList, style: Style) -> Outco
     run.original.spells(text) and run.revised.document.spells(result.text)
   }
 
-  // **A word with several approved readings changes only when a phrase or a speaker settles it.**
+  // **A word with several approved readings changes only when a speaker, or a phrase that nothing
+  // disputes, settles it.**
   claim if succeeds {
     every at, token in run.original.tokens {
       if revision.is_ambiguous(token.word, list) { run.keep(at) or run.settle(at, list) }
