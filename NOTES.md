@@ -1,12 +1,11 @@
 # Notes
 
 ## Open questions
-- Should a phrase count while one of its words is in dispute? With "ngā tāngata" and "tangata kēkē" approved, "nga tangata keke" asks about tangata, but changes keke at once. If the speaker then answers tāngata, a run on the original asks about keke, and one on the revised text doesn't. The alternative is to ask about both words.
 - Should initials and Roman numerals be left alone? They're words like any other, so "Hori II" becomes "Hori Ī" if ī is approved.
 - Does the tribe begin words with an apostrophe, as in 'ou for hou? It's read as the word "ou", perhaps after an opening mark, and can't be listed. Only ʼ (U+02BC) and ʻ (U+02BB) can begin a word.
 
 ## Rules that must always hold
-1. A word with several approved readings changes only when an approved phrase or a speaker settles it.
+1. A word with several approved readings changes only when a speaker, or an approved phrase that nothing disputes, settles it.
 2. Protected names and quotations stay exactly as written. A name or passage does so wherever the printer broke its lines, and whatever is attached to it in the ways that README.md lists.
 3. Running the command on its own output changes nothing.
 4. Only the marking of long vowels changes, and only to a spelling that the office has approved.
@@ -20,7 +19,8 @@
 - Outside a protected name, a word that's joined by hyphens, apostrophes, dots or square brackets is looked up whole, as long as a letter follows each of them. One that's broken over a line's end is left as written, and reported as unlisted.
 - Other marks may split any word into pieces, as in ta-[ko]to, ta(n)gata, "tika- nga" and nga-[korero], whatever the pieces spell together. No piece is part of a phrase or is respelled without a speaker. One that's rightly spelled as a word of its own raises no question.
 - A letter with any other mark, such as ḵ or á, is a different letter, and has to be listed that way. Only a protected name's vowels are excepted.
-- A phrase counts where every word's marks or answer allow it, and the text has punctuation or a blank line just where the phrase has punctuation. If phrases disagree about a word, a speaker decides, however long they are.
+- A phrase counts where every word's marks or answer allow it, and the text has punctuation or a blank line just where the phrase has punctuation.
+- Where two phrases in the text read a word differently, neither settles any of its words, however long it is. An undisputed phrase may still settle one, and a clear word is still converted. An answer rules out each phrase that reads its word otherwise, and "keep" rules out all of that word's phrases, which may end the dispute.
 - Inside a phrase, any punctuation stands for any other, and so does a number.
 - A vowel isn't doubled without a speaker if the result could be read as another approved word, as matā could be read as mata+a.
 - Doubled letters get no hyphen at a join, so whakaāhua becomes whakaaahua.

@@ -12,11 +12,13 @@ pub data Evidence {
   is_among_capitals: Bool,
   answer: Choice?,
   phrase_readings: List<Reading> = [],  // What each approved phrase that it's in reads it as.
+  is_in_undisputed_phrase: Bool,
 }
 
 // Unless a speaker has answered, phrases only choose among the readings that the word may have.
 pub spec fn Evidence.suits(self, word: Word, list: WordList) -> Bool {
   words.are_distinct(@phrase_readings)
+    and (@phrase_readings.size > 0 or not @is_in_undisputed_phrase)
     and (@answer is not none or every reading in @phrase_readings { list.offers(word, reading) })
 }
 
@@ -58,8 +60,8 @@ pub spec fn phrase_reads(
   }
 }
 
-// No phrase in the text reads any of this one's words differently.
-pub spec fn is_undisputed(
+// The phrase occurs, and no phrase in the text reads any of its words differently.
+pub spec fn occurs_undisputed(
   phrase: Phrase,
   approved: Phrases,
   tokens: [Token],
@@ -67,7 +69,9 @@ pub spec fn is_undisputed(
   answered: Answers,
   start: Int,
 ) -> Bool {
-  every at in start..start + phrase.words.size {
+  opaque
+
+  occurs(phrase, tokens, pieces, answered, start) and every at in start..start + phrase.words.size {
     every other: Reading {
       if phrase_reads(approved, tokens, pieces, answered, at, other) {
         other == phrase.words[at - start].reading
@@ -84,11 +88,12 @@ pub spec fn phrase_settles(
   answered: Answers,
   at: Int,
 ) -> Bool {
+  opaque
+
   any phrase in approved.all {
     any start in 0..=at {
-      occurs(phrase, tokens, pieces, answered, start)
+      occurs_undisputed(phrase, approved, tokens, pieces, answered, start)
         and at - start < phrase.words.size
-        and is_undisputed(phrase, approved, tokens, pieces, answered, start)
     }
   }
 }
@@ -116,6 +121,30 @@ fn is_written_at(
   }
 
   true
+}
+
+// Returns the positions in `approved.all` of the phrases that occur from this token on.
+fn phrases_at(
+  approved: Phrases,
+  tokens: [Token],
+  pieces: [Bool],
+  answered: Answers,
+  start: Size,
+) -> List<Size> {
+  claim every id in result {
+    approved.all.get(id) is some(phrase) and occurs(phrase, tokens, pieces, answered, start)
+  }
+
+  claim every id, phrase in approved.all {
+    if occurs(phrase, tokens, pieces, answered, start) { result.has(id) }
+  }
+
+  var ids = List<Size>()
+  for id in approved.beginning_at(tokens, start) {
+    if is_written_at(approved.all[id], tokens, pieces, answered, start) { ids.push(id) }
+  }
+
+  ids
 }
 
 spec fn is_noted(phrase: Phrase, readings: [List<Reading>], start: Int) -> Bool {
@@ -174,7 +203,7 @@ fn read_phrases(
       }
     }
 
-    ids = approved.beginning_at(tokens, start)
+    ids = phrases_at(approved, tokens, pieces, answered, start)
     for done, id in ids {
       invariant every at, noted in readings {
         every reading in noted {
@@ -191,19 +220,143 @@ fn read_phrases(
       }
 
       invariant every tried, phrase in approved.all {
-        if ids[..done].has(tried) and occurs(phrase, tokens, pieces, answered, start) {
-          is_noted(phrase, readings, start)
-        }
+        if ids[..done].has(tried) { is_noted(phrase, readings, start) }
       }
 
-      phrase = approved.all[id]
-      if is_written_at(phrase, tokens, pieces, answered, start) {
-        note(phrase, edit readings, start)
-      }
+      note(approved.all[id], edit readings, start)
     }
   }
 
   readings
+}
+
+spec fn are_phrase_readings(
+  readings: [List<Reading>],
+  approved: Phrases,
+  tokens: [Token],
+  pieces: [Bool],
+  answered: Answers,
+) -> Bool {
+  readings.size == tokens.size and every at, noted in readings {
+    every reading: Reading {
+      noted.has(reading) == phrase_reads(approved, tokens, pieces, answered, at, reading)
+    }
+  }
+}
+
+proof fn settled_word_is_read(
+  readings: [List<Reading>],
+  approved: Phrases,
+  tokens: [Token],
+  pieces: [Bool],
+  answered: Answers,
+  at: Int,
+) {
+  require are_phrase_readings(readings, approved, tokens, pieces, answered), 0 <= at < tokens.size
+  claim if phrase_settles(approved, tokens, pieces, answered, at) { readings[at].size > 0 }
+
+  prove every phrase in approved.all {
+    every start in 0..=at {
+      if occurs_undisputed(phrase, approved, tokens, pieces, answered, start)
+          and at - start < phrase.words.size {
+        readings[at].has(phrase.words[at - start].reading)
+      }
+    }
+  }
+}
+
+// Returns how many words the longest undisputed phrase from this token on has, or 0 if there's
+// none.
+fn longest_undisputed(
+  approved: Phrases,
+  tokens: [Token],
+  pieces: [Bool],
+  answered: Answers,
+  readings: [List<Reading>],
+  start: Size,
+) -> Size {
+  proved require are_phrase_readings(readings, approved, tokens, pieces, answered)
+  claim result == 0 or any phrase in approved.all {
+    occurs_undisputed(phrase, approved, tokens, pieces, answered, start)
+      and phrase.words.size == result
+  }
+
+  claim every phrase in approved.all {
+    if occurs_undisputed(phrase, approved, tokens, pieces, answered, start) {
+      phrase.words.size <= result
+    }
+  }
+
+  prove every phrase in approved.all {
+    if occurs_undisputed(phrase, approved, tokens, pieces, answered, start) {
+      readings[start].has(phrase.words[0].reading)
+    }
+  }
+
+  if readings[start].is_empty() { return 0 }
+
+  var longest: Size = 0
+  for id in phrases_at(approved, tokens, pieces, answered, start) {
+    phrase = approved.all[id]
+    is_agreed = every at in start..start + phrase.words.size {
+      readings[at].all(other => other == phrase.words[at - start].reading)
+    }
+
+    prove is_agreed == occurs_undisputed(phrase, approved, tokens, pieces, answered, start)
+    if is_agreed { longest = max(longest, phrase.words.size) }
+  }
+
+  longest
+}
+
+// Returns, for each token, whether it's in a phrase that nothing disputes.
+fn find_undisputed(
+  approved: Phrases,
+  tokens: [Token],
+  pieces: [Bool],
+  answered: Answers,
+  readings: [List<Reading>],
+) -> List<Bool> {
+  proved require are_phrase_readings(readings, approved, tokens, pieces, answered)
+  claim result.size == tokens.size
+  claim every at, is_settled in result {
+    is_settled == phrase_settles(approved, tokens, pieces, answered, at)
+  }
+
+  claim every at, is_settled in result {
+    if is_settled { readings[at].size > 0 }
+  } by {
+    settled_word_is_read(readings, approved, tokens, pieces, answered, at)
+  }
+
+  var found = List<Bool>()
+  var end = 0  // How far the undisputed phrases that have begun reach.
+  for at in 0..tokens.size {
+    invariant found.size == at
+    invariant every done, is_settled in found {
+      is_settled == phrase_settles(approved, tokens, pieces, answered, done)
+    }
+
+    invariant end <= at or any phrase in approved.all {
+      any start in 0..at {
+        occurs_undisputed(phrase, approved, tokens, pieces, answered, start)
+          and start + phrase.words.size == end
+      }
+    }
+
+    invariant every phrase in approved.all {
+      every start in 0..at {
+        if occurs_undisputed(phrase, approved, tokens, pieces, answered, start) {
+          start + phrase.words.size <= end
+        }
+      }
+    }
+
+    end = max(end, at + longest_undisputed(approved, tokens, pieces, answered, readings, at))
+    found.push(at < end)
+  }
+
+  found
 }
 
 // A word of one letter, such as Ā, is in capitals only if the words beside it are.
@@ -227,6 +380,8 @@ pub spec fn is_gathered(
   found.size == tokens.size and every at, known in found {
     pieces.get(at) == known.is_piece
       and known.answer == answered.get(at)?.choice
+      and known.is_in_undisputed_phrase
+        == phrase_settles(list.phrases, tokens, pieces, answered, at)
       and every reading: Reading {
         known.phrase_readings.has(reading)
           == phrase_reads(list.phrases, tokens, pieces, answered, at, reading)
@@ -264,11 +419,13 @@ pub fn gather(
   tokens = text.tokens
   is_in_name = list.names.cover(text)
   phrase_readings = read_phrases(list.phrases, tokens, pieces, answered)
+  is_undisputed = find_undisputed(list.phrases, tokens, pieces, answered, phrase_readings)
   List.filled_by(tokens.size, at => Evidence {
     is_protected: is_in_name[at] or quoted.covers(tokens[at].start),
     is_piece: pieces[at],
     is_among_capitals: is_among_capitals(tokens, at),
     answer: answered.get(at)?.choice,
     phrase_readings: phrase_readings[at],
+    is_in_undisputed_phrase: is_undisputed[at],
   })
 }

@@ -62,7 +62,9 @@ spec fn Workings.settle(self, at: Int, list: WordList) -> Bool {
   opaque
 
   if @answered.has(at) { return true }
-  if not evidence.phrase_settles(list.phrases, @original.tokens, @pieces, @answered, at) { return false }
+  if not evidence.phrase_settles(list.phrases, @original.tokens, @pieces, @answered, at) {
+    return false
+  }
 
   any reading: Reading {
     every other: Reading {

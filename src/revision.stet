@@ -26,11 +26,12 @@ pub spec fn is_ambiguous(word: Word, list: WordList) -> Bool {
 }
 
 spec fn is_unsettled(known: Evidence) -> Bool {
-  known.answer is none and known.phrase_readings.size != 1
+  known.answer is none and (known.phrase_readings.size != 1 or not known.is_in_undisputed_phrase)
 }
 
-// The word's phrases agree on this reading, or it has no other. And once it's spelled that way, it
-// can't be taken for anything that it couldn't have been before.
+// The word's phrases agree on this reading, and either one of them is undisputed or it has no other
+// reading. And once it's spelled that way, it can't be taken for anything that it couldn't have
+// been before.
 pub spec fn has_clear_reading(
   word: Word,
   known: Evidence,
@@ -40,9 +41,10 @@ pub spec fn has_clear_reading(
 ) -> Bool {
   list.offers(word, reading)
     and (every other in known.phrase_readings { other == reading })
-    and (known.phrase_readings.size > 0 or every other: Reading {
-      if list.offers(word, other) { other == reading }
-    })
+    and ((known.is_in_undisputed_phrase and known.phrase_readings.size > 0)
+      or every other: Reading {
+        if list.offers(word, other) { other == reading }
+      })
     and every other: Reading {
       if list.has(other) and reading.looks_like(other, style) { word.means(other) }
     }
@@ -155,7 +157,7 @@ fn judge(word: Word, known: Evidence, list: WordList, style: Style) -> Verdict {
   // Every phrase has to agree, however long it is. If one could outvote another, the revised text
   // might no longer fit the loser, and a second run could then settle words that the first didn't.
   if known.phrase_readings.size > 1 { return :ask(:phrases_disagree) }
-  if known.phrase_readings.is_empty() and readings.size > 1 { return :ask(:several_readings) }
+  if readings.size > 1 and not known.is_in_undisputed_phrase { return :ask(:several_readings) }
   reading = known.phrase_readings.first() else readings[0]
 
   // Doubling the vowel of matā would blur it with mata+a, and a later run would read it that way.

@@ -1,7 +1,7 @@
 // Proves that a second run decides as the first did. That it reads back the same words, protection
 // and answers depends on Python, so `review` still tries a second run before anything is saved.
-import ./evidence { Evidence, allows, occurs, phrase_reads }
-import ./phrases { Phrase }
+import ./evidence { Evidence, allows, occurs, occurs_undisputed, phrase_reads, phrase_settles }
+import ./phrases { Phrase, Phrases }
 import ./pieces { are_pieces_of }
 import ./review { Workings }
 import ./revision { is_revised_to, is_settled_as, is_uncertain }
@@ -54,6 +54,7 @@ spec fn agree(known: Evidence, later: Evidence) -> Bool {
   known.is_protected == later.is_protected
     and known.is_piece == later.is_piece
     and known.answer == later.answer
+    and known.is_in_undisputed_phrase == later.is_in_undisputed_phrase
     and every reading: Reading {
       known.phrase_readings.has(reading) == later.phrase_readings.has(reading)
     }
@@ -85,6 +86,11 @@ proof fn readings_narrow(
   }
 }
 
+spec fn occurs_alike(first: Workings, second: Workings, phrase: Phrase, start: Int) -> Bool {
+  occurs(phrase, second.original.tokens, second.pieces, second.answered, start)
+    == occurs(phrase, first.original.tokens, first.pieces, first.answered, start)
+}
+
 // Revising a text neither makes nor breaks a phrase.
 proof fn same_phrase(
   first: Workings,
@@ -96,8 +102,7 @@ proof fn same_phrase(
 ) {
   require first.change_only_lengths(), first.follow_evidence(list, style), reads_back(second, first)
   require second.pieces == first.pieces, list.phrases.all.has(phrase)
-  claim occurs(phrase, second.original.tokens, second.pieces, second.answered, start)
-    == occurs(phrase, first.original.tokens, first.pieces, first.answered, start)
+  claim occurs_alike(first, second, phrase, start)
 
   (tokens, later) = (first.original.tokens, second.original.tokens)
 
@@ -137,6 +142,42 @@ proof fn same_phrase(
   }
 }
 
+spec fn have_same_phrases(first: Workings, second: Workings, approved: Phrases) -> Bool {
+  second.original.tokens.size == first.original.tokens.size and every phrase in approved.all {
+    every start in 0..first.original.tokens.size { occurs_alike(first, second, phrase, start) }
+  }
+}
+
+spec fn reads_alike(first: Workings, second: Workings, approved: Phrases, at: Int) -> Bool {
+  every reading: Reading {
+    phrase_reads(approved, second.original.tokens, second.pieces, second.answered, at, reading)
+      == phrase_reads(approved, first.original.tokens, first.pieces, first.answered, at, reading)
+  }
+}
+
+proof fn same_readings(first: Workings, second: Workings, approved: Phrases, at: Int) {
+  require have_same_phrases(first, second, approved), at < first.original.tokens.size
+  claim reads_alike(first, second, approved, at)
+}
+
+proof fn same_disputes(first: Workings, second: Workings, approved: Phrases, at: Int) {
+  require have_same_phrases(first, second, approved), at < first.original.tokens.size
+  claim phrase_settles(approved, second.original.tokens, second.pieces, second.answered, at)
+    == phrase_settles(approved, first.original.tokens, first.pieces, first.answered, at)
+
+  (tokens, later) = (first.original.tokens, second.original.tokens)
+  prove every word in 0..tokens.size { reads_alike(first, second, approved, word) } by {
+    same_readings(first, second, approved, word)
+  }
+
+  prove every phrase in approved.all {
+    every start in 0..=at {
+      occurs_undisputed(phrase, approved, later, second.pieces, second.answered, start)
+        == occurs_undisputed(phrase, approved, tokens, first.pieces, first.answered, start)
+    }
+  }
+}
+
 // A run changes no gap between words.
 proof fn same_pieces(first: Workings, second: Workings) {
   require first.change_only_lengths(), reads_back(second, first)
@@ -154,13 +195,13 @@ proof fn same_evidence(first: Workings, second: Workings, list: WordList, style:
 
   same_pieces(first, second)
   prove every phrase in list.phrases.all {
-    every start in 0..=at {
-      occurs(phrase, second.original.tokens, second.pieces, second.answered, start)
-        == occurs(phrase, first.original.tokens, first.pieces, first.answered, start)
-    }
+    every start in 0..first.original.tokens.size { occurs_alike(first, second, phrase, start) }
   } by {
     same_phrase(first, second, list, style, phrase, start)
   }
+
+  same_readings(first, second, list.phrases, at)
+  same_disputes(first, second, list.phrases, at)
 }
 
 proof fn word_stays(

@@ -24,7 +24,7 @@ proof fn changes_have_grounds(run: Workings, list: WordList, style: Style) {
   } by {
     prove list.has(reading) and run.revised.document.tokens[at].word.shows(reading, style)
     if not run.answered.has(at) {
-      if run.known[at].phrase_readings.size > 0 {
+      if run.known[at].is_in_undisputed_phrase and run.known[at].phrase_readings.size > 0 {
         prove every other: Reading {
           evidence.phrase_reads(
             list.phrases, run.original.tokens, run.pieces, run.answered, at, other,
