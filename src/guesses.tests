@@ -121,3 +121,18 @@ test "an answer to a dispute does the same to the original and to the revised te
   expect on_original.text == expected and on_original.uncertain == uncertain
   expect on_revised.text == expected and on_revised.sheet == on_original.sheet
 }
+
+test "a Roman numeral goes to a speaker, and an initial doesn't" {
+  outcome = run("Ko Hori II.\nii. Nga korero.\nIi, ka korero.\n")
+  expect outcome.text == "Ko Hōri II.\nii. Ngā kōrero.\nĪ, ka kōrero.\n" and outcome.uncertain == 2
+  expect run("Ï. Hori").text == "Ī. Hōri"
+}
+
+test "a speaker can say that it's a word after all" {
+  first = run("Hori II")
+  expect first.sheet.contains("== II (1 place)\n# It may be a Roman numeral")
+  expect run(first.text, answered(first, 1, "ī")).text == "Hōri Ī"
+
+  kept = run(first.text, answered(first, 1, "keep"))
+  expect kept.text == "Hōri II" and kept.uncertain == 0
+}
