@@ -116,6 +116,13 @@ pub fn review(text: Str, last_sheet: Str, list: WordList, style: Style) -> Outco
     }
   }
 
+  // **The whole word II or ii changes only by a speaker's answer.**
+  claim if succeeds {
+    every at, token in run.original.tokens {
+      if token.word.written is "II" | "ii" { run.keep(at) or run.answered.has(at) }
+    }
+  }
+
   // **Protected names stay exactly as written.**
   claim if succeeds {
     every at in 0..run.original.tokens.size {
