@@ -1,7 +1,6 @@
 # Notes
 
 ## Open questions
-- Should initials and Roman numerals be left alone? They're words like any other, so "Hori II" becomes "Hori Ī" if ī is approved.
 - Does the tribe begin words with an apostrophe, as in 'ou for hou? It's read as the word "ou", perhaps after an opening mark, and can't be listed. Only ʼ (U+02BC) and ʻ (U+02BB) can begin a word.
 
 ## Rules that must always hold
@@ -23,6 +22,7 @@
 - Where two phrases in the text read a word differently, neither settles any of its words, however long it is. An undisputed phrase may still settle one, and a clear word is still converted. An answer rules out each phrase that reads its word otherwise, and "keep" rules out all of that word's phrases, which may end the dispute.
 - Inside a phrase, any punctuation stands for any other, and so does a number.
 - A vowel isn't doubled without a speaker if the result could be read as another approved word, as matā could be read as mata+a.
+- The whole word II or ii changes only by a speaker's answer, and is asked about wherever it would otherwise have changed. It still counts in a phrase. Ii and initials are words like any other.
 - Doubled letters get no hyphen at a join, so whakaāhua becomes whakaaahua.
 - A revised word keeps its capitals, each with its own vowel, so NgaaAriki becomes NgāAriki. A doubled vowel that becomes one letter has the case of its first. Macrons are precomposed.
 - A protected name matches however its vowels are marked, and whatever lies between its words, except an @, _ or + with a letter on each side. If it's listed with capitals, the text has to have at least one of them, so Tane doesn't protect "tane". One in lower case matches any case. Only the first letter of a name's word counts, and a name whose only capitals follow hyphens matches any case where the text has those hyphens.

@@ -74,12 +74,12 @@ spec fn Workings.settle(self, at: Int, list: WordList) -> Bool {
   }
 }
 
-// Unless the word is protected or answered, it ends up in any clear reading's spelling. This makes
-// no exception for what was taken to be a piece.
+// Unless the word is protected, answered or a numeral, it ends up in any clear reading's spelling.
+// This makes no exception for what was taken to be a piece.
 spec fn Workings.convert(self, at: Int, word: Word, list: WordList, style: Style) -> Bool {
   known = @known.get(at) else return false
   token = @revised.document.tokens.get(at) else return false
-  known.is_protected or @answered.has(at) or every reading: Reading {
+  known.is_protected or @answered.has(at) or word.written is "II" | "ii" or every reading: Reading {
     if revision.has_clear_reading(word, known, list, style, reading) {
       token.word.shows(reading, style)
     }

@@ -9,6 +9,7 @@ pub table Doubt    | message: Str {
   several_readings | "It has several approved readings."
   phrases_disagree | "Approved phrases read it in different ways."
   piece            | "It may be only a piece of a word that has been split."
+  numeral          | "It may be a Roman numeral. If it is, answer \"keep\"."
   look_alike       | "In this style it could be mistaken for another approved word."
   marks_disagree   | "Its vowels, as written, fit no approved reading."
   unlisted         | "It isn't in the word list."
@@ -50,6 +51,7 @@ pub spec fn has_clear_reading(
     }
 }
 
+// Neither a piece of a word nor a Roman numeral is respelled without a speaker.
 pub spec fn is_clear(
   word: Word,
   known: Evidence,
@@ -57,7 +59,9 @@ pub spec fn is_clear(
   style: Style,
   reading: Reading,
 ) -> Bool {
-  not known.is_piece and has_clear_reading(word, known, list, style, reading)
+  not known.is_piece
+    and (not word.may_be_numeral() or word.shows(reading, style))
+    and has_clear_reading(word, known, list, style, reading)
 }
 
 pub spec fn is_settled_as(
@@ -159,6 +163,7 @@ fn judge(word: Word, known: Evidence, list: WordList, style: Style) -> Verdict {
   if known.phrase_readings.size > 1 { return :ask(:phrases_disagree) }
   if readings.size > 1 and not known.is_in_undisputed_phrase { return :ask(:several_readings) }
   reading = known.phrase_readings.first() else readings[0]
+  if word.may_be_numeral() and not word.is_spelled_as(reading, style) { return :ask(:numeral) }
 
   // Doubling the vowel of matā would blur it with mata+a, and a later run would read it that way.
   later = word.respelled(reading, style, false)

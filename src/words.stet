@@ -158,6 +158,8 @@ pub fn Word.new(written: Str) -> Word {
   }
 }
 
+pub fn Word.may_be_numeral(self) -> Bool { @written is "II" | "ii" }
+
 // One way to say a word: the spoken vowels of each of its runs.
 pub type Reading { pub readonly bare: Text, runs: List<List<Length>> }
   claim every lengths in @runs { lengths.size > 0 }
@@ -297,6 +299,8 @@ pub proof fn what_a_spelling_means(word: Word, reading: Reading, style: Style) {
 
 // Returns true if the two are alike in all that a verdict on them depends on.
 pub fn Word.reads_like(self, other: Word) -> Bool {
+  if @may_be_numeral() != other.may_be_numeral() { return false }
+
   @bare == other.bare and @runs.size == other.runs.size and every at, run in @runs {
     run.signs == other.runs[at].signs and run.is_standard == other.runs[at].is_standard
   }
