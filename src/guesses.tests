@@ -136,3 +136,57 @@ test "a speaker can say that it's a word after all" {
   kept = run(first.text, answered(first, 1, "keep"))
   expect kept.text == "Hōri II" and kept.uncertain == 0
 }
+
+test "a sheet that was saved under the earlier rules still works, and keeps every answer" {
+  saved = """
+    # Macron review
+    # After "answer", write one of the choices, or "keep" to leave the word as it's written. An answer
+    # after "all" goes to each blank in its group. Then run the same command again.
+    # Write only on those two kinds of line, since the rest is written afresh each time.
+
+    == keke (3 places)
+    # It has several approved readings.
+    # Choices: keke, kēkē, keep
+    all: kēkē
+
+    # Line 1: Ngā tangata kēkē, [keke]-[tā], Ngāti Mâhanga, Hōri Ī …
+    answer 3532dedda68b453d:
+
+    # Line 3: … tā], Ngāti Mâhanga, Hōri Ī. [Keke] chiefs’ keke.
+    answer 3ef4d61438eb0f86:
+
+    # Line 3: … Mâhanga, Hōri Ī. Keke chiefs’ [keke].
+    answer c827b4145b89f863:
+
+    == tangata (1 place)
+    # Approved phrases read it in different ways.
+    # Choices: tangata, tāngata, keep
+
+    # Line 1: Ngā [tangata] kēkē, keke-[tā], Ngāti Mâhanga …
+    answer 335c8e51d0190f81: tangata
+
+    == chiefs (1 place)
+    # It isn't in the word list.
+    # Choices: keep
+
+    # Line 3: … Ngāti Mâhanga, Hōri Ī. Keke [chiefs]’ keke.
+    answer 7e99fdb925e01d55: keep
+
+    == Mâhanga (1 place)
+    # It isn't in the word list.
+    # Choices: keep
+
+    # Line 1: … tangata kēkē, keke-[tā], Ngāti [Mâhanga], Hōri Ī. Keke chiefs’ keke.
+    answer 3ac06f7469dad873: keep
+    """
+
+  outcome = run("Nga tangata keke, keke-[ta], Ngati Mâhanga, Hori II.\n\nKeke chiefs’ keke.", saved)
+
+  // The Keke before chiefs’ is protected, and that outranks its answer.
+  expect outcome.text
+    == "Ngā tangata kēkē, kēkē-[ta], Ngati Mâhanga, Hōri II.\n\nKeke chiefs’ kēkē."
+  expect outcome.uncertain == 2
+  for line in saved.lines().filter(line => line.starts_with("answer ")) {
+    expect outcome.sheet.contains(if line.ends_with(":") { "{line} kēkē\n" } else { "{line}\n" })
+  }
+}

@@ -239,10 +239,9 @@ fn without_lengths(text: Str) -> Text {
   Text.from_chars(kept)
 }
 
-const untidy_words =
-  "nga Nga NGAA nga\u{304} keke Keke kekee KËKË reka rëka mata Mataa matā te Te ka re á"
+const untidy_words = "nga Nga NGAA nga\u{304} keke Keke kekee KËKË reka rëka mata Mataa matā te Te ka re á II ii Rêka Re¨ka"
 
-const untidy_gaps = " | | | | | ||, |.|-|-\n|\u{ad}|\r|\r\n|\n\n|[|]|1|'|’| ‘|\"| “|” |\u{304}|\u{feff}|\u{2028}|\nanswer x: |\nall: |\n== "
+const untidy_gaps = " | | | | | ||, |.|-|-\n|\u{ad}|\r|\r\n|\n\n|[|]|1|'|’| ‘|\"| “|” |\u{304}|\u{feff}|\u{2028}|\nanswer x: |\nall: |\n== | »|« | ›|’1|‘1|\"1|- |(|¬\n"
 
 fn untidy_text(edit rng: Rng) -> Text {
   (spellings, gaps) = (untidy_words.words().list(), untidy_gaps.split('|').list())
@@ -274,7 +273,7 @@ test "an untidy text and its sheet are read back as written, through rounds of a
   seed: u64,
   style: Style,
 ) {
-  list = WordList.parse("{list_text}\n[protected]\nTe Reka\nMata-nga\nkeke te")
+  list = WordList.parse("{list_text}\n[words]\nī\n[protected]\nTe Reka\nMata-nga\nkeke te")
   var rng = random.new(seed)
   original = untidy_text(edit rng)
   var outcome = review(original, "", list, style)
