@@ -1,7 +1,8 @@
 # Notes
 
 ## Open questions
-- Does the tribe begin words with an apostrophe, as in 'ou for hou? It's read as the word "ou", perhaps after an opening mark, and can't be listed. Only ʼ (U+02BC) and ʻ (U+02BB) can begin a word.
+- Should a saved answer still respell a word that has since become protected, such as one before chiefs’? It stays on the sheet, but protection outranks it, so a run on the original leaves that word as written.
+- Should a phrase wait while one of its words is a question for some reason other than a dispute? With "ī kēkē" approved, "II keke" asks about II, but changes keke at once. If the speaker then answers "keep", a run on the original asks about keke, and one on the revised text doesn't.
 
 ## Rules that must always hold
 1. A word with several approved readings changes only when a speaker, or an approved phrase that nothing disputes, settles it.
@@ -16,7 +17,7 @@
 - Rule 3 holds for the same word list, style and review sheet. Without the sheet, a word that a speaker settled may be asked about again, or settled by a phrase.
 - A writer's own marks narrow a word's readings. With keke, kekē and kēkē approved, "keekee" can only be kēkē. But a missing mark proves nothing, so "kekee" goes to a speaker.
 - Outside a protected name, a word that's joined by hyphens, apostrophes, dots or square brackets is looked up whole, as long as a letter follows each of them. One that's broken over a line's end is left as written, and reported as unlisted.
-- Other marks may split any word into pieces, as in ta-[ko]to, ta(n)gata, "tika- nga" and nga-[korero], whatever the pieces spell together. No piece is part of a phrase or is respelled without a speaker. One that's rightly spelled as a word of its own raises no question.
+- Other marks may split any word into pieces, as in ta-[ko]to, ta(n)gata, "tika- nga" and nga-[korero], whatever the pieces spell together. So does all that joins a word to a name. No piece is part of a phrase or is respelled without a speaker. One that's rightly spelled as a word of its own raises no question.
 - A letter with any other mark, such as ḵ or á, is a different letter, and has to be listed that way. Only a protected name's vowels are excepted.
 - A phrase counts where every word's marks or answer allow it, and the text has punctuation or a blank line just where the phrase has punctuation.
 - Where two phrases in the text read a word differently, neither settles any of its words, however long it is. An undisputed phrase may still settle one, and a clear word is still converted. An answer rules out each phrase that reads its word otherwise, and "keep" rules out all of that word's phrases, which may end the dispute.
@@ -31,13 +32,11 @@
 - A line ends with LF, CR LF or CR. In the word list, in the sheet and inside a name, so does one with a form feed, a vertical tab, U+0085, U+2028 or U+2029.
 - Invisible characters, such as a zero-width space or a soft hyphen, may lie anywhere in a name or in the word list, and aren't a phrase's punctuation, though a soft hyphen before a space splits a word as any hyphen does. Any other word that has one inside it in the text is reported as unlisted, unless it's listed with it.
 - Digits may lie inside a name's word, as a page number does in Rau[12]kawa, and they end a word too. The digits, dots, brackets and apostrophes inside a listed name's words have to be in the text. Those outside its words don't, so Ropu 28 protects every "Ropu". Anything after = is a note.
-- Ways of joining a word to a name may be combined, as in [Ngati Toa].Ka. A dash of two hyphens or an ellipsis joins nothing.
-- The quotation marks are the straight, curly, low, reversed and angled ones, and a backtick. A verse's or a footnote's number may touch them, but 1840's and ’45 have apostrophes.
+- Ways of joining a word to a name may be combined, as in [Ngati Toa].Ka, and may have a stray accent among them. A dash of two hyphens or an ellipsis joins nothing.
+- The quotation marks are the straight, curly, low, reversed and angled ones, and a backtick. They're of three kinds: single (with ‹ and ›), double, and « with ». A verse's or a footnote's number may touch them, but 1840's and ’45 have apostrophes.
 - Where a mark lies between a number and an accent that's stored apart from its letter, it's read both as a plain quotation mark and as one that may be an apostrophe or face either way. What either reading protects stays as written, and so does the accent's word.
 - A quotation that's never closed is protected to the end of its paragraph, and one that's never opened from the start of its paragraph. Both are reported, as is one that spans paragraphs.
 - A straight mark that could face either way, as one with a space on each side can, closes a quotation that was opened in its paragraph, and otherwise opens one. Where it could instead end an earlier paragraph's unclosed quotation, or begin one inside a quotation that was plainly opened, those words are protected too, and that's reported.
-- A single closing mark with no opening one counts as a quotation that was never opened, even in chiefs’. But if its paragraph has an earlier quotation in single marks, that runs on to it instead, with no warning.
-- A ”, » or › that follows a space or begins a line, and has a letter straight after it, also protects the words up to the next mark of its kind in that paragraph. The warnings are the same as without that. The kinds are single marks (‹ and › among them), double ones, and « with ».
 - An answer outranks phrases and the writer's marks, but not protection. It has to be "keep" or an approved reading of the same word, in either style.
 - An answer belongs to its word and the five words on each side. If those are edited in more than their case or the length of their vowels, or the text has a different number of copies of the passage, the run stops and names the answer's line. So does any answer or line that can't be understood, and an answer after "all" that has no question below it.
 - The sheet is saved before the revised text. Neither may replace an input, and a file that isn't a sheet is never taken for one.

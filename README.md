@@ -27,6 +27,8 @@ Keep one sheet for each text. The run above puts this in tmp/sheet.txt, among it
 
 A speaker writes a choice after `answer …:`, or after a group's `all:` to fill each of its blanks. Run the same command again, on the original or the revised text, and the answers are applied and kept on the sheet. To respell a word that isn't listed, add it to the word list.
 
+A speaker is also asked before the program respells what may be a piece of a word, as in ta-[ko]to and nga-[korero], or the Roman numeral II or ii.
+
 ## The word list
     style: macron
 
@@ -44,7 +46,7 @@ A speaker writes a choice after `answer …:`, or after a group's `all:` to fill
 
 - `style` is the house style, `macron` or `double`, and is also how the list itself shows long vowels.
 - `[words]` has one reading on each line, with any meaning after `=`. A `+` shows where word parts join, so that whakaaro never becomes whakāro. A list in the `double` style has to have it wherever the same vowel is on both sides of a join.
-- `[phrases]` settle words that have several readings. Their words have to be in `[words]`.
+- `[phrases]` settle words that have several readings. Their words have to be in `[words]`. Where two phrases in the text read a word differently, neither settles any of its words.
 - `[protected]` has one name or passage on each line. Anything in quotation marks is protected too.
 - `#` begins a comment.
 
@@ -58,6 +60,19 @@ A listed name or passage stays exactly as written, and raises no question, in an
 
 The name has to be there in whole words, so Ngati Toa doesn't protect "Ngati Toanga", and Ngati Raukawa doesn't protect "Ngati Rau kawa".
 
+## Limits in finding quotations
+Quotations are found by their marks alone. In any of the cases below, an office can keep a passage as written by putting it under `[protected]`, or mend the marks in a copy of the text.
+
+- **Straight marks with a space on each side don't nest.** `" a " b " c "` is two quotations, so b is revised, with no warning. For one inside another, write `“ a “ b ” c ”`.
+- **An ordinary apostrophe can't begin a word.** `'ou` is read as the word "ou", perhaps after an opening mark, and can't be listed. Use ʼ (U+02BC) or ʻ (U+02BB), in the text and in the list.
+- **A single closing mark with no opening one** leaves its paragraph as written up to the mark, with a warning. If that paragraph has an earlier quotation in single marks, that one runs on to the mark instead, with no warning.
+  - The apostrophe of `chiefs’` does this too, and the words before it are then neither revised nor asked about. Write it as ʼ (U+02BC) to have them revised. `Toa’s`, `1840's` and `’45` need no change.
+  - A quotation's earlier paragraphs are still revised, as are those after a `chiefs’` that seemed to close it. So at each warning, look for where the quotation begins, and put ‘ there with a space before it.
+  - The closing mark has to be recognized. `’nga korero` has none, and in `mea,' nga korero ' …` the last mark is taken to open a quotation. Both are revised, unless they're closed with ’.
+- **A ”, » or › that's printed backwards** protects the words up to the next mark of its kind in that paragraph, as in `»nga korero«`.
+  - It has to follow a space or begin a line, and have a letter straight after it. So `» nga «` and `(»nga«)` are revised. So is such a quotation of several paragraphs, and what follows the apostrophe in `›nga chiefs’ korero‹`.
+  - The marks are also still paired the usual way round. That leaves the words outside the quotation as written, and brings warnings about missing marks. Turn the marks around to have those words revised.
+
 ## English in a text
 Nothing guesses at a word's language. If tō is the only approved reading of "to", an English "to" becomes "tō" too, with no question. An office with bilingual texts can list "to" as a second reading, so that a speaker or a phrase decides, or put the English passage under `[protected]`. English in quotation marks is left alone already.
 
@@ -70,10 +85,11 @@ NOTES.md has the finer rules.
 |-|-|
 | Only the marking of long vowels changes. Each run of a vowel stays a run of that vowel and begins in the same case, and the rest of the text is the same byte for byte. | The case of a run's later letters. |
 | A word that changes shows an approved reading, in the chosen style. Unless a speaker chose that reading, the writer's marks allow it, so no marked vowel is shortened. With macrons, two vowels that the reading has at a join stay two letters. | Where words begin and end, which are pieces of a split word, and which listed word each is looked up as. |
-| A word that fits several approved readings changes only if it has a speaker's answer, or it's in one or more approved phrases and they all read it alike. No phrase in the text is missed, and none is made up. | What counts as punctuation or a blank line inside a phrase. |
-| A listed name stays as written where the text has it word for word, with one of its capitals if it has any. So does one that's interrupted or divided by characters that may do so. | Which characters those are, and the protection of words that are joined to a name. |
-| A word stays as written if it begins between a plain opening mark and a plain closing one, with no other mark of their kind between them. | Which characters are quotation marks. Nested quotations, missing marks, marks that touch a number, straight marks that could face either way, and apostrophes inside single marks. |
-| Outside what was found to be protected, every clear case in a whole word is converted, every answer is followed, and every uncertain word is left as written and gets a blank on the sheet. A word is always whole if the gap on each side has a space, or the text's start or end, and neither has a hyphen or ¬. | That nothing else is taken to be protected. Which other words are whole, as in nga—korero. The context, the choices and the grouping on the sheet. |
+| A word that fits several approved readings changes only if it has a speaker's answer, or it's in an approved phrase and no phrase in the text reads any of that phrase's words differently. No phrase in the text is missed, and none is made up. | What counts as punctuation or a blank line inside a phrase. |
+| The whole word II or ii changes only if it has a speaker's answer. | Where words begin and end. |
+| A listed name stays as written where the text has it word for word, with one of its capitals if it has any. So does one that's interrupted or divided by characters that may do so, or has an accent on or after a vowel. | Which characters those are. A loose mark before a vowel, an accent that only the list has, and the protection of words that are joined to a name. |
+| A word stays as written if it begins between a plain opening mark and a plain closing one, with no other mark of their kind between them. | Which characters are quotation marks. Nested quotations, missing and backward marks, marks that touch a number, straight marks that could face either way, and apostrophes inside single marks. |
+| Outside what was found to be protected, every clear case in a whole word other than II or ii is converted, every answer is followed, and every uncertain word is left as written and gets a blank on the sheet. A word is always whole if the gap on each side has a space, or the text's start or end, and neither has a hyphen or ¬. | That nothing else is taken to be protected. Which other words are whole, as in nga—korero. The context, the choices and the grouping on the sheet. |
 | Each passage that's answered on the sheet, by itself or by `all:`, has its answer given to a word with that label and written on the new sheet, or else the run stops. No word gets any other answer. | Where a line ends and what kind it is, which reading an answer spells, that two answers for one passage agree, and that labels tell passages apart. |
 
 It's also proved that the program writes no file but the sheet and the revised text, the sheet first, and each only after it has found that the file isn't an input. Passing the results of `review` to those files is tested, and so is that the text never replaces a new sheet through a link. Nothing checks where a shell sends standard output.
@@ -84,4 +100,4 @@ It's also proved that the program writes no file but the sheet and the revised t
 - A second run on the revised text and the new sheet would change neither. If it would, which no test has seen, the program stops before it writes anything. It names any line of the text that would change, so that the passage can be protected meanwhile.
 - The letters that Python returns make up the word, and each one that it calls a vowel is a form of that vowel.
 
-**How the rest is tested.** Whole runs, with names, capitals, phrases, answers and words of several syllables, are compared with a separate model. Untidy texts go through several rounds of answers, generated names are tried with breaks, attachments and invisible characters, generated quotations are nested with their marks set in many ways, approved words are split at random, and saving the sheet is tried under crashes and beside another run. A text of a million words takes about 7 seconds and 900 MB.
+**How the rest is tested.** Whole runs, with names, capitals, phrases, answers and words of several syllables, are compared with a separate model. Untidy texts go through several rounds of answers, generated names are tried with breaks, attachments, spoiled marks and invisible characters, generated quotations are nested with their marks set in many ways, listed and unlisted words are split at random, and saving the sheet is tried under crashes and beside another run. A text of a million words takes about 7 seconds and 900 MB.
