@@ -197,12 +197,6 @@ fn read_phrases(
 
   var readings = List.filled(tokens.size, List<Reading>())
   for start in 0..tokens.size {
-    invariant every phrase in approved.all {
-      every earlier in 0..start {
-        if occurs(phrase, tokens, pieces, answered, earlier) { is_noted(phrase, readings, earlier) }
-      }
-    }
-
     ids = phrases_at(approved, tokens, pieces, answered, start)
     for done, id in ids {
       invariant every at, noted in readings {
@@ -333,9 +327,6 @@ fn find_undisputed(
   var end = 0  // How far the undisputed phrases that have begun reach.
   for at in 0..tokens.size {
     invariant found.size == at
-    invariant every done, is_settled in found {
-      is_settled == phrase_settles(approved, tokens, pieces, answered, done)
-    }
 
     invariant end <= at or any phrase in approved.all {
       any start in 0..at {

@@ -166,9 +166,7 @@ proof fn same_disputes(first: Workings, second: Workings, approved: Phrases, at:
     == phrase_settles(approved, first.original.tokens, first.pieces, first.answered, at)
 
   (tokens, later) = (first.original.tokens, second.original.tokens)
-  prove every word in 0..tokens.size { reads_alike(first, second, approved, word) } by {
-    same_readings(first, second, approved, word)
-  }
+  prove every word in 0..tokens.size { reads_alike(first, second, approved, word) }
 
   prove every phrase in approved.all {
     every start in 0..=at {

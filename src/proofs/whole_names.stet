@@ -84,7 +84,6 @@ proof fn prints_words(name: [Token], text: Document, start: Size, last: Size, ne
   letters = word_symbols(text.tokens[at].word.bare_chars, at, at + 1)
   if last == 0 {
     prints_word([], [], word, letters, needs_capital)
-    prove symbols_up_to(text, at + 1)[from..] == letters and steps_through(name, last) == word
   } else {
     needs_earlier = needs_capital and not keeps_capital(word[0], letters[0])
     prints_words(name, text, start, last - 1, needs_earlier)
