@@ -204,7 +204,9 @@ spec fn can_take(last: Char?, step: Step, symbol: Symbol) -> Bool {
 
 spec fn can_skip(last: Char?, symbol: Symbol) -> Bool {
   letter = last else return symbol.role is not :nothing
-  symbol.role is :divides_or_interrupts or belongs_to_vowel(letter, usual_form(symbol.letter.char))
+  c = usual_form(symbol.letter.char)
+  symbol.role is :divides_or_interrupts
+    or (letter is 'a' | 'e' | 'i' | 'o' | 'u' and (c == letter or is_accent(c)))
 }
 
 spec fn keeps_capital(step: Step, symbol: Symbol) -> Bool {
