@@ -1,8 +1,8 @@
 # Notes
 
 ## Open questions
-- Should a saved answer still respell a word that has since become protected, such as one before chiefs’? It stays on the sheet, but protection outranks it, so a run on the original leaves that word as written.
-- Should a phrase wait while one of its words is a question for some reason other than a dispute? With "ī kēkē" approved, "II keke" asks about II, but changes keke at once. If the speaker then answers "keep", a run on the original asks about keke, and one on the revised text doesn't.
+- Should a reading whose long vowel lies on both sides of a hyphen count in a phrase? It does, as it would if printed whole. So with "tāngata Māori" approved, "tangata Ma-⏎aori" (⏎ is a line's end) changes tangata and asks about Ma-aori.
+- Are two listed words rivals if they differ only in their hyphens, as whaikōrero and whai-kōrero do? They aren't, so "whai-⏎korero" is converted. But two phrases that each have one of them dispute it.
 
 ## Rules that must always hold
 1. A word with several approved readings changes only when a speaker, or an approved phrase that nothing disputes, settles it.
@@ -12,31 +12,39 @@
 5. Two vowels that meet where word parts join never become one long vowel, and a long vowel that the writer marked is never shortened, unless a speaker says so.
 6. Every uncertain word is put to a speaker, with its context.
 7. A speaker's answer is never lost, or applied to another passage, and the original text is never overwritten.
+8. Every hyphen, space and line's end stays where it was, and without a speaker a divided word changes only to the spelling of a single listed word.
 
 ## Other rules
 - Rule 3 holds for the same word list, style and review sheet. Without the sheet, a word that a speaker settled may be asked about again, or settled by a phrase.
 - A writer's own marks narrow a word's readings. With keke, kekē and kēkē approved, "keekee" can only be kēkē. But a missing mark proves nothing, so "kekee" goes to a speaker.
-- Outside a protected name, a word that's joined by hyphens, apostrophes, dots or square brackets is looked up whole, as long as a letter follows each of them. One that's broken over a line's end is left as written, and reported as unlisted.
+- Outside a protected name, a word that's joined by hyphens, apostrophes, dots or square brackets is looked up whole, as long as a letter follows each of them. If it has hyphens, it's a *divided word*, and counts as one word. A *break* is a soft hyphen, or a hyphen with a line's end after it.
+- Each break may be the printer's or the word's own hyphen. If that finds any listed word, whatever the lengths of its vowels, only such words count, and so it is for a word that's listed as it's printed. Otherwise any hyphen may be one that the list leaves out, though a hyphen that the list has must be in the text.
+- A word that's found in either way is revised as if printed whole, and counts in phrases. A soft hyphen in the list hides none of a word's other readings.
+- Unless its breaks alone find it or it's listed as printed, a word with at most five hyphens, breaks included, may also be a compound: several listed words, cut at any of the hyphens, in any combination of their readings. Such a reading counts in no phrase, and only a speaker may choose it.
+- A compound's reading that fits the writer's marks is a rival to a single word that would be spelled differently, and an undisputed phrase settles that as it does any rivals. A word that's spelled right in every reading that fits raises no question.
+- A hyphen may lie at a join, but one long vowel can't lie on both sides of it, as in Ma-aori. Nobody can choose such a reading, and it's never spelled right, but it's still a rival to others.
+- A word that its breaks alone find shares its group on the sheet with the same word printed whole, if their question and choices are the same. Other divided words are grouped as they're printed.
 - Other marks may split any word into pieces, as in ta-[ko]to, ta(n)gata, "tika- nga" and nga-[korero], whatever the pieces spell together. So does all that joins a word to a name. No piece is part of a phrase or is respelled without a speaker. One that's rightly spelled as a word of its own raises no question.
 - A letter with any other mark, such as ḵ or á, is a different letter, and has to be listed that way. Only a protected name's vowels are excepted.
 - A phrase counts where every word's marks or answer allow it, and the text has punctuation or a blank line just where the phrase has punctuation.
 - Where two phrases in the text read a word differently, neither settles any of its words, however long it is. An undisputed phrase may still settle one, and a clear word is still converted. An answer rules out each phrase that reads its word otherwise, and "keep" rules out all of that word's phrases, which may end the dispute.
+- A phrase doesn't wait for a word that's a question for some reason other than a dispute. With "ī kēkē" approved, "II keke" asks about II and changes keke.
 - Inside a phrase, any punctuation stands for any other, and so does a number.
-- A vowel isn't doubled without a speaker if the result could be read as another approved word, as matā could be read as mata+a.
-- The whole word II or ii changes only by a speaker's answer, and is asked about wherever it would otherwise have changed. It still counts in a phrase. Ii and initials are words like any other.
+- A vowel isn't doubled without a speaker if the result could be read as another approved word, as matā could be read as mata+a, or as a compound that would be spelled differently.
+- The whole word II or ii changes only by a speaker's answer, and is asked about wherever it would otherwise have changed. Ii, I-I and initials are words like any other.
 - Doubled letters get no hyphen at a join, so whakaāhua becomes whakaaahua.
 - A revised word keeps its capitals, each with its own vowel, so NgaaAriki becomes NgāAriki. A doubled vowel that becomes one letter has the case of its first. Macrons are precomposed.
 - A protected name matches however its vowels are marked, and whatever lies between its words, except an @, _ or + with a letter on each side. If it's listed with capitals, the text has to have at least one of them, so Tane doesn't protect "tane". One in lower case matches any case. Only the first letter of a name's word counts, and a name whose only capitals follow hyphens matches any case where the text has those hyphens.
 - A name's vowel may have any accent on it, or a loose ¨ or ¯ on either side, in the text or in the list. Letters of their own, such as ø and ı, aren't vowels with accents.
 - The hyphens are -, U+2010, U+2011 and the soft hyphen. One line's end may follow, with spaces around it. A blank line, or a space with no line's end, ends the word.
 - A line ends with LF, CR LF or CR. In the word list, in the sheet and inside a name, so does one with a form feed, a vertical tab, U+0085, U+2028 or U+2029.
-- Invisible characters, such as a zero-width space or a soft hyphen, may lie anywhere in a name or in the word list, and aren't a phrase's punctuation, though a soft hyphen before a space splits a word as any hyphen does. Any other word that has one inside it in the text is reported as unlisted, unless it's listed with it.
+- Invisible characters, such as a zero-width space or a soft hyphen, may lie anywhere in a name or in the word list, and aren't a phrase's punctuation, though a soft hyphen before a space splits a word as any hyphen does. Any other word that has one inside it in the text, other than a soft hyphen, is reported as unlisted, unless it's listed with it.
 - Digits may lie inside a name's word, as a page number does in Rau[12]kawa, and they end a word too. The digits, dots, brackets and apostrophes inside a listed name's words have to be in the text. Those outside its words don't, so Ropu 28 protects every "Ropu". Anything after = is a note.
 - Ways of joining a word to a name may be combined, as in [Ngati Toa].Ka, and may have a stray accent among them. A dash of two hyphens or an ellipsis joins nothing.
 - The quotation marks are the straight, curly, low, reversed and angled ones, and a backtick. They're of three kinds: single (with ‹ and ›), double, and « with ». A verse's or a footnote's number may touch them, but 1840's and ’45 have apostrophes.
 - Where a mark lies between a number and an accent that's stored apart from its letter, it's read both as a plain quotation mark and as one that may be an apostrophe or face either way. What either reading protects stays as written, and so does the accent's word.
 - A quotation that's never closed is protected to the end of its paragraph, and one that's never opened from the start of its paragraph. Both are reported, as is one that spans paragraphs.
 - A straight mark that could face either way, as one with a space on each side can, closes a quotation that was opened in its paragraph, and otherwise opens one. Where it could instead end an earlier paragraph's unclosed quotation, or begin one inside a quotation that was plainly opened, those words are protected too, and that's reported.
-- An answer outranks phrases and the writer's marks, but not protection. It has to be "keep" or an approved reading of the same word, in either style.
+- An answer outranks phrases and the writer's marks, but not protection, even if it was saved before the word was protected. It has to be "keep", an approved reading of the same word, or a compound's reading with hyphens between its words, in either style.
 - An answer belongs to its word and the five words on each side. If those are edited in more than their case or the length of their vowels, or the text has a different number of copies of the passage, the run stops and names the answer's line. So does any answer or line that can't be understood, and an answer after "all" that has no question below it.
 - The sheet is saved before the revised text. Neither may replace an input, and a file that isn't a sheet is never taken for one.
