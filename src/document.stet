@@ -2,7 +2,7 @@
 import unicode
 import ./words { Word }
 
-const soft_hyphen: Char = '\u{ad}'
+pub const soft_hyphen: Char = '\u{ad}'
 
 pub data Token {
   before: Text,  // The spaces, punctuation and numbers since the previous word.

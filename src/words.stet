@@ -104,7 +104,7 @@ fn Run.add(edit self, letter: Letter) {
 }
 
 // One character of a bare word. A vowel stands for its run, and has the case of its first letter.
-pub data BareChar { char: Char, is_capital: Bool = false }
+pub data BareChar { char: Char, is_capital: Bool = false, is_run: Bool = false }
 
 pub type Word {
   pub readonly written: Text,
@@ -140,7 +140,7 @@ pub fn Word.new(written: Str) -> Word {
 
     if not between.is_empty() or runs.last()?.vowel != vowel {
       char = Char(vowel.name[0])
-      bare_chars.push(BareChar { char, is_capital: letter.is_capital })
+      bare_chars.push(BareChar { char, is_capital: letter.is_capital, is_run: true })
       runs.push(Run { before: replace(edit between, ""), vowel })
     }
 
@@ -161,8 +161,14 @@ pub fn Word.new(written: Str) -> Word {
 pub fn Word.may_be_numeral(self) -> Bool { @written is "II" | "ii" }
 
 // One way to say a word: the spoken vowels of each of its runs.
-pub type Reading { pub readonly bare: Text, runs: List<List<Length>> }
+pub type Reading { pub readonly bare: Text, pub readonly runs: List<List<Length>> }
   claim every lengths in @runs { lengths.size > 0 }
+
+pub fn Reading.new(bare: Str, take runs: List<List<Length>>) -> Reading {
+  require every lengths in runs { lengths.size > 0 }
+
+  Reading { bare, runs }
+}
 
 pub spec fn are_distinct(readings: [Reading]) -> Bool {
   every at, reading in readings {
