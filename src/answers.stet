@@ -8,7 +8,8 @@ import ./words { Reading, Word }
 
 pub const title = "# Macron review"
 
-pub type Choice = keep | reading(Reading)
+// The layout is the chosen reading itself, unless the word is divided.
+pub type Choice = keep | reading(chosen: Reading, layout: Reading)
 pub data Answer { written: Text, choice: Choice }
 
 // By the position of the word in the text.
@@ -83,7 +84,7 @@ pub spec fn are_read_from(answered: Answers, lines: [Line], labels: [Text]) -> B
 
 pub spec fn is_approved(written: Str, choice: Choice, list: WordList) -> Bool {
   if written.equals_no_case_ascii("keep") { return choice is :keep }
-  choice is :reading(reading) and list.has(reading)
+  choice is :reading(reading, _) and list.has(reading)
 }
 
 fn begins_with_question(lines: [Line]) -> Bool {
@@ -167,12 +168,15 @@ fn replies_in(lines: [Line], edit mistakes: List<Mistake>) -> List<Reply> {
 // choices are printed.
 fn choice_for(written: Str, word: Word, list: WordList) -> Choice? {
   claim if result is some(choice) { is_approved(written, choice, list) }
-  claim if result is some(:reading(reading)) { reading.bare == word.bare }
+  claim if result is some(:reading(_, layout)) { layout.bare == word.bare }
 
   if written.equals_no_case_ascii("keep") { return :keep }
   for style in [list.style, Style.macron, Style.double] {
     reading = Reading.shown_by(written, style) else continue
-    if reading.bare == word.bare and list.approves(reading) { return :reading(reading) }
+    if reading.bare == word.bare and list.approves(reading) { return :reading(reading, reading) }
+    if list.entries_for(word.bare).first_where(entry => entry.reading == reading) is some(entry) {
+      return :reading(reading, try entry.layout_if_chosen(word))
+    }
   }
 
   none

@@ -24,7 +24,11 @@ pub spec fn Evidence.suits(self, word: Word, list: WordList) -> Bool {
 
 // A speaker's answer counts in place of the word's own marks.
 pub spec fn allows(word: Word, answer: Choice?, reading: Reading) -> Bool {
-  if answer is some(choice) { choice == :reading(reading) } else { word.means(reading) }
+  if answer is some(choice) {
+    choice is :reading(chosen, _) and chosen == reading
+  } else {
+    word.means(reading)
+  }
 }
 
 // Every word is whole and allows the phrase, and punctuation falls just where the phrase has some.
@@ -111,7 +115,9 @@ fn is_written_at(
   for at, part in phrase.words {
     token = tokens[start + at]
     is_allowed = if answered.get(start + at) is some(answer) {
-      token.word.bare == part.reading.bare and answer.choice == :reading(part.reading)
+      token.word.bare == part.reading.bare
+        and answer.choice is :reading(chosen, _)
+        and chosen == part.reading
     } else {
       token.word.can_mean(part.reading)
     }

@@ -84,8 +84,8 @@ test "a name has to be there in whole words, with one of its capitals" {
   outcome =
     run("Ngati Toanga, Ngati Rau-\nmati, Ngati Rau kawa, ngati rau-\nkawa, nga ko-\nrero.\n")
   expect outcome.text
-    == "Ngāti Toanga, Ngāti Rau-\nmati, Ngāti Rau kawa, ngāti rau-\nkawa, ngā ko-\nrero.\n"
-  expect outcome.uncertain == 6
+    == "Ngāti Toanga, Ngāti Rau-\nmati, Ngāti Rau kawa, ngāti rau-\nkawa, ngā kō-\nrero.\n"
+  expect outcome.uncertain == 5
 }
 
 test "a name is protected where brackets, digits and breaks come together" {

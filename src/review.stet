@@ -16,6 +16,7 @@ import ./words { Reading, Word }
 // What a run worked out on its way. The claims on `review` tie it to the texts that go in and out.
 pub spec data Workings {
   original: Document,
+  list: WordList,  // With the divided words looked up.
   pieces: List<Bool>,
   labels: List<Text>,
   answered: Answers,
@@ -198,8 +199,9 @@ fn first_line_to_differ(text: Str, other: Str) -> Int {
   document.count_line_ends(text.first_bytes(same).char_list()) + 1
 }
 
-fn one_pass(text: Str, last_sheet: Str, list: WordList, style: Style) -> Outcome {
+fn one_pass(text: Str, last_sheet: Str, approved: WordList, style: Style) -> Outcome {
   original = Document(text)
+  list = approved.for_text(original.tokens)
   quoted = Quotations(text)
   labels = passages.labels(original.tokens)
   answered = answers.parse(last_sheet, original.tokens, labels, list)
@@ -218,6 +220,6 @@ fn one_pass(text: Str, last_sheet: Str, list: WordList, style: Style) -> Outcome
     warnings: quoted.warnings,
     changed,
     uncertain: revised.verdicts.count(verdict => verdict is :ask(_)),
-    workings: proof_only(Workings { original, pieces, labels, answered, known, revised }),
+    workings: proof_only(Workings { original, list, pieces, labels, answered, known, revised }),
   }
 }

@@ -1,5 +1,6 @@
 // Decides, for each word of a text, whether to respell it, leave it or ask a speaker.
 import ./document { Document }
+import ./entries { Entry }
 import ./evidence { Evidence }
 import ./vowels { Style }
 import ./word_list { WordList }
@@ -10,18 +11,23 @@ pub table Doubt    | message: Str {
   phrases_disagree | "Approved phrases read it in different ways."
   piece            | "It may be only a piece of a word that has been split."
   numeral          | "It may be a Roman numeral. If it is, answer \"keep\"."
+  cut_vowel        | "A long vowel may lie on both sides of a hyphen, where it can't be respelled."
   look_alike       | "In this style it could be mistaken for another approved word."
   marks_disagree   | "Its vowels, as written, fit no approved reading."
   unlisted         | "It isn't in the word list."
 }
 
+// A divided word is spelled as a layout of its reading.
 pub type Verdict = leave | spell_as(Reading) | ask(Doubt)
 
-// Two different approved words could each be what the writer meant.
+// Two approved words could each be what the writer meant, and they differ in more than hyphens.
 pub spec fn is_ambiguous(word: Word, list: WordList) -> Bool {
   any first in list.entries_for(word.bare) {
     any second in list.entries_for(word.bare) {
-      first.reading != second.reading and word.means(first.reading) and word.means(second.reading)
+      first.reading != second.reading
+        and first.fits(word)
+        and second.fits(word)
+        and every layout in first.layouts.usable { not second.layouts.usable.has(layout) }
     }
   }
 }
@@ -30,9 +36,27 @@ spec fn is_unsettled(known: Evidence) -> Bool {
   known.answer is none and (known.phrase_readings.size != 1 or not known.is_in_undisputed_phrase)
 }
 
-// The word's phrases agree on this reading, and either one of them is undisputed or it has no other
-// reading. And once it's spelled that way, it can't be taken for anything that it couldn't have
-// been before.
+// The word's phrases agree on this entry, and either one of them is undisputed or it has no rival.
+// And once it's spelled that way, it can't be taken for anything that it couldn't have been before.
+pub spec fn is_clear_entry(
+  word: Word,
+  known: Evidence,
+  alike: [Entry],
+  style: Style,
+  entry: Entry,
+  layout: Reading,
+) -> Bool {
+  entry.layout_in(word, style) == layout
+    and (every other in known.phrase_readings { other == entry.reading })
+    and ((known.is_in_undisputed_phrase and known.phrase_readings.size > 0)
+      or every other in alike {
+        if other.fits(word) { other.layout_in(word, style) == layout }
+      })
+    and every other in alike {
+      if other.fits_spelling(layout, style) { other.fits(word) }
+    }
+}
+
 pub spec fn has_clear_reading(
   word: Word,
   known: Evidence,
@@ -40,15 +64,8 @@ pub spec fn has_clear_reading(
   style: Style,
   reading: Reading,
 ) -> Bool {
-  list.offers(word, reading)
-    and (every other in known.phrase_readings { other == reading })
-    and ((known.is_in_undisputed_phrase and known.phrase_readings.size > 0)
-      or every other: Reading {
-        if list.offers(word, other) { other == reading }
-      })
-    and every other: Reading {
-      if list.has(other) and reading.looks_like(other, style) { word.means(other) }
-    }
+  alike = list.entries_for(word.bare)
+  any entry in alike { is_clear_entry(word, known, alike, style, entry, reading) }
 }
 
 // Neither a piece of a word nor a Roman numeral is respelled without a speaker.
@@ -73,7 +90,7 @@ pub spec fn is_settled_as(
 ) -> Bool {
   if known.is_protected { return false }
   if known.answer is some(choice) {
-    choice == :reading(reading)
+    choice is :reading(_, layout) and layout == reading
   } else {
     is_clear(word, known, list, style, reading)
   }
@@ -81,8 +98,9 @@ pub spec fn is_settled_as(
 
 // It has an approved reading, and whichever one is meant, it's spelled right already.
 pub spec fn is_right(word: Word, list: WordList, style: Style) -> Bool {
-  (any reading: Reading { list.offers(word, reading) }) and every reading: Reading {
-    if list.offers(word, reading) { word.shows(reading, style) }
+  alike = list.entries_for(word.bare)
+  (any entry in alike { entry.fits(word) }) and every entry in alike {
+    if entry.fits(word) { entry.is_shown_by(word, style) }
   }
 }
 
@@ -125,62 +143,67 @@ fn judge(word: Word, known: Evidence, list: WordList, style: Style) -> Verdict {
   // A reading comes from the speaker if there's an answer, and otherwise from a phrase or the list.
   claim if result is :spell_as(reading) {
     if known.answer is some(choice) {
-      choice == :reading(reading)
+      choice is :reading(_, layout) and layout == reading
     } else {
-      known.phrase_readings == [reading] or (list.approves(reading) and word.can_mean(reading))
+      word.means(reading) and any entry in list.entries_for(word.bare) {
+        entry.layouts.usable.has(reading)
+          and (known.phrase_readings == [entry.reading] or list.has(entry.reading))
+      }
     }
   }
 
   // A speaker's answer is followed.
-  claim if not known.is_protected and known.answer is some(:reading(reading)) {
-    result == :spell_as(reading)
+  claim if not known.is_protected and known.answer is some(:reading(_, layout)) {
+    result == :spell_as(layout)
   }
 
   if known.is_protected { return :leave }
   if known.answer is some(choice) {
     return match choice {
       :keep => :leave
-      :reading(reading) => :spell_as(reading)
+      :reading(_, layout) => :spell_as(layout)
     }
   }
 
-  if list.entries_for(word.bare).is_empty() { return :ask(:unlisted) }
-
-  readings = list.readings_of(word)
-  if readings.is_empty() { return :ask(:marks_disagree) }
+  alike = list.entries_for(word.bare)
+  if alike.is_empty() { return :ask(:unlisted) }
+  first = alike.first_where(each => each.can_be(word)) else return :ask(:marks_disagree)
 
   // In doubled letters, matā and mata+a are both "mataa", and then there's nothing to ask.
-  if readings.all(each => word.is_spelled_as(each, style)) { return :leave }
+  if alike.all(each => each.is_spelled_by(word, style) or not each.can_be(word)) { return :leave }
   if known.is_piece { return :ask(:piece) }
 
   prove if known.phrase_readings.size > 1 { known.phrase_readings[0] != known.phrase_readings[1] }
-  prove if readings.size > 1 {
-    readings[0] != readings[1] and list.offers(word, readings[1])
-  }
 
   // Every phrase has to agree, however long it is. If one could outvote another, the revised text
   // might no longer fit the loser, and a second run could then settle words that the first didn't.
   if known.phrase_readings.size > 1 { return :ask(:phrases_disagree) }
-  if readings.size > 1 and not known.is_in_undisputed_phrase { return :ask(:several_readings) }
-  reading = known.phrase_readings.first() else readings[0]
-  if word.may_be_numeral() and not word.is_spelled_as(reading, style) { return :ask(:numeral) }
+  entry = alike.first_where(each => known.phrase_readings.has(each.reading)) else first
+  layout = entry.layout_for(word, style) else return :ask(doubt_among(alike, word, style))
+  has_rival = alike.any(each => {
+    each.reading != entry.reading and each.can_be(word) and each.layout_for(word, style) != layout
+  })
+
+  if has_rival and not known.is_in_undisputed_phrase {
+    return :ask(doubt_among(alike, word, style))
+  }
+
+  if word.may_be_numeral() and not word.is_spelled_as(layout, style) { return :ask(:numeral) }
 
   // Doubling the vowel of matā would blur it with mata+a, and a later run would read it that way.
-  later = word.respelled(reading, style, false)
-  proof words.what_a_spelling_means(later, reading, style)
-  later_readings = list.readings_of(later)
-  if later_readings.all(each => readings.has(each)) {
-    prove every other: Reading {
-      if list.has(other) and reading.looks_like(other, style) {
-        list.offers(later, other) and readings.has(other) and word.means(other)
-      }
-    }
+  later = word.respelled(layout, style, false)
+  proof words.what_a_spelling_means(later, layout, style)
+  is_blurred = alike.any(each => {
+    each.reading != entry.reading and each.can_be(later) and not each.can_be(word)
+  })
 
-    prove is_clear(word, known, list, style, reading)
-    :spell_as(reading)
-  } else {
-    :ask(:look_alike)
-  }
+  if is_blurred { :ask(:look_alike) } else { :spell_as(layout) }
+}
+
+// Says why none of the entries that fit the word is clear.
+fn doubt_among(alike: [Entry], word: Word, style: Style) -> Doubt {
+  is_cut = alike.any(each => each.can_be(word) and each.layout_for(word, style) is none)
+  if is_cut { :cut_vowel } else { :several_readings }
 }
 
 pub data Revision {

@@ -33,8 +33,8 @@ const list_text = """
   """
 
 fn revision_of(text: Str, style: Style) -> Revision {
-  list = WordList.parse(list_text)
   original = Document(text)
+  list = WordList.parse(list_text).for_text(original.tokens)
   pieces = find_pieces(original)
   revise(original, evidence.gather(original, Quotations(text), pieces, list, Map()), list, style)
 }

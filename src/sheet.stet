@@ -1,10 +1,11 @@
 // The review sheet, which puts uncertain words to a speaker.
 import ./answers { Answer, Answers, title }
+import ./entries { Entry }
 import ./passages
 import ./quotations { Warning }
 import ./revision { Doubt, Revision }
-import ./word_list { Entry, WordList }
-import ./words { Reading }
+import ./word_list { WordList }
+import ./words { Reading, Word }
 
 const instructions = """
   # After "answer", write one of the choices, or "keep" to leave the word as it's written. An answer
@@ -14,6 +15,17 @@ const instructions = """
 
 // Words are grouped if they raise the same question and allow the same answers.
 data Question { doubt: Doubt, bare: Text, choices: List<Reading> }
+
+// Returns the entries that a speaker may choose for the word.
+fn allowed_for(word: Word, list: WordList) -> List<Entry> {
+  list.entries_for(word.bare).filter(entry => entry.layout_if_chosen(word) is not none)
+}
+
+fn choices_for(word: Word, doubt: Doubt, list: WordList) -> List<Entry> {
+  var choices = allowed_for(word, list)
+  if doubt is not :marks_disagree { choices.retain(entry => entry.can_be(word)) }
+  choices
+}
 
 fn group_questions(revised: Revision, list: WordList) -> Map<Question, List<Size>> {
   claim every at, verdict in revised.verdicts {
@@ -26,12 +38,7 @@ fn group_questions(revised: Revision, list: WordList) -> Map<Question, List<Size
   for at, verdict in revised.verdicts {
     :ask(doubt) = verdict else continue
     word = revised.document.tokens[at].word
-    choices = if doubt is :marks_disagree {
-      list.entries_for(word.bare).map(entry => entry.reading)
-    } else {
-      list.readings_of(word)
-    }
-
+    choices = choices_for(word, doubt, list).map(entry => entry.reading)
     groups.get_or_insert(Question { doubt, bare: word.bare, choices }, []).push(at)
   }
 
@@ -43,8 +50,8 @@ fn describe(entry: Entry) -> Text {
   "{entry.spelling} ({entry.meanings.join("; ")})"
 }
 
-fn choices_line(entries: [Entry]) -> Text {
-  passages.on_one_line("# Choices: {(entries.map(entry => describe(entry)) + ["keep"]).join(", ")}")
+fn choices_line(choices: [Entry]) -> Text {
+  passages.on_one_line("# Choices: {(choices.map(entry => describe(entry)) + ["keep"]).join(", ")}")
 }
 
 fn passage_line(revised: Revision, at: Size) -> Text {
@@ -72,10 +79,11 @@ proof fn joining_keeps(first: [u8], second: [u8], part: [u8]) {
 }
 
 fn group_heading(question: Question, places: [Size], revised: Revision, list: WordList) -> Text {
-  word = passages.on_one_line(revised.document.tokens[places[0]].word.written)
-  entries = list.entries_for(question.bare).filter(entry => question.choices.has(entry.reading))
-  var text = "\n== {word} ({places.size.with_noun("place", "places")})\n"
-  text.add("# {question.doubt.message}\n{choices_line(entries)}\n")
+  word = revised.document.tokens[places[0]].word
+  choices = choices_for(word, question.doubt, list)
+  var text =
+    "\n== {passages.on_one_line(word.written)} ({places.size.with_noun("place", "places")})\n"
+  text.add("# {question.doubt.message}\n{choices_line(choices)}\n")
   if places.size > 1 { text.add("all:\n") }
   text
 }
@@ -126,9 +134,9 @@ fn answers_so_far(revised: Revision, labels: [Text], answered: Answers, list: Wo
       answered.get(done) is some(given) and records(text, labels, done, given)
     }
 
-    entries = list.entries_for(revised.document.tokens[at].word.bare)
+    choices = allowed_for(revised.document.tokens[at].word, list)
     answer = answered.get(at) else panic("the key came from this map")
-    text.add("\n{passage_line(revised, at)}\n{choices_line(entries)}")
+    text.add("\n{passage_line(revised, at)}\n{choices_line(choices)}")
     text.add("\nanswer {labels[at]}: {answer.written}\n")
   }
 

@@ -1,29 +1,26 @@
 // The office's house style, approved words and phrases, and protected names.
 import unicode
-import ./document { Document, is_hyphen }
+import ./divided
+import ./document { Document, Token, is_hyphen }
+import ./entries { Entry, has_no_repeats }
+import ./layouts { Layouts }
 import ./names { Names }
 import ./phrases { Phrase, PhraseWord, Phrases }
 import ./vowels { Style }
 import ./words { Reading, Word }
 
-pub data Entry { reading: Reading, spelling: Text, meanings: List<Text> = [] }
-
 // By bare word.
 type Entries = Map<Text, List<Entry>>
 
-spec fn has_reading(entries: Entries, reading: Reading) -> Bool {
-  entries.get(reading.bare) is some(alike) and any entry in alike { entry.reading == reading }
-}
-
-spec fn has_no_repeats(entries: [Entry]) -> Bool {
-  every at, entry in entries {
-    every earlier in 0..at { entries[earlier].reading != entry.reading }
-  }
+spec fn has_reading(listed: Entries, reading: Reading) -> Bool {
+  listed.get(reading.bare) is some(alike) and any entry in alike { entry.reading == reading }
 }
 
 pub type WordList {
   pub readonly style: Style,
   entries: Entries = Map(),
+  by_outline: Map<Text, List<Text>> = Map(),  // The keys of `entries`.
+  divided: Entries = Map(),                   // What `for_text` has found.
   pub readonly phrases: Phrases = Phrases.new(),
   pub readonly names: Names = Names.new(),
 }
@@ -107,11 +104,15 @@ fn WordList.add_word(edit self, line: Str) {
   if Document(spelling).tokens.first()?.word.written != spelling { fail Problem.not_one_word }
 
   reading = Reading.shown_by(spelling, @style) else fail Problem.unclear_vowels
-  edit entries = @entries.get_or_insert(reading.bare, [])
-  at = entries.find_where(entry => entry.reading == reading) else entries.size
-  if at == entries.size { entries.push(Entry { reading, spelling }) }
+  @by_outline.get_or_insert(words.outline_of(reading.bare), []).push_unique(reading.bare)
+  edit alike = @entries.get_or_insert(reading.bare, [])
+  at = alike.find_where(entry => entry.reading == reading) else alike.size
+  if at == alike.size {
+    alike.push(Entry { reading, spelling, layouts: Layouts { usable: [reading] } })
+  }
+
   if meaning is some(given) and not given.is_blank() {
-    entries[at].meanings.push_unique(unicode.trim(given))
+    alike[at].meanings.push_unique(unicode.trim(given))
   }
 }
 
@@ -147,29 +148,35 @@ fn WordList.add_spellings(edit self, name: Str) {
   }
 }
 
+// Returns the list, with the text's divided words looked up once for all of their places.
+pub fn WordList.for_text(self, tokens: [Token]) -> WordList {
+  var found = Entries(), tried = Set<Text>()
+  for token in tokens {
+    if not token.word.is_divided or not tried.add(token.word.bare) { continue }
+    alike = divided.find(token.word, self)
+    if not alike.is_empty() { found[token.word.bare] = alike }
+  }
+
+  WordList { ..self, divided: found }
+}
+
+pub fn WordList.bare_words_with(self, outline: Str) -> [Text] { @by_outline.get(outline) else [] }
+
 // Returns the approved words that differ from this one only in the length of their vowels.
-pub fn WordList.entries_for(self, bare: Str) -> [Entry] { @entries.get(bare) else [] }
+pub fn WordList.listed_as(self, bare: Str) -> [Entry] { @entries.get(bare) else [] }
+
+// Returns all that a word of the text may be, whatever the lengths of its vowels.
+pub fn WordList.entries_for(self, bare: Str) -> [Entry] { @divided.get(bare) else @listed_as(bare) }
 
 pub spec fn WordList.has(self, reading: Reading) -> Bool { has_reading(@entries, reading) }
 
 // The reading is approved, and the word may have it, given the marks that it has already.
 pub spec fn WordList.offers(self, word: Word, reading: Reading) -> Bool {
-  @has(reading) and word.means(reading)
+  any entry in @entries_for(word.bare) { entry.reading == reading and entry.fits(word) }
 }
 
 pub fn WordList.approves(self, reading: Reading) -> Bool {
   claim result == @has(reading)
 
-  @entries_for(reading.bare).any(entry => entry.reading == reading)
-}
-
-pub fn WordList.readings_of(self, word: Word) -> List<Reading> {
-  claim every reading in result { @offers(word, reading) }
-  claim every reading: Reading {
-    if @offers(word, reading) { result.has(reading) }
-  }
-
-  claim words.are_distinct(result)
-
-  @entries_for(word.bare).map(entry => entry.reading).filter(reading => word.can_mean(reading))
+  @listed_as(reading.bare).any(entry => entry.reading == reading)
 }

@@ -1,6 +1,8 @@
 fn spellings(list: WordList, written: Str) -> List<Text> {
   word = Word(written)
-  list.readings_of(word).map(reading => word.respelled(reading, :macron, false).written)
+  list.entries_for(word.bare)
+    .filter(entry => entry.can_be(word))
+    .map(entry => word.respelled(entry.reading, :macron, false).written)
 }
 
 test "a word's own marks narrow its readings" {

@@ -1,5 +1,6 @@
 // Words as they're written, and the readings that they may have.
 import unicode
+import ./document { is_hyphen }
 import ./marks { Letter }
 import ./vowels { Length, Sign, Style }
 
@@ -106,12 +107,21 @@ fn Run.add(edit self, letter: Letter) {
 // One character of a bare word. A vowel stands for its run, and has the case of its first letter.
 pub data BareChar { char: Char, is_capital: Bool = false, is_run: Bool = false }
 
+// A bare word without its hyphens, and with no letter twice in a row. Dividing a word never changes
+// this, so it's where the search for a divided word begins.
+pub fn outline_of(bare: Str) -> Text {
+  var letters = bare.char_list().filter(c => not is_hyphen(c) and not c.is_space())
+  letters.dedup()
+  Text.from_chars(letters)
+}
+
 pub type Word {
   pub readonly written: Text,
   // The word in lower case, with each run as one plain letter. Māori, MAAORI and Mäori are all
   // "maori". Revising a word never changes this.
   pub readonly bare: Text,
   pub readonly bare_chars: Frozen<List<BareChar>>,
+  pub readonly is_divided: Bool,  // It has hyphens in it.
   pub readonly starts_with_capital: Bool,
   pub readonly is_in_capitals: Bool,  // It has several letters, and none is in lower case.
   runs: List<Run>,
@@ -150,6 +160,7 @@ pub fn Word.new(written: Str) -> Word {
   Word {
     written,
     bare: Text.from_chars(bare_chars.map(each => each.char)),
+    is_divided: bare_chars.any(each => is_hyphen(each.char)),
     bare_chars: Frozen.of(bare_chars),
     starts_with_capital: letters.first()?.is_capital else false,
     is_in_capitals: letters.size > 1 and not written.chars.any(c => unicode.is_lower(c)),

@@ -1,0 +1,112 @@
+// Whole runs on texts with divided words, beginning with the office's own examples.
+import ./answers
+import ./document { Document }
+import ./passages
+import ./review { Outcome, review }
+import ./vowels { Style }
+
+const approved = "a ā arā he hui hui-ā-tau iwi ka karakia kāwanatanga keke kēkē ki kōrero Māori matā māta+a ngā Ngāti rā tā tamariki tangata tāngata te whai whaikōrero whaka+aro whaka+āhua whare"
+
+const sections = """
+  [phrases]
+  ngā tāngata
+  tangata kēkē
+  tāngata Māori
+  [protected]
+  Ngati Toa
+  Whare Korero
+  """
+
+// `more` goes on from the last of the words.
+fn run(text: Str, last_sheet: Str = "", style: Style = :macron, more: Str = "") -> Outcome {
+  list_text = "style: macron\n[words]\n{approved.replace(" ", "\n")}\n{more}\n{sections}"
+  review(text, last_sheet, WordList.parse(list_text), style)
+}
+
+// The text, how many words were changed, and how many were left for a speaker.
+fn summary(outcome: Outcome) -> (Text, Int, Int) {
+  (outcome.text, outcome.changed, outcome.uncertain)
+}
+
+// Returns a sheet that has an answer for the text's first word.
+fn answering(text: Str, reply: Str) -> Text {
+  "# Macron review\nanswer {passages.labels(Document(text).tokens)[0]}: {reply}\n"
+}
+
+fn is_refused(text: Str, reply: Str) -> Bool {
+  _ = run(text, answering(text, reply)) catch answers.Mistakes(e) {
+    return e.all == [answers.Mistake { line: 2, problem: :not_approved }]
+  }
+
+  false
+}
+
+test "a break may be the printer's or the word's own hyphen" {
+  outcome = run(
+    "Ka ko-\nrero te Kawa-\r\n  natanga ki nga ta-\nmariki MA-\nORI. Ka ko\u{ad}rero te hui-a-\ntau, te hu-\ni-a-tau.\n"
+  )
+  expect summary(outcome)
+    == (
+      "Ka kō-\nrero te Kāwa-\r\n  natanga ki ngā ta-\nmariki MĀ-\nORI. Ka kō\u{ad}rero te hui-ā-\ntau, te hu-\ni-ā-tau.\n",
+      7,
+      0,
+    )
+}
+
+test "a broken word is revised by its writer's marks, in either style, with its capitals" {
+  expect summary(run("kö-\nrero Ma-\nori MĀ-\nORI A-\nra whaka-\nahua", style: :double))
+    == ("koo-\nrero Maa-\nori MAA-\nORI A-\nraa whaka-\naahua", 5, 0)
+  expect summary(run("kee-\nkee, ke-\nke, kō-\nrerō")) == ("kē-\nkē, ke-\nke, kō-\nrerō", 1, 2)
+}
+
+test "listed words that differ in their hyphens are rivals only if their vowels differ too" {
+  expect summary(run("hui-a-\ntau", more: "hui-ātau")) == ("hui-ā-\ntau", 1, 0)
+  expect summary(run("hui-a-\ntau", more: "hui-atau")) == ("hui-a-\ntau", 0, 1)
+}
+
+test "a soft hyphen that was pasted into the list hides no other reading" {
+  text = "ka\u{ad}ki"
+  expect summary(run(text, more: "kā\u{ad}ki")) == ("kā\u{ad}ki", 1, 0)
+  expect summary(run(text, more: "kā\u{ad}ki\nkaki")) == (text, 0, 1)
+  expect run(text, answering(text, "kā\u{ad}ki"), more: "kā\u{ad}ki\nkaki").text == "kā\u{ad}ki"
+}
+
+test "a long vowel that a hyphen cuts goes to a speaker, who can't choose it" {
+  text = "Ma-\naori"
+  outcome = run(text, style: each(Style.all))
+  expect summary(outcome) == (text, 0, 1)
+  expect outcome.sheet.contains(
+    "both sides of a hyphen, where it can't be respelled.\n# Choices: keep\n"
+  )
+  expect is_refused(text, each("Māori", "Maaori", "Ma-aori"))
+  expect is_refused("whakaa-\nahua", "whakaāhua")
+}
+
+test "it's still a rival to a reading that has a join there" {
+  text = "mata-\na"
+  outcome = run(text, style: each(Style.all))
+  expect summary(outcome) == (text, 0, 1) and outcome.sheet.contains("# Choices: māta+a, keep\n")
+  expect run(text, answering(text, "māta+a")).text == "māta-\na" and is_refused(text, "matā")
+}
+
+test "but not to itself" {
+  expect summary(run("Ngaa-\nAriki", more: "ngā+āriki")) == ("Ngā-\nĀriki", 1, 0)
+}
+
+test "a vowel isn't doubled if the broken word would then spell another" {
+  expect summary(run("kī-\ntā", style: :double, more: "kītā\nkīta+a")) == ("kī-\ntā", 0, 1)
+}
+
+test "a speaker answers with a listed reading, in either style, and may overrule the writer" {
+  text = each("Ta-\nngata", "Tä-\nngatā")
+  expect run(text, answering(text, each("tāngata", "taangata"))).text == "Tā-\nngata"
+  expect run(text, answering(text, "keep")).text == text
+  expect is_refused(text, each("tā-ngata", "tangatā", "kōrero"))
+  expect run("whakā-\nahua", answering("whakā-\nahua", "whakaāhua")).text == "whaka-\nāhua"
+}
+
+test "protection comes first, and words that are split in other ways go to a speaker" {
+  text = "Nga-\nti Toa-korero, Whare Ko-\nrero, “he whai-korero”, he ko[rero], he ko- rero, he Nga-\nti.\n"
+  expect summary(run(text)) == (text.replace("Nga-\nti.", "Ngā-\nti."), 1, 3)
+  expect summary(run("ko-\nrero-[te]")) == ("ko-\nrero-[te]", 0, 1)
+}
