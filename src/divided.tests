@@ -59,6 +59,29 @@ test "a broken word is revised by its writer's marks, in either style, with its 
   expect summary(run("kee-\nkee, ke-\nke, kō-\nrerō")) == ("kē-\nkē, ke-\nke, kō-\nrerō", 1, 2)
 }
 
+test "a broken word is settled by a phrase, and settles or disputes its neighbours" {
+  outcome =
+    run("Nga ta-\nngata. He tangata Ma-\nori. He ta-\nngata. Nga tangata ke-\nke. He kee-\nkee.\n")
+  expect summary(outcome)
+    == (
+      "Ngā tā-\nngata. He tāngata Mā-\nori. He ta-\nngata. Ngā tangata ke-\nke. He kē-\nkē.\n",
+      6,
+      3,
+    )
+}
+
+test "its answer counts in a phrase, and keeping it rules the phrase out" {
+  text = "ta-\nngata keke"
+  (reply, expected) =
+    each(("tangata", "ta-\nngata kēkē"), ("tāngata", "tā-\nngata keke"), ("keep", text))
+  expect run(text, answering(text, reply)).text == expected
+}
+
+test "a word that only has the outline of a phrase's word makes no phrase" {
+  text = "tangata {each("kek-\nke", "kekke", "ke-\nkeee")}"
+  expect summary(run(text)) == (text, 0, 2)
+}
+
 test "listed words that differ in their hyphens are rivals only if their vowels differ too" {
   expect summary(run("hui-a-\ntau", more: "hui-ātau")) == ("hui-ā-\ntau", 1, 0)
   expect summary(run("hui-a-\ntau", more: "hui-atau")) == ("hui-a-\ntau", 0, 1)
@@ -89,7 +112,16 @@ test "it's still a rival to a reading that has a join there" {
   expect run(text, answering(text, "māta+a")).text == "māta-\na" and is_refused(text, "matā")
 }
 
-test "but not to itself" {
+test "it counts in a phrase, and a phrase can settle its rival" {
+  expect summary(run("tangata Ma-\naori")) == ("tāngata Ma-\naori", 1, 1)
+
+  phrases = "[phrases]\nte māta+a\nmatā ki"
+  expect summary(run("te mata-\na", more: phrases)) == ("te māta-\na", 1, 0)
+  expect summary(run("te mata-\na ki", more: phrases)) == ("te mata-\na ki", 0, 1)
+  expect summary(run("mata-\na ki", more: phrases)) == ("mata-\na ki", 0, 1)
+}
+
+test "it's no rival to another layout of the same word" {
   expect summary(run("Ngaa-\nAriki", more: "ngā+āriki")) == ("Ngā-\nĀriki", 1, 0)
 }
 

@@ -1,7 +1,7 @@
 // What each word's surroundings, and any speaker, say about it.
 import ./answers { Answers, Choice }
 import ./document { Document, Token }
-import ./phrases { Phrase, Phrases }
+import ./phrases { Phrase }
 import ./quotations { Quotations }
 import ./word_list { WordList }
 import ./words { Reading, Word }
@@ -23,24 +23,25 @@ pub spec fn Evidence.suits(self, word: Word, list: WordList) -> Bool {
 }
 
 // A speaker's answer counts in place of the word's own marks.
-pub spec fn allows(word: Word, answer: Choice?, reading: Reading) -> Bool {
+pub spec fn allows(word: Word, answer: Choice?, list: WordList, reading: Reading) -> Bool {
   if answer is some(choice) {
     choice is :reading(chosen, _) and chosen == reading
   } else {
-    word.means(reading)
+    list.offers(word, reading)
   }
 }
 
 // Every word is whole and allows the phrase, and punctuation falls just where the phrase has some.
 pub spec fn occurs(
   phrase: Phrase,
+  list: WordList,
   tokens: [Token],
   pieces: [Bool],
   answered: Answers,
   start: Int,
 ) -> Bool {
   phrase.has_words_at(tokens, start) and every at, part in phrase.words {
-    allows(tokens[start + at].word, answered.get(start + at)?.choice, part.reading)
+    allows(tokens[start + at].word, answered.get(start + at)?.choice, list, part.reading)
       and pieces.get(start + at) != true
       and (at == 0 or document.is_only_space(tokens[start + at].before) == part.runs_on)
   }
@@ -48,16 +49,16 @@ pub spec fn occurs(
 
 // The word at `at` is in an approved phrase, which reads it this way.
 pub spec fn phrase_reads(
-  approved: Phrases,
+  list: WordList,
   tokens: [Token],
   pieces: [Bool],
   answered: Answers,
   at: Int,
   reading: Reading,
 ) -> Bool {
-  any phrase in approved.all {
+  any phrase in list.phrases.all {
     any start in 0..=at {
-      occurs(phrase, tokens, pieces, answered, start)
+      occurs(phrase, list, tokens, pieces, answered, start)
         and at - start < phrase.words.size
         and phrase.words[at - start].reading == reading
     }
@@ -67,7 +68,7 @@ pub spec fn phrase_reads(
 // The phrase occurs, and no phrase in the text reads any of its words differently.
 pub spec fn occurs_undisputed(
   phrase: Phrase,
-  approved: Phrases,
+  list: WordList,
   tokens: [Token],
   pieces: [Bool],
   answered: Answers,
@@ -75,18 +76,19 @@ pub spec fn occurs_undisputed(
 ) -> Bool {
   opaque
 
-  occurs(phrase, tokens, pieces, answered, start) and every at in start..start + phrase.words.size {
-    every other: Reading {
-      if phrase_reads(approved, tokens, pieces, answered, at, other) {
-        other == phrase.words[at - start].reading
+  occurs(phrase, list, tokens, pieces, answered, start)
+    and every at in start..start + phrase.words.size {
+      every other: Reading {
+        if phrase_reads(list, tokens, pieces, answered, at, other) {
+          other == phrase.words[at - start].reading
+        }
       }
     }
-  }
 }
 
 // The word at `at` is in an approved phrase that nothing disputes.
 pub spec fn phrase_settles(
-  approved: Phrases,
+  list: WordList,
   tokens: [Token],
   pieces: [Bool],
   answered: Answers,
@@ -94,9 +96,9 @@ pub spec fn phrase_settles(
 ) -> Bool {
   opaque
 
-  any phrase in approved.all {
+  any phrase in list.phrases.all {
     any start in 0..=at {
-      occurs_undisputed(phrase, approved, tokens, pieces, answered, start)
+      occurs_undisputed(phrase, list, tokens, pieces, answered, start)
         and at - start < phrase.words.size
     }
   }
@@ -104,50 +106,50 @@ pub spec fn phrase_settles(
 
 fn is_written_at(
   phrase: Phrase,
+  list: WordList,
   tokens: [Token],
   pieces: [Bool],
   answered: Answers,
   start: Size,
 ) -> Bool {
-  claim result == occurs(phrase, tokens, pieces, answered, start)
+  claim result == occurs(phrase, list, tokens, pieces, answered, start)
 
   if phrase.words.size > tokens.size - start { return false }
   for at, part in phrase.words {
     token = tokens[start + at]
     is_allowed = if answered.get(start + at) is some(answer) {
-      token.word.bare == part.reading.bare
-        and answer.choice is :reading(chosen, _)
-        and chosen == part.reading
+      answer.choice is :reading(chosen, _) and chosen == part.reading
     } else {
-      token.word.can_mean(part.reading)
+      list.can_read(token.word, part.reading)
     }
 
-    if pieces.get(start + at) == true { return false }
+    if token.word.outline != part.outline or pieces.get(start + at) == true { return false }
     if not is_allowed or (at > 0 and token.runs_on() != part.runs_on) { return false }
   }
 
   true
 }
 
-// Returns the positions in `approved.all` of the phrases that occur from this token on.
+// Returns the positions in `list.phrases.all` of the phrases that occur from this token on.
 fn phrases_at(
-  approved: Phrases,
+  list: WordList,
   tokens: [Token],
   pieces: [Bool],
   answered: Answers,
   start: Size,
 ) -> List<Size> {
   claim every id in result {
-    approved.all.get(id) is some(phrase) and occurs(phrase, tokens, pieces, answered, start)
+    list.phrases.all.get(id) is some(phrase)
+      and occurs(phrase, list, tokens, pieces, answered, start)
   }
 
-  claim every id, phrase in approved.all {
-    if occurs(phrase, tokens, pieces, answered, start) { result.has(id) }
+  claim every id, phrase in list.phrases.all {
+    if occurs(phrase, list, tokens, pieces, answered, start) { result.has(id) }
   }
 
   var ids = List<Size>()
-  for id in approved.beginning_at(tokens, start) {
-    if is_written_at(approved.all[id], tokens, pieces, answered, start) { ids.push(id) }
+  for id in list.phrases.beginning_at(tokens, start) {
+    if is_written_at(list.phrases.all[id], list, tokens, pieces, answered, start) { ids.push(id) }
   }
 
   ids
@@ -182,7 +184,7 @@ fn note(phrase: Phrase, edit readings: [List<Reading>], start: Size) {
 
 // Returns, for each token, what the phrases that it's in read it as.
 fn read_phrases(
-  approved: Phrases,
+  list: WordList,
   tokens: [Token],
   pieces: [Bool],
   answered: Answers,
@@ -190,40 +192,36 @@ fn read_phrases(
   claim result.size == tokens.size
   claim every noted in result { words.are_distinct(noted) }
   claim every at, noted in result {
-    every reading in noted {
-      phrase_reads(approved, tokens, pieces, answered, at, reading)
-    }
+    every reading in noted { phrase_reads(list, tokens, pieces, answered, at, reading) }
   }
 
   claim every at, noted in result {
     every reading: Reading {
-      if phrase_reads(approved, tokens, pieces, answered, at, reading) { noted.has(reading) }
+      if phrase_reads(list, tokens, pieces, answered, at, reading) { noted.has(reading) }
     }
   }
 
   var readings = List.filled(tokens.size, List<Reading>())
   for start in 0..tokens.size {
-    ids = phrases_at(approved, tokens, pieces, answered, start)
+    ids = phrases_at(list, tokens, pieces, answered, start)
     for done, id in ids {
       invariant every at, noted in readings {
-        every reading in noted {
-          phrase_reads(approved, tokens, pieces, answered, at, reading)
-        }
+        every reading in noted { phrase_reads(list, tokens, pieces, answered, at, reading) }
       }
 
-      invariant every phrase in approved.all {
+      invariant every phrase in list.phrases.all {
         every earlier in 0..start {
-          if occurs(phrase, tokens, pieces, answered, earlier) {
+          if occurs(phrase, list, tokens, pieces, answered, earlier) {
             is_noted(phrase, readings, earlier)
           }
         }
       }
 
-      invariant every tried, phrase in approved.all {
+      invariant every tried, phrase in list.phrases.all {
         if ids[..done].has(tried) { is_noted(phrase, readings, start) }
       }
 
-      note(approved.all[id], edit readings, start)
+      note(list.phrases.all[id], edit readings, start)
     }
   }
 
@@ -232,32 +230,32 @@ fn read_phrases(
 
 spec fn are_phrase_readings(
   readings: [List<Reading>],
-  approved: Phrases,
+  list: WordList,
   tokens: [Token],
   pieces: [Bool],
   answered: Answers,
 ) -> Bool {
   readings.size == tokens.size and every at, noted in readings {
     every reading: Reading {
-      noted.has(reading) == phrase_reads(approved, tokens, pieces, answered, at, reading)
+      noted.has(reading) == phrase_reads(list, tokens, pieces, answered, at, reading)
     }
   }
 }
 
 proof fn settled_word_is_read(
   readings: [List<Reading>],
-  approved: Phrases,
+  list: WordList,
   tokens: [Token],
   pieces: [Bool],
   answered: Answers,
   at: Int,
 ) {
-  require are_phrase_readings(readings, approved, tokens, pieces, answered), 0 <= at < tokens.size
-  claim if phrase_settles(approved, tokens, pieces, answered, at) { readings[at].size > 0 }
+  require are_phrase_readings(readings, list, tokens, pieces, answered), 0 <= at < tokens.size
+  claim if phrase_settles(list, tokens, pieces, answered, at) { readings[at].size > 0 }
 
-  prove every phrase in approved.all {
+  prove every phrase in list.phrases.all {
     every start in 0..=at {
-      if occurs_undisputed(phrase, approved, tokens, pieces, answered, start)
+      if occurs_undisputed(phrase, list, tokens, pieces, answered, start)
           and at - start < phrase.words.size {
         readings[at].has(phrase.words[at - start].reading)
       }
@@ -268,27 +266,26 @@ proof fn settled_word_is_read(
 // Returns how many words the longest undisputed phrase from this token on has, or 0 if there's
 // none.
 fn longest_undisputed(
-  approved: Phrases,
+  list: WordList,
   tokens: [Token],
   pieces: [Bool],
   answered: Answers,
   readings: [List<Reading>],
   start: Size,
 ) -> Size {
-  proved require are_phrase_readings(readings, approved, tokens, pieces, answered)
-  claim result == 0 or any phrase in approved.all {
-    occurs_undisputed(phrase, approved, tokens, pieces, answered, start)
-      and phrase.words.size == result
+  proved require are_phrase_readings(readings, list, tokens, pieces, answered)
+  claim result == 0 or any phrase in list.phrases.all {
+    occurs_undisputed(phrase, list, tokens, pieces, answered, start) and phrase.words.size == result
   }
 
-  claim every phrase in approved.all {
-    if occurs_undisputed(phrase, approved, tokens, pieces, answered, start) {
+  claim every phrase in list.phrases.all {
+    if occurs_undisputed(phrase, list, tokens, pieces, answered, start) {
       phrase.words.size <= result
     }
   }
 
-  prove every phrase in approved.all {
-    if occurs_undisputed(phrase, approved, tokens, pieces, answered, start) {
+  prove every phrase in list.phrases.all {
+    if occurs_undisputed(phrase, list, tokens, pieces, answered, start) {
       readings[start].has(phrase.words[0].reading)
     }
   }
@@ -296,13 +293,13 @@ fn longest_undisputed(
   if readings[start].is_empty() { return 0 }
 
   var longest: Size = 0
-  for id in phrases_at(approved, tokens, pieces, answered, start) {
-    phrase = approved.all[id]
+  for id in phrases_at(list, tokens, pieces, answered, start) {
+    phrase = list.phrases.all[id]
     is_agreed = every at in start..start + phrase.words.size {
       readings[at].all(other => other == phrase.words[at - start].reading)
     }
 
-    prove is_agreed == occurs_undisputed(phrase, approved, tokens, pieces, answered, start)
+    prove is_agreed == occurs_undisputed(phrase, list, tokens, pieces, answered, start)
     if is_agreed { longest = max(longest, phrase.words.size) }
   }
 
@@ -311,22 +308,22 @@ fn longest_undisputed(
 
 // Returns, for each token, whether it's in a phrase that nothing disputes.
 fn find_undisputed(
-  approved: Phrases,
+  list: WordList,
   tokens: [Token],
   pieces: [Bool],
   answered: Answers,
   readings: [List<Reading>],
 ) -> List<Bool> {
-  proved require are_phrase_readings(readings, approved, tokens, pieces, answered)
+  proved require are_phrase_readings(readings, list, tokens, pieces, answered)
   claim result.size == tokens.size
   claim every at, is_settled in result {
-    is_settled == phrase_settles(approved, tokens, pieces, answered, at)
+    is_settled == phrase_settles(list, tokens, pieces, answered, at)
   }
 
   claim every at, is_settled in result {
     if is_settled { readings[at].size > 0 }
   } by {
-    settled_word_is_read(readings, approved, tokens, pieces, answered, at)
+    settled_word_is_read(readings, list, tokens, pieces, answered, at)
   }
 
   var found = List<Bool>()
@@ -334,22 +331,22 @@ fn find_undisputed(
   for at in 0..tokens.size {
     invariant found.size == at
 
-    invariant end <= at or any phrase in approved.all {
+    invariant end <= at or any phrase in list.phrases.all {
       any start in 0..at {
-        occurs_undisputed(phrase, approved, tokens, pieces, answered, start)
+        occurs_undisputed(phrase, list, tokens, pieces, answered, start)
           and start + phrase.words.size == end
       }
     }
 
-    invariant every phrase in approved.all {
+    invariant every phrase in list.phrases.all {
       every start in 0..at {
-        if occurs_undisputed(phrase, approved, tokens, pieces, answered, start) {
+        if occurs_undisputed(phrase, list, tokens, pieces, answered, start) {
           start + phrase.words.size <= end
         }
       }
     }
 
-    end = max(end, at + longest_undisputed(approved, tokens, pieces, answered, readings, at))
+    end = max(end, at + longest_undisputed(list, tokens, pieces, answered, readings, at))
     found.push(at < end)
   }
 
@@ -377,11 +374,10 @@ pub spec fn is_gathered(
   found.size == tokens.size and every at, known in found {
     pieces.get(at) == known.is_piece
       and known.answer == answered.get(at)?.choice
-      and known.is_in_undisputed_phrase
-        == phrase_settles(list.phrases, tokens, pieces, answered, at)
+      and known.is_in_undisputed_phrase == phrase_settles(list, tokens, pieces, answered, at)
       and every reading: Reading {
         known.phrase_readings.has(reading)
-          == phrase_reads(list.phrases, tokens, pieces, answered, at, reading)
+          == phrase_reads(list, tokens, pieces, answered, at, reading)
       }
   }
 }
@@ -415,8 +411,8 @@ pub fn gather(
 
   tokens = text.tokens
   is_in_name = list.names.cover(text)
-  phrase_readings = read_phrases(list.phrases, tokens, pieces, answered)
-  is_undisputed = find_undisputed(list.phrases, tokens, pieces, answered, phrase_readings)
+  phrase_readings = read_phrases(list, tokens, pieces, answered)
+  is_undisputed = find_undisputed(list, tokens, pieces, answered, phrase_readings)
   List.filled_by(tokens.size, at => Evidence {
     is_protected: is_in_name[at] or quoted.covers(tokens[at].start),
     is_piece: pieces[at],

@@ -1,24 +1,32 @@
-// Looks up phrases by their bare words, so that a search costs no more when thousands of them begin
-// with "te".
+// Looks up phrases by the outlines of their words, so that a search costs no more when thousands of
+// them begin with "te".
 import ./document { Token }
 import ./words { Reading }
 
-pub data PhraseWord { reading: Reading, runs_on: Bool }
+pub type PhraseWord {
+  pub readonly reading: Reading,
+  pub readonly runs_on: Bool,
+  pub readonly outline: Text,
+}
+  claim @outline == words.outline_of(@reading.bare)
+
+pub fn PhraseWord.new(reading: Reading, runs_on: Bool) -> PhraseWord {
+  PhraseWord { reading, runs_on, outline: words.outline_of(reading.bare) }
+}
+
 pub data Phrase { words: List<PhraseWord> }
 
-// The text has the phrase's words from `start` on, however their vowels are marked.
+// The text has the phrase's words from `start` on, however they're marked or divided.
 pub spec fn Phrase.has_words_at(self, tokens: [Token], start: Int) -> Bool {
   0 <= start <= tokens.size - @words.size
-    and every at, part in @words { tokens[start + at].word.bare == part.reading.bare }
+    and every at, part in @words { tokens[start + at].word.outline == part.outline }
 }
 
 // Positions in the list of phrases. Each beginning of a phrase is a key too, which tells a search
 // whether to read on.
 type Index = Map<Text, List<Size>>
 
-spec fn key_of(words: [PhraseWord]) -> [u8] {
-  words.flat_map(word => word.reading.bare.bytes + " ")
-}
+spec fn key_of(words: [PhraseWord]) -> [u8] { words.flat_map(word => word.outline.bytes + " ") }
 
 spec fn look_up(index: Index, key: [u8]) -> List<Size>? {
   if key.size <= Size.max_items() and is_utf8(key) { index.get(key) } else { none }
@@ -51,7 +59,7 @@ pub fn Phrases.add(edit self, take phrase: Phrase) {
 
     invariant every id, earlier in @all { leads_to(@by_words, earlier, id) }
 
-    key.add(word.reading.bare)
+    key.add(word.outline)
     key.push(' ')
     _ = @by_words.get_or_insert(key, [])
   }
@@ -60,7 +68,7 @@ pub fn Phrases.add(edit self, take phrase: Phrase) {
   @all.push(phrase)
 }
 
-// Returns the positions in `all` of the phrases whose bare words begin at this token.
+// Returns the positions in `all` of the phrases whose outlines begin at this token.
 pub fn Phrases.beginning_at(self, tokens: [Token], start: Size) -> List<Size> {
   claim every id, phrase in @all {
     if phrase.has_words_at(tokens, start) { result.has(id) }
@@ -78,7 +86,7 @@ pub fn Phrases.beginning_at(self, tokens: [Token], start: Size) -> List<Size> {
       }
     }
 
-    key.add(tokens[last].word.bare)
+    key.add(tokens[last].word.outline)
     key.push(' ')
     prove every phrase in @all {
       if phrase.has_words_at(tokens, start) and phrase.words.size > last - start {

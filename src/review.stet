@@ -53,7 +53,7 @@ spec fn Workings.show_approved(self, at: Int, word: Word, list: WordList, style:
   any reading: Reading {
     list.has(reading)
       and token.word.shows(reading, style)
-      and evidence.allows(word, @answered.get(at)?.choice, reading)
+      and evidence.allows(word, @answered.get(at)?.choice, list, reading)
   }
 }
 
@@ -63,13 +63,11 @@ spec fn Workings.settle(self, at: Int, list: WordList) -> Bool {
   opaque
 
   if @answered.has(at) { return true }
-  if not evidence.phrase_settles(list.phrases, @original.tokens, @pieces, @answered, at) {
-    return false
-  }
+  if not evidence.phrase_settles(list, @original.tokens, @pieces, @answered, at) { return false }
 
   any reading: Reading {
     every other: Reading {
-      evidence.phrase_reads(list.phrases, @original.tokens, @pieces, @answered, at, other)
+      evidence.phrase_reads(list, @original.tokens, @pieces, @answered, at, other)
         == (other == reading)
     }
   }

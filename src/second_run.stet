@@ -1,7 +1,7 @@
 // Proves that a second run decides as the first did. That it reads back the same words, protection
 // and answers depends on Python, so `review` still tries a second run before anything is saved.
 import ./evidence { Evidence, allows, occurs, occurs_undisputed, phrase_reads, phrase_settles }
-import ./phrases { Phrase, Phrases }
+import ./phrases { Phrase }
 import ./pieces { are_pieces_of }
 import ./review { Workings }
 import ./revision { is_revised_to, is_settled_as, is_uncertain }
@@ -86,9 +86,15 @@ proof fn readings_narrow(
   }
 }
 
-spec fn occurs_alike(first: Workings, second: Workings, phrase: Phrase, start: Int) -> Bool {
-  occurs(phrase, second.original.tokens, second.pieces, second.answered, start)
-    == occurs(phrase, first.original.tokens, first.pieces, first.answered, start)
+spec fn occurs_alike(
+  first: Workings,
+  second: Workings,
+  list: WordList,
+  phrase: Phrase,
+  start: Int,
+) -> Bool {
+  occurs(phrase, list, second.original.tokens, second.pieces, second.answered, start)
+    == occurs(phrase, list, first.original.tokens, first.pieces, first.answered, start)
 }
 
 // Revising a text neither makes nor breaks a phrase.
@@ -102,19 +108,25 @@ proof fn same_phrase(
 ) {
   require first.change_only_lengths(), first.follow_evidence(list, style), reads_back(second, first)
   require second.pieces == first.pieces, list.phrases.all.has(phrase)
-  claim occurs_alike(first, second, phrase, start)
+  claim occurs_alike(first, second, list, phrase, start)
 
   (tokens, later) = (first.original.tokens, second.original.tokens)
 
   if 0 <= start <= tokens.size - phrase.words.size {
-    occurred = occurs(phrase, tokens, first.pieces, first.answered, start)
+    occurred = occurs(phrase, list, tokens, first.pieces, first.answered, start)
     prove every index, part in phrase.words {
       if allows(
         later[start + index].word,
         second.answered.get(start + index)?.choice,
+        list,
         part.reading,
       ) {
-        allows(tokens[start + index].word, first.answered.get(start + index)?.choice, part.reading)
+        allows(
+          tokens[start + index].word,
+          first.answered.get(start + index)?.choice,
+          list,
+          part.reading,
+        )
       } else {
         not occurred
       }
@@ -124,7 +136,7 @@ proof fn same_phrase(
       // A phrase that was there had its say in the first run, so the word wasn't revised against
       // it.
       prove if occurred {
-        phrase_reads(list.phrases, tokens, first.pieces, first.answered, at, part.reading)
+        phrase_reads(list, tokens, first.pieces, first.answered, at, part.reading)
       }
 
       if first.known[at].answer is none {
@@ -142,36 +154,38 @@ proof fn same_phrase(
   }
 }
 
-spec fn have_same_phrases(first: Workings, second: Workings, approved: Phrases) -> Bool {
-  second.original.tokens.size == first.original.tokens.size and every phrase in approved.all {
-    every start in 0..first.original.tokens.size { occurs_alike(first, second, phrase, start) }
+spec fn have_same_phrases(first: Workings, second: Workings, list: WordList) -> Bool {
+  second.original.tokens.size == first.original.tokens.size and every phrase in list.phrases.all {
+    every start in 0..first.original.tokens.size {
+      occurs_alike(first, second, list, phrase, start)
+    }
   }
 }
 
-spec fn reads_alike(first: Workings, second: Workings, approved: Phrases, at: Int) -> Bool {
+spec fn reads_alike(first: Workings, second: Workings, list: WordList, at: Int) -> Bool {
   every reading: Reading {
-    phrase_reads(approved, second.original.tokens, second.pieces, second.answered, at, reading)
-      == phrase_reads(approved, first.original.tokens, first.pieces, first.answered, at, reading)
+    phrase_reads(list, second.original.tokens, second.pieces, second.answered, at, reading)
+      == phrase_reads(list, first.original.tokens, first.pieces, first.answered, at, reading)
   }
 }
 
-proof fn same_readings(first: Workings, second: Workings, approved: Phrases, at: Int) {
-  require have_same_phrases(first, second, approved), at < first.original.tokens.size
-  claim reads_alike(first, second, approved, at)
+proof fn same_readings(first: Workings, second: Workings, list: WordList, at: Int) {
+  require have_same_phrases(first, second, list), at < first.original.tokens.size
+  claim reads_alike(first, second, list, at)
 }
 
-proof fn same_disputes(first: Workings, second: Workings, approved: Phrases, at: Int) {
-  require have_same_phrases(first, second, approved), at < first.original.tokens.size
-  claim phrase_settles(approved, second.original.tokens, second.pieces, second.answered, at)
-    == phrase_settles(approved, first.original.tokens, first.pieces, first.answered, at)
+proof fn same_disputes(first: Workings, second: Workings, list: WordList, at: Int) {
+  require have_same_phrases(first, second, list), at < first.original.tokens.size
+  claim phrase_settles(list, second.original.tokens, second.pieces, second.answered, at)
+    == phrase_settles(list, first.original.tokens, first.pieces, first.answered, at)
 
   (tokens, later) = (first.original.tokens, second.original.tokens)
-  prove every word in 0..tokens.size { reads_alike(first, second, approved, word) }
+  prove every word in 0..tokens.size { reads_alike(first, second, list, word) }
 
-  prove every phrase in approved.all {
+  prove every phrase in list.phrases.all {
     every start in 0..=at {
-      occurs_undisputed(phrase, approved, later, second.pieces, second.answered, start)
-        == occurs_undisputed(phrase, approved, tokens, first.pieces, first.answered, start)
+      occurs_undisputed(phrase, list, later, second.pieces, second.answered, start)
+        == occurs_undisputed(phrase, list, tokens, first.pieces, first.answered, start)
     }
   }
 }
@@ -193,13 +207,15 @@ proof fn same_evidence(first: Workings, second: Workings, list: WordList, style:
 
   same_pieces(first, second)
   prove every phrase in list.phrases.all {
-    every start in 0..first.original.tokens.size { occurs_alike(first, second, phrase, start) }
+    every start in 0..first.original.tokens.size {
+      occurs_alike(first, second, list, phrase, start)
+    }
   } by {
     same_phrase(first, second, list, style, phrase, start)
   }
 
-  same_readings(first, second, list.phrases, at)
-  same_disputes(first, second, list.phrases, at)
+  same_readings(first, second, list, at)
+  same_disputes(first, second, list, at)
 }
 
 proof fn word_stays(

@@ -124,7 +124,7 @@ fn WordList.add_phrase(edit self, line: Str) {
   for token in tokens {
     reading = Reading.shown_by(token.word.written, @style) else fail Problem.unclear_vowels
     if not @approves(reading) { fail Problem.unapproved_word }
-    phrase.words.push(PhraseWord { reading, runs_on: token.runs_on() })
+    phrase.words.push(PhraseWord(reading, token.runs_on()))
   }
 
   @phrases.add(phrase)
@@ -173,6 +173,12 @@ pub spec fn WordList.has(self, reading: Reading) -> Bool { has_reading(@entries,
 // The reading is approved, and the word may have it, given the marks that it has already.
 pub spec fn WordList.offers(self, word: Word, reading: Reading) -> Bool {
   any entry in @entries_for(word.bare) { entry.reading == reading and entry.fits(word) }
+}
+
+pub fn WordList.can_read(self, word: Word, reading: Reading) -> Bool {
+  claim result == @offers(word, reading)
+
+  @entries_for(word.bare).any(entry => entry.reading == reading and entry.can_be(word))
 }
 
 pub fn WordList.approves(self, reading: Reading) -> Bool {

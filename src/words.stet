@@ -120,6 +120,7 @@ pub type Word {
   // The word in lower case, with each run as one plain letter. Māori, MAAORI and Mäori are all
   // "maori". Revising a word never changes this.
   pub readonly bare: Text,
+  pub readonly outline: Text,
   pub readonly bare_chars: Frozen<List<BareChar>>,
   pub readonly is_divided: Bool,  // It has hyphens in it.
   pub readonly starts_with_capital: Bool,
@@ -129,6 +130,7 @@ pub type Word {
 }
   claim @written == text_of(@runs) + @ending.bytes
   claim every run in @runs { run.is_valid() }
+  claim @outline == outline_of(@bare)
 
 pub fn Word.new(written: Str) -> Word {
   claim result.written == written
@@ -157,9 +159,11 @@ pub fn Word.new(written: Str) -> Word {
     runs[runs.size - 1].add(letter)
   }
 
+  bare = Text.from_chars(bare_chars.map(each => each.char))
   Word {
     written,
-    bare: Text.from_chars(bare_chars.map(each => each.char)),
+    bare,
+    outline: outline_of(bare),
     is_divided: bare_chars.any(each => is_hyphen(each.char)),
     bare_chars: Frozen.of(bare_chars),
     starts_with_capital: letters.first()?.is_capital else false,

@@ -26,9 +26,8 @@ proof fn changes_have_grounds(run: Workings, list: WordList, style: Style) {
     if not run.answered.has(at) {
       if run.known[at].is_in_undisputed_phrase and run.known[at].phrase_readings.size > 0 {
         prove every other: Reading {
-          evidence.phrase_reads(
-            list.phrases, run.original.tokens, run.pieces, run.answered, at, other,
-          ) == (other == reading)
+          evidence.phrase_reads(list, run.original.tokens, run.pieces, run.answered, at, other)
+            == (other == reading)
         }
       } else {
         prove not revision.is_ambiguous(token.word, list)
