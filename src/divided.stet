@@ -20,7 +20,12 @@ fn listed_words(bare: Str, parts: [Part], optional: Optional, list: WordList) ->
 // Returns nothing if the word is to be looked up as it's printed.
 pub fn find(word: Word, list: WordList) -> List<Entry> {
   // Whoever pasted a soft hyphen into the list didn't mean it to hide the word's other readings.
-  if not list.listed_as(word.bare).is_empty() and not word.bare.contains("\u{ad}") { return [] }
+  is_listed = not list.listed_as(word.bare).is_empty()
+  if is_listed and not word.bare.contains("\u{ad}") { return [] }
 
-  listed_words(word.bare, parts_of(word), :breaks, list)
+  parts = parts_of(word)
+  broken = listed_words(word.bare, parts, :breaks, list)
+  if is_listed or not broken.is_empty() { return broken }
+
+  listed_words(word.bare, parts, :any_hyphen, list)
 }

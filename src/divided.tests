@@ -94,6 +94,41 @@ test "a soft hyphen that was pasted into the list hides no other reading" {
   expect run(text, answering(text, "kā\u{ad}ki"), more: "kā\u{ad}ki\nkaki").text == "kā\u{ad}ki"
 }
 
+test "any other hyphen may be one that the list leaves out" {
+  expect summary(run("whai-korero, whaiko\u{2010}re-\nro, hu-i-a-tau, nga ta-ngata"))
+    == ("whai-kōrero, whaikō\u{2010}re-\nro, hu-i-ā-tau, ngā tā-ngata", 5, 0)
+  expect summary(run("kō-\nrero whai-kōrero", style: :double)) == ("koo-\nrero whai-koorero", 2, 0)
+}
+
+test "a hyphen that the list has must be in the text" {
+  text = each("huiatau", "hui-atau", "huia-\ntau", "hu-iat-au")
+  expect summary(run(text)) == (text, 0, 1)
+}
+
+test "a word that's listed as printed, or found by its breaks, hides the rest whatever its vowels" {
+  text = each("hui-a-tau", "hui-a-\ntau")
+  expect run(text, more: "huiatau").text == text.replace("-a-", "-ā-")
+
+  marked = text.replace("hui", "hūi")
+  expect summary(run(marked, more: "hūiātau")) == (marked, 0, 1)
+}
+
+test "a hyphen may lie at a join" {
+  text = "He whaka-aro, he whakaa-\nro, he Whaka-Ahua, he Maa-\nori, he Ma-\naori, he mata-\na.\n"
+  expect summary(run(text)) == (text.replace("Ahua", "Āhua").replace("Maa", "Mā"), 2, 2)
+
+  doubled = run(
+    "Ka kö-\nrero te Ma-\nori, te MĀ-\nORI. He whaka-\nahua, he whai-kōrero, he Ma-\naori.\n",
+    style: :double,
+  )
+  expect summary(doubled)
+    == (
+      "Ka koo-\nrero te Maa-\nori, te MAA-\nORI. He whaka-\naahua, he whai-koorero, he Ma-\naori.\n",
+      5,
+      1,
+    )
+}
+
 test "a long vowel that a hyphen cuts goes to a speaker, who can't choose it" {
   text = "Ma-\naori"
   outcome = run(text, style: each(Style.all))
