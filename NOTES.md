@@ -24,7 +24,7 @@
 - A compound's reading that fits the writer's marks is a rival to a single word that would be spelled differently, and an undisputed phrase settles that as it does any rivals. A word that's spelled right in every reading that fits raises no question.
 - A hyphen may lie at a join, but one long vowel can't lie on both sides of it, as in Ma-aori. Nobody can choose such a reading, and it's never spelled right, but it's still a rival to others.
 - A word that its breaks alone find shares its group on the sheet with the same word printed whole, if their question and choices are the same. Other divided words are grouped as they're printed.
-- Other marks may split any word into pieces, as in ta-[ko]to, ta(n)gata, "tika- nga" and nga-[korero], whatever the pieces spell together. So does all that joins a word to a name. No piece is part of a phrase or is respelled without a speaker. One that's rightly spelled as a word of its own raises no question.
+- Other marks may split any word into pieces, as in ta-[ko]to, ta(n)gata, "tika- nga" and nga-[korero], whatever the pieces spell together. So does all that joins a word to a name. No piece is part of a phrase or is respelled without a speaker. One that's rightly spelled as a word of its own raises no question. A piece is looked up as it's printed, even if it has hyphens.
 - A letter with any other mark, such as ḵ or á, is a different letter, and has to be listed that way. Only a protected name's vowels are excepted.
 - A phrase counts where every word's marks or answer allow it, and the text has punctuation or a blank line just where the phrase has punctuation.
 - Where two phrases in the text read a word differently, neither settles any of its words, however long it is. An undisputed phrase may still settle one, and a clear word is still converted. An answer rules out each phrase that reads its word otherwise, and "keep" rules out all of that word's phrases, which may end the dispute.

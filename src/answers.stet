@@ -166,7 +166,7 @@ fn replies_in(lines: [Line], edit mistakes: List<Mistake>) -> List<Reply> {
 
 // A speaker may show long vowels in either style. The list's own comes first, since that's how the
 // choices are printed.
-fn choice_for(written: Str, word: Word, list: WordList) -> Choice? {
+fn choice_for(written: Str, word: Word, is_piece: Bool, list: WordList) -> Choice? {
   claim if result is some(choice) { is_approved(written, choice, list) }
   claim if result is some(:reading(_, layout)) { layout.bare == word.bare }
 
@@ -174,16 +174,22 @@ fn choice_for(written: Str, word: Word, list: WordList) -> Choice? {
   for style in [list.style, Style.macron, Style.double] {
     reading = Reading.shown_by(written, style) else continue
     if reading.bare == word.bare and list.approves(reading) { return :reading(reading, reading) }
-    if list.entries_for(word.bare).first_where(entry => entry.reading == reading) is some(entry) {
-      return :reading(reading, try entry.layout_if_chosen(word))
-    }
+    alike = list.entries_for(word.bare, is_piece)
+    entry = alike.first_where(each => each.reading == reading) else continue
+    return :reading(reading, try entry.layout_if_chosen(word))
   }
 
   none
 }
 
-// `sheet` is empty on a first run, and `labels` has one for each token.
-pub fn parse(sheet: Str, tokens: [Token], labels: [Text], list: WordList) -> Answers {
+// `sheet` is empty on a first run, and `pieces` and `labels` have one for each token.
+pub fn parse(
+  sheet: Str,
+  tokens: [Token],
+  pieces: [Bool],
+  labels: [Text],
+  list: WordList,
+) -> Answers {
   claim if succeeds { are_read_from(result, read_lines(sheet), labels) }
   claim if succeeds {
     every _, answer in result { is_approved(answer.written, answer.choice, list) }
@@ -215,7 +221,7 @@ pub fn parse(sheet: Str, tokens: [Token], labels: [Text], list: WordList) -> Ans
       positions.get(replies[done].label) is some(at) and answers.has(at)
     }
 
-    place(reply, positions, tokens, list, edit answers) catch problem {
+    place(reply, positions, tokens, pieces, list, edit answers) catch problem {
       mistakes.push(Mistake { line: reply.line, problem })
     }
   }
@@ -238,11 +244,13 @@ fn place(
   reply: Reply,
   positions: Map<Text, Size>,
   tokens: [Token],
+  pieces: [Bool],
   list: WordList,
   edit answers: Answers,
 ) {
   at = positions.get(reply.label) else fail Problem.lost_passage
-  choice = choice_for(reply.written, tokens[at].word, list) else fail Problem.not_approved
+  choice =
+    choice_for(reply.written, tokens[at].word, pieces[at], list) else fail Problem.not_approved
   if answers.get(at) is some(earlier) and earlier.choice != choice { fail Problem.contradicted }
   answers[at] = Answer { written: reply.written, choice }
 }

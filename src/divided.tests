@@ -175,5 +175,83 @@ test "a speaker answers with a listed reading, in either style, and may overrule
 test "protection comes first, and words that are split in other ways go to a speaker" {
   text = "Nga-\nti Toa-korero, Whare Ko-\nrero, “he whai-korero”, he ko[rero], he ko- rero, he Nga-\nti.\n"
   expect summary(run(text)) == (text.replace("Nga-\nti.", "Ngā-\nti."), 1, 3)
-  expect summary(run("ko-\nrero-[te]")) == ("ko-\nrero-[te]", 0, 1)
+}
+
+test "a piece of such a word is looked up as it's printed, even if it has hyphens" {
+  text = "{each("ko-\nrero", "kō-rero", "whare-karakia")}{each("-[te]", "- te")}"
+  outcome = run(text)
+  expect summary(outcome) == (text, 0, 1) and is_refused(text, "kōrero")
+  expect outcome.sheet.contains("# It isn't in the word list.\n# Choices: keep\n")
+}
+
+test "a compound is a question unless it's spelled right, and a rival if it's spelled differently" {
+  text = "He whai-korero, he whaiko-rero, he whare-karakia, he korero-a-iwi, he whare-Maori, he a-ra, he a-\nra, he ta-koto, he huiatau.\n"
+  expect summary(run(text))
+    == (
+      "He whai-kōrero, he whaikō-rero, he whare-karakia, he korero-a-iwi, he whare-Maori, he a-ra, he a-\nrā, he ta-koto, he huiatau.\n",
+      3,
+      5,
+    )
+}
+
+test "the sheet says that it may be a compound, and gives every combination that fits" {
+  (text, choices) = each(
+    ("kore-\nro-a-iwi", "kōrero-a-iwi, kōrero-ā-iwi"),
+    ("a-ra", "arā, a-rā, ā-rā"),
+    ("keke-ā", "keke-ā, kēkē-ā"),
+    ("te-kiwi", "te-kīwi (bird)"),
+    ("whäre-ki", "whare-ki"),
+    ("hui-a-tau-ra", "hui-ā-tau-rā"),
+  )
+
+  sheet = run(text, more: "kīwi = bird").sheet
+  expect sheet.contains("# It may be a compound of approved words.\n# Choices: {choices}, keep\n")
+}
+
+test "a compound has at most five hyphens, and a single word any number" {
+  expect run("te-te-te-\nte-te-te").uncertain == 0
+  expect run("te-te-te-\nte-te-t\u{ad}e").sheet.contains("It isn't in the word list.")
+  expect run("k-a-w-a-n-a-t-a-n-g-a").text == "k-ā-w-a-n-a-t-a-n-g-a"
+}
+
+test "a compound that's spelled the same only in doubled letters is a rival only with macrons" {
+  more = "kīta+a\nkītārā"
+  expect summary(run("kitaa-ra", more: more)) == ("kitaa-ra", 0, 1)
+  expect run(each("kitaa-ra", "kita-ra"), style: :double, more: more).text == "kiitaa-raa"
+}
+
+test "a speaker may choose a compound, in either style, and nothing that it isn't" {
+  text = "Kore-\nro-a-iwi"
+  expect run(text, answering(text, each("kōrero-ā-iwi", "koorero-aa-iwi"))).text
+    == "Kōre-\nro-ā-iwi"
+  expect is_refused(
+    text,
+    each("kōrero-ā-īwi", "kōreroāiwi", "kōrero ā iwi", "kōre-ro-ā-iwi", "kōrero"),
+  )
+  expect is_refused("a-\nra", "ā-rā") and is_refused("te-Ma-aori", "te-Māori")
+}
+
+test "a compound counts in no phrase, but a phrase settles a word that it rivals" {
+  phrases = "[phrases]\narā kēkē\nrā kēkē"
+  expect summary(run("te-ra keke", more: phrases)) == ("te-ra keke", 0, 2)
+  expect summary(run("a-ra keke", more: phrases)) == ("a-rā kēkē", 2, 0)
+  expect run("a-ra keke", answering("a-ra keke", "a-rā"), more: phrases).text == "a-rā keke"
+}
+
+test "the labels on a sheet that was saved for these words still lead to them" {
+  saved = """
+    # Macron review
+    answer 941436e3133b4f39: kōrero-ā-iwi
+    answer ccc1ff710429d668: tāngata
+    answer 0523b3ff73e9f926: whare-maaori
+    answer 2bb483832eadfa09: keep
+    """
+
+  text = "Ka kore-\nro-a-iwi te ta-\nngata ki te Whare-Maori. Ka ko-\nrero te Kawa-\nnatanga.\n"
+  expect summary(run(text, saved))
+    == (
+      "Ka kōre-\nro-ā-iwi te tā-\nngata ki te Whare-Māori. Ka ko-\nrero te Kāwa-\nnatanga.\n",
+      4,
+      0,
+    )
 }

@@ -7,7 +7,8 @@ pub data Entry {
   reading: Reading,
   spelling: Text,
   meanings: List<Text> = [],
-  layouts: Layouts,  // For a word that's printed as it's listed, this is just the reading.
+  layouts: Layouts,           // For a word that's printed as it's listed, this is just the reading.
+  is_compound: Bool = false,  // It's several listed words, with hyphens between them.
 }
 
 pub spec fn has_no_repeats(entries: [Entry]) -> Bool {
@@ -44,6 +45,11 @@ pub fn Entry.is_spelled_by(self, word: Word, style: Style) -> Bool {
   claim result == @is_shown_by(word, style)
 
   @layouts.usable.any(layout => word.is_spelled_as(layout, style))
+}
+
+// It's a compound that would be spelled just as this layout is.
+pub spec fn Entry.spells_out(self, layout: Reading, style: Style) -> Bool {
+  @is_compound and any other in @layouts.usable { layout.is_spelled_like(other, style) }
 }
 
 pub spec fn Entry.layout_in(self, word: Word, style: Style) -> Reading? {

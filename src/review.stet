@@ -202,8 +202,8 @@ fn one_pass(text: Str, last_sheet: Str, approved: WordList, style: Style) -> Out
   list = approved.for_text(original.tokens)
   quoted = Quotations(text)
   labels = passages.labels(original.tokens)
-  answered = answers.parse(last_sheet, original.tokens, labels, list)
   pieces = find_pieces(original)
+  answered = answers.parse(last_sheet, original.tokens, pieces, labels, list)
   known = evidence.gather(original, quoted, pieces, list, answered)
   revised = revision.revise(original, known, list, style)
 
@@ -214,7 +214,7 @@ fn one_pass(text: Str, last_sheet: Str, approved: WordList, style: Style) -> Out
 
   Outcome {
     text: revised.document.text(),
-    sheet: sheet.write(revised, labels, answered, list, quoted.warnings),
+    sheet: sheet.write(revised, pieces, labels, answered, list, quoted.warnings),
     warnings: quoted.warnings,
     changed,
     uncertain: revised.verdicts.count(verdict => verdict is :ask(_)),

@@ -11,6 +11,7 @@ pub table Doubt    | message: Str {
   phrases_disagree | "Approved phrases read it in different ways."
   piece            | "It may be only a piece of a word that has been split."
   numeral          | "It may be a Roman numeral. If it is, answer \"keep\"."
+  compound         | "It may be a compound of approved words."
   cut_vowel        | "A long vowel may lie on both sides of a hyphen, where it can't be respelled."
   look_alike       | "In this style it could be mistaken for another approved word."
   marks_disagree   | "Its vowels, as written, fit no approved reading."
@@ -25,6 +26,8 @@ pub spec fn is_ambiguous(word: Word, list: WordList) -> Bool {
   any first in list.entries_for(word.bare) {
     any second in list.entries_for(word.bare) {
       first.reading != second.reading
+        and not first.is_compound
+        and not second.is_compound
         and first.fits(word)
         and second.fits(word)
         and every layout in first.layouts.usable { not second.layouts.usable.has(layout) }
@@ -46,14 +49,17 @@ pub spec fn is_clear_entry(
   entry: Entry,
   layout: Reading,
 ) -> Bool {
-  entry.layout_in(word, style) == layout
+  not entry.is_compound
+    and entry.layout_in(word, style) == layout
     and (every other in known.phrase_readings { other == entry.reading })
     and ((known.is_in_undisputed_phrase and known.phrase_readings.size > 0)
       or every other in alike {
-        if other.fits(word) { other.layout_in(word, style) == layout }
+        if other.fits(word) {
+          other.layout_in(word, style) == layout or other.spells_out(layout, style)
+        }
       })
     and every other in alike {
-      if other.fits_spelling(layout, style) { other.fits(word) }
+      if other.fits_spelling(layout, style) { other.fits(word) or other.spells_out(layout, style) }
     }
 }
 
@@ -64,7 +70,7 @@ pub spec fn has_clear_reading(
   style: Style,
   reading: Reading,
 ) -> Bool {
-  alike = list.entries_for(word.bare)
+  alike = list.entries_for(word.bare, known.is_piece)
   any entry in alike { is_clear_entry(word, known, alike, style, entry, reading) }
 }
 
@@ -97,8 +103,7 @@ pub spec fn is_settled_as(
 }
 
 // It has an approved reading, and whichever one is meant, it's spelled right already.
-pub spec fn is_right(word: Word, list: WordList, style: Style) -> Bool {
-  alike = list.entries_for(word.bare)
+pub spec fn is_right(word: Word, alike: [Entry], style: Style) -> Bool {
   (any entry in alike { entry.fits(word) }) and every entry in alike {
     if entry.fits(word) { entry.is_shown_by(word, style) }
   }
@@ -107,7 +112,7 @@ pub spec fn is_right(word: Word, list: WordList, style: Style) -> Bool {
 pub spec fn is_uncertain(word: Word, known: Evidence, list: WordList, style: Style) -> Bool {
   not known.is_protected
     and known.answer is none
-    and not is_right(word, list, style)
+    and not is_right(word, list.entries_for(word.bare, known.is_piece), style)
     and every reading: Reading { not is_clear(word, known, list, style, reading) }
 }
 
@@ -165,9 +170,9 @@ fn judge(word: Word, known: Evidence, list: WordList, style: Style) -> Verdict {
     }
   }
 
-  alike = list.entries_for(word.bare)
+  alike = list.entries_for(word.bare, known.is_piece)
   if alike.is_empty() { return :ask(:unlisted) }
-  first = alike.first_where(each => each.can_be(word)) else return :ask(:marks_disagree)
+  if not alike.any(each => each.can_be(word)) { return :ask(:marks_disagree) }
 
   // In doubled letters, matā and mata+a are both "mataa", and then there's nothing to ask.
   if alike.all(each => each.is_spelled_by(word, style) or not each.can_be(word)) { return :leave }
@@ -178,11 +183,27 @@ fn judge(word: Word, known: Evidence, list: WordList, style: Style) -> Verdict {
   // Every phrase has to agree, however long it is. If one could outvote another, the revised text
   // might no longer fit the loser, and a second run could then settle words that the first didn't.
   if known.phrase_readings.size > 1 { return :ask(:phrases_disagree) }
-  entry = alike.first_where(each => known.phrase_readings.has(each.reading)) else first
+  entry = alike.first_where(each => {
+    not each.is_compound
+      and known.phrase_readings.all(reading => reading == each.reading)
+      and each.can_be(word)
+  }) else return :ask(doubt_among(alike, word, style))
+
   layout = entry.layout_for(word, style) else return :ask(doubt_among(alike, word, style))
-  has_rival = alike.any(each => {
-    each.reading != entry.reading and each.can_be(word) and each.layout_for(word, style) != layout
-  })
+  later = word.respelled(layout, style, false)
+  proof words.what_a_spelling_means(later, layout, style)
+
+  // whai-kōrero is spelled the same whether it's one word or two.
+  var has_rival = false, is_blurred = false
+  for other in alike {
+    if other.reading == entry.reading { continue }
+    if other.is_compound and other.is_spelled_by(later, style) { continue }
+    if other.can_be(word) {
+      if other.layout_for(word, style) != layout { has_rival = true }
+    } else if other.can_be(later) {
+      is_blurred = true
+    }
+  }
 
   if has_rival and not known.is_in_undisputed_phrase {
     return :ask(doubt_among(alike, word, style))
@@ -191,19 +212,18 @@ fn judge(word: Word, known: Evidence, list: WordList, style: Style) -> Verdict {
   if word.may_be_numeral() and not word.is_spelled_as(layout, style) { return :ask(:numeral) }
 
   // Doubling the vowel of matā would blur it with mata+a, and a later run would read it that way.
-  later = word.respelled(layout, style, false)
-  proof words.what_a_spelling_means(later, layout, style)
-  is_blurred = alike.any(each => {
-    each.reading != entry.reading and each.can_be(later) and not each.can_be(word)
-  })
-
   if is_blurred { :ask(:look_alike) } else { :spell_as(layout) }
 }
 
 // Says why none of the entries that fit the word is clear.
 fn doubt_among(alike: [Entry], word: Word, style: Style) -> Doubt {
-  is_cut = alike.any(each => each.can_be(word) and each.layout_for(word, style) is none)
-  if is_cut { :cut_vowel } else { :several_readings }
+  if alike.any(each => each.can_be(word) and each.layout_for(word, style) is none) {
+    :cut_vowel
+  } else if alike.any(each => each.is_compound and each.can_be(word)) {
+    :compound
+  } else {
+    :several_readings
+  }
 }
 
 pub data Revision {

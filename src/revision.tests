@@ -62,7 +62,8 @@ test "an uncertain word is left as written" {
     ("whakāro", Doubt.marks_disagree),
     ("kōrerō", Doubt.marks_disagree),
     ("tuupuna", Doubt.unlisted),
-    ("nga-\nmaori", Doubt.unlisted),
+    ("nga-\nmaori", Doubt.compound),
+    ("tuu-\npuna", Doubt.unlisted),
   )
 
   expect revised(text) == text and doubts(text) == [doubt]

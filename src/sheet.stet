@@ -5,7 +5,7 @@ import ./passages
 import ./quotations { Warning }
 import ./revision { Doubt, Revision }
 import ./word_list { WordList }
-import ./words { Reading, Word }
+import ./words { Reading }
 
 const instructions = """
   # After "answer", write one of the choices, or "keep" to leave the word as it's written. An answer
@@ -16,18 +16,17 @@ const instructions = """
 // Words are grouped if they raise the same question and allow the same answers.
 data Question { doubt: Doubt, bare: Text, choices: List<Reading> }
 
-// Returns the entries that a speaker may choose for the word.
-fn allowed_for(word: Word, list: WordList) -> List<Entry> {
-  list.entries_for(word.bare).filter(entry => entry.layout_if_chosen(word) is not none)
+// Returns the entries that a speaker may choose for the word at `at`. Unless that takes overruling
+// the writer, a question offers only those that fit.
+fn choices_at(revised: Revision, pieces: [Bool], list: WordList, at: Size) -> List<Entry> {
+  word = revised.document.tokens[at].word
+  must_fit = revised.verdicts[at] is :ask(doubt) and doubt is not :marks_disagree
+  list.entries_for(word.bare, pieces[at]).filter(
+    entry => entry.layout_if_chosen(word) is not none and (entry.can_be(word) or not must_fit)
+  )
 }
 
-fn choices_for(word: Word, doubt: Doubt, list: WordList) -> List<Entry> {
-  var choices = allowed_for(word, list)
-  if doubt is not :marks_disagree { choices.retain(entry => entry.can_be(word)) }
-  choices
-}
-
-fn group_questions(revised: Revision, list: WordList) -> Map<Question, List<Size>> {
+fn group_questions(revised: Revision, pieces: [Bool], list: WordList) -> Map<Question, List<Size>> {
   claim every at, verdict in revised.verdicts {
     if verdict is :ask(_) {
       any _, places in result { places.has(at) }
@@ -38,7 +37,7 @@ fn group_questions(revised: Revision, list: WordList) -> Map<Question, List<Size
   for at, verdict in revised.verdicts {
     :ask(doubt) = verdict else continue
     word = revised.document.tokens[at].word
-    choices = choices_for(word, doubt, list).map(entry => entry.reading)
+    choices = choices_at(revised, pieces, list, at).map(entry => entry.reading)
     groups.get_or_insert(Question { doubt, bare: word.bare, choices }, []).push(at)
   }
 
@@ -78,12 +77,15 @@ proof fn joining_keeps(first: [u8], second: [u8], part: [u8]) {
   claim if has(first, part) or has(second, part) or second == part { has(first + second, part) }
 }
 
-fn group_heading(question: Question, places: [Size], revised: Revision, list: WordList) -> Text {
-  word = revised.document.tokens[places[0]].word
-  choices = choices_for(word, question.doubt, list)
-  var text =
-    "\n== {passages.on_one_line(word.written)} ({places.size.with_noun("place", "places")})\n"
-  text.add("# {question.doubt.message}\n{choices_line(choices)}\n")
+fn group_heading(question: Question, places: [Size], revised: Revision, choices: [Entry]) -> Text {
+  word = passages.on_one_line(revised.document.tokens[places[0]].word.written)
+  var text = "\n== {word} ({places.size.with_noun("place", "places")})\n"
+  text.add("# {question.doubt.message}\n")
+  if question.doubt is not :compound and choices.any(entry => entry.is_compound) {
+    text.add("# {Doubt.compound.message}\n")
+  }
+
+  text.add("{choices_line(choices)}\n")
   if places.size > 1 { text.add("all:\n") }
   text
 }
@@ -99,12 +101,12 @@ fn blanks(places: [Size], revised: Revision, labels: [Text]) -> Text {
   text
 }
 
-fn questions(revised: Revision, labels: [Text], list: WordList) -> Text {
+fn questions(revised: Revision, pieces: [Bool], labels: [Text], list: WordList) -> Text {
   claim every at, verdict in revised.verdicts {
     if verdict is :ask(_) { asks(result, revised, labels, at) }
   }
 
-  var groups = group_questions(revised, list).entry_list(), text = ""
+  var groups = group_questions(revised, pieces, list).entry_list(), text = ""
   groups.sort_by(group => (Int(group.key.doubt), group.key.bare[..]))
   prove every at, verdict in revised.verdicts {
     if verdict is :ask(_) {
@@ -117,14 +119,21 @@ fn questions(revised: Revision, labels: [Text], list: WordList) -> Text {
       every at in done.value { asks(text, revised, labels, at) }
     }
 
-    text.add(group_heading(group.key, group.value, revised, list))
+    choices = choices_at(revised, pieces, list, group.value[0])
+    text.add(group_heading(group.key, group.value, revised, choices))
     text.add(blanks(group.value, revised, labels))
   }
 
   text
 }
 
-fn answers_so_far(revised: Revision, labels: [Text], answered: Answers, list: WordList) -> Text {
+fn answers_so_far(
+  revised: Revision,
+  pieces: [Bool],
+  labels: [Text],
+  answered: Answers,
+  list: WordList,
+) -> Text {
   claim every at, answer in answered { records(result, labels, at, answer) }
 
   var text: Text = if answered.is_empty() { "" } else { "\n== Answered\n" }
@@ -134,7 +143,7 @@ fn answers_so_far(revised: Revision, labels: [Text], answered: Answers, list: Wo
       answered.get(done) is some(given) and records(text, labels, done, given)
     }
 
-    choices = allowed_for(revised.document.tokens[at].word, list)
+    choices = choices_at(revised, pieces, list, at)
     answer = answered.get(at) else panic("the key came from this map")
     text.add("\n{passage_line(revised, at)}\n{choices_line(choices)}")
     text.add("\nanswer {labels[at]}: {answer.written}\n")
@@ -143,9 +152,10 @@ fn answers_so_far(revised: Revision, labels: [Text], answered: Answers, list: Wo
   text
 }
 
-// `labels` has one for each token.
+// `pieces` and `labels` have one for each token.
 pub fn write(
   revised: Revision,
+  pieces: [Bool],
   labels: [Text],
   answered: Answers,
   list: WordList,
@@ -163,5 +173,7 @@ pub fn write(
     sheet.add("# Line {warning.line}: {warning.oddity.message}.\n")
   }
 
-  sheet + questions(revised, labels, list) + answers_so_far(revised, labels, answered, list)
+  sheet
+    + questions(revised, pieces, labels, list)
+    + answers_so_far(revised, pieces, labels, answered, list)
 }

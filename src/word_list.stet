@@ -165,20 +165,26 @@ pub fn WordList.bare_words_with(self, outline: Str) -> [Text] { @by_outline.get(
 // Returns the approved words that differ from this one only in the length of their vowels.
 pub fn WordList.listed_as(self, bare: Str) -> [Entry] { @entries.get(bare) else [] }
 
-// Returns all that a word of the text may be, whatever the lengths of its vowels.
-pub fn WordList.entries_for(self, bare: Str) -> [Entry] { @divided.get(bare) else @listed_as(bare) }
+// Returns all that a word of the text may be, whatever the lengths of its vowels. A piece of a word
+// that was split in some other way isn't a divided word, even if it has hyphens.
+pub fn WordList.entries_for(self, bare: Str, is_piece: Bool = false) -> [Entry] {
+  if not is_piece and @divided.get(bare) is some(found) { found } else { @listed_as(bare) }
+}
 
 pub spec fn WordList.has(self, reading: Reading) -> Bool { has_reading(@entries, reading) }
 
 // The reading is approved, and the word may have it, given the marks that it has already.
 pub spec fn WordList.offers(self, word: Word, reading: Reading) -> Bool {
-  any entry in @entries_for(word.bare) { entry.reading == reading and entry.fits(word) }
+  any entry in @entries_for(word.bare) {
+    entry.reading == reading and not entry.is_compound and entry.fits(word)
+  }
 }
 
 pub fn WordList.can_read(self, word: Word, reading: Reading) -> Bool {
   claim result == @offers(word, reading)
 
-  @entries_for(word.bare).any(entry => entry.reading == reading and entry.can_be(word))
+  @entries_for(word.bare)
+    .any(entry => entry.reading == reading and not entry.is_compound and entry.can_be(word))
 }
 
 pub fn WordList.approves(self, reading: Reading) -> Bool {

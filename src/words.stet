@@ -306,10 +306,19 @@ pub spec fn Reading.looks_like(self, other: Reading, style: Style) -> Bool {
   }
 }
 
+pub spec fn Reading.is_spelled_like(self, other: Reading, style: Style) -> Bool {
+  @bare == other.bare and @runs.size == other.runs.size and every at, lengths in @runs {
+    vowels.spelling(lengths, style) == vowels.spelling(other.runs[at], style)
+  }
+}
+
 pub proof fn what_a_spelling_means(word: Word, reading: Reading, style: Style) {
   require word.shows(reading, style)
   claim word.means(reading)
   claim every other: Reading { word.means(other) == reading.looks_like(other, style) }
+  claim every other: Reading {
+    word.shows(other, style) == reading.is_spelled_like(other, style)
+  }
 
   prove every lengths in reading.runs {
     vowels.means(vowels.spelling(lengths, style), lengths)
