@@ -1,5 +1,5 @@
 // Looks up a word that has hyphens in it, as in Kawa-natanga.
-import ./entries { Entry }
+import ./entries { Entry, Kind }
 import ./layouts { Layouts, Optional, Part, lay_out, parts_of }
 import ./word_list { WordList }
 import ./words { Reading, Word }
@@ -8,11 +8,12 @@ const max_compound_hyphens = 5
 
 // Returns the listed words that the parts spell, laid out for the bare word.
 fn listed_words(bare: Str, parts: [Part], optional: Optional, list: WordList) -> List<Entry> {
+  kind = if optional is :breaks { Kind.whole } else { Kind.hyphenated }
   var found = List<Entry>()
   for listed in list.bare_words_with(words.outline_of(bare)) {
     for entry in list.listed_as(listed) {
       layouts = lay_out(entry.reading, bare, parts, optional) else continue
-      found.push(Entry { ..entry, layouts })
+      found.push(Entry { ..entry, layouts, kind })
     }
   }
 
@@ -29,7 +30,7 @@ fn hyphenated(first: Entry, second: Entry) -> Entry {
     spelling: "{first.spelling}-{second.spelling}",
     meanings: first.meanings + second.meanings,
     layouts: Layouts { usable: [] },
-    is_compound: true,
+    kind: :compound,
   }
 }
 

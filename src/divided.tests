@@ -255,3 +255,22 @@ test "the labels on a sheet that was saved for these words still lead to them" {
       0,
     )
 }
+
+fn headings(outcome: Outcome) -> List<Text> {
+  outcome.sheet.lines().filter_map(line => line.strip_prefix("== ")).map(line => "{line}")
+}
+
+test "a broken word shares its group with the whole word, so one answer for all settles both" {
+  text = "ta-\nngata, tangata, tanga\u{ad}ta, ta-ngata"
+  first = run(text)
+  expect headings(first) == ["ta-ngata (1 place)", "ta- ngata (3 places)"]
+  expect summary(run(text, first.sheet.replace("\nall:", "\nall: tāngata")))
+    == ("tā-\nngata, tāngata, tānga\u{ad}ta, ta-ngata", 3, 1)
+}
+
+test "but only if their question and their choices are the same" {
+  expect headings(run("kōrerō, kō-\nrerō")) == ["kōrerō (2 places)"]
+  expect headings(run("mataa, mata-\na")) == ["mataa (1 place)", "mata- a (1 place)"]
+  expect headings(run("keke, ke-\nkee", more: "kekē")) == ["keke (1 place)", "ke- kee (1 place)"]
+  expect headings(run("tangata, nga ta-\nngata keke")).size == 3
+}

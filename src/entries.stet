@@ -3,12 +3,18 @@ import ./layouts { Layouts }
 import ./vowels { Style }
 import ./words { Reading, Word }
 
+// How a word of the text comes to be an entry.
+pub type Kind =
+  | whole       // It's printed as it's listed, but for any breaks.
+  | hyphenated  // It has other hyphens that the list leaves out.
+  | compound    // It's several listed words, with hyphens between them.
+
 pub data Entry {
   reading: Reading,
   spelling: Text,
   meanings: List<Text> = [],
-  layouts: Layouts,           // For a word that's printed as it's listed, this is just the reading.
-  is_compound: Bool = false,  // It's several listed words, with hyphens between them.
+  layouts: Layouts,  // For a word that's printed as it's listed, this is just the reading.
+  kind: Kind = :whole,
 }
 
 pub spec fn has_no_repeats(entries: [Entry]) -> Bool {
@@ -49,7 +55,7 @@ pub fn Entry.is_spelled_by(self, word: Word, style: Style) -> Bool {
 
 // It's a compound that would be spelled just as this layout is.
 pub spec fn Entry.spells_out(self, layout: Reading, style: Style) -> Bool {
-  @is_compound and any other in @layouts.usable { layout.is_spelled_like(other, style) }
+  @kind is :compound and any other in @layouts.usable { layout.is_spelled_like(other, style) }
 }
 
 pub spec fn Entry.layout_in(self, word: Word, style: Style) -> Reading? {

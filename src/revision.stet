@@ -26,8 +26,8 @@ pub spec fn is_ambiguous(word: Word, list: WordList) -> Bool {
   any first in list.entries_for(word.bare) {
     any second in list.entries_for(word.bare) {
       first.reading != second.reading
-        and not first.is_compound
-        and not second.is_compound
+        and first.kind is not :compound
+        and second.kind is not :compound
         and first.fits(word)
         and second.fits(word)
         and every layout in first.layouts.usable { not second.layouts.usable.has(layout) }
@@ -49,7 +49,7 @@ pub spec fn is_clear_entry(
   entry: Entry,
   layout: Reading,
 ) -> Bool {
-  not entry.is_compound
+  entry.kind is not :compound
     and entry.layout_in(word, style) == layout
     and (every other in known.phrase_readings { other == entry.reading })
     and ((known.is_in_undisputed_phrase and known.phrase_readings.size > 0)
@@ -184,7 +184,7 @@ fn judge(word: Word, known: Evidence, list: WordList, style: Style) -> Verdict {
   // might no longer fit the loser, and a second run could then settle words that the first didn't.
   if known.phrase_readings.size > 1 { return :ask(:phrases_disagree) }
   entry = alike.first_where(each => {
-    not each.is_compound
+    each.kind is not :compound
       and known.phrase_readings.all(reading => reading == each.reading)
       and each.can_be(word)
   }) else return :ask(doubt_among(alike, word, style))
@@ -197,7 +197,7 @@ fn judge(word: Word, known: Evidence, list: WordList, style: Style) -> Verdict {
   var has_rival = false, is_blurred = false
   for other in alike {
     if other.reading == entry.reading { continue }
-    if other.is_compound and other.is_spelled_by(later, style) { continue }
+    if other.kind is :compound and other.is_spelled_by(later, style) { continue }
     if other.can_be(word) {
       if other.layout_for(word, style) != layout { has_rival = true }
     } else if other.can_be(later) {
@@ -219,7 +219,7 @@ fn judge(word: Word, known: Evidence, list: WordList, style: Style) -> Verdict {
 fn doubt_among(alike: [Entry], word: Word, style: Style) -> Doubt {
   if alike.any(each => each.can_be(word) and each.layout_for(word, style) is none) {
     :cut_vowel
-  } else if alike.any(each => each.is_compound and each.can_be(word)) {
+  } else if alike.any(each => each.kind is :compound and each.can_be(word)) {
     :compound
   } else {
     :several_readings

@@ -5,7 +5,7 @@ import ./passages
 import ./quotations { Warning }
 import ./revision { Doubt, Revision }
 import ./word_list { WordList }
-import ./words { Reading }
+import ./words { Reading, Word }
 
 const instructions = """
   # After "answer", write one of the choices, or "keep" to leave the word as it's written. An answer
@@ -15,6 +15,17 @@ const instructions = """
 
 // Words are grouped if they raise the same question and allow the same answers.
 data Question { doubt: Doubt, bare: Text, choices: List<Reading> }
+
+// A word that's only broken raises the question that it would if it were printed whole.
+fn Question.new(doubt: Doubt, word: Word, choices: [Entry]) -> Question {
+  bare = if choices.first() is some(entry) and entry.kind is :whole {
+    entry.reading.bare
+  } else {
+    word.bare
+  }
+
+  Question { doubt, bare, choices: choices.map(choice => choice.reading) }
+}
 
 // Returns the entries that a speaker may choose for the word at `at`. Unless that takes overruling
 // the writer, a question offers only those that fit.
@@ -36,9 +47,9 @@ fn group_questions(revised: Revision, pieces: [Bool], list: WordList) -> Map<Que
   var groups = Map<Question, List<Size>>()
   for at, verdict in revised.verdicts {
     :ask(doubt) = verdict else continue
-    word = revised.document.tokens[at].word
-    choices = choices_at(revised, pieces, list, at).map(entry => entry.reading)
-    groups.get_or_insert(Question { doubt, bare: word.bare, choices }, []).push(at)
+    question =
+      Question(doubt, revised.document.tokens[at].word, choices_at(revised, pieces, list, at))
+    groups.get_or_insert(question, []).push(at)
   }
 
   groups
@@ -81,7 +92,7 @@ fn group_heading(question: Question, places: [Size], revised: Revision, choices:
   word = passages.on_one_line(revised.document.tokens[places[0]].word.written)
   var text = "\n== {word} ({places.size.with_noun("place", "places")})\n"
   text.add("# {question.doubt.message}\n")
-  if question.doubt is not :compound and choices.any(entry => entry.is_compound) {
+  if question.doubt is not :compound and choices.any(entry => entry.kind is :compound) {
     text.add("# {Doubt.compound.message}\n")
   }
 

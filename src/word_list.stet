@@ -176,7 +176,7 @@ pub spec fn WordList.has(self, reading: Reading) -> Bool { has_reading(@entries,
 // The reading is approved, and the word may have it, given the marks that it has already.
 pub spec fn WordList.offers(self, word: Word, reading: Reading) -> Bool {
   any entry in @entries_for(word.bare) {
-    entry.reading == reading and not entry.is_compound and entry.fits(word)
+    entry.reading == reading and entry.kind is not :compound and entry.fits(word)
   }
 }
 
@@ -184,7 +184,7 @@ pub fn WordList.can_read(self, word: Word, reading: Reading) -> Bool {
   claim result == @offers(word, reading)
 
   @entries_for(word.bare)
-    .any(entry => entry.reading == reading and not entry.is_compound and entry.can_be(word))
+    .any(entry => entry.reading == reading and entry.kind is not :compound and entry.can_be(word))
 }
 
 pub fn WordList.approves(self, reading: Reading) -> Bool {
