@@ -239,7 +239,7 @@ fn without_lengths(text: Str) -> Text {
   Text.from_chars(kept)
 }
 
-const untidy_words = "nga Nga NGAA nga\u{304} keke Keke kekee KËKË reka rëka mata Mataa matā te Te ka re á II ii Rêka Re¨ka"
+const untidy_words = "nga Nga NGAA nga\u{304} keke Keke kekee KËKË reka rëka mata Mataa matā te Te ka re á II ii Rêka Re¨ka ke-ke ke\u{ad}kë mata-a MA-TA nga-a re-ka-nga"
 
 const untidy_gaps = " | | | | | ||, |.|-|-\n|\u{ad}|\r|\r\n|\n\n|[|]|1|'|’| ‘|\"| “|” |\u{304}|\u{feff}|\u{2028}|\nanswer x: |\nall: |\n== | »|« | ›|’1|‘1|\"1|- |(|¬\n"
 
