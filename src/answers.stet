@@ -8,8 +8,12 @@ import ./words { Reading, Word }
 
 pub const title = "# Macron review"
 
-// The layout is the chosen reading itself, unless the word is divided.
-pub type Choice = keep | reading(chosen: Reading, layout: Reading)
+// The layout is the reading itself, unless the word is divided.
+pub data Chosen { reading: Reading, layout: Reading }
+
+// Every word's evidence has room for one of these, so it's kept small.
+pub type Choice = keep | reading(Frozen<Chosen>)
+
 pub data Answer { written: Text, choice: Choice }
 
 // By the position of the word in the text.
@@ -84,7 +88,7 @@ pub spec fn are_read_from(answered: Answers, lines: [Line], labels: [Text]) -> B
 
 pub spec fn is_approved(written: Str, choice: Choice, list: WordList) -> Bool {
   if written.equals_no_case_ascii("keep") { return choice is :keep }
-  choice is :reading(reading, _) and list.has(reading)
+  choice is :reading(chosen) and list.has(chosen.reading)
 }
 
 fn begins_with_question(lines: [Line]) -> Bool {
@@ -168,15 +172,18 @@ fn replies_in(lines: [Line], edit mistakes: List<Mistake>) -> List<Reply> {
 // choices are printed.
 fn choice_for(written: Str, word: Word, is_piece: Bool, list: WordList) -> Choice? {
   claim if result is some(choice) { is_approved(written, choice, list) }
-  claim if result is some(:reading(_, layout)) { layout.bare == word.bare }
+  claim if result is some(:reading(chosen)) { chosen.layout.bare == word.bare }
 
   if written.equals_no_case_ascii("keep") { return :keep }
   for style in [list.style, Style.macron, Style.double] {
     reading = Reading.shown_by(written, style) else continue
-    if reading.bare == word.bare and list.approves(reading) { return :reading(reading, reading) }
+    if reading.bare == word.bare and list.approves(reading) {
+      return :reading(Frozen.of(Chosen { reading, layout: reading }))
+    }
+
     alike = list.entries_for(word.bare, is_piece)
     entry = alike.first_where(each => each.reading == reading) else continue
-    return :reading(reading, try entry.layout_if_chosen(word))
+    return :reading(Frozen.of(Chosen { reading, layout: try entry.layout_if_chosen(word) }))
   }
 
   none

@@ -25,7 +25,7 @@ pub spec fn Evidence.suits(self, word: Word, list: WordList) -> Bool {
 // A speaker's answer counts in place of the word's own marks.
 pub spec fn allows(word: Word, answer: Choice?, list: WordList, reading: Reading) -> Bool {
   if answer is some(choice) {
-    choice is :reading(chosen, _) and chosen == reading
+    choice is :reading(chosen) and chosen.reading == reading
   } else {
     list.offers(word, reading)
   }
@@ -118,7 +118,7 @@ fn is_written_at(
   for at, part in phrase.words {
     token = tokens[start + at]
     is_allowed = if answered.get(start + at) is some(answer) {
-      answer.choice is :reading(chosen, _) and chosen == part.reading
+      answer.choice is :reading(chosen) and chosen.reading == part.reading
     } else {
       list.can_read(token.word, part.reading)
     }

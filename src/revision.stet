@@ -96,7 +96,7 @@ pub spec fn is_settled_as(
 ) -> Bool {
   if known.is_protected { return false }
   if known.answer is some(choice) {
-    choice is :reading(_, layout) and layout == reading
+    choice is :reading(chosen) and chosen.layout == reading
   } else {
     is_clear(word, known, list, style, reading)
   }
@@ -148,7 +148,7 @@ fn judge(word: Word, known: Evidence, list: WordList, style: Style) -> Verdict {
   // A reading comes from the speaker if there's an answer, and otherwise from a phrase or the list.
   claim if result is :spell_as(reading) {
     if known.answer is some(choice) {
-      choice is :reading(_, layout) and layout == reading
+      choice is :reading(chosen) and chosen.layout == reading
     } else {
       word.means(reading) and any entry in list.entries_for(word.bare) {
         entry.layouts.usable.has(reading)
@@ -158,15 +158,15 @@ fn judge(word: Word, known: Evidence, list: WordList, style: Style) -> Verdict {
   }
 
   // A speaker's answer is followed.
-  claim if not known.is_protected and known.answer is some(:reading(_, layout)) {
-    result == :spell_as(layout)
+  claim if not known.is_protected and known.answer is some(:reading(chosen)) {
+    result == :spell_as(chosen.layout)
   }
 
   if known.is_protected { return :leave }
   if known.answer is some(choice) {
     return match choice {
       :keep => :leave
-      :reading(_, layout) => :spell_as(layout)
+      :reading(chosen) => :spell_as(chosen.layout)
     }
   }
 
