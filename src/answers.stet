@@ -88,7 +88,11 @@ pub spec fn are_read_from(answered: Answers, lines: [Line], labels: [Text]) -> B
 
 pub spec fn is_approved(written: Str, choice: Choice, list: WordList) -> Bool {
   if written.equals_no_case_ascii("keep") { return choice is :keep }
-  choice is :reading(chosen) and list.has(chosen.reading)
+  :reading(chosen) = choice else return false
+  (list.has(chosen.reading) and chosen.layout == chosen.reading)
+    or any entry in list.entries_for(chosen.layout.bare) {
+      entry.reading == chosen.reading and entry.layouts.usable.has(chosen.layout)
+    }
 }
 
 fn begins_with_question(lines: [Line]) -> Bool {

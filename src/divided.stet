@@ -1,17 +1,37 @@
 // Looks up a word that has hyphens in it, as in Kawa-natanga.
-import ./entries { Entry, Kind }
+import ./entries { Entry, Kind, has_no_repeats }
 import ./layouts { Layouts, Optional, Part, lay_out, parts_of }
 import ./word_list { WordList }
-import ./words { Reading, Word }
+import ./words { Reading, Word, outline_of }
 
 const max_compound_hyphens = 5
 
+// It's a compound or one listed word with these letters, and no vowel is changed by its layouts.
+pub spec fn is_sound(entry: Entry, bare: Str, list: WordList) -> Bool {
+  entry.layouts.are_of(entry.reading, bare)
+    and (entry.kind is :compound
+      or (list.has(entry.reading) and outline_of(entry.reading.bare) == outline_of(bare)))
+}
+
 // Returns the listed words that the parts spell, laid out for the bare word.
 fn listed_words(bare: Str, parts: [Part], optional: Optional, list: WordList) -> List<Entry> {
+  claim has_no_repeats(result) and every entry in result { is_sound(entry, bare, list) }
+
   kind = if optional is :breaks { Kind.whole } else { Kind.hyphenated }
   var found = List<Entry>()
-  for listed in list.bare_words_with(words.outline_of(bare)) {
-    for entry in list.listed_as(listed) {
+  candidates = list.bare_words_with(outline_of(bare))
+  for at, listed in candidates {
+    invariant has_no_repeats(found) and every entry in found { is_sound(entry, bare, list) }
+    invariant every entry in found { candidates[..at].has(entry.reading.bare) }
+
+    alike = list.listed_as(listed)
+    for index, entry in alike {
+      invariant has_no_repeats(found) and every each in found { is_sound(each, bare, list) }
+      invariant every each in found {
+        candidates[..at].has(each.reading.bare)
+          or any done in 0..index { alike[done].reading == each.reading }
+      }
+
       layouts = lay_out(entry.reading, bare, parts, optional) else continue
       found.push(Entry { ..entry, layouts, kind })
     }
@@ -30,7 +50,6 @@ fn hyphenated(first: Entry, second: Entry) -> Entry {
     spelling: "{first.spelling}-{second.spelling}",
     meanings: first.meanings + second.meanings,
     layouts: Layouts { usable: [] },
-    kind: :compound,
   }
 }
 
@@ -51,15 +70,18 @@ fn sequences(parts: [Part], list: WordList) -> List<Entry> {
   found
 }
 
-// Returns nothing if the word is to be looked up as it's printed.
+// Whoever pasted a soft hyphen into the list didn't mean it to hide the word's other readings.
+pub fn is_taken_as_printed(bare: Str, list: WordList) -> Bool {
+  not bare.contains("\u{ad}") and (not bare.contains("-") or not list.listed_as(bare).is_empty())
+}
+
+// Returns what a word may be that isn't taken as it's printed.
 pub fn find(word: Word, list: WordList) -> List<Entry> {
-  // Whoever pasted a soft hyphen into the list didn't mean it to hide the word's other readings.
-  is_listed = not list.listed_as(word.bare).is_empty()
-  if is_listed and not word.bare.contains("\u{ad}") { return [] }
+  claim has_no_repeats(result) and every entry in result { is_sound(entry, word.bare, list) }
 
   parts = parts_of(word)
   broken = listed_words(word.bare, parts, :breaks, list)
-  if is_listed or not broken.is_empty() { return broken }
+  if not broken.is_empty() or not list.listed_as(word.bare).is_empty() { return broken }
 
   var found = listed_words(word.bare, parts, :any_hyphen, list)
   if parts.size - 1 > max_compound_hyphens { return found }
@@ -70,7 +92,7 @@ pub fn find(word: Word, list: WordList) -> List<Entry> {
     if not seen.add(entry.reading) { continue }
     layouts = lay_out(entry.reading, word.bare, parts, :any_hyphen)
       else panic("a compound is made of the word's own parts")
-    found.push(Entry { ..entry, layouts })
+    found.push(Entry { ..entry, layouts, kind: :compound })
   }
 
   found

@@ -17,6 +17,14 @@ pub data Entry {
   kind: Kind = :whole,
 }
 
+// It's the list's own entry, for a word that's printed just so.
+pub spec fn Entry.is_listed_under(self, bare: [u8]) -> Bool {
+  @reading.bare == bare
+    and @kind is :whole
+    and @layouts.usable == [@reading]
+    and @layouts.cut.size == 0
+}
+
 pub spec fn has_no_repeats(entries: [Entry]) -> Bool {
   every at, entry in entries {
     every earlier in 0..at { entries[earlier].reading != entry.reading }
@@ -59,6 +67,16 @@ pub spec fn Entry.spells_out(self, layout: Reading, style: Style) -> Bool {
 }
 
 pub spec fn Entry.layout_in(self, word: Word, style: Style) -> Reading? {
+  claim if result is some(found) { @layouts.usable.has(found) and word.means(found) } by {
+    prove every layout in @layouts.usable {
+      if word.shows(layout, style) { word.means(layout) }
+    } by {
+      words.what_a_spelling_means(word, layout, style)
+    }
+  }
+
+  claim if @is_shown_by(word, style) { result is some(found) and word.shows(found, style) }
+
   @layouts.usable.first_where(layout => word.shows(layout, style))
     else @layouts.usable.first_where(layout => word.means(layout))
 }
@@ -79,4 +97,28 @@ pub fn Entry.layout_if_chosen(self, word: Word) -> read Reading? {
 
   @layouts.usable.first_where(layout => word.can_mean(layout))
     else if @is_cut_by(word) { none } else { @layouts.usable.first() }
+}
+
+pub proof fn alike_words_fit_the_same(word: Word, other: Word, entry: Entry, style: Style) {
+  require word.reads_like(other)
+  claim entry.fits(word) == entry.fits(other)
+  claim entry.is_shown_by(word, style) == entry.is_shown_by(other, style)
+  claim entry.layout_in(word, style) == entry.layout_in(other, style)
+
+  words.alike_words_mean_the_same(word, other, style)
+}
+
+pub proof fn what_fits_a_spelling(word: Word, layout: Reading, entry: Entry, style: Style) {
+  require word.shows(layout, style)
+  claim entry.fits(word) == entry.fits_spelling(layout, style)
+  claim if entry.layouts.usable.has(layout) or entry.spells_out(layout, style) {
+    entry.is_shown_by(word, style) and entry.fits(word)
+  }
+
+  words.what_a_spelling_means(word, layout, style)
+  prove every other in entry.layouts.usable {
+    if word.shows(other, style) { word.means(other) }
+  } by {
+    words.what_a_spelling_means(word, other, style)
+  }
 }

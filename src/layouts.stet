@@ -3,7 +3,7 @@
 // one reading's vowels in the runs of such a word.
 import ./document { is_hyphen }
 import ./vowels { Length }
-import ./words { Reading, Word }
+import ./words { Reading, Word, in_order }
 
 // What a word has between two hyphens, or between a hyphen and its start or end.
 pub data Part {
@@ -43,8 +43,14 @@ pub fn parts_of(word: Word) -> List<Part> {
 // If it cuts a long vowel, it has a short one for each half, since those are written alike.
 data Draft { runs: List<List<Length>>, cuts_vowel: Bool = false }
 
+spec fn Draft.keeps(self, runs: [List<Length>]) -> Bool {
+  @cuts_vowel or in_order(@runs) == in_order(runs)
+}
+
 // Returns each way to put a hyphen inside the run at `at`.
 fn Draft.parted_at(self, at: Int) -> List<Draft> {
+  claim every draft in result { draft.keeps(@runs) and (draft.cuts_vowel or not @cuts_vowel) }
+
   var drafts = List<Draft>()
   lengths = @runs.get(at) else return drafts
   (earlier, later) = (@runs[..at], @runs[at + 1..])
@@ -70,12 +76,26 @@ pub type Optional = breaks | any_hyphen
 // draft, since that doesn't depend on how many vowels a run has.
 data Attempt { size: Size, draft: Draft? }
 
+spec fn all_keep(attempts: Set<Attempt>, reading: Reading) -> Bool {
+  every attempt in attempts {
+    if attempt.draft is some(draft) { draft.keeps(reading.runs) }
+  }
+}
+
 // Returns none unless the parts spell the reading's bare word.
 fn drafts_for(parts: [Part], reading: Reading, optional: Optional) -> List<Draft>? {
+  claim if result is some(drafts) {
+    every draft in drafts { draft.keeps(reading.runs) }
+  }
+
   var attempts = Set.of([Attempt { size: 0, draft: Draft { runs: reading.runs } }]), runs_done = 0
   for at, part in parts {
+    invariant all_keep(attempts, reading)
+
     var next = Set<Attempt>()
     for attempt in attempts {
+      invariant all_keep(next, reading)
+
       rest = reading.bare.bytes[attempt.size..]
       with_hyphen: Text = if at == 0 { part.bare } else { "-{part.bare}" }
       if rest.starts_with(with_hyphen) {
@@ -89,7 +109,11 @@ fn drafts_for(parts: [Part], reading: Reading, optional: Optional) -> List<Draft
       size = attempt.size + closed_up.size
       next.add(Attempt { size, draft: if part.shares_run { none } else { attempt.draft } })
       if part.shares_run and attempt.draft is some(whole) {
-        for draft in whole.parted_at(runs_done - 1) { next.add(Attempt { size, draft }) }
+        for draft in whole.parted_at(runs_done - 1) {
+          invariant all_keep(next, reading)
+
+          next.add(Attempt { size, draft })
+        }
       }
     }
 
@@ -106,9 +130,18 @@ pub data Layouts {
   cut: List<Reading> = [],  // These have a long vowel on both sides of a hyphen.
 }
 
+// Each usable one is of this bare word, and has just the reading's vowels, in order.
+pub spec fn Layouts.are_of(self, reading: Reading, bare: [u8]) -> Bool {
+  every layout in @usable {
+    layout.bare == bare and in_order(layout.runs) == in_order(reading.runs)
+  }
+}
+
 // `parts` are those of the bare word. Returns none unless that's the reading's word, whatever the
 // lengths of its vowels.
 pub fn lay_out(reading: Reading, bare: Str, parts: [Part], optional: Optional) -> Layouts? {
+  claim if result is some(found) { found.are_of(reading, bare) }
+
   var layouts = Layouts { usable: [] }
   for draft in try drafts_for(parts, reading, optional) {
     layout = Reading(bare, draft.runs)

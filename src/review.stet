@@ -48,12 +48,22 @@ spec fn Workings.keep(self, at: Int) -> Bool {
   @revised.document.tokens.get(at)?.word.written == @original.tokens.get(at)?.word.written
 }
 
+// The word shows what a speaker chose. Or else it shows the vowels of a single listed word, and
+// the writer's marks allow them.
 spec fn Workings.show_approved(self, at: Int, word: Word, list: WordList, style: Style) -> Bool {
   token = @revised.document.tokens.get(at) else return false
-  any reading: Reading {
-    list.has(reading)
-      and token.word.shows(reading, style)
-      and evidence.allows(word, @answered.get(at)?.choice, list, reading)
+  if @answered.get(at) is some(answer) {
+    return answers.is_approved(answer.written, answer.choice, @list)
+      and answer.choice is :reading(chosen)
+      and token.word.shows(chosen.layout, style)
+  }
+
+  any entry in @list.entries_for(word.bare, @pieces.get(at) == true) {
+    list.has(entry.reading) and any layout in entry.layouts.usable {
+      words.in_order(layout.runs) == words.in_order(entry.reading.runs)
+        and word.means(layout)
+        and token.word.shows(layout, style)
+    }
   }
 }
 
@@ -107,11 +117,14 @@ pub fn review(text: Str, last_sheet: Str, list: WordList, style: Style) -> Outco
     run.original.spells(text) and run.revised.document.spells(result.text)
   }
 
+  // The list in them is the one that's given, with the text's divided words looked up.
+  claim if succeeds { run.list.adds_only_divided_words_to(list) }
+
   // **A word with several approved readings changes only when a speaker, or a phrase that nothing
   // disputes, settles it.**
   claim if succeeds {
     every at, token in run.original.tokens {
-      if revision.is_ambiguous(token.word, list) { run.keep(at) or run.settle(at, list) }
+      if revision.is_ambiguous(token.word, run.list) { run.keep(at) or run.settle(at, run.list) }
     }
   }
 
@@ -141,7 +154,7 @@ pub fn review(text: Str, last_sheet: Str, list: WordList, style: Style) -> Outco
   }
 
   // **Only the marking of long vowels changes,** and only to an approved reading. Unless a speaker
-  // chose it, the writer's own marks allow it.
+  // chose it, **it's a single listed word,** and the writer's own marks allow it.
   claim if succeeds { run.change_only_lengths() }
   claim if succeeds {
     every at, token in run.original.tokens {
@@ -150,10 +163,10 @@ pub fn review(text: Str, last_sheet: Str, list: WordList, style: Style) -> Outco
   }
 
   // **Every clear case is converted, and every uncertain word is on the sheet.**
-  claim if succeeds { run.follow_evidence(list, style) }
+  claim if succeeds { run.follow_evidence(run.list, style) }
   claim if succeeds {
     every at, token in run.original.tokens {
-      if stands_apart(run.original, at) { run.convert(at, token.word, list, style) }
+      if stands_apart(run.original, at) { run.convert(at, token.word, run.list, style) }
     }
   }
 

@@ -39,30 +39,30 @@ spec fn is_unsettled(known: Evidence) -> Bool {
   known.answer is none and (known.phrase_readings.size != 1 or not known.is_in_undisputed_phrase)
 }
 
-// The word's phrases agree on this entry, and either one of them is undisputed or it has no rival.
-// And once it's spelled that way, it can't be taken for anything that it couldn't have been before.
-pub spec fn is_clear_entry(
-  word: Word,
-  known: Evidence,
-  alike: [Entry],
-  style: Style,
-  entry: Entry,
-  layout: Reading,
-) -> Bool {
-  entry.kind is not :compound
-    and entry.layout_in(word, style) == layout
-    and (every other in known.phrase_readings { other == entry.reading })
-    and ((known.is_in_undisputed_phrase and known.phrase_readings.size > 0)
-      or every other in alike {
-        if other.fits(word) {
-          other.layout_in(word, style) == layout or other.spells_out(layout, style)
-        }
-      })
-    and every other in alike {
-      if other.fits_spelling(layout, style) { other.fits(word) or other.spells_out(layout, style) }
+// Whichever entry is meant, the word would be spelled as this layout.
+pub spec fn is_unrivaled(word: Word, alike: [Entry], style: Style, layout: Reading) -> Bool {
+  every other in alike {
+    if other.fits(word) {
+      other.layout_in(word, style) == layout or other.spells_out(layout, style)
     }
+  }
 }
 
+// Once it's spelled that way, it can't be taken for anything that it couldn't have been before.
+pub spec fn is_unblurred(word: Word, alike: [Entry], style: Style, layout: Reading) -> Bool {
+  every other in alike {
+    if other.fits_spelling(layout, style) { other.fits(word) or other.spells_out(layout, style) }
+  }
+}
+
+// It's a single listed word that fits, and the word's phrases agree on it.
+pub spec fn is_candidate(entry: Entry, word: Word, known: Evidence) -> Bool {
+  entry.kind is not :compound
+    and entry.fits(word)
+    and every other in known.phrase_readings { other == entry.reading }
+}
+
+// It's a candidate's layout, and either one of the word's phrases is undisputed or it has no rival.
 pub spec fn has_clear_reading(
   word: Word,
   known: Evidence,
@@ -71,7 +71,12 @@ pub spec fn has_clear_reading(
   reading: Reading,
 ) -> Bool {
   alike = list.entries_for(word.bare, known.is_piece)
-  any entry in alike { is_clear_entry(word, known, alike, style, entry, reading) }
+  (any entry in alike {
+    is_candidate(entry, word, known) and entry.layout_in(word, style) == reading
+  })
+    and ((known.is_in_undisputed_phrase and known.phrase_readings.size > 0)
+      or is_unrivaled(word, alike, style, reading))
+    and is_unblurred(word, alike, style, reading)
 }
 
 // Neither a piece of a word nor a Roman numeral is respelled without a speaker.
@@ -132,6 +137,29 @@ pub spec fn is_revised_to(
     })
 }
 
+pub proof fn any_candidate_will_do(
+  word: Word,
+  known: Evidence,
+  list: WordList,
+  style: Style,
+  entry: Entry,
+) {
+  require list.entries_for(word.bare, known.is_piece).has(entry), is_candidate(entry, word, known)
+  claim every layout: Reading {
+    if has_clear_reading(word, known, list, style, layout) {
+      entry.layout_in(word, style) == layout
+    }
+  } by {
+    if known.phrase_readings.size > 0 {
+      prove every other in list.entries_for(word.bare, known.is_piece) {
+        if is_candidate(other, word, known) {
+          other.reading == known.phrase_readings[0] and other == entry
+        }
+      }
+    }
+  }
+}
+
 fn judge(word: Word, known: Evidence, list: WordList, style: Style) -> Verdict {
   proved require known.suits(word, list)
   claim if result is :spell_as(reading) { is_settled_as(word, known, list, style, reading) }
@@ -150,9 +178,8 @@ fn judge(word: Word, known: Evidence, list: WordList, style: Style) -> Verdict {
     if known.answer is some(choice) {
       choice is :reading(chosen) and chosen.layout == reading
     } else {
-      word.means(reading) and any entry in list.entries_for(word.bare) {
-        entry.layouts.usable.has(reading)
-          and (known.phrase_readings == [entry.reading] or list.has(entry.reading))
+      word.means(reading) and any entry in list.entries_for(word.bare, known.is_piece) {
+        entry.layouts.usable.has(reading) and list.has(entry.reading)
       }
     }
   }
@@ -189,22 +216,9 @@ fn judge(word: Word, known: Evidence, list: WordList, style: Style) -> Verdict {
       and each.can_be(word)
   }) else return :ask(doubt_among(alike, word, style))
 
+  proof any_candidate_will_do(word, known, list, style, entry)
   layout = entry.layout_for(word, style) else return :ask(doubt_among(alike, word, style))
-  later = word.respelled(layout, style, false)
-  proof words.what_a_spelling_means(later, layout, style)
-
-  // whai-kōrero is spelled the same whether it's one word or two.
-  var has_rival = false, is_blurred = false
-  for other in alike {
-    if other.reading == entry.reading { continue }
-    if other.kind is :compound and other.is_spelled_by(later, style) { continue }
-    if other.can_be(word) {
-      if other.layout_for(word, style) != layout { has_rival = true }
-    } else if other.can_be(later) {
-      is_blurred = true
-    }
-  }
-
+  (has_rival, is_blurred) = compare_with_others(word, alike, style, layout)
   if has_rival and not known.is_in_undisputed_phrase {
     return :ask(doubt_among(alike, word, style))
   }
@@ -213,6 +227,34 @@ fn judge(word: Word, known: Evidence, list: WordList, style: Style) -> Verdict {
 
   // Doubling the vowel of matā would blur it with mata+a, and a later run would read it that way.
   if is_blurred { :ask(:look_alike) } else { :spell_as(layout) }
+}
+
+// Returns whether one entry's layout has a rival, and whether another entry would only come to fit
+// once the word was spelled as it.
+fn compare_with_others(word: Word, alike: [Entry], style: Style, layout: Reading) -> (Bool, Bool) {
+  proved require any entry in alike { entry.layout_in(word, style) == layout }
+  claim result.0 != is_unrivaled(word, alike, style, layout)
+  claim result.1 != is_unblurred(word, alike, style, layout)
+
+  if alike.size == 1 { return (false, false) }
+
+  later = word.respelled(layout, style, false)
+  proof words.what_a_spelling_means(later, layout, style)
+  var has_rival = false, is_blurred = false
+  for at, other in alike {
+    invariant has_rival != is_unrivaled(word, alike[..at], style, layout)
+    invariant is_blurred != is_unblurred(word, alike[..at], style, layout)
+
+    // whai-kōrero is spelled the same whether it's one word or two.
+    if other.kind is :compound and other.is_spelled_by(later, style) { continue }
+    if other.can_be(word) {
+      if other.layout_for(word, style) != layout { has_rival = true }
+    } else if other.can_be(later) {
+      is_blurred = true
+    }
+  }
+
+  (has_rival, is_blurred)
 }
 
 // Says why none of the entries that fit the word is clear.

@@ -1,17 +1,20 @@
 // Proves that a second run decides as the first did. That it reads back the same words, protection
 // and answers depends on Python, so `review` still tries a second run before anything is saved.
+import ./entries { alike_words_fit_the_same, what_fits_a_spelling }
 import ./evidence { Evidence, allows, occurs, occurs_undisputed, phrase_reads, phrase_settles }
 import ./phrases { Phrase }
 import ./pieces { are_pieces_of }
 import ./review { Workings }
-import ./revision { is_revised_to, is_settled_as, is_uncertain }
+import ./revision { is_clear, is_revised_to, is_settled_as, is_uncertain }
 import ./vowels { Style }
 import ./word_list { WordList }
 import ./words { Reading, Word }
 
-// The second run read the words that the first wrote, with the same protection and answers.
+// The second run read the words that the first wrote, with the same protection and answers, and
+// found the same entries for the divided ones.
 pub spec fn reads_back(second: Workings, first: Workings) -> Bool {
-  second.original.tokens.size == first.revised.document.tokens.size
+  identical(second.list, first.list)
+    and second.original.tokens.size == first.revised.document.tokens.size
     and every at, token in second.original.tokens {
       token.before == first.revised.document.tokens[at].before
         and token.word.reads_like(first.revised.document.tokens[at].word)
@@ -20,11 +23,11 @@ pub spec fn reads_back(second: Workings, first: Workings) -> Bool {
     }
 }
 
-pub proof fn changes_nothing(first: Workings, second: Workings, list: WordList, style: Style) {
+pub proof fn changes_nothing(first: Workings, second: Workings, style: Style) {
   // `review` claims these of every run.
   require first.change_only_lengths(),
-    first.follow_evidence(list, style),
-    second.follow_evidence(list, style)
+    first.follow_evidence(first.list, style),
+    second.follow_evidence(second.list, style)
   require reads_back(second, first)
 
   // **A second run changes no word,** and asks about the same ones.
@@ -37,14 +40,14 @@ pub proof fn changes_nothing(first: Workings, second: Workings, list: WordList, 
     second.revised.document.tokens[at].word == token.word
       and (second.revised.verdicts[at] is :ask(_)) == (first.revised.verdicts[at] is :ask(_))
   } by {
-    same_evidence(first, second, list, style, at)
+    same_evidence(first, second, first.list, style, at)
     word_stays(
       first.original.tokens[at].word,
       first.revised.document.tokens[at].word,
       token.word,
       first.known[at],
       second.known[at],
-      list,
+      first.list,
       style,
     )
   }
@@ -72,17 +75,46 @@ proof fn readings_narrow(
   reading: Reading,
 ) {
   require is_revised_to(word, known, list, style, revised), again.reads_like(revised)
-  require known.answer is none, list.has(reading)
-  claim if again.means(reading) { word.means(reading) }
-  claim if word.means(reading) and known.phrase_readings.has(reading) { again.means(reading) }
+  require known.answer is none
+  claim if list.offers(again, reading) { list.offers(word, reading) }
+  claim if list.offers(word, reading) and known.phrase_readings.has(reading) {
+    list.offers(again, reading)
+  }
 
   prove every settled: Reading {
     if is_settled_as(word, known, list, style, settled) {
-      (not again.means(reading) or word.means(reading))
-        and (not known.phrase_readings.has(reading) or again.means(reading))
+      (not list.offers(again, reading) or list.offers(word, reading))
+        and (not known.phrase_readings.has(reading) or list.offers(again, reading))
     }
   } by {
-    words.what_a_spelling_means(revised, settled, style)
+    prove again.shows(settled, style)
+    spelling_narrows(word, again, known, list, style, settled, reading)
+  }
+
+  prove every entry in list.entries_for(word.bare) { entry.fits(again) == entry.fits(revised) } by {
+    alike_words_fit_the_same(again, revised, entry, style)
+  }
+}
+
+proof fn spelling_narrows(
+  word: Word,
+  again: Word,
+  known: Evidence,
+  list: WordList,
+  style: Style,
+  settled: Reading,
+  reading: Reading,
+) {
+  require is_clear(word, known, list, style, settled), again.shows(settled, style)
+  claim if list.offers(again, reading) { list.offers(word, reading) }
+  claim if known.phrase_readings.has(reading) { list.offers(again, reading) }
+
+  prove again.bare == word.bare
+  prove every entry in list.entries_for(word.bare) {
+    entry.fits(again) == entry.fits_spelling(settled, style)
+      and (entry.fits(again) or not entry.layouts.usable.has(settled))
+  } by {
+    what_fits_a_spelling(again, settled, entry, style)
   }
 }
 
@@ -239,19 +271,81 @@ proof fn word_stays(
   words.alike_words_mean_the_same(again, revised, style)
   prove (known.phrase_readings.size > 0) == (later.phrase_readings.size > 0)
   if revised == word {
-    prove every reading: Reading {
-      revision.is_clear(again, later, list, style, reading)
-        == revision.is_clear(word, known, list, style, reading)
+    prove every entry in list.entries_for(word.bare, known.is_piece) {
+      entry.fits(again) == entry.fits(word)
+        and entry.is_shown_by(again, style) == entry.is_shown_by(word, style)
+        and entry.layout_in(again, style) == entry.layout_in(word, style)
+        and revision.is_candidate(entry, again, later) == revision.is_candidate(entry, word, known)
+    } by {
+      alike_words_fit_the_same(again, word, entry, style)
     }
-  } else {
+
+    prove every reading: Reading {
+      is_clear(again, later, list, style, reading) == is_clear(word, known, list, style, reading)
+    }
+  } else if known.answer is none {
     prove every settled: Reading {
-      if is_settled_as(word, known, list, style, settled) {
-        is_settled_as(again, later, list, style, settled) and every reading: Reading {
-          if is_settled_as(again, later, list, style, reading) { reading == settled }
-        }
+      if is_clear(word, known, list, style, settled) { is_done(again, later, list, style) }
+    } by {
+      prove is_settled_as(word, known, list, style, settled) and again.shows(settled, style)
+      clear_word_is_done(word, again, known, later, list, style, settled)
+    }
+  }
+}
+
+// It's neither respelled nor asked about.
+spec fn is_done(word: Word, known: Evidence, list: WordList, style: Style) -> Bool {
+  not is_uncertain(word, known, list, style) and every reading: Reading {
+    if is_clear(word, known, list, style, reading) { word.shows(reading, style) }
+  }
+}
+
+proof fn clear_word_is_done(
+  word: Word,
+  again: Word,
+  known: Evidence,
+  later: Evidence,
+  list: WordList,
+  style: Style,
+  settled: Reading,
+) {
+  require is_clear(word, known, list, style, settled),
+    again.shows(settled, style),
+    agree(known, later)
+  claim is_done(again, later, list, style)
+
+  alike = list.entries_for(word.bare)
+  prove again.bare == word.bare
+  prove every entry in alike {
+    entry.fits(again) == entry.fits_spelling(settled, style)
+      and if entry.layouts.usable.has(settled) or entry.spells_out(settled, style) {
+        entry.is_shown_by(again, style) and entry.fits(again)
+      } else {
+        true
+      }
+  } by {
+    what_fits_a_spelling(again, settled, entry, style)
+  }
+
+  if known.is_in_undisputed_phrase and known.phrase_readings.size > 0 {
+    // The same phrase settles it again.
+    prove later.phrase_readings.has(known.phrase_readings[0])
+    prove every entry in alike {
+      if revision.is_candidate(entry, word, known) and entry.layout_in(word, style) == settled {
+        is_done(again, later, list, style)
       }
     } by {
-      words.what_a_spelling_means(again, settled, style)
+      prove revision.is_candidate(entry, again, later) and entry.is_shown_by(again, style)
+      revision.any_candidate_will_do(again, later, list, style, entry)
+      if entry.layout_in(again, style) is some(shown) {
+        prove every other in alike { other.fits(again) == other.fits_spelling(shown, style) } by {
+          what_fits_a_spelling(again, shown, other, style)
+        }
+
+        prove is_clear(again, later, list, style, shown)
+      }
     }
+  } else {
+    prove revision.is_right(again, alike, style)
   }
 }

@@ -24,7 +24,23 @@ pub type WordList {
   pub readonly phrases: Phrases = Phrases.new(),
   pub readonly names: Names = Names.new(),
 }
-  claim every _, alike in @entries { has_no_repeats(alike) }
+  claim every bare, alike in @entries {
+    has_no_repeats(alike) and every entry in alike { entry.is_listed_under(bare) }
+  }
+
+  claim every bare, alike in @divided {
+    has_no_repeats(alike) and every entry in alike {
+      entry.layouts.are_of(entry.reading, bare)
+        and (entry.kind is :compound or has_reading(@entries, entry.reading))
+    }
+  }
+
+  claim every outline, bares in @by_outline {
+    every at, bare in bares {
+      words.outline_of(bare) == outline and not bares[..at].has(bare)
+    }
+  }
+
   // A phrase has only approved words.
   claim every phrase in @phrases.all {
     every part in phrase.words { has_reading(@entries, part.reading) }
@@ -148,13 +164,24 @@ fn WordList.add_spellings(edit self, name: Str) {
   }
 }
 
+// A word that has no hyphen, or is listed as it's printed, still has just its listed readings.
+pub spec fn WordList.adds_only_divided_words_to(self, list: WordList) -> Bool {
+  identical(self, WordList { ..list, divided: @divided }) and every bare, alike in @divided {
+    (bare.contains("\u{ad}") or (bare.contains("-") and list.listed_as(bare).is_empty()))
+      and every entry in alike { divided.is_sound(entry, bare, list) }
+  }
+}
+
 // Returns the list, with the text's divided words looked up once for all of their places.
 pub fn WordList.for_text(self, tokens: [Token]) -> WordList {
+  claim result.adds_only_divided_words_to(self)
+
   var found = Entries(), tried = Set<Text>()
   for token in tokens {
-    if not token.word.is_divided or not tried.add(token.word.bare) { continue }
+    bare = token.word.bare
+    if divided.is_taken_as_printed(bare, self) or not tried.add(bare) { continue }
     alike = divided.find(token.word, self)
-    if not alike.is_empty() { found[token.word.bare] = alike }
+    if not alike.is_empty() { found[bare] = alike }
   }
 
   WordList { ..self, divided: found }
@@ -168,6 +195,10 @@ pub fn WordList.listed_as(self, bare: Str) -> [Entry] { @entries.get(bare) else 
 // Returns all that a word of the text may be, whatever the lengths of its vowels. A piece of a word
 // that was split in some other way isn't a divided word, even if it has hyphens.
 pub fn WordList.entries_for(self, bare: Str, is_piece: Bool = false) -> [Entry] {
+  claim has_no_repeats(result) and every entry in result {
+    entry.layouts.are_of(entry.reading, bare) and (entry.kind is :compound or @has(entry.reading))
+  }
+
   if not is_piece and @divided.get(bare) is some(found) { found } else { @listed_as(bare) }
 }
 

@@ -122,7 +122,6 @@ pub type Word {
   pub readonly bare: Text,
   pub readonly outline: Text,
   pub readonly bare_chars: Frozen<List<BareChar>>,
-  pub readonly is_divided: Bool,  // It has hyphens in it.
   pub readonly starts_with_capital: Bool,
   pub readonly is_in_capitals: Bool,  // It has several letters, and none is in lower case.
   runs: List<Run>,
@@ -164,7 +163,6 @@ pub fn Word.new(written: Str) -> Word {
     written,
     bare,
     outline: outline_of(bare),
-    is_divided: bare_chars.any(each => is_hyphen(each.char)),
     bare_chars: Frozen.of(bare_chars),
     starts_with_capital: letters.first()?.is_capital else false,
     is_in_capitals: letters.size > 1 and not written.chars.any(c => unicode.is_lower(c)),
@@ -184,6 +182,8 @@ pub fn Reading.new(bare: Str, take runs: List<List<Length>>) -> Reading {
 
   Reading { bare, runs }
 }
+
+pub spec fn in_order(runs: [List<Length>]) -> [Length] { runs.flat_map(lengths => lengths) }
 
 pub spec fn are_distinct(readings: [Reading]) -> Bool {
   every at, reading in readings {

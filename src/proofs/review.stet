@@ -1,9 +1,9 @@
 part of review
 
 proof fn changes_have_grounds(run: Workings, list: WordList, style: Style) {
-  require run.follow_evidence(list, style)
+  require run.follow_evidence(run.list, style), run.list.adds_only_divided_words_to(list)
   require every _, answer in run.answered {
-    answers.is_approved(answer.written, answer.choice, list)
+    answers.is_approved(answer.written, answer.choice, run.list)
   }
 
   claim every at, token in run.original.tokens {
@@ -11,26 +11,26 @@ proof fn changes_have_grounds(run: Workings, list: WordList, style: Style) {
   }
 
   claim every at, token in run.original.tokens {
-    if revision.is_ambiguous(token.word, list) { run.keep(at) or run.settle(at, list) }
+    if revision.is_ambiguous(token.word, run.list) { run.keep(at) or run.settle(at, run.list) }
   }
 
   prove every at, token in run.original.tokens {
     every reading: Reading {
-      if revision.is_settled_as(token.word, run.known[at], list, style, reading) {
+      if revision.is_settled_as(token.word, run.known[at], run.list, style, reading) {
         run.show_approved(at, token.word, list, style)
-          and (run.settle(at, list) or not revision.is_ambiguous(token.word, list))
+          and (run.settle(at, run.list) or not revision.is_ambiguous(token.word, run.list))
       }
     }
   } by {
-    prove list.has(reading) and run.revised.document.tokens[at].word.shows(reading, style)
+    prove run.revised.document.tokens[at].word.shows(reading, style)
     if not run.answered.has(at) {
       if run.known[at].is_in_undisputed_phrase and run.known[at].phrase_readings.size > 0 {
         prove every other: Reading {
-          evidence.phrase_reads(list, run.original.tokens, run.pieces, run.answered, at, other)
-            == (other == reading)
+          evidence.phrase_reads(run.list, run.original.tokens, run.pieces, run.answered, at, other)
+            == (other == run.known[at].phrase_readings[0])
         }
       } else {
-        prove not revision.is_ambiguous(token.word, list)
+        prove not revision.is_ambiguous(token.word, run.list)
       }
     }
   }
