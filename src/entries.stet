@@ -107,18 +107,3 @@ pub proof fn alike_words_fit_the_same(word: Word, other: Word, entry: Entry, sty
 
   words.alike_words_mean_the_same(word, other, style)
 }
-
-pub proof fn what_fits_a_spelling(word: Word, layout: Reading, entry: Entry, style: Style) {
-  require word.shows(layout, style)
-  claim entry.fits(word) == entry.fits_spelling(layout, style)
-  claim if entry.layouts.usable.has(layout) or entry.spells_out(layout, style) {
-    entry.is_shown_by(word, style) and entry.fits(word)
-  }
-
-  words.what_a_spelling_means(word, layout, style)
-  prove every other in entry.layouts.usable {
-    if word.shows(other, style) { word.means(other) }
-  } by {
-    words.what_a_spelling_means(word, other, style)
-  }
-}

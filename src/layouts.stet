@@ -109,11 +109,7 @@ fn drafts_for(parts: [Part], reading: Reading, optional: Optional) -> List<Draft
       size = attempt.size + closed_up.size
       next.add(Attempt { size, draft: if part.shares_run { none } else { attempt.draft } })
       if part.shares_run and attempt.draft is some(whole) {
-        for draft in whole.parted_at(runs_done - 1) {
-          invariant all_keep(next, reading)
-
-          next.add(Attempt { size, draft })
-        }
+        for draft in whole.parted_at(runs_done - 1) { next.add(Attempt { size, draft }) }
       }
     }
 

@@ -137,7 +137,7 @@ pub spec fn is_revised_to(
     })
 }
 
-pub proof fn any_candidate_will_do(
+proof fn any_candidate_will_do(
   word: Word,
   known: Evidence,
   list: WordList,

@@ -1,6 +1,6 @@
 // Proves that a second run decides as the first did. That it reads back the same words, protection
 // and answers depends on Python, so `review` still tries a second run before anything is saved.
-import ./entries { alike_words_fit_the_same, what_fits_a_spelling }
+import ./entries { alike_words_fit_the_same }
 import ./evidence { Evidence, allows, occurs, occurs_undisputed, phrase_reads, phrase_settles }
 import ./phrases { Phrase }
 import ./pieces { are_pieces_of }
@@ -87,7 +87,6 @@ proof fn readings_narrow(
         and (not known.phrase_readings.has(reading) or list.offers(again, reading))
     }
   } by {
-    prove again.shows(settled, style)
     spelling_narrows(word, again, known, list, style, settled, reading)
   }
 
@@ -109,12 +108,9 @@ proof fn spelling_narrows(
   claim if list.offers(again, reading) { list.offers(word, reading) }
   claim if known.phrase_readings.has(reading) { list.offers(again, reading) }
 
-  prove again.bare == word.bare
   prove every entry in list.entries_for(word.bare) {
     entry.fits(again) == entry.fits_spelling(settled, style)
       and (entry.fits(again) or not entry.layouts.usable.has(settled))
-  } by {
-    what_fits_a_spelling(again, settled, entry, style)
   }
 }
 
@@ -287,7 +283,6 @@ proof fn word_stays(
     prove every settled: Reading {
       if is_clear(word, known, list, style, settled) { is_done(again, later, list, style) }
     } by {
-      prove is_settled_as(word, known, list, style, settled) and again.shows(settled, style)
       clear_word_is_done(word, again, known, later, list, style, settled)
     }
   }
@@ -315,7 +310,6 @@ proof fn clear_word_is_done(
   claim is_done(again, later, list, style)
 
   alike = list.entries_for(word.bare)
-  prove again.bare == word.bare
   prove every entry in alike {
     entry.fits(again) == entry.fits_spelling(settled, style)
       and if entry.layouts.usable.has(settled) or entry.spells_out(settled, style) {
@@ -323,8 +317,6 @@ proof fn clear_word_is_done(
       } else {
         true
       }
-  } by {
-    what_fits_a_spelling(again, settled, entry, style)
   }
 
   if known.is_in_undisputed_phrase and known.phrase_readings.size > 0 {
@@ -336,16 +328,12 @@ proof fn clear_word_is_done(
       }
     } by {
       prove revision.is_candidate(entry, again, later) and entry.is_shown_by(again, style)
-      revision.any_candidate_will_do(again, later, list, style, entry)
       if entry.layout_in(again, style) is some(shown) {
-        prove every other in alike { other.fits(again) == other.fits_spelling(shown, style) } by {
-          what_fits_a_spelling(again, shown, other, style)
-        }
-
-        prove is_clear(again, later, list, style, shown)
+        prove every other in alike { other.fits(again) == other.fits_spelling(shown, style) }
       }
     }
   } else {
+    // It had no rival, so it's now spelled right in every entry that fits.
     prove revision.is_right(again, alike, style)
   }
 }

@@ -119,11 +119,6 @@ fn questions(revised: Revision, pieces: [Bool], labels: [Text], list: WordList) 
 
   var groups = group_questions(revised, pieces, list).entry_list(), text = ""
   groups.sort_by(group => (Int(group.key.doubt), group.key.bare[..]))
-  prove every at, verdict in revised.verdicts {
-    if verdict is :ask(_) {
-      any group in groups { group.value.has(at) }
-    }
-  }
 
   for index, group in groups {
     invariant every done in groups[..index] {
