@@ -29,6 +29,13 @@ A speaker writes a choice after `answer …:`, or after a group's `all:` to fill
 
 A speaker is also asked before the program respells what may be a piece of a word, as in ta-[ko]to and nga-[korero], or the Roman numeral II or ii.
 
+## Hyphenated and broken words
+A word with hyphens in it is revised as it would be if printed whole, and every hyphen, space and line's end stays where it was. So `Kawa-⏎natanga` (⏎ is a line's end) becomes `Kāwa-⏎natanga`, and `whai-korero` becomes `whai-kōrero`. These go to a speaker instead:
+- **A compound of listed words,** such as `korero-a-iwi`, unless it's spelled right in every reading that fits. Answer with hyphens between its words, as in `kōrero-ā-iwi`. A single word is asked about too if it could be a compound that's spelled differently, as `a-ra` could be arā or ā-rā.
+- **A long vowel on both sides of a hyphen,** as in `Ma-⏎aori`. That reading can't be chosen, so answer "keep" or mend the break in a copy of the text.
+
+**On a sheet that was saved before these words were revised,** "keep" was the only choice for them, and it still keeps the word. Clear each "keep" that you gave for want of a choice, after `answer …:` or `all:`, and run the command again. The word is then revised, or asked about with its choices.
+
 ## The word list
     style: macron
 
@@ -83,21 +90,21 @@ NOTES.md has the finer rules.
 
 | What's proved | Where it stops, and tests take over |
 |-|-|
-| Only the marking of long vowels changes. Each run of a vowel stays a run of that vowel and begins in the same case, and the rest of the text is the same byte for byte. | The case of a run's later letters. |
-| A word that changes shows an approved reading, in the chosen style. Unless a speaker chose that reading, the writer's marks allow it, so no marked vowel is shortened. With macrons, two vowels that the reading has at a join stay two letters. | Where words begin and end, which are pieces of a split word, and which listed word each is looked up as. |
-| A word that fits several approved readings changes only if it has a speaker's answer, or it's in an approved phrase and no phrase in the text reads any of that phrase's words differently. No phrase in the text is missed, and none is made up. | What counts as punctuation or a blank line inside a phrase. |
+| Only the marking of long vowels changes. Each run of a vowel stays a run of that vowel and begins in the same case, and the rest of the text, with every hyphen, space and line's end, is the same byte for byte. | The case of a run's later letters. |
+| A word that changes shows an approved reading, in the chosen style. Unless a speaker chose that reading, it has just the vowels of a single listed word and the writer's marks allow it, so no marked vowel is shortened. With macrons, two vowels that the reading has at a join stay two letters. | Where words begin and end, which are pieces of a split word, and which listed word each is looked up as. Which compounds a divided word may be, and on which side of a hyphen each vowel falls. |
+| A word that fits several approved readings, which differ in more than their hyphens, changes only if it has a speaker's answer, or it's in an approved phrase and no phrase in the text reads any of that phrase's words differently. No phrase in the text is missed, and none is made up. | What counts as punctuation or a blank line inside a phrase. Finding a divided word's readings, and so its phrases. |
 | The whole word II or ii changes only if it has a speaker's answer. | Where words begin and end. |
 | A listed name stays as written where the text has it word for word, with one of its capitals if it has any. So does one that's interrupted or divided by characters that may do so, or has an accent on or after a vowel. | Which characters those are. A loose mark before a vowel, an accent that only the list has, and the protection of words that are joined to a name. |
 | A word stays as written if it begins between a plain opening mark and a plain closing one, with no other mark of their kind between them. | Which characters are quotation marks. Nested quotations, missing and backward marks, marks that touch a number, straight marks that could face either way, and apostrophes inside single marks. |
-| Outside what was found to be protected, every clear case in a whole word other than II or ii is converted, every answer is followed, and every uncertain word is left as written and gets a blank on the sheet. A word is always whole if the gap on each side has a space, or the text's start or end, and neither has a hyphen or ¬. | That nothing else is taken to be protected. Which other words are whole, as in nga—korero. The context, the choices and the grouping on the sheet. |
+| Outside what was found to be protected, every clear case in a whole word other than II or ii is converted, every answer is followed, and every uncertain word is left as written and gets a blank on the sheet. A word is always whole if the gap on each side has a space, or the text's start or end, and neither has a hyphen or ¬. | That nothing else is taken to be protected. Which other words are whole, as in nga—korero. Finding a divided word's readings and rivals. The context, the choices and the grouping on the sheet. |
 | Each passage that's answered on the sheet, by itself or by `all:`, has its answer given to a word with that label and written on the new sheet, or else the run stops. No word gets any other answer. | Where a line ends and what kind it is, which reading an answer spells, that two answers for one passage agree, and that labels tell passages apart. |
 
 It's also proved that the program writes no file but the sheet and the revised text, the sheet first, and each only after it has found that the file isn't an input. Passing the results of `review` to those files is tested, and so is that the text never replaces a new sheet through a link. Nothing checks where a shell sends standard output.
 
-**A second run** is proved to change no word and to ask about the same ones, provided that it reads back the words that the first wrote, with the same protection and answers (src/second_run.stet). That it does read them back so, and writes the very same sheet, is tested and checked on every run, but not proved.
+**A second run** is proved to change no word and to ask about the same ones, provided that it reads back the words that the first wrote, with the same protection and answers, and the same readings found for each divided word (src/second_run.stet). That it does read them back so, and writes the very same sheet, is tested and checked on every run, but not proved.
 
 **Checked on every run:**
 - A second run on the revised text and the new sheet would change neither. If it would, which no test has seen, the program stops before it writes anything. It names any line of the text that would change, so that the passage can be protected meanwhile.
 - The letters that Python returns make up the word, and each one that it calls a vowel is a form of that vowel.
 
-**How the rest is tested.** Whole runs, with names, capitals, phrases, answers and words of several syllables, are compared with a separate model. Untidy texts go through several rounds of answers, generated names are tried with breaks, attachments, spoiled marks and invisible characters, generated quotations are nested with their marks set in many ways, listed and unlisted words are split at random, and saving the sheet is tried under crashes and beside another run. A text of a million words takes about 7 seconds and 900 MB.
+**How the rest is tested.** Whole runs, with names, capitals, phrases, answers and words of several syllables, are compared with a separate model, and those with hyphens anywhere in their words with another. Untidy texts go through several rounds of answers, generated names are tried with breaks, attachments, spoiled marks and invisible characters, generated quotations are nested with their marks set in many ways, listed and unlisted words are split at random, and saving the sheet is tried under crashes and beside another run. A text of a million words takes about 7 seconds and 900 MB, or 11 seconds and 1.2 GB if three quarters of them are divided.
