@@ -70,7 +70,9 @@ fn sequences(parts: [Part], list: WordList) -> List<Entry> {
   found
 }
 
-// Whoever pasted a soft hyphen into the list didn't mean it to hide the word's other readings.
+// Returns true if the word has no hyphen, or is listed with just the ones that it has. A soft one
+// doesn't count, since whoever pasted it into the list didn't mean to hide the word's other
+// readings.
 pub fn is_taken_as_printed(bare: Str, list: WordList) -> Bool {
   not bare.contains("\u{ad}") and (not bare.contains("-") or not list.listed_as(bare).is_empty())
 }
