@@ -1,8 +1,7 @@
 # Notes
 
 ## Open questions
-- Should a reading whose long vowel lies on both sides of a hyphen count in a phrase? It does, as it would if printed whole. So with "tāngata Māori" approved, "tangata Ma-⏎aori" (⏎ is a line's end) changes tangata and asks about Ma-aori.
-- Are two listed words rivals if they differ only in their hyphens, as whaikōrero and whai-kōrero do? They aren't, so "whai-⏎korero" is converted. But two phrases that each have one of them dispute it.
+- May a star respell a word? The ticket on usual readings says to go by the starred one, but SPEC.md and rule 1 let only a phrase or a speaker change a word that has several readings, and the ticket doesn't lift that. So it may not. With `tāngata *` and tangata listed, "tangata" stays as written and is still asked about. A yes would need that sentence of SPEC.md changed, and a ruling on II and on doubled vowels that look like another word.
 
 ## Rules that must always hold
 1. A word with several approved readings changes only when a speaker, or an approved phrase that nothing disputes, settles it.
@@ -13,16 +12,21 @@
 6. Every uncertain word is put to a speaker, with its context.
 7. A speaker's answer is never lost, or applied to another passage, and the original text is never overwritten.
 8. Every hyphen, space and line's end stays where it was, and without a speaker a divided word changes only to the spelling of a single listed word.
+9. A speaker's answer, an approved phrase and the writer's own marks each outrank a usual reading. No reading is usual unless the list stars it.
 
 ## Other rules
 - Rule 3 holds for the same word list, style and review sheet. Without the sheet, a word that a speaker settled may be asked about again, or settled by a phrase.
 - A writer's own marks narrow a word's readings. With keke, kekē and kēkē approved, "keekee" can only be kēkē. But a missing mark proves nothing, so "kekee" goes to a speaker.
+- One * after a spelling in [words] marks the word's *usual* reading, on any of the lines that list that reading. A star on a second reading of the word is a mistake, at the later line. Spellings with different hyphens are different words, and each may have a star.
+- A word raises no question if it's already spelled as its usual reading, in the style of the run, and the sheet would say only that it has several approved readings. That doesn't go for a word in an approved phrase, even a disputed one. With `kekē *` and kēkē listed, "kekē" passes in macrons and "kekee" in doubled letters, and each is asked about in the other style.
+- A divided word that may be several listed words goes by a star on any of them. If several starred readings fit its marks, it has to be spelled right in each.
 - Outside a protected name, a word that's joined by hyphens, apostrophes, dots or square brackets is looked up whole, as long as a letter follows each of them. If it has hyphens, it's a *divided word*, and counts as one word. A *break* is a soft hyphen, or a hyphen with a line's end after it.
 - Each break may be the printer's or the word's own hyphen. If that finds any listed word, whatever the lengths of its vowels, only such words count, and so it is for a word that's listed as it's printed. Otherwise any hyphen may be one that the list leaves out, though a hyphen that the list has must be in the text.
 - A word that's found in either way is revised as if printed whole, and counts in phrases. A soft hyphen in the list hides none of a word's other readings.
+- Listed words that differ only in their hyphens, as whaikōrero and whai-kōrero do, aren't rivals. But two phrases that each have one of them dispute the word.
 - Unless its breaks alone find it or it's listed as printed, a word with at most five hyphens, breaks included, may also be a compound: several listed words, cut at any of the hyphens, in any combination of their readings. Such a reading counts in no phrase, and only a speaker may choose it.
 - A compound's reading that fits the writer's marks is a rival to a single word that would be spelled differently, and an undisputed phrase settles that as it does any rivals. A word that's spelled right in every reading that fits raises no question.
-- A hyphen may lie at a join, but one long vowel can't lie on both sides of it, as in Ma-aori. Nobody can choose such a reading, and it's never spelled right, but it's still a rival to others.
+- A hyphen may lie at a join, but one long vowel can't lie on both sides of it, as in Ma-aori. Nobody can choose such a reading, and it's never spelled right, but it's still a rival to others, and counts in a phrase. With "tāngata Māori" approved, "tangata Ma-aori" changes tangata and asks about Ma-aori.
 - A word that its breaks alone find shares its group on the sheet with the same word printed whole, if their question and choices are the same. Other divided words are grouped as they're printed.
 - Other marks may split any word into pieces, as in ta-[ko]to, ta(n)gata, "tika- nga" and nga-[korero], whatever the pieces spell together. So does all that joins a word to a name. No piece is part of a phrase or is respelled without a speaker. One that's rightly spelled as a word of its own raises no question. A piece is looked up as it's printed, even if it has hyphens.
 - A letter with any other mark, such as ḵ or á, is a different letter, and has to be listed that way. Only a protected name's vowels are excepted.
