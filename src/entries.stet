@@ -15,6 +15,7 @@ pub data Entry {
   meanings: List<Text> = [],
   layouts: Layouts,  // For a word that's printed as it's listed, this is just the reading.
   kind: Kind = :whole,
+  is_usual: Bool = false,  // The list has a star on it.
 }
 
 // It's the list's own entry, for a word that's printed just so.

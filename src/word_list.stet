@@ -51,6 +51,7 @@ pub table Problem | message: Str {
   no_section      | "expected [words], [phrases] or [protected]"
   not_one_word    | "expected one word, and then any meaning after ="
   unclear_vowels  | "it isn't clear which vowels are long, so put one + where the word's parts join"
+  second_star     | "another reading of this word has a * already, and only one can be the usual one"
   short_phrase    | "a phrase needs at least two words"
   unapproved_word | "each word of a phrase has to be in [words], with the same long vowels"
   no_name         | "expected a name or a passage"
@@ -116,7 +117,8 @@ fn WordList.add(edit self, section: Section, line: Str) {
 
 fn WordList.add_word(edit self, line: Str) {
   (before, meaning) = line.cut('=')
-  spelling = unicode.trim(before)
+  listed = unicode.trim(before)
+  spelling = unicode.trim(listed.strip_suffix("*") else listed)
   if Document(spelling).tokens.first()?.word.written != spelling { fail Problem.not_one_word }
 
   reading = Reading.shown_by(spelling, @style) else fail Problem.unclear_vowels
@@ -125,6 +127,11 @@ fn WordList.add_word(edit self, line: Str) {
   at = alike.find_where(entry => entry.reading == reading) else alike.size
   if at == alike.size {
     alike.push(Entry { reading, spelling, layouts: Layouts { usable: [reading] } })
+  }
+
+  if listed.ends_with("*") and not alike[at].is_usual {
+    if alike.any(entry => entry.is_usual) { fail Problem.second_star }
+    alike[at].is_usual = true
   }
 
   if meaning is some(given) and not given.is_blank() {
