@@ -1,6 +1,7 @@
 // Whole runs on texts with divided words, beginning with the office's own examples.
 import ./answers
 import ./document { Document }
+import ./helpers { headings, summary }
 import ./passages
 import ./review { Outcome, review }
 import ./vowels { Style }
@@ -21,11 +22,6 @@ const sections = """
 fn run(text: Str, last_sheet: Str = "", style: Style = :macron, more: Str = "") -> Outcome {
   list_text = "style: macron\n[words]\n{approved.replace(" ", "\n")}\n{more}\n{sections}"
   review(text, last_sheet, WordList.parse(list_text), style)
-}
-
-// The text, how many words were changed, and how many were left for a speaker.
-fn summary(outcome: Outcome) -> (Text, Int, Int) {
-  (outcome.text, outcome.changed, outcome.uncertain)
 }
 
 // Returns a sheet that has an answer for the text's first word.
@@ -254,10 +250,6 @@ test "the labels on a sheet that was saved for these words still lead to them" {
       4,
       0,
     )
-}
-
-fn headings(outcome: Outcome) -> List<Text> {
-  outcome.sheet.lines().filter_map(line => line.strip_prefix("== ")).map(line => "{line}")
 }
 
 test "a broken word shares its group with the whole word, so one answer for all settles both" {

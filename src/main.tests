@@ -76,6 +76,15 @@ test "input that can't be read is refused" with scenarios {
   })
 }
 
+test "a list that stars two readings of one word is refused" with scenarios {
+  with_tool(() => {
+    write_file("list", "style: macron\n[words]\nki * = towards\nte\nkī * = to say\nwhare\n")
+    expect run_command(command) == refusal(
+      "list, line 5: another reading of this word has a * already, and only one can be the usual one"
+    )
+  })
+}
+
 test "output that can't be written is reported" with scenarios {
   with_tool(() => {
     expect run_command("{command} --out missing/new").exit_code == 3

@@ -114,10 +114,27 @@ pub spec fn is_right(word: Word, alike: [Entry], style: Style) -> Bool {
   }
 }
 
+// It's in no phrase and is spelled as its usual reading already, and there's nothing to ask but
+// which listed word it is. This only spares a question, since a star never respells a word.
+pub spec fn stands_as_usual(word: Word, known: Evidence, alike: [Entry], style: Style) -> Bool {
+  not known.is_piece
+    and known.phrase_readings.size == 0
+    and (any entry in alike { entry.is_usual and entry.fits(word) })
+    and every entry in alike {
+      if entry.fits(word) {
+        entry.kind is not :compound
+          and entry.layout_in(word, style) is not none
+          and (entry.is_shown_by(word, style) or not entry.is_usual)
+      }
+    }
+}
+
 pub spec fn is_uncertain(word: Word, known: Evidence, list: WordList, style: Style) -> Bool {
+  alike = list.entries_for(word.bare, known.is_piece)
   not known.is_protected
     and known.answer is none
-    and not is_right(word, list.entries_for(word.bare, known.is_piece), style)
+    and not is_right(word, alike, style)
+    and not stands_as_usual(word, known, alike, style)
     and every reading: Reading { not is_clear(word, known, list, style, reading) }
 }
 
@@ -204,6 +221,11 @@ fn judge(word: Word, known: Evidence, list: WordList, style: Style) -> Verdict {
   // In doubled letters, matā and mata+a are both "mataa", and then there's nothing to ask.
   if alike.all(each => each.is_spelled_by(word, style) or not each.can_be(word)) { return :leave }
   if known.is_piece { return :ask(:piece) }
+  if known.phrase_readings.is_empty()
+      and is_spelled_as_usual(alike, word, style)
+      and doubt_among(alike, word, style) is :several_readings {
+    return :leave
+  }
 
   prove if known.phrase_readings.size > 1 { known.phrase_readings[0] != known.phrase_readings[1] }
 
@@ -255,6 +277,14 @@ fn compare_with_others(word: Word, alike: [Entry], style: Style, layout: Reading
   }
 
   (has_rival, is_blurred)
+}
+
+// A divided word may be any of several listed words, each with its own star.
+fn is_spelled_as_usual(alike: [Entry], word: Word, style: Style) -> Bool {
+  alike.any(each => each.is_usual and each.can_be(word))
+    and alike.all(
+      each => not each.is_usual or each.is_spelled_by(word, style) or not each.can_be(word)
+    )
 }
 
 // Says why none of the entries that fit the word is clear.
