@@ -51,7 +51,13 @@ fn spellings(word: Str, reading: Str, optional: Str) -> List<Text> {
 }
 
 data Fit { reading: Text, usable: List<Text>, is_compound: Bool }
-data Office { approved: List<Text>, phrases: List<List<Text>>, style: Style }
+
+data Office {
+  approved: List<Text>,
+  starred: List<Text> = [],
+  phrases: List<List<Text>>,
+  style: Style,
+}
 
 fn Office.styled(self, word: Str) -> Text {
   if @style is :macron { word } else { word.replace("ā", "aa").replace("ō", "oo") }
@@ -125,6 +131,14 @@ fn Office.expected(self, items: [Item], at: Size) -> Text? {
 
   if @is_disputed(items, at) { return none }
   votes = @votes(items, at)
+  usual = fits.filter(fit => @starred.has(fit.reading))
+  if votes.is_empty()
+      and fits.all(fit => not fit.is_compound and not fit.usable.is_empty())
+      and not usual.is_empty()
+      and usual.all(fit => fit.usable.any(each => @styled(each) == word)) {
+    return word
+  }
+
   is_settled =
     votes.any(((_, start, end)) => every other in start..end { not @is_disputed(items, other) })
   chosen =
@@ -165,8 +179,8 @@ fn compare(office: Office, items: [Item], line_end: Str) {
   }
 
   phrases = office.phrases.map(phrase => phrase.join(" ")).join("\n")
-  list =
-    WordList.parse("style: macron\n[words]\n{office.approved.join("\n")}\n[phrases]\n{phrases}")
+  words = (office.starred.map(reading => "{reading}*") + office.approved).join("\n")
+  list = WordList.parse("style: macron\n[words]\n{words}\n[phrases]\n{phrases}")
   outcome = review(text, saved, list, office.style)
   asked = choices_on(outcome.sheet)
   var revised = List<Text>()
@@ -243,7 +257,7 @@ fn draw_item(edit rng: Rng, office: Office, reading: Str) -> Item {
 test "texts with divided words match the model" (seed: u64) {
   var rng = random.new(seed)
   for _ in 0..5 {
-    office = draw_office(edit rng)
+    var office = draw_office(edit rng)
     var readings = List<Text>()
     for _ in 0..5 {
       match rng.below(3) {
@@ -256,6 +270,14 @@ test "texts with divided words match the model" (seed: u64) {
     }
 
     items = readings.map(reading => draw_item(edit rng, office, reading))
-    compare(office, items, pick(edit rng, ["-\n", "\u{2010} \r\n ", "\u{ad}"]))
+    line_end = pick(edit rng, ["-\n", "\u{2010} \r\n ", "\u{ad}"])
+    compare(office, items, line_end)
+
+    for _ in 0..8 {
+      reading = pick(edit rng, office.approved)
+      if office.starred.all(other => bare(other) != bare(reading)) { office.starred.push(reading) }
+    }
+
+    compare(office, items, line_end)
   }
 }

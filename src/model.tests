@@ -42,6 +42,7 @@ data NameWord { reading: Reading, is_capital: Bool }
 
 data Office {
   approved: List<Reading>,
+  starred: List<Reading> = [],
   phrases: List<List<Reading>>,
   names: List<List<NameWord>> = [],
   style: Style,
@@ -169,6 +170,10 @@ fn Office.expected(self, items: [Item], at: Size) -> (List<Text>, Bool) {
     return (written, false)
   }
 
+  if @places_over(items, at).is_empty() and @starred.any(reading => @spelling(reading) == written) {
+    return (written, false)
+  }
+
   // A phrase counts only if no other reads any of its words differently.
   votes = @places_over(items, at)
     .filter(place => not @is_disputed(items, place))
@@ -183,8 +188,16 @@ fn NameWord.text(self) -> Text {
   in_case(listed(@reading), if @is_capital { :title } else { :lower })
 }
 
+// Does nothing if the word has a star already.
+fn Office.star(edit self, reading: Reading) {
+  word = Item { syllables: @spelling(reading) }
+  if not @starred.any(other => word.is_same_word(other)) { @starred.push(reading) }
+}
+
 fn Office.list_text(self) -> Text {
-  words = @approved.map(reading => listed(reading)).join("\n")
+  words = (
+    @approved.map(reading => listed(reading)) + @starred.map(reading => "{listed(reading)} *")
+  ).join("\n")
   phrases = @phrases.map(phrase => phrase.map(reading => listed(reading)).join(" ")).join("\n")
   names = @names.map(name => name.map(word => word.text()).join(" ")).join("\n")
   "style: macron\n[words]\n{words}\n[phrases]\n{phrases}\n[protected]\n{names}"
@@ -231,6 +244,7 @@ test "a run matches the model, and a second run changes nothing" (
   drawn_items: Items,
   is_approved: [Bool; 8],
   drawn: Phrases,
+  stars: List<Said>,
   style: Style,
 ) {
   var approved = List<Reading>(), phrases = List<List<Reading>>(), items = List<Item>()
@@ -250,7 +264,14 @@ test "a run matches the model, and a second run changes nothing" (
     items.push(item)
   }
 
-  compare(Office { approved, phrases, style }, items)
+  var office = Office { approved, phrases, style }
+  compare(office, items)
+
+  for said in stars {
+    if is_approved[Int(said)] { office.star([said]) }
+  }
+
+  compare(office, items)
 }
 
 test "so does every text of three words, under phrases that overlap" {
@@ -346,7 +367,11 @@ fn draw_text(edit rng: Rng, office: Office) -> List<Item> {
 test "so do texts with names, capitals and words of several syllables" (seed: u64) {
   var rng = random.new(seed)
   for _ in 0..10 {
-    office = draw_office(edit rng)
-    compare(office, draw_text(edit rng, office))
+    var office = draw_office(edit rng)
+    items = draw_text(edit rng, office)
+    compare(office, items)
+
+    for _ in 0..4 { office.star(pick(edit rng, office.approved)) }
+    compare(office, items)
   }
 }

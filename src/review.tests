@@ -288,3 +288,19 @@ test "an untidy text and its sheet are read back as written, through rounds of a
     expect results(again) == results(Outcome { ..outcome, changed: 0 })
   }
 }
+
+test "stars change no text and lose no answer, and only take questions off a saved sheet" (
+  seed: u64,
+  style: Style,
+) {
+  var rng = random.new(seed)
+  stars = "{pick(edit rng, ["keke", "kekē", "kēkē"])} *\n{pick(edit rng, ["matā", "mata+a"])} *"
+  text = untidy_text(edit rng)
+  saved = partly_answered(edit rng, run(text, "", style).sheet)
+  plain = run(text, saved, style)
+  starred = review(text, saved, WordList.parse("{list_text}\n[words]\n{stars}"), style)
+  expect starred.text == plain.text and answers_on(starred.sheet) == answers_on(saved)
+  for line in starred.sheet.lines().filter(line => line.starts_with("answer ")) {
+    expect plain.sheet.lines().has(line)
+  }
+}
