@@ -2,7 +2,7 @@
 import ./entries { Entry, Kind, has_no_repeats }
 import ./layouts { Layouts, Optional, Part, lay_out, parts_of }
 import ./word_list { WordList }
-import ./words { Reading, Word, outline_of }
+import ./words { Reading, outline_of }
 
 const max_compound_hyphens = 5
 
@@ -78,21 +78,21 @@ pub fn is_taken_as_printed(bare: Str, list: WordList) -> Bool {
 }
 
 // Returns what a word may be that isn't taken as it's printed.
-pub fn find(word: Word, list: WordList) -> List<Entry> {
-  claim has_no_repeats(result) and every entry in result { is_sound(entry, word.bare, list) }
+pub fn find(bare: Str, list: WordList) -> List<Entry> {
+  claim has_no_repeats(result) and every entry in result { is_sound(entry, bare, list) }
 
-  parts = parts_of(word)
-  broken = listed_words(word.bare, parts, :breaks, list)
-  if not broken.is_empty() or not list.listed_as(word.bare).is_empty() { return broken }
+  parts = parts_of(bare)
+  broken = listed_words(bare, parts, :breaks, list)
+  if not broken.is_empty() or not list.listed_as(bare).is_empty() { return broken }
 
-  var found = listed_words(word.bare, parts, :any_hyphen, list)
+  var found = listed_words(bare, parts, :any_hyphen, list)
   if parts.size - 1 > max_compound_hyphens { return found }
 
   // A listed word may have hyphens of its own, so several cuts can give the same reading.
   var seen = Set.of(found.map(entry => entry.reading))
   for entry in sequences(parts, list) {
     if not seen.add(entry.reading) { continue }
-    layouts = lay_out(entry.reading, word.bare, parts, :any_hyphen)
+    layouts = lay_out(entry.reading, bare, parts, :any_hyphen)
       else panic("a compound is made of the word's own parts")
     found.push(Entry { ..entry, layouts, kind: :compound })
   }

@@ -3,7 +3,7 @@
 // one reading's vowels in the runs of such a word.
 import ./document { is_hyphen }
 import ./vowels { Length }
-import ./words { Reading, Word, in_order }
+import ./words { Reading, in_order }
 
 // What a word has between two hyphens, or between a hyphen and its start or end.
 pub data Part {
@@ -13,28 +13,28 @@ pub data Part {
   shares_run: Bool = false,  // It begins with the vowel that the part before it ends with.
 }
 
-pub fn parts_of(word: Word) -> List<Part> {
+pub fn parts_of(bare: Str) -> List<Part> {
+  chars = bare.char_list()
   var parts: List<Part> = [Part {}], last_vowel: Char? = none
-  for letter in word.bare_chars {
-    if is_hyphen(letter.char) {
-      parts.push(Part { follows_break: letter.char == document.soft_hyphen })
+  for at, char in chars {
+    if is_hyphen(char) {
+      parts.push(Part { follows_break: char == document.soft_hyphen })
       continue
     }
 
     // The only spaces in a word are where it's broken over a line's end.
     edit part = parts[parts.size - 1]
-    if letter.char.is_space() {
+    if char.is_space() {
       part.follows_break = true
       continue
     }
 
-    if part.bare.is_empty() {
-      part.shares_run = letter.is_run and last_vowel == letter.char
-    }
+    is_run = words.is_run_at(chars, at)
+    if part.bare.is_empty() { part.shares_run = is_run and last_vowel == char }
 
-    if letter.is_run { part.run_count += 1 }
-    part.bare.push_char(letter.char)
-    last_vowel = if letter.is_run { letter.char } else { none }
+    if is_run { part.run_count += 1 }
+    part.bare.push_char(char)
+    last_vowel = if is_run { char } else { none }
   }
 
   parts

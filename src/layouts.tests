@@ -1,7 +1,9 @@
+import ./words { Word }
+
 fn layouts_of(written: Str, listed: Str, optional: Optional = :any_hyphen) -> Layouts? {
   word = Word(written)
   reading = Reading.shown_by(listed, :macron) else panic("unclear")
-  lay_out(reading, word.bare, parts_of(word), optional)
+  lay_out(reading, word.bare, parts_of(word.bare), optional)
 }
 
 // The word with macrons, in each usable layout and then in each that cuts a vowel.
@@ -13,21 +15,24 @@ fn spelled(written: Str, listed: Str) -> Text? {
 }
 
 test spelled {
-  "Kawa-\r\n  natanga", "kāwanatanga"   => "Kāwa-\r\n  natanga/"
-  "hu\u{2010}i-a\u{ad}tau", "hui-ā-tau" => "hu\u{2010}i-ā\u{ad}tau/"
-  "hui-atau", "hui-ā-tau"               => none
-  "ko-re", "kōrero"                     => none
-  "ko-rero-a", "kōrero"                 => none
-  "whaka-ahua", "whaka+āhua"            => "whaka-āhua/whakaa-ahua"
-  "Ma-aori", "Māori"                    => "/Ma-aori"
-  "Ma-a-aori", "Māori"                  => "/"
-  "ta-angata", "tangata"                => "/"
-  "ka-a-a", "kā-a"                      => "/ka-a-a"
-  "ka-a-a", "ka+ā-a"                    => "ka-ā-a/kaa-a-a"
-  "ka-a", "ka+a+a"                      => "ka-aa kaa-a/"
-  "ka-á", "kāá"                         => "kā-á/"
-  "ka-á", "ká"                          => none
-  "a-a-á", "á"                          => none
+  "Kawa-\r\n  natanga", "kāwanatanga"            => "Kāwa-\r\n  natanga/"
+  "hu\u{2010}i-a\u{ad}tau", "hui-ā-tau"          => "hu\u{2010}i-ā\u{ad}tau/"
+  "hui-atau", "hui-ā-tau"                        => none
+  "ko-re", "kōrero"                              => none
+  "ko-rero-a", "kōrero"                          => none
+  "whaka-ahua", "whaka+āhua"                     => "whaka-āhua/whakaa-ahua"
+  "Ma-aori", "Māori"                             => "/Ma-aori"
+  "Ma-a-aori", "Māori"                           => "/"
+  "ta-angata", "tangata"                         => "/"
+  "ka-a-a", "kā-a"                               => "/ka-a-a"
+  "ka-a-a", "ka+ā-a"                             => "ka-ā-a/kaa-a-a"
+  "ka-a", "ka+a+a"                               => "ka-aa kaa-a/"
+  "ka-á", "kāá"                                  => "kā-á/"
+  "káka-a", "káka+ā"                             => "káka-ā/kákaa-a"
+  "ka\u{304}\u{301}ka-a", "ka\u{304}\u{301}ka+a" => "ka\u{304}\u{301}ka-a/"
+  "ká-a", "káā"                                  => "ká-ā/"
+  "ka-á", "ká"                                   => none
+  "a-a-á", "á"                                   => none
 }
 
 test "a break is a soft hyphen, or any hyphen before a line's end" {

@@ -183,11 +183,17 @@ pub spec fn WordList.adds_only_divided_words_to(self, list: WordList) -> Bool {
 pub fn WordList.for_text(self, tokens: [Token]) -> WordList {
   claim result.adds_only_divided_words_to(self)
 
+  @for_bare_words(tokens.map(token => token.word.bare[..]))
+}
+
+// This sees nothing that a revision changes, so a second run finds what the first did.
+fn WordList.for_bare_words(self, bares: [Str]) -> WordList {
+  claim result.adds_only_divided_words_to(self)
+
   var found = Entries(), tried = Set<Text>()
-  for token in tokens {
-    bare = token.word.bare
+  for bare in bares {
     if divided.is_taken_as_printed(bare, self) or not tried.add(bare) { continue }
-    alike = divided.find(token.word, self)
+    alike = divided.find(bare, self)
     if not alike.is_empty() { found[bare] = alike }
   }
 

@@ -105,7 +105,13 @@ fn Run.add(edit self, letter: Letter) {
 }
 
 // One character of a bare word. A vowel stands for its run, and has the case of its first letter.
-pub data BareChar { char: Char, is_capital: Bool = false, is_run: Bool = false }
+pub data BareChar { char: Char, is_capital: Bool = false }
+
+// `chars` are those of a bare word. A vowel that still has a mark there is a different letter.
+pub fn is_run_at(chars: [Char], at: Size) -> Bool {
+  chars[at] is 'a' | 'e' | 'i' | 'o' | 'u'
+    and not (chars.get(at + 1) is some(next) and document.is_combining(next))
+}
 
 // A bare word without its hyphens, and with no letter twice in a row. Dividing a word never changes
 // this, so it's where the search for a divided word begins.
@@ -151,7 +157,7 @@ pub fn Word.new(written: Str) -> Word {
 
     if not between.is_empty() or runs.last()?.vowel != vowel {
       char = Char(vowel.name[0])
-      bare_chars.push(BareChar { char, is_capital: letter.is_capital, is_run: true })
+      bare_chars.push(BareChar { char, is_capital: letter.is_capital })
       runs.push(Run { before: replace(edit between, ""), vowel })
     }
 

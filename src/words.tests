@@ -85,3 +85,15 @@ test "a respelled word is read back as it was written" (
   again = Word(revised.written)
   expect again.reads_like(revised) and again.bare_chars == word.bare_chars
 }
+
+test "a word's runs can be found from its bare form" (drawn: List<Size>) {
+  letters = "aAāäáâeoōİıøkḵ-'¨\u{ad}\u{200b}\u{301}\u{304}\u{308}\u{20dd}".char_list()
+  word = Word(Text.from_chars(drawn.map(index => letters[index % letters.size])))
+  chars = word.bare.char_list()
+  var found = ""
+  for at, char in chars {
+    if is_run_at(chars, at) { found.push_char(char) }
+  }
+
+  expect found == word.runs.map(run => run.vowel.name).join("")
+}
