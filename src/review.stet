@@ -118,6 +118,7 @@ pub fn review(text: Str, last_sheet: Str, list: WordList, style: Style) -> Outco
   }
 
   // The list in them is the one that's given, with the text's divided words looked up.
+  claim if succeeds { identical(run.list, list.for_text(run.original.tokens)) }
   claim if succeeds { run.list.adds_only_divided_words_to(list) }
 
   // **A word with several approved readings changes only when a speaker, or a phrase that nothing

@@ -10,11 +10,9 @@ import ./vowels { Style }
 import ./word_list { WordList }
 import ./words { Reading, Word }
 
-// The second run read the words that the first wrote, with the same protection and answers, and
-// found the same entries for the divided ones.
+// The second run read the words that the first wrote, with the same protection and answers.
 pub spec fn reads_back(second: Workings, first: Workings) -> Bool {
-  identical(second.list, first.list)
-    and second.original.tokens.size == first.revised.document.tokens.size
+  second.original.tokens.size == first.revised.document.tokens.size
     and every at, token in second.original.tokens {
       token.before == first.revised.document.tokens[at].before
         and token.word.reads_like(first.revised.document.tokens[at].word)
@@ -23,8 +21,10 @@ pub spec fn reads_back(second: Workings, first: Workings) -> Bool {
     }
 }
 
-pub proof fn changes_nothing(first: Workings, second: Workings, style: Style) {
+pub proof fn changes_nothing(first: Workings, second: Workings, list: WordList, style: Style) {
   // `review` claims these of every run.
+  require identical(first.list, list.for_text(first.original.tokens)),
+    identical(second.list, list.for_text(second.original.tokens))
   require first.change_only_lengths(),
     first.follow_evidence(first.list, style),
     second.follow_evidence(second.list, style)
@@ -36,6 +36,7 @@ pub proof fn changes_nothing(first: Workings, second: Workings, style: Style) {
       and (second.revised.verdicts[at] is :ask(_)) == (first.revised.verdicts[at] is :ask(_))
   }
 
+  same_lookup(first, second, list)
   prove every at, token in second.original.tokens {
     second.revised.document.tokens[at].word == token.word
       and (second.revised.verdicts[at] is :ask(_)) == (first.revised.verdicts[at] is :ask(_))
@@ -51,6 +52,17 @@ pub proof fn changes_nothing(first: Workings, second: Workings, style: Style) {
       style,
     )
   }
+}
+
+// A run changes no bare word, so both find the same readings for the divided ones.
+proof fn same_lookup(first: Workings, second: Workings, list: WordList) {
+  require identical(first.list, list.for_text(first.original.tokens)),
+    identical(second.list, list.for_text(second.original.tokens))
+  require first.change_only_lengths(), reads_back(second, first)
+  claim identical(second.list, first.list)
+
+  prove second.original.tokens.map(token => token.word.bare[..])
+    == first.original.tokens.map(token => token.word.bare[..])
 }
 
 spec fn agree(known: Evidence, later: Evidence) -> Bool {
