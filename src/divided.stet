@@ -7,10 +7,13 @@ import ./words { Reading, outline_of }
 const max_compound_hyphens = 5
 
 // It's a compound or one listed word with these letters, and no vowel is changed by its layouts.
+// A listed word gains no star.
 pub spec fn is_sound(entry: Entry, bare: Str, list: WordList) -> Bool {
   entry.layouts.are_of(entry.reading, bare)
     and (entry.kind is :compound
-      or (list.has(entry.reading) and outline_of(entry.reading.bare) == outline_of(bare)))
+      or (list.has(entry.reading)
+        and outline_of(entry.reading.bare) == outline_of(bare)
+        and (list.stars(entry.reading) or not entry.is_usual)))
 }
 
 // Returns the listed words that the parts spell, laid out for the bare word.

@@ -83,6 +83,26 @@ spec fn Workings.settle(self, at: Int, list: WordList) -> Bool {
   }
 }
 
+// It stays as written and is in no phrase, and it shows a reading that the list has starred.
+spec fn Workings.pass_as_usual(self, at: Int, word: Word, list: WordList, style: Style) -> Bool {
+  @keep(at)
+    and (every reading: Reading {
+      not evidence.phrase_reads(@list, @original.tokens, @pieces, @answered, at, reading)
+    })
+    and any entry in @list.entries_for(word.bare) {
+      list.stars(entry.reading) and entry.is_shown_by(word, style)
+    }
+}
+
+// There's a reason not to ask which reading the word has.
+spec fn Workings.excuse(self, at: Int, word: Word, list: WordList, style: Style) -> Bool {
+  known = @known.get(at) else return false
+  known.is_protected
+    or @settle(at, @list)
+    or revision.is_right(word, @list.entries_for(word.bare, known.is_piece), style)
+    or @pass_as_usual(at, word, list, style)
+}
+
 // Unless the word is protected, answered or a numeral, it ends up in any clear reading's spelling.
 // This makes no exception for what was taken to be a piece.
 spec fn Workings.convert(self, at: Int, word: Word, list: WordList, style: Style) -> Bool {
@@ -126,6 +146,15 @@ pub fn review(text: Str, last_sheet: Str, list: WordList, style: Style) -> Outco
   claim if succeeds {
     every at, token in run.original.tokens {
       if revision.is_ambiguous(token.word, run.list) { run.keep(at) or run.settle(at, run.list) }
+    }
+  }
+
+  // **Nor does it go unasked on a guess.** A star counts only for a word that's spelled that way.
+  claim if succeeds {
+    every at, token in run.original.tokens {
+      if revision.is_ambiguous(token.word, run.list) and run.revised.verdicts[at] is not :ask(_) {
+        run.excuse(at, token.word, list, style)
+      }
     }
   }
 
@@ -188,6 +217,7 @@ pub fn review(text: Str, last_sheet: Str, list: WordList, style: Style) -> Outco
 
   outcome = one_pass(text, last_sheet, list, style)
   proof changes_have_grounds(outcome.workings, list, style)
+  proof silence_has_grounds(outcome.workings, list, style)
 
   // A second run has to change nothing. second_run.stet proves that only if the output is read back
   // as it was written, so it's tried before anything is saved.

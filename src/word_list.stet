@@ -217,6 +217,10 @@ pub fn WordList.entries_for(self, bare: Str, is_piece: Bool = false) -> [Entry] 
 
 pub spec fn WordList.has(self, reading: Reading) -> Bool { has_reading(@entries, reading) }
 
+pub spec fn WordList.stars(self, reading: Reading) -> Bool {
+  any entry in @listed_as(reading.bare) { entry.reading == reading and entry.is_usual }
+}
+
 // The reading is approved, and the word may have it, given the marks that it has already.
 pub spec fn WordList.offers(self, word: Word, reading: Reading) -> Bool {
   any entry in @entries_for(word.bare) {
