@@ -37,3 +37,9 @@ test "$(grep -c '^answer .*:$' sheet)" = 50000
 sed 's/^all:$/all: kēkē/' sheet > answered
 "$PROGRAM" revised --words list --review answered --out settled
 sed 's/, keke,/, kēkē,/' expected | cmp - settled
+
+# A star takes all of those questions off the sheet, and changes nothing in the text.
+sed 's/^keke$/keke */' list > starred
+"$PROGRAM" text --words starred --review sheet --out revised
+cmp revised expected
+test "$(grep -c '^answer ' sheet)" = 0
