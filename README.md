@@ -40,6 +40,8 @@ A word with hyphens in it is revised as it would be if printed whole, and every 
     style: macron
 
     [words]
+    ki * = towards
+    kī = to say
     ngā
     tangata = person
     tāngata = people
@@ -53,9 +55,17 @@ A word with hyphens in it is revised as it would be if printed whole, and every 
 
 - `style` is the house style, `macron` or `double`, and is also how the list itself shows long vowels.
 - `[words]` has one reading on each line, with any meaning after `=`. A `+` shows where word parts join, so that whakaaro never becomes whakāro. A list in the `double` style has to have it wherever the same vowel is on both sides of a join.
+- One `*` after a spelling in `[words]` marks that word's usual reading. After `=`, it's part of the meaning. Starring two readings of one word is a mistake.
 - `[phrases]` settle words that have several readings. Their words have to be in `[words]`. Where two phrases in the text read a word differently, neither settles any of its words.
 - `[protected]` has one name or passage on each line. Anything in quotation marks is protected too.
 - `#` begins a comment.
+
+## Usual readings
+With `ki *` in the list, "ki" is taken to be ki, and is neither on the sheet nor counted as left for a speaker. That holds in either style, and for hyphenated and broken words, wherever the sheet would say only "It has several approved readings". An answer, an approved phrase (even a disputed one) and the writer's own marks each outrank the star, and other kinds of question are still asked. Saved sheets keep their answers when stars are added.
+
+**A starred word's rarer readings can pass unnoticed, unless phrases catch them.** An unmarked "ki" that means kī stays as it is, and nobody is asked. So when you add a star, list the phrases that the rarer readings come in, such as `i kī`.
+
+**A star never respells a word.** Only a phrase or a speaker may change one that has several readings. So with `tāngata *`, an unmarked "tangata" is still asked about.
 
 ## Protected names
 A listed name or passage stays exactly as written, and raises no question, in any of these cases or several together:
@@ -93,18 +103,19 @@ NOTES.md has the finer rules.
 | Only the marking of long vowels changes. Each run of a vowel stays a run of that vowel and begins in the same case, and the rest of the text, with every hyphen, space and line's end, is the same byte for byte. | The case of a run's later letters. |
 | A word that changes shows an approved reading, in the chosen style. Unless a speaker chose that reading, it has just the vowels of a single listed word and the writer's marks allow it, so no marked vowel is shortened. With macrons, two vowels that the reading has at a join stay two letters. | Where words begin and end, which are pieces of a split word, and which listed word each is looked up as. Which compounds a divided word may be, and on which side of a hyphen each vowel falls. |
 | A word that fits several approved readings, which differ in more than their hyphens, changes only if it has a speaker's answer, or it's in an approved phrase and no phrase in the text reads any of that phrase's words differently. No phrase in the text is missed, and none is made up. | What counts as punctuation or a blank line inside a phrase. Finding a divided word's readings, and so its phrases. |
+| Such a word goes unasked only if it was found to be protected, is settled in one of those ways, or is spelled right in every reading that fits. Or else it's in no phrase, is already spelled as a reading that the list has starred, and stays as written. | Reading the stars from the list. That stars make no difference to the revised text. |
 | The whole word II or ii changes only if it has a speaker's answer. | Where words begin and end. |
 | A listed name stays as written where the text has it word for word, with one of its capitals if it has any. So does one that's interrupted or divided by characters that may do so, or has an accent on or after a vowel. | Which characters those are. A loose mark before a vowel, an accent that only the list has, and the protection of words that are joined to a name. |
 | A word stays as written if it begins between a plain opening mark and a plain closing one, with no other mark of their kind between them. | Which characters are quotation marks. Nested quotations, missing and backward marks, marks that touch a number, straight marks that could face either way, and apostrophes inside single marks. |
-| Outside what was found to be protected, every clear case in a whole word other than II or ii is converted, every answer is followed, and every uncertain word is left as written and gets a blank on the sheet. A word is always whole if the gap on each side has a space, or the text's start or end, and neither has a hyphen or ¬. | That nothing else is taken to be protected. Which other words are whole, as in nga—korero. Finding a divided word's readings and rivals. The context, the choices and the grouping on the sheet. |
+| Outside what was found to be protected, every clear case in a whole word other than II or ii is converted, every answer is followed, and every uncertain word is left as written and gets a blank on the sheet. A star spares no piece, possible compound or cut long vowel its question. A word is always whole if the gap on each side has a space, or the text's start or end, and neither has a hyphen or ¬. | That nothing else is taken to be protected. Which other words are whole, as in nga—korero. Finding a divided word's readings and rivals. The context, the choices and the grouping on the sheet. |
 | Each passage that's answered on the sheet, by itself or by `all:`, has its answer given to a word with that label and written on the new sheet, or else the run stops. No word gets any other answer. | Where a line ends and what kind it is, which reading an answer spells, that two answers for one passage agree, and that labels tell passages apart. |
 
 It's also proved that the program writes no file but the sheet and the revised text, the sheet first, and each only after it has found that the file isn't an input. Passing the results of `review` to those files is tested, and so is that the text never replaces a new sheet through a link. Nothing checks where a shell sends standard output.
 
-**A second run** is proved to change no word and to ask about the same ones, provided that it reads back the words that the first wrote, with the same protection and answers, and the same readings found for each divided word (src/second_run.stet). That it does read them back so, and writes the very same sheet, is tested and checked on every run, but not proved.
+**A second run** is proved to change no word and to ask about the same ones, provided that it reads back the words that the first wrote, with the same protection and answers (src/second_run.stet). That it does read them back so, and writes the very same sheet, is tested and checked on every run, but not proved.
 
 **Checked on every run:**
 - A second run on the revised text and the new sheet would change neither. If it would, which no test has seen, the program stops before it writes anything. It names any line of the text that would change, so that the passage can be protected meanwhile.
 - The letters that Python returns make up the word, and each one that it calls a vowel is a form of that vowel.
 
-**How the rest is tested.** Whole runs, with names, capitals, phrases, answers and words of several syllables, are compared with a separate model, and those with hyphens anywhere in their words with another. Untidy texts go through several rounds of answers, generated names are tried with breaks, attachments, spoiled marks and invisible characters, generated quotations are nested with their marks set in many ways, listed and unlisted words are split at random, and saving the sheet is tried under crashes and beside another run. A text of a million words takes about 7 seconds and 900 MB, or 12 seconds and 1.2 GB if three quarters of them are divided.
+**How the rest is tested.** Whole runs, with names, capitals, phrases, answers and words of several syllables, are compared with a separate model, and those with hyphens anywhere in their words with another, both with stars and without. Untidy texts go through several rounds of answers, generated names are tried with breaks, attachments, spoiled marks and invisible characters, generated quotations are nested with their marks set in many ways, listed and unlisted words are split at random, and saving the sheet is tried under crashes and beside another run. A text of a million words takes about 7 seconds and 900 MB, or 12 seconds and 1.2 GB if three quarters of them are divided.
