@@ -98,21 +98,23 @@ NOTES.md has the finer rules.
 ## What's proved, checked and tested
 **Proved**, of the revised text and the new sheet (`review` in src/review.stet). The proofs start from the word list once it has been read, and from the letters that Python finds in a word.
 
+Most of the rules below depend on two jobs that are only tested: finding where words begin and end, and finding which of the list's readings a word may have. So a rule about a word's readings covers those that were found. REVIEWS.md has the known faults in what isn't proved.
+
 | What's proved | Where it stops, and tests take over |
 |-|-|
 | Only the marking of long vowels changes. Each run of a vowel stays a run of that vowel and begins in the same case, and the rest of the text, with every hyphen, space and line's end, is the same byte for byte. | The case of a run's later letters. |
-| A word that changes shows an approved reading, in the chosen style. Unless a speaker chose that reading, it has just the vowels of a single listed word and the writer's marks allow it, so no marked vowel is shortened. With macrons, two vowels that the reading has at a join stay two letters. | Where words begin and end, which are pieces of a split word, and which listed word each is looked up as. Which compounds a divided word may be, and on which side of a hyphen each vowel falls. |
-| A word that fits several approved readings, which differ in more than their hyphens, changes only if it has a speaker's answer, or it's in an approved phrase and no phrase in the text reads any of that phrase's words differently. No phrase in the text is missed, and none is made up. | What counts as punctuation or a blank line inside a phrase. Finding a divided word's readings, and so its phrases. |
-| Such a word goes unasked only if it was found to be protected, is settled in one of those ways, or is spelled right in every reading that fits. Or else it's in no phrase, is already spelled as a reading that the list has starred, and stays as written. | Reading the stars from the list. That stars make no difference to the revised text. |
-| The whole word II or ii changes only if it has a speaker's answer. | Where words begin and end. |
-| A listed name stays as written where the text has it word for word, with one of its capitals if it has any. So does one that's interrupted or divided by characters that may do so, or has an accent on or after a vowel. | Which characters those are. A loose mark before a vowel, an accent that only the list has, and the protection of words that are joined to a name. |
-| A word stays as written if it begins between a plain opening mark and a plain closing one, with no other mark of their kind between them. | Which characters are quotation marks. Nested quotations, missing and backward marks, marks that touch a number, straight marks that could face either way, and apostrophes inside single marks. |
-| Outside what was found to be protected, every clear case in a whole word other than II or ii is converted, every answer is followed, and every uncertain word is left as written and gets a blank on the sheet. A star spares no piece, possible compound or cut long vowel its question. A word is always whole if the gap on each side has a space, or the text's start or end, and neither has a hyphen or ¬. | That nothing else is taken to be protected. Which other words are whole, as in nga—korero. Finding a divided word's readings and rivals. The context, the choices and the grouping on the sheet. |
-| Each passage that's answered on the sheet, by itself or by `all:`, has its answer given to a word with that label and written on the new sheet, or else the run stops. No word gets any other answer. | Where a line ends and what kind it is, which reading an answer spells, that two answers for one passage agree, and that labels tell passages apart. |
+| A word that changes shows an approved reading, in the chosen style. Unless a speaker chose that reading, it has just the vowels of a single listed word and the writer's marks allow it, so no marked vowel is shortened. With macrons, two vowels that the reading has at a join stay two letters. | Which words are pieces of a split word. On which side of a hyphen each vowel falls. |
+| A word that fits several approved readings changes only if a speaker, or an approved phrase that no other disputes, settles it. Readings that differ only in their hyphens count as one. No phrase is made up, and none is missed unless an answer rules it out, as "keep" on any of its words does. | What interrupts a phrase, such as punctuation, a number or a split word. |
+| Such a word is put to a speaker unless it's settled in that way, found to be protected, spelled right in every reading that fits, or spared by a star. A star spares it only if it's in no phrase and is already spelled as the starred reading, and it then stays as written. | Reading the stars from the list. That stars make no difference to the revised text. |
+| The whole word II or ii changes only if it has a speaker's answer. | Only finding the word, as above. |
+| A listed name stays as written where the text has it word for word, with one of its capitals if it has any. So does one with an accent on or after a vowel, or with an allowed character, such as a hyphen, inside or between its words. | Which characters are allowed there. A loose mark before a vowel, an accent that only the list has, and the protection of words that are joined to a name. |
+| Quoted words stay as written inside `“…”` or `«…»`. So they do inside `‘…’`, `"…"` or `'…'`, if the opening mark touches the first word, the closing one has no space before it, and both have a space on the outside. There must be no other mark of the same kind between the two, even an apostrophe. | Which characters are quotation marks, and every other way of setting them, such as nested, missing, low and backward marks. **A quotation can be revised by mistake if it opens like `:—" Nga`.** |
+| Outside what was found to be protected, every clear case in a whole word other than II or ii is converted, every answer is followed, and every uncertain word is left as written and gets a blank on the sheet. A star spares no piece, possible compound or cut long vowel its question. A word is always whole if the gap on each side has a space, or the text's start or end, and neither has a hyphen or ¬. | That nothing else is taken to be protected. Which other words are whole, as in nga—korero. The context, the choices and the grouping on the sheet. |
+| Each answer on the sheet, including one that `all:` fills in, goes to a word with its label (the code after `answer`) and is kept on the new sheet, or else the run stops. No word gets any other answer. | Where a line ends and what kind it is, which reading an answer spells, that two answers for one passage agree, and that labels tell passages apart. |
 
 It's also proved that the program writes no file but the sheet and the revised text, the sheet first, and each only after it has found that the file isn't an input. Passing the results of `review` to those files is tested, and so is that the text never replaces a new sheet through a link. Nothing checks where a shell sends standard output.
 
-**A second run** is proved to change no word and to ask about the same ones, provided that it reads back the words that the first wrote, with the same protection and answers (src/second_run.stet). That it does read them back so, and writes the very same sheet, is tested and checked on every run, but not proved.
+**A second run** with the same list and style is proved to change no word and to ask about the same ones (src/second_run.stet). The proof assumes that it finds the words that the first run wrote, with the same protection and answers. That assumption is only tested, so every run also makes the first check below.
 
 **Checked on every run:**
 - A second run on the revised text and the new sheet would change neither. If it would, which no test has seen, the program stops before it writes anything. It names any line of the text that would change, so that the passage can be protected meanwhile.
