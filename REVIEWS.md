@@ -43,3 +43,48 @@ README.md or NOTES.md names or implies most of these, and some are deliberate, b
 - **May an answer move to another copy of its passage?** Answer two copies of an eleven-word passage differently, delete the first, and add a new one at the end. Each answer goes to the next copy, with no warning, though rule 7 says that none is applied to another passage.
 - **Should English and initials be left alone?** With only hē, tō and ā listed, `He went to a town. A. Smith` becomes `Hē went tō ā town. Ā. Smith`.
 - **Stars.** With `ki *` and the phrase `i kī`, the ki of `i [ki]`, `i¹ ki` and `i⏎12⏎ki` passes unasked, since the phrase is interrupted. And `tāngata *` doesn't spare "tangata" its question, which is the open question in NOTES.md.
+
+## 2027-01-08, a second review, of commit 6bdc227
+The code is the same as above, so those findings stand. Everything below was seen in the built program, and the same notation and list apply.
+
+**Tried, with no fault but those below:**
+- Closing quotation marks, one quotation inside another, ditto and inch marks, and names that begin longer words.
+- Saved answers after the word list or the style changes, answers typed in odd ways, and slips in editing the list or the sheet.
+- 1,500 generated lists with up to three of one vowel at a join, and texts with hyphens anywhere. Each was answered, and then run in the other style on both texts. None panicked or refused a choice that its sheet offered.
+- Piping the program into itself with one sheet, file permissions, odd paths for `--out`, an empty text and wrong encodings.
+- A list of nearly 100,000 words, 50,000 phrases and 30,000 names took 12 seconds on 200,000 words. Long protected passages, chants, a word of 50,000 hyphens and 200,000 unclosed quotations each took at most 2. Only contrived input was slow: 17 seconds for a phrase that's listed 500 times and used 50,000 times, and 14 for `nga<U+0304>"1,` repeated 50,000 times with no space.
+
+### Bugs, worst first
+1. **A quotation inside another is revised, with no warning, when its straight marks have spaces inside them.** `“Ka tae " nga korero " mo te Maori.”` rightly stays as written, with a warning. So should each of these, by SPEC.md and by NOTES.md's rule on a mark "inside a quotation that was plainly opened". README.md's limit on nesting shows only outer marks that are spaced too.
+
+   | Input | What the program wrote |
+   |-|-|
+   | `“Ka tae " nga korero ", mo te Maori.”` | `“Ka tae " ngā kōrero ", mo te Maori.”` |
+   | `‘Ka tae ' nga korero ', mo te Maori.’` | `‘Ka tae ' ngā kōrero ', mo te Maori.’` |
+   | `“Ka tae " nga korero⏎" mo te Maori.”` | `“Ka tae " ngā kōrero⏎" mo te Maori.”` |
+   | `“Ka tae " nga⏎⏎korero " mo te Maori.”` | `“Ka tae " ngā⏎⏎kōrero " mo te Maori.”` |
+
+2. **A saved answer silently becomes a different word when the list is edited.** In a macron list of `te`, `mata` and `matā`, run `te mata` and answer `mataa`, since NOTES.md allows either style. That gives `te matā`. Now add `mata+a` to the list, and run it again.
+   - The speaker chose matā, which is still approved. By rule 7 it should stay, or else the run should stop or ask again.
+   - The program writes `te mataa`, with "0 left for a speaker" and no warning. It does so on the revised text too, taking off the speaker's macron.
+   - An answer that's copied from the sheet's choices can go the same way. Answer `mataa` under a `double` list of `te`, `mata`, `mataa` and `mata+a`, and `--style macron` gives `te matā`. Rewrite that same list in macrons, and the result is `te mataa`.
+
+3. **A straight closing mark with a space before it and punctuation after it doesn't close its quotation.**
+   - In `" Nga ", ka korero te keke, " mo "`, korero should be revised and keke asked about (rule 6), as they are without the first comma. The program reports "0 words changed, 0 left for a speaker", with no warning, so the text looks finished. A full stop does the same.
+   - In `Ka tae " nga⏎⏎korero mo te Maori ". Ka korero`, only the last word should change. The program leaves that, and revises the quoted words to `kōrero mō te Māori`, with two warnings of "never closed".
+
+4. **A soft hyphen makes an ordinary word pass for a protected name.** List `te` and `Kāwanatanga`, and protect `Kawa`. The text `te Kawa<U+00AD>natanga` reads as "te Kawanatanga", and should get its macron, since README.md says that a name has to be there in whole words. It stays as written, with no question. With the soft hyphen after "Kawana", or with none, it's revised.
+
+### Gaps for the owner to decide
+- **Should a name protect a longer word that's broken just after it?** With bug 4's list, `Kawa-⏎natanga` is neither revised nor asked about. README.md protects letters that a hyphen joins to a name, but also gives this very word as one that's revised.
+- **Should `--out` replace a review sheet?** If the two names are swapped, as in `--review revised.txt --out sheet.txt`, and revised.txt doesn't exist yet, every answer in sheet.txt is lost and the run exits with 0.
+- **Should an answer on a comment's line stop the run?** If an editor joins `answer …: kēkē` to the `# Line` above it, as rewrapping may, the answer is dropped from the sheet with no warning.
+- **Should these lines of a word list be reported?** None is.
+  - `[words] 2027` below `[protected]` is taken for a name, and so is each word after it. Those words are then neither revised nor asked about.
+  - A protected passage ends at `#` or `=`, so `Te Ture #3 mo nga Maori` becomes `Te Ture #3 mō ngā Māori` though it's listed.
+  - A phrase's gloss in listed words, as in `i kī = i kōrero`, becomes part of the phrase. With `ki *`, "i ki" then passes unasked.
+- **Should a quotation that repeats its opening mark on each paragraph or line count as one?**
+  - At a page break, `“Nga⏎⏎12⏎⏎korero.⏎⏎“Mo.”` has korero revised, with a warning of "never closed". With numbered lines, so does `1 " nga⏎2 " korero⏎3 " mo."`, with none.
+  - A later inch mark hides all that's between. In `“Nga.⏎⏎“Mo.”⏎⏎Ka korero te keke 6"` nothing is revised or asked about. The one warning says that line 1's quotation runs past its paragraph, which a reader would find true and dismiss.
+- **Should ditto marks pair up?** In a table with one `"` on each row, the words between each two are neither revised nor asked about, with no warning.
+- **Should a badly converted text be refused?** Windows quotation marks that were read as Latin-1 (U+0093 and U+0094) protect nothing. Other stray accents than ¨ and ¯ hide a name, so a protected `Ngati Ma´hanga` becomes `Ngāti Mā´hanga` if ngāti and mā are listed.
