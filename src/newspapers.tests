@@ -1,0 +1,62 @@
+// Whole runs on the office's own examples of how old newspapers and their citations are printed.
+import ./helpers { summary }
+import ./review { Outcome, review }
+import ./vowels { Style }
+import ./word_list { WordList }
+
+const list_text = """
+  style: macron
+  [words]
+  a
+  ka
+  keke
+  kēkē
+  ki
+  kōrero
+  Māori
+  mō
+  ngā
+  Ngāti
+  tae
+  tangata *
+  tāngata
+  te
+  [phrases]
+  tāngata Māori
+  [protected]
+  Ngāti Raukawa
+  Ngāti Māhanga
+  """
+
+fn run(text: Str, last_sheet: Str = "", style: Style = :macron) -> Outcome {
+  review(text, last_sheet, WordList.parse(list_text), style)
+}
+
+test "a straight mark may have punctuation on one side and a space on the other" {
+  outcome = run(
+    "Ka korero:—\" Nga korero mo te Maori ? \"\n\nNga (\" nga korero \") nga (' nga korero ') nga.\n\n\" Nga \", ka korero te keke, \" mo \". Ka korero.\n\n\"Nga korero—\" ka korero \"...mo te Maori\" nga.\n"
+  )
+  expect summary(outcome)
+    == (
+      "Ka kōrero:—\" Nga korero mo te Maori ? \"\n\nNgā (\" nga korero \") ngā (' nga korero ') ngā.\n\n\" Nga \", ka kōrero te keke, \" mo \". Ka kōrero.\n\n\"Nga korero—\" ka kōrero \"...mo te Maori\" ngā.\n",
+      8,
+      1,
+    )
+  expect outcome.warnings.is_empty()
+}
+
+test "a quotation that's set that way inside another stays as written, with a warning" {
+  text = each(
+    "“Ka tae \" nga korero \", mo te Maori.”",
+    "‘Ka tae ' nga korero ', mo te Maori.’",
+    "\"Nga (\" korero \") mo.\"",
+  )
+
+  expect summary(run(text)) == (text, 0, 0) and run(text).warnings.size == 1
+}
+
+test "a mark after a dash that finds no partner leaves its whole paragraph, with a warning" {
+  outcome = run("Nga.\n\nNga korero—\" ka korero.\n\nKa korero.\n")
+  expect summary(outcome) == ("Ngā.\n\nNga korero—\" ka korero.\n\nKa kōrero.\n", 2, 0)
+  expect outcome.warnings.map(warning => warning.line) == [3]
+}
