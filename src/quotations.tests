@@ -181,20 +181,26 @@ test "a straight mark opens a quotation if none is waiting for its end" {
 }
 
 // What lies on each side of the opening mark, and then on each side of the closing one.
-table Opening | outside: Str | inside: Str {
-  close_set   | " "          | ""
-  spaced      | " "          | " "
-  after_colon | ":"          | "…"
-  in_brackets | " ("         | "…"
+table Opening        | outside: Str | inside: Str {
+  close_set          | " "          | ""
+  spaced             | " "          | " "
+  after_colon        | ":"          | "…"
+  in_brackets        | " ("         | "…"
+  after_dash         | ":—"         | " "
+  spaced_in_brackets | " ("         | " "
 }
 
-table Closing     | inside: Str | outside: Str {
-  close_set       | ""          | " "
-  spaced          | " "         | " "
-  before_comma    | "!"         | ", "
-  before_stop     | "?"         | ". "
-  before_dash     | ","         | "—"
-  before_footnote | "."         | "1 "
+table Closing         | inside: Str | outside: Str {
+  close_set           | ""          | " "
+  spaced              | " "         | " "
+  before_comma        | "!"         | ", "
+  before_stop         | "?"         | ". "
+  before_dash         | ","         | "—"
+  before_footnote     | "."         | "1 "
+  broken_off          | "—"         | " "
+  spaced_before_comma | " "         | ", "
+  spaced_before_stop  | " "         | ". "
+  spaced_in_brackets  | " "         | ") "
 }
 
 data Setting { marks: Marks, opening: Opening, closing: Closing }
@@ -247,4 +253,73 @@ test "a word that's quoted with precomposed vowels is quoted with decomposed one
       expect quoted(unicode.nfc(text)).words().all(word => found.words().has(word))
     }
   }
+}
+
+// Each of these has a space on one side of the mark, and on the other what may lie on either.
+const leads = ":|—|–|-|(|[|:—|,—"
+const trails = ",|;|:|!|?|)|]|.|.)|. ..."
+
+type Slots = List<(Marks, u8, u8)> where it.size <= 6
+
+test "a mark that has punctuation on one side and a space on the other pairs as a spaced one does" (
+  slots: Slots,
+) {
+  (before, after) = (leads.split('|').list(), trails.split('|').list())
+  var text = "", spaced = ""
+  for at, (marks, shape, pick) in slots {
+    (word, space) = (" w{at}", [" ", "\u{a0}", "\n", "\r\n"][Int(shape) / 4 % 4])
+    (mark, next) = (["'", "\""][pick % 2], Int(pick) / 2)
+    (set, plain) = match shape % 4 {
+      0 => ("{before[next % before.size]}{mark}{space}", " {mark}{space}")
+      1 => ("{space}{mark}{after[next % after.size]}", "{space}{mark} ")
+      2 => (" {marks.opening}q", " {marks.opening}q")
+      else => ("{marks.closing}", "{marks.closing}")
+    }
+
+    text.add("{word}{set}")
+    spaced.add("{word}{plain}")
+  }
+
+  // A mark with no partner may protect more, and then that's reported.
+  (found, expected) = (quoted("{text} z"), quoted("{spaced} z"))
+  expect expected.words().all(word => found.words().has(word))
+  expect found == expected
+    or Quotations("{spaced} z").warnings.any(warning => warning.oddity is :unclosed)
+}
+
+test "whichever way two such marks are set, just the words between them are protected" {
+  (mark, space) = (each("\"", "'"), each(" ", "\n"))
+  openings = leads.split('|').map(lead => "{lead}{mark}{space}") + ["{space}{mark}... "]
+  closings = trails.split('|').map(trail => " {mark}{trail} ") + ["—{mark}{space}", " {mark} "]
+  for opening in openings {
+    for closing in closings {
+      text = "a{opening}b{closing}c\n\nd{opening}e{closing}"
+      expect quoted(text) == "b e" and Quotations(text).warnings.is_empty()
+    }
+  }
+}
+
+test "a mark before an ellipsis still opens a quotation, even inside another" {
+  text = "a \"b \"{each("...", "..", ". . . ", "…")}c\" d\" e"
+  expect quoted(text) == "b c d" and Quotations(text).warnings.is_empty()
+}
+
+test "a mark after a colon, a dash or a bracket that has no partner may face either way" {
+  (mark, after) = (each("\"", "'"), each(" c\nd\n\ne", "\nc d\n\ne", ""))
+  for lead in leads.split('|') {
+    text = "z\n\na\nb{lead}{mark}{after}"
+    expect quoted(text) == if after.is_empty() { "a b" } else { "a b c d" }
+    expect Quotations(text).warnings.map(warning => warning.line) == [4]
+  }
+}
+
+test "speech of several paragraphs may break off with a dash, whatever comes after it" {
+  rest = each("", " \" e \"", " \" e\n\" f.\"", " e\" f")
+  text = "a \"b\n\nc\n\nd{each("—", "–", "-", ",—")}\" z{rest}"
+  expect quoted(text).starts_with("b c d")
+  expect Quotations(text).warnings.has(Warning { line: 1, oddity: :long })
+}
+
+test "but a quotation that's never closed doesn't run on to one that a colon or a bracket leads to" {
+  expect quoted("a \"b\n\nc\n\nd{each(":", ":—", ":--", " (", " [")}\" e \" f") == "b e"
 }
