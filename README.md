@@ -81,6 +81,11 @@ The name has to be there in whole words, so Ngati Toa doesn't protect "Ngati Toa
 Quotations are found by their marks alone. In any of the cases below, an office can keep a passage as written by putting it under `[protected]`, or mend the marks in a copy of the text.
 
 - **Straight marks with a space on each side don't nest.** `" a " b " c "` is two quotations, so b is revised, with no warning. For one inside another, write `“ a “ b ” c ”`.
+- **A straight mark with a space on one side and punctuation on the other** is paired like one with a space on each side, so it doesn't nest in such a quotation either. That goes for a colon, a dash (—, – or -), ( or [ before the mark, as in `:—" Nga`, and for a comma, semicolon, colon, !, ?, ), ] or a full stop after it, as in `korero ", mo`. A line's end counts as a space. Curly marks avoid all of the following.
+  - With any other punctuation, the mark faces away from its space. So the first mark of `mea," nga korero "` closes, and those two words are revised, with warnings. A mark before an ellipsis opens.
+  - A mark of the first sort that finds no partner leaves its whole paragraph as written, with a warning. Add the missing mark to have the other words revised.
+  - Two marks that have each lost their partner pair with each other. In `Nga korero—" ka tae—" mo`, "Nga korero" is revised, with no warning.
+  - A mark that begins a line never closes a quotation, since old printers repeated the opening mark there. Move it to the end of the line before.
 - **An ordinary apostrophe can't begin a word.** `'ou` is read as the word "ou", perhaps after an opening mark, and can't be listed. Use ʼ (U+02BC) or ʻ (U+02BB), in the text and in the list.
 - **A single closing mark with no opening one** leaves its paragraph as written up to the mark, with a warning. If that paragraph has an earlier quotation in single marks, that one runs on to the mark instead, with no warning.
   - The apostrophe of `chiefs’` does this too, and the words before it are then neither revised nor asked about. Write it as ʼ (U+02BC) to have them revised. `Toa’s`, `1840's` and `’45` need no change.
@@ -108,7 +113,7 @@ Most of the rules below depend on two jobs that are only tested: finding where w
 | Such a word is put to a speaker unless it's settled in that way, found to be protected, spelled right in every reading that fits, or spared by a star. A star spares it only if it's in no phrase and is already spelled as the starred reading, and it then stays as written. | Reading the stars from the list. That stars make no difference to the revised text. |
 | The whole word II or ii changes only if it has a speaker's answer. | Only finding the word, as above. |
 | A listed name stays as written where the text has it word for word, with one of its capitals if it has any. So does one with an accent on or after a vowel, or with an allowed character, such as a hyphen, inside or between its words. | Which characters are allowed there. A loose mark before a vowel, an accent that only the list has, and the protection of words that are joined to a name. |
-| Quoted words stay as written inside `“…”` or `«…»`. So they do inside `‘…’`, `"…"` or `'…'`, if the opening mark touches the first word, the closing one has no space before it, and both have a space on the outside. There must be no other mark of the same kind between the two, even an apostrophe. | Which characters are quotation marks, and every other way of setting them, such as nested, missing, low and backward marks. **A quotation can be revised by mistake if it opens like `:—" Nga`.** |
+| Quoted words stay as written inside `“…”` or `«…»`. So they do inside `‘…’`, `"…"` or `'…'`, if the opening mark touches the first word, the closing one has no space before it, and both have a space on the outside. There must be no other mark of the same kind between the two, even an apostrophe, and no blank line if a straight closing mark follows (, [ or a colon with any dashes after it. | Which characters are quotation marks, and every other way of setting them, such as spaced, nested, missing, low and backward marks. |
 | Outside what was found to be protected, every clear case in a whole word other than II or ii is converted, every answer is followed, and every uncertain word is left as written and gets a blank on the sheet. A star spares no piece, possible compound or cut long vowel its question. A word is always whole if the gap on each side has a space, or the text's start or end, and neither has a hyphen or ¬. | That nothing else is taken to be protected. Which other words are whole, as in nga—korero. The context, the choices and the grouping on the sheet. |
 | Each answer on the sheet, including one that `all:` fills in, goes to a word with its label (the code after `answer`) and is kept on the new sheet, or else the run stops. No word gets any other answer. | Where a line ends and what kind it is, which reading an answer spells, that two answers for one passage agree, and that labels tell passages apart. |
 

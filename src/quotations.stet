@@ -8,6 +8,9 @@ import ./document { ends_line, is_combining, is_word_char }
 type Kind = single | double | angled
 type Side = opening | closing | likely_closing | either
 
+// What a straight mark has before it, if it has a space after it.
+type Lead = colon_or_bracket | dash
+
 data Mark {
   at: Size,
   line: Int,
@@ -16,6 +19,7 @@ data Mark {
   side: Side,
   may_close: Bool,  // It isn't plainly a closing mark, but could be one.
   may_open: Bool,   // It's a closing mark, but could have been printed backwards.
+  lead: Lead?,
   starts_line: Bool,
   is_repeated: Bool = false,  // A later line of its quotation begins with a mark too.
 }
@@ -26,6 +30,7 @@ data Span { start: Size, end: Size } where start <= end
 pub table Oddity | message: Str {
   unclosed       | "a quotation is never closed, so the rest of its paragraph is left as written"
   unopened       | "a quotation is never opened, so its paragraph is left as written up to here"
+  unpaired       | "a quotation is never opened or never closed, so its whole paragraph is left as written"
   long           | "a quotation runs on past its paragraph, and all of it is left as written"
   unclear        | "a quotation mark could face either way, so the words on both sides are left as written"
 }
@@ -63,11 +68,38 @@ spec fn plainly_closes(chars: [Char], at: Int) -> Bool {
   mark is '”' | '»' or (mark is '’' | '"' | '\'' and ends_words)
 }
 
+// A straight mark here, as in :—" Nga or (" nga, may well open a quotation.
+spec fn may_introduce(chars: [Char], at: Int) -> Bool {
+  chars.get(at) is some('"' | '\'')
+    and (chars.get(at - 1) is some('(' | '[') or any colon in 0..at {
+      chars.get(colon) == ':'
+        and every between in colon + 1..at { chars.get(between) is some('—' | '–' | '-') }
+    })
+}
+
+spec fn ends_line_at(chars: [Char], at: Int) -> Bool {
+  chars.get(at) == '\n' or (chars.get(at) == '\r' and chars.get(at + 1) != '\n')
+}
+
+// A line has ended since `from`, and there have been only spaces since then.
+spec fn is_blank_up_to(chars: [Char], from: Int, to: Int) -> Bool {
+  any end in from..to {
+    ends_line_at(chars, end) and every at in end..to { chars.get(at) is some(c) and c.is_space() }
+  }
+}
+
+spec fn has_blank_line(chars: [Char], from: Int, to: Int) -> Bool {
+  any end in from..to {
+    ends_line_at(chars, end) and is_blank_up_to(chars, from, end)
+  }
+}
+
 // Two marks of one kind, with no other of that kind between them.
 spec fn is_plain_pair(chars: [Char], open: Int, close: Int) -> Bool {
   0 <= open < close < chars.size
     and plainly_opens(chars, open)
     and plainly_closes(chars, close)
+    and not (may_introduce(chars, close) and has_blank_line(chars, open, close))
     and kind_of(chars[open]) == kind_of(chars[close])
     and every at in open + 1..close { kind_of(chars[at]) != kind_of(chars[open]) }
 }
@@ -114,8 +146,33 @@ fn begins_text(chars: [Char], at: Int) -> Bool {
 
 fn is_stop(c: Char) -> Bool { c is '.' | ',' | ';' | '!' | '?' | '…' }
 
+fn is_dash(c: Char) -> Bool { c is '—' | '–' | '-' }
+
+// Old printers left a space inside a mark, even if it had punctuation outside it, as in :—" Nga.
+fn lead_of(chars: [Char], at: Size) -> Lead? {
+  if chars[at] is not '"' | '\'' or not (chars.get(at + 1) else '\n').is_space() { return none }
+
+  if chars[..at].last_where(c => not is_dash(c)) == ':' or chars.get(at - 1) is some('(' | '[') {
+    :colon_or_bracket
+  } else if is_dash(try chars.get(at - 1)) {
+    :dash
+  } else {
+    none
+  }
+}
+
+// An ellipsis doesn't count, since a quotation may begin with one.
+fn begins_with_punctuation(chars: [Char]) -> Bool {
+  match chars {
+    ['.', '.', ..] => false
+    ['.', gap, '.', next_gap, '.', ..] if gap.is_space() and next_gap.is_space() => false
+    else => chars.first() is some(',' | ';' | ':' | '!' | '?' | ')' | ']' | '.')
+  }
+}
+
 // A straight mark is judged by its neighbors.
-fn side_of(previous: Char, mark: Char, next: Char) -> Side {
+fn side_of(previous: Char, mark: Char, rest: [Char]) -> Side {
+  next = rest.first() else '\n'
   follows_word = is_word_char(previous)
   leads_word = is_word_char(next) and not (unicode.is_letter(previous) and unicode.is_digit(next))
   if mark is '’' | '”' | '»' | '›' { return :closing }
@@ -124,12 +181,13 @@ fn side_of(previous: Char, mark: Char, next: Char) -> Side {
     return if leads_word { :opening } else { :closing }
   }
 
-  if is_stop(previous) and next is ',' | ';' | ')' | ']' | '—' | '–' | '-' {
+  if is_stop(previous) and (next is ',' | ';' | ')' | ']' or is_dash(next)) {
     return :likely_closing
   }
 
   if previous.is_space() == next.is_space() { return :either }
-  if previous.is_space() { :opening } else { :closing }
+  if not previous.is_space() { return :closing }
+  if begins_with_punctuation(rest) { :either } else { :opening }
 }
 
 // In ,"12 the number may begin a quotation, or be a footnote to one.
@@ -150,6 +208,10 @@ fn scan(chars: [Char]) -> (List<Mark>, List<Span>) {
   var line = 1, is_line_blank = true, paragraph_start = 0
   for at, c in chars {
     invariant are_marks_of(marks, chars, at)
+    invariant every mark in marks {
+      (mark.paragraph == paragraphs.size or has_blank_line(chars, mark.at, at))
+        and (not is_line_blank or is_blank_up_to(chars, mark.at, at))
+    }
 
     if ends_line(chars, at) {
       if is_line_blank {
@@ -164,7 +226,8 @@ fn scan(chars: [Char]) -> (List<Mark>, List<Span>) {
     if kind_of(c) is some(kind) and not is_apostrophe_at(chars, at) {
       previous = if begins_text(chars, at) { '\n' } else { chars[at - 1] }
       next = chars.get(at + 1) else '\n'
-      side = side_of(previous, c, next)
+      lead = lead_of(chars, at)
+      side = if lead is none { side_of(previous, c, chars[at + 1..]) } else { Side.either }
 
       // Old printers repeated the opening mark at the start of each line.
       may_close = (side is :either | :likely_closing and not is_line_blank)
@@ -177,6 +240,7 @@ fn scan(chars: [Char]) -> (List<Mark>, List<Span>) {
         side,
         may_close,
         may_open: may_be_backward(previous, c, next),
+        lead,
         starts_line: is_line_blank,
       })
     }
@@ -195,6 +259,16 @@ fn enclose(opening: Mark, closing: Mark, edit spans: List<Span>, edit warnings: 
   }
 }
 
+// Speech may break off with a dash, but a colon or a bracket is likelier to lead to a new quotation
+// than to end an earlier paragraph's.
+fn may_be_pair(first: Mark, second: Mark) -> Bool {
+  first.side is :opening and match second.lead {
+    none => second.side is :closing
+    some(:dash) => true
+    some(:colon_or_bracket) => first.paragraph == second.paragraph
+  }
+}
+
 // Pairs the marks of one kind.
 fn pair(marks: [Mark], paragraphs: [Span], edit spans: List<Span>, edit warnings: List<Warning>) {
   claim are_paired(marks, spans)
@@ -204,8 +278,8 @@ fn pair(marks: [Mark], paragraphs: [Span], edit spans: List<Span>, edit warnings
   var closed_by_guess: Mark? = none  // What the previous mark closed, if it may not have.
   for done, mark in marks {
     // Whatever is guessed below, these two may be a pair.
-    if done > 0 and marks[done - 1].side is :opening and mark.side is :closing {
-      spans.push(Span { start: marks[done - 1].at, end: mark.at })
+    if done > 0 and may_be_pair(marks[done - 1], mark) {
+      enclose(marks[done - 1], mark, edit spans, edit warnings)
     }
 
     if mark.may_open and marks.get(done + 1) is some(next) and next.paragraph == mark.paragraph {
@@ -240,8 +314,13 @@ fn pair(marks: [Mark], paragraphs: [Span], edit spans: List<Span>, edit warnings
   }
 
   for depth, mark in open {
-    spans.push(Span { start: mark.at, end: paragraphs[mark.paragraph].end })
-    warnings.push(Warning { line: mark.line, oddity: :unclosed })
+    if mark.lead is none {
+      spans.push(Span { start: mark.at, end: paragraphs[mark.paragraph].end })
+      warnings.push(Warning { line: mark.line, oddity: :unclosed })
+    } else {
+      spans.push(paragraphs[mark.paragraph])
+      warnings.push(Warning { line: mark.line, oddity: :unpaired })
+    }
 
     // It may instead be the end of a quotation that's still waiting for one.
     if mark.may_close and open.get(depth - 1) is some(earlier) and not earlier.is_repeated {

@@ -7,22 +7,38 @@ spec fn are_rising(marks: [Mark]) -> Bool {
   }
 }
 
-spec fn has_mark(marks: [Mark], at: Int, side: Side) -> Bool {
-  any mark in marks { mark.at == at and mark.side == side }
+spec fn has_opening(marks: [Mark], at: Int) -> Bool {
+  any mark in marks { mark.at == at and mark.side is :opening }
+}
+
+spec fn has_closing(marks: [Mark], at: Int) -> Bool {
+  any mark in marks {
+    mark.at == at and (mark.side is :closing or mark.lead is not none)
+  }
 }
 
 // These were found in the first `count` characters.
 spec fn are_marks_of(marks: [Mark], chars: [Char], count: Int) -> Bool {
   are_rising(marks)
     and (every mark in marks {
+      if mark.lead is some(:colon_or_bracket) { may_introduce(chars, mark.at) }
+    })
+    and (every mark in marks {
+      every earlier in marks {
+        if earlier.at < mark.at and earlier.paragraph != mark.paragraph {
+          has_blank_line(chars, earlier.at, mark.at)
+        }
+      }
+    })
+    and (every mark in marks {
       mark.at < count and chars.get(mark.at) is some(c) and kind_of(c) == mark.kind
     })
     and (every at in 0..count {
-      if plainly_opens(chars, at) { has_mark(marks, at, :opening) }
+      if plainly_opens(chars, at) { has_opening(marks, at) }
     })
     and every at in 0..count {
       if plainly_closes(chars, at) and (at > 1 or chars.first() != '\u{feff}') {
-        has_mark(marks, at, :closing)
+        has_closing(marks, at)
       }
     }
 }
@@ -33,7 +49,7 @@ spec fn has_all_of(spans: [Span], start: Int, end: Int) -> Bool {
 
 spec fn are_paired(marks: [Mark], spans: [Span]) -> Bool {
   every index in 1..marks.size {
-    if marks[index - 1].side is :opening and marks[index].side is :closing {
+    if may_be_pair(marks[index - 1], marks[index]) {
       has_all_of(spans, marks[index - 1].at, marks[index].at)
     }
   }
