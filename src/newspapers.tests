@@ -60,3 +60,11 @@ test "a mark after a dash that finds no partner leaves its whole paragraph, with
   expect summary(outcome) == ("Ngā.\n\nNga korero—\" ka korero.\n\nKa kōrero.\n", 2, 0)
   expect outcome.warnings.map(warning => warning.line) == [3]
 }
+
+test "a quotation inside another stays as written over a line's end or a blank line, with a warning" {
+  text =
+    each("“Ka tae \" nga korero\n\" mo te Maori.”", "“Ka tae \" nga\n\nkorero \" mo te Maori.”")
+
+  outcome = run("{text} Nga.")
+  expect summary(outcome) == ("{text} Ngā.", 1, 0) and not outcome.warnings.is_empty()
+}
