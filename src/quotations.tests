@@ -323,3 +323,51 @@ test "speech of several paragraphs may break off with a dash, whatever comes aft
 test "but a quotation that's never closed doesn't run on to one that a colon or a bracket leads to" {
   expect quoted("a \"b\n\nc\n\nd{each(":", ":—", ":--", " (", " [")}\" e \" f") == "b e"
 }
+
+table Space  | text: Str {
+  one        | " "
+  line_end   | "\n"
+  blank_line | "\n\n"
+  paragraph  | "\n\nq\n\n"
+}
+
+// The spaces are those after the opening mark, between the words and before the closing mark.
+data Inner {
+  opening: Opening,
+  closing: Closing,
+  spaces: [Space; 3],
+  is_repeated: Bool,
+  after: Space,
+}
+
+type Inners = List<Inner> where it.size <= 3
+
+fn Inner.text(self, mark: Str) -> Text {
+  opening = @opening.outside + mark + @opening.inside.replace(" ", @spaces[0].text)
+  closing = @closing.inside.replace(" ", @spaces[2].text) + mark + @closing.outside
+  repeat: Text = if @is_repeated { "\n{mark} q" } else { "" }
+  "{opening}q{@spaces[1].text}q{repeat}{closing}q{@after.text}q"
+}
+
+test "wherever its lines and paragraphs end, straight marks leave no hole in a curly quotation" (
+  first: Space,
+  inner: Inners,
+  is_single: Bool,
+) {
+  (opening, mark, closing) = if is_single { ("‘", "'", "’") } else { ("“", "\"", "”") }
+  speech = "q{first.text}q{inner.map(each => each.text(mark)).join("")}"
+  found = quoted("a\n\nb {opening}{speech}{closing} c\n\nd")
+  expect found.count("q") == speech.count("q") and not found.has('a') and not found.has('d')
+}
+
+test "nor in any that's plainly opened, if the inner closing mark begins a line" {
+  (opening, mark, closing) = each(("“", "\"", "”"), ("\"", "\"", "\""), ("'", "'", "'"))
+  text = "a {opening}b {mark} c\n{mark}{each(" ", ", ")}d{closing} e"
+  expect quoted(text) == "b c d"
+  expect Quotations(text).warnings == [Warning { line: 1, oddity: :unclear }]
+}
+
+test "a straight mark may still close a curly quotation, or open one" {
+  text = each("“a \" b\n\nb \" c \"", "“a \" b\n\nb \"c”", "“a\" b\n\nb \" c”", "“a \" b\n\n“c”")
+  expect quoted(text) == "a c" and Quotations(text).warnings.is_empty()
+}
