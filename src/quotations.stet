@@ -17,6 +17,7 @@ data Mark {
   paragraph: Size,
   kind: Kind,
   side: Side,
+  is_straight: Bool,
   may_close: Bool,  // It isn't plainly a closing mark, but could be one.
   may_open: Bool,   // It's a closing mark, but could have been printed backwards.
   lead: Lead?,
@@ -238,6 +239,7 @@ fn scan(chars: [Char]) -> (List<Mark>, List<Span>) {
         paragraph: paragraphs.size,
         kind,
         side,
+        is_straight: c is '"' | '\'',
         may_close,
         may_open: may_be_backward(previous, c, next),
         lead,
@@ -269,6 +271,15 @@ fn may_be_pair(first: Mark, second: Mark) -> Bool {
   }
 }
 
+// The first and last marks may be a pair, and all the others be inside it.
+fn may_nest(marks: [Mark]) -> Bool {
+  [first, second, .., next_to_last, last] = marks else return false
+  first.side is :opening
+    and second.side is not :closing
+    and (next_to_last.side is not :opening or next_to_last.may_close)
+    and last.side is :closing
+}
+
 // Pairs the marks of one kind.
 fn pair(marks: [Mark], paragraphs: [Span], edit spans: List<Span>, edit warnings: List<Warning>) {
   claim are_paired(marks, spans)
@@ -276,6 +287,7 @@ fn pair(marks: [Mark], paragraphs: [Span], edit spans: List<Span>, edit warnings
 
   var open = List<Mark>(), last_closed: Mark? = none
   var closed_by_guess: Mark? = none  // What the previous mark closed, if it may not have.
+  var last_curly: Size? = none       // Only straight marks have come since this one.
   for done, mark in marks {
     // Whatever is guessed below, these two may be a pair.
     if done > 0 and may_be_pair(marks[done - 1], mark) {
@@ -286,8 +298,17 @@ fn pair(marks: [Mark], paragraphs: [Span], edit spans: List<Span>, edit warnings
       spans.push(Span { start: mark.at, end: next.at })
     }
 
+    // The straight marks of “a " b " c” can be paired wrongly if they're in different paragraphs.
+    if not mark.is_straight
+        and replace(edit last_curly, done) is some(first)
+        and may_nest(marks[first..=done])
+        and open.last()?.at != marks[first].at {
+      spans.push(Span { start: marks[first].at, end: mark.at })
+      warnings.push(Warning { line: marks[first + 1].line, oddity: :unclear })
+    }
+
     closes = mark.side is :closing or (mark.may_close and open.last()?.paragraph == mark.paragraph)
-    is_spare = if closes { open.is_empty() } else { mark.may_close }
+    is_spare = if closes { open.is_empty() } else { mark.may_close or mark.side is :either }
     if closed_by_guess.take() is some(outer) and is_spare and outer.paragraph == mark.paragraph {
       // The last two marks may be a quotation inside that one, as in “a " b " c”.
       open.push(Mark { ..outer, may_close: true })

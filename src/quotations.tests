@@ -367,6 +367,10 @@ test "nor in any that's plainly opened, if the inner closing mark begins a line"
   expect Quotations(text).warnings == [Warning { line: 1, oddity: :unclear }]
 }
 
+test "the inner closing mark may have a footnote's number after it" {
+  expect quoted("a “b\n\n(\"…c\n\nd.\"1 e” f") == "b c d e"
+}
+
 test "a straight mark may still close a curly quotation, or open one" {
   text = each("“a \" b\n\nb \" c \"", "“a \" b\n\nb \"c”", "“a\" b\n\nb \" c”", "“a \" b\n\n“c”")
   expect quoted(text) == "a c" and Quotations(text).warnings.is_empty()
