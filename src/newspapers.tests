@@ -68,3 +68,20 @@ test "a quotation inside another stays as written over a line's end or a blank l
   outcome = run("{text} Nga.")
   expect summary(outcome) == ("{text} Ngā.", 1, 0) and not outcome.warnings.is_empty()
 }
+
+test "a name stays as written where a page's end breaks one of its words" {
+  names = "Ngati Rau-\n\nkawa, Ngati Rau-\n12\nkawa, Ngati Rau-\r\n\r\n[12]\r\n\r\nkawa, Ngati Rau- kawa, Ngati Rau¬\nkawa, Nga-\n\n13\n\nti Ma¬\nahanga."
+  expect summary(run("{names} Ka korero.\n")) == ("{names} Ka kōrero.\n", 1, 0)
+}
+
+test "letters there still interrupt it, and other words aren't put together" {
+  outcome = run(
+    "Ngati Rau kawa. Ngati Rau-\nTE MAORI\nkawa. Ngati Rau-\n\nmati. Ka ko-\n\nrero nga/korero.\n"
+  )
+  expect summary(outcome)
+    == (
+      "Ngāti Rau kawa. Ngāti Rau-\nTE MĀORI\nkawa. Ngāti Rau-\n\nmati. Ka ko-\n\nrero ngā/kōrero.\n",
+      6,
+      8,
+    )
+}
