@@ -239,7 +239,24 @@ table Digits | text: Str {
   year       | "1840"
 }
 
-type Link = direct | hyphen(Hyphen, LineEnd)
+table Filler     | text: Str {
+  space          | " "
+  tab            | "\t"
+  no_break_space | "\u{a0}"
+  unix           | "\n"
+  windows        | "\r\n"
+  page_end       | "\u{c}"
+  number         | "12"
+  opening        | "["
+  closing        | "]"
+}
+
+type Fillers = List<Filler> where it.size <= 6
+
+// It has a scan's ¬ if it has no hyphen.
+data PageBreak { hyphen: Hyphen?, fillers: Fillers }
+
+type Link = direct | hyphen(Hyphen, LineEnd) | page_break(PageBreak)
 
 // What lies between two letters of a word.
 data Break { before: Bracket, link: Link, after: Bracket }
@@ -261,8 +278,17 @@ type PrintedWords = List<PrintedWord> where 1 <= it.size <= 4
 type Attachments = List<Attachment> where it.size <= 2
 data Printing { prefixes: Attachments, words: PrintedWords, suffixes: Attachments }
 
+fn PageBreak.text(self) -> Text {
+  (@hyphen?.text else "¬") + @fillers.map(filler => filler.text).join("")
+}
+
 fn Break.text(self) -> Text {
-  link: Text = if @link is :hyphen(hyphen, end) { hyphen.text + end.text } else { "" }
+  link: Text = match @link {
+    :direct => ""
+    :hyphen(hyphen, end) => hyphen.text + end.text
+    :page_break(page_break) => page_break.text()
+  }
+
   "{@before.text}{link}{@after.text}"
 }
 
@@ -324,6 +350,14 @@ test "however a name is printed, it stays as written and the words around it are
   text = "nga {name}\n\nnga"
   first = if Quotations(text).covers(0) { "nga" } else { revised }
   expect_settled(text, "{first} {name}\n\n{revised}", printing.listed(), style)
+}
+
+test "a page's end joins no other word to a name" (before: PageBreak, after: PageBreak) {
+  // These would be joined to it by a single line's end.
+  (first, last) = ("nga{before.text()}\n\n", "{after.text()}\n\n{each("", "12", "[12]")}korero")
+  (outcome, unprotected) = (run("{first}Ngati Toa{last}"), run("{first}ka ka{last}"))
+  expect outcome.text == unprotected.text.replace("ka ka", "Ngati Toa")
+  expect outcome.uncertain == unprotected.uncertain
 }
 
 table Unseen       | char: Char {
