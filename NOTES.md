@@ -41,6 +41,7 @@
 - A protected name matches however its vowels are marked, and whatever lies between its words, except an @, _ or + with a letter on each side. If it's listed with capitals, the text has to have at least one of them, so Tane doesn't protect "tane". One in lower case matches any case. Only the first letter of a name's word counts, and a name whose only capitals follow hyphens matches any case where the text has those hyphens.
 - A name's vowel may have any accent on it, or a loose ¨ or ¯ on either side, in the text or in the list. Letters of their own, such as ø and ı, aren't vowels with accents.
 - The hyphens are -, U+2010, U+2011 and the soft hyphen. One line's end may follow, with spaces around it. A blank line, or a space with no line's end, ends the word.
+- Inside a word of a protected name or passage, a hyphen or ¬ may be followed by any spaces, line ends, digits and square brackets. That joins no other word to the name. But a lone vowel there that repeats the name's first or last letter, as in "Raukawa- a", is taken for half of a doubled vowel in the name.
 - A line ends with LF, CR LF or CR. In the word list, in the sheet and inside a name, so does one with a form feed, a vertical tab, U+0085, U+2028 or U+2029.
 - Invisible characters, such as a zero-width space or a soft hyphen, may lie anywhere in a name or in the word list, and aren't a phrase's punctuation, though a soft hyphen before a space splits a word as any hyphen does. Any other word that has one inside it in the text, other than a soft hyphen, is reported as unlisted, unless it's listed with it.
 - Digits may lie inside a name's word, as a page number does in Rau[12]kawa, and they end a word too. The digits, dots, brackets and apostrophes inside a listed name's words have to be in the text. Those outside its words don't, so Ropu 28 protects every "Ropu". Anything after = is a note.

@@ -70,12 +70,15 @@ With `ki *` in the list, "ki" is taken to be ki, and is neither on the sheet nor
 ## Protected names
 A listed name or passage stays exactly as written, and raises no question, in any of these cases or several together:
 - A word has a hyphen in it, with or without a line's end after it: Ngati Rau-kawa.
+- A word is broken by a hyphen or a scan's ¬, with any spaces, line ends, digits and square brackets after it, as at a page's end: `Ngati Rau-⏎⏎[12]⏎kawa`, `Ngati Rau- kawa`.
 - A word has an editor's square brackets in it: Ngati [Rau]kawa.
 - A vowel has any accent on it, or a loose ¨ or ¯ beside it: Ngati Mâhanga, Ngati Ma¨hanga.
 - Hyphens and spaces stand for each other between its words: Te Whanau a-Apanui.
 - Digits are attached to a word, or letters are joined to either end by an apostrophe, hyphen, dot or square bracket: Ngati Toa1, Ngati Toa's. The whole joined word stays as written.
 
 The name has to be there in whole words, so Ngati Toa doesn't protect "Ngati Toanga", and Ngati Raukawa doesn't protect "Ngati Rau kawa".
+
+**Anything else at a page's end interrupts the name,** and its other words may then be revised, with no warning. That goes for letters, as in a page's heading, `[p. 12]` or `xii`, for other punctuation, as in `12.` or `(12)`, and for a break that's printed as a dash or has a space before its hyphen. A heading between two of the name's words does the same. In a copy of the text, move the heading to after the name. Or list the name with its interruption, as in `Ngati Rau TE MAORI kawa`, which protects the heading there too.
 
 ## Limits in finding quotations
 Quotations are found by their marks alone. In any of the cases below, an office can keep a passage as written by putting it under `[protected]`, or mend the marks in a copy of the text.

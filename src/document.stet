@@ -52,6 +52,9 @@ pub fn is_word_char(c: Char) -> Bool {
 
 pub fn is_hyphen(c: Char) -> Bool { c is '-' | '\u{2010}' | '\u{2011}' | '\u{ad}' }
 
+// A scan may have ¬ for a hyphen.
+pub fn is_break(c: Char) -> Bool { is_hyphen(c) or c == '¬' }
+
 pub fn is_apostrophe(c: Char) -> Bool { c is '\'' | '’' | '‘' }
 
 pub fn is_bracket(c: Char) -> Bool { c is '[' | ']' }
@@ -234,3 +237,19 @@ pub fn joins(gap: Str) -> Bool {
 }
 
 pub fn Token.is_joined(self) -> Bool { joins(@before) }
+
+// Returns true if the gap has no dash, and spaces only where they follow a break, with any page's
+// number among them. That isn't enough to join two tokens, but a name's word may go on after it.
+pub fn is_spaced_by_breaks(gap: Str) -> Bool {
+  if gap.chars.all(c => c.is_space()) { return false }
+
+  chars = as_printed(gap)
+  var is_broken = false
+  for at, c in chars {
+    if is_hyphen(c) and chars.get(at + 1) is some(next) and is_hyphen(next) { return false }
+    if c.is_space() and not is_broken { return false }
+    if not c.is_space() and not unicode.is_digit(c) { is_broken = is_break(c) }
+  }
+
+  true
+}

@@ -4,10 +4,11 @@ part proofs/names, proofs/whole_names
 
 import unicode
 import ./document {
-  Document, Token, is_accent, is_apostrophe, is_bracket, is_hyphen, is_invisible, is_loose_mark,
+  Document, Token, is_accent, is_apostrophe, is_bracket, is_break, is_hyphen, is_invisible,
+  is_loose_mark, is_spaced_by_breaks,
 }
 import ./marks
-import ./words { BareChar }
+import ./words { BareChar, Word }
 
 // A name is a path of these, through its bare words. Only a word's first letter can be `capital`.
 type Step = plain(Char) | capital(Char) | word_end
@@ -140,8 +141,8 @@ fn role_in_word(c: Char) -> Role {
   }
 }
 
-fn role_between_words(c: Char, is_joined: Bool) -> Role {
-  may_interrupt = may_lie_anywhere(c) or (is_joined and (is_hyphen(c) or c.is_space()))
+fn role_between_words(c: Char, is_broken: Bool) -> Role {
+  may_interrupt = may_lie_anywhere(c) or (is_broken and (is_break(c) or c.is_space()))
   if may_interrupt { :divides_or_interrupts } else { :divides }
 }
 
@@ -149,26 +150,39 @@ fn role_between_words(c: Char, is_joined: Bool) -> Role {
 // it ends before token `end`.
 data Symbol { letter: BareChar, role: Role, first: Size, end: Size }
 
-fn in_word(letter: BareChar, at: Size, next: Size) -> Symbol {
-  Symbol { letter, role: role_in_word(letter.char), first: at, end: next }
+fn in_word(letter: BareChar, at: Size, end: Size) -> Symbol {
+  Symbol { letter, role: role_in_word(letter.char), first: at, end }
+}
+
+// A name that ends at a page's number, as in Toa- 12nga, has no part in the word after that.
+fn first_letter_of(letters: [BareChar]) -> Size {
+  letters.find_where(letter => role_in_word(letter.char) is :nothing) else 0
 }
 
 // It lies before the token at `at`, or after the last one.
-fn between_words(char: Char, at: Size, is_joined: Bool) -> Symbol {
+fn between_words(char: Char, at: Size, is_broken: Bool) -> Symbol {
   Symbol {
     letter: BareChar { char },
-    role: role_between_words(char, is_joined),
+    role: role_between_words(char, is_broken),
     first: at,
     end: at,
   }
 }
 
-spec fn gap_symbols(gap: Str, at: Size, is_joined: Bool) -> [Symbol] {
-  gap.chars.remaining().map(char => between_words(char, at, is_joined))
+spec fn gap_symbols(gap: Str, at: Size, is_broken: Bool) -> [Symbol] {
+  gap.chars.remaining().map(char => between_words(char, at, is_broken))
 }
 
-spec fn word_symbols(letters: [BareChar], at: Size, next: Size) -> [Symbol] {
-  letters.map(letter => in_word(letter, at, next))
+spec fn word_symbols(word: Word, at: Size) -> [Symbol] {
+  require at < Size.max_items()
+
+  range_list(0, word.bare_chars.size).map(index => {
+    in_word(
+      word.bare_chars[index],
+      at,
+      if index < first_letter_of(word.bare_chars) { at } else { at + 1 },
+    )
+  })
 }
 
 // The text up to the end of its first `count` words.
@@ -178,8 +192,8 @@ spec fn symbols_up_to(text: Document, count: Size) -> [Symbol] {
   if count == 0 { return [] }
   token = text.tokens[count - 1]
   symbols_up_to(text, count - 1)
-    + gap_symbols(token.before, count - 1, token.is_joined())
-    + word_symbols(token.word.bare_chars, count - 1, count)
+    + gap_symbols(token.before, count - 1, is_spaced_by_breaks(token.before))
+    + word_symbols(token.word, count - 1)
 }
 
 spec fn symbols_of(text: Document) -> [Symbol] {
@@ -391,27 +405,32 @@ fn Search.read(edit self, names: Names, symbol: Symbol) {
   proof one_more_symbol(names, earlier, begun, symbol, self)
 }
 
-fn Search.read_between(edit self, names: Names, gap: Str, at: Size, is_joined: Bool) {
+fn Search.read_between(edit self, names: Names, gap: Str, at: Size, is_broken: Bool) {
   proved require @misses_nothing(names)
   claim @misses_nothing(names)
-    and @seen == old @seen + gap_symbols(gap, at, is_joined)
+    and @seen == old @seen + gap_symbols(gap, at, is_broken)
     and @covered.size == old @covered.size
 
   for char in gap.chars {
-    invariant @seen + gap_symbols(_rest, at, is_joined)
-      == old @seen + gap_symbols(gap, at, is_joined)
+    invariant @seen + gap_symbols(_rest, at, is_broken)
+      == old @seen + gap_symbols(gap, at, is_broken)
 
-    @read(names, between_words(char, at, is_joined))
+    @read(names, between_words(char, at, is_broken))
   }
 }
 
-fn Search.read_word(edit self, names: Names, letters: [BareChar], at: Size, next: Size) {
-  proved require @misses_nothing(names)
+fn Search.read_word(edit self, names: Names, word: Word, at: Size) {
+  proved require @misses_nothing(names), at < Size.max_items()
   claim @misses_nothing(names)
-    and @seen == old @seen + word_symbols(letters, at, next)
+    and @seen == old @seen + word_symbols(word, at)
     and @covered.size == old @covered.size
 
-  for letter in letters { @read(names, in_word(letter, at, next)) }
+  first = first_letter_of(word.bare_chars)
+  for index, letter in word.bare_chars {
+    invariant @seen == old @seen + word_symbols(word, at)[..index]
+
+    @read(names, in_word(letter, at, if index < first { at } else { at + 1 }))
+  }
 }
 
 // Returns, for each token, whether it has part of a name in it or is joined to one that does.
@@ -434,13 +453,12 @@ pub fn Names.cover(self, text: Document) -> List<Bool> {
   }
 
   tokens = text.tokens
-  is_joined = tokens.map(token => token.is_joined())
   var search = Search { covered: List.filled(tokens.size, false) }
   for at, token in tokens {
     invariant search.misses_nothing(self) and search.seen == symbols_up_to(text, at)
 
-    search.read_between(self, token.before, at, is_joined[at])
-    search.read_word(self, token.word.bare_chars, at, at + 1)
+    search.read_between(self, token.before, at, is_spaced_by_breaks(token.before))
+    search.read_word(self, token.word, at)
   }
 
   // The space ends a name that's last in the text.
@@ -450,7 +468,7 @@ pub fn Names.cover(self, text: Document) -> List<Bool> {
     if @reach(text, at) { is_covered }
   }
 
-  spread(take search.covered, is_joined)
+  spread(take search.covered, tokens.map(token => token.is_joined()))
 }
 
 fn spread(take covered: List<Bool>, is_joined: [Bool]) -> List<Bool> {

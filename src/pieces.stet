@@ -1,9 +1,6 @@
 // Finds words that a printer or an editor may have split into several tokens, as in ta-[nga]ta.
 import unicode
-import ./document { Document, Token, is_bracket, is_hyphen, is_invisible }
-
-// A scan may have ¬ for a hyphen.
-fn is_break(c: Char) -> Bool { is_hyphen(c) or c == '¬' }
+import ./document { Document, Token, is_bracket, is_break, is_hyphen, is_invisible }
 
 // This takes in more than `joins` does, such as a hyphen before a page's number, since a speaker
 // can still have a piece respelled.

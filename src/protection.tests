@@ -118,7 +118,7 @@ test "nor does a hyphen before a space or a page's number, but a speaker is aske
   gap = each("- ", "-\n\n", "-1\n")
   outcome = run("nga{gap}Ngati Toa{gap}korero")
   expect outcome.text == "nga{gap}Ngati Toa{gap}korero" and outcome.uncertain == 2
-  expect run("Ngati Rau{gap}kawa").text == "Ngāti Rau{gap}kawa"
+  expect_settled("Ngati Rau{gap}kawa", "Ngati Rau{gap}kawa")
 }
 
 test "only the first letter of a name's word counts as its capital" {

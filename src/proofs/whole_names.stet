@@ -34,7 +34,7 @@ proof fn prints_gap(steps: [Step], symbols: [Symbol], gap: [Symbol], needs_capit
 spec fn gap_before(text: Document, at: Size) -> [Symbol] {
   require at < text.tokens.size
 
-  gap_symbols(text.tokens[at].before, at, text.tokens[at].is_joined())
+  gap_symbols(text.tokens[at].before, at, is_spaced_by_breaks(text.tokens[at].before))
 }
 
 spec fn word_start(text: Document, at: Size) -> Int {
@@ -81,7 +81,7 @@ proof fn prints_words(name: [Token], text: Document, start: Size, last: Size, ne
   from = word_start(text, start)
   at = start + last
   word = letter_steps(name[last].word.bare_chars)
-  letters = word_symbols(text.tokens[at].word.bare_chars, at, at + 1)
+  letters = word_symbols(text.tokens[at].word, at)
   if last == 0 {
     prints_word([], [], word, letters, needs_capital)
   } else {
