@@ -147,3 +147,13 @@ test "whatever fails, the sheet is the old one or the new one" with scenarios {
     scenarios.check_all_or_nothing(command)
   })
 }
+
+test "a sheet of answers isn't replaced by the text when the two names are swapped" with scenarios {
+  with_tool(() => {
+    answered = answer_with("tāngata")
+    expect run_command("text --words list --review revised --out sheet")
+      == refusal("sheet is a review sheet, so it won't be overwritten")
+    expect read_file("sheet") == answered and read_file("revised") is none
+    expect run_command(command).stdout == "Ngā tāngata Māori.\nTe tāngata.\n"
+  })
+}
