@@ -157,3 +157,45 @@ test "a sheet of answers isn't replaced by the text when the two names are swapp
     expect run_command(command).stdout == "Ngā tāngata Māori.\nTe tāngata.\n"
   })
 }
+
+table Start       | text: Str {
+  plain           | ""
+  byte_order_mark | "\u{feff}"
+  indented        | " \t"
+}
+
+// What follows the words of the title.
+table Rest       | text: Str                 | ends_title: Bool {
+  nothing        | ""                        | true
+  unix           | "\nanswer x: keep\n"      | true
+  windows        | " \r\nanswer x: keep\r\n" | true
+  old_mac        | "\ranswer x: keep\r"      | true
+  word_processor | "\u{2028}answer x: keep"  | true
+  more_words     | " for Māori texts\n"      | false
+  longer_word    | "s\n"                     | false
+}
+
+test "whatever else it holds, --out is refused just if its first line is a sheet's title" (
+  start: Start,
+  rest: Rest,
+  junk: List<u8>,
+  is_first: Bool,
+  has_sheet: Bool,
+) with scenarios {
+  with_tool(() => {
+    if has_sheet { _ = answer_with("keep") }
+    sheet = read_file("sheet")
+    above: Text = if is_first { "" } else { "Notes\n" }
+    below: [u8] = if rest is :nothing { [] } else { junk }
+    contents = concat(["{above}{start.text}# Macron review{rest.text}", below])
+    write_file("out", contents)
+
+    result = run_command("{command} --out out")
+    if is_first and rest.ends_title {
+      expect result == refusal("out is a review sheet, so it won't be overwritten")
+      expect scenarios.read_file_bytes("out") == contents and read_file("sheet") == sheet
+    } else {
+      expect result.exit_code == 0 and read_file("out") == revised
+    }
+  })
+}

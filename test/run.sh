@@ -35,3 +35,29 @@ for is_new in true false; do
     done
   done
 done
+
+# Another text's sheet isn't overwritten under any of its names, and no new sheet is made.
+cp sheet other
+ln other hard_other
+ln -s other soft_other
+for out in other here/other hard_other soft_other; do
+  status=0
+  "$PROGRAM" text --words list --review new --out $out 2> message || status=$?
+  test $status = 2
+  grep -q "$out is a review sheet" message
+  cmp sheet $out
+  test ! -e new
+done
+
+# A pipe or a stream is written without being read first.
+mkfifo pipe
+timeout 60 cat pipe > piped &
+timeout 60 "$PROGRAM" text --words list --review sheet --out pipe
+wait
+cmp piped revised
+"$PROGRAM" text --words list --review sheet --out /dev/stdout | cmp - revised
+"$PROGRAM" text --words list --review sheet --out /dev/stdout > printed
+cmp printed revised
+"$PROGRAM" text --words list --review sheet --out /dev/fd/3 3> printed
+cmp printed revised
+"$PROGRAM" text --words list --review sheet --out /dev/null
