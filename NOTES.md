@@ -10,7 +10,7 @@
 4. Only the marking of long vowels changes, and only to a spelling that the office has approved.
 5. Two vowels that meet where word parts join never become one long vowel, and a long vowel that the writer marked is never shortened, unless a speaker says so.
 6. Every uncertain word is put to a speaker, with its context.
-7. A speaker's answer is never lost, or applied to another passage, and the original text is never overwritten.
+7. A speaker's answer is never lost, or applied to another passage, and the original text is never overwritten. The revised text never replaces a review sheet that `--out` names.
 8. Every hyphen, space and line's end stays where it was, and without a speaker a divided word changes only to the spelling of a single listed word.
 9. A speaker's answer, an approved phrase and the writer's own marks each outrank a usual reading. No reading is usual unless the list stars it.
 
@@ -57,3 +57,4 @@
 - An answer outranks phrases and the writer's marks, but not protection, even if it was saved before the word was protected. It has to be "keep", an approved reading of the same word, or a compound's reading with hyphens between its words, in either style.
 - An answer belongs to its word and the five words on each side. If those are edited in more than their case or the length of their vowels, or the text has a different number of copies of the passage, the run stops and names the answer's line. So does any answer or line that can't be understood, and an answer after "all" that has no question below it.
 - The sheet is saved before the revised text. Neither may replace an input, and a file that isn't a sheet is never taken for one.
+- A file is a sheet if its first line is the title, apart from a byte-order mark and spaces around it. If `--out` names a regular file that can't be read, the run stops with 2, since it may be a sheet.

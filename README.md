@@ -13,7 +13,7 @@ prints
     Ka kōrero a Maaka mō ngā whakaaro: “Nga mihi ki a koutou.”
     Ka whakaāhua te tangata i te keke.
 
-`--out FILE` saves the text instead, and `--style macron` or `--style double` overrides the house style. All files are plain UTF-8 text. It exits with 0 even if questions remain, with 2 for a mistake in its input, and with 3 if it can't write.
+`--out FILE` saves the text instead, and `--style macron` or `--style double` overrides the house style. All files are plain UTF-8 text. It exits with 0 even if questions remain, with 2 for a mistake in its input, and with 3 if it can't write. If `--out` names a review sheet, which begins with the line `# Macron review`, it exits with 2 and writes nothing.
 
 ## The review sheet
 Keep one sheet for each text. The run above puts this in tmp/sheet.txt, among its questions:
@@ -121,7 +121,7 @@ Most of the rules below depend on two jobs that are only tested: finding where w
 | Outside what was found to be protected, every clear case in a whole word other than II or ii is converted, every answer is followed, and every uncertain word is left as written and gets a blank on the sheet. A star spares no piece, possible compound or cut long vowel its question. A word is always whole if the gap on each side has a space, or the text's start or end, and neither has a hyphen or ¬. | That nothing else is taken to be protected. Which other words are whole, as in nga—korero. The context, the choices and the grouping on the sheet. |
 | Each answer on the sheet, including one that `all:` fills in, goes to a word with its label (the code after `answer`) and is kept on the new sheet, or else the run stops. No word gets any other answer. | Where a line ends and what kind it is, which reading an answer spells, that two answers for one passage agree, and that labels tell passages apart. |
 
-It's also proved that the program writes no file but the sheet and the revised text, the sheet first, and each only after it has found that the file isn't an input. Passing the results of `review` to those files is tested, and so is that the text never replaces a new sheet through a link. Nothing checks where a shell sends standard output.
+It's also proved that the program writes no file but the sheet and the revised text, the sheet first, and each only after it has found that the file isn't an input, and that `--out` isn't a review sheet. Telling a sheet by its title and passing the results of `review` to those files are tested, and so is that the text never replaces a new sheet through a link. Nothing checks where a shell sends standard output.
 
 **A second run** with the same list and style is proved to change no word and to ask about the same ones (src/second_run.stet). The proof assumes that it finds the words that the first run wrote, with the same protection and answers. That assumption is only tested, so every run also makes the first check below.
 

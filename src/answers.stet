@@ -38,6 +38,10 @@ pub type Line =
   | for_all(written: Text)
   | unreadable
 
+pub fn has_title(text: Str) -> Bool {
+  document.lines_of(text.cut('\n').0).first() is some(first) and unicode.trim(first) == title
+}
+
 fn read_line(untrimmed: Str) -> Line {
   line = unicode.trim(untrimmed)
   if line.starts_with("==") { return :heading }
@@ -206,7 +210,7 @@ pub fn parse(
     every _, answer in result { is_approved(answer.written, answer.choice, list) }
   }
 
-  if document.lines_of(sheet).first() is some(first) and unicode.trim(first) != title {
+  if not document.lines_of(sheet).is_empty() and not has_title(sheet) {
     fail Mistakes { all: [Mistake { line: 1, problem: :not_a_sheet }] }
   }
 

@@ -38,7 +38,16 @@ fn read_input(file: cli.File) -> Text {
   io.read_text(file.path()) catch e { fail Failure.bad_input("{e}") }
 }
 
-// Fails if writing one file would replace another, even one that this run has yet to make.
+// A pipe or a device isn't read, since that could wait forever or take another program's input.
+fn is_sheet(file: cli.File) -> Bool {
+  if io.stat(file.path())?.kind != :file { return false }
+
+  var reader = io.reader(file.path())
+  answers.has_title((reader.read_line() else []).utf8_lossy())
+}
+
+// Fails if writing one file would replace another, even one that this run has yet to make, or if
+// the revised text would replace any sheet.
 fn check_apart(options: Options) {
   check_differs(options.review, options.text)
   check_differs(options.review, options.words)
@@ -46,6 +55,9 @@ fn check_apart(options: Options) {
     check_differs(out, options.text)
     check_differs(out, options.words)
     check_differs(out, options.review)
+    if is_sheet(out) catch e { fail Failure.bad_input("{e}") } {
+      fail Failure.bad_input("{out} is a review sheet, so it won't be overwritten")
+    }
   }
 }
 
@@ -107,6 +119,15 @@ fn run(options: Options) {
       } else {
         true
       }
+  }
+
+  // **Nothing is written if --out names a review sheet.**
+  claim before io.update(_, _, _, _) {
+    if options.out is some(out) { last is_sheet(out) returned false }
+  }
+
+  claim before io.save_or_print(_, _) {
+    if options.out is some(out) { last is_sheet(out) returned false }
   }
 
   // The answers are safe before the text that they settle is written.
