@@ -85,3 +85,13 @@ test "letters there still interrupt it, and other words aren't put together" {
       8,
     )
 }
+
+test "a web address stays as written, and raises no question" {
+  (first, rest) = (
+    "https://example.org/maori/korero?nga=keke",
+    "(WWW.MAORI.NZ/NGA), http://example.org/ko-\nrero",
+  )
+
+  outcome = run("Nga korero:{first} mo te Maori {rest}\nnga korero.\n", style: :double)
+  expect summary(outcome) == ("Ngaa koorero:{first} moo te Maaori {rest}\nngaa koorero.\n", 6, 0)
+}
