@@ -1,6 +1,7 @@
 // One whole run of the command, with no files.
 part proofs/review
 
+import ./addresses
 import ./answers { Answers }
 import ./document { Document }
 import ./evidence { Evidence }
@@ -180,6 +181,13 @@ pub fn review(text: Str, last_sheet: Str, list: WordList, style: Style) -> Outco
       if quotations.is_plainly_quoted(text, document.position_of(run.original.tokens, at)) {
         run.keep(at)
       }
+    }
+  }
+
+  // **So does one that's wholly or partly in a web address,** and it raises no question.
+  claim if succeeds {
+    every at, verdict in run.revised.verdicts {
+      if addresses.touch(text, run.original.tokens, at) { run.keep(at) and verdict is not :ask(_) }
     }
   }
 

@@ -1,0 +1,65 @@
+import ./document { Document }
+import ./passages
+import ./review { Outcome, review }
+import ./word_list { WordList }
+
+fn run(text: Str, last_sheet: Str = "") -> Outcome {
+  review(text, last_sheet, WordList.parse("style: macron\n[words]\nngā\nkeke\nkēkē"), :macron)
+}
+
+table Part    | text: Str   | begins_address: Bool {
+  http        | "http://x"  | true
+  https       | "HTTPS://"  | true
+  mixed       | "Https://1" | true
+  www         | "www.x"     | true
+  capitals    | "WWW.X"     | true
+  inside_word | "xwww.x"    | true
+  one_slash   | "http:/x"   | false
+  ftp         | "ftp://x"   | false
+  no_dot      | "www"       | false
+  two_letters | "ww.x"      | false
+  domain      | "x.nz"      | false
+}
+
+table Gap        | text: Str   | is_space: Bool {
+  slash          | "/"         | false
+  query          | "?"         | false
+  comma          | "),"        | false
+  dash           | "—"         | false
+  unseen         | "/\u{200b}" | false
+  space          | " "         | true
+  tab            | "\t"        | true
+  no_break_space | "\u{a0}"    | true
+  line_end       | "/\n"       | true
+  old_mac        | "\r"        | true
+}
+
+test "a word stays as written just if an address has begun since the last space" (
+  parts: List<(Part?, Gap)>,
+) {
+  var text = "", expected = "", is_inside = false
+  for (part, gap) in parts {
+    if part?.begins_address == true { is_inside = true }
+    text.add("{part?.text else "nga"}{gap.text}")
+    expected.add("{part?.text else if is_inside { "nga" } else { "ngā" }}{gap.text}")
+    if gap.is_space { is_inside = false }
+  }
+
+  expect run(text).text == expected
+}
+
+test "so does a word that's joined to an address, as to a name, and nobody is asked about it" {
+  text = each("nga-www.x", "nga-[www.x]", "www.x/n-\nga", "www.x/keke-\n[nga]", "www.x/12", "www.")
+  outcome = run("nga {text} nga")
+  expect outcome.text == "ngā {text} ngā" and outcome.uncertain == 0
+}
+
+test "an address ends at a line's end, even inside a word" {
+  expect run("www.x/n-\nga/nga").text == "www.x/n-\nga/ngā"
+}
+
+test "an answer doesn't change a word of an address, and stays on the sheet" {
+  label = passages.labels(Document("www.x/keke").tokens)[1]
+  outcome = run("www.x/keke", "# Macron review\nanswer {label}: kēkē\n")
+  expect outcome.text == "www.x/keke" and outcome.sheet.ends_with("answer {label}: kēkē\n")
+}
