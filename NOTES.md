@@ -5,7 +5,7 @@
 
 ## Rules that must always hold
 1. A word with several approved readings changes only when a speaker, or an approved phrase that nothing disputes, settles it.
-2. Protected names and quotations stay exactly as written. A name or passage does so wherever the printer broke its lines, and whatever is attached to it in the ways that README.md lists.
+2. Protected names, quotations and web addresses stay exactly as written. A name or passage does so wherever the printer broke its lines, and whatever is attached to it in the ways that README.md lists.
 3. Running the command on its own output changes nothing.
 4. Only the marking of long vowels changes, and only to a spelling that the office has approved.
 5. Two vowels that meet where word parts join never become one long vowel, and a long vowel that the writer marked is never shortened, unless a speaker says so.
@@ -46,6 +46,7 @@
 - Invisible characters, such as a zero-width space or a soft hyphen, may lie anywhere in a name or in the word list, and aren't a phrase's punctuation, though a soft hyphen before a space splits a word as any hyphen does. Any other word that has one inside it in the text, other than a soft hyphen, is reported as unlisted, unless it's listed with it.
 - Digits may lie inside a name's word, as a page number does in Rau[12]kawa, and they end a word too. The digits, dots, brackets and apostrophes inside a listed name's words have to be in the text. Those outside its words don't, so Ropu 28 protects every "Ropu". Anything after = is a note.
 - Ways of joining a word to a name may be combined, as in [Ngati Toa].Ka, and may have a stray accent among them. A dash of two hyphens or an ellipsis joins nothing.
+- A web address may begin in the middle of a word, and a word that's joined to one is protected with it, as with a name. Its words still count in phrases, as a name's do.
 - The quotation marks are the straight, curly, low, reversed and angled ones, and a backtick. They're of three kinds: single (with ‹ and ›), double, and « with ». A verse's or a footnote's number may touch them, but 1840's and ’45 have apostrophes.
 - Where a mark lies between a number and an accent that's stored apart from its letter, it's read both as a plain quotation mark and as one that may be an apostrophe or face either way. What either reading protects stays as written, and so does the accent's word.
 - A quotation that's never closed is protected to the end of its paragraph, and one that's never opened from the start of its paragraph. Both are reported, as is one that spans paragraphs.

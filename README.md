@@ -57,7 +57,7 @@ A word with hyphens in it is revised as it would be if printed whole, and every 
 - `[words]` has one reading on each line, with any meaning after `=`. A `+` shows where word parts join, so that whakaaro never becomes whakāro. A list in the `double` style has to have it wherever the same vowel is on both sides of a join.
 - One `*` after a spelling in `[words]` marks that word's usual reading. After `=`, it's part of the meaning. Starring two readings of one word is a mistake.
 - `[phrases]` settle words that have several readings. Their words have to be in `[words]`. Where two phrases in the text read a word differently, neither settles any of its words.
-- `[protected]` has one name or passage on each line. Anything in quotation marks is protected too.
+- `[protected]` has one name or passage on each line. Anything in quotation marks is protected too, and so are web addresses.
 - `#` begins a comment.
 
 ## Usual readings
@@ -79,6 +79,13 @@ A listed name or passage stays exactly as written, and raises no question, in an
 The name has to be there in whole words, so Ngati Toa doesn't protect "Ngati Toanga", and Ngati Raukawa doesn't protect "Ngati Rau kawa".
 
 **Anything else at a page's end interrupts the name,** and its other words may then be revised, with no warning. That goes for letters, as in a page's heading, `[p. 12]` or `xii`, for other punctuation, as in `12.` or `(12)`, and for a break that's printed as a dash or has a space before its hyphen. A heading between two of the name's words does the same. In a copy of the text, move the heading to after the name. Or list the name with its interruption, as in `Ngati Rau TE MAORI kawa`, which protects the heading there too.
+
+## Web addresses
+An address runs from `http://`, `https://` or `www.`, in capitals or not, to the next space or line's end. Every word that's wholly or partly in it stays as written, and raises no question.
+
+- **Nothing else is taken for an address.** So the words after the slash in `nga/korero`, `maori.nz/korero`, `ftp://maori.nz/korero` and `C:\maori\korero` are revised, with no warning. Put such an address under `[protected]`, or write `https://` before it.
+- **A line's end or a space ends it,** so the rest of a broken address is revised, with no warning, as in `www.maori.nz/⏎korero`. Only a word that's hyphenated there stays whole. Join the lines in a copy of the text, or put the address under `[protected]`. A line of the list ends at `#` or `=`, so write a space for each of those.
+- **Punctuation doesn't end it,** so the last word of `www.maori.nz—korero` is neither revised nor asked about. Put a space after the address.
 
 ## Limits in finding quotations
 Quotations are found by their marks alone. In any of the cases below, an office can keep a passage as written by putting it under `[protected]`, or mend the marks in a copy of the text.
@@ -118,6 +125,7 @@ Most of the rules below depend on two jobs that are only tested: finding where w
 | The whole word II or ii changes only if it has a speaker's answer. | Only finding the word, as above. |
 | A listed name stays as written where the text has it word for word, with one of its capitals if it has any. So does one with an accent on or after a vowel, or with an allowed character, such as a hyphen, inside or between its words. | Which characters are allowed there. A loose mark before a vowel, an accent that only the list has, and the protection of words that are joined to a name. |
 | Quoted words stay as written inside `“…”` or `«…»`. So they do inside `‘…’`, `"…"` or `'…'`, if the opening mark touches the first word, the closing one has no space before it, and both have a space on the outside. There must be no other mark of the same kind between the two, even an apostrophe, and no blank line if a straight closing mark follows (, [ or a colon with any dashes after it. | Which characters are quotation marks, and every other way of setting them, such as spaced, nested, missing, low and backward marks. |
+| A word that's wholly or partly in a web address stays as written, and raises no question. | The protection of words that are joined to it. |
 | Outside what was found to be protected, every clear case in a whole word other than II or ii is converted, every answer is followed, and every uncertain word is left as written and gets a blank on the sheet. A star spares no piece, possible compound or cut long vowel its question. A word is always whole if the gap on each side has a space, or the text's start or end, and neither has a hyphen or ¬. | That nothing else is taken to be protected. Which other words are whole, as in nga—korero. The context, the choices and the grouping on the sheet. |
 | Each answer on the sheet, including one that `all:` fills in, goes to a word with its label (the code after `answer`) and is kept on the new sheet, or else the run stops. No word gets any other answer. | Where a line ends and what kind it is, which reading an answer spells, that two answers for one passage agree, and that labels tell passages apart. |
 

@@ -1,5 +1,6 @@
 // Web addresses, which a citation needs letter for letter.
 import ./document { Token }
+import ./names
 
 spec fn has_at(chars: [Char], at: Int, prefix: Str) -> Bool {
   every index, c in prefix.chars.remaining() { chars.get(at + index)?.lower_ascii() == c }
@@ -20,4 +21,48 @@ pub spec fn touch(text: Str, tokens: [Token], at: Int) -> Bool {
   0 <= at < tokens.size and any offset in 0..tokens[at].word.written.chars.remaining().size {
     is_in_address(text.chars.remaining(), document.position_of(tokens, at) + offset)
   }
+}
+
+fn begins_with(chars: [Char], at: Size, prefix: Str) -> Bool {
+  every index, byte in prefix.bytes { chars.get(at + index)?.lower_ascii() == Char(byte) }
+}
+
+// Returns, for each character, whether it's in an address.
+fn find(chars: [Char]) -> List<Bool> {
+  claim result.size == chars.size
+  claim every at, is_inside in result { is_inside == is_in_address(chars, at) }
+
+  var found = List<Bool>(), is_inside = false
+  for at, c in chars {
+    invariant found.size == at and is_inside == is_in_address(chars, at - 1)
+    invariant every done, was_inside in found { was_inside == is_in_address(chars, done) }
+
+    if c.is_space() {
+      is_inside = false
+    } else if not is_inside {
+      is_inside = begins_with(chars, at, "http://")
+        or begins_with(chars, at, "https://")
+        or begins_with(chars, at, "www.")
+    }
+
+    found.push(is_inside)
+  }
+
+  found
+}
+
+// Returns, for each of the text's tokens, whether it has part of an address in it or is joined to
+// one that does.
+pub fn cover(text: Str, tokens: [Token]) -> List<Bool> {
+  proved require every at, token in tokens { token.start == document.position_of(tokens, at) }
+  claim result.size == tokens.size
+  claim every at, is_covered in result {
+    if touch(text, tokens, at) { is_covered }
+  }
+
+  inside = find(text.char_list())
+  covered = tokens.map(
+    token => inside[token.start..token.start + token.word.written.char_count()].has(true)
+  )
+  names.spread(covered, tokens.map(token => token.is_joined()))
 }

@@ -386,14 +386,15 @@ pub spec fn is_gathered(
 pub fn gather(
   text: Document,
   quoted: Quotations,
+  is_in_address: [Bool],
   pieces: [Bool],
   list: WordList,
   answered: Answers,
 ) -> List<Evidence> {
-  require pieces.size == text.tokens.size
+  require pieces.size == text.tokens.size, is_in_address.size == text.tokens.size
   claim result.size == text.tokens.size
   claim every at, token in text.tokens {
-    if quoted.covers(token.start) { result[at].is_protected }
+    if quoted.covers(token.start) or is_in_address[at] { result[at].is_protected }
   }
 
   claim every at, known in result {
@@ -414,7 +415,7 @@ pub fn gather(
   phrase_readings = read_phrases(list, tokens, pieces, answered)
   is_undisputed = find_undisputed(list, tokens, pieces, answered, phrase_readings)
   List.filled_by(tokens.size, at => Evidence {
-    is_protected: is_in_name[at] or quoted.covers(tokens[at].start),
+    is_protected: is_in_name[at] or is_in_address[at] or quoted.covers(tokens[at].start),
     is_piece: pieces[at],
     is_among_capitals: is_among_capitals(tokens, at),
     answer: answered.get(at)?.choice,

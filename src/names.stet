@@ -471,7 +471,8 @@ pub fn Names.cover(self, text: Document) -> List<Bool> {
   spread(take search.covered, tokens.map(token => token.is_joined()))
 }
 
-fn spread(take covered: List<Bool>, is_joined: [Bool]) -> List<Bool> {
+// Covers each token that's joined to a covered one.
+pub fn spread(take covered: List<Bool>, is_joined: [Bool]) -> List<Bool> {
   require covered.size == is_joined.size
   claim covers_all(result, covered)
   claim every at in 1..result.size {

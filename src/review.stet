@@ -256,7 +256,8 @@ fn one_pass(text: Str, last_sheet: Str, approved: WordList, style: Style) -> Out
   labels = passages.labels(original.tokens)
   pieces = find_pieces(original)
   answered = answers.parse(last_sheet, original.tokens, pieces, labels, list)
-  known = evidence.gather(original, quoted, pieces, list, answered)
+  is_in_address = addresses.cover(text, original.tokens)
+  known = evidence.gather(original, quoted, is_in_address, pieces, list, answered)
   revised = revision.revise(original, known, list, style)
 
   var changed = 0

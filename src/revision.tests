@@ -1,5 +1,6 @@
 import ./pieces { find_pieces }
 import ./quotations { Quotations }
+import ./addresses
 
 const list_text = """
   style: macron
@@ -36,7 +37,9 @@ fn revision_of(text: Str, style: Style) -> Revision {
   original = Document(text)
   list = WordList.parse(list_text).for_text(original.tokens)
   pieces = find_pieces(original)
-  revise(original, evidence.gather(original, Quotations(text), pieces, list, Map()), list, style)
+  is_in_address = addresses.cover(text, original.tokens)
+  known = evidence.gather(original, Quotations(text), is_in_address, pieces, list, Map())
+  revise(original, known, list, style)
 }
 
 fn revised(text: Str, style: Style = :macron) -> Text { revision_of(text, style).document.text() }
