@@ -95,3 +95,10 @@ test "a web address stays as written, and raises no question" {
   outcome = run("Nga korero:{first} mo te Maori {rest}\nnga korero.\n", style: :double)
   expect summary(outcome) == ("Ngaa koorero:{first} moo te Maaori {rest}\nngaa koorero.\n", 6, 0)
 }
+
+test "the only answer on offer doesn't undo a phrase" {
+  text = "tangata Ma-\naori"
+  first = run(text)
+  expect summary(first) == ("tāngata Ma-\naori", 1, 1) and first.sheet.contains("# Choices: keep\n")
+  expect summary(run(text, "{first.sheet.trim_end()} keep")) == (first.text, 1, 0)
+}
