@@ -99,7 +99,8 @@ data Item { word: Text, fits: List<Fit>, answer: Fit? = none, is_kept: Bool = fa
 
 fn Item.allows(self, reading: Str) -> Bool {
   if @answer is some(fit) { return fit.reading == reading }
-  not @is_kept and @fits.any(fit => fit.reading == reading)
+  has_choice = @fits.any(fit => not fit.usable.is_empty())
+  not (@is_kept and has_choice) and @fits.any(fit => fit.reading == reading)
 }
 
 // Returns what each phrase over the word at `at` reads it as, and where that phrase lies.
@@ -168,6 +169,28 @@ fn choices_on(sheet: Str) -> Map<Text, List<Text>> {
   found
 }
 
+fn Office.list(self) -> WordList {
+  phrases = @phrases.map(phrase => phrase.join(" ")).join("\n")
+  words = (@starred.map(reading => "{reading}*") + @approved).join("\n")
+  WordList.parse("style: macron\n[words]\n{words}\n[phrases]\n{phrases}")
+}
+
+// A speaker who had no choice has said nothing, so the text and the other questions stay as they
+// were. This goes by the sheet, and not by the model.
+fn keep_where_forced(office: Office, items: [Item], line_end: Str) {
+  text = items.map(item => item.word).join(" ").replace("~", line_end)
+  first = review(text, "", office.list(), office.style)
+  var saved = "# Macron review\n", others = choices_on(first.sheet)
+  for label, choices in choices_on(first.sheet) {
+    if choices != ["keep"] { continue }
+    saved.add("answer {label}: keep\n")
+    _ = others.swap_remove(label)
+  }
+
+  answered = review(text, saved, office.list(), office.style)
+  expect answered.text == first.text and choices_on(answered.sheet) == others
+}
+
 fn compare(office: Office, items: [Item], line_end: Str) {
   text = items.map(item => item.word).join(" ").replace("~", line_end)
   labels = passages.labels(Document(text).tokens)
@@ -178,10 +201,7 @@ fn compare(office: Office, items: [Item], line_end: Str) {
     )
   }
 
-  phrases = office.phrases.map(phrase => phrase.join(" ")).join("\n")
-  words = (office.starred.map(reading => "{reading}*") + office.approved).join("\n")
-  list = WordList.parse("style: macron\n[words]\n{words}\n[phrases]\n{phrases}")
-  outcome = review(text, saved, list, office.style)
+  outcome = review(text, saved, office.list(), office.style)
   asked = choices_on(outcome.sheet)
   var revised = List<Text>()
   for at, item in items {
@@ -280,4 +300,31 @@ test "texts with divided words match the model" (seed: u64) {
 
     compare(office, items, line_end)
   }
+}
+
+test "so do phrases whose long vowels are cut, and an answer that's forced changes nothing" (
+  seed: u64,
+) {
+  var rng = random.new(seed), office = draw_office(edit rng), items = List<Item>()
+  for phrase in office.phrases {
+    for reading in phrase {
+      word = if rng.below(2) == 0 {
+        plain(reading)
+      } else {
+        reading.replace("ā", "a~a").replace("ō", "o-o")
+      }
+
+      items.push(Item { word, fits: office.fits(word), is_kept: rng.below(3) == 0 })
+    }
+  }
+
+  compare(office, items, "-\n")
+  keep_where_forced(office, items, "-\n")
+
+  for reading in office.approved {
+    if office.starred.all(other => bare(other) != bare(reading)) { office.starred.push(reading) }
+  }
+
+  compare(office, items, "-\n")
+  keep_where_forced(office, items, "-\n")
 }
