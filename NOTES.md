@@ -31,7 +31,7 @@
 - Other marks may split any word into pieces, as in ta-[ko]to, ta(n)gata, "tika- nga" and nga-[korero], whatever the pieces spell together. So does all that joins a word to a name. No piece is part of a phrase or is respelled without a speaker. One that's rightly spelled as a word of its own raises no question. A piece is looked up as it's printed, even if it has hyphens.
 - A letter with any other mark, such as ḵ or á, is a different letter, and has to be listed that way. Only a protected name's vowels are excepted.
 - A phrase counts where every word's marks or answer allow it, and the text has punctuation or a blank line just where the phrase has punctuation.
-- Where two phrases in the text read a word differently, neither settles any of its words, however long it is. An undisputed phrase may still settle one, and a clear word is still converted. An answer rules out each phrase that reads its word otherwise, and "keep" rules out all of that word's phrases, which may end the dispute.
+- Where two phrases in the text read a word differently, neither settles any of its words, however long it is. An undisputed phrase may still settle one, and a clear word is still converted. An answer rules out each phrase that reads its word otherwise, and "keep" rules out all of that word's phrases, which may end the dispute. But "keep" rules out none if it's the word's only choice, as it is where each reading that fits has a long vowel on both sides of a hyphen.
 - A phrase doesn't wait for a word that's a question for some reason other than a dispute. With "ī kēkē" approved, "II keke" asks about II and changes keke.
 - Inside a phrase, any punctuation stands for any other, and so does a number.
 - A vowel isn't doubled without a speaker if the result could be read as another approved word, as matā could be read as mata+a, or as a compound that would be spelled differently.

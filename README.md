@@ -32,7 +32,7 @@ A speaker is also asked before the program respells what may be a piece of a wor
 ## Hyphenated and broken words
 A word with hyphens in it is revised as it would be if printed whole, and every hyphen, space and line's end stays where it was. So `Kawa-⏎natanga` (⏎ is a line's end) becomes `Kāwa-⏎natanga`, and `whai-korero` becomes `whai-kōrero`. These go to a speaker instead:
 - **A compound of listed words,** such as `korero-a-iwi`, unless it's spelled right in every reading that fits. Answer with hyphens between its words, as in `kōrero-ā-iwi`. A single word is asked about too if it could be a compound that's spelled differently, as `a-ra` could be arā or ā-rā.
-- **A long vowel on both sides of a hyphen,** as in `Ma-⏎aori`. That reading can't be chosen, so answer "keep" or mend the break in a copy of the text.
+- **A long vowel on both sides of a hyphen,** as in `Ma-⏎aori`. That reading can't be chosen, so answer "keep" or mend the break in a copy of the text. If "keep" is the only choice, the word still counts in its phrases.
 
 **On a sheet that was saved before these words were revised,** "keep" was the only choice for them, and it still keeps the word. Clear each "keep" that you gave for want of a choice, after `answer …:` or `all:`, and run the command again. The word is then revised, or asked about with its choices.
 
@@ -120,7 +120,7 @@ Most of the rules below depend on two jobs that are only tested: finding where w
 |-|-|
 | Only the marking of long vowels changes. Each run of a vowel stays a run of that vowel and begins in the same case, and the rest of the text, with every hyphen, space and line's end, is the same byte for byte. | The case of a run's later letters. |
 | A word that changes shows an approved reading, in the chosen style. Unless a speaker chose that reading, it has just the vowels of a single listed word and the writer's marks allow it, so no marked vowel is shortened. With macrons, two vowels that the reading has at a join stay two letters. | Which words are pieces of a split word. On which side of a hyphen each vowel falls. |
-| A word that fits several approved readings changes only if a speaker, or an approved phrase that no other disputes, settles it. Readings that differ only in their hyphens count as one. No phrase is made up, and none is missed unless an answer rules it out, as "keep" on any of its words does. | What interrupts a phrase, such as punctuation, a number or a split word. |
+| A word that fits several approved readings changes only if a speaker, or an approved phrase that no other disputes, settles it. Readings that differ only in their hyphens count as one. No phrase is made up, and none is missed unless an answer rules it out, as "keep" on any of its words does if a reading that fits that word could have been chosen. | What interrupts a phrase, such as punctuation, a number or a split word. |
 | Such a word is put to a speaker unless it's settled in that way, found to be protected, spelled right in every reading that fits, or spared by a star. A star spares it only if it's in no phrase and is already spelled as the starred reading, and it then stays as written. | Reading the stars from the list. That stars make no difference to the revised text. |
 | The whole word II or ii changes only if it has a speaker's answer. | Only finding the word, as above. |
 | A listed name stays as written where the text has it word for word, with one of its capitals if it has any. So does one with an accent on or after a vowel, or with an allowed character, such as a hyphen, inside or between its words. | Which characters are allowed there. A loose mark before a vowel, an accent that only the list has, and the protection of words that are joined to a name. |

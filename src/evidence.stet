@@ -22,12 +22,12 @@ pub spec fn Evidence.suits(self, word: Word, list: WordList) -> Bool {
     and (@answer is not none or every reading in @phrase_readings { list.offers(word, reading) })
 }
 
-// A speaker's answer counts in place of the word's own marks.
+// A speaker's answer counts in place of the word's own marks, unless "keep" was the only choice.
 pub spec fn allows(word: Word, answer: Choice?, list: WordList, reading: Reading) -> Bool {
-  if answer is some(choice) {
-    choice is :reading(chosen) and chosen.reading == reading
-  } else {
-    list.offers(word, reading)
+  match answer {
+    some(:reading(chosen)) => chosen.reading == reading
+    some(:keep) => not list.offers_choice(word) and list.offers(word, reading)
+    none => list.offers(word, reading)
   }
 }
 
@@ -117,10 +117,10 @@ fn is_written_at(
   if phrase.words.size > tokens.size - start { return false }
   for at, part in phrase.words {
     token = tokens[start + at]
-    is_allowed = if answered.get(start + at) is some(answer) {
-      answer.choice is :reading(chosen) and chosen.reading == part.reading
-    } else {
-      list.can_read(token.word, part.reading)
+    is_allowed = match answered.get(start + at)?.choice {
+      some(:reading(chosen)) => chosen.reading == part.reading
+      some(:keep) => not list.has_choice_for(token.word) and list.can_read(token.word, part.reading)
+      none => list.can_read(token.word, part.reading)
     }
 
     if token.word.outline != part.outline or pieces.get(start + at) == true { return false }

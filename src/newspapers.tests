@@ -102,3 +102,31 @@ test "the only answer on offer doesn't undo a phrase" {
   expect summary(first) == ("tāngata Ma-\naori", 1, 1) and first.sheet.contains("# Choices: keep\n")
   expect summary(run(text, "{first.sheet.trim_end()} keep")) == (first.text, 1, 0)
 }
+
+test "a sheet that was saved before these words were protected keeps every answer" {
+  saved = """
+    # Macron review
+
+    # Line 4: … ki www.maori.nz/kōrero ki te [keke].
+    answer 635a7c910e8b02a7: kēkē
+
+    # Line 1: Ka tae tāngata [Ma- aori] ki a Ngāti Rau- kawa …
+    answer 61fd7de2473aaf58: keep
+
+    # Line 4: … Ma- aori ki a Ngāti Rau- [kawa] ki www.maori.nz/kōrero ki te …
+    answer f237344be75c5ad1: keep
+
+    # Line 2: … tāngata Ma- aori ki a Ngāti [Rau]- kawa ki www.maori.nz/kōrero ki …
+    answer b0f0bae2337bb5d7: keep
+
+    # Line 4: … a Ngāti Rau- kawa ki [www.maori.nz]/kōrero ki te keke.
+    answer 0cfaf904bce0d92e: keep
+    """
+
+  middle = "Ma-\naori ki a Ngati Rau-\n\nkawa ki www.maori.nz/korero ki te"
+  outcome = run("Ka tae tangata {middle} keke.\n", saved)
+  expect summary(outcome) == ("Ka tae tāngata {middle} kēkē.\n", 2, 0)
+  for line in saved.lines().filter(line => line.starts_with("answer ")) {
+    expect outcome.sheet.contains("{line}\n")
+  }
+}

@@ -126,6 +126,19 @@ proof fn spelling_narrows(
   }
 }
 
+proof fn kept_word_allows_the_same(
+  word: Word,
+  again: Word,
+  list: WordList,
+  style: Style,
+  reading: Reading,
+) {
+  require again.reads_like(word)
+  claim allows(again, some(:keep), list, reading) == allows(word, some(:keep), list, reading)
+
+  words.alike_words_mean_the_same(again, word, style)
+}
+
 spec fn occurs_alike(
   first: Workings,
   second: Workings,
@@ -189,6 +202,8 @@ proof fn same_phrase(
           style,
           part.reading,
         )
+      } else if first.known[at].answer is some(:keep) {
+        kept_word_allows_the_same(tokens[at].word, later[at].word, list, style, part.reading)
       }
     }
   }

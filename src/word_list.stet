@@ -235,6 +235,19 @@ pub fn WordList.can_read(self, word: Word, reading: Reading) -> Bool {
     .any(entry => entry.reading == reading and entry.kind is not :compound and entry.can_be(word))
 }
 
+// Some reading that fits the word can be chosen, so a question about it offers more than "keep".
+pub spec fn WordList.offers_choice(self, word: Word) -> Bool {
+  any entry in @entries_for(word.bare) {
+    any layout in entry.layouts.usable { word.means(layout) }
+  }
+}
+
+pub fn WordList.has_choice_for(self, word: Word) -> Bool {
+  claim result == @offers_choice(word)
+
+  @entries_for(word.bare).any(entry => entry.layouts.usable.any(layout => word.can_mean(layout)))
+}
+
 pub fn WordList.approves(self, reading: Reading) -> Bool {
   claim result == @has(reading)
 
