@@ -241,7 +241,7 @@ fn without_lengths(text: Str) -> Text {
 
 const untidy_words = "nga Nga NGAA nga\u{304} keke Keke kekee KËKË reka rëka mata Mataa matā te Te ka re á II ii Rêka Re¨ka ke-ke ke\u{ad}kë mata-a MA-TA nga-a re-ka-nga"
 
-const untidy_gaps = " | | | | | ||, |.|-|-\n|\u{ad}|\r|\r\n|\n\n|[|]|1|'|’| ‘|\"| “|” |\u{304}|\u{feff}|\u{2028}|\nanswer x: |\nall: |\n== | »|« | ›|’1|‘1|\"1|- |(|¬\n"
+const untidy_gaps = " | | | | | ||, |.|-|-\n|\u{ad}|\r|\r\n|\n\n|[|]|1|'|’| ‘|\"| “|” |\u{304}|\u{feff}|\u{2028}|\nanswer x: |\nall: |\n== | »|« | ›|’1|‘1|\"1|- |(|¬\n|:—\" |—' | \", | '.|\n\" |-\n\n12\n| www.|http://|/"
 
 fn untidy_text(edit rng: Rng) -> Text {
   (spellings, gaps) = (untidy_words.words().list(), untidy_gaps.split('|').list())
