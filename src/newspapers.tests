@@ -130,3 +130,12 @@ test "a sheet that was saved before these words were protected keeps every answe
     expect outcome.sheet.contains("{line}\n")
   }
 }
+
+test "a quotation stays as written after one that repeats its opening mark on each line" {
+  text = each(
+    "\" Nga\n\" korero \", ka korero, \" mo \"",
+    "Ka korero:—\" Nga\n\" korero.\" Ka korero:—\" mo\n\" te Maori.\"",
+  )
+
+  expect run(text).text.contains("\" mo") and not run(text).warnings.is_empty()
+}
