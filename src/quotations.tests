@@ -375,3 +375,20 @@ test "a straight mark may still close a curly quotation, or open one" {
   text = each("“a \" b\n\nb \" c \"", "“a \" b\n\nb \"c”", "“a\" b\n\nb \" c”", "“a \" b\n\n“c”")
   expect quoted(text) == "a c" and Quotations(text).warnings.is_empty()
 }
+
+test "no word is left out of the quotations in a paragraph, whichever repeat their marks" (
+  drawn: List<(Opening, Closing, Bool)>,
+  is_single: Bool,
+) {
+  mark = if is_single { "'" } else { "\"" }
+  var text = "a\n\nb"
+  for (opening, closing, is_repeated) in drawn {
+    repeat: Text = if is_repeated { "\n{mark} q" } else { "" }
+    text.add(
+      "{opening.outside}{mark}{opening.inside}q{repeat}{closing.inside}{mark}{closing.outside}b"
+    )
+  }
+
+  found = quoted("{text}\n\nc")
+  expect found.count("q") == text.count("q") and not found.has('a') and not found.has('c')
+}
