@@ -55,6 +55,7 @@
 - It faces either way too if it has a space before it, and after it a comma, semicolon, colon, !, ?, ), ] or a full stop that doesn't begin an ellipsis. An ellipsis is two full stops in a row, or three with a space between each two. In both rules, a line's end or the text's start or end counts as a space.
 - Where the next mark after a plain opening one follows a dash with no colon before it, as in speech that breaks off, the words between the two are protected even if that mark also pairs with a later one.
 - A curly or low opening mark and the next curly closing one protect all that's between them, over any paragraphs, if the marks of their kind in between are two or more straight ones, of which the first may open and the last may close. That's reported unless it's how they were paired anyway.
+- If a mark that could face either way closes a quotation whose opening mark was repeated on a later line, and its paragraph has more marks of that kind, the rest of the paragraph is protected, and that's reported.
 - An answer outranks phrases and the writer's marks, but not protection, even if it was saved before the word was protected. It has to be "keep", an approved reading of the same word, or a compound's reading with hyphens between its words, in either style.
 - An answer belongs to its word and the five words on each side. If those are edited in more than their case or the length of their vowels, or the text has a different number of copies of the passage, the run stops and names the answer's line. So does any answer or line that can't be understood, and an answer after "all" that has no question below it.
 - The sheet is saved before the revised text. Neither may replace an input, and a file that isn't a sheet is never taken for one.

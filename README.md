@@ -96,6 +96,7 @@ Quotations are found by their marks alone. In any of the cases below, an office 
   - A mark of the first sort that finds no partner leaves its whole paragraph as written, with a warning. Add the missing mark to have the other words revised.
   - Two marks that have each lost their partner pair with each other. In `Nga korero—" ka tae—" mo`, "Nga korero" is revised, with no warning.
   - A mark that begins a line never closes a quotation, since old printers repeated the opening mark there. Move it to the end of the line before.
+  - After a quotation that repeats its mark on each line, the rest of the paragraph may be left as written, with a warning. If another quotation begins in that paragraph and runs past it, that one may be revised. Take out the repeated marks.
 - **A quotation with spaced marks inside another can't have a blank line in it, unless the outer marks are curly.** `“a " b⏎⏎c " d”` stays as written, with a warning. But `"a " b⏎⏎c " d"` is two quotations, so b and c are revised, with no warning. They may be too if the outer quotation has other curly marks of its kind inside it. Make the inner marks curly.
 - **An ordinary apostrophe can't begin a word.** `'ou` is read as the word "ou", perhaps after an opening mark, and can't be listed. Use ʼ (U+02BC) or ʻ (U+02BB), in the text and in the list.
 - **A single closing mark with no opening one** leaves its paragraph as written up to the mark, with a warning. If that paragraph has an earlier quotation in single marks, that one runs on to the mark instead, with no warning.

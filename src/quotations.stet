@@ -321,6 +321,15 @@ fn pair(marks: [Mark], paragraphs: [Span], edit spans: List<Span>, edit warnings
         closed_by_guess = opening
       }
 
+      // A repeated mark's quotation may have ended already, and then the marks from here on face
+      // the other way.
+      if mark.may_close
+          and opening.is_repeated
+          and marks.get(done + 1)?.paragraph == mark.paragraph {
+        spans.push(Span { start: mark.at, end: paragraphs[mark.paragraph].end })
+        warnings.push(Warning { line: mark.line, oddity: :unclear })
+      }
+
       enclose(opening, mark, edit spans, edit warnings)
       last_closed = mark
     } else if mark.kind is :single
