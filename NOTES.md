@@ -1,7 +1,7 @@
 # Notes
 
 ## Open questions
-- May a star respell a word? The ticket on usual readings says to go by the starred one, but SPEC.md and rule 1 let only a phrase or a speaker change a word that has several readings, and the ticket doesn't lift that. So it may not. With `tāngata *` and tangata listed, "tangata" stays as written and is still asked about. A yes would need that sentence of SPEC.md changed, and a ruling on II and on doubled vowels that look like another word.
+- Should a mark after a dash alone end an earlier paragraph's quotation, even if it has a partner later on? The ticket on old newspapers pairs it like a spaced mark, which would leave the quoted b to be revised in `"a⏎⏎b—" c " d⏎" e."`. Rule 2 comes first, so b stays as written, with a warning. The cost is that a quotation that was never closed can run on to a later `mea—" nga "`.
 
 ## Rules that must always hold
 1. A word with several approved readings changes only when a speaker, or an approved phrase that nothing disputes, settles it.
@@ -12,7 +12,7 @@
 6. Every uncertain word is put to a speaker, with its context.
 7. A speaker's answer is never lost, or applied to another passage, and the original text is never overwritten. The revised text never replaces a review sheet that `--out` names.
 8. Every hyphen, space and line's end stays where it was, and without a speaker a divided word changes only to the spelling of a single listed word.
-9. A speaker's answer, an approved phrase and the writer's own marks each outrank a usual reading. No reading is usual unless the list stars it.
+9. A speaker's answer, an approved phrase and the writer's own marks each outrank a usual reading. No reading is usual unless the list stars it, and a star never respells a word.
 
 ## Other rules
 - Rule 3 holds for the same word list, style and review sheet. Without the sheet, a word that a speaker settled may be asked about again, or settled by a phrase.

@@ -138,4 +138,4 @@ It's also proved that the program writes no file but the sheet and the revised t
 - A second run on the revised text and the new sheet would change neither. If it would, which no test has seen, the program stops before it writes anything. It names any line of the text that would change, so that the passage can be protected meanwhile.
 - The letters that Python returns make up the word, and each one that it calls a vowel is a form of that vowel.
 
-**How the rest is tested.** Whole runs, with names, capitals, phrases, answers and words of several syllables, are compared with a separate model, and those with hyphens anywhere in their words with another, both with stars and without. Untidy texts go through several rounds of answers, generated names are tried with breaks, attachments, spoiled marks and invisible characters, generated quotations are nested with their marks set in many ways, listed and unlisted words are split at random, and saving the sheet is tried under crashes and beside another run. A text of a million words takes about 7 seconds and 900 MB, or 12 seconds and 1.2 GB if three quarters of them are divided.
+**How the rest is tested.** Whole runs, with names, capitals, phrases, answers and words of several syllables, are compared with a separate model, and those with hyphens anywhere in their words with another, both with stars and without. Untidy texts go through several rounds of answers, generated names are tried with breaks, page ends, attachments, spoiled marks and invisible characters, generated quotations are nested with their marks set in many ways, addresses are drawn among things that look like them, listed and unlisted words are split at random, and saving the sheet is tried under crashes and beside another run. A text of a million words takes about 7 seconds and 900 MB, or 12 seconds and 1.2 GB if three quarters of them are divided.

@@ -1,4 +1,7 @@
 # Reviews
+Each review is as it was written. Since then, these have been mended or decided, and the rest stand:
+- **The first review:** bugs 1, 2 and 3, though `C:\maori\korero` is not taken for an address. A name is protected across a page break or a ¬, and a star never respells a word.
+- **The second:** bugs 1 and 3. `--out` no longer replaces a review sheet.
 
 ## 2027-01-08, of commit 6e41a91
 Everything below was seen in the built program. ⏎ is a line's end, and the list is example/words.txt unless another is given.
