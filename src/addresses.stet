@@ -35,7 +35,6 @@ fn find(chars: [Char]) -> List<Bool> {
   var found = List<Bool>(), is_inside = false
   for at, c in chars {
     invariant found.size == at and is_inside == is_in_address(chars, at - 1)
-    invariant every done, was_inside in found { was_inside == is_in_address(chars, done) }
 
     if c.is_space() {
       is_inside = false

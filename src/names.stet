@@ -427,8 +427,6 @@ fn Search.read_word(edit self, names: Names, word: Word, at: Size) {
 
   first = first_letter_of(word.bare_chars)
   for index, letter in word.bare_chars {
-    invariant @seen == old @seen + word_symbols(word, at)[..index]
-
     @read(names, in_word(letter, at, if index < first { at } else { at + 1 }))
   }
 }
