@@ -314,6 +314,8 @@ fn Printing.listed(self) -> Text {
   name
 }
 
+fn has_letter(chars: [Char]) -> Bool { chars.any(c => unicode.is_letter(c)) }
+
 // `spellings` has one for each word.
 fn Printing.text(self, spellings: [Text]) -> Text {
   var text = @prefixes.map(prefix => "nga{prefix.text()}").join("")
@@ -325,8 +327,15 @@ fn Printing.text(self, spellings: [Text]) -> Text {
     }
 
     text.add(part.digits.0.text)
-    for index, letter in spellings[at].char_list() {
-      if part.breaks.get(index - 1) is some(some(inside)) { text.add(inside.text()) }
+    chars = spellings[at].char_list()
+    for index, letter in chars {
+      if part.breaks.get(index - 1) is some(some(inside)) {
+        // A page's end is only inside the word if it has a letter on each side, and not just an
+        // accent.
+        is_inside = has_letter(chars[..index]) and has_letter(chars[index..])
+        if is_inside or inside.link is not :page_break(_) { text.add(inside.text()) }
+      }
+
       text.push_char(letter)
     }
 
@@ -358,6 +367,11 @@ test "a page's end joins no other word to a name" (before: PageBreak, after: Pag
   (outcome, unprotected) = (run("{first}Ngati Toa{last}"), run("{first}ka ka{last}"))
   expect outcome.text == unprotected.text.replace("ka ka", "Ngati Toa")
   expect outcome.uncertain == unprotected.uncertain
+}
+
+test "nor does one that comes after the name's last letter, but before a stray accent" {
+  accent = each("¨", "\u{302}")
+  expect_settled("Ngati Toa¬{accent}[.]korero", "Ngati Toa¬{accent}[.]kōrero")
 }
 
 table Unseen       | char: Char {
