@@ -8,12 +8,13 @@ spec fn are_rising(marks: [Mark]) -> Bool {
 }
 
 spec fn has_opening(marks: [Mark], at: Int) -> Bool {
-  any mark in marks { mark.at == at and mark.side is :opening }
+  any mark in marks { mark.at == at and mark.facing.side is :opening }
 }
 
 spec fn has_closing(marks: [Mark], at: Int) -> Bool {
   any mark in marks {
-    mark.at == at and (mark.side is :closing or mark.lead is not none)
+    mark.at == at
+      and (mark.facing.side is :closing or mark.facing is :after_colon_or_bracket | :after_dash)
   }
 }
 
@@ -21,7 +22,7 @@ spec fn has_closing(marks: [Mark], at: Int) -> Bool {
 spec fn are_marks_of(marks: [Mark], chars: [Char], count: Int) -> Bool {
   are_rising(marks)
     and (every mark in marks {
-      if mark.lead is some(:colon_or_bracket) { may_introduce(chars, mark.at) }
+      if mark.facing is :after_colon_or_bracket { may_introduce(chars, mark.at) }
     })
     and (every mark in marks {
       every earlier in marks {
