@@ -392,3 +392,9 @@ test "no word is left out of the quotations in a paragraph, whichever repeat the
   found = quoted("{text}\n\nc")
   expect found.count("q") == text.count("q") and not found.has('a') and not found.has('c')
 }
+
+test "speech that breaks off is protected even if its last mark also pairs with a later one" {
+  text = "a \"b\n\nc—\" d \" e\n\" f.\"\n\ng"
+  expect quoted(text) == "b c d f"
+  expect Quotations(text).warnings.has(Warning { line: 1, oddity: :long })
+}
