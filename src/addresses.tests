@@ -1,11 +1,6 @@
-import ./document { Document }
-import ./passages
-import ./review { Outcome, review }
-import ./word_list { WordList }
+import ./helpers { run, sheet_answering }
 
-fn run(text: Str, last_sheet: Str = "") -> Outcome {
-  review(text, last_sheet, WordList.parse("style: macron\n[words]\nngā\nkeke\nkēkē"), :macron)
-}
+const list_text = "style: macron\n[words]\nngā\nkeke\nkēkē"
 
 table Part    | text: Str   | begins_address: Bool {
   http        | "http://x"  | true
@@ -45,21 +40,21 @@ test "a word stays as written just if an address has begun since the last space"
     if gap.is_space { is_inside = false }
   }
 
-  expect run(text).text == expected
+  expect run(list_text, text).text == expected
 }
 
 test "so does a word that's joined to an address, as to a name, and nobody is asked about it" {
   text = each("nga-www.x", "nga-[www.x]", "www.x/n-\nga", "www.x/keke-\n[nga]", "www.x/12", "www.")
-  outcome = run("nga {text} nga")
+  outcome = run(list_text, "nga {text} nga")
   expect outcome.text == "ngā {text} ngā" and outcome.uncertain == 0
 }
 
 test "an address ends at a line's end, even inside a word" {
-  expect run("www.x/n-\nga/nga").text == "www.x/n-\nga/ngā"
+  expect run(list_text, "www.x/n-\nga/nga").text == "www.x/n-\nga/ngā"
 }
 
 test "an answer doesn't change a word of an address, and stays on the sheet" {
-  label = passages.labels(Document("www.x/keke").tokens)[1]
-  outcome = run("www.x/keke", "# Macron review\nanswer {label}: kēkē\n")
-  expect outcome.text == "www.x/keke" and outcome.sheet.ends_with("answer {label}: kēkē\n")
+  saved = sheet_answering("www.x/keke", "kēkē", at: 1)
+  outcome = run(list_text, "www.x/keke", saved)
+  expect outcome.text == "www.x/keke" and outcome.sheet.ends_with("{saved.lines()[1]}\n")
 }

@@ -1,14 +1,14 @@
 // Whole runs on texts with divided words, beginning with the office's own examples.
 import ./answers
-import ./document { Document }
-import ./helpers { headings, summary }
-import ./passages
-import ./review { Outcome, review }
+import ./helpers { headings, mistakes, run, sheet_answering, summary }
 import ./vowels { Style }
 
 const approved = "a ā arā he hui hui-ā-tau iwi ka karakia kāwanatanga keke kēkē ki kōrero Māori matā māta+a ngā Ngāti rā tā tamariki tangata tāngata te whai whaikōrero whaka+aro whaka+āhua whare"
 
-const sections = """
+const list_text = """
+  style: macron
+  [words]
+  {approved.replace(" ", "\n")}
   [phrases]
   ngā tāngata
   tangata kēkē
@@ -18,28 +18,15 @@ const sections = """
   Whare Korero
   """
 
-// `more` goes on from the last of the words.
-fn run(text: Str, last_sheet: Str = "", style: Style = :macron, more: Str = "") -> Outcome {
-  list_text = "style: macron\n[words]\n{approved.replace(" ", "\n")}\n{more}\n{sections}"
-  review(text, last_sheet, WordList.parse(list_text), style)
-}
-
-// Returns a sheet that has an answer for the text's first word.
-fn answering(text: Str, reply: Str) -> Text {
-  "# Macron review\nanswer {passages.labels(Document(text).tokens)[0]}: {reply}\n"
-}
-
 fn is_refused(text: Str, reply: Str) -> Bool {
-  _ = run(text, answering(text, reply)) catch answers.Mistakes(e) {
-    return e.all == [answers.Mistake { line: 2, problem: :not_approved }]
-  }
-
-  false
+  mistakes(list_text, text, sheet_answering(text, reply))
+    == [answers.Mistake { line: 2, problem: :not_approved }]
 }
 
 test "a break may be the printer's or the word's own hyphen" {
   outcome = run(
-    "Ka ko-\nrero te Kawa-\r\n  natanga ki nga ta-\nmariki MA-\nORI. Ka ko\u{ad}rero te hui-a-\ntau, te hu-\ni-a-tau.\n"
+    list_text,
+    "Ka ko-\nrero te Kawa-\r\n  natanga ki nga ta-\nmariki MA-\nORI. Ka ko\u{ad}rero te hui-a-\ntau, te hu-\ni-a-tau.\n",
   )
   expect summary(outcome)
     == (
@@ -50,14 +37,17 @@ test "a break may be the printer's or the word's own hyphen" {
 }
 
 test "a broken word is revised by its writer's marks, in either style, with its capitals" {
-  expect summary(run("kö-\nrero Ma-\nori MĀ-\nORI A-\nra whaka-\nahua", style: :double))
+  expect summary(run(list_text, "kö-\nrero Ma-\nori MĀ-\nORI A-\nra whaka-\nahua", style: :double))
     == ("koo-\nrero Maa-\nori MAA-\nORI A-\nraa whaka-\naahua", 5, 0)
-  expect summary(run("kee-\nkee, ke-\nke, kō-\nrerō")) == ("kē-\nkē, ke-\nke, kō-\nrerō", 1, 2)
+  expect summary(run(list_text, "kee-\nkee, ke-\nke, kō-\nrerō"))
+    == ("kē-\nkē, ke-\nke, kō-\nrerō", 1, 2)
 }
 
 test "a broken word is settled by a phrase, and settles or disputes its neighbours" {
-  outcome =
-    run("Nga ta-\nngata. He tangata Ma-\nori. He ta-\nngata. Nga tangata ke-\nke. He kee-\nkee.\n")
+  outcome = run(
+    list_text,
+    "Nga ta-\nngata. He tangata Ma-\nori. He ta-\nngata. Nga tangata ke-\nke. He kee-\nkee.\n",
+  )
   expect summary(outcome)
     == (
       "Ngā tā-\nngata. He tāngata Mā-\nori. He ta-\nngata. Ngā tangata ke-\nke. He kē-\nkē.\n",
@@ -70,50 +60,53 @@ test "its answer counts in a phrase, and keeping it rules the phrase out" {
   text = "ta-\nngata keke"
   (reply, expected) =
     each(("tangata", "ta-\nngata kēkē"), ("tāngata", "tā-\nngata keke"), ("keep", text))
-  expect run(text, answering(text, reply)).text == expected
+  expect run(list_text, text, sheet_answering(text, reply)).text == expected
 }
 
 test "a word that only has the outline of a phrase's word makes no phrase" {
   text = "tangata {each("kek-\nke", "kekke", "ke-\nkeee")}"
-  expect summary(run(text)) == (text, 0, 2)
+  expect summary(run(list_text, text)) == (text, 0, 2)
 }
 
 test "listed words that differ in their hyphens are rivals only if their vowels differ too" {
-  expect summary(run("hui-a-\ntau", more: "hui-ātau")) == ("hui-ā-\ntau", 1, 0)
-  expect summary(run("hui-a-\ntau", more: "hui-atau")) == ("hui-a-\ntau", 0, 1)
+  expect summary(run(list_text, "hui-a-\ntau", more: "hui-ātau")) == ("hui-ā-\ntau", 1, 0)
+  expect summary(run(list_text, "hui-a-\ntau", more: "hui-atau")) == ("hui-a-\ntau", 0, 1)
 }
 
 test "a soft hyphen that was pasted into the list hides no other reading" {
   text = "ka\u{ad}ki"
-  expect summary(run(text, more: "kā\u{ad}ki")) == ("kā\u{ad}ki", 1, 0)
-  expect summary(run(text, more: "kā\u{ad}ki\nkaki")) == (text, 0, 1)
-  expect run(text, answering(text, "kā\u{ad}ki"), more: "kā\u{ad}ki\nkaki").text == "kā\u{ad}ki"
+  expect summary(run(list_text, text, more: "kā\u{ad}ki")) == ("kā\u{ad}ki", 1, 0)
+  expect summary(run(list_text, text, more: "kā\u{ad}ki\nkaki")) == (text, 0, 1)
+  expect run(list_text, text, sheet_answering(text, "kā\u{ad}ki"), more: "kā\u{ad}ki\nkaki").text
+    == "kā\u{ad}ki"
 }
 
 test "any other hyphen may be one that the list leaves out" {
-  expect summary(run("whai-korero, whaiko\u{2010}re-\nro, hu-i-a-tau, nga ta-ngata"))
+  expect summary(run(list_text, "whai-korero, whaiko\u{2010}re-\nro, hu-i-a-tau, nga ta-ngata"))
     == ("whai-kōrero, whaikō\u{2010}re-\nro, hu-i-ā-tau, ngā tā-ngata", 5, 0)
-  expect summary(run("kō-\nrero whai-kōrero", style: :double)) == ("koo-\nrero whai-koorero", 2, 0)
+  expect summary(run(list_text, "kō-\nrero whai-kōrero", style: :double))
+    == ("koo-\nrero whai-koorero", 2, 0)
 }
 
 test "a hyphen that the list has must be in the text" {
   text = each("huiatau", "hui-atau", "huia-\ntau", "hu-iat-au")
-  expect summary(run(text)) == (text, 0, 1)
+  expect summary(run(list_text, text)) == (text, 0, 1)
 }
 
 test "a word that's listed as printed, or found by its breaks, hides the rest whatever its vowels" {
   text = each("hui-a-tau", "hui-a-\ntau")
-  expect run(text, more: "huiatau").text == text.replace("-a-", "-ā-")
+  expect run(list_text, text, more: "huiatau").text == text.replace("-a-", "-ā-")
 
   marked = text.replace("hui", "hūi")
-  expect summary(run(marked, more: "hūiātau")) == (marked, 0, 1)
+  expect summary(run(list_text, marked, more: "hūiātau")) == (marked, 0, 1)
 }
 
 test "a hyphen may lie at a join" {
   text = "He whaka-aro, he whakaa-\nro, he Whaka-Ahua, he Maa-\nori, he Ma-\naori, he mata-\na.\n"
-  expect summary(run(text)) == (text.replace("Ahua", "Āhua").replace("Maa", "Mā"), 2, 2)
+  expect summary(run(list_text, text)) == (text.replace("Ahua", "Āhua").replace("Maa", "Mā"), 2, 2)
 
   doubled = run(
+    list_text,
     "Ka kö-\nrero te Ma-\nori, te MĀ-\nORI. He whaka-\nahua, he whai-kōrero, he Ma-\naori.\n",
     style: :double,
   )
@@ -127,7 +120,7 @@ test "a hyphen may lie at a join" {
 
 test "a long vowel that a hyphen cuts goes to a speaker, who can't choose it" {
   text = "Ma-\naori"
-  outcome = run(text, style: each(Style.all))
+  outcome = run(list_text, text, style: each(Style.all))
   expect summary(outcome) == (text, 0, 1)
   expect outcome.sheet.contains(
     "both sides of a hyphen, where it can't be respelled.\n# Choices: keep\n"
@@ -138,51 +131,55 @@ test "a long vowel that a hyphen cuts goes to a speaker, who can't choose it" {
 
 test "it's still a rival to a reading that has a join there" {
   text = "mata-\na"
-  outcome = run(text, style: each(Style.all))
+  outcome = run(list_text, text, style: each(Style.all))
   expect summary(outcome) == (text, 0, 1) and outcome.sheet.contains("# Choices: māta+a, keep\n")
-  expect run(text, answering(text, "māta+a")).text == "māta-\na" and is_refused(text, "matā")
+  expect run(list_text, text, sheet_answering(text, "māta+a")).text == "māta-\na"
+    and is_refused(text, "matā")
 }
 
 test "it counts in a phrase, and a phrase can settle its rival" {
-  expect summary(run("tangata Ma-\naori")) == ("tāngata Ma-\naori", 1, 1)
+  expect summary(run(list_text, "tangata Ma-\naori")) == ("tāngata Ma-\naori", 1, 1)
 
   phrases = "[phrases]\nte māta+a\nmatā ki"
-  expect summary(run("te mata-\na", more: phrases)) == ("te māta-\na", 1, 0)
-  expect summary(run("te mata-\na ki", more: phrases)) == ("te mata-\na ki", 0, 1)
-  expect summary(run("mata-\na ki", more: phrases)) == ("mata-\na ki", 0, 1)
+  expect summary(run(list_text, "te mata-\na", more: phrases)) == ("te māta-\na", 1, 0)
+  expect summary(run(list_text, "te mata-\na ki", more: phrases)) == ("te mata-\na ki", 0, 1)
+  expect summary(run(list_text, "mata-\na ki", more: phrases)) == ("mata-\na ki", 0, 1)
 }
 
 test "it's no rival to another layout of the same word" {
-  expect summary(run("Ngaa-\nAriki", more: "ngā+āriki")) == ("Ngā-\nĀriki", 1, 0)
+  expect summary(run(list_text, "Ngaa-\nAriki", more: "ngā+āriki")) == ("Ngā-\nĀriki", 1, 0)
 }
 
 test "a vowel isn't doubled if the broken word would then spell another" {
-  expect summary(run("kī-\ntā", style: :double, more: "kītā\nkīta+a")) == ("kī-\ntā", 0, 1)
+  expect summary(run(list_text, "kī-\ntā", style: :double, more: "kītā\nkīta+a"))
+    == ("kī-\ntā", 0, 1)
 }
 
 test "a speaker answers with a listed reading, in either style, and may overrule the writer" {
   text = each("Ta-\nngata", "Tä-\nngatā")
-  expect run(text, answering(text, each("tāngata", "taangata"))).text == "Tā-\nngata"
-  expect run(text, answering(text, "keep")).text == text
+  expect run(list_text, text, sheet_answering(text, each("tāngata", "taangata"))).text
+    == "Tā-\nngata"
+  expect run(list_text, text, sheet_answering(text, "keep")).text == text
   expect is_refused(text, each("tā-ngata", "tangatā", "kōrero"))
-  expect run("whakā-\nahua", answering("whakā-\nahua", "whakaāhua")).text == "whaka-\nāhua"
+  expect run(list_text, "whakā-\nahua", sheet_answering("whakā-\nahua", "whakaāhua")).text
+    == "whaka-\nāhua"
 }
 
 test "protection comes first, and words that are split in other ways go to a speaker" {
   text = "Nga-\nti Toa-korero, Whare Ko-\nrero, “he whai-korero”, he ko[rero], he ko- rero, he Nga-\nti.\n"
-  expect summary(run(text)) == (text.replace("Nga-\nti.", "Ngā-\nti."), 1, 3)
+  expect summary(run(list_text, text)) == (text.replace("Nga-\nti.", "Ngā-\nti."), 1, 3)
 }
 
 test "a piece of such a word is looked up as it's printed, even if it has hyphens" {
   text = "{each("ko-\nrero", "kō-rero", "whare-karakia")}{each("-[te]", "- te")}"
-  outcome = run(text)
+  outcome = run(list_text, text)
   expect summary(outcome) == (text, 0, 1) and is_refused(text, "kōrero")
   expect outcome.sheet.contains("# It isn't in the word list.\n# Choices: keep\n")
 }
 
 test "a compound is a question unless it's spelled right, and a rival if it's spelled differently" {
   text = "He whai-korero, he whaiko-rero, he whare-karakia, he korero-a-iwi, he whare-Maori, he a-ra, he a-\nra, he ta-koto, he huiatau.\n"
-  expect summary(run(text))
+  expect summary(run(list_text, text))
     == (
       "He whai-kōrero, he whaikō-rero, he whare-karakia, he korero-a-iwi, he whare-Maori, he a-ra, he a-\nrā, he ta-koto, he huiatau.\n",
       3,
@@ -200,25 +197,26 @@ test "the sheet says that it may be a compound, and gives every combination that
     ("hui-a-tau-ra", "hui-ā-tau-rā"),
   )
 
-  sheet = run(text, more: "kīwi = bird").sheet
+  sheet = run(list_text, text, more: "kīwi = bird").sheet
   expect sheet.contains("# It may be a compound of approved words.\n# Choices: {choices}, keep\n")
 }
 
 test "a compound has at most five hyphens, and a single word any number" {
-  expect run("te-te-te-\nte-te-te").uncertain == 0
-  expect run("te-te-te-\nte-te-t\u{ad}e").sheet.contains("It isn't in the word list.")
-  expect run("k-a-w-a-n-a-t-a-n-g-a").text == "k-ā-w-a-n-a-t-a-n-g-a"
+  expect run(list_text, "te-te-te-\nte-te-te").uncertain == 0
+  expect run(list_text, "te-te-te-\nte-te-t\u{ad}e").sheet.contains("It isn't in the word list.")
+  expect run(list_text, "k-a-w-a-n-a-t-a-n-g-a").text == "k-ā-w-a-n-a-t-a-n-g-a"
 }
 
 test "a compound that's spelled the same only in doubled letters is a rival only with macrons" {
   more = "kīta+a\nkītārā"
-  expect summary(run("kitaa-ra", more: more)) == ("kitaa-ra", 0, 1)
-  expect run(each("kitaa-ra", "kita-ra"), style: :double, more: more).text == "kiitaa-raa"
+  expect summary(run(list_text, "kitaa-ra", more: more)) == ("kitaa-ra", 0, 1)
+  expect run(list_text, each("kitaa-ra", "kita-ra"), style: :double, more: more).text
+    == "kiitaa-raa"
 }
 
 test "a speaker may choose a compound, in either style, and nothing that it isn't" {
   text = "Kore-\nro-a-iwi"
-  expect run(text, answering(text, each("kōrero-ā-iwi", "koorero-aa-iwi"))).text
+  expect run(list_text, text, sheet_answering(text, each("kōrero-ā-iwi", "koorero-aa-iwi"))).text
     == "Kōre-\nro-ā-iwi"
   expect is_refused(
     text,
@@ -229,9 +227,10 @@ test "a speaker may choose a compound, in either style, and nothing that it isn'
 
 test "a compound counts in no phrase, but a phrase settles a word that it rivals" {
   phrases = "[phrases]\narā kēkē\nrā kēkē"
-  expect summary(run("te-ra keke", more: phrases)) == ("te-ra keke", 0, 2)
-  expect summary(run("a-ra keke", more: phrases)) == ("a-rā kēkē", 2, 0)
-  expect run("a-ra keke", answering("a-ra keke", "a-rā"), more: phrases).text == "a-rā keke"
+  expect summary(run(list_text, "te-ra keke", more: phrases)) == ("te-ra keke", 0, 2)
+  expect summary(run(list_text, "a-ra keke", more: phrases)) == ("a-rā kēkē", 2, 0)
+  expect run(list_text, "a-ra keke", sheet_answering("a-ra keke", "a-rā"), more: phrases).text
+    == "a-rā keke"
 }
 
 test "the labels on a sheet that was saved for these words still lead to them" {
@@ -244,7 +243,7 @@ test "the labels on a sheet that was saved for these words still lead to them" {
     """
 
   text = "Ka kore-\nro-a-iwi te ta-\nngata ki te Whare-Maori. Ka ko-\nrero te Kawa-\nnatanga.\n"
-  expect summary(run(text, saved))
+  expect summary(run(list_text, text, saved))
     == (
       "Ka kōre-\nro-ā-iwi te tā-\nngata ki te Whare-Māori. Ka ko-\nrero te Kāwa-\nnatanga.\n",
       4,
@@ -254,15 +253,16 @@ test "the labels on a sheet that was saved for these words still lead to them" {
 
 test "a broken word shares its group with the whole word, so one answer for all settles both" {
   text = "ta-\nngata, tangata, tanga\u{ad}ta, ta-ngata"
-  first = run(text)
+  first = run(list_text, text)
   expect headings(first) == ["ta-ngata (1 place)", "ta- ngata (3 places)"]
-  expect summary(run(text, first.sheet.replace("\nall:", "\nall: tāngata")))
+  expect summary(run(list_text, text, first.sheet.replace("\nall:", "\nall: tāngata")))
     == ("tā-\nngata, tāngata, tānga\u{ad}ta, ta-ngata", 3, 1)
 }
 
 test "but only if their question and their choices are the same" {
-  expect headings(run("kōrerō, kō-\nrerō")) == ["kōrerō (2 places)"]
-  expect headings(run("mataa, mata-\na")) == ["mataa (1 place)", "mata- a (1 place)"]
-  expect headings(run("keke, ke-\nkee", more: "kekē")) == ["keke (1 place)", "ke- kee (1 place)"]
-  expect headings(run("tangata, nga ta-\nngata keke")).size == 3
+  expect headings(run(list_text, "kōrerō, kō-\nrerō")) == ["kōrerō (2 places)"]
+  expect headings(run(list_text, "mataa, mata-\na")) == ["mataa (1 place)", "mata- a (1 place)"]
+  expect headings(run(list_text, "keke, ke-\nkee", more: "kekē"))
+    == ["keke (1 place)", "ke- kee (1 place)"]
+  expect headings(run(list_text, "tangata, nga ta-\nngata keke")).size == 3
 }

@@ -1,6 +1,51 @@
+// What the tests of whole runs share.
 import random { Rng }
+import ./answers
+import ./document { Document }
+import ./passages
 import ./quotations { Warning }
-import ./review { Outcome }
+import ./review { Outcome, review }
+import ./vowels { Style }
+import ./word_list { WordList }
+
+// `more` is added to the list's words, and may go on to other sections.
+pub fn run(
+  list: Str,
+  text: Str,
+  last_sheet: Str = "",
+  style: Style = :macron,
+  more: Str = "",
+) -> Outcome {
+  review(text, last_sheet, WordList.parse("{list}\n[words]\n{more}"), style)
+}
+
+// Returns the mistakes in the sheet that stop the run, if it has any.
+pub fn mistakes(list: Str, text: Str, last_sheet: Str) -> List<answers.Mistake> {
+  _ = run(list, text, last_sheet) catch answers.Mistakes(e) { return e.all }
+  []
+}
+
+// Returns the sheet with its blanks ("all" and "answer") filled in from the top.
+pub fn filled(sheet: Str, replies: [Str]) -> Text {
+  var answered = "", next = 0
+  for line in sheet.lines() {
+    answered.add(line)
+    if line.ends_with(":") and replies.get(next) is some(reply) {
+      answered.add(" {reply}")
+      next += 1
+    }
+
+    answered.add("\n")
+  }
+
+  expect next == replies.size
+  answered
+}
+
+// Returns a sheet that has only an answer for the word at `at`, whether or not a run would ask.
+pub fn sheet_answering(text: Str, reply: Str, at: Size = 0) -> Text {
+  "# Macron review\nanswer {passages.labels(Document(text).tokens)[at]}: {reply}\n"
+}
 
 // An outcome has no `==`, because of the workings that it keeps for proofs. This is all the rest.
 pub fn results(outcome: Outcome) -> (Text, Text, List<Warning>, Int, Int) {

@@ -1,5 +1,6 @@
 // These tests run the real main on a simulated machine.
 import server/scenarios { CommandResult, check_concurrent, read_file, run_command, write_file }
+import ./helpers { filled }
 
 const list_text = """
   style: macron
@@ -109,24 +110,24 @@ test "a file that isn't a sheet is left as it is" with scenarios {
 }
 
 // Runs the command once, and answers its one question.
-fn answer_with(reply: Str) -> Text {
+fn run_and_answer(reply: Str) -> Text {
   expect run_command(command).exit_code == 0
   blank = read_file("sheet") else panic("there's no sheet")
-  answered = "{blank.trim_end()} {reply}\n"
+  answered = filled(blank, [reply])
   write_file("sheet", answered)
   answered
 }
 
 test "a speaker's answer is applied by the next run" with scenarios {
   with_tool(() => {
-    _ = answer_with("tāngata")
+    _ = run_and_answer("tāngata")
     expect run_command(command).stdout == "Ngā tāngata Māori.\nTe tāngata.\n"
   })
 }
 
 test "nothing is written if the sheet has a mistake" with scenarios {
   with_tool(() => {
-    answered = answer_with("tangatā")
+    answered = run_and_answer("tangatā")
     result = run_command("{command} --out new")
     expect result.exit_code == 2
       and result.stderr.starts_with("macrons: sheet, line 11: the answer")
@@ -136,21 +137,21 @@ test "nothing is written if the sheet has a mistake" with scenarios {
 
 test "two runs at once act as if one ran after the other" with scenarios {
   with_tool(() => {
-    _ = answer_with("tāngata")
+    _ = run_and_answer("tāngata")
     check_concurrent("{command} --out first", "{command} --style double --out second")
   })
 }
 
 test "whatever fails, the sheet is the old one or the new one" with scenarios {
   with_tool(() => {
-    _ = answer_with("tāngata")
+    _ = run_and_answer("tāngata")
     scenarios.check_all_or_nothing(command)
   })
 }
 
 test "a sheet of answers isn't replaced by the text when the two names are swapped" with scenarios {
   with_tool(() => {
-    answered = answer_with("tāngata")
+    answered = run_and_answer("tāngata")
     expect run_command("text --words list --review revised --out sheet")
       == refusal("sheet is a review sheet, so it won't be overwritten")
     expect read_file("sheet") == answered and read_file("revised") is none
@@ -183,7 +184,7 @@ test "whatever else it holds, --out is refused just if its first line is a sheet
   has_sheet: Bool,
 ) with scenarios {
   with_tool(() => {
-    if has_sheet { _ = answer_with("keep") }
+    if has_sheet { _ = run_and_answer("keep") }
     sheet = read_file("sheet")
     above: Text = if is_first { "" } else { "Notes\n" }
     below: [u8] = if rest is :nothing { [] } else { junk }

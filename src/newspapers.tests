@@ -1,8 +1,5 @@
 // Whole runs on the office's own examples of how old newspapers and their citations are printed.
-import ./helpers { summary }
-import ./review { Outcome, review }
-import ./vowels { Style }
-import ./word_list { WordList }
+import ./helpers { filled, run, summary }
 
 const list_text = """
   style: macron
@@ -28,13 +25,10 @@ const list_text = """
   Ngāti Māhanga
   """
 
-fn run(text: Str, last_sheet: Str = "", style: Style = :macron) -> Outcome {
-  review(text, last_sheet, WordList.parse(list_text), style)
-}
-
 test "a straight mark may have punctuation on one side and a space on the other" {
   outcome = run(
-    "Ka korero:—\" Nga korero mo te Maori ? \"\n\nNga (\" nga korero \") nga (' nga korero ') nga.\n\n\" Nga \", ka korero te keke, \" mo \". Ka korero.\n\n\"Nga korero—\" ka korero \"...mo te Maori\" nga.\n"
+    list_text,
+    "Ka korero:—\" Nga korero mo te Maori ? \"\n\nNga (\" nga korero \") nga (' nga korero ') nga.\n\n\" Nga \", ka korero te keke, \" mo \". Ka korero.\n\n\"Nga korero—\" ka korero \"...mo te Maori\" nga.\n",
   )
   expect summary(outcome)
     == (
@@ -52,11 +46,11 @@ test "a quotation that's set that way inside another stays as written, with a wa
     "\"Nga (\" korero \") mo.\"",
   )
 
-  expect summary(run(text)) == (text, 0, 0) and run(text).warnings.size == 1
+  expect summary(run(list_text, text)) == (text, 0, 0) and run(list_text, text).warnings.size == 1
 }
 
 test "a mark after a dash that finds no partner leaves its whole paragraph, with a warning" {
-  outcome = run("Nga.\n\nNga korero—\" ka korero.\n\nKa korero.\n")
+  outcome = run(list_text, "Nga.\n\nNga korero—\" ka korero.\n\nKa korero.\n")
   expect summary(outcome) == ("Ngā.\n\nNga korero—\" ka korero.\n\nKa kōrero.\n", 2, 0)
   expect outcome.warnings.map(warning => warning.line) == [3]
 }
@@ -65,18 +59,19 @@ test "a quotation inside another stays as written over a line's end or a blank l
   text =
     each("“Ka tae \" nga korero\n\" mo te Maori.”", "“Ka tae \" nga\n\nkorero \" mo te Maori.”")
 
-  outcome = run("{text} Nga.")
+  outcome = run(list_text, "{text} Nga.")
   expect summary(outcome) == ("{text} Ngā.", 1, 0) and not outcome.warnings.is_empty()
 }
 
 test "a name stays as written where a page's end breaks one of its words" {
   names = "Ngati Rau-\n\nkawa, Ngati Rau-\n12\nkawa, Ngati Rau-\r\n\r\n[12]\r\n\r\nkawa, Ngati Rau- kawa, Ngati Rau¬\nkawa, Nga-\n\n13\n\nti Ma¬\nahanga."
-  expect summary(run("{names} Ka korero.\n")) == ("{names} Ka kōrero.\n", 1, 0)
+  expect summary(run(list_text, "{names} Ka korero.\n")) == ("{names} Ka kōrero.\n", 1, 0)
 }
 
 test "letters there still interrupt it, and other words aren't put together" {
   outcome = run(
-    "Ngati Rau kawa. Ngati Rau-\nTE MAORI\nkawa. Ngati Rau-\n\nmati. Ka ko-\n\nrero nga/korero.\n"
+    list_text,
+    "Ngati Rau kawa. Ngati Rau-\nTE MAORI\nkawa. Ngati Rau-\n\nmati. Ka ko-\n\nrero nga/korero.\n",
   )
   expect summary(outcome)
     == (
@@ -92,15 +87,15 @@ test "a web address stays as written, and raises no question" {
     "(WWW.MAORI.NZ/NGA), http://example.org/ko-\nrero",
   )
 
-  outcome = run("Nga korero:{first} mo te Maori {rest}\nnga korero.\n", style: :double)
+  outcome = run(list_text, "Nga korero:{first} mo te Maori {rest}\nnga korero.\n", style: :double)
   expect summary(outcome) == ("Ngaa koorero:{first} moo te Maaori {rest}\nngaa koorero.\n", 6, 0)
 }
 
 test "the only answer on offer doesn't undo a phrase" {
   text = "tangata Ma-\naori"
-  first = run(text)
+  first = run(list_text, text)
   expect summary(first) == ("tāngata Ma-\naori", 1, 1) and first.sheet.contains("# Choices: keep\n")
-  expect summary(run(text, "{first.sheet.trim_end()} keep")) == (first.text, 1, 0)
+  expect summary(run(list_text, text, filled(first.sheet, ["keep"]))) == (first.text, 1, 0)
 }
 
 test "a sheet that was saved before these words were protected keeps every answer" {
@@ -124,7 +119,7 @@ test "a sheet that was saved before these words were protected keeps every answe
     """
 
   middle = "Ma-\naori ki a Ngati Rau-\n\nkawa ki www.maori.nz/korero ki te"
-  outcome = run("Ka tae tangata {middle} keke.\n", saved)
+  outcome = run(list_text, "Ka tae tangata {middle} keke.\n", saved)
   expect summary(outcome) == ("Ka tae tāngata {middle} kēkē.\n", 2, 0)
   for line in saved.lines().filter(line => line.starts_with("answer ")) {
     expect outcome.sheet.contains("{line}\n")
@@ -137,5 +132,6 @@ test "a quotation stays as written after one that repeats its opening mark on ea
     "Ka korero:—\" Nga\n\" korero.\" Ka korero:—\" mo\n\" te Maori.\"",
   )
 
-  expect run(text).text.contains("\" mo") and not run(text).warnings.is_empty()
+  expect run(list_text, text).text.contains("\" mo")
+    and not run(list_text, text).warnings.is_empty()
 }

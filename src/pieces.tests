@@ -1,6 +1,5 @@
 // Whole runs on texts in which a printer or an editor has split a word.
-import ./review { Outcome, review }
-import ./word_list { WordList }
+import ./helpers { filled, run }
 
 const list_text = """
   style: macron
@@ -16,23 +15,19 @@ const list_text = """
   tangata tika
   """
 
-fn run(text: Str, last_sheet: Str = "") -> Outcome {
-  review(text, last_sheet, WordList.parse(list_text), :macron)
-}
-
 test "a piece of an approved word isn't respelled as a word of its own" {
   text = each("ta-[nga]ta", "[ta]-\nngata", "tika- nga", "tika-\n\n[12]\n\nnga")
-  expect run(text).text == text
+  expect run(list_text, text).text == text
 }
 
 test "a piece of an approved word makes no phrase" {
-  expect run("tika-[nga tangata]").text.ends_with(" tangata]")
+  expect run(list_text, "tika-[nga tangata]").text.ends_with(" tangata]")
 }
 
 test "a piece that would have changed is put to a speaker" {
-  sheet = run("tika- nga").sheet
+  sheet = run(list_text, "tika- nga").sheet
   expect sheet.contains("== nga (1 place)\n# It may be only a piece")
-  expect run("tika- nga", "{sheet.trim_end()} ngā").text == "tika- ngā"
+  expect run(list_text, "tika- nga", filled(sheet, ["ngā"])).text == "tika- ngā"
 }
 
 const splits = "-|-\n|[|]|-[|]-|]-\n[|[12]|(|)|- |-\n\n|-\n12\n|-\n\n[12]\n\n|-\u{c}|¬\n|\u{ad}-\n|\u{200b}\u{200b}"
@@ -48,7 +43,7 @@ test "wherever an approved word is split, and by whatever, neither it nor a neig
   }
 
   text.add(" tangata")
-  expect run(text).text == text
+  expect run(list_text, text).text == text
 }
 
 type Syllable = ta | nga | tika | koto
@@ -62,18 +57,18 @@ test "whatever its pieces spell, they all stay, make no phrase, and are asked ab
   word = rest.map(((pick, piece)) => marks[Int(pick) % marks.size] + piece.name).join("")
 
   text = "tangata {first.name}{word}-[{first.name} tangata"
-  outcome = run("{text}, nga")
+  outcome = run(list_text, "{text}, nga")
   expect outcome.text == "{text}, ngā"
   expect outcome.uncertain == Document(text).tokens.count(token => token.word.written != "tika")
 }
 
 test "words that are apart are each revised" {
   text = each("tika nga", "tika, nga", "tika—nga", "tika--nga", "tika - nga")
-  expect run(text).text == text.replace("nga", "ngā").replace("ta", "tā")
+  expect run(list_text, text).text == text.replace("nga", "ngā").replace("ta", "tā")
 }
 
 test "a mark splits a word only if there's a piece on each side of it" {
   text = each("nga-[ta]", "nga- ta")
-  expect run(text).text == text and run(text).uncertain == 2
-  expect run("-[nga ta]-").text == "-[ngā tā]-"
+  expect run(list_text, text).text == text and run(list_text, text).uncertain == 2
+  expect run(list_text, "-[nga ta]-").text == "-[ngā tā]-"
 }

@@ -1,11 +1,9 @@
 // Whole runs on texts that have protected names in them.
 import unicode
 import ./document { Document }
-import ./helpers { results }
+import ./helpers { filled, results, run }
 import ./quotations { Quotations }
-import ./review { Outcome, review }
 import ./vowels { Style }
-import ./word_list { WordList }
 
 const approved = """
   style: macron
@@ -38,17 +36,12 @@ const office_names = """
   Ko te kai a te rangatira he korero
   """
 
-fn run(
-  text: Str,
-  names: Str = office_names,
-  last_sheet: Str = "",
-  style: Style = :macron,
-) -> Outcome {
-  review(text, last_sheet, WordList.parse("{approved}\n[protected]\n{names}"), style)
-}
+fn protecting(names: Str) -> Text { "{approved}\n[protected]\n{names}" }
+
+const list_text = protecting(office_names)
 
 fn expect_settled(text: Str, expected: Str, names: Str = office_names, style: Style = :macron) {
-  outcome = run(text, names, "", style)
+  outcome = run(protecting(names), text, "", style)
   expect outcome.text == expected and outcome.uncertain == 0
 }
 
@@ -81,8 +74,10 @@ test "hyphens and spaces stand for each other between a name's words" {
 }
 
 test "a name has to be there in whole words, with one of its capitals" {
-  outcome =
-    run("Ngati Toanga, Ngati Rau-\nmati, Ngati Rau kawa, ngati rau-\nkawa, nga ko-\nrero.\n")
+  outcome = run(
+    list_text,
+    "Ngati Toanga, Ngati Rau-\nmati, Ngati Rau kawa, ngati rau-\nkawa, nga ko-\nrero.\n",
+  )
   expect outcome.text
     == "Ngāti Toanga, Ngāti Rau-\nmati, Ngāti Rau kawa, ngāti rau-\nkawa, ngā kō-\nrero.\n"
   expect outcome.uncertain == 5
@@ -111,19 +106,19 @@ test "a name is protected where brackets, digits and breaks come together" {
 test "a dash, an ellipsis, a space or a blank line joins nothing to a name" {
   gap = each("--", "--\n", "—", "...", ". ", ".\n", " -\n", "[1] ", "/")
   expect_settled("nga{gap}Ngati Toa{gap}korero", "ngā{gap}Ngati Toa{gap}kōrero")
-  expect run("Ngati Rau{gap}kawa").text == "Ngāti Rau{gap}kawa"
+  expect run(list_text, "Ngati Rau{gap}kawa").text == "Ngāti Rau{gap}kawa"
 }
 
 test "nor does a hyphen before a space or a page's number, but a speaker is asked about the piece" {
   gap = each("- ", "-\n\n", "-1\n")
-  outcome = run("nga{gap}Ngati Toa{gap}korero")
+  outcome = run(list_text, "nga{gap}Ngati Toa{gap}korero")
   expect outcome.text == "nga{gap}Ngati Toa{gap}korero" and outcome.uncertain == 2
   expect_settled("Ngati Rau{gap}kawa", "Ngati Rau{gap}kawa")
 }
 
 test "only the first letter of a name's word counts as its capital" {
   text = each("Nga-ngati toa", "ngati rau-Kawa", "ngati toa.Ka", "ngati [r]Aukawa")
-  expect results(run(text)) == results(run(text, ""))
+  expect results(run(list_text, text)) == results(run(approved, text))
 }
 
 test "a listed name's own digits, dots, apostrophes and marks have to be there" {
@@ -135,7 +130,7 @@ test "a listed name's own digits, dots, apostrophes and marks have to be there" 
   )
 
   expect_settled(printed, printed, name)
-  expect results(run(other, name)) == results(run(other, ""))
+  expect results(run(protecting(name), other)) == results(run(approved, other))
 }
 
 test "but the accents on its vowels don't" {
@@ -171,7 +166,7 @@ test "a sheet that asked about part of a name still works, and keeps its answers
     answer 5d72077dd244f770: keep
     """
 
-  outcome = run("Ka tae mai a Ngati Rau-\nkawa ki te keke.\n", last_sheet: saved)
+  outcome = run(list_text, "Ka tae mai a Ngati Rau-\nkawa ki te keke.\n", saved)
   expect outcome.text == "Ka tae mai a Ngati Rau-\nkawa ki te kēkē.\n" and outcome.uncertain == 0
   expect outcome.sheet.contains("answer b61f353764ee909f: kēkē\n")
   expect outcome.sheet.contains("answer 5d72077dd244f770: keep\n")
@@ -179,10 +174,10 @@ test "a sheet that asked about part of a name still works, and keeps its answers
 
 test "an answer doesn't change a word of a broken name, and stays on the sheet" {
   text = "Keke Rau-\nkawa"
-  saved = run(text, "").sheet.replace(":\n\n==", ": kēkē\n\n==")
-  expect run(text, "", saved).text == "Kēkē Rau-\nkawa"
+  saved = filled(run(approved, text).sheet, ["kēkē"])
+  expect run(approved, text, saved).text == "Kēkē Rau-\nkawa"
 
-  outcome = run(text, "Keke Raukawa", saved)
+  outcome = run(protecting("Keke Raukawa"), text, saved)
   expect outcome.text == text and outcome.sheet.ends_with(": kēkē\n")
 }
 
@@ -364,7 +359,8 @@ test "however a name is printed, it stays as written and the words around it are
 test "a page's end joins no other word to a name" (before: PageBreak, after: PageBreak) {
   // These would be joined to it by a single line's end.
   (first, last) = ("nga{before.text()}\n\n", "{after.text()}\n\n{each("", "12", "[12]")}korero")
-  (outcome, unprotected) = (run("{first}Ngati Toa{last}"), run("{first}ka ka{last}"))
+  (outcome, unprotected) =
+    (run(list_text, "{first}Ngati Toa{last}"), run(list_text, "{first}ka ka{last}"))
   expect outcome.text == unprotected.text.replace("ka ka", "Ngati Toa")
   expect outcome.uncertain == unprotected.uncertain
 }
@@ -413,11 +409,11 @@ test "what can't be seen neither hides a reading, nor makes or breaks a phrase" 
 
   // A soft hyphen before spaces splits a word, as any hyphen does.
   is_split = text.char_list().filter(c => c is ' ' | ',' | '\u{ad}') == ['\u{ad}', ' ', ' ']
-  expect review("{text}keke", "", WordList.parse("{approved}\n{phrases}"), :macron).text
+  expect run(approved, "{text}keke", more: phrases).text
     == text + if is_split { "keke" } else { expected }
 
-  list = WordList.parse("style: macron\n[words]\nkēkē\n{sprinkled("keke = cake", unseen)}")
-  expect review("keke", "", list, :macron).text == "keke"
+  list = "style: macron\n[words]\nkēkē\n{sprinkled("keke = cake", unseen)}"
+  expect run(list, "keke").text == "keke"
 }
 
 table Spoil     | before: Str | after: Str {
@@ -460,8 +456,9 @@ test "a name stays as written, whatever is on or beside its vowels in the text o
 
 test "a mark that's on no vowel makes another word, and a loose mark divides none" {
   other = each("¨Mahanga", "Mahan¯ga", "Mahañga", "M¨hanga", "Toa¨nga", "Toânga", "x¨Toa", "Tö")
-  expect run("Ngati {other}").text == "Ngāti {other}"
-  expect run("Ngati Mahanga, Ngati Toa", "Ngati {other}").text == "Ngāti Mahanga, Ngāti Toa"
+  expect run(list_text, "Ngati {other}").text == "Ngāti {other}"
+  expect run(protecting("Ngati {other}"), "Ngati Mahanga, Ngati Toa").text
+    == "Ngāti Mahanga, Ngāti Toa"
 }
 
 type Flaw = letter_before | letter_after | letter_inside | space_inside | no_capitals
@@ -491,7 +488,7 @@ test "however it's printed, what isn't the name is treated as if no name were li
   if flaw is :no_capitals and printing.listed().words().all(each => each[0] is 'a'..='z') { return }
 
   text = printing.text(spellings)
-  expect results(run(text, printing.listed())) == results(run(text, ""))
+  expect results(run(protecting(printing.listed()), text)) == results(run(approved, text))
 }
 
 test "any name is protected as it's listed, and in any case if no word begins with a capital" (

@@ -1,5 +1,5 @@
 import random { Rng }
-import ./helpers { pick, results }
+import ./helpers { filled, mistakes, pick, results, run }
 
 const list_text = """
   style: macron
@@ -17,32 +17,10 @@ const list_text = """
   ngā kēkē
   """
 
-fn run(text: Str, last_sheet: Str = "", style: Style = :macron) -> Outcome {
-  review(text, last_sheet, WordList.parse(list_text), style)
-}
-
-// Returns the text's first sheet, with its blanks ("all" and "answer") filled in from the top.
-fn filled(text: Str, replies: [Str]) -> Text {
-  var sheet_text = "", next = 0
-  for line in run(text).sheet.lines() {
-    sheet_text.add(line)
-    if line.ends_with(":") and replies.get(next) is some(reply) {
-      sheet_text.add(" {reply}")
-      next += 1
-    }
-
-    sheet_text.add("\n")
-  }
-
-  sheet_text
-}
+fn first_sheet(text: Str) -> Text { run(list_text, text).sheet }
 
 fn problems(text: Str, last_sheet: Str) -> List<answers.Problem> {
-  _ = run(text, last_sheet) catch answers.Mistakes(e) {
-    return e.all.map(mistake => mistake.problem)
-  }
-
-  []
+  mistakes(list_text, text, last_sheet).map(mistake => mistake.problem)
 }
 
 // Returns the sheet's lines after its instructions, without the labels.
@@ -55,7 +33,7 @@ fn body(sheet_text: Str) -> Text {
 }
 
 test "uncertain words are grouped, each with its revised context" {
-  outcome = run("Kuri, keke.\nNga te Keke\nkekee rëka “te")
+  outcome = run(list_text, "Kuri, keke.\nNga te Keke\nkekee rëka “te")
   expect outcome.changed == 1 and outcome.uncertain == 5
   expect body(outcome.sheet) == """
     == Quotation marks to check
@@ -96,58 +74,62 @@ test "uncertain words are grouped, each with its revised context" {
 }
 
 test "a text with nothing uncertain gets a sheet with no questions" {
-  outcome = run(each("", "1840.", "nga keke"))
+  outcome = run(list_text, each("", "1840.", "nga keke"))
   expect outcome.uncertain == 0 and outcome.sheet.lines().all(line => line.starts_with("#"))
 }
 
 test "an answer settles only its own place, and stays on the sheet" {
   text = "Keke, keke"
-  outcome = run(text, filled(text, ["", each("kēkē", "keekee", "KËKË")]))
+  outcome = run(list_text, text, filled(first_sheet(text), ["", each("kēkē", "keekee", "KËKË")]))
   expect outcome.text == "Kēkē, keke" and outcome.uncertain == 1
   expect outcome.sheet.contains("== Answered\n\n# Line 1: [Kēkē], keke\n")
-  expect results(run(text, outcome.sheet)) == results(outcome)
-  expect run(text, outcome.sheet, :double).text == "Keekee, keke"
+  expect results(run(list_text, text, outcome.sheet)) == results(outcome)
+  expect run(list_text, text, outcome.sheet, :double).text == "Keekee, keke"
 }
 
 test "an answer for all fills the blanks of its own group" {
   text = "keke, keke, keke reka, keke, mataa"
-  outcome = run(text, filled(text, ["kekē", "", "keep"]))
+  outcome = run(list_text, text, filled(first_sheet(text), ["kekē", "", "keep"]))
   expect outcome.text == "kekē, keke, keke reka, kekē, mataa" and outcome.uncertain == 1
 }
 
 test "an answer for all that has no question below it stops the run" {
-  blank = filled("keke", [])
+  blank = first_sheet("keke")
   expect problems("keke", "{blank}all: kēkē\n{each("", blank)}") == [:stray_all]
   expect problems("keke", blank.replace("\nanswer ", "\nall: kēkē\nall:\nanswer ")) == [:stray_all]
   expect problems("keke", "{blank}all:\n").is_empty()
 }
 
 test "an answer for all may be overruled in every place" {
-  expect run("keke, keke", filled("keke, keke", ["kēkē", "kekē", "keep"])).text == "kekē, keke"
+  expect run(list_text, "keke, keke", filled(first_sheet("keke, keke"), [
+    "kēkē", "kekē", "keep",
+  ])).text == "kekē, keke"
 }
 
 test "a speaker can tell a join from a long vowel, and overrule a writer's mark" {
-  expect run("mataa", filled("mataa", ["matā"])).text == "matā"
-  expect run("mataa", filled("mataa", [each("mata+a", "mataa")])).text == "mataa"
-  expect run("rëka", filled("rëka", ["reka"])).text == "reka"
+  expect run(list_text, "mataa", filled(first_sheet("mataa"), ["matā"])).text == "matā"
+  expect run(list_text, "mataa", filled(first_sheet("mataa"), [each("mata+a", "mataa")])).text
+    == "mataa"
+  expect run(list_text, "rëka", filled(first_sheet("rëka"), ["reka"])).text == "reka"
 }
 
 test "an answer is read in the word list's own style first" {
-  list = WordList.parse("style: double\n[words]\nmataa\nmata+a")
+  list = "style: double\n[words]\nmataa\nmata+a"
   (reply, expected) = each(("mataa", "matā"), ("mata+a", "mataa"))
-  expect review("mataa", filled("mataa", [reply]), list, :macron).text == expected
+  expect run(list, "mataa", filled(first_sheet("mataa"), [reply])).text == expected
 }
 
 test "a speaker settles what phrases disagree on" {
-  expect run("nga keke reka", filled("nga keke reka", ["kekē"])).text == "ngā kekē reka"
+  expect run(list_text, "nga keke reka", filled(first_sheet("nga keke reka"), ["kekē"])).text
+    == "ngā kekē reka"
 }
 
 test "under any list and style, II is asked about just where Ii would change or be asked about" {
   readings = "{each("", "i")} {each("", "ī")} {each("", "i+i")}".words().map(word => "{word}")
   (numeral, style) = (each("II", "ii"), each(Style.all))
   for phrase in readings.map(reading => "te {reading}") + [""] {
-    list = WordList.parse("style: macron\n[words]\nte\n{readings.join("\n")}\n[phrases]\n{phrase}")
-    (outcome, word) = (review("te {numeral}", "", list, style), review("te Ii", "", list, style))
+    list = "style: macron\n[words]\nte\n{readings.join("\n")}\n[phrases]\n{phrase}"
+    (outcome, word) = (run(list, "te {numeral}", "", style), run(list, "te Ii", "", style))
     expect outcome.text == "te {numeral}" and outcome.uncertain == word.changed + word.uncertain
   }
 }
@@ -159,20 +141,29 @@ test "a vowel that was doubled to ii raises no question" {
 
 test "an answer follows its passage when lines are added elsewhere" {
   text = "te te te te te keke"
-  expect run("Te\n\n{text}", filled(text, ["kekē"])).text == "Te\n\nte te te te te kekē"
+  expect run(list_text, "Te\n\n{text}", filled(first_sheet(text), ["kekē"])).text
+    == "Te\n\nte te te te te kekē"
 }
 
 test "an answer doesn't change a word that has since been put in quotation marks" {
-  outcome = run("“keke”", filled("keke", ["kekē"]))
+  outcome = run(list_text, "“keke”", filled(first_sheet("keke"), ["kekē"]))
   expect outcome.text == "“keke”" and outcome.sheet.ends_with(": kekē\n")
 }
 
 test "a sheet may be saved by a Windows editor" {
-  expect run("keke", "\u{feff}" + filled("keke", ["kekē"]).replace("\n", "\r\n")).text == "kekē"
+  expect run(
+    list_text,
+    "keke",
+    "\u{feff}" + filled(first_sheet("keke"), ["kekē"]).replace("\n", "\r\n"),
+  ).text == "kekē"
 }
 
 test "an answer isn't taken for part of a comment that ends in a bare CR" {
-  expect run("keke", filled("keke", ["kekē"]).replace("\nanswer", "\ranswer")).text == "kekē"
+  expect run(
+    list_text,
+    "keke",
+    filled(first_sheet("keke"), ["kekē"]).replace("\nanswer", "\ranswer"),
+  ).text == "kekē"
 }
 
 // Gives each line any of the ends that Unicode has.
@@ -189,20 +180,24 @@ test "no name, word or answer is lost, however the lines of the three files end"
   outcome = review(text, "", list, :macron)
   expect outcome.text == text.replace("nga", "ngā") and outcome.uncertain == 1
 
-  answered = with_any_line_ends(edit rng, "{outcome.sheet.trim_end()} kekē")
+  answered = with_any_line_ends(edit rng, filled(outcome.sheet, ["kekē"]))
   expect review(text, answered, list, :macron).text == outcome.text.replace("keke", "kekē")
 }
 
 test "an answer that can't be used stops the run" {
-  expect problems("keke", filled("keke", [each("kēke", "reka", "2", "kekē?")])) == [:not_approved]
-  expect problems("te keke", filled("keke", ["kekē"])) == [:lost_passage]
-  expect problems("keke", filled("keke", []) + "kekē") == [:unreadable]
-  expect problems("keke", filled("keke", ["kekē"]) + filled("keke", ["kēkē"])) == [:contradicted]
+  expect problems("keke", filled(first_sheet("keke"), [each("kēke", "reka", "2", "kekē?")]))
+    == [:not_approved]
+  expect problems("te keke", filled(first_sheet("keke"), ["kekē"])) == [:lost_passage]
+  expect problems("keke", first_sheet("keke") + "kekē") == [:unreadable]
+  expect problems(
+    "keke",
+    filled(first_sheet("keke"), ["kekē"]) + filled(first_sheet("keke"), ["kēkē"]),
+  ) == [:contradicted]
   expect problems("keke", "# My notes") == [:not_a_sheet]
 }
 
 test "no line in a sheet makes the reader panic" (line: Text, reply: Text) {
-  _ = problems("keke", filled("keke", [reply]) + line)
+  _ = problems("keke", filled(first_sheet("keke"), [reply]) + line)
 }
 
 test "any text can be reviewed, and its output is stable" (
@@ -211,8 +206,8 @@ test "any text can be reviewed, and its output is stable" (
 ) {
   spellings: List<Text> = ["nga", "Keke", "reka", "MATA", "nga\u{308}", " ", "\"", "-\n"]
   text = pieces.map(((junk, index)) => junk + spellings[index % spellings.size]).join("")
-  first = run(text, "", style)
-  expect run(first.text, first.sheet, style).text == first.text
+  first = run(list_text, text, "", style)
+  expect run(list_text, first.text, first.sheet, style).text == first.text
 }
 
 test first_line_to_differ {
@@ -273,18 +268,18 @@ test "an untidy text and its sheet are read back as written, through rounds of a
   seed: u64,
   style: Style,
 ) {
-  list = WordList.parse("{list_text}\n[words]\nī\n[protected]\nTe Reka\nMata-nga\nkeke te")
+  list = "{list_text}\n[words]\nī\n[protected]\nTe Reka\nMata-nga\nkeke te"
   var rng = random.new(seed)
   original = untidy_text(edit rng)
-  var outcome = review(original, "", list, style)
+  var outcome = run(list, original, "", style)
   for _ in 0..3 {
     answered = partly_answered(edit rng, outcome.sheet)
-    outcome = review(outcome.text, answered, list, style)
+    outcome = run(list, outcome.text, answered, style)
     expect without_lengths(outcome.text) == without_lengths(original)
     expect answers_on(outcome.sheet) == answers_on(answered)
     expect outcome.sheet.count("\nanswer ") == outcome.uncertain + answers_on(answered).size
 
-    again = review(outcome.text, outcome.sheet, list, style)
+    again = run(list, outcome.text, outcome.sheet, style)
     expect results(again) == results(Outcome { ..outcome, changed: 0 })
   }
 }
@@ -296,9 +291,9 @@ test "stars change no text and lose no answer, and only take questions off a sav
   var rng = random.new(seed)
   stars = "{pick(edit rng, ["keke", "kekē", "kēkē"])} *\n{pick(edit rng, ["matā", "mata+a"])} *"
   text = untidy_text(edit rng)
-  saved = partly_answered(edit rng, run(text, "", style).sheet)
-  plain = run(text, saved, style)
-  starred = review(text, saved, WordList.parse("{list_text}\n[words]\n{stars}"), style)
+  saved = partly_answered(edit rng, run(list_text, text, "", style).sheet)
+  plain = run(list_text, text, saved, style)
+  starred = run(list_text, text, saved, style, more: stars)
   expect starred.text == plain.text and answers_on(starred.sheet) == answers_on(saved)
   for line in starred.sheet.lines().filter(line => line.starts_with("answer ")) {
     expect plain.sheet.lines().has(line)

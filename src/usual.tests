@@ -1,8 +1,6 @@
 // Whole runs with a list that has stars, beginning with the office's own examples.
-import ./helpers { headings, results, summary }
-import ./review { Outcome, review }
+import ./helpers { headings, results, run, summary }
 import ./vowels { Style }
-import ./word_list { WordList }
 
 const list_text = """
   style: macron
@@ -39,25 +37,21 @@ const list_text = """
   whare
   """
 
-// `more` goes on from the last of the words.
-fn run(text: Str, last_sheet: Str = "", style: Style = :macron, more: Str = "") -> Outcome {
-  review(text, last_sheet, WordList.parse("{list_text}\n{more}"), style)
-}
-
 fn is_as_without_stars(text: Str, style: Style, more: Str = "") -> Bool {
-  unstarred = WordList.parse("{list_text}\n{more}".replace("*", ""))
-  results(run(text, "", style, more)) == results(review(text, "", unstarred, style))
+  unstarred = "{list_text}\n{more}".replace("*", "")
+  results(run(list_text, text, "", style, more)) == results(run(unstarred, text, "", style))
 }
 
 test "a word in its usual reading is neither on the sheet nor counted" {
-  outcome = run("Ka korero nga tangata o te whare ki a ia. KI TE WHARE. He keke.\n")
+  outcome = run(list_text, "Ka korero nga tangata o te whare ki a ia. KI TE WHARE. He keke.\n")
   expect summary(outcome)
     == ("Ka kōrero ngā tangata o te whare ki a ia. KI TE WHARE. He keke.\n", 2, 1)
   expect headings(outcome) == ["tangata (1 place)"]
 }
 
 test "a phrase outranks it, even a disputed one" {
-  outcome = run("I ki ia. He whare a ratou. I ki a koe. Ka korero ki a koe. Ki te whare.\n")
+  outcome =
+    run(list_text, "I ki ia. He whare a ratou. I ki a koe. Ka korero ki a koe. Ki te whare.\n")
   expect summary(outcome)
     == ("I kī ia. He whare ā rātou. I ki a koe. Ka kōrero ki a koe. Ki te whare.\n", 4, 2)
   expect headings(outcome) == ["a (1 place)", "ki (1 place)"]
@@ -65,7 +59,10 @@ test "a phrase outranks it, even a disputed one" {
 
 test "so do the writer's marks" {
   expect summary(
-    run("He keke, he keekee, he kekee, he këke. Ka kii, ka kï, ka kī, ka ki. He mataa.\n")
+    run(
+      list_text,
+      "He keke, he keekee, he kekee, he këke. Ka kii, ka kï, ka kī, ka ki. He mataa.\n",
+    )
   ) == ("He keke, he kēkē, he kekee, he kēkē. Ka kī, ka kī, ka kī, ka ki. He mataa.\n", 4, 1)
 }
 
@@ -110,24 +107,23 @@ test "so do the answers on a sheet that was saved before there were stars" {
     answer 6bb03c7b2734df21: ō
     """
 
-  outcome = run("Ka ki ia ki te whare o o ratou keke, he keke.\n", saved)
+  outcome = run(list_text, "Ka ki ia ki te whare o o ratou keke, he keke.\n", saved)
   expect summary(outcome) == ("Ka kī ia ki te whare o ō rātou kēkē, he kēkē.\n", 5, 0)
   expect headings(outcome) == ["Answered"] and outcome.sheet.count("\nanswer ") == 4
 }
 
 test "it holds in doubled letters, and in a list that's written in them" {
-  expect summary(run("Ka kī ngā tāngata o te whare ki a ia. He keke, he kekē.\n", style: :double))
-    == ("Ka kii ngaa taangata o te whare ki a ia. He keke, he kekē.\n", 3, 1)
+  expect summary(
+    run(list_text, "Ka kī ngā tāngata o te whare ki a ia. He keke, he kekē.\n", style: :double)
+  ) == ("Ka kii ngaa taangata o te whare ki a ia. He keke, he kekē.\n", 3, 1)
 
-  list = WordList.parse(
-    "style: double\n[words]\nki* = towards\nkii\nki = at\na = of *\naa\nia\nhe\nkeke * = cake\nkeekee\nkeke * = biscuit\n"
-  )
-  expect summary(review("Ki a ia, he keke.\n", "", list, :double)) == ("Ki a ia, he keke.\n", 0, 1)
+  list = "style: double\n[words]\nki* = towards\nkii\nki = at\na = of *\naa\nia\nhe\nkeke * = cake\nkeekee\nkeke * = biscuit\n"
+  expect summary(run(list, "Ki a ia, he keke.\n", style: :double)) == ("Ki a ia, he keke.\n", 0, 1)
 }
 
 test "it holds for divided words, but not for a possible compound, a cut vowel or a piece" {
   text = "He ke-\nke, he ke-ke, he a-\nra, he a-ra, he mata-\na, he keke-[te].\n"
-  outcome = run(text, style: each(Style.all))
+  outcome = run(list_text, text, style: each(Style.all))
   expect summary(outcome) == (text, 0, 3)
   expect headings(outcome) == ["keke (1 place)", "a-ra (1 place)", "mata- a (1 place)"]
 }
@@ -140,14 +136,14 @@ test "other questions, and words with one reading, are as they are without stars
 test "a star never respells a word, so one that isn't spelled as its usual reading is asked about" {
   (text, style) = (each("tangata", "ta-\nngata", "ta-ngata", "kaka", "kakä"), each(Style.all))
   more = "tāngata *\nkakā *\nkākā"
-  expect summary(run(text, "", style, more)) == (text, 0, 1)
+  expect summary(run(list_text, text, "", style, more)) == (text, 0, 1)
   expect is_as_without_stars(text, style, more)
 }
 
 test "a usual reading's long vowel has to be in the style of the run" {
   (text, more) = ("kakā, kakaa, II", "kakā *\nkākā\nī *\ni+i")
-  expect headings(run(text, "", :macron, more)) == ["II (1 place)", "kakaa (1 place)"]
-  expect headings(run(text, "", :double, more)) == ["kakā (1 place)"]
+  expect headings(run(list_text, text, "", :macron, more)) == ["II (1 place)", "kakaa (1 place)"]
+  expect headings(run(list_text, text, "", :double, more)) == ["kakā (1 place)"]
 }
 
 test "a divided word that may be several listed words has to be right in each star that fits" {
@@ -159,5 +155,5 @@ test "a divided word that may be several listed words has to be right in each st
     ("ka-\nkō", "kako *\nka-kō *\nkākō", 0),
   )
 
-  expect summary(run(text, more: more)) == (text, 0, uncertain)
+  expect summary(run(list_text, text, more: more)) == (text, 0, uncertain)
 }
