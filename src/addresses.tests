@@ -1,6 +1,16 @@
-import ./helpers { run, sheet_answering }
+import ./helpers { office_list, run, sheet_answering, summary }
 
 const list_text = "style: macron\n[words]\nngā\nkeke\nkēkē"
+
+test "a web address stays as written, and raises no question" {
+  (first, rest) = (
+    "https://example.org/maori/korero?nga=keke",
+    "(WWW.MAORI.NZ/NGA), http://example.org/ko-\nrero",
+  )
+
+  outcome = run(office_list, "Nga korero:{first} mo te Maori {rest}\nnga korero.\n", style: :double)
+  expect summary(outcome) == ("Ngaa koorero:{first} moo te Maaori {rest}\nngaa koorero.\n", 6, 0)
+}
 
 table Part    | text: Str   | begins_address: Bool {
   http        | "http://x"  | true

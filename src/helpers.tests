@@ -8,6 +8,25 @@ import ./review { Outcome, review }
 import ./vowels { Style }
 import ./word_list { WordList }
 
+const office_words =
+  "a he Hōri i ī iwi ka keke kēkē ki kōrero Māori mea mō ngā Ngāti nui tā tae tangata tāngata te tō"
+
+// The list for the office's own examples, where a subject's list doesn't have their words.
+pub const office_list = """
+  style: macron
+  [words]
+  {office_words.replace(" ", "\n")}
+  [phrases]
+  ngā tāngata
+  tāngata Māori
+  tangata kēkē
+  kēkē nui
+  [protected]
+  Ngati Toa
+  Ngāti Māhanga
+  Ngāti Raukawa
+  """
+
 // `more` is added to the list's words, and may go on to other sections.
 pub fn run(
   list: Str,

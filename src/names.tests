@@ -1,7 +1,7 @@
 // Whole runs on texts that have protected names in them.
 import unicode
 import ./document { Document }
-import ./helpers { filled, results, run }
+import ./helpers { filled, office_list, results, run, summary }
 import ./quotations { Quotations }
 import ./vowels { Style }
 
@@ -194,6 +194,30 @@ test "a name may be broken over a page's end, or a word processor's line end" {
 
 test "names that were pasted into the list with other line ends are each protected" {
   expect_settled("Ngati Toa", "Ngati Toa", "Ngati Raukawa\rNgati Toa")
+}
+
+test "a name with a spoiled mark stays as written, and other such words are still unlisted" {
+  names = "Ngati Ma¨hanga, Ngati Mâhanga, Ngati Ma¯hanga."
+  outcome = run(office_list, "{names} Ngati Mâori kôrero.\n")
+  expect outcome.text == "{names} Ngāti Mâori kôrero.\n" and outcome.uncertain == 2
+}
+
+test "a name stays as written where a page's end breaks one of its words" {
+  names = "Ngati Rau-\n\nkawa, Ngati Rau-\n12\nkawa, Ngati Rau-\r\n\r\n[12]\r\n\r\nkawa, Ngati Rau- kawa, Ngati Rau¬\nkawa, Nga-\n\n13\n\nti Ma¬\nahanga."
+  expect summary(run(office_list, "{names} Ka korero.\n")) == ("{names} Ka kōrero.\n", 1, 0)
+}
+
+test "letters there still interrupt it, and other words aren't put together" {
+  outcome = run(
+    office_list,
+    "Ngati Rau kawa. Ngati Rau-\nTE MAORI\nkawa. Ngati Rau-\n\nmati. Ka ko-\n\nrero nga/korero.\n",
+  )
+  expect summary(outcome)
+    == (
+      "Ngāti Rau kawa. Ngāti Rau-\nTE MĀORI\nkawa. Ngāti Rau-\n\nmati. Ka ko-\n\nrero ngā/kōrero.\n",
+      6,
+      8,
+    )
 }
 
 // The tests below draw a name, and then print it in any of the ways that it may be found in a text.

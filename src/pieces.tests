@@ -1,5 +1,5 @@
 // Whole runs on texts in which a printer or an editor has split a word.
-import ./helpers { filled, run }
+import ./helpers { filled, office_list, run }
 
 const list_text = """
   style: macron
@@ -28,6 +28,22 @@ test "a piece that would have changed is put to a speaker" {
   sheet = run(list_text, "tika- nga").sheet
   expect sheet.contains("== nga (1 place)\n# It may be only a piece")
   expect run(list_text, "tika- nga", filled(sheet, ["ngā"])).text == "tika- ngā"
+}
+
+test "a piece of an unlisted word isn't respelled as a word of its own" {
+  rest = "iwi. Ka [ta]-\nkoto, ka ta(ko)to, ka ta- koto, ka ta¬\nkoto.\n"
+  outcome = run(office_list, "Ka ta-[ko]to nga {rest}", more: "ko")
+  expect outcome.text == "Ka ta-[ko]to ngā {rest}" and outcome.changed == 1
+}
+
+test "two words that may be one go to a speaker, and two that are apart don't" {
+  outcome = run(
+    office_list,
+    "nga korero, nga-[korero], nga (korero), nga—korero, nga--korero, [nga] korero[1]\n",
+  )
+  expect outcome.text
+    == "ngā kōrero, nga-[korero], ngā (kōrero), ngā—kōrero, ngā--kōrero, [ngā] kōrero[1]\n"
+  expect outcome.uncertain == 2
 }
 
 const splits = "-|-\n|[|]|-[|]-|]-\n[|[12]|(|)|- |-\n\n|-\n12\n|-\n\n[12]\n\n|-\u{c}|¬\n|\u{ad}-\n|\u{200b}\u{200b}"

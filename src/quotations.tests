@@ -1,4 +1,5 @@
 import ./document { Document }
+import ./helpers { office_list, run, summary }
 
 // Returns the words that are inside quotations.
 fn quoted(text: Str) -> Text {
@@ -397,4 +398,90 @@ test "speech that breaks off is protected even if its last mark also pairs with 
   text = "a \"b\n\nc—\" d \" e\n\" f.\"\n\ng"
   expect quoted(text) == "b c d f"
   expect Quotations(text).warnings.has(Warning { line: 1, oddity: :long })
+}
+
+// The tests below are whole runs, mostly on the office's own examples.
+
+test "a quotation whose single opening mark isn't recognized stays as written, with a warning" {
+  outcome = run(
+    office_list,
+    "Nga iwi: ’nga korero’ nga\n\nKa mea,' nga korero' nga\n\nKa mea‘nga korero’ nga\n",
+  )
+  expect outcome.text
+    == "Nga iwi: ’nga korero’ ngā\n\nKa mea,' nga korero' ngā\n\nKa mea‘nga korero’ ngā\n"
+  expect outcome.warnings == [1, 3, 5].map(line => Warning { line, oddity: :unopened })
+}
+
+test "an apostrophe is taken for a closing mark only at a word's end" {
+  outcome = run(
+    office_list,
+    "Nga korero 1840's, nga korero ’45, nga Ngati Toa’s korero.\n\nNga chiefs’ korero.\n\nNga ‘chiefs’ korero’ nga.\n",
+  )
+  expect outcome.text
+    == "Ngā kōrero 1840's, ngā kōrero ’45, ngā Ngati Toa’s kōrero.\n\nNga chiefs’ kōrero.\n\nNgā ‘chiefs’ korero’ ngā.\n"
+  expect outcome.warnings == [Warning { line: 3, oddity: :unopened }]
+}
+
+test "a closing mark is found between a decomposed macron and a footnote's number" {
+  expect run(office_list, "’korero nga\u{304}’1 korero").text == "’korero nga\u{304}’1 kōrero"
+  expect run(office_list, "korero nga\u{304}\"1").text == "korero nga\u{304}\"1"
+}
+
+test "so is an opening mark, and a second run finds the same quotation" {
+  text = each("nga\u{304}‘1 korero\n\nkorero’", "nga\u{304}‘1 korero ' korero")
+  expect run(office_list, text).text == text
+}
+
+test "a quotation whose marks are printed backwards stays as written" {
+  outcome = run(office_list, "»nga korero«\n\n”nga korero“\n\nnga korero\n")
+  expect outcome.text == "»nga korero«\n\n”nga korero“\n\nngā kōrero\n" and outcome.changed == 2
+}
+
+test "a straight mark may have punctuation on one side and a space on the other" {
+  outcome = run(
+    office_list,
+    "Ka korero:—\" Nga korero mo te Maori ? \"\n\nNga (\" nga korero \") nga (' nga korero ') nga.\n\n\" Nga \", ka korero te keke, \" mo \". Ka korero.\n\n\"Nga korero—\" ka korero \"...mo te Maori\" nga.\n",
+  )
+  expect summary(outcome)
+    == (
+      "Ka kōrero:—\" Nga korero mo te Maori ? \"\n\nNgā (\" nga korero \") ngā (' nga korero ') ngā.\n\n\" Nga \", ka kōrero te keke, \" mo \". Ka kōrero.\n\n\"Nga korero—\" ka kōrero \"...mo te Maori\" ngā.\n",
+      8,
+      1,
+    )
+  expect outcome.warnings.is_empty()
+}
+
+test "a quotation that's set that way inside another stays as written, with a warning" {
+  text = each(
+    "“Ka tae \" nga korero \", mo te Maori.”",
+    "‘Ka tae ' nga korero ', mo te Maori.’",
+    "\"Nga (\" korero \") mo.\"",
+  )
+
+  expect summary(run(office_list, text)) == (text, 0, 0)
+    and run(office_list, text).warnings.size == 1
+}
+
+test "a mark after a dash that finds no partner leaves its whole paragraph, with a warning" {
+  outcome = run(office_list, "Nga.\n\nNga korero—\" ka korero.\n\nKa korero.\n")
+  expect summary(outcome) == ("Ngā.\n\nNga korero—\" ka korero.\n\nKa kōrero.\n", 2, 0)
+  expect outcome.warnings.map(warning => warning.line) == [3]
+}
+
+test "a quotation inside another stays as written over a line's end or a blank line, with a warning" {
+  text =
+    each("“Ka tae \" nga korero\n\" mo te Maori.”", "“Ka tae \" nga\n\nkorero \" mo te Maori.”")
+
+  outcome = run(office_list, "{text} Nga.")
+  expect summary(outcome) == ("{text} Ngā.", 1, 0) and not outcome.warnings.is_empty()
+}
+
+test "a quotation stays as written after one that repeats its opening mark on each line" {
+  text = each(
+    "\" Nga\n\" korero \", ka korero, \" mo \"",
+    "Ka korero:—\" Nga\n\" korero.\" Ka korero:—\" mo\n\" te Maori.\"",
+  )
+
+  expect run(office_list, text).text.contains("\" mo")
+    and not run(office_list, text).warnings.is_empty()
 }

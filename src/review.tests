@@ -124,21 +124,6 @@ test "a speaker settles what phrases disagree on" {
     == "ngā kekē reka"
 }
 
-test "under any list and style, II is asked about just where Ii would change or be asked about" {
-  readings = "{each("", "i")} {each("", "ī")} {each("", "i+i")}".words().map(word => "{word}")
-  (numeral, style) = (each("II", "ii"), each(Style.all))
-  for phrase in readings.map(reading => "te {reading}") + [""] {
-    list = "style: macron\n[words]\nte\n{readings.join("\n")}\n[phrases]\n{phrase}"
-    (outcome, word) = (run(list, "te {numeral}", "", style), run(list, "te Ii", "", style))
-    expect outcome.text == "te {numeral}" and outcome.uncertain == word.changed + word.uncertain
-  }
-}
-
-test "a vowel that was doubled to ii raises no question" {
-  outcome = review("TE Ī, te i", "", WordList.parse("style: macron\n[words]\nte\nī"), :double)
-  expect outcome.text == "TE II, te ii" and outcome.uncertain == 0
-}
-
 test "an answer follows its passage when lines are added elsewhere" {
   text = "te te te te te keke"
   expect run(list_text, "Te\n\n{text}", filled(first_sheet(text), ["kekē"])).text

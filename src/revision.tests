@@ -1,6 +1,7 @@
 import ./pieces { find_pieces }
 import ./quotations { Quotations }
 import ./addresses
+import ./helpers { filled, office_list, run }
 
 const list_text = """
   style: macron
@@ -127,4 +128,34 @@ test "a phrase doesn't overrule a writer's marks" {
 test "where phrases disagree, a speaker is asked" {
   expect revised("nga tangata whakaaro") == "ngā tangata whakaaro"
   expect doubts("nga tangata whakaaro") == [:phrases_disagree]
+}
+
+test "a Roman numeral goes to a speaker, and an initial doesn't" {
+  outcome = run(office_list, "Ko Hori II.\nii. Nga korero.\nIi, ka korero.\n", more: "ko")
+  expect outcome.text == "Ko Hōri II.\nii. Ngā kōrero.\nĪ, ka kōrero.\n" and outcome.uncertain == 2
+  expect run(office_list, "Ï. Hori").text == "Ī. Hōri"
+}
+
+test "a speaker can say that it's a word after all" {
+  first = run(office_list, "Hori II")
+  expect first.sheet.contains("== II (1 place)\n# It may be a Roman numeral")
+  expect run(office_list, first.text, filled(first.sheet, ["ī"])).text == "Hōri Ī"
+
+  kept = run(office_list, first.text, filled(first.sheet, ["keep"]))
+  expect kept.text == "Hōri II" and kept.uncertain == 0
+}
+
+test "under any list and style, II is asked about just where Ii would change or be asked about" {
+  readings = "{each("", "i")} {each("", "ī")} {each("", "i+i")}".words().map(word => "{word}")
+  (numeral, style) = (each("II", "ii"), each(Style.all))
+  for phrase in readings.map(reading => "te {reading}") + [""] {
+    list = "style: macron\n[words]\nte\n{readings.join("\n")}\n[phrases]\n{phrase}"
+    (outcome, word) = (run(list, "te {numeral}", "", style), run(list, "te Ii", "", style))
+    expect outcome.text == "te {numeral}" and outcome.uncertain == word.changed + word.uncertain
+  }
+}
+
+test "a vowel that was doubled to ii raises no question" {
+  outcome = run("style: macron\n[words]\nte\nī", "TE Ī, te i", style: :double)
+  expect outcome.text == "TE II, te ii" and outcome.uncertain == 0
 }
