@@ -27,6 +27,23 @@ pub const office_list = """
   Ngāti Raukawa
   """
 
+// A short list for the tests of questions and answers.
+pub const keke_list = """
+  style: macron
+  [words]
+  te
+  ngā
+  reka
+  keke = cake
+  kekē = creak
+  kēkē = armpit
+  matā
+  mata+a
+  [phrases]
+  keke reka
+  ngā kēkē
+  """
+
 // `more` is added to the list's words, and may go on to other sections.
 pub fn run(
   list: Str,

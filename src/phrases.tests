@@ -1,5 +1,5 @@
 // Approved phrases, and the words that they settle.
-import ./helpers { filled, office_list, run, summary }
+import ./helpers { filled, keke_list, office_list, run, summary }
 
 test "a phrase in dispute settles none of its words" {
   outcome =
@@ -32,4 +32,10 @@ test "the only answer on offer doesn't undo a phrase" {
   expect summary(first) == ("tāngata Ma-\naori", 1, 1) and first.sheet.contains("# Choices: keep\n")
   expect summary(run(office_list, text, filled(first.sheet, ["keep"]), more: star))
     == (first.text, 1, 0)
+}
+
+test "a speaker settles what phrases disagree on" {
+  text = "nga keke reka"
+  answered = filled(run(keke_list, text).sheet, ["kekē"])
+  expect run(keke_list, text, answered).text == "ngā kekē reka"
 }

@@ -1,155 +1,6 @@
+// What holds of a whole run, however untidy its input is.
 import random { Rng }
-import ./helpers { filled, mistakes, pick, results, run }
-
-const list_text = """
-  style: macron
-  [words]
-  te
-  ngā
-  reka
-  keke = cake
-  kekē = creak
-  kēkē = armpit
-  matā
-  mata+a
-  [phrases]
-  keke reka
-  ngā kēkē
-  """
-
-fn first_sheet(text: Str) -> Text { run(list_text, text).sheet }
-
-fn problems(text: Str, last_sheet: Str) -> List<answers.Problem> {
-  mistakes(list_text, text, last_sheet).map(mistake => mistake.problem)
-}
-
-// Returns the sheet's lines after its instructions, without the labels.
-fn body(sheet_text: Str) -> Text {
-  lines = sheet_text.lines()[5..].map(line => {
-    if line.starts_with("answer ") { "answer:{line.cut(':').1 else ""}" } else { "{line}" }
-  })
-
-  lines.join("\n")
-}
-
-test "uncertain words are grouped, each with its revised context" {
-  outcome = run(list_text, "Kuri, keke.\nNga te Keke\nkekee rëka “te")
-  expect outcome.changed == 1 and outcome.uncertain == 5
-  expect body(outcome.sheet) == """
-    == Quotation marks to check
-    # Line 3: a quotation is never closed, so the rest of its paragraph is left as written.
-
-    == keke (2 places)
-    # It has several approved readings.
-    # Choices: keke (cake), kekē (creak), kēkē (armpit), keep
-    all:
-
-    # Line 1: Kuri, [keke]. Ngā te Keke kekee rëka …
-    answer:
-
-    # Line 2: Kuri, keke. Ngā te [Keke] kekee rëka “te
-    answer:
-
-    == kekee (1 place)
-    # It has several approved readings.
-    # Choices: kekē (creak), kēkē (armpit), keep
-
-    # Line 3: Kuri, keke. Ngā te Keke [kekee] rëka “te
-    answer:
-
-    == rëka (1 place)
-    # Its vowels, as written, fit no approved reading.
-    # Choices: reka, keep
-
-    # Line 3: … keke. Ngā te Keke kekee [rëka] “te
-    answer:
-
-    == Kuri (1 place)
-    # It isn't in the word list.
-    # Choices: keep
-
-    # Line 1: [Kuri], keke. Ngā te Keke kekee …
-    answer:
-    """
-}
-
-test "a text with nothing uncertain gets a sheet with no questions" {
-  outcome = run(list_text, each("", "1840.", "nga keke"))
-  expect outcome.uncertain == 0 and outcome.sheet.lines().all(line => line.starts_with("#"))
-}
-
-test "an answer settles only its own place, and stays on the sheet" {
-  text = "Keke, keke"
-  outcome = run(list_text, text, filled(first_sheet(text), ["", each("kēkē", "keekee", "KËKË")]))
-  expect outcome.text == "Kēkē, keke" and outcome.uncertain == 1
-  expect outcome.sheet.contains("== Answered\n\n# Line 1: [Kēkē], keke\n")
-  expect results(run(list_text, text, outcome.sheet)) == results(outcome)
-  expect run(list_text, text, outcome.sheet, :double).text == "Keekee, keke"
-}
-
-test "an answer for all fills the blanks of its own group" {
-  text = "keke, keke, keke reka, keke, mataa"
-  outcome = run(list_text, text, filled(first_sheet(text), ["kekē", "", "keep"]))
-  expect outcome.text == "kekē, keke, keke reka, kekē, mataa" and outcome.uncertain == 1
-}
-
-test "an answer for all that has no question below it stops the run" {
-  blank = first_sheet("keke")
-  expect problems("keke", "{blank}all: kēkē\n{each("", blank)}") == [:stray_all]
-  expect problems("keke", blank.replace("\nanswer ", "\nall: kēkē\nall:\nanswer ")) == [:stray_all]
-  expect problems("keke", "{blank}all:\n").is_empty()
-}
-
-test "an answer for all may be overruled in every place" {
-  expect run(list_text, "keke, keke", filled(first_sheet("keke, keke"), [
-    "kēkē", "kekē", "keep",
-  ])).text == "kekē, keke"
-}
-
-test "a speaker can tell a join from a long vowel, and overrule a writer's mark" {
-  expect run(list_text, "mataa", filled(first_sheet("mataa"), ["matā"])).text == "matā"
-  expect run(list_text, "mataa", filled(first_sheet("mataa"), [each("mata+a", "mataa")])).text
-    == "mataa"
-  expect run(list_text, "rëka", filled(first_sheet("rëka"), ["reka"])).text == "reka"
-}
-
-test "an answer is read in the word list's own style first" {
-  list = "style: double\n[words]\nmataa\nmata+a"
-  (reply, expected) = each(("mataa", "matā"), ("mata+a", "mataa"))
-  expect run(list, "mataa", filled(first_sheet("mataa"), [reply])).text == expected
-}
-
-test "a speaker settles what phrases disagree on" {
-  expect run(list_text, "nga keke reka", filled(first_sheet("nga keke reka"), ["kekē"])).text
-    == "ngā kekē reka"
-}
-
-test "an answer follows its passage when lines are added elsewhere" {
-  text = "te te te te te keke"
-  expect run(list_text, "Te\n\n{text}", filled(first_sheet(text), ["kekē"])).text
-    == "Te\n\nte te te te te kekē"
-}
-
-test "an answer doesn't change a word that has since been put in quotation marks" {
-  outcome = run(list_text, "“keke”", filled(first_sheet("keke"), ["kekē"]))
-  expect outcome.text == "“keke”" and outcome.sheet.ends_with(": kekē\n")
-}
-
-test "a sheet may be saved by a Windows editor" {
-  expect run(
-    list_text,
-    "keke",
-    "\u{feff}" + filled(first_sheet("keke"), ["kekē"]).replace("\n", "\r\n"),
-  ).text == "kekē"
-}
-
-test "an answer isn't taken for part of a comment that ends in a bare CR" {
-  expect run(
-    list_text,
-    "keke",
-    filled(first_sheet("keke"), ["kekē"]).replace("\nanswer", "\ranswer"),
-  ).text == "kekē"
-}
+import ./helpers { filled, keke_list, pick, results, run }
 
 // Gives each line any of the ends that Unicode has.
 fn with_any_line_ends(edit rng: Rng, text: Str) -> Text {
@@ -160,7 +11,7 @@ fn with_any_line_ends(edit rng: Rng, text: Str) -> Text {
 test "no name, word or answer is lost, however the lines of the three files end" (seed: u64) {
   var rng = random.new(seed)
   names = "[protected]\nNga Reka # a comment\nMata Reka"
-  list = WordList.parse(with_any_line_ends(edit rng, "{list_text}\n{names}"))
+  list = WordList.parse(with_any_line_ends(edit rng, "{keke_list}\n{names}"))
   text = with_any_line_ends(edit rng, "Nga Re-\nka, Mata Re- \n [ka], nga,\nkeke")
   outcome = review(text, "", list, :macron)
   expect outcome.text == text.replace("nga", "ngā") and outcome.uncertain == 1
@@ -169,30 +20,14 @@ test "no name, word or answer is lost, however the lines of the three files end"
   expect review(text, answered, list, :macron).text == outcome.text.replace("keke", "kekē")
 }
 
-test "an answer that can't be used stops the run" {
-  expect problems("keke", filled(first_sheet("keke"), [each("kēke", "reka", "2", "kekē?")]))
-    == [:not_approved]
-  expect problems("te keke", filled(first_sheet("keke"), ["kekē"])) == [:lost_passage]
-  expect problems("keke", first_sheet("keke") + "kekē") == [:unreadable]
-  expect problems(
-    "keke",
-    filled(first_sheet("keke"), ["kekē"]) + filled(first_sheet("keke"), ["kēkē"]),
-  ) == [:contradicted]
-  expect problems("keke", "# My notes") == [:not_a_sheet]
-}
-
-test "no line in a sheet makes the reader panic" (line: Text, reply: Text) {
-  _ = problems("keke", filled(first_sheet("keke"), [reply]) + line)
-}
-
 test "any text can be reviewed, and its output is stable" (
   pieces: List<(Text, Size)>,
   style: Style,
 ) {
   spellings: List<Text> = ["nga", "Keke", "reka", "MATA", "nga\u{308}", " ", "\"", "-\n"]
   text = pieces.map(((junk, index)) => junk + spellings[index % spellings.size]).join("")
-  first = run(list_text, text, "", style)
-  expect run(list_text, first.text, first.sheet, style).text == first.text
+  first = run(keke_list, text, "", style)
+  expect run(keke_list, first.text, first.sheet, style).text == first.text
 }
 
 test first_line_to_differ {
@@ -253,7 +88,7 @@ test "an untidy text and its sheet are read back as written, through rounds of a
   seed: u64,
   style: Style,
 ) {
-  list = "{list_text}\n[words]\nī\n[protected]\nTe Reka\nMata-nga\nkeke te"
+  list = "{keke_list}\n[words]\nī\n[protected]\nTe Reka\nMata-nga\nkeke te"
   var rng = random.new(seed)
   original = untidy_text(edit rng)
   var outcome = run(list, original, "", style)
@@ -276,9 +111,9 @@ test "stars change no text and lose no answer, and only take questions off a sav
   var rng = random.new(seed)
   stars = "{pick(edit rng, ["keke", "kekē", "kēkē"])} *\n{pick(edit rng, ["matā", "mata+a"])} *"
   text = untidy_text(edit rng)
-  saved = partly_answered(edit rng, run(list_text, text, "", style).sheet)
-  plain = run(list_text, text, saved, style)
-  starred = run(list_text, text, saved, style, more: stars)
+  saved = partly_answered(edit rng, run(keke_list, text, "", style).sheet)
+  plain = run(keke_list, text, saved, style)
+  starred = run(keke_list, text, saved, style, more: stars)
   expect starred.text == plain.text and answers_on(starred.sheet) == answers_on(saved)
   for line in starred.sheet.lines().filter(line => line.starts_with("answer ")) {
     expect plain.sheet.lines().has(line)
