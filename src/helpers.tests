@@ -5,6 +5,7 @@ import ./document { Document }
 import ./passages
 import ./quotations { Warning }
 import ./review { Outcome, review }
+import ./revision { Doubt }
 import ./vowels { Style }
 import ./word_list { WordList }
 
@@ -96,6 +97,23 @@ pub fn summary(outcome: Outcome) -> (Text, Int, Int) {
 
 pub fn headings(outcome: Outcome) -> List<Text> {
   outcome.sheet.lines().filter_map(line => line.strip_prefix("== ")).map(line => "{line}")
+}
+
+// Returns the reason that the sheet gives for each of its questions, from the top.
+pub fn doubts(outcome: Outcome) -> List<Doubt> {
+  lines = outcome.sheet.lines()
+  var found = List<Doubt>(), doubt: Doubt? = none
+  for at, line in lines {
+    if line.starts_with("== ") {
+      doubt = Doubt.all.first_where(each => lines[at + 1] == "# {each.message}")
+    }
+
+    if line.starts_with("answer ") and line.ends_with(":") {
+      found.push(doubt else panic("a question has no reason"))
+    }
+  }
+
+  found
 }
 
 pub fn pick<T: Copy>(edit rng: Rng, choices: [T]) -> T { choices[rng.below(choices.size)] }

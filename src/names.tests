@@ -1,7 +1,7 @@
 // Whole runs on texts that have protected names in them.
 import unicode
 import ./document { Document }
-import ./helpers { filled, office_list, results, run, summary }
+import ./helpers { doubts, filled, office_list, results, run, summary }
 import ./quotations { Quotations }
 import ./vowels { Style }
 
@@ -43,6 +43,26 @@ const list_text = protecting(office_names)
 fn expect_settled(text: Str, expected: Str, names: Str = office_names, style: Style = :macron) {
   outcome = run(protecting(names), text, "", style)
   expect outcome.text == expected and outcome.uncertain == 0
+}
+
+const tane_list = protecting("""
+  Tane  # a comment
+  Te Maaka-Korero = a note
+  nga maori katoa
+  [words]
+  tāne
+  māka
+  Māori
+  """)
+
+test "protected names and passages stay as written, however their vowels are marked" {
+  text = each("Tane", "Taane", "TÄNE", "te Maka\nKorero", "Nga Maaori katoa")
+  expect run(tane_list, text, style: each(Style.all)).text == text
+    and doubts(run(tane_list, text)).is_empty()
+}
+
+test "a name doesn't protect the common word" {
+  expect run(tane_list, "tane, te maaka korero, Maaka").text == "tāne, te māka kōrero, Māka"
 }
 
 test "a name is protected where a word is broken" {

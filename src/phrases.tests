@@ -1,5 +1,57 @@
 // Approved phrases, and the words that they settle.
-import ./helpers { filled, keke_list, office_list, run, summary }
+import ./document { Document }
+import ./helpers { doubts, filled, keke_list, office_list, run, summary }
+import ./word_list { WordList }
+
+const list_text = """
+  style: macron
+  [words]
+  ngā
+  kōrero
+  tāne
+  tangata
+  tāngata
+  keke
+  kekē
+  kēkē
+  whaka+aro
+  [phrases]
+  ngā tāngata
+  tangata whaka+aro
+  kōrero, kēkē
+  tāne kekē
+  keke tangata
+  [protected]
+  Tane
+  """
+
+test "an approved phrase settles a word" {
+  expect run(list_text, "Nga\nTangata").text == "Ngā\nTāngata"
+  expect run(list_text, "nga tangata", style: :double).text == "ngaa taangata"
+  expect run(list_text, "korero, keke").text == "kōrero, kēkē"
+  expect run(list_text, "Tane keke").text == "Tane kekē"
+  expect doubts(run(list_text, "tangata whakaaro")).is_empty()
+}
+
+test "a phrase doesn't reach across punctuation or paragraphs that it doesn't have" {
+  text = each("ngā. Tangata", "ngā\n\ntangata", "“ngā” tangata", "ngā 2 tangata", "kōrero keke")
+  expect run(list_text, text).text == text and doubts(run(list_text, text)) == [:several_readings]
+}
+
+test "a character that can't be seen isn't a phrase's punctuation" {
+  expect run(list_text, "korero \u{200b}keke").text == "kōrero \u{200b}keke"
+  expect run(list_text, "nga\u{200e} tangata").text == "ngā\u{200e} tāngata"
+}
+
+test "a phrase doesn't overrule a writer's marks" {
+  expect run(list_text, "taangata whakaaro").text == "tāngata whakaaro"
+  expect doubts(run(list_text, "kēkē tangata")) == [:several_readings]
+}
+
+test "where phrases disagree, a speaker is asked" {
+  expect run(list_text, "nga tangata whakaaro").text == "ngā tangata whakaaro"
+  expect doubts(run(list_text, "nga tangata whakaaro")) == [:phrases_disagree]
+}
 
 test "a phrase in dispute settles none of its words" {
   outcome =
@@ -38,4 +90,17 @@ test "a speaker settles what phrases disagree on" {
   text = "nga keke reka"
   answered = filled(run(keke_list, text).sheet, ["kekē"])
   expect run(keke_list, text, answered).text == "ngā kekē reka"
+}
+
+test "phrases are found by their bare words, even where they overlap" {
+  list = WordList.parse("style: macron\n[words]\nte\nrā\nnei\n[phrases]\nte rā\nte rā nei\nrā nei")
+  var found = List<(Int, Int)>()
+  tokens = Document("te TE Raa nei te").tokens
+  for start in 0..tokens.size {
+    for id in list.phrases.beginning_at(tokens, start) {
+      found.push((start, start + list.phrases.all[id].words.size))
+    }
+  }
+
+  expect found == [(1, 3), (1, 4), (2, 4)]
 }

@@ -1,5 +1,5 @@
 import ./document { Document }
-import ./helpers { office_list, run, summary }
+import ./helpers { doubts, office_list, run, summary }
 
 // Returns the words that are inside quotations.
 fn quoted(text: Str) -> Text {
@@ -401,6 +401,12 @@ test "speech that breaks off is protected even if its last mark also pairs with 
 }
 
 // The tests below are whole runs, mostly on the office's own examples.
+
+test "quotations stay as written, and raise no questions" {
+  text = "nga “nga tangata xyz” nga"
+  expect run(office_list, text).text == "ngā “nga tangata xyz” ngā"
+    and doubts(run(office_list, text)).is_empty()
+}
 
 test "a quotation whose single opening mark isn't recognized stays as written, with a warning" {
   outcome = run(

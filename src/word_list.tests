@@ -62,19 +62,6 @@ test "a list may have comments, Windows line ends and its sections in any order"
   expect spellings(WordList.parse(text), "ra") == ["rā"]
 }
 
-test "phrases are found by their bare words, even where they overlap" {
-  list = WordList.parse("style: macron\n[words]\nte\nrā\nnei\n[phrases]\nte rā\nte rā nei\nrā nei")
-  var found = List<(Int, Int)>()
-  tokens = Document("te TE Raa nei te").tokens
-  for start in 0..tokens.size {
-    for id in list.phrases.beginning_at(tokens, start) {
-      found.push((start, start + list.phrases.all[id].words.size))
-    }
-  }
-
-  expect found == [(1, 3), (1, 4), (2, 4)]
-}
-
 test "a mistake is reported with its line" {
   expect WordList.parse(each("", "[words]", "style: dots")) fails Mistake {
     line: 1,
