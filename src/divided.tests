@@ -233,24 +233,6 @@ test "a compound counts in no phrase, but a phrase settles a word that it rivals
     == "a-rā keke"
 }
 
-test "the labels on a sheet that was saved for these words still lead to them" {
-  saved = """
-    # Macron review
-    answer 941436e3133b4f39: kōrero-ā-iwi
-    answer ccc1ff710429d668: tāngata
-    answer 0523b3ff73e9f926: whare-maaori
-    answer 2bb483832eadfa09: keep
-    """
-
-  text = "Ka kore-\nro-a-iwi te ta-\nngata ki te Whare-Maori. Ka ko-\nrero te Kawa-\nnatanga.\n"
-  expect summary(run(list_text, text, saved))
-    == (
-      "Ka kōre-\nro-ā-iwi te tā-\nngata ki te Whare-Māori. Ka ko-\nrero te Kāwa-\nnatanga.\n",
-      4,
-      0,
-    )
-}
-
 test "a broken word shares its group with the whole word, so one answer for all settles both" {
   text = "ta-\nngata, tangata, tanga\u{ad}ta, ta-ngata"
   first = run(list_text, text)

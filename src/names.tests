@@ -164,34 +164,6 @@ test "names that overlap are all protected, and a false start hides none" {
   expect_settled("nga nga n-ga korero", "ngā nga n-ga korero", names)
 }
 
-test "a sheet that asked about part of a name still works, and keeps its answers" {
-  saved = """
-    # Macron review
-    # After "answer", write one of the choices, or "keep" to leave the word as it's written. An answer
-    # after "all" goes to each blank in its group. Then run the same command again.
-    # Write only on those two kinds of line, since the rest is written afresh each time.
-
-    == keke (1 place)
-    # It has several approved readings.
-    # Choices: keke, kēkē, keep
-
-    # Line 2: … a Ngāti Rau- kawa ki te [keke].
-    answer b61f353764ee909f: kēkē
-
-    == Rau- kawa (1 place)
-    # It isn't in the word list.
-    # Choices: keep
-
-    # Line 1: Ka tae mai a Ngāti [Rau- kawa] ki te keke.
-    answer 5d72077dd244f770: keep
-    """
-
-  outcome = run(list_text, "Ka tae mai a Ngati Rau-\nkawa ki te keke.\n", saved)
-  expect outcome.text == "Ka tae mai a Ngati Rau-\nkawa ki te kēkē.\n" and outcome.uncertain == 0
-  expect outcome.sheet.contains("answer b61f353764ee909f: kēkē\n")
-  expect outcome.sheet.contains("answer 5d72077dd244f770: keep\n")
-}
-
 test "an answer doesn't change a word of a broken name, and stays on the sheet" {
   text = "Keke Rau-\nkawa"
   saved = filled(run(approved, text).sheet, ["kēkē"])

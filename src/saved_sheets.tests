@@ -1,5 +1,5 @@
 // Sheets that earlier releases wrote, which offices still have.
-import ./helpers { office_list, run, summary }
+import ./helpers { headings, office_list, run, summary }
 
 test "a sheet that was saved under the earlier rules still works, and keeps every answer" {
   saved = """
@@ -85,4 +85,97 @@ test "a sheet that was saved before these words were protected keeps every answe
   for line in saved.lines().filter(line => line.starts_with("answer ")) {
     expect outcome.sheet.contains("{line}\n")
   }
+}
+
+test "a sheet that asked about part of a name still works, and keeps its answers" {
+  saved = """
+    # Macron review
+    # After "answer", write one of the choices, or "keep" to leave the word as it's written. An answer
+    # after "all" goes to each blank in its group. Then run the same command again.
+    # Write only on those two kinds of line, since the rest is written afresh each time.
+
+    == keke (1 place)
+    # It has several approved readings.
+    # Choices: keke, kēkē, keep
+
+    # Line 2: … a Ngāti Rau- kawa ki te [keke].
+    answer b61f353764ee909f: kēkē
+
+    == Rau- kawa (1 place)
+    # It isn't in the word list.
+    # Choices: keep
+
+    # Line 1: Ka tae mai a Ngāti [Rau- kawa] ki te keke.
+    answer 5d72077dd244f770: keep
+    """
+
+  outcome = run(office_list, "Ka tae mai a Ngati Rau-\nkawa ki te keke.\n", saved, more: "mai")
+  expect outcome.text == "Ka tae mai a Ngati Rau-\nkawa ki te kēkē.\n" and outcome.uncertain == 0
+  expect outcome.sheet.contains("answer b61f353764ee909f: kēkē\n")
+  expect outcome.sheet.contains("answer 5d72077dd244f770: keep\n")
+}
+
+test "the labels on a sheet that was saved for these words still lead to them" {
+  saved = """
+    # Macron review
+    answer 941436e3133b4f39: kōrero-ā-iwi
+    answer ccc1ff710429d668: tāngata
+    answer 0523b3ff73e9f926: whare-maaori
+    answer 2bb483832eadfa09: keep
+    """
+
+  text = "Ka kore-\nro-a-iwi te ta-\nngata ki te Whare-Maori. Ka ko-\nrero te Kawa-\nnatanga.\n"
+  expect summary(run(office_list, text, saved, more: "ā\nkāwanatanga\nwhare"))
+    == (
+      "Ka kōre-\nro-ā-iwi te tā-\nngata ki te Whare-Māori. Ka ko-\nrero te Kāwa-\nnatanga.\n",
+      4,
+      0,
+    )
+}
+
+test "so do the answers on a sheet that was saved before there were stars" {
+  saved = """
+    # Macron review
+    # After "answer", write one of the choices, or "keep" to leave the word as it's written. An answer
+    # after "all" goes to each blank in its group. Then run the same command again.
+    # Write only on those two kinds of line, since the rest is written afresh each time.
+
+    == keke (2 places)
+    # It has several approved readings.
+    # Choices: keke (cake), kekē (to creak), kēkē (armpit), keep
+    all: kēkē
+
+    # Line 1: … te whare o o rātou [keke], he keke.
+    answer 8e9149205e9e15a2:
+
+    # Line 1: … o o rātou keke, he [keke].
+    answer d8d36fe78a505ed1:
+
+    == ki (2 places)
+    # It has several approved readings.
+    # Choices: kī (to say), ki (towards), keep
+    all:
+
+    # Line 1: Ka [ki] ia ki te whare o …
+    answer e36d9bb7c7c6853e: kī
+
+    # Line 1: Ka ki ia [ki] te whare o o rātou …
+    answer 4028cc15a3135953:
+
+    == o (2 places)
+    # It has several approved readings.
+    # Choices: o, ō, keep
+    all:
+
+    # Line 1: … ki ia ki te whare [o] o rātou keke, he keke.
+    answer 378982df578d47bb:
+
+    # Line 1: … ia ki te whare o [o] rātou keke, he keke.
+    answer 6bb03c7b2734df21: ō
+    """
+
+  more = "ia\nkeke *\nkekē\nki *\nkī\no *\nō\nrātou\nwhare"
+  outcome = run(office_list, "Ka ki ia ki te whare o o ratou keke, he keke.\n", saved, more: more)
+  expect summary(outcome) == ("Ka kī ia ki te whare o ō rātou kēkē, he kēkē.\n", 5, 0)
+  expect headings(outcome) == ["Answered"] and outcome.sheet.count("\nanswer ") == 4
 }

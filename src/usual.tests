@@ -66,52 +66,6 @@ test "so do the writer's marks" {
   ) == ("He keke, he kēkē, he kekee, he kēkē. Ka kī, ka kī, ka kī, ka ki. He mataa.\n", 4, 1)
 }
 
-test "so do the answers on a sheet that was saved before there were stars" {
-  saved = """
-    # Macron review
-    # After "answer", write one of the choices, or "keep" to leave the word as it's written. An answer
-    # after "all" goes to each blank in its group. Then run the same command again.
-    # Write only on those two kinds of line, since the rest is written afresh each time.
-
-    == keke (2 places)
-    # It has several approved readings.
-    # Choices: keke (cake), kekē (to creak), kēkē (armpit), keep
-    all: kēkē
-
-    # Line 1: … te whare o o rātou [keke], he keke.
-    answer 8e9149205e9e15a2:
-
-    # Line 1: … o o rātou keke, he [keke].
-    answer d8d36fe78a505ed1:
-
-    == ki (2 places)
-    # It has several approved readings.
-    # Choices: kī (to say), ki (towards), keep
-    all:
-
-    # Line 1: Ka [ki] ia ki te whare o …
-    answer e36d9bb7c7c6853e: kī
-
-    # Line 1: Ka ki ia [ki] te whare o o rātou …
-    answer 4028cc15a3135953:
-
-    == o (2 places)
-    # It has several approved readings.
-    # Choices: o, ō, keep
-    all:
-
-    # Line 1: … ki ia ki te whare [o] o rātou keke, he keke.
-    answer 378982df578d47bb:
-
-    # Line 1: … ia ki te whare o [o] rātou keke, he keke.
-    answer 6bb03c7b2734df21: ō
-    """
-
-  outcome = run(list_text, "Ka ki ia ki te whare o o ratou keke, he keke.\n", saved)
-  expect summary(outcome) == ("Ka kī ia ki te whare o ō rātou kēkē, he kēkē.\n", 5, 0)
-  expect headings(outcome) == ["Answered"] and outcome.sheet.count("\nanswer ") == 4
-}
-
 test "it holds in doubled letters, and in a list that's written in them" {
   expect summary(
     run(list_text, "Ka kī ngā tāngata o te whare ki a ia. He keke, he kekē.\n", style: :double)
