@@ -53,7 +53,7 @@ test "a word stays as written just if an address has begun since the last space"
   expect run(list_text, text).text == expected
 }
 
-test "so does a word that's joined to an address, as to a name, and nobody is asked about it" {
+test "a word that's joined to an address stays as written, and nobody is asked about it" {
   text = each("nga-www.x", "nga-[www.x]", "www.x/n-\nga", "www.x/keke-\n[nga]", "www.x/12", "www.")
   outcome = run(list_text, "nga {text} nga")
   expect outcome.text == "ngā {text} ngā" and outcome.uncertain == 0

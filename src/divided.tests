@@ -56,7 +56,7 @@ test "a broken word is settled by a phrase, and settles or disputes its neighbou
     )
 }
 
-test "its answer counts in a phrase, and keeping it rules the phrase out" {
+test "a broken word's answer counts in a phrase, and keeping the word rules the phrase out" {
   text = "ta-\nngata keke"
   (reply, expected) =
     each(("tangata", "ta-\nngata kēkē"), ("tāngata", "tā-\nngata keke"), ("keep", text))
@@ -81,7 +81,7 @@ test "a soft hyphen that was pasted into the list hides no other reading" {
     == "kā\u{ad}ki"
 }
 
-test "any other hyphen may be one that the list leaves out" {
+test "a hyphen that isn't a break may also be one that the list leaves out" {
   expect summary(run(list_text, "whai-korero, whaiko\u{2010}re-\nro, hu-i-a-tau, nga ta-ngata"))
     == ("whai-kōrero, whaikō\u{2010}re-\nro, hu-i-ā-tau, ngā tā-ngata", 5, 0)
   expect summary(run(list_text, "kō-\nrero whai-kōrero", style: :double))
@@ -93,7 +93,7 @@ test "a hyphen that the list has must be in the text" {
   expect summary(run(list_text, text)) == (text, 0, 1)
 }
 
-test "a word that's listed as printed, or found by its breaks, hides the rest whatever its vowels" {
+test "a word that's listed as printed or found by its breaks hides others, whatever its vowels" {
   text = each("hui-a-tau", "hui-a-\ntau")
   expect run(list_text, text, more: "huiatau").text == text.replace("-a-", "-ā-")
 
@@ -129,7 +129,7 @@ test "a long vowel that a hyphen cuts goes to a speaker, who can't choose it" {
   expect is_refused("whakaa-\nahua", "whakaāhua")
 }
 
-test "it's still a rival to a reading that has a join there" {
+test "a long vowel that a hyphen cuts is still a rival to a reading that has a join there" {
   text = "mata-\na"
   outcome = run(list_text, text, style: each(Style.all))
   expect summary(outcome) == (text, 0, 1) and outcome.sheet.contains("# Choices: māta+a, keep\n")
@@ -137,7 +137,7 @@ test "it's still a rival to a reading that has a join there" {
     and is_refused(text, "matā")
 }
 
-test "it counts in a phrase, and a phrase can settle its rival" {
+test "a word with a cut long vowel counts in a phrase, and a phrase can settle its rival" {
   expect summary(run(list_text, "tangata Ma-\naori")) == ("tāngata Ma-\naori", 1, 1)
 
   phrases = "[phrases]\nte māta+a\nmatā ki"
@@ -146,7 +146,7 @@ test "it counts in a phrase, and a phrase can settle its rival" {
   expect summary(run(list_text, "mata-\na ki", more: phrases)) == ("mata-\na ki", 0, 1)
 }
 
-test "it's no rival to another layout of the same word" {
+test "a layout that cuts a long vowel is no rival to another layout of the same word" {
   expect summary(run(list_text, "Ngaa-\nAriki", more: "ngā+āriki")) == ("Ngā-\nĀriki", 1, 0)
 }
 
@@ -155,7 +155,7 @@ test "a vowel isn't doubled if the broken word would then spell another" {
     == ("kī-\ntā", 0, 1)
 }
 
-test "a speaker answers with a listed reading, in either style, and may overrule the writer" {
+test "a divided word's answer is a listed reading, in either style, and may overrule the writer" {
   text = each("Ta-\nngata", "Tä-\nngatā")
   expect run(list_text, text, sheet_answering(text, each("tāngata", "taangata"))).text
     == "Tā-\nngata"
@@ -165,12 +165,12 @@ test "a speaker answers with a listed reading, in either style, and may overrule
     == "whaka-\nāhua"
 }
 
-test "protection comes first, and words that are split in other ways go to a speaker" {
+test "a protected divided word stays as written, and words split in other ways go to a speaker" {
   text = "Nga-\nti Toa-korero, Whare Ko-\nrero, “he whai-korero”, he ko[rero], he ko- rero, he Nga-\nti.\n"
   expect summary(run(list_text, text)) == (text.replace("Nga-\nti.", "Ngā-\nti."), 1, 3)
 }
 
-test "a piece of such a word is looked up as it's printed, even if it has hyphens" {
+test "a piece of a split word is looked up as it's printed, even if it has hyphens" {
   text = "{each("ko-\nrero", "kō-rero", "whare-karakia")}{each("-[te]", "- te")}"
   outcome = run(list_text, text)
   expect summary(outcome) == (text, 0, 1) and is_refused(text, "kōrero")
@@ -187,7 +187,7 @@ test "a compound is a question unless it's spelled right, and a rival if it's sp
     )
 }
 
-test "the sheet says that it may be a compound, and gives every combination that fits" {
+test "the sheet says that a word may be a compound, and gives every combination that fits" {
   (text, choices) = each(
     ("kore-\nro-a-iwi", "kōrero-a-iwi, kōrero-ā-iwi"),
     ("a-ra", "arā, a-rā, ā-rā"),
@@ -241,7 +241,7 @@ test "a broken word shares its group with the whole word, so one answer for all 
     == ("tā-\nngata, tāngata, tānga\u{ad}ta, ta-ngata", 3, 1)
 }
 
-test "but only if their question and their choices are the same" {
+test "a broken and a whole word share a group only if their question and choices are the same" {
   expect headings(run(list_text, "kōrerō, kō-\nrerō")) == ["kōrerō (2 places)"]
   expect headings(run(list_text, "mataa, mata-\na")) == ["mataa (1 place)", "mata- a (1 place)"]
   expect headings(run(list_text, "keke, ke-\nkee", more: "kekē"))

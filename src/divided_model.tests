@@ -302,7 +302,7 @@ test "texts with divided words match the model" (seed: u64) {
   }
 }
 
-test "so do phrases whose long vowels are cut, and an answer that's forced changes nothing" (
+test "phrases whose long vowels are cut match the model, and a forced answer changes nothing" (
   seed: u64,
 ) {
   var rng = random.new(seed), office = draw_office(edit rng), items = List<Item>()

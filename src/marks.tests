@@ -18,6 +18,6 @@ test "a mark may have no letter, and a word may be empty" {
   expect parts("").is_empty()
 }
 
-test "any text is separated without loss" (word: Text) {
+test "any text is separated into letters without loss" (word: Text) {
   expect letters_of(word).map(letter => letter.written).join("") == word
 }

@@ -274,7 +274,7 @@ test "a run matches the model, and a second run changes nothing" (
   compare(office, items)
 }
 
-test "so does every text of three words, under phrases that overlap" {
+test "every text of three words matches the model, under phrases that overlap" {
   phrases: List<List<Reading>> = [
     [[:long_te], [:long_ka]],
     [[:ka_a], [:long_te]],
@@ -364,7 +364,7 @@ fn draw_text(edit rng: Rng, office: Office) -> List<Item> {
   readings.map(reading => draw_item(edit rng, reading))
 }
 
-test "so do texts with names, capitals and words of several syllables" (seed: u64) {
+test "texts with names, capitals and words of several syllables match the model" (seed: u64) {
   var rng = random.new(seed)
   for _ in 0..10 {
     var office = draw_office(edit rng)

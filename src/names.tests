@@ -129,7 +129,7 @@ test "a dash, an ellipsis, a space or a blank line joins nothing to a name" {
   expect run(list_text, "Ngati Rau{gap}kawa").text == "Ngāti Rau{gap}kawa"
 }
 
-test "nor does a hyphen before a space or a page's number, but a speaker is asked about the piece" {
+test "a hyphen before a space or a page's number joins nothing to a name, but raises a question" {
   gap = each("- ", "-\n\n", "-1\n")
   outcome = run(list_text, "nga{gap}Ngati Toa{gap}korero")
   expect outcome.text == "nga{gap}Ngati Toa{gap}korero" and outcome.uncertain == 2
@@ -153,7 +153,7 @@ test "a listed name's own digits, dots, apostrophes and marks have to be there" 
   expect results(run(protecting(name), other)) == results(run(approved, other))
 }
 
-test "but the accents on its vowels don't" {
+test "the accents on a listed name's vowels don't have to be in the text" {
   text = each("Ngati M-áta", "Ngati Ma-áta", "Ngati Mata")
   expect_settled(text, text, "Ngati Máta")
 }
@@ -199,7 +199,7 @@ test "a name stays as written where a page's end breaks one of its words" {
   expect summary(run(office_list, "{names} Ka korero.\n")) == ("{names} Ka kōrero.\n", 1, 0)
 }
 
-test "letters there still interrupt it, and other words aren't put together" {
+test "letters at a page's end interrupt a name, and no other word is put together across one" {
   outcome = run(
     office_list,
     "Ngati Rau kawa. Ngati Rau-\nTE MAORI\nkawa. Ngati Rau-\n\nmati. Ka ko-\n\nrero nga/korero.\n",
@@ -381,7 +381,7 @@ test "a page's end joins no other word to a name" (before: PageBreak, after: Pag
   expect outcome.uncertain == unprotected.uncertain
 }
 
-test "nor does one that comes after the name's last letter, but before a stray accent" {
+test "a ¬ between a name's last letter and a stray accent joins no other word to the name" {
   accent = each("¨", "\u{302}")
   expect_settled("Ngati Toa¬{accent}[.]korero", "Ngati Toa¬{accent}[.]kōrero")
 }

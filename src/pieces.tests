@@ -65,7 +65,7 @@ test "wherever an approved word is split, and by whatever, neither it nor a neig
 type Syllable = ta | nga | tika | koto
 type Syllables = List<(u8, Syllable)> where it.size <= 4
 
-test "whatever its pieces spell, they all stay, make no phrase, and are asked about unless right" (
+test "whatever a word's pieces spell, they stay, make no phrase, and are asked about unless right" (
   first: Syllable,
   rest: Syllables,
 ) {

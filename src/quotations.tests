@@ -40,7 +40,7 @@ test "an apostrophe neither opens nor closes a quotation" {
   expect quoted("a ‘chiefs’ land’ b") == "chiefs land"
 }
 
-test "one that ends a word can't be told from a closing mark" {
+test "an apostrophe that ends a word can't be told from a closing mark" {
   expect quoted("w'are M‘Lean ’tis chiefs’ a") == "w'are M‘Lean tis chiefs"
   expect Quotations("a ‘chiefs’ land’ b").warnings.is_empty()
 }
@@ -171,7 +171,7 @@ test "a straight mark that could face either way may be the one that closes" {
   expect quoted("a \"b\n\nc\n\nd{each("!\",", " \"", ".\"1")}\n\ne") == "b c d"
 }
 
-test "a guess that protects more is reported" {
+test "a guess about a quotation mark is reported if it protects more" {
   expect Quotations("a “b\n c \" d \" e” f").warnings == [Warning { line: 2, oddity: :unclear }]
   expect Quotations("“a\n\nb \"").warnings.has(Warning { line: 1, oddity: :long })
 }
@@ -288,7 +288,7 @@ test "a mark that has punctuation on one side and a space on the other pairs as 
     or Quotations("{spaced} z").warnings.any(warning => warning.oddity is :unclosed)
 }
 
-test "whichever way two such marks are set, just the words between them are protected" {
+test "two marks that each lie between punctuation and a space protect just the words between them" {
   (mark, space) = (each("\"", "'"), each(" ", "\n"))
   openings = leads.split('|').map(lead => "{lead}{mark}{space}") + ["{space}{mark}... "]
   closings = trails.split('|').map(trail => " {mark}{trail} ") + ["—{mark}{space}", " {mark} "]
@@ -321,7 +321,7 @@ test "speech of several paragraphs may break off with a dash, whatever comes aft
   expect Quotations(text).warnings.has(Warning { line: 1, oddity: :long })
 }
 
-test "but a quotation that's never closed doesn't run on to one that a colon or a bracket leads to" {
+test "a quotation that's never closed doesn't run on to one that a colon or a bracket leads to" {
   expect quoted("a \"b\n\nc\n\nd{each(":", ":—", ":--", " (", " [")}\" e \" f") == "b e"
 }
 
@@ -361,14 +361,14 @@ test "wherever its lines and paragraphs end, straight marks leave no hole in a c
   expect found.count("q") == speech.count("q") and not found.has('a') and not found.has('d')
 }
 
-test "nor in any that's plainly opened, if the inner closing mark begins a line" {
+test "an inner closing mark that begins a line leaves no hole in a plainly opened quotation" {
   (opening, mark, closing) = each(("“", "\"", "”"), ("\"", "\"", "\""), ("'", "'", "'"))
   text = "a {opening}b {mark} c\n{mark}{each(" ", ", ")}d{closing} e"
   expect quoted(text) == "b c d"
   expect Quotations(text).warnings == [Warning { line: 1, oddity: :unclear }]
 }
 
-test "the inner closing mark may have a footnote's number after it" {
+test "an inner quotation's closing mark may have a footnote's number after it" {
   expect quoted("a “b\n\n(\"…c\n\nd.\"1 e” f") == "b c d e"
 }
 
@@ -433,7 +433,7 @@ test "a closing mark is found between a decomposed macron and a footnote's numbe
   expect run(office_list, "korero nga\u{304}\"1").text == "korero nga\u{304}\"1"
 }
 
-test "so is an opening mark, and a second run finds the same quotation" {
+test "an opening mark is found between a decomposed macron and a number, on a second run too" {
   text = each("nga\u{304}‘1 korero\n\nkorero’", "nga\u{304}‘1 korero ' korero")
   expect run(office_list, text).text == text
 }
@@ -457,7 +457,7 @@ test "a straight mark may have punctuation on one side and a space on the other"
   expect outcome.warnings.is_empty()
 }
 
-test "a quotation that's set that way inside another stays as written, with a warning" {
+test "an inner quotation with spaced marks and punctuation outside them stays, with a warning" {
   text = each(
     "“Ka tae \" nga korero \", mo te Maori.”",
     "‘Ka tae ' nga korero ', mo te Maori.’",

@@ -19,7 +19,7 @@ const list_text = """
   mata+a
   """
 
-test "clear cases are converted, and the layout is kept" {
+test "clear cases are converted, and all that lies between words is kept" {
   text = "\u{feff}Ngaa  körero\r\n\tMaori, whakaaro; whakaahua.\n"
   expect run(list_text, text).text == "\u{feff}Ngā  kōrero\r\n\tMāori, whakaaro; whakaāhua.\n"
   expect run(list_text, text, style: :double).text
@@ -65,7 +65,7 @@ test "a Roman numeral goes to a speaker, and an initial doesn't" {
   expect run(office_list, "Ï. Hori").text == "Ī. Hōri"
 }
 
-test "a speaker can say that it's a word after all" {
+test "a speaker can say that II is a word, and not a numeral" {
   first = run(office_list, "Hori II")
   expect first.sheet.contains("== II (1 place)\n# It may be a Roman numeral")
   expect run(office_list, first.text, filled(first.sheet, ["ī"])).text == "Hōri Ī"

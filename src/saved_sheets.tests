@@ -1,7 +1,7 @@
 // Sheets that earlier releases wrote, which offices still have.
 import ./helpers { headings, office_list, run, summary }
 
-test "a sheet that was saved under the earlier rules still works, and keeps every answer" {
+test "a sheet from when pieces, numerals and disputed words were respelled keeps every answer" {
   saved = """
     # Macron review
     # After "answer", write one of the choices, or "keep" to leave the word as it's written. An answer
@@ -59,7 +59,7 @@ test "a sheet that was saved under the earlier rules still works, and keeps ever
   }
 }
 
-test "a sheet that was saved before these words were protected keeps every answer" {
+test "a sheet from before addresses and names at a page's end were protected keeps every answer" {
   saved = """
     # Macron review
 
@@ -115,7 +115,7 @@ test "a sheet that asked about part of a name still works, and keeps its answers
   expect outcome.sheet.contains("answer 5d72077dd244f770: keep\n")
 }
 
-test "the labels on a sheet that was saved for these words still lead to them" {
+test "the labels on a sheet that was saved before divided words were revised still lead to them" {
   saved = """
     # Macron review
     answer 941436e3133b4f39: kōrero-ā-iwi
@@ -133,7 +133,7 @@ test "the labels on a sheet that was saved for these words still lead to them" {
     )
 }
 
-test "so do the answers on a sheet that was saved before there were stars" {
+test "the answers on a sheet that was saved before there were stars outrank them" {
   saved = """
     # Macron review
     # After "answer", write one of the choices, or "keep" to leave the word as it's written. An answer

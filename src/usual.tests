@@ -49,7 +49,7 @@ test "a word in its usual reading is neither on the sheet nor counted" {
   expect headings(outcome) == ["tangata (1 place)"]
 }
 
-test "a phrase outranks it, even a disputed one" {
+test "a phrase outranks a star, even if it's disputed" {
   outcome =
     run(list_text, "I ki ia. He whare a ratou. I ki a koe. Ka korero ki a koe. Ki te whare.\n")
   expect summary(outcome)
@@ -57,7 +57,7 @@ test "a phrase outranks it, even a disputed one" {
   expect headings(outcome) == ["a (1 place)", "ki (1 place)"]
 }
 
-test "so do the writer's marks" {
+test "the writer's marks outrank a star" {
   expect summary(
     run(
       list_text,
@@ -66,7 +66,7 @@ test "so do the writer's marks" {
   ) == ("He keke, he kēkē, he kekee, he kēkē. Ka kī, ka kī, ka kī, ka ki. He mataa.\n", 4, 1)
 }
 
-test "it holds in doubled letters, and in a list that's written in them" {
+test "a star holds in doubled letters, and in a list that's written in them" {
   expect summary(
     run(list_text, "Ka kī ngā tāngata o te whare ki a ia. He keke, he kekē.\n", style: :double)
   ) == ("Ka kii ngaa taangata o te whare ki a ia. He keke, he kekē.\n", 3, 1)
@@ -75,14 +75,14 @@ test "it holds in doubled letters, and in a list that's written in them" {
   expect summary(run(list, "Ki a ia, he keke.\n", style: :double)) == ("Ki a ia, he keke.\n", 0, 1)
 }
 
-test "it holds for divided words, but not for a possible compound, a cut vowel or a piece" {
+test "a star holds for divided words, but not for a possible compound, a cut vowel or a piece" {
   text = "He ke-\nke, he ke-ke, he a-\nra, he a-ra, he mata-\na, he keke-[te].\n"
   outcome = run(list_text, text, style: each(Style.all))
   expect summary(outcome) == (text, 0, 3)
   expect headings(outcome) == ["keke (1 place)", "a-ra (1 place)", "mata- a (1 place)"]
 }
 
-test "other questions, and words with one reading, are as they are without stars" {
+test "stars make no difference to a word with one reading, or with any doubt but which it has" {
   text = each("a-ra", "ki-a", "mata-\na", "keke-[te]", "i ki a koe", "kiii", "matā", "II", "nga")
   expect is_as_without_stars(text, each(Style.all), "ī *")
 }

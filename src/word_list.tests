@@ -39,7 +39,7 @@ test "a star after a spelling marks the usual reading" {
   expect usual_spellings("kī\n{line}\nte *") == ["ki"]
 }
 
-test "a star in a meaning, a comment, a phrase or a name doesn't" {
+test "a star in a meaning, a comment, a phrase or a name marks no usual reading" {
   line = each("ki = at *", "ki =*", "ki # *", "[phrases]\nkī ki *", "[protected]\nki *")
   expect usual_spellings("ki\nkī\n{line}").is_empty()
 
@@ -62,7 +62,7 @@ test "a list may have comments, Windows line ends and its sections in any order"
   expect spellings(WordList.parse(text), "ra") == ["rā"]
 }
 
-test "a mistake is reported with its line" {
+test "a mistake in a word list is reported with its line" {
   expect WordList.parse(each("", "[words]", "style: dots")) fails Mistake {
     line: 1,
     problem: :no_style,
@@ -87,6 +87,6 @@ test "a mistake is reported with its line" {
   expect WordList.parse("style: double\n{body}") fails Mistake { line: 3, problem }
 }
 
-test "no line makes the reader panic" (section: Section, line: Text, style: Style) {
+test "no line in a word list makes the reader panic" (section: Section, line: Text, style: Style) {
   _ = WordList.parse("style: {style.name}\n[{section.name}]\n{line}") catch _ { return }
 }

@@ -13,7 +13,7 @@ test "every way to write a long vowel is converted to either style" {
   expect respell(written, "māori", :double) == "Maaori"
 }
 
-test "capitals are kept" {
+test "a respelled word keeps its capitals" {
   expect respell("Aae", "āe", :macron) == "Āe"
   expect respell("Āe", "āe", :double) == "Aae"
   expect respell("ĀE", "āe", :double) == "AAE"
