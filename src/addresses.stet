@@ -1,6 +1,5 @@
 // Web addresses, which a citation needs letter for letter.
 import ./document { Token }
-import ./names
 
 spec fn has_at(chars: [Char], at: Int, prefix: Str) -> Bool {
   every index, c in prefix.chars.remaining() { chars.get(at + index)?.lower_ascii() == c }
@@ -50,18 +49,14 @@ fn find(chars: [Char]) -> List<Bool> {
   found
 }
 
-// Returns, for each of the text's tokens, whether it has part of an address in it or is joined to
-// one that does.
+// Returns, for each of the text's tokens, whether it has part of an address in it.
 pub fn cover(text: Str, tokens: [Token]) -> List<Bool> {
-  proved require every at, token in tokens { token.start == document.position_of(tokens, at) }
+  proved require document.have_true_starts(tokens)
   claim result.size == tokens.size
   claim every at, is_covered in result {
     if touch(text, tokens, at) { is_covered }
   }
 
   inside = find(text.char_list())
-  covered = tokens.map(
-    token => inside[token.start..token.start + token.word.written.char_count()].has(true)
-  )
-  names.spread(covered, tokens.map(token => token.is_joined()))
+  tokens.map(token => inside[token.start..token.start + token.word.written.char_count()].has(true))
 }

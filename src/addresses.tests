@@ -62,9 +62,3 @@ test "a word that's joined to an address stays as written, and nobody is asked a
 test "an address ends at a line's end, even inside a word" {
   expect run(list_text, "www.x/n-\nga/nga").text == "www.x/n-\nga/ngā"
 }
-
-test "an answer doesn't change a word of an address, and stays on the sheet" {
-  saved = sheet_answering("www.x/keke", "kēkē", at: 1)
-  outcome = run(list_text, "www.x/keke", saved)
-  expect outcome.text == "www.x/keke" and outcome.sheet.ends_with("{saved.lines()[1]}\n")
-}

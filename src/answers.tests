@@ -54,11 +54,6 @@ test "an answer follows its passage when lines are added elsewhere" {
     == "Te\n\nte te te te te kekē"
 }
 
-test "an answer doesn't change a word that has since been put in quotation marks" {
-  outcome = run(keke_list, "“keke”", filled(first_sheet("keke"), ["kekē"]))
-  expect outcome.text == "“keke”" and outcome.sheet.ends_with(": kekē\n")
-}
-
 test "a sheet may be saved by a Windows editor" {
   expect run(
     keke_list,

@@ -27,6 +27,10 @@ pub spec fn position_of(tokens: [Token], at: Int) -> Int {
   utf8_chars(text_of(tokens[..at]) + tokens[at].before.bytes).size
 }
 
+pub spec fn have_true_starts(tokens: [Token]) -> Bool {
+  every at, token in tokens { token.start == position_of(tokens, at) }
+}
+
 pub spec fn are_apart(tokens: [Token]) -> Bool {
   every at in 1..tokens.size { tokens[at].before.size > 0 }
 }
@@ -142,7 +146,7 @@ proof fn encodes_more(text: [u8], more: [u8], chars: [Char], start: Int, end: In
 pub fn Document.new(text: Str) -> Document {
   claim result.spells(text)
   claim are_apart(result.tokens)
-  claim every at, token in result.tokens { token.start == position_of(result.tokens, at) }
+  claim have_true_starts(result.tokens)
 
   chars = text.char_list()
   var tokens = List<Token>(), line = 1, at = 0, previous_end = 0

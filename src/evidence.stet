@@ -1,8 +1,7 @@
 // What each word's surroundings, and any speaker, say about it.
 import ./answers { Answers, Choice }
-import ./document { Document, Token }
+import ./document { Token }
 import ./phrases { Phrase }
-import ./quotations { Quotations }
 import ./word_list { WordList }
 import ./words { Reading, Word }
 
@@ -384,38 +383,21 @@ pub spec fn is_gathered(
 
 // Returns the evidence for each token.
 pub fn gather(
-  text: Document,
-  quoted: Quotations,
-  is_in_address: [Bool],
+  tokens: [Token],
+  is_protected: [Bool],
   pieces: [Bool],
   list: WordList,
   answered: Answers,
 ) -> List<Evidence> {
-  require pieces.size == text.tokens.size, is_in_address.size == text.tokens.size
-  claim result.size == text.tokens.size
-  claim every at, token in text.tokens {
-    if quoted.covers(token.start) or is_in_address[at] { result[at].is_protected }
-  }
+  require pieces.size == tokens.size, is_protected.size == tokens.size
+  claim is_gathered(result, tokens, pieces, list, answered)
+  claim every at, known in result { known.is_protected == is_protected[at] }
+  claim every at, known in result { known.suits(tokens[at].word, list) }
 
-  claim every at, known in result {
-    if list.names.reach(text, at)
-        or (document.are_apart(text.tokens) and list.names.have_whole_word(text.tokens, at)) {
-      known.is_protected
-    }
-  }
-
-  // Each word gets the answer that was given for it, and no other.
-  claim every at, known in result { known.answer == answered.get(at)?.choice }
-
-  claim is_gathered(result, text.tokens, pieces, list, answered)
-  claim every at, known in result { known.suits(text.tokens[at].word, list) }
-
-  tokens = text.tokens
-  is_in_name = list.names.cover(text)
   phrase_readings = read_phrases(list, tokens, pieces, answered)
   is_undisputed = find_undisputed(list, tokens, pieces, answered, phrase_readings)
   List.filled_by(tokens.size, at => Evidence {
-    is_protected: is_in_name[at] or is_in_address[at] or quoted.covers(tokens[at].start),
+    is_protected: is_protected[at],
     is_piece: pieces[at],
     is_among_capitals: is_among_capitals(tokens, at),
     answer: answered.get(at)?.choice,

@@ -431,17 +431,13 @@ fn Search.read_word(edit self, names: Names, word: Word, at: Size) {
   }
 }
 
-// Returns, for each token, whether it has part of a name in it or is joined to one that does.
+// Returns, for each token, whether it has part of a name in it.
 pub fn Names.cover(self, text: Document) -> List<Bool> {
   claim result.size == text.tokens.size
 
-  // **No listed name is missed,** and a word that's joined to one is covered with it.
+  // **No listed name is missed.**
   claim every at, is_covered in result {
     if @reach(text, at) { is_covered }
-  }
-
-  claim every at in 1..result.size {
-    if text.tokens[at].is_joined() { result[at] == result[at - 1] }
   }
 
   claim every at, is_covered in result {
@@ -466,24 +462,5 @@ pub fn Names.cover(self, text: Document) -> List<Bool> {
     if @reach(text, at) { is_covered }
   }
 
-  spread(take search.covered, tokens.map(token => token.is_joined()))
-}
-
-// Covers each token that's joined to a covered one.
-pub fn spread(take covered: List<Bool>, is_joined: [Bool]) -> List<Bool> {
-  require covered.size == is_joined.size
-  claim covers_all(result, covered)
-  claim every at in 1..result.size {
-    if is_joined[at] { result[at] == result[at - 1] }
-  }
-
-  for at in 1..covered.size {
-    if is_joined[at] and covered[at - 1] { covered[at] = true }
-  }
-
-  for at in reverse 1..covered.size {
-    if is_joined[at] and covered[at] { covered[at - 1] = true }
-  }
-
-  covered
+  search.covered
 }

@@ -164,15 +164,6 @@ test "names that overlap are all protected, and a false start hides none" {
   expect_settled("nga nga n-ga korero", "ngā nga n-ga korero", names)
 }
 
-test "an answer doesn't change a word of a broken name, and stays on the sheet" {
-  text = "Keke Rau-\nkawa"
-  saved = filled(run(approved, text).sheet, ["kēkē"])
-  expect run(approved, text, saved).text == "Kēkē Rau-\nkawa"
-
-  outcome = run(protecting("Keke Raukawa"), text, saved)
-  expect outcome.text == text and outcome.sheet.ends_with(": kēkē\n")
-}
-
 test "a character that can't be seen doesn't hide a name, in the text or in the list" {
   text = "Ngati Rau{each("\u{200b}", "\u{ad}-\n", "-\n\u{feff}")}kawa"
   expect_settled(text, text)
@@ -368,7 +359,7 @@ test "however a name is printed, it stays as written and the words around it are
   // Beside a bracket or a break, an apostrophe can open a quotation, which lasts until the blank
   // line, or close one, which then began with the paragraph.
   text = "nga {name}\n\nnga"
-  first = if Quotations(text).covers(0) { "nga" } else { revised }
+  first = if Quotations(text).has_char(0) { "nga" } else { revised }
   expect_settled(text, "{first} {name}\n\n{revised}", printing.listed(), style)
 }
 

@@ -3,7 +3,7 @@
 part quotations/scanning, quotations/pairing, proofs/quotations
 
 import unicode
-import ./document { ends_line, is_combining, is_word_char }
+import ./document { Token, ends_line, is_combining, is_word_char }
 
 // The characters from `start` up to `end`.
 data Span { start: Size, end: Size } where start <= end
@@ -186,8 +186,13 @@ pub fn Quotations.new(text: Str) -> Quotations {
 }
 
 // `at` is counted in characters.
-pub fn Quotations.covers(self, at: Size) -> Bool {
+pub fn Quotations.has_char(self, at: Size) -> Bool {
   claim result == @include(at)
 
   @spans.get(@spans.partition_point(span => span.end <= at)) is some(span) and span.start <= at
+}
+
+// Returns, for each of the text's tokens, whether it begins in a quotation.
+pub fn Quotations.cover(self, tokens: [Token]) -> List<Bool> {
+  tokens.map(token => @has_char(token.start))
 }

@@ -4,7 +4,7 @@ import ./helpers { doubts, office_list, run, summary }
 // Returns the words that are inside quotations.
 fn quoted(text: Str) -> Text {
   found = Quotations(text)
-  tokens = Document(text).tokens.filter(token => found.covers(token.start))
+  tokens = Document(text).tokens.filter(token => found.has_char(token.start))
   tokens.map(token => token.word.written).join(" ")
 }
 
@@ -72,7 +72,7 @@ test "no marks around or inside a quotation take away its protection" (
   after: Text,
 ) {
   text = "{before}“{inside.replace("\n", " ").replace("\r", " ")} a”{after}"
-  expect Quotations(text).covers(before.char_count() + inside.char_count() + 2)
+  expect Quotations(text).has_char(before.char_count() + inside.char_count() + 2)
 }
 
 test "a quotation in single marks may have a verse's or a footnote's number beside it" {

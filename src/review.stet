@@ -7,6 +7,7 @@ import ./document { Document }
 import ./evidence { Evidence }
 import ./passages
 import ./pieces { are_pieces_of, find_pieces, stands_apart }
+import ./protection { find_protected }
 import ./quotations { Quotations, Warning }
 import ./revision { Revision }
 import ./sheet
@@ -256,8 +257,8 @@ fn one_pass(text: Str, last_sheet: Str, approved: WordList, style: Style) -> Out
   labels = passages.labels(original.tokens)
   pieces = find_pieces(original)
   answered = answers.parse(last_sheet, original.tokens, pieces, labels, list)
-  is_in_address = addresses.cover(text, original.tokens)
-  known = evidence.gather(original, quoted, is_in_address, pieces, list, answered)
+  is_protected = find_protected(text, original, list.names, quoted)
+  known = evidence.gather(original.tokens, is_protected, pieces, list, answered)
   revised = revision.revise(original, known, list, style)
 
   var changed = 0
