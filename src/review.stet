@@ -5,6 +5,7 @@ import ./addresses
 import ./answers { Answers }
 import ./document { Document }
 import ./evidence { Evidence }
+import ./occurrences { Context }
 import ./passages
 import ./pieces { are_pieces_of, find_pieces, stands_apart }
 import ./protection { find_protected }
@@ -33,6 +34,10 @@ pub data Outcome {
   changed: Int,
   uncertain: Int,
   workings: ProofOnly<Workings>,
+}
+
+pub spec fn Workings.context(self, list: WordList) -> Context {
+  Context { list, tokens: @original.tokens, pieces: @pieces, answered: @answered }
 }
 
 // No word is added or dropped, nothing between words changes, and in a word only vowels' lengths
@@ -75,22 +80,17 @@ spec fn Workings.settle(self, at: Int, list: WordList) -> Bool {
   opaque
 
   if @answered.has(at) { return true }
-  if not evidence.phrase_settles(list, @original.tokens, @pieces, @answered, at) { return false }
+  if not @context(list).phrase_settles(at) { return false }
 
   any reading: Reading {
-    every other: Reading {
-      evidence.phrase_reads(list, @original.tokens, @pieces, @answered, at, other)
-        == (other == reading)
-    }
+    every other: Reading { @context(list).phrase_reads(at, other) == (other == reading) }
   }
 }
 
 // It stays as written and is in no phrase, and it shows a reading that the list has starred.
 spec fn Workings.pass_as_usual(self, at: Int, word: Word, list: WordList, style: Style) -> Bool {
   @keep(at)
-    and (every reading: Reading {
-      not evidence.phrase_reads(@list, @original.tokens, @pieces, @answered, at, reading)
-    })
+    and (every reading: Reading { not @context(@list).phrase_reads(at, reading) })
     and any entry in @list.entries_for(word.bare) {
       list.stars(entry.reading) and entry.is_shown_by(word, style)
     }
@@ -120,7 +120,7 @@ spec fn Workings.convert(self, at: Int, word: Word, list: WordList, style: Style
 // Just the settled words are respelled, and just the uncertain ones are asked about.
 pub spec fn Workings.follow_evidence(self, list: WordList, style: Style) -> Bool {
   are_pieces_of(@pieces, @original.tokens)
-    and evidence.is_gathered(@known, @original.tokens, @pieces, list, @answered)
+    and evidence.is_gathered(@known, @context(list))
     and @revised.document.tokens.size == @original.tokens.size
     and @revised.verdicts.size == @original.tokens.size
     and every at, token in @original.tokens {
@@ -258,7 +258,7 @@ fn one_pass(text: Str, last_sheet: Str, approved: WordList, style: Style) -> Out
   pieces = find_pieces(original)
   answered = answers.parse(last_sheet, original.tokens, pieces, labels, list)
   is_protected = find_protected(text, original, list.names, quoted)
-  known = evidence.gather(original.tokens, is_protected, pieces, list, answered)
+  known = evidence.gather(Context { list, tokens: original.tokens, pieces, answered }, is_protected)
   revised = revision.revise(original, known, list, style)
 
   var changed = 0

@@ -1,7 +1,8 @@
 // Proves that a second run decides as the first did. That it reads back the same words, protection
 // and answers depends on Python, so `review` still tries a second run before anything is saved.
 import ./entries { alike_words_fit_the_same }
-import ./evidence { Evidence, allows, occurs, occurs_undisputed, phrase_reads, phrase_settles }
+import ./evidence { Evidence }
+import ./occurrences { allows }
 import ./phrases { Phrase }
 import ./pieces { are_pieces_of }
 import ./review { Workings }
@@ -146,8 +147,7 @@ spec fn occurs_alike(
   phrase: Phrase,
   start: Int,
 ) -> Bool {
-  occurs(phrase, list, second.original.tokens, second.pieces, second.answered, start)
-    == occurs(phrase, list, first.original.tokens, first.pieces, first.answered, start)
+  second.context(list).occurs(phrase, start) == first.context(list).occurs(phrase, start)
 }
 
 // Revising a text neither makes nor breaks a phrase.
@@ -166,7 +166,7 @@ proof fn same_phrase(
   (tokens, later) = (first.original.tokens, second.original.tokens)
 
   if 0 <= start <= tokens.size - phrase.words.size {
-    occurred = occurs(phrase, list, tokens, first.pieces, first.answered, start)
+    occurred = first.context(list).occurs(phrase, start)
     prove every index, part in phrase.words {
       if allows(
         later[start + index].word,
@@ -188,9 +188,7 @@ proof fn same_phrase(
 
       // A phrase that was there had its say in the first run, so the word wasn't revised against
       // it.
-      prove if occurred {
-        phrase_reads(list, tokens, first.pieces, first.answered, at, part.reading)
-      }
+      prove if occurred { first.context(list).phrase_reads(at, part.reading) }
 
       if first.known[at].answer is none {
         readings_narrow(
@@ -210,17 +208,19 @@ proof fn same_phrase(
 }
 
 spec fn have_same_phrases(first: Workings, second: Workings, list: WordList) -> Bool {
-  second.original.tokens.size == first.original.tokens.size and every phrase in list.phrases.all {
-    every start in 0..first.original.tokens.size {
-      occurs_alike(first, second, list, phrase, start)
+  second.original.tokens.size == first.original.tokens.size
+    and first.pieces.size == first.original.tokens.size
+    and second.pieces == first.pieces
+    and every phrase in list.phrases.all {
+      every start in 0..first.original.tokens.size {
+        occurs_alike(first, second, list, phrase, start)
+      }
     }
-  }
 }
 
 spec fn reads_alike(first: Workings, second: Workings, list: WordList, at: Int) -> Bool {
   every reading: Reading {
-    phrase_reads(list, second.original.tokens, second.pieces, second.answered, at, reading)
-      == phrase_reads(list, first.original.tokens, first.pieces, first.answered, at, reading)
+    second.context(list).phrase_reads(at, reading) == first.context(list).phrase_reads(at, reading)
   }
 }
 
@@ -231,16 +231,14 @@ proof fn same_readings(first: Workings, second: Workings, list: WordList, at: In
 
 proof fn same_disputes(first: Workings, second: Workings, list: WordList, at: Int) {
   require have_same_phrases(first, second, list), at < first.original.tokens.size
-  claim phrase_settles(list, second.original.tokens, second.pieces, second.answered, at)
-    == phrase_settles(list, first.original.tokens, first.pieces, first.answered, at)
+  claim second.context(list).phrase_settles(at) == first.context(list).phrase_settles(at)
 
-  (tokens, later) = (first.original.tokens, second.original.tokens)
-  prove every word in 0..tokens.size { reads_alike(first, second, list, word) }
+  prove every word in 0..first.original.tokens.size { reads_alike(first, second, list, word) }
 
   prove every phrase in list.phrases.all {
     every start in 0..=at {
-      occurs_undisputed(phrase, list, later, second.pieces, second.answered, start)
-        == occurs_undisputed(phrase, list, tokens, first.pieces, first.answered, start)
+      second.context(list).occurs_undisputed(phrase, start)
+        == first.context(list).occurs_undisputed(phrase, start)
     }
   }
 }

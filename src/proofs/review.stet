@@ -26,7 +26,7 @@ proof fn changes_have_grounds(run: Workings, list: WordList, style: Style) {
     if not run.answered.has(at) {
       if run.known[at].is_in_undisputed_phrase and run.known[at].phrase_readings.size > 0 {
         prove every other: Reading {
-          evidence.phrase_reads(run.list, run.original.tokens, run.pieces, run.answered, at, other)
+          run.context(run.list).phrase_reads(at, other)
             == (other == run.known[at].phrase_readings[0])
         }
       } else {
@@ -59,8 +59,7 @@ proof fn silence_has_grounds(run: Workings, list: WordList, style: Style) {
     } by {
       prove known.is_in_undisputed_phrase and known.phrase_readings.size > 0
       prove every other: Reading {
-        evidence.phrase_reads(run.list, run.original.tokens, run.pieces, run.answered, at, other)
-          == (other == known.phrase_readings[0])
+        run.context(run.list).phrase_reads(at, other) == (other == known.phrase_readings[0])
       }
     }
   }
