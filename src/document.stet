@@ -56,9 +56,6 @@ pub fn is_word_char(c: Char) -> Bool {
 
 pub fn is_hyphen(c: Char) -> Bool { c is '-' | '\u{2010}' | '\u{2011}' | '\u{ad}' }
 
-// A scan may have ¬ for a hyphen.
-pub fn is_break(c: Char) -> Bool { is_hyphen(c) or c == '¬' }
-
 pub fn is_apostrophe(c: Char) -> Bool { c is '\'' | '’' | '‘' }
 
 pub fn is_bracket(c: Char) -> Bool { c is '[' | ']' }
@@ -91,7 +88,7 @@ pub fn count_line_ends(chars: [Char]) -> Int {
 
 // A page's end, or what a word processor puts at a line's end. These don't affect where a text's
 // words end, since the labels on saved sheets depend on that.
-fn is_other_line_end(c: Char) -> Bool {
+pub fn is_other_line_end(c: Char) -> Bool {
   c is '\u{b}' | '\u{c}' | '\u{85}' | '\u{2028}' | '\u{2029}'
 }
 
@@ -103,7 +100,7 @@ pub fn lines_of(text: Str) -> List<Text> {
 }
 
 // Returns where a word would go on after the hyphen at `at`, which may be on the next line.
-fn after_hyphen(chars: [Char], at: Size) -> Size? {
+pub fn after_hyphen(chars: [Char], at: Size) -> Size? {
   claim if result is some(next) { next > at }
 
   var next = at + 1
@@ -200,60 +197,3 @@ pub fn is_only_space(gap: Str) -> Bool {
 }
 
 pub fn Token.runs_on(self) -> Bool { is_only_space(@before) }
-
-// Leaves out an editor's brackets, and all that's invisible but a soft hyphen that breaks a word.
-fn as_printed(gap: Str) -> List<Char> {
-  var chars = List<Char>()
-  for c in gap.chars {
-    if is_hyphen(c) and chars.last() == soft_hyphen { _ = chars.pop() }
-    is_after_break = chars.last() is some(last) and (is_hyphen(last) or last.is_space())
-    is_hidden = if c == soft_hyphen { is_after_break } else { is_invisible(c) }
-    if not is_hidden and not is_bracket(c) { chars.push(c) }
-  }
-
-  // A page's end may come with a line's, or in place of it.
-  if count_line_ends(chars) > 0 { return chars }
-  chars.map(c => if is_other_line_end(c) { '\n' } else { c })
-}
-
-// Returns true if a reader would take the tokens on each side of this for a single word, as in
-// Rau-[kawa] or [Toa].Ka. Two hyphens in a row are a dash, and several dots are an ellipsis.
-pub fn joins(gap: Str) -> Bool {
-  if gap.chars.all(c => c.is_space()) { return false }
-
-  chars = as_printed(gap)
-  var at = 0, marks = 0
-  while at < chars.size {
-    if is_hyphen(chars[at]) {
-      if chars.get(at + 1) is some(next) and is_hyphen(next) { return false }
-      at = after_hyphen(chars, at) else return false
-    } else if is_apostrophe(chars[at]) or chars[at] == '.' {
-      marks += 1
-      at += 1
-    } else if unicode.is_digit(chars[at]) or is_accent(chars[at]) {
-      at += 1
-    } else {
-      return false
-    }
-  }
-
-  marks <= 1
-}
-
-pub fn Token.is_joined(self) -> Bool { joins(@before) }
-
-// Returns true if the gap has no dash, and spaces only where they follow a break, with any page's
-// number among them. That isn't enough to join two tokens, but a name's word may go on after it.
-pub fn is_spaced_by_breaks(gap: Str) -> Bool {
-  if gap.chars.all(c => c.is_space()) { return false }
-
-  chars = as_printed(gap)
-  var is_broken = false
-  for at, c in chars {
-    if is_hyphen(c) and chars.get(at + 1) is some(next) and is_hyphen(next) { return false }
-    if c.is_space() and not is_broken { return false }
-    if not c.is_space() and not unicode.is_digit(c) { is_broken = is_break(c) }
-  }
-
-  true
-}

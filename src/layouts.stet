@@ -9,8 +9,8 @@ import ./words { Reading, in_order }
 pub data Part {
   bare: Text = "",
   run_count: Size = 0,
-  follows_break: Bool = false,
-  shares_run: Bool = false,  // It begins with the vowel that the part before it ends with.
+  follows_break: Bool = false,  // A break is a soft hyphen, or a hyphen at a line's end.
+  shares_run: Bool = false,     // It begins with the vowel that the part before it ends with.
 }
 
 pub fn parts_of(bare: Str) -> List<Part> {

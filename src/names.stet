@@ -4,9 +4,9 @@ part proofs/names, proofs/whole_names
 
 import unicode
 import ./document {
-  Document, Token, is_accent, is_apostrophe, is_bracket, is_break, is_hyphen, is_invisible,
-  is_loose_mark, is_spaced_by_breaks,
+  Document, Token, is_accent, is_apostrophe, is_bracket, is_hyphen, is_invisible, is_loose_mark,
 }
+import ./gaps { may_be_hyphen, may_interrupt_name }
 import ./marks
 import ./words { BareChar, Word }
 
@@ -141,8 +141,9 @@ fn role_in_word(c: Char) -> Role {
   }
 }
 
-fn role_between_words(c: Char, is_broken: Bool) -> Role {
-  may_interrupt = may_lie_anywhere(c) or (is_broken and (is_break(c) or c.is_space()))
+// A hyphen or a space can't be judged alone, so the caller asks `may_interrupt_name` of its gap.
+fn role_between_words(c: Char, gap_may_interrupt: Bool) -> Role {
+  may_interrupt = may_lie_anywhere(c) or (gap_may_interrupt and (may_be_hyphen(c) or c.is_space()))
   if may_interrupt { :divides_or_interrupts } else { :divides }
 }
 
@@ -160,17 +161,17 @@ fn first_letter_of(letters: [BareChar]) -> Size {
 }
 
 // It lies before the token at `at`, or after the last one.
-fn between_words(char: Char, at: Size, is_broken: Bool) -> Symbol {
+fn between_words(char: Char, at: Size, gap_may_interrupt: Bool) -> Symbol {
   Symbol {
     letter: BareChar { char },
-    role: role_between_words(char, is_broken),
+    role: role_between_words(char, gap_may_interrupt),
     first: at,
     end: at,
   }
 }
 
-spec fn gap_symbols(gap: Str, at: Size, is_broken: Bool) -> [Symbol] {
-  gap.chars.remaining().map(char => between_words(char, at, is_broken))
+spec fn gap_symbols(gap: Str, at: Size, gap_may_interrupt: Bool) -> [Symbol] {
+  gap.chars.remaining().map(char => between_words(char, at, gap_may_interrupt))
 }
 
 spec fn word_symbols(word: Word, at: Size) -> [Symbol] {
@@ -192,7 +193,7 @@ spec fn symbols_up_to(text: Document, count: Size) -> [Symbol] {
   if count == 0 { return [] }
   token = text.tokens[count - 1]
   symbols_up_to(text, count - 1)
-    + gap_symbols(token.before, count - 1, is_spaced_by_breaks(token.before))
+    + gap_symbols(token.before, count - 1, may_interrupt_name(token.before))
     + word_symbols(token.word, count - 1)
 }
 
@@ -257,7 +258,7 @@ spec fn is_printed_at(steps: [Step], symbols: [Symbol], from: Int, to: Int) -> B
     and can_take(last_letter(steps[..steps.size - 1]), :word_end, symbols[to])
 }
 
-// The token at `at` has part of a listed name in it, however that's broken or joined.
+// The token at `at` has part of a listed name in it, however that's interrupted or joined.
 pub spec fn Names.reach(self, text: Document, at: Int) -> Bool {
   opaque
 
@@ -405,17 +406,17 @@ fn Search.read(edit self, names: Names, symbol: Symbol) {
   proof one_more_symbol(names, earlier, begun, symbol, self)
 }
 
-fn Search.read_between(edit self, names: Names, gap: Str, at: Size, is_broken: Bool) {
+fn Search.read_between(edit self, names: Names, gap: Str, at: Size, gap_may_interrupt: Bool) {
   proved require @misses_nothing(names)
   claim @misses_nothing(names)
-    and @seen == old @seen + gap_symbols(gap, at, is_broken)
+    and @seen == old @seen + gap_symbols(gap, at, gap_may_interrupt)
     and @covered.size == old @covered.size
 
   for char in gap.chars {
-    invariant @seen + gap_symbols(_rest, at, is_broken)
-      == old @seen + gap_symbols(gap, at, is_broken)
+    invariant @seen + gap_symbols(_rest, at, gap_may_interrupt)
+      == old @seen + gap_symbols(gap, at, gap_may_interrupt)
 
-    @read(names, between_words(char, at, is_broken))
+    @read(names, between_words(char, at, gap_may_interrupt))
   }
 }
 
@@ -451,7 +452,7 @@ pub fn Names.cover(self, text: Document) -> List<Bool> {
   for at, token in tokens {
     invariant search.misses_nothing(self) and search.seen == symbols_up_to(text, at)
 
-    search.read_between(self, token.before, at, is_spaced_by_breaks(token.before))
+    search.read_between(self, token.before, at, may_interrupt_name(token.before))
     search.read_word(self, token.word, at)
   }
 

@@ -185,12 +185,12 @@ test "a name with a spoiled mark stays as written, and other such words are stil
   expect outcome.text == "{names} Ngāti Mâori kôrero.\n" and outcome.uncertain == 2
 }
 
-test "a name stays as written where a page's end breaks one of its words" {
+test "a name stays as written where a page's end interrupts one of its words" {
   names = "Ngati Rau-\n\nkawa, Ngati Rau-\n12\nkawa, Ngati Rau-\r\n\r\n[12]\r\n\r\nkawa, Ngati Rau- kawa, Ngati Rau¬\nkawa, Nga-\n\n13\n\nti Ma¬\nahanga."
   expect summary(run(office_list, "{names} Ka korero.\n")) == ("{names} Ka kōrero.\n", 1, 0)
 }
 
-test "letters at a page's end interrupt a name, and no other word is put together across one" {
+test "letters at a page's end hide a name, and no other word is put together across one" {
   outcome = run(
     office_list,
     "Ngati Rau kawa. Ngati Rau-\nTE MAORI\nkawa. Ngati Rau-\n\nmati. Ka ko-\n\nrero nga/korero.\n",
@@ -256,12 +256,12 @@ table Filler     | text: Str {
 type Fillers = List<Filler> where it.size <= 6
 
 // It has a scan's ¬ if it has no hyphen.
-data PageBreak { hyphen: Hyphen?, fillers: Fillers }
+data PageEnd { hyphen: Hyphen?, fillers: Fillers }
 
-type Link = direct | hyphen(Hyphen, LineEnd) | page_break(PageBreak)
+type Link = direct | hyphen(Hyphen, LineEnd) | page_end(PageEnd)
 
 // What lies between two letters of a word.
-data Break { before: Bracket, link: Link, after: Bracket }
+data Interruption { before: Bracket, link: Link, after: Bracket }
 
 type Joiner = apostrophe | curly_apostrophe | dot | bracket | hyphen(Hyphen, LineEnd)
 data Attachment { before: Bracket, joiner: Joiner, after: Bracket }
@@ -273,22 +273,22 @@ data PrintedWord {
   listed_after: Hyphen?,  // The list has a space before the word if this is none.
   printed_after: Separator,
   digits: (Digits, Digits),
-  breaks: [Break?; 7],  // One for each letter after the first.
+  interruptions: [Interruption?; 7],  // One for each letter after the first.
 }
 
 type PrintedWords = List<PrintedWord> where 1 <= it.size <= 4
 type Attachments = List<Attachment> where it.size <= 2
 data Printing { prefixes: Attachments, words: PrintedWords, suffixes: Attachments }
 
-fn PageBreak.text(self) -> Text {
+fn PageEnd.text(self) -> Text {
   (@hyphen?.text else "¬") + @fillers.map(filler => filler.text).join("")
 }
 
-fn Break.text(self) -> Text {
+fn Interruption.text(self) -> Text {
   link: Text = match @link {
     :direct => ""
     :hyphen(hyphen, end) => hyphen.text + end.text
-    :page_break(page_break) => page_break.text()
+    :page_end(page_end) => page_end.text()
   }
 
   "{@before.text}{link}{@after.text}"
@@ -331,11 +331,11 @@ fn Printing.text(self, spellings: [Text]) -> Text {
     text.add(part.digits.0.text)
     chars = spellings[at].char_list()
     for index, letter in chars {
-      if part.breaks.get(index - 1) is some(some(inside)) {
+      if part.interruptions.get(index - 1) is some(some(inside)) {
         // A page's end is only inside the word if it has a letter on each side, and not just an
         // accent.
         is_inside = has_letter(chars[..index]) and has_letter(chars[index..])
-        if is_inside or inside.link is not :page_break(_) { text.add(inside.text()) }
+        if is_inside or inside.link is not :page_end(_) { text.add(inside.text()) }
       }
 
       text.push_char(letter)
@@ -356,14 +356,14 @@ test "however a name is printed, it stays as written and the words around it are
   name = printing.text(printing.spellings())
   revised = if style is :macron { "ngā" } else { "ngaa" }
 
-  // Beside a bracket or a break, an apostrophe can open a quotation, which lasts until the blank
+  // Beside a bracket or a hyphen, an apostrophe can open a quotation, which lasts until the blank
   // line, or close one, which then began with the paragraph.
   text = "nga {name}\n\nnga"
   first = if Quotations(text).has_char(0) { "nga" } else { revised }
   expect_settled(text, "{first} {name}\n\n{revised}", printing.listed(), style)
 }
 
-test "a page's end joins no other word to a name" (before: PageBreak, after: PageBreak) {
+test "a page's end joins no other word to a name" (before: PageEnd, after: PageEnd) {
   // These would be joined to it by a single line's end.
   (first, last) = ("nga{before.text()}\n\n", "{after.text()}\n\n{each("", "12", "[12]")}korero")
   (outcome, unprotected) =
@@ -486,9 +486,9 @@ test "however it's printed, what isn't the name is treated as if no name were li
     :no_capitals => spellings = spellings.map(spelling => spelling.lower_ascii())
   }
 
-  // A break beside the flaw would make it an attachment, or the indent of the next line.
+  // An interruption beside the flaw would make it an attachment, or the indent of the next line.
   beside = if flaw is :letter_after { word.char_count() - 1 } else { 0 }
-  if edit printing.words[at].breaks.get(beside) is some(inside) { inside = none }
+  if edit printing.words[at].interruptions.get(beside) is some(inside) { inside = none }
 
   // Another word's last vowel could stand in for "a", and a name in lower case matches any case.
   if printing.words[at].word is :a and flaw is not :no_capitals { return }

@@ -1,22 +1,6 @@
 // Finds words that a printer or an editor may have split into several tokens, as in ta-[nga]ta.
-import unicode
-import ./document { Document, Token, is_bracket, is_break, is_hyphen, is_invisible }
-
-// This takes in more than `joins` does, such as a hyphen before a page's number, since a speaker
-// can still have a piece respelled.
-fn may_split(gap: Str) -> Bool {
-  if gap.chars.any(c => c.is_space()) and not gap.chars.any(c => is_break(c)) { return false }
-
-  marks = gap.char_list().filter(c => {
-    not (is_bracket(c)
-      or c is '(' | ')'
-      or unicode.is_digit(c)
-      or (is_invisible(c) and not is_hyphen(c)))
-  })
-
-  first = marks.first() else return true
-  document.joins(gap) or (is_break(first) and marks[1..].all(c => c.is_space()))
-}
+import ./document { Document, Token }
+import ./gaps { may_split }
 
 spec fn is_split_before(tokens: [Token], at: Int) -> Bool {
   0 < at < tokens.size and may_split(tokens[at].before)
@@ -30,7 +14,7 @@ pub spec fn are_pieces_of(pieces: [Bool], tokens: [Token]) -> Bool {
 }
 
 // The gap before the word at `at`, or after the last word, has a space or the text's start or end,
-// and no hyphen or ¬. This calls none of the code above, so it doesn't share a mistake in that.
+// and no hyphen or ¬. This calls nothing in gaps.stet, so it doesn't share a mistake in that.
 spec fn is_plain_gap(text: Document, at: Int) -> Bool {
   gap = (text.tokens.get(at)?.before else text.ending).chars.remaining()
   (at == 0 or at == text.tokens.size or any c in gap { c.is_space() })

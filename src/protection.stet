@@ -2,6 +2,7 @@
 // three says which tokens it covers.
 import ./addresses
 import ./document { Document }
+import ./gaps
 import ./names { Names }
 import ./quotations { Quotations }
 
@@ -33,11 +34,11 @@ fn cover_names_and_addresses(text: Str, original: Document, names: Names) -> Lis
   proved require document.have_true_starts(original.tokens)
   claim result.size == original.tokens.size
   claim every at in 1..result.size {
-    if original.tokens[at].is_joined() { result[at] == result[at - 1] }
+    if gaps.joins(original.tokens[at].before) { result[at] == result[at - 1] }
   }
 
   covered = either(names.cover(original), addresses.cover(text, original.tokens))
-  spread(covered, original.tokens.map(token => token.is_joined()))
+  spread(covered, original.tokens.map(token => gaps.joins(token.before)))
 }
 
 fn either(first: [Bool], second: [Bool]) -> List<Bool> {

@@ -34,7 +34,7 @@ proof fn prints_gap(steps: [Step], symbols: [Symbol], gap: [Symbol], needs_capit
 spec fn gap_before(text: Document, at: Size) -> [Symbol] {
   require at < text.tokens.size
 
-  gap_symbols(text.tokens[at].before, at, is_spaced_by_breaks(text.tokens[at].before))
+  gap_symbols(text.tokens[at].before, at, may_interrupt_name(text.tokens[at].before))
 }
 
 spec fn word_start(text: Document, at: Size) -> Int {
