@@ -110,9 +110,9 @@ spec fn Workings.excuse(self, at: Int, word: Word, list: WordList, style: Style)
 spec fn Workings.convert(self, at: Int, word: Word, list: WordList, style: Style) -> Bool {
   known = @known.get(at) else return false
   token = @revised.document.tokens.get(at) else return false
-  known.is_protected or @answered.has(at) or word.written is "II" | "ii" or every reading: Reading {
-    if revision.has_clear_reading(word, known, list, style, reading) {
-      token.word.shows(reading, style)
+  known.is_protected or @answered.has(at) or word.written is "II" | "ii" or every layout: Reading {
+    if revision.has_clear_layout(word, known, list, style, layout) {
+      token.word.shows(layout, style)
     }
   }
 }

@@ -63,20 +63,20 @@ pub spec fn is_candidate(entry: Entry, word: Word, known: Evidence) -> Bool {
 }
 
 // It's a candidate's layout, and either one of the word's phrases is undisputed or it has no rival.
-pub spec fn has_clear_reading(
+pub spec fn has_clear_layout(
   word: Word,
   known: Evidence,
   list: WordList,
   style: Style,
-  reading: Reading,
+  layout: Reading,
 ) -> Bool {
   alike = list.entries_for(word.bare, known.is_piece)
   (any entry in alike {
-    is_candidate(entry, word, known) and entry.layout_in(word, style) == reading
+    is_candidate(entry, word, known) and entry.layout_in(word, style) == layout
   })
     and ((known.is_in_undisputed_phrase and known.phrase_readings.size > 0)
-      or is_unrivaled(word, alike, style, reading))
-    and is_unblurred(word, alike, style, reading)
+      or is_unrivaled(word, alike, style, layout))
+    and is_unblurred(word, alike, style, layout)
 }
 
 // Neither a piece of a word nor a Roman numeral is respelled without a speaker.
@@ -85,11 +85,11 @@ pub spec fn is_clear(
   known: Evidence,
   list: WordList,
   style: Style,
-  reading: Reading,
+  layout: Reading,
 ) -> Bool {
   not known.is_piece
-    and (not word.may_be_numeral() or word.shows(reading, style))
-    and has_clear_reading(word, known, list, style, reading)
+    and (not word.may_be_numeral() or word.shows(layout, style))
+    and has_clear_layout(word, known, list, style, layout)
 }
 
 pub spec fn is_settled_as(
@@ -97,13 +97,13 @@ pub spec fn is_settled_as(
   known: Evidence,
   list: WordList,
   style: Style,
-  reading: Reading,
+  layout: Reading,
 ) -> Bool {
   if known.is_protected { return false }
   if known.answer is some(choice) {
-    choice is :reading(chosen) and chosen.layout == reading
+    choice is :reading(chosen) and chosen.layout == layout
   } else {
-    is_clear(word, known, list, style, reading)
+    is_clear(word, known, list, style, layout)
   }
 }
 
@@ -135,7 +135,7 @@ pub spec fn is_uncertain(word: Word, known: Evidence, list: WordList, style: Sty
     and known.answer is none
     and not is_right(word, alike, style)
     and not stands_as_usual(word, known, alike, style)
-    and every reading: Reading { not is_clear(word, known, list, style, reading) }
+    and every layout: Reading { not is_clear(word, known, list, style, layout) }
 }
 
 // A settled word ends up in its reading's spelling, and a word changes for no other reason.
@@ -146,11 +146,11 @@ pub spec fn is_revised_to(
   style: Style,
   revised: Word,
 ) -> Bool {
-  (every reading: Reading {
-    if is_settled_as(word, known, list, style, reading) { revised.shows(reading, style) }
+  (every layout: Reading {
+    if is_settled_as(word, known, list, style, layout) { revised.shows(layout, style) }
   })
-    and (revised == word or any reading: Reading {
-      is_settled_as(word, known, list, style, reading) and not word.shows(reading, style)
+    and (revised == word or any layout: Reading {
+      is_settled_as(word, known, list, style, layout) and not word.shows(layout, style)
     })
 }
 
@@ -163,9 +163,7 @@ proof fn any_candidate_will_do(
 ) {
   require list.entries_for(word.bare, known.is_piece).has(entry), is_candidate(entry, word, known)
   claim every layout: Reading {
-    if has_clear_reading(word, known, list, style, layout) {
-      entry.layout_in(word, style) == layout
-    }
+    if has_clear_layout(word, known, list, style, layout) { entry.layout_in(word, style) == layout }
   } by {
     if known.phrase_readings.size > 0 {
       prove every other in list.entries_for(word.bare, known.is_piece) {
@@ -179,10 +177,10 @@ proof fn any_candidate_will_do(
 
 fn judge(word: Word, known: Evidence, list: WordList, style: Style) -> Verdict {
   proved require known.suits(word, list)
-  claim if result is :spell_as(reading) { is_settled_as(word, known, list, style, reading) }
-  claim every reading: Reading {
-    if is_settled_as(word, known, list, style, reading) {
-      result == :spell_as(reading) or (result is :leave and word.shows(reading, style))
+  claim if result is :spell_as(layout) { is_settled_as(word, known, list, style, layout) }
+  claim every layout: Reading {
+    if is_settled_as(word, known, list, style, layout) {
+      result == :spell_as(layout) or (result is :leave and word.shows(layout, style))
     }
   }
 
@@ -191,12 +189,12 @@ fn judge(word: Word, known: Evidence, list: WordList, style: Style) -> Verdict {
   claim if is_ambiguous(word, list) and is_unsettled(known) { result is not :spell_as(_) }
 
   // A reading comes from the speaker if there's an answer, and otherwise from a phrase or the list.
-  claim if result is :spell_as(reading) {
+  claim if result is :spell_as(layout) {
     if known.answer is some(choice) {
-      choice is :reading(chosen) and chosen.layout == reading
+      choice is :reading(chosen) and chosen.layout == layout
     } else {
-      word.means(reading) and any entry in list.entries_for(word.bare, known.is_piece) {
-        entry.layouts.usable.has(reading) and list.has(entry.reading)
+      word.means(layout) and any entry in list.entries_for(word.bare, known.is_piece) {
+        entry.layouts.usable.has(layout) and list.has(entry.reading)
       }
     }
   }
@@ -352,8 +350,8 @@ pub fn revise(original: Document, known: [Evidence], list: WordList, style: Styl
     }
 
     verdict = judge(token.word, known[at], list, style)
-    if verdict is :spell_as(reading) and not token.word.is_spelled_as(reading, style) {
-      word = token.word.respelled(reading, style, known[at].is_among_capitals)
+    if verdict is :spell_as(layout) and not token.word.is_spelled_as(layout, style) {
+      word = token.word.respelled(layout, style, known[at].is_among_capitals)
       revised.document.tokens[at].word = Frozen.of(word)
     }
 

@@ -283,8 +283,8 @@ proof fn word_stays(
   require is_revised_to(word, known, list, style, revised),
     again.reads_like(revised),
     agree(known, later)
-  claim every reading: Reading {
-    if is_settled_as(again, later, list, style, reading) { again.shows(reading, style) }
+  claim every layout: Reading {
+    if is_settled_as(again, later, list, style, layout) { again.shows(layout, style) }
   }
 
   claim is_uncertain(again, later, list, style) == is_uncertain(word, known, list, style)
@@ -301,8 +301,8 @@ proof fn word_stays(
       alike_words_fit_the_same(again, word, entry, style)
     }
 
-    prove every reading: Reading {
-      is_clear(again, later, list, style, reading) == is_clear(word, known, list, style, reading)
+    prove every layout: Reading {
+      is_clear(again, later, list, style, layout) == is_clear(word, known, list, style, layout)
     }
   } else if known.answer is none {
     prove every settled: Reading {
@@ -315,8 +315,8 @@ proof fn word_stays(
 
 // It's neither respelled nor asked about.
 spec fn is_done(word: Word, known: Evidence, list: WordList, style: Style) -> Bool {
-  not is_uncertain(word, known, list, style) and every reading: Reading {
-    if is_clear(word, known, list, style, reading) { word.shows(reading, style) }
+  not is_uncertain(word, known, list, style) and every layout: Reading {
+    if is_clear(word, known, list, style, layout) { word.shows(layout, style) }
   }
 }
 

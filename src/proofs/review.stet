@@ -15,14 +15,14 @@ proof fn changes_have_grounds(run: Workings, list: WordList, style: Style) {
   }
 
   prove every at, token in run.original.tokens {
-    every reading: Reading {
-      if revision.is_settled_as(token.word, run.known[at], run.list, style, reading) {
+    every layout: Reading {
+      if revision.is_settled_as(token.word, run.known[at], run.list, style, layout) {
         run.show_approved(at, token.word, list, style)
           and (run.settle(at, run.list) or not revision.is_ambiguous(token.word, run.list))
       }
     }
   } by {
-    prove run.revised.document.tokens[at].word.shows(reading, style)
+    prove run.revised.document.tokens[at].word.shows(layout, style)
     if not run.answered.has(at) {
       if run.known[at].is_in_undisputed_phrase and run.known[at].phrase_readings.size > 0 {
         prove every other: Reading {
@@ -47,15 +47,15 @@ proof fn silence_has_grounds(run: Workings, list: WordList, style: Style) {
     if revision.stands_as_usual(token.word, known, run.list.entries_for(token.word.bare), style) {
       star_is_from_list(run.list, list, token.word.bare)
       prove every reading: Reading { not known.phrase_readings.has(reading) }
-      prove every reading: Reading {
-        not revision.is_clear(token.word, known, run.list, style, reading)
+      prove every layout: Reading {
+        not revision.is_clear(token.word, known, run.list, style, layout)
       }
 
       prove run.answered.has(at) or run.pass_as_usual(at, token.word, list, style)
     }
 
-    prove every reading: Reading {
-      if revision.is_clear(token.word, known, run.list, style, reading) { run.settle(at, run.list) }
+    prove every layout: Reading {
+      if revision.is_clear(token.word, known, run.list, style, layout) { run.settle(at, run.list) }
     } by {
       prove known.is_in_undisputed_phrase and known.phrase_readings.size > 0
       prove every other: Reading {
