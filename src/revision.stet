@@ -215,15 +215,9 @@ fn judge(word: Word, known: Evidence, list: WordList, style: Style) -> Verdict {
   alike = list.entries_for(word.bare, known.is_piece)
   if alike.is_empty() { return :ask(:unlisted) }
   if not alike.any(each => each.can_be(word)) { return :ask(:marks_disagree) }
-
-  // In doubled letters, matā and mata+a are both "mataa", and then there's nothing to ask.
-  if alike.all(each => each.is_spelled_by(word, style) or not each.can_be(word)) { return :leave }
+  if is_spelled_right(word, alike, style) { return :leave }
   if known.is_piece { return :ask(:piece) }
-  if known.phrase_readings.is_empty()
-      and is_spelled_as_usual(alike, word, style)
-      and doubt_among(alike, word, style) is :several_readings {
-    return :leave
-  }
+  if is_spared_by_star(word, known, alike, style) { return :leave }
 
   prove if known.phrase_readings.size > 1 { known.phrase_readings[0] != known.phrase_readings[1] }
 
@@ -234,62 +228,91 @@ fn judge(word: Word, known: Evidence, list: WordList, style: Style) -> Verdict {
     each.kind is not :compound
       and known.phrase_readings.all(reading => reading == each.reading)
       and each.can_be(word)
-  }) else return :ask(doubt_among(alike, word, style))
+  }) else return :ask(doubt_among(word, alike, style))
 
   proof any_candidate_will_do(word, known, list, style, entry)
-  layout = entry.layout_for(word, style) else return :ask(doubt_among(alike, word, style))
-  (has_rival, is_blurred) = compare_with_others(word, alike, style, layout)
-  if has_rival and not known.is_in_undisputed_phrase {
-    return :ask(doubt_among(alike, word, style))
+  layout = entry.layout_for(word, style) else return :ask(doubt_among(word, alike, style))
+  others = compare_with_others(word, alike, style, layout)
+  if others.has_rival and not known.is_in_undisputed_phrase {
+    return :ask(doubt_among(word, alike, style))
   }
 
   if word.may_be_numeral() and not word.is_spelled_as(layout, style) { return :ask(:numeral) }
-
-  // Doubling the vowel of matā would blur it with mata+a, and a later run would read it that way.
-  if is_blurred { :ask(:look_alike) } else { :spell_as(layout) }
+  if others.has_look_alike { :ask(:look_alike) } else { :spell_as(layout) }
 }
 
-// Returns whether one entry's layout has a rival, and whether another entry would only come to fit
-// once the word was spelled as it.
-fn compare_with_others(word: Word, alike: [Entry], style: Style, layout: Reading) -> (Bool, Bool) {
+// In doubled letters, matā and mata+a are both "mataa", and then there's nothing to ask.
+fn is_spelled_right(word: Word, alike: [Entry], style: Style) -> Bool {
+  alike.all(each => each.is_spelled_by(word, style) or not each.can_be(word))
+}
+
+// A star only says which listed word is usual. So it yields to a phrase, and is no help with a cut
+// vowel or a compound.
+fn is_spared_by_star(word: Word, known: Evidence, alike: [Entry], style: Style) -> Bool {
+  known.phrase_readings.is_empty()
+    and is_spelled_as_usual(word, alike, style)
+    and not may_have_cut_vowel(word, alike, style)
+    and not may_be_compound(word, alike)
+}
+
+// What a word's other entries have against one entry's layout.
+data Comparison {
+  has_rival: Bool = false,  // Another fits the word, and would be spelled differently.
+
+  // Another would only come to fit once the word was respelled, as mata+a does when matā is
+  // doubled. A later run could then read it that way.
+  has_look_alike: Bool = false,
+}
+
+fn compare_with_others(word: Word, alike: [Entry], style: Style, layout: Reading) -> Comparison {
   proved require any entry in alike { entry.layout_in(word, style) == layout }
-  claim result.0 != is_unrivaled(word, alike, style, layout)
-  claim result.1 != is_unblurred(word, alike, style, layout)
+  claim result.has_rival != is_unrivaled(word, alike, style, layout)
+  claim result.has_look_alike != is_unblurred(word, alike, style, layout)
 
-  if alike.size == 1 { return (false, false) }
+  if alike.size == 1 { return Comparison {} }
 
-  later = word.respelled(layout, style, false)
+  // This is only compared, so the case of its letters doesn't matter.
+  later = word.respelled(layout, style, in_capitals: false)
   proof words.what_a_spelling_means(later, layout, style)
-  var has_rival = false, is_blurred = false
+  var found = Comparison {}
   for at, other in alike {
-    invariant has_rival != is_unrivaled(word, alike[..at], style, layout)
-    invariant is_blurred != is_unblurred(word, alike[..at], style, layout)
+    invariant found.has_rival != is_unrivaled(word, alike[..at], style, layout)
+    invariant found.has_look_alike != is_unblurred(word, alike[..at], style, layout)
 
     // whai-kōrero is spelled the same whether it's one word or two.
     if other.kind is :compound and other.is_spelled_by(later, style) { continue }
     if other.can_be(word) {
-      if other.layout_for(word, style) != layout { has_rival = true }
+      if other.layout_for(word, style) != layout { found.has_rival = true }
     } else if other.can_be(later) {
-      is_blurred = true
+      found.has_look_alike = true
     }
   }
 
-  (has_rival, is_blurred)
+  found
 }
 
 // A divided word may be any of several listed words, each with its own star.
-fn is_spelled_as_usual(alike: [Entry], word: Word, style: Style) -> Bool {
+fn is_spelled_as_usual(word: Word, alike: [Entry], style: Style) -> Bool {
   alike.any(each => each.is_usual and each.can_be(word))
     and alike.all(
       each => not each.is_usual or each.is_spelled_by(word, style) or not each.can_be(word)
     )
 }
 
+// An entry fits the word, but only with a long vowel on both sides of a hyphen.
+fn may_have_cut_vowel(word: Word, alike: [Entry], style: Style) -> Bool {
+  alike.any(each => each.can_be(word) and each.layout_for(word, style) is none)
+}
+
+fn may_be_compound(word: Word, alike: [Entry]) -> Bool {
+  alike.any(each => each.kind is :compound and each.can_be(word))
+}
+
 // Says why none of the entries that fit the word is clear.
-fn doubt_among(alike: [Entry], word: Word, style: Style) -> Doubt {
-  if alike.any(each => each.can_be(word) and each.layout_for(word, style) is none) {
+fn doubt_among(word: Word, alike: [Entry], style: Style) -> Doubt {
+  if may_have_cut_vowel(word, alike, style) {
     :cut_vowel
-  } else if alike.any(each => each.kind is :compound and each.can_be(word)) {
+  } else if may_be_compound(word, alike) {
     :compound
   } else {
     :several_readings
