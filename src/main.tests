@@ -37,6 +37,19 @@ test "the revised text is printed or saved, in the chosen style" with scenarios 
   })
 }
 
+test "a run on the saved text changes nothing, and leaves the same question" with scenarios {
+  with_tool(() => {
+    write_file("text", "Ka korero nga Maaori mo te keke: “Nga mihi.”\r\n")
+    write_file("list", "style: macron\n[words]\nka\nkōrero\nngā\nMāori\nmō\nte\nkeke\nkēkē\n")
+    expect run_command("{command} --out new")
+      == CommandResult { stderr: "macrons: 4 words changed, 1 left for a speaker\n" }
+    expect run_command("new --words list --review sheet") == CommandResult {
+      stdout: "Ka kōrero ngā Māori mō te keke: “Nga mihi.”\r\n",
+      stderr: "macrons: 0 words changed, 1 left for a speaker\n",
+    }
+  })
+}
+
 test "the word list's style is used unless another is asked for" with scenarios {
   with_tool(() => {
     write_file("list", list_text.replace("style: macron", "style: double"))
@@ -132,6 +145,17 @@ test "nothing is written if the sheet has a mistake" with scenarios {
     expect result.exit_code == 2
       and result.stderr.starts_with("macrons: sheet, line 11: the answer")
     expect read_file("sheet") == answered and read_file("new") is none
+  })
+}
+
+test "an answer whose passage has been edited stops the run, which names its line" with scenarios {
+  with_tool(() => {
+    write_file("text", "He keke.\n")
+    write_file("list", "style: macron\n[words]\nhe\nte\nkeke\nkēkē\n")
+    write_file("sheet", "# Macron review\n\n# Line 1: Te [keke].\nanswer a8e54ed607c8f6af: kēkē\n")
+    result = run_command(command)
+    expect result.exit_code == 2 and result.stdout == ""
+    expect result.stderr.contains("sheet, line 4: the text no longer has this passage")
   })
 }
 

@@ -528,3 +528,10 @@ test "any name is protected as it's listed, and in any case if no word begins wi
     expect_settled(text, text, name)
   }
 }
+
+test "a name is protected in capitals, and the words beside it keep theirs" {
+  list = "style: macron\n[words]\nko\nhe\ntāne\nngā\nMāori\nkatoa\nngā+ariki\n[protected]\nTāne = a note\nnga maori katoa\n"
+  outcome = run(list, "Ko Tane, ko TAANE, he tane. NGA MAORI KATOA. Ko NgaaAriki.\n")
+  expect outcome.text == "Ko Tane, ko TAANE, he tāne. NGA MAORI KATOA. Ko NgāAriki.\n"
+  expect outcome.changed == 2 and outcome.uncertain == 0
+}

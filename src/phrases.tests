@@ -104,3 +104,14 @@ test "phrases are found by their bare words, even where they overlap" {
 
   expect found == [(1, 3), (1, 4), (2, 4)]
 }
+
+test "a phrase runs over a line's end, and any punctuation stands for its own" {
+  list = "style: macron\n[words]\nngā\ntangata\ntāngata\nkōrero\nkeke\nkēkē\n[phrases]\nngā tāngata\nkōrero, kēkē\n"
+  outcome = run(
+    list,
+    "Nga\ntangata. Nga, tangata. Nga 2 tangata. Nga\n\ntangata. Korero; keke. Korero keke.\n",
+  )
+  expect outcome.text
+    == "Ngā\ntāngata. Ngā, tangata. Ngā 2 tangata. Ngā\n\ntangata. Kōrero; kēkē. Kōrero keke.\n"
+  expect outcome.changed == 8 and outcome.uncertain == 4
+}

@@ -394,12 +394,6 @@ test "no word is left out of the quotations in a paragraph, whichever repeat the
   expect found.count("q") == text.count("q") and not found.has('a') and not found.has('c')
 }
 
-test "speech that breaks off is protected even if its last mark also pairs with a later one" {
-  text = "a \"b\n\nc—\" d \" e\n\" f.\"\n\ng"
-  expect quoted(text) == "b c d f"
-  expect Quotations(text).warnings.has(Warning { line: 1, oddity: :long })
-}
-
 // The tests below are whole runs, mostly on the office's own examples.
 
 test "quotations stay as written, and raise no questions" {
@@ -490,4 +484,12 @@ test "a quotation stays as written after one that repeats its opening mark on ea
 
   expect run(office_list, text).text.contains("\" mo")
     and not run(office_list, text).warnings.is_empty()
+}
+
+test "speech that breaks off is protected even if its last mark also pairs with a later one" {
+  list = "style: macron\n[words]\nka\nkōrero\nngā\nmō\nte\nMāori\n"
+  outcome = run(list, "Ka korero \"nga\n\nkorero—\" mo \" te\n\" Maori.\"\n\nKa korero.\n")
+  expect outcome.text == "Ka kōrero \"nga\n\nkorero—\" mo \" te\n\" Maori.\"\n\nKa kōrero.\n"
+  expect outcome.changed == 2 and outcome.uncertain == 0
+  expect outcome.warnings.has(Warning { line: 1, oddity: :long })
 }

@@ -88,3 +88,15 @@ test "a vowel that was doubled to ii raises no question" {
   outcome = run("style: macron\n[words]\nte\nī", "TE Ī, te i", style: :double)
   expect outcome.text == "TE II, te ii" and outcome.uncertain == 0
 }
+
+test "a list in doubled letters keeps joins, look-alikes and capitals apart" {
+  list = "style: double\n[words]\nhe\nwhaka+aahua\nwhaka+aro\nmataa\nmata+a\nngaa\nkoorero\naa\nte\niwi\n"
+  outcome = run(
+    list,
+    "He whakaāhua, he whakāro, he matā. NGĀ KŌRERO Ā TE IWI. Ā, he körero.\n",
+    style: :double,
+  )
+  expect outcome.text
+    == "He whakaaahua, he whakāro, he matā. NGAA KOORERO AA TE IWI. Aa, he koorero.\n"
+  expect outcome.changed == 6 and outcome.uncertain == 2
+}
