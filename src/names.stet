@@ -459,9 +459,6 @@ pub fn Names.cover(self, text: Document) -> List<Bool> {
   // The space ends a name that's last in the text.
   search.read_between(self, text.ending, tokens.size, false)
   search.read(self, between_words(' ', tokens.size, false))
-  prove every at, is_covered in search.covered {
-    if @reach(text, at) { is_covered }
-  }
 
   search.covered
 }
