@@ -24,9 +24,16 @@ It prints the text with the clear cases converted, and then a count:
     Ka tae mai ngā tāngata Māori.
     Ka kōrero a Maaka mō ngā whakaaro: “Nga mihi ki a koutou.”
     Ka whakaāhua te tangata i te keke.
-    macrons: 7 words changed, 1 left for a speaker
+    macrons: 7 words changed, 2 left for a speaker
 
-**2. Have a speaker answer the sheet.** The file tmp/sheet.txt now has this question:
+**2. Have a speaker answer the sheet.** The file tmp/sheet.txt now has these questions:
+
+    == a (1 place)
+    # It has several approved readings.
+    # Choices: ā, a, keep
+
+    # Line 2: … ngā tāngata Māori. Ka kōrero [a] Maaka mō ngā whakaaro: “Nga …
+    answer 3406aed768ff81f2:
 
     == keke (1 place)
     # It has several approved readings.
@@ -35,9 +42,9 @@ It prints the text with the clear cases converted, and then a count:
     # Line 3: … whakaāhua te tangata i te [keke].
     answer 88ff304542936bc8:
 
-The speaker opens it in a text editor, and writes one of the spellings after the colon, or "keep" to leave the word as it's written. A word with several places also has a line `all:`, whose answer fills each of its blanks. Here the last line becomes `answer 88ff304542936bc8: kēkē`. This command makes the same edit:
+The speaker opens it in a text editor, and writes one of the spellings after each colon, or "keep" to leave the word as it's written. A word with several places also has a line `all:`, whose answer fills each of its blanks. Here the speaker chooses a and kēkē, so the last line becomes `answer 88ff304542936bc8: kēkē`. This command makes the same edits:
 
-    sed -i.bak 's/^answer 88ff304542936bc8:$/& kēkē/' tmp/sheet.txt
+    sed -i.bak -e 's/3406aed768ff81f2:$/& a/' -e 's/88ff304542936bc8:$/& kēkē/' tmp/sheet.txt
 
 **3. Run it again, and save the finished text.**
 
@@ -93,7 +100,7 @@ The proofs start from the word list once it has been read, and from the letters 
 6. **A listed name stays as written** where the text has it word for word, with one of its capitals if it has any. So does a name with an accent on or after a vowel, or with an allowed character, such as a hyphen, inside or between its words.
 7. **Quoted words stay as written** inside `“…”` or `«…»`. They also do inside `‘…’`, `"…"` or `'…'`, if the opening mark touches the first word, the closing one has no space before it, and both have a space on the outside. There must be no other mark of the same kind between the two, even an apostrophe. There must also be no blank line between them if a straight closing mark follows (, [ or a colon with any dashes after it.
 8. **A word that's wholly or partly in a web address stays as written,** and raises no question.
-9. **Every clear case is converted, and every uncertain word is asked about,** outside what was found to be protected. The first goes for whole words other than II or ii. An uncertain word is left as written and gets a blank on the sheet, and every answer is followed. A star spares no piece of a word, possible compound or cut long vowel its question. A word is always whole if the gap on each side has a space, or the text's start or end, and neither has a hyphen or ¬.
+9. **Every clear case is converted, and every uncertain word is asked about,** outside what was found to be protected. A clear case has to be a whole word other than II or ii. An uncertain word is left as written and gets a blank on the sheet, and every answer is followed. A star spares no piece of a word, possible compound or cut long vowel its question. A word is always whole if the gap on each side has a space, or the text's start or end, and neither has a hyphen or ¬.
 10. **Each answer that's read from the sheet goes to a word with its label,** which is the code after `answer`, and is kept on the new sheet. Otherwise the run stops. That includes the answers that `all:` fills in, and no word gets any other answer.
 11. **A second run changes no word, and asks about the same ones,** if it has the same list and style. The proof assumes that it finds the words that the first run wrote, with the same protection and answers.
 12. **The program writes no file but the sheet and the revised text,** and it writes the sheet first. It writes each only after it has found that the file isn't an input, and that `--out` isn't a review sheet. Nothing checks where a shell sends standard output.
